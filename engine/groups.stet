@@ -1,0 +1,40 @@
+// The groups of nodes that have been joined so far (a union-find).
+
+type Member { parent: Size, size: Size, has_chosen: Bool }
+
+pub type Groups {
+  members: List<Member>,
+  // How many of the groups hold a chosen node.
+  pub readonly chosen_count: Size,
+}
+
+// Starts with each node in a group of its own.
+pub fn Groups.new(is_chosen: [Bool]) -> Groups {
+  Groups {
+    members: List.filled_by(is_chosen.size, node => Member {
+      parent: node,
+      size: 1,
+      has_chosen: is_chosen[node],
+    }),
+    chosen_count: is_chosen.count(flag => flag),
+  }
+}
+
+// The node that stands for this one's group.
+pub fn Groups.leader(self, node: Size) -> Size {
+  var at = node
+  while @members[at].parent != at { at = @members[at].parent }
+  at
+}
+
+pub fn Groups.has_chosen(self, node: Size) -> Bool { @members[@leader(node)].has_chosen }
+
+pub fn Groups.join(edit self, a: Size, b: Size) {
+  var large = @leader(a), small = @leader(b)
+  if large == small { return }
+  if @members[large].size < @members[small].size { swap(edit large, edit small) }
+  if @members[large].has_chosen and @members[small].has_chosen { @chosen_count -= 1 }
+  @members[small].parent = large
+  @members[large].size += @members[small].size
+  @members[large].has_chosen = @members[large].has_chosen or @members[small].has_chosen
+}

@@ -1,0 +1,54 @@
+import ../tests/model { Network, is_close, link }
+
+fn simplified(network: Network) -> Simplified { simplify(Graph.of(network.links, network.chosen)) }
+
+fn chance_core_is_apart(core: Graph) -> F64 {
+  if core.edges.is_empty() { return 0.0 }
+  links = core.edges.map(edge => link("{edge.from}", "{edge.to}", (-edge.rate).exp()))
+  nodes = List.filled_by(core.node_count(), node => node).filter(node => core.is_chosen[node])
+  Network { links, chosen: nodes.map(node => "{node}") }.chance_apart()
+}
+
+test "simplifying never changes the odds" (seed: u32) {
+  network = model.any_network(seed)
+  always_down = List
+    .filled_by(network.links.size, at => at)
+    .filter(at => network.links[at].failure_probability == 1.0)
+  if network.is_apart_without(always_down) { return }
+
+  simple = simplified(network)
+  required = (-simple.required_rate()).exp()
+  expect is_close(
+    required + (1.0 - required) * chance_core_is_apart(simple.core),
+    network.chance_apart(),
+  )
+}
+
+test "nested series and parallel links leave no core" {
+  links = [link("s", "a", 0.1), link("a", "t", 0.2), link("t", "s", 0.5), link("a", "s", 0.3)]
+  simple = simplified(Network { links, chosen: ["s", "t"] })
+  expect simple.core.edges.is_empty()
+  expect is_close((-simple.required_rate()).exp(), 0.5 * (1.0 - 0.97 * 0.8))
+}
+
+test "a bridge is left as the core, without its dead end or a separate network" {
+  var network = model.bridge(0.1)
+  network.links.push(link("a", "spur", 0.5))
+  for each in model.bridge(0.2).links + [link("s", "t", 0.2)] {
+    network.links.push(link("far {each.from}", "far {each.to}", 0.2))
+  }
+
+  simple = simplified(network)
+  expect simple.core.edges.size == 5 and simple.required.is_empty()
+}
+
+test "a bridge simplifies if its middle link never fails or is always down" {
+  var network = model.bridge(0.1)
+  network.links[2].failure_probability = each(0.0, 1.0)
+  expect simplified(network).core.edges.is_empty()
+}
+
+test "a series keeps its digits when its links almost never fail, or almost always do" {
+  expect is_close(rates.series(5000.0, 5000.0), 5000.0 - 2.0.ln(), 1e-15)
+  expect is_close(rates.series(1e-20, 1e-30), 1e-50)
+}

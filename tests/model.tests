@@ -1,0 +1,77 @@
+// A slow, plain model that tries every set of failed links, and networks to try it on. It calls
+// nothing in the package.
+import random
+import ../engine/routes { Link }
+
+pub data Network { links: List<Link>, chosen: List<Text> }
+
+pub fn link(from: Str, to: Str, failure_probability: F64) -> Link {
+  Link { from, to, failure_probability }
+}
+
+// Whether two chosen nodes are apart once these links are removed.
+pub fn Network.is_apart_without(self, removed: [Int]) -> Bool {
+  var reached: List<Text> = [@chosen[0]], previous_size = 0
+  while reached.size > previous_size {
+    previous_size = reached.size
+    for at, each in @links {
+      if removed.has(at) or not (reached.has(each.from) or reached.has(each.to)) { continue }
+      reached.push_unique(each.from)
+      reached.push_unique(each.to)
+    }
+  }
+
+  @chosen.any(node => not reached.has(node))
+}
+
+// Every set of links whose removal parts the chosen nodes.
+pub fn Network.all_cuts(self) -> List<List<Int>> {
+  var cuts = List<List<Int>>()
+  for bits in 0..1 << @links.size {
+    removed = List.filled_by(@links.size, at => at).filter(at => ((bits >> at) & 1) == 1)
+    if @is_apart_without(removed) { cuts.push(removed) }
+  }
+
+  cuts
+}
+
+pub fn Network.chance_apart(self) -> F64 {
+  var total = 0.0
+  for down in @all_cuts() {
+    var chance = 1.0
+    for at, each in @links {
+      chance *= if down.has(at) { each.failure_probability } else { 1.0 - each.failure_probability }
+    }
+
+    total += chance
+  }
+
+  total
+}
+
+pub fn is_close(a: F64, b: F64, relative_tolerance: F64 = 1e-11) -> Bool {
+  a.is_near(b, relative_tolerance * b.abs())
+}
+
+// A small network of any shape, with loops, repeated links and a wide mix of probabilities.
+pub fn any_network(seed: u32) -> Network {
+  var rng = random.new(seed)
+  nodes = rng.between(2, 6)
+  odds = [0.0, 1.0, 0.999, 0.9, 0.5, 0.5, 0.1, 0.1, 0.01, 1e-3, 1e-3, 1e-6, 1e-12]
+  Network {
+    links: List.filled_by(
+      rng.between(0, 9),
+      _ => link("{rng.below(nodes)}", "{rng.below(nodes)}", odds[rng.below(odds.size)]),
+    ),
+    chosen: List.filled_by(rng.between(1, 5), _ => "{rng.below(nodes)}"),
+  }
+}
+
+// The smallest network that series and parallel rules can't simplify.
+pub fn bridge(failure_probability: F64) -> Network {
+  ends = [("s", "a"), ("s", "b"), ("a", "b"), ("a", "t"), ("b", "t")]
+  Network {
+    links: ends.map(((from, to)) => link(from, to, failure_probability)),
+    chosen: ["s", "t"],
+  }
+}

@@ -1,11 +1,14 @@
 // The groups of nodes that have been joined so far (a union-find).
 
-type Member { parent: Size, size: Size, has_chosen: Bool }
+// `merged_by` numbers the merge that gave the node a parent. Paths are never compressed, since that
+// would lose this history.
+type Member { parent: Size, size: Size, has_chosen: Bool, merged_by: Int = Int.max_value() }
 
 pub type Groups {
   members: List<Member>,
   // How many of the groups hold a chosen node.
   pub readonly chosen_count: Size,
+  pub readonly merge_count: Size = 0,
 }
 
 // Starts with each node in a group of its own.
@@ -35,6 +38,21 @@ pub fn Groups.join(edit self, a: Size, b: Size) {
   if @members[large].size < @members[small].size { swap(edit large, edit small) }
   if @members[large].has_chosen and @members[small].has_chosen { @chosen_count -= 1 }
   @members[small].parent = large
+  @members[small].merged_by = @merge_count
+  @merge_count += 1
   @members[large].size += @members[small].size
   @members[large].has_chosen = @members[large].has_chosen or @members[small].has_chosen
+}
+
+// The number of the merge, counting from 0, that put two different nodes in one group, if any has.
+pub fn Groups.merge_that_joined(self, a: Size, b: Size) -> Int? {
+  var earlier = a, later = b, latest: Int? = none
+  while earlier != later {
+    if @members[earlier].merged_by > @members[later].merged_by { swap(edit earlier, edit later) }
+    if @members[earlier].parent == earlier { return none }
+    latest = @members[earlier].merged_by
+    earlier = @members[earlier].parent
+  }
+
+  latest
 }

@@ -8,6 +8,8 @@ pub fn of(failure_probability: F64) -> F64 { -failure_probability.ln() }
 
 pub fn chance_down(rate: F64) -> F64 { (-rate).exp() }
 
+pub fn log10_chance_down(rate: F64) -> F64 { (0.0 - rate) / 10.0.ln() }
+
 pub fn chance_up(rate: F64) -> F64 { -(-rate).expm1() }
 
 // The rate of a pair that's down only if both links are.

@@ -75,3 +75,20 @@ pub fn bridge(failure_probability: F64) -> Network {
     chosen: ["s", "t"],
   }
 }
+
+// Eight to ten links among five or six nodes, which seldom simplify completely.
+pub fn meshed_network(seed: u32) -> Network {
+  var rng = random.new(seed), pairs = List<(Int, Int)>()
+  nodes = rng.between(5, 6)
+  for a in 0..nodes {
+    for b in 0..a { pairs.push((a, b)) }
+  }
+
+  mixes: List<List<F64>> = [[0.99, 0.7, 0.3], [0.1], [1e-3, 2e-3], [1e-9], [0.5, 1e-2, 1e-4, 1e-8]]
+  odds = mixes[rng.below(mixes.size)]
+  Network {
+    links: rng.sample(pairs, rng.between(8, 10))
+      .map(((a, b)) => link("{a}", "{b}", odds[rng.below(odds.size)])),
+    chosen: List.filled_by(rng.between(2, nodes), node => "{node}"),
+  }
+}

@@ -1,0 +1,72 @@
+import ./tests/model { Network, is_close, link }
+
+fn Network.estimate(self, orders: OrderCount = 500, seed: Int = 0) -> Estimate {
+  estimate(@links, @chosen, Options { orders, seed })
+}
+
+fn Estimate.covers(self, truth: F64) -> Bool {
+  @probability.is_near(truth, 5.0 * @standard_error + 1e-10 * truth)
+}
+
+test "a probability outside 0 to 1 is refused, and so is choosing no nodes" {
+  bad = each(-1e-300, 1.0000001, F64.nan(), F64.infinity())
+  expect estimate([link("a", "b", 0.0), link("x", "y", bad)], ["a", "b"]) fails :bad_probability(1)
+  expect estimate([link("a", "b", 0.5)], []) fails :no_chosen_nodes
+  expect "{Problem.bad_probability(1)}" == "the failure probability of link 1 isn't between 0 and 1"
+}
+
+test "nodes that are already apart get exactly one" {
+  links = [link("a", "b", 0.1), link("b", "c", 1.0), link("x", "y", 0.0)]
+  result = estimate(links, ["a", "b", each("c", "x", "unheard of")])
+  expect result.method == :already_apart
+  expect result.probability == 1.0
+    and result.standard_error == 0.0
+    and result.log10_probability == 0.0
+}
+
+test "nodes that are joined by links that never fail get exactly zero" {
+  links = [link("a", "b", 0.0), link("c", "b", -0.0), link("a", "c", 0.5), link("c", "d", 0.5)]
+  result = estimate(links, ["a", each("a", "c")])
+  expect result.method == :never_apart
+  expect result.probability == 0.0 and result.standard_error == 0.0
+}
+
+test "a network that simplifies completely is answered without sampling" {
+  links = [link("s", "a", 1e-9), link("a", "t", 2e-9), link("s", "t", 1e-6)]
+
+  // Drawing this many orders would never end.
+  result = estimate(links, ["s", "t"], Options { orders: Int.max_value() })
+  expect result.method == :simplified and result.standard_error == 0.0
+  expect is_close(result.probability, 1e-6 * (3e-9 - 2e-18))
+}
+
+test "a bridge gets its known answer to within 2%, however rare failure is" {
+  q = each(0.9, 0.5, 1e-2, 1e-6, 1e-30, 1e-150)
+  result = model.bridge(q).estimate(orders: 5000)
+  expect result.method == :sampled and result.relative_error < 0.02
+  expect result.covers(2.0 * q.powi(2) + 2.0 * q.powi(3) - 5.0 * q.powi(4) + 2.0 * q.powi(5))
+  expect is_close(result.standard_error, result.relative_error * result.probability)
+}
+
+test "odds too small for a float keep their logarithm" {
+  result = model.bridge(1e-300).estimate(orders: 5000)
+  expect result.method == :sampled and result.probability == 0.0
+  expect result.log10_probability.is_near(2.0.log10() - 600.0, 0.03)
+    and result.relative_error < 0.02
+}
+
+test "any small network agrees with the model" (seed: u32) {
+  network = model.any_network(seed)
+  expect network.estimate(seed: seed).covers(network.chance_apart())
+}
+
+test "a seed repeats its answer, and another seed gives another" {
+  network = model.bridge(0.3)
+  expect network.estimate(seed: 7) == network.estimate(seed: 7)
+  expect network.estimate(seed: 7).probability != network.estimate(seed: 8).probability
+}
+
+test "a meshed network agrees with the model" (seed: u32) {
+  network = model.meshed_network(seed)
+  expect network.estimate(seed: seed).covers(network.chance_apart())
+}

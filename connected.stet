@@ -4,10 +4,11 @@
 pub module
 
 import random
+import ./engine/cuts { Ranking }
 import ./engine/graph { Graph }
 import ./engine/orders
 import ./engine/rates
-import ./engine/routes { are_joined, joins_all }
+import ./engine/routes { are_joined, is_cut, joins_all, separates }
 import ./engine/simplify { Simplified }
 import ./engine/tally { Tally }
 
@@ -21,10 +22,22 @@ pub data Options {
   // How many repair orders to draw. Four times as many halve the error.
   orders: OrderCount = 10_000,
   seed: Int = 0,
+  // The most cuts to report.
+  max_cuts: Size = 10,
 }
 
 // How an answer was found. Only `sampled` has an error.
 pub type Method = already_apart | never_apart | simplified | sampled
+
+// Links whose removal separates the chosen nodes, and that don't if any one of them is put back.
+pub data Cut {
+  // Positions in the list of links, in ascending order.
+  links: List<Int>,
+  // The chance that all of them are down.
+  probability: F64,
+  // The fraction of disconnections in which all of them are down.
+  share: F64,
+}
 
 pub data Estimate {
   method: Method,
@@ -34,6 +47,8 @@ pub data Estimate {
   // These two stay accurate below 1e-308, where the two above underflow to 0.
   log10_probability: F64,
   relative_error: F64,
+  // The likeliest cuts that were found, likeliest first.
+  cuts: List<Cut>,
 }
 
 // `bad_probability` holds the position of a link whose probability isn't between 0 and 1.
@@ -70,26 +85,55 @@ pub fn estimate(links: [Link], chosen: [Text], options: Options = Options {}) ->
     result.probability == 0.0 and result.standard_error == 0.0
   }
 
+  claim if succeeds {
+    every cut in result.cuts { separates(links, cut.links, chosen) }
+  }
+
   // An empty list is surely a mistake, and would otherwise be told that it's perfectly safe.
   if chosen.is_empty() { fail :no_chosen_nodes }
   if links.find_where(link => not 0.0 <= link.failure_probability <= 1.0) is some(at) {
     fail :bad_probability(at)
   }
 
+  graph = Graph.of(links, chosen)
   if not joins_all(links, links.map(link => link.failure_probability < 1.0), chosen) {
-    return Estimate { ..exact(:already_apart, 0.0), probability: 1.0 }
+    var found = List<Cut>()
+    if options.max_cuts > 0 {
+      found.push(checked_cut(links, chosen, cuts.complete(graph, []), 0.0))
+    }
+
+    return Estimate { ..exact(:already_apart, 0.0), probability: 1.0, cuts: found }
   }
 
   if joins_all(links, links.map(link => link.failure_probability == 0.0), chosen) {
     return Estimate { ..exact(:never_apart, F64.infinity()), probability: 0.0 }
   }
 
-  simple = simplify.simplify(Graph.of(links, chosen))
-  if simple.core.edges.is_empty() {
+  simple = simplify.simplify(graph)
+  var ranking = Ranking.new(simple, options.max_cuts)
+  odds = if simple.core.edges.is_empty() {
     exact(:simplified, simple.required_rate())
   } else {
-    sample(simple, options)
+    sample(simple, options, edit ranking)
   }
+
+  found = ranking.likeliest(simple.required)
+    .map(edges => checked_cut(links, chosen, cuts.complete(graph, edges), odds.log10_probability))
+  Estimate { ..odds, cuts: found }
+}
+
+// Every cut that's reported comes through here.
+fn checked_cut(links: [Link], chosen: [Text], take cut: List<Int>, log10_apart: F64) -> Cut {
+  claim separates(links, result.links, chosen)
+
+  if not is_cut(links, cut, chosen) { panic("a cut that was found separates the chosen nodes") }
+  var probability = 1.0, log10_probability = 0.0
+  for at in cut {
+    probability *= links[at].failure_probability
+    log10_probability += links[at].failure_probability.log10()
+  }
+
+  Cut { links: cut, probability, share: 10.0.pow(log10_probability - log10_apart) }
 }
 
 fn exact(method: Method, rate: F64) -> Estimate {
@@ -99,14 +143,20 @@ fn exact(method: Method, rate: F64) -> Estimate {
     standard_error: 0.0,
     log10_probability: rates.log10_chance_down(rate),
     relative_error: 0.0,
+    cuts: [],
   }
 }
 
-fn sample(simple: Simplified, options: Options) -> Estimate {
+// Samples the core, and offers the cut from each order to `ranking`.
+fn sample(simple: Simplified, options: Options, edit ranking: Ranking) -> Estimate {
   claim result.method == :sampled
 
   var rng = random.new(options.seed), tally = Tally.new()
-  for _ in 0..options.orders { tally.add(orders.draw(simple.core, edit rng)) }
+  for _ in 0..options.orders {
+    draw = orders.draw(simple.core, edit rng)
+    tally.add(draw.log_chance)
+    ranking.offer(draw.cut.map(at => simple.core_parts[at]))
+  }
 
   // The core is in series with the required parts, so its error only counts while they are up.
   required_rate = simple.required_rate()

@@ -44,6 +44,15 @@ pub fn Groups.join(edit self, a: Size, b: Size) {
   @members[large].has_chosen = @members[large].has_chosen or @members[small].has_chosen
 }
 
+// Joins two nodes, unless that would put all the chosen nodes together. Then it returns false.
+pub fn Groups.join_unless_final(edit self, a: Size, b: Size) -> Bool {
+  (first, second) = (@leader(a), @leader(b))
+  if first == second { return true }
+  if @chosen_count == 2 and @has_chosen(first) and @has_chosen(second) { return false }
+  @join(first, second)
+  true
+}
+
 // The number of the merge, counting from 0, that put two different nodes in one group, if any has.
 pub fn Groups.merge_that_joined(self, a: Size, b: Size) -> Int? {
   var earlier = a, later = b, latest: Int? = none

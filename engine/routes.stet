@@ -28,6 +28,20 @@ pub spec fn are_joined(links: [Link], is_up: [Bool], chosen: [Text]) -> Bool {
   every node in chosen { has_route(links, is_up, chosen[0], node) }
 }
 
+// Whether removing the links at these positions leaves some chosen node with no route to the first.
+pub spec fn separates(links: [Link], cut: [Int], chosen: [Text]) -> Bool {
+  not are_joined(links, range_list(0, links.size).map(at => not cut.has(at)), chosen)
+}
+
+pub fn is_cut(links: [Link], cut: [Int], chosen: [Text]) -> Bool {
+  claim result == separates(links, cut, chosen)
+
+  removed = Set.of(cut)
+  is_up = List.filled_by(links.size, at => not removed.has(at))
+  prove is_up == range_list(0, links.size).map(at => not cut.has(at))
+  not joins_all(links, is_up, chosen)
+}
+
 pub fn joins_all(links: [Link], is_up: [Bool], chosen: [Text]) -> Bool {
   require is_up.size == links.size
   claim result == are_joined(links, is_up, chosen)

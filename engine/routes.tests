@@ -12,3 +12,9 @@ test "a node with no links is joined only to itself" {
   expect joins_all(links, [true], ["z", "z"])
   expect not joins_all(links, [true], ["a", "z"])
 }
+
+test "the check on cuts rejects links that leave a way round" {
+  links = [link("a", "b"), link("b", "c"), link("a", "c")]
+  expect is_cut(links, [2, 0], ["a", "c"])
+  expect not is_cut(links, [0, 1], ["a", "c"]) and not is_cut(links, [], ["a", "c"])
+}

@@ -35,6 +35,16 @@ pub fn Network.all_cuts(self) -> List<List<Int>> {
   cuts
 }
 
+pub fn Network.is_minimal_cut(self, cut: [Int]) -> Bool {
+  @is_apart_without(cut) and cut.all(spare => not @is_apart_without(cut.filter(at => at != spare)))
+}
+
+pub fn Network.chance_all_down(self, cut: [Int]) -> F64 {
+  var chance = 1.0
+  for at in cut { chance *= @links[at].failure_probability }
+  chance
+}
+
 pub fn Network.chance_apart(self) -> F64 {
   var total = 0.0
   for down in @all_cuts() {

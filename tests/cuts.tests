@@ -1,0 +1,65 @@
+import connected { Options, estimate }
+import ./model { Network, is_close, link }
+
+test "cuts are given in the caller's links, through series and parallel steps" {
+  links = [link("s", "a", 0.1), link("a", "b", 0.2), link("s", "b", 0.3), link("b", "t", 0.05)]
+  result = estimate(links, ["s", "t"])
+  expect result.cuts.map(cut => cut.links) == [[1, 2], [3], [0, 2]]
+  expect is_close(result.cuts[0].probability, 0.06)
+  expect is_close(result.cuts[0].share, 0.06 / (1.0 - 0.95 * (1.0 - 0.28 * 0.3)))
+}
+
+test "a bridge's four cuts are found, with the short ones first" {
+  network = model.bridge(0.1)
+  found =
+    estimate(network.links, network.chosen, Options { orders: 500 }).cuts.map(cut => cut.links)
+  expect found[..2].sorted() == [[0, 1], [3, 4]] and found[2..].sorted() == [[0, 2, 4], [1, 2, 3]]
+}
+
+test "a cut includes the links across it that are always down, and no others" {
+  links = [link("s", "t", 1.0), link("s", "t", 0.1), link("s", "a", 1.0), link("a", "t", 1.0)]
+  expect estimate(links, ["s", "t"]).cuts.map(cut => cut.links) == [[0, 1, 3]]
+}
+
+test "nodes that are already apart have one certain cut, which is empty if no links lead there" {
+  links = [link("a", "b", 0.1), link("b", "c", 1.0)]
+  expect estimate(links, ["a", "c"]).cuts
+    == [connected.Cut { links: [1], probability: 1.0, share: 1.0 }]
+  expect estimate(links, ["a", "c", "z"]).cuts.map(cut => cut.links.size) == [0]
+}
+
+test "reported cuts separate, have no spare link, can happen, and come in order" (
+  seed: u32,
+  is_meshed: Bool,
+) {
+  network = if is_meshed { model.meshed_network(seed) } else { model.any_network(seed) }
+  max_cuts = Int(seed % 7)
+  result = estimate(network.links, network.chosen, Options { orders: 50, seed, max_cuts })
+  expect result.cuts.size <= max_cuts
+  expect result.cuts.is_empty() == (max_cuts == 0 or result.method == :never_apart)
+  expect Set.of(result.cuts.map(cut => cut.links)).size == result.cuts.size
+  for rank, cut in result.cuts {
+    expect network.is_minimal_cut(cut.links) and cut.links.is_sorted()
+    expect cut.probability > 0.0 and is_close(cut.probability, network.chance_all_down(cut.links))
+    expect is_close(cut.share, cut.probability / result.probability)
+    if rank > 0 {
+      expect cut.probability <= result.cuts[rank - 1].probability * (1.0 + 1e-12)
+    }
+  }
+}
+
+test "without sampling, the reported cuts are the likeliest of all" (seed: u32) {
+  var network = model.any_network(seed)
+  network.links.retain(each => each.failure_probability < 1.0)
+  max_cuts = Int(seed % 7)
+  result = estimate(network.links, network.chosen, Options { orders: 2, max_cuts })
+  if result.method != :simplified { return }
+
+  minimal = network.all_cuts().filter(cut => network.is_minimal_cut(cut))
+  chances = minimal
+    .map(cut => network.chance_all_down(cut))
+    .filter(chance => chance > 0.0)
+    .sorted_by(chance => -chance)
+  expect result.cuts.size == min(max_cuts, chances.size)
+  for rank, cut in result.cuts { expect is_close(cut.probability, chances[rank]) }
+}

@@ -158,9 +158,12 @@ fn sample(simple: Simplified, options: Options, edit ranking: Ranking) -> Estima
     ranking.offer(draw.cut.map(at => simple.core_parts[at]))
   }
 
+  // Where parting is almost certain, noise can take the mean past 1, which the truth never passes.
+  core_rate = max(-tally.log_mean(), 0.0)
+
   // The core is in series with the required parts, so its error only counts while they are up.
   required_rate = simple.required_rate()
-  rate = rates.series(required_rate, -tally.log_mean())
+  rate = rates.series(required_rate, core_rate)
   log_error = tally.log_error() + rates.chance_up(required_rate).ln()
   Estimate {
     ..exact(:sampled, rate),

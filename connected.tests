@@ -70,3 +70,17 @@ test "a meshed network agrees with the model" (seed: u32) {
   network = model.meshed_network(seed)
   expect network.estimate(seed: seed).covers(network.chance_apart())
 }
+
+test "a node that's slow to join either side still counts" {
+  links = [
+    link("s", "a", 1e-8),
+    link("a", "t", 1e-3),
+    link("s", "t", 1e-12),
+    link("b", "a", 0.999),
+    link("b", "s", 0.5),
+    link("b", "t", 0.9),
+  ]
+  network = Network { links, chosen: ["s", "t"] }
+  result = network.estimate(orders: 2000, seed: each(0..5))
+  expect result.covers(network.chance_apart()) and result.relative_error < 0.02
+}

@@ -1,8 +1,14 @@
 // The groups of nodes that have been joined so far (a union-find).
 
-// `merged_by` numbers the merge that gave the node a parent. Paths are never compressed, since that
-// would lose this history.
-type Member { parent: Size, size: Size, has_chosen: Bool, merged_by: Int = Int.max_value() }
+// Time here is the number of merges so far. Paths are never compressed, since that would lose the
+// history that `joined_since` and `chosen_since` read.
+type Member {
+  parent: Size,
+  parent_since: Int = Int.max_value(),
+  size: Size = 1,
+  // Since when the nodes under this one have included a chosen one, if they do.
+  chosen_since: Size?,
+}
 
 pub type Groups {
   members: List<Member>,
@@ -16,8 +22,7 @@ pub fn Groups.new(is_chosen: [Bool]) -> Groups {
   Groups {
     members: List.filled_by(is_chosen.size, node => Member {
       parent: node,
-      size: 1,
-      has_chosen: is_chosen[node],
+      chosen_since: if is_chosen[node] { 0 } else { none },
     }),
     chosen_count: is_chosen.count(flag => flag),
   }
@@ -30,18 +35,26 @@ pub fn Groups.leader(self, node: Size) -> Size {
   at
 }
 
-pub fn Groups.has_chosen(self, node: Size) -> Bool { @members[@leader(node)].has_chosen }
+pub fn Groups.has_chosen(self, node: Size) -> Bool {
+  @members[@leader(node)].chosen_since is not none
+}
 
 pub fn Groups.join(edit self, a: Size, b: Size) {
   var large = @leader(a), small = @leader(b)
   if large == small { return }
   if @members[large].size < @members[small].size { swap(edit large, edit small) }
-  if @members[large].has_chosen and @members[small].has_chosen { @chosen_count -= 1 }
-  @members[small].parent = large
-  @members[small].merged_by = @merge_count
   @merge_count += 1
+  if @has_chosen(small) {
+    if @has_chosen(large) {
+      @chosen_count -= 1
+    } else {
+      @members[large].chosen_since = @merge_count
+    }
+  }
+
+  @members[small].parent = large
+  @members[small].parent_since = @merge_count
   @members[large].size += @members[small].size
-  @members[large].has_chosen = @members[large].has_chosen or @members[small].has_chosen
 }
 
 // Joins two nodes, unless that would put all the chosen nodes together. Then it returns false.
@@ -53,15 +66,29 @@ pub fn Groups.join_unless_final(edit self, a: Size, b: Size) -> Bool {
   true
 }
 
-// The number of the merge, counting from 0, that put two different nodes in one group, if any has.
-pub fn Groups.merge_that_joined(self, a: Size, b: Size) -> Int? {
-  var earlier = a, later = b, latest: Int? = none
+// How many merges it took to put two nodes in one group, if they are in one.
+pub fn Groups.joined_since(self, a: Size, b: Size) -> Int? {
+  var earlier = a, later = b, since = 0
   while earlier != later {
-    if @members[earlier].merged_by > @members[later].merged_by { swap(edit earlier, edit later) }
+    if @members[earlier].parent_since > @members[later].parent_since {
+      swap(edit earlier, edit later)
+    }
+
     if @members[earlier].parent == earlier { return none }
-    latest = @members[earlier].merged_by
+    since = @members[earlier].parent_since
     earlier = @members[earlier].parent
   }
 
-  latest
+  since
+}
+
+// How many merges it took to put a node in a group with a chosen one, if it is in one.
+pub fn Groups.chosen_since(self, node: Size) -> Int? {
+  var at = node, since = 0
+  loop {
+    if @members[at].chosen_since is some(merges) { return max(since, merges) }
+    if @members[at].parent == at { return none }
+    since = @members[at].parent_since
+    at = @members[at].parent
+  }
 }

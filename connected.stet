@@ -6,6 +6,7 @@ pub module
 import random
 import ./engine/cuts { Ranking }
 import ./engine/graph { Graph }
+import ./engine/head_start { HeadStart }
 import ./engine/orders
 import ./engine/rates
 import ./engine/routes { are_joined, is_cut, joins_all, separates }
@@ -152,8 +153,13 @@ fn sample(simple: Simplified, options: Options, edit ranking: Ranking) -> Estima
   claim result.method == :sampled
 
   var rng = random.new(options.seed), tally = Tally.new()
+  start = HeadStart.of(simple.core, edit rng)
   for _ in 0..options.orders {
-    draw = orders.draw(simple.core, edit rng)
+    draw = orders.draw(simple.core, start.splits, edit rng) else {
+      tally.add(-F64.infinity())
+      continue
+    }
+
     tally.add(draw.log_chance)
     ranking.offer(draw.cut.map(at => simple.core_parts[at]))
   }

@@ -35,6 +35,8 @@ pub fn Groups.leader(self, node: Size) -> Size {
   at
 }
 
+pub fn Groups.are_apart(self, a: Size, b: Size) -> Bool { @leader(a) != @leader(b) }
+
 pub fn Groups.has_chosen(self, node: Size) -> Bool {
   @members[@leader(node)].chosen_since is not none
 }

@@ -8,8 +8,9 @@
 // left. The chance of finishing at each stage is then computed too. If orders stopped there, the
 // long ones, which hold most of the probability, would hardly ever be drawn.
 import random
-import ./graph { Graph }
+import ./graph { Edge, Graph }
 import ./groups { Groups }
+import ./head_start { Split }
 import ./lateness
 
 pub data Draw {
@@ -25,38 +26,59 @@ data Stage { onward_rate: F64, finish_rate: F64 }
 
 fn Stage.rate(self) -> F64 { @onward_rate + @finish_rate }
 
-pub fn draw(core: Graph, edit rng: random.Rng) -> Draw {
-  var repairs =
-    List.filled_by(core.edges.size, at => (repair_time(core.edges[at].rate, edit rng), at))
+// Returns none if the head start alone joins the chosen nodes, which only rounding allows.
+pub fn draw(core: Graph, splits: [Split], edit rng: random.Rng) -> Draw? {
+  var groups = Groups.new(core.is_chosen), racing = List<Size>()
+  for at, edge in core.edges {
+    if rng.float() < splits[at].chance_up_early {
+      groups.join(edge.from, edge.to)
+    } else {
+      racing.push(at)
+    }
+  }
+
+  if groups.chosen_count < 2 { return none }
+  racing.retain(at => groups.are_apart(core.edges[at].from, core.edges[at].to))
+  edges = racing.map(at => Edge { ..core.edges[at], rate: splits[at].racing_rate })
+  stages = race(edges, edit groups, edit rng)
+  Draw {
+    log_chance: log_chance_unfinished(stages, edit rng),
+    cut: racing.filter(at => groups.are_apart(core.edges[at].from, core.edges[at].to)),
+  }
+}
+
+// Repairs the edges, which lie between groups, in a random order, and returns that order's stages.
+fn race(edges: [Edge], edit groups: Groups, edit rng: random.Rng) -> List<Stage> {
+  var repairs = edges.map(edge => (repair_time(edge.rate, edit rng), edge))
   repairs.sort_by(((time, _)) => time)
 
   // No repair can finish the joining until the chosen nodes are in just two groups.
-  var groups = Groups.new(core.is_chosen), two_groups_since = 0
-  for (_, at) in repairs {
+  start = groups.merge_count
+  var two_groups_since = start
+  for (_, edge) in repairs {
     if groups.chosen_count > 2 { two_groups_since = groups.merge_count + 1 }
-    _ = groups.join_unless_final(core.edges[at].from, core.edges[at].to)
+    _ = groups.join_unless_final(edge.from, edge.to)
   }
 
   // Note each edge's rate at the last stage where it leads onward and the first where it finishes.
-  var stages = List.filled(groups.merge_count + 1, Stage { onward_rate: 0.0, finish_rate: 0.0 })
-  var cut = List<Size>()
-  for at, edge in core.edges {
-    if groups.joined_since(edge.from, edge.to) is some(stage) {
-      stages[stage - 1].onward_rate += edge.rate
+  var stages =
+    List.filled(groups.merge_count - start + 1, Stage { onward_rate: 0.0, finish_rate: 0.0 })
+  for edge in edges {
+    if groups.joined_since(edge.from, edge.to) is some(merges) {
+      stages[merges - start - 1].onward_rate += edge.rate
       continue
     }
 
-    cut.push(at)
-    since =
-      [edge.from, edge.to].map(end => groups.chosen_since(end) else panic("it was passed over"))
-    stage = max(two_groups_since, max(since[0], since[1]))
+    from = groups.chosen_since(edge.from) else panic("it was passed over")
+    to = groups.chosen_since(edge.to) else panic("it was passed over")
+    stage = max(two_groups_since, max(from, to)) - start
     stages[stage].finish_rate += edge.rate
     if stage > 0 { stages[stage - 1].onward_rate += edge.rate }
   }
 
   for at in reverse 1..stages.size { stages[at - 1].onward_rate += stages[at].onward_rate }
   for at in 1..stages.size { stages[at].finish_rate += stages[at - 1].finish_rate }
-  Draw { log_chance: log_chance_unfinished(stages, edit rng), cut }
+  stages
 }
 
 fn repair_time(rate: F64, edit rng: random.Rng) -> F64 {

@@ -82,3 +82,19 @@ test "a sturdy trunk isn't hidden by a flimsy mesh beside it" {
 test "many routes side by side, with only flimsy links between them" {
   expect_accurate(strip(12, 1, each(0.1, 1e-6), 0.99), 2000, 0.05)
 }
+
+test "well-linked chosen nodes aren't hidden by the poorly linked nodes around them" {
+  q = each(0.05, 1e-6)
+  var network = strip(2, 30, q, q)
+  for column in 0..30 by 6 {
+    network.links.push(link(if column < 15 { "s" } else { "t" }, "0,{column}", q))
+  }
+
+  network.links.append([
+    link("s", "1,9", q),
+    link("t", "1,15", q),
+    link("t", "1,21", q),
+    link("t", "0,27", q),
+  ])
+  expect_accurate(network, 2000, 0.05)
+}

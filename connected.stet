@@ -16,6 +16,9 @@ import ./engine/tally { Tally }
 // A link between two named nodes: `Link { from: "plant", to: "tower", failure_probability: 1e-4 }`.
 pub type Link = routes.Link
 
+// The arithmetic keeps about ten digits, so a sampled answer never claims more.
+const rounding_error = 1e-10
+
 // An error can't be estimated from fewer than two orders.
 pub type OrderCount = Int where it >= 2
 
@@ -164,16 +167,15 @@ fn sample(simple: Simplified, options: Options, edit ranking: Ranking) -> Estima
     ranking.offer(draw.cut.map(at => simple.core_parts[at]))
   }
 
-  // Where parting is almost certain, noise can take the mean past 1, which the truth never passes.
-  core_rate = max(-tally.log_mean(), 0.0)
-
   // The core is in series with the required parts, so its error only counts while they are up.
+  core = tally.summary(log_floor: -start.weakest_rate)
   required_rate = simple.required_rate()
-  rate = rates.series(required_rate, core_rate)
-  log_error = tally.log_error() + rates.chance_up(required_rate).ln()
+  rate = rates.series(required_rate, -core.log_mean)
+  share_of_core = (core.log_mean + rate).exp() * rates.chance_up(required_rate)
+  relative_error = max(core.relative_error * share_of_core, rounding_error)
   Estimate {
     ..exact(:sampled, rate),
-    standard_error: log_error.exp(),
-    relative_error: (log_error + rate).exp(),
+    standard_error: relative_error * rates.chance_down(rate),
+    relative_error,
   }
 }

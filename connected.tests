@@ -5,7 +5,10 @@ fn Network.estimate(self, orders: OrderCount = 500, seed: Int = 0) -> Estimate {
 }
 
 fn Estimate.covers(self, truth: F64) -> Bool {
-  @probability.is_near(truth, 5.0 * @standard_error + 1e-10 * truth)
+  @probability.is_near(
+    truth,
+    if @method == :sampled { 5.0 * @standard_error } else { 1e-11 * truth },
+  )
 }
 
 test "a probability outside 0 to 1 is refused, and so is choosing no nodes" {
@@ -83,4 +86,12 @@ test "a node that's slow to join either side still counts" {
   network = Network { links, chosen: ["s", "t"] }
   result = network.estimate(orders: 2000, seed: each(0..5))
   expect result.covers(network.chance_apart()) and result.relative_error < 0.02
+}
+
+test "a sampled answer that a required link outweighs doesn't claim more digits than it has" {
+  var network = model.bridge(1e-20)
+  network.links.push(link("t", "town", 0.1))
+  network.chosen = ["s", "town"]
+  result = network.estimate()
+  expect result.relative_error == 1e-10 and result.covers(0.1)
 }

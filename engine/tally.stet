@@ -26,14 +26,22 @@ pub fn Tally.add(edit self, log_value: F64) {
   @squared_deviations += deviation * (value - @mean)
 }
 
-pub fn Tally.log_mean(self) -> F64 { @log_unit + @mean.ln() }
+pub data Summary { log_mean: F64, relative_error: F64 }
 
-// Numbers that all agree don't show that the mean is exact, only that the others are rare. So the
-// error also allows for one number that was missed, as large as the largest.
-pub fn Tally.log_error(self) -> F64 {
+// Sums up estimates of a probability that's known to be at least exp(log_floor).
+pub fn Tally.summary(self, log_floor: F64) -> Summary {
   require @count >= 2
 
+  // A mean that noise has taken out of the possible range is nearer the truth at its edge.
+  log_found = @log_unit + @mean.ln()
+  log_mean = log_found.clamp(log_floor, 0.0)
+
+  // Numbers that all agree don't show that the mean is exact, only that the others are rare. So the
+  // error also allows for one number that was missed, as large as the largest.
   count = F64(@count)
   variance = @squared_deviations / (count * (count - 1.0)) + 1.0 / (count * count)
-  @log_unit + variance.ln() / 2.0
+  spread = variance.sqrt() * (@log_unit - log_mean).exp()
+
+  // A mean that's out of range was wrong by at least that much, whatever its spread says.
+  Summary { log_mean, relative_error: max(spread, (log_found - log_mean).expm1().abs()) }
 }

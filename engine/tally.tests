@@ -1,7 +1,22 @@
-test "the mean and error are the textbook's, plus one missed number, at any scale" {
-  log_scale = each(0.0, -5000.0)
+fn tally_of(values: [F64], log_scale: F64 = 0.0) -> Tally {
   var tally = Tally.new()
-  for value in [0.0, 2.0, 1.0, 8.0, 4.0] { tally.add(value.ln() + log_scale) }
-  expect (tally.log_mean() - log_scale).exp().is_near(3.0, 1e-9)
-  expect (tally.log_error() - log_scale).exp().is_near((10.0 / 5.0 + 1.6 * 1.6).sqrt(), 1e-9)
+  for value in values { tally.add(value.ln() + log_scale) }
+  tally
+}
+
+test "the mean and error are the textbook's, plus one missed number, at any scale" {
+  log_scale = each(-3.0, -5000.0)
+  summary = tally_of([0.0, 2.0, 1.0, 8.0, 4.0], log_scale).summary(log_floor: -1e9)
+  expect (summary.log_mean - log_scale).exp().is_near(3.0, 1e-9)
+  expect (summary.relative_error * 3.0).is_near((10.0 / 5.0 + 1.6 * 1.6).sqrt(), 1e-9)
+}
+
+test "a mean far below what's known is raised to it, and its error says so" {
+  summary = tally_of(List.filled(100, each(0.0, 1e-9))).summary(log_floor: 1e-3.ln())
+  expect summary.log_mean == 1e-3.ln() and summary.relative_error.is_near(1.0, 1e-5)
+}
+
+test "a mean is never more than 1" {
+  summary = tally_of(List.filled(100, 1.25)).summary(log_floor: -1.0)
+  expect summary.log_mean == 0.0 and summary.relative_error.is_near(0.25, 1e-9)
 }

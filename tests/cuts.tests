@@ -42,6 +42,7 @@ test "reported cuts separate, have no spare link, can happen, and come in order"
     expect network.is_minimal_cut(cut.links) and cut.links.is_sorted()
     expect cut.probability > 0.0 and is_close(cut.probability, network.chance_all_down(cut.links))
     expect is_close(cut.share, cut.probability / result.probability)
+    expect cut.share <= 1.0 + 1e-12  // The odds can't be lower than those of one cut.
     if rank > 0 {
       expect cut.probability <= result.cuts[rank - 1].probability * (1.0 + 1e-12)
     }

@@ -5,7 +5,8 @@ import ./model { Network, is_close, link }
 // The exact odds, by taking the links in turn and keeping the chance of each way to group the nodes
 // that still matter. A node's label is the first node of its group, or none once it's done with.
 fn chance_apart_by_sweep(network: Network) -> F64 {
-  var names = copy network.chosen
+  var names = Set.of(network.chosen).keys()
+  chosen_count = names.size
   for each in network.links {
     names.push_unique(each.from)
     names.push_unique(each.to)
@@ -29,7 +30,7 @@ fn chance_apart_by_sweep(network: Network) -> F64 {
 
   var total = 0.0
   for labels, chance in chances {
-    if labels[..network.chosen.size].any(label => label != labels[0]) { total += chance }
+    if labels[..chosen_count].any(label => label != labels[0]) { total += chance }
   }
 
   total

@@ -95,3 +95,15 @@ test "a sampled answer that a required link outweighs doesn't claim more digits 
   result = network.estimate()
   expect result.relative_error == 1e-10 and result.covers(0.1)
 }
+
+test "routes so long and flimsy that their chance of working underflows are certain to fail" {
+  var links = List<Link>()
+  for each in model.bridge(0.9).links {
+    stops = [each.from] + List.filled_by(400, at => "{each.from}{each.to}{at}") + [each.to]
+    for at in 1..stops.size { links.push(link(stops[at - 1], stops[at], 0.9)) }
+  }
+
+  chosen: List<Text> = ["s", "t", "a", "b"]
+  result = estimate(links, chosen[..each(2, 4)], Options { orders: 100, max_cuts: 1 })
+  expect result.probability == 1.0 and result.relative_error < 0.02 and result.cuts.size == 1
+}

@@ -64,3 +64,9 @@ test "without sampling, the reported cuts are the likeliest of all" (seed: u32) 
   expect result.cuts.size == min(max_cuts, chances.size)
   for rank, cut in result.cuts { expect is_close(cut.probability, chances[rank]) }
 }
+
+test "a chain of chosen nodes is cut by each link alone, and never by two" {
+  links = [link("a", "b", 0.1), link("b", "c", 0.2)]
+  result = estimate(links, ["a", "c", "b"])
+  expect result.method == :simplified and result.cuts.map(cut => cut.links) == [[1], [0]]
+}

@@ -1,0 +1,68 @@
+// Runs large networks whose odds are known through the package, and prints how long each takes.
+import connected { Link, Options }
+
+data WrongAnswer { name: Text }
+
+fn grid(side: Int, failure_probability: F64) -> List<Link> {
+  var links = List<Link>()
+  for row in 0..side {
+    for column in 0..side {
+      from: Text = "{row},{column}"
+      if row > 0 {
+        links.push(Link { from, to: "{row - 1},{column}", failure_probability })
+      }
+
+      if column > 0 {
+        links.push(Link { from, to: "{row},{column - 1}", failure_probability })
+      }
+    }
+  }
+
+  links
+}
+
+// Two rails from s to t, with a rung between each pair of nodes on them.
+fn ladder(rungs: Int, failure_probability: F64) -> List<Link> {
+  var links = List<Link>()
+  for at in 0..=rungs {
+    for rail in ["left", "right"] {
+      from: Text = if at == 0 { "s" } else { "{rail} {at}" }
+      to: Text = if at == rungs { "t" } else { "{rail} {at + 1}" }
+      links.push(Link { from, to, failure_probability })
+    }
+
+    if at > 0 {
+      links.push(Link { from: "left {at}", to: "right {at}", failure_probability })
+    }
+  }
+
+  links
+}
+
+fn check(name: Str, links: [Link], chosen: [Text], orders: connected.OrderCount, log10_truth: F64) {
+  start = Clock.monotonic()
+  result = connected.estimate(links, chosen, Options { orders })
+  ratio = 10.0.pow(result.log10_probability - log10_truth)
+  accuracy = "{ratio.to_fixed(4)} of the truth, give or take {result.relative_error.to_fixed(4)}"
+  Console.print(
+    "{name}: {links.size} links, {result.method}, {accuracy}, in {Clock.monotonic() - start}"
+  )
+  if not (ratio.is_near(1.0, 4.0 * result.relative_error + 1e-5) and result.relative_error < 0.25) {
+    fail WrongAnswer { name }
+  }
+}
+
+// At these odds, only the smallest cuts count.
+fn main() {
+  q = 1e-9
+  chain =
+    List.filled_by(200_000, at => Link { from: "{at}", to: "{at + 1}", failure_probability: 1e-12 })
+  check("chain", chain, ["0", "200000"], 2, 2e-7.log10())
+  bundle = List.filled(200_000, Link { from: "s", to: "t", failure_probability: 0.1 })
+  check("bundle", bundle, ["s", "t"], 2, -200_000.0)
+  check("grid, two corners", grid(100, q), ["0,0", "99,99"], 10_000, (2.0 * q * q).log10())
+  check("grid, two inner nodes", grid(100, q), ["30,30", "70,70"], 1000, (2.0 * q.powi(4)).log10())
+  everyone = List.filled_by(100 * 100, at => "{at / 100},{at % 100}")
+  check("grid, every node", grid(100, q), everyone, 1000, (4.0 * q * q).log10())
+  check("ladder", ladder(5000, q), ["s", "t"], 1000, (5001.0 * q * q).log10())
+}

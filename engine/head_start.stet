@@ -97,20 +97,25 @@ fn Flow.fill_from(edit self, source: Size) -> F64 {
 
 // Arcs with capacity to spare that lead to the nearest sink. It's empty if there's no such path.
 fn Flow.shortest_path(edit self, source: Size) -> List<Size> {
-  var reached: List<Size> = [source], next = 0
-  while next < reached.size and not @is_sink[reached[next]] {
+  var reached: List<Size> = [source], next = 0, sink: Size? = none
+  while next < reached.size and sink is none {
     for arc in @arcs_from[reached[next]] {
       to = @arcs[arc].to
-      if @arcs[arc].spare > 0.0 and to != source and @reached_by[to] is none {
-        @reached_by[to] = arc
-        reached.push(to)
+      if @arcs[arc].spare == 0.0 or to == source or @reached_by[to] is not none { continue }
+      @reached_by[to] = arc
+      reached.push(to)
+
+      // Stopping at once saves going through all of a hub's arcs for each of its neighbors.
+      if @is_sink[to] {
+        sink = to
+        break
       }
     }
 
     next += 1
   }
 
-  var path = List<Size>(), node = if next < reached.size { reached[next] } else { source }
+  var path = List<Size>(), node = sink else source
   while @reached_by[node] is some(arc) {
     path.push(arc)
     node = @arcs[arc ^ 1].to

@@ -39,6 +39,17 @@ fn ladder(rungs: Int, failure_probability: F64) -> List<Link> {
   links
 }
 
+// A ring, with a spoke from each of its nodes to a hub.
+fn wheel(spokes: Int, failure_probability: F64) -> List<Link> {
+  var links = List<Link>()
+  for at in 0..spokes {
+    links.push(Link { from: "{at}", to: "hub", failure_probability })
+    links.push(Link { from: "{at}", to: "{(at + 1) % spokes}", failure_probability })
+  }
+
+  links
+}
+
 fn check(name: Str, links: [Link], chosen: [Text], orders: connected.OrderCount, log10_truth: F64) {
   start = Clock.monotonic()
   result = connected.estimate(links, chosen, Options { orders })
@@ -65,4 +76,6 @@ fn main() {
   everyone = List.filled_by(100 * 100, at => "{at / 100},{at % 100}")
   check("grid, every node", grid(100, q), everyone, 1000, (4.0 * q * q).log10())
   check("ladder", ladder(5000, q), ["s", "t"], 1000, (5001.0 * q * q).log10())
+  rim = List.filled_by(100_000, at => "{at}")
+  check("wheel, its rim", wheel(rim.size, q), rim, 20, (1e5 * q.powi(3)).log10())
 }

@@ -77,15 +77,13 @@ pub fn estimate(links: [Link], chosen: [Text], options: Options = Options {}) ->
   claim fails
     == (chosen.is_empty() or links.any(link => not 0.0 <= link.failure_probability <= 1.0))
   claim if succeeds { (result.method == :already_apart) == not can_be_joined }
-  claim if succeeds {
-    (result.method == :never_apart) == (can_be_joined and is_surely_joined)
-  }
+  claim if succeeds { (result.method == :never_apart) == is_surely_joined }
 
   claim if succeeds and not can_be_joined {
     result.probability == 1.0 and result.standard_error == 0.0
   }
 
-  claim if succeeds and can_be_joined and is_surely_joined {
+  claim if succeeds and is_surely_joined {
     result.probability == 0.0 and result.standard_error == 0.0
   }
 
@@ -98,6 +96,13 @@ pub fn estimate(links: [Link], chosen: [Text], options: Options = Options {}) ->
   if links.find_where(link => not 0.0 <= link.failure_probability <= 1.0) is some(at) {
     fail :bad_probability(at)
   }
+
+  proof routes.more_links_still_join(
+    links,
+    links.map(link => link.failure_probability == 0.0),
+    links.map(link => link.failure_probability < 1.0),
+    chosen,
+  )
 
   graph = Graph.of(links, chosen)
   if not joins_all(links, links.map(link => link.failure_probability < 1.0), chosen) {

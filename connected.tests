@@ -1,3 +1,4 @@
+import random
 import ./tests/model { Network, is_close, link }
 
 fn Network.estimate(self, orders: OrderCount = 500, seed: Int = 0) -> Estimate {
@@ -41,6 +42,25 @@ test "a network that simplifies completely is answered without sampling" {
   result = estimate(links, ["s", "t"], Options { orders: Int.max_value() })
   expect result.method == :simplified and result.standard_error == 0.0
   expect is_close(result.probability, 1e-6 * (3e-9 - 2e-18))
+}
+
+test "so is any network that's grown by series steps, parallel steps and dead ends" (seed: u32) {
+  var rng = random.new(seed), links: List<Link> = [link("s", "t", 0.1)]
+  for step in 0..rng.below(60) {
+    at = rng.below(links.size)
+    Link { from, to, .. } = copy links[at]
+    links.push(match rng.below(3) {
+      0 => link(to, from, 0.2)
+      1 => link(from, "{step}", 0.3)
+      else => {
+        links[at].to = "{step}"
+        link("{step}", to, 0.4)
+      }
+    })
+  }
+
+  rng.shuffle(edit links)
+  expect estimate(links, ["s", "t"], Options { orders: 2 }).method == :simplified
 }
 
 test "a bridge gets its known answer to within 2%, however rare failure is" {

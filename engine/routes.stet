@@ -173,3 +173,54 @@ proof fn routes_stay_inside(
     }
   }
 }
+
+// Bringing more links up never parts nodes that were joined.
+pub proof fn more_links_still_join(links: [Link], fewer: [Bool], more: [Bool], chosen: [Text]) {
+  require fewer.size == more.size,
+    every at in 0..fewer.size {
+      if fewer[at] { more[at] }
+    }
+
+  claim if are_joined(links, fewer, chosen) { are_joined(links, more, chosen) }
+
+  prove every node in chosen {
+    every hops: Hops {
+      if is_within(links, fewer, chosen[0], node, hops.count) {
+        is_within(links, more, chosen[0], node, hops.count)
+      }
+    }
+  } by {
+    route_survives(links, fewer, more, chosen[0], node, hops.count)
+  }
+}
+
+proof fn route_survives(
+  links: [Link],
+  fewer: [Bool],
+  more: [Bool],
+  start: Str,
+  end: Str,
+  hops: Int,
+) {
+  require fewer.size == more.size,
+    every at in 0..fewer.size {
+      if fewer[at] { more[at] }
+    }
+
+  claim if is_within(links, fewer, start, end, hops) { is_within(links, more, start, end, hops) }
+  decreases hops
+
+  if hops > 0 {
+    prove every link in links {
+      (if is_within(links, fewer, start, link.from, hops - 1) {
+        is_within(links, more, start, link.from, hops - 1)
+      })
+        and (if is_within(links, fewer, start, link.to, hops - 1) {
+          is_within(links, more, start, link.to, hops - 1)
+        })
+    } by {
+      route_survives(links, fewer, more, start, link.from, hops - 1)
+      route_survives(links, fewer, more, start, link.to, hops - 1)
+    }
+  }
+}

@@ -70,3 +70,27 @@ test "a chain of chosen nodes is cut by each link alone, and never by two" {
   result = estimate(links, ["a", "c", "b"])
   expect result.method == :simplified and result.cuts.map(cut => cut.links) == [[1], [0]]
 }
+
+test "sampling finds the likeliest cut, and each that's the only cause of a twentieth of failures" (
+  seed: u32,
+) {
+  network = model.meshed_network(seed)
+  result = estimate(network.links, network.chosen, Options { orders: 1000, seed, max_cuts: 100 })
+  outages = network.all_cuts()
+  minimal = outages.filter(cut => network.is_minimal_cut(cut))
+  expect is_close(
+    result.cuts[0].probability,
+    minimal.map(cut => network.chance_all_down(cut)).max() else 0.0,
+  )
+
+  var chance_alone = Map<List<Int>, F64>()
+  for down in outages {
+    if minimal.filter(cut => cut.all(at => down.has(at))) is [only] {
+      chance_alone.get_or_insert(only, 0.0) += network.chance_of_outage(down)
+    }
+  }
+
+  for cut, chance in chance_alone {
+    expect chance < result.probability / 20.0 or result.cuts.any(found => found.links == cut)
+  }
+}

@@ -45,19 +45,17 @@ pub fn Network.chance_all_down(self, cut: [Int]) -> F64 {
   chance
 }
 
-pub fn Network.chance_apart(self) -> F64 {
-  var total = 0.0
-  for down in @all_cuts() {
-    var chance = 1.0
-    for at, each in @links {
-      chance *= if down.has(at) { each.failure_probability } else { 1.0 - each.failure_probability }
-    }
-
-    total += chance
+// The chance that these links are down and all the others are up.
+pub fn Network.chance_of_outage(self, down: [Int]) -> F64 {
+  var chance = 1.0
+  for at, each in @links {
+    chance *= if down.has(at) { each.failure_probability } else { 1.0 - each.failure_probability }
   }
 
-  total
+  chance
 }
+
+pub fn Network.chance_apart(self) -> F64 { @all_cuts().sum(down => @chance_of_outage(down)) }
 
 pub fn is_close(a: F64, b: F64, relative_tolerance: F64 = 1e-11) -> Bool {
   a.is_near(b, relative_tolerance * b.abs())

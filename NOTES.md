@@ -15,3 +15,14 @@
 4. The true odds are within a few errors of my answer, however rare failure is.
 5. A failure probability that isn't between zero and one is refused, never guessed at.
 6. The same network and seed give me the same answer.
+
+## Other rules
+- Nodes are told apart by their exact names. A chosen name that no link has is a node on its own, so
+  it's already apart from the others, and the cut is empty.
+- One chosen node, or the same one twice, is never apart.
+- A link from a node to itself is allowed, and changes nothing.
+- A link with probability 1 is always down. A cut includes such links where it needs them to separate
+  the network as it was given. A link with probability 0 is never in a cut.
+- Nodes that are already apart get one cut, and nodes that are never apart get none.
+- A sampled answer is never less than the chance of the weakest cut, nor more than one.
+- A sampled answer's error is never zero. It allows for one order that was missed, and for rounding.

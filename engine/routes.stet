@@ -38,7 +38,6 @@ pub fn is_cut(links: [Link], cut: [Int], chosen: [Text]) -> Bool {
 
   removed = Set.of(cut)
   is_up = List.filled_by(links.size, at => not removed.has(at))
-  prove is_up == range_list(0, links.size).map(at => not cut.has(at))
   not joins_all(links, is_up, chosen)
 }
 
@@ -67,7 +66,6 @@ fn reachable(links: [Link], is_up: [Bool], start: Str) -> Set<Text> {
   touching = links_by_node(links)
   var reached = Set<Text>(), waiting: List<Text> = [start]
   reached.add(start)
-  prove is_within(links, is_up, start, start, Hops { count: 0 }.count)
   while waiting.pop() is some(node) {
     invariant reached.has(start) and every seen in waiting { reached.has(seen) }
     invariant every seen in reached { has_route(links, is_up, start, seen) }

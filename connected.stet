@@ -6,6 +6,7 @@ pub module
 import random
 import ./engine/cuts { Ranking }
 import ./engine/graph { Graph }
+import ./engine/groups { Role }
 import ./engine/head_start { HeadStart }
 import ./engine/orders
 import ./engine/rates
@@ -162,8 +163,9 @@ fn sample(simple: Simplified, options: Options, edit ranking: Ranking) -> Estima
 
   var rng = random.new(options.seed), tally = Tally.new()
   start = HeadStart.of(simple.core, edit rng)
+  roles = simple.core.is_chosen.map(flag => if flag { Role.chosen } else { :free })
   for _ in 0..options.orders {
-    draw = orders.draw(simple.core, start.splits, edit rng) else {
+    draw = orders.draw(simple.core, roles, start.splits, edit rng) else {
       tally.add(-F64.infinity())
       continue
     }

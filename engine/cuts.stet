@@ -109,7 +109,7 @@ pub fn complete(graph: Graph, cut: [Size]) -> List<Int> {
   var is_cut = List.filled(graph.edges.size, false)
   for at in cut { is_cut[at] = true }
 
-  var groups = Groups.new(graph.is_chosen)
+  var groups = Groups.without_anchors(graph.is_chosen)
   for at, edge in graph.edges {
     if not is_cut[at] and not edge.is_always_down() { groups.join(edge.from, edge.to) }
   }

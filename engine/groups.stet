@@ -1,4 +1,7 @@
 // The groups of nodes that have been joined so far (a union-find).
+//
+// Some of the chosen nodes may be anchors. The joining is then finished once each of the others has
+// reached an anchor, whether or not the anchors have reached each other.
 
 // Time here is the number of merges so far. Paths are never compressed, since that would lose the
 // history that `joined_since` and `chosen_since` read.
@@ -8,25 +11,40 @@ type Member {
   size: Size = 1,
   // Since when the nodes under this one have included a chosen one, if they do.
   chosen_since: Size?,
+  has_anchor: Bool,
 }
 
 pub type Groups {
   members: List<Member>,
   // How many of the groups hold a chosen node.
   pub readonly chosen_count: Size,
+  // How many of those hold an anchor.
+  pub readonly anchored_count: Size,
   pub readonly merge_count: Size = 0,
 }
 
+// An anchor is a chosen node too.
+pub type Role = free | chosen | anchor
+
 // Starts with each node in a group of its own.
-pub fn Groups.new(is_chosen: [Bool]) -> Groups {
+pub fn Groups.new(roles: [Role]) -> Groups {
   Groups {
-    members: List.filled_by(is_chosen.size, node => Member {
+    members: List.filled_by(roles.size, node => Member {
       parent: node,
-      chosen_since: if is_chosen[node] { 0 } else { none },
+      chosen_since: if roles[node] == :free { none } else { 0 },
+      has_anchor: roles[node] == :anchor,
     }),
-    chosen_count: is_chosen.count(flag => flag),
+    chosen_count: roles.count(role => role != :free),
+    anchored_count: roles.count(role => role == :anchor),
   }
 }
+
+pub fn Groups.without_anchors(is_chosen: [Bool]) -> Groups {
+  Groups.new(is_chosen.map(flag => if flag { Role.chosen } else { :free }))
+}
+
+// How many groups with a chosen node are still to be joined, if all the anchored ones count as one.
+pub fn Groups.side_count(self) -> Int { @chosen_count - max(@anchored_count - 1, 0) }
 
 // The node that stands for this one's group.
 pub fn Groups.leader(self, node: Size) -> Size {
@@ -54,16 +72,25 @@ pub fn Groups.join(edit self, a: Size, b: Size) {
     }
   }
 
+  if @members[small].has_anchor {
+    if @members[large].has_anchor { @anchored_count -= 1 }
+    @members[large].has_anchor = true
+  }
+
   @members[small].parent = large
   @members[small].parent_since = @merge_count
   @members[large].size += @members[small].size
 }
 
-// Joins two nodes, unless that would put all the chosen nodes together. Then it returns false.
+// Joins two nodes, unless that would finish the joining. Then it returns false.
 pub fn Groups.join_unless_final(edit self, a: Size, b: Size) -> Bool {
   (first, second) = (@leader(a), @leader(b))
   if first == second { return true }
-  if @chosen_count == 2 and @has_chosen(first) and @has_chosen(second) { return false }
+  is_final = @side_count() == 2
+    and @has_chosen(first)
+    and @has_chosen(second)
+    and not (@members[first].has_anchor and @members[second].has_anchor)
+  if is_final { return false }
   @join(first, second)
   true
 }

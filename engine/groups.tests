@@ -1,12 +1,12 @@
 type Node = Int where 0 <= it < 6
 
 test "the history agrees with a label for each node after each merge" (
-  is_chosen: [Bool; 6],
+  roles: [Role; 6],
   joins: List<(Node, Node)>,
   a: Node,
   b: Node,
 ) {
-  var groups = Groups.new(is_chosen)
+  var groups = Groups.new(roles)
   var labels: List<Int> = [0, 1, 2, 3, 4, 5]
   var history = List<List<Int>>()
   history.push(labels)
@@ -17,7 +17,9 @@ test "the history agrees with a label for each node after each merge" (
     history.push(labels)
   }
 
-  chosen = [0, 1, 2, 3, 4, 5].filter(node => is_chosen[node])
+  chosen = [0, 1, 2, 3, 4, 5].filter(node => roles[node] != :free)
+  anchors = chosen.filter(node => roles[node] == :anchor)
+  expect groups.anchored_count == Set.of(anchors.map(node => labels[node])).size
   expect groups.chosen_count == Set.of(chosen.map(node => labels[node])).size
   expect groups.joined_since(a, b) == history.find_where(then => then[a] == then[b])
   expect groups.chosen_since(a)

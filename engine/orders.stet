@@ -7,14 +7,17 @@
 // An order passes over each repair that would finish the joining, and goes on until only those are
 // left. The chance of finishing at each stage is then computed too. If orders stopped there, the
 // long ones, which hold most of the probability, would hardly ever be drawn.
+//
+// If there are several anchors, an order only counts the disconnections that leave them joined.
 import random
 import ./graph { Edge, Graph }
-import ./groups { Groups }
+import ./groups { Groups, Role }
 import ./head_start { Split }
 import ./lateness
 
 pub data Draw {
-  // The logarithm of an unbiased estimate of the chance that the chosen nodes are apart.
+  // The logarithm of an unbiased estimate of the chance that the chosen nodes are apart, and the
+  // anchors aren't.
   log_chance: F64,
   // The edges that were passed over, in ascending order. They're a cut with no edge to spare.
   cut: List<Size>,
@@ -26,9 +29,14 @@ data Stage { onward_rate: F64, finish_rate: F64 }
 
 fn Stage.rate(self) -> F64 { @onward_rate + @finish_rate }
 
-// Returns none if the head start alone joins the chosen nodes, which only rounding allows.
-pub fn draw(core: Graph, splits: [Split], edit rng: random.Rng) -> Draw? {
-  var groups = Groups.new(core.is_chosen), racing = List<Size>()
+// An order's stages, and the first of them in which the anchors are all joined.
+data Race { stages: List<Stage>, anchored_since: Size }
+
+// `roles` says which nodes count as chosen. Returns none if the order has nothing to count: it
+// can't join the anchors before it finishes, or the head start alone finishes, which only rounding
+// allows.
+pub fn draw(core: Graph, roles: [Role], splits: [Split], edit rng: random.Rng) -> Draw? {
+  var groups = Groups.new(roles), racing = List<Size>()
   for at, edge in core.edges {
     if rng.float() < splits[at].chance_up_early {
       groups.join(edge.from, edge.to)
@@ -37,27 +45,30 @@ pub fn draw(core: Graph, splits: [Split], edit rng: random.Rng) -> Draw? {
     }
   }
 
-  if groups.chosen_count < 2 { return none }
+  if groups.side_count() < 2 { return none }
   racing.retain(at => groups.are_apart(core.edges[at].from, core.edges[at].to))
   edges = racing.map(at => Edge { ..core.edges[at], rate: splits[at].racing_rate })
-  stages = race(edges, edit groups, edit rng)
+  order = race(edges, edit groups, edit rng)
+  if groups.anchored_count > 1 { return none }
   Draw {
-    log_chance: log_chance_unfinished(stages, edit rng),
+    log_chance: log_chance_unfinished(order.stages, order.anchored_since, edit rng),
     cut: racing.filter(at => groups.are_apart(core.edges[at].from, core.edges[at].to)),
   }
 }
 
 // Repairs the edges, which lie between groups, in a random order, and returns that order's stages.
-fn race(edges: [Edge], edit groups: Groups, edit rng: random.Rng) -> List<Stage> {
+fn race(edges: [Edge], edit groups: Groups, edit rng: random.Rng) -> Race {
   var repairs = edges.map(edge => (repair_time(edge.rate, edit rng), edge))
   repairs.sort_by(((time, _)) => time)
 
-  // No repair can finish the joining until the chosen nodes are in just two groups.
+  // No repair can finish the joining until the chosen nodes are on just two sides.
   start = groups.merge_count
-  var two_groups_since = start
+  var two_sides_since = start, anchored_since = start
   for (_, edge) in repairs {
-    if groups.chosen_count > 2 { two_groups_since = groups.merge_count + 1 }
+    (had_more_sides, had_anchors_apart) = (groups.side_count() > 2, groups.anchored_count > 1)
     _ = groups.join_unless_final(edge.from, edge.to)
+    if had_more_sides { two_sides_since = groups.merge_count }
+    if had_anchors_apart { anchored_since = groups.merge_count }
   }
 
   // Note each edge's rate at the last stage where it leads onward and the first where it finishes.
@@ -71,14 +82,14 @@ fn race(edges: [Edge], edit groups: Groups, edit rng: random.Rng) -> List<Stage>
 
     from = groups.chosen_since(edge.from) else panic("it was passed over")
     to = groups.chosen_since(edge.to) else panic("it was passed over")
-    stage = max(two_groups_since, max(from, to)) - start
+    stage = max(two_sides_since, max(from, to)) - start
     stages[stage].finish_rate += edge.rate
     if stage > 0 { stages[stage - 1].onward_rate += edge.rate }
   }
 
   for at in reverse 1..stages.size { stages[at - 1].onward_rate += stages[at].onward_rate }
   for at in 1..stages.size { stages[at].finish_rate += stages[at - 1].finish_rate }
-  stages
+  Race { stages, anchored_since: anchored_since - start }
 }
 
 fn repair_time(rate: F64, edit rng: random.Rng) -> F64 {
@@ -88,11 +99,21 @@ fn repair_time(rate: F64, edit rng: random.Rng) -> F64 {
 // Terms that are this much smaller than the total, about 1e-11 of it, are lost in its rounding.
 const log_negligible = -25.0
 
-// Adds up, over the stages, the chance of finishing at that stage and being late.
-fn log_chance_unfinished(stages: [Stage], edit rng: random.Rng) -> F64 {
-  first = stages.find_where(stage => stage.finish_rate > 0.0) else return 0.0
+// The chance that at time 1 the order has got to stage `since`, and hasn't finished. This adds up,
+// over the stages, the chance of finishing at that stage and of that being so.
+fn log_chance_unfinished(stages: [Stage], since: Size, edit rng: random.Rng) -> F64 {
   last = stages.find_where(stage => stage.onward_rate == 0.0) else panic("the last stage finishes")
+  if since > last { return -F64.infinity() }
   wait_rates = stages.map(stage => stage.rate())
+  log_too_early = if since == 0 {
+    -F64.infinity()
+  } else {
+    lateness.log_chance_late(wait_rates[..since])
+  }
+
+  first = stages.find_where(stage => stage.finish_rate > 0.0)
+    else return log_difference(0.0, log_too_early)
+
   var log_reached = List.filled(last + 1, 0.0)
   for at in first..last {
     log_reached[at + 1] = log_reached[at] + (stages[at].onward_rate / wait_rates[at]).ln()
@@ -100,12 +121,13 @@ fn log_chance_unfinished(stages: [Stage], edit rng: random.Rng) -> F64 {
 
   // Each term costs as much as the whole order. The last few usually hold the total, so further
   // back, one term that's picked at random stands for a longer and longer block of them.
+  start = max(first, since)
   var log_total = -F64.infinity(), end = last + 1
-  while end > first {
-    block = min(1 + (last + 1 - end) / 8, end - first)
+  while end > start {
+    block = min(1 + (last + 1 - end) / 8, end - start)
     end -= block
     at = end + rng.below(block)
-    log_late = lateness.log_chance_late(wait_rates[..at + 1])
+    log_late = log_difference(lateness.log_chance_late(wait_rates[..at + 1]), log_too_early)
     log_finish = log_reached[at] + (stages[at].finish_rate / wait_rates[at]).ln()
     log_total = log_sum(log_total, F64(block).ln() + log_finish + log_late)
 
@@ -118,4 +140,9 @@ fn log_chance_unfinished(stages: [Stage], edit rng: random.Rng) -> F64 {
 
 fn log_sum(a: F64, b: F64) -> F64 {
   if a == -F64.infinity() { b } else { max(a, b) + (-(a - b).abs()).exp().log1p() }
+}
+
+// It's only by rounding that `b` can be the larger, and the difference is then nothing.
+fn log_difference(a: F64, b: F64) -> F64 {
+  if b >= a { -F64.infinity() } else { a + (-(b - a).expm1()).ln() }
 }

@@ -45,7 +45,8 @@ type Work {
 
 // Merges the ends of edges that never fail, and leaves out the edges that can't matter.
 fn Work.new(graph: Graph) -> Work {
-  var sure = Groups.new(graph.is_chosen), possible = Groups.new(graph.is_chosen)
+  var sure = Groups.without_anchors(graph.is_chosen)
+  var possible = Groups.without_anchors(graph.is_chosen)
   for edge in graph.edges {
     if edge.never_fails() { sure.join(edge.from, edge.to) }
     if not edge.is_always_down() { possible.join(edge.from, edge.to) }

@@ -6,7 +6,6 @@ pub module
 import random
 import ./engine/cuts { Ranking }
 import ./engine/graph { Graph }
-import ./engine/groups { Role }
 import ./engine/head_start { HeadStart }
 import ./engine/orders
 import ./engine/rates
@@ -163,19 +162,24 @@ fn sample(simple: Simplified, options: Options, edit ranking: Ranking) -> Estima
 
   var rng = random.new(options.seed), tally = Tally.new()
   start = HeadStart.of(simple.core, edit rng)
-  roles = simple.core.is_chosen.map(flag => if flag { Role.chosen } else { :free })
-  for _ in 0..options.orders {
-    draw = orders.draw(simple.core, roles, start.splits, edit rng) else {
-      tally.add(-F64.infinity())
-      continue
-    }
+  fractions = start.fractions()
+  for turn, count in head_start.share_out(options.orders, fractions, edit rng) {
+    if count == 0 { continue }
+    case = start.cases[turn]
+    (roles, splits) = (start.roles(simple.core, case), case.splits(simple.core))
+    for _ in 0..count {
+      draw = orders.draw(simple.core, roles, splits, edit rng) else {
+        tally.add(-F64.infinity())
+        continue
+      }
 
-    tally.add(draw.log_chance)
-    ranking.offer(draw.cut.map(at => simple.core_parts[at]))
+      tally.add(draw.log_chance - fractions[turn].ln())
+      ranking.offer(draw.cut.map(at => simple.core_parts[at]))
+    }
   }
 
   // The core is in series with the required parts, so its error only counts while they are up.
-  core = tally.summary(log_floor: -start.weakest_rate)
+  core = tally.summary(log_floor: -start.weakest_rate())
   required_rate = simple.required_rate()
   rate = rates.series(required_rate, -core.log_mean)
   share_of_core = (core.log_mean + rate).exp() * rates.chance_up(required_rate)

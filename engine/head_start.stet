@@ -7,130 +7,141 @@
 // order, and the other is settled by a coin toss before the race. Any split gives the same odds.
 // The racing parts are taken from maximum flows, with rates as capacities, so that every cut keeps
 // at least the weakest cut's rate in the race, and nearly everything else is merged at once.
+//
+// That isn't enough if a chosen node has many routes, and shares them with other chosen nodes. Its
+// own cut is then only left last if its rivals win every one of those races. So the chosen nodes
+// are lined up, and each disconnection is put down to the first one that's apart from those before
+// it. A node with many routes is a case of its own, whose head start comes from its flow alone, so
+// that its rivals' links are mostly up already. The other nodes share one case.
 import random
+import ./flow { Flow }
 import ./graph { Graph }
+import ./groups { Role }
 import ./rates
+
+// With more routes than this, a node is a case of its own. Below it, sharing a case costs little:
+// three nodes that share six routes get an error of 2.5% from 10,000 orders.
+const widest_shared = 6.0
 
 pub data Split { racing_rate: F64, chance_up_early: F64 }
 
-pub data HeadStart {
-  // One for each edge.
-  splits: List<Split>,
-  // The total rate of the weakest cut.
+// The disconnections in which the first `start` nodes of the lineup are joined, and the first `end`
+// aren't.
+pub data Case {
+  start: Size,
+  end: Size,
+  // The total rate of the weakest cut that parts one of its nodes from all those before it.
   weakest_rate: F64,
+  // The edges that race, with their rates.
+  racing: List<(Size, F64)>,
 }
+
+// Each disconnection belongs to just one of the cases.
+pub data HeadStart { lineup: List<Size>, cases: List<Case> }
 
 pub fn HeadStart.of(core: Graph, edit rng: random.Rng) -> HeadStart {
-  // Every cut parts some chosen node from all those before it. In a random order, one of those is
-  // usually near, so most of the searches are short.
-  var chosen = List.filled_by(core.node_count(), node => node).filter(node => core.is_chosen[node])
-  rng.shuffle(edit chosen)
+  // In a random order, one of the nodes before each is usually near, so most searches are short.
+  var lineup = List<Size>()
+  for node, is_chosen in core.is_chosen {
+    if is_chosen { lineup.push(node) }
+  }
 
+  rng.shuffle(edit lineup)
+  var flow = Flow.new(core), wide = Set<Size>()
+  whole = Case.of(core, lineup, 1, lineup.size, edit flow, edit wide)
+  if wide.is_empty() or lineup.size == 2 { return HeadStart { lineup, cases: [whole] } }
+
+  // A case is a run of the lineup, so the wide nodes move to the front.
+  lineup[1..].sort_by(node => not wide.has(node))
+  shared_start = 1 + wide.size
+  flow = Flow.new(core)
+  var cases = List<Case>()
+  for turn in 1..shared_start {
+    cases.push(Case.of(core, lineup, turn, turn + 1, edit flow, edit wide))
+  }
+
+  if shared_start < lineup.size {
+    cases.push(Case.of(core, lineup, shared_start, lineup.size, edit flow, edit wide))
+  }
+
+  HeadStart { lineup, cases }
+}
+
+// `flow` has been through the nodes before `start`. This adds each node with many routes to `wide`.
+fn Case.of(
+  core: Graph,
+  lineup: [Size],
+  start: Size,
+  end: Size,
+  edit flow: Flow,
+  edit wide: Set<Size>,
+) -> Case {
   // An edge's load is the largest fraction of a flow that it has carried.
-  var flow = Flow.new(core)
-  var loads = List.filled(core.edges.size, 0.0)
-  var weakest_rate = F64.infinity()
-  for turn in 1..chosen.size {
-    flow.is_sink[chosen[turn - 1]] = true
-    total = flow.fill_from(chosen[turn])
-    weakest_rate = min(weakest_rate, total)
-    for (at, carried) in flow.drain(core) { loads[at] = max(loads[at], carried / total) }
+  var loads = Map<Size, F64>(), weakest_rate = F64.infinity()
+  for turn in start..end {
+    flow.add_sink(lineup[turn - 1])
+    filled = flow.fill_from(core, lineup[turn])
+    weakest_rate = min(weakest_rate, filled.total)
+    if filled.width > widest_shared { wide.add(lineup[turn]) }
+    for (at, carried) in flow.drain(core) {
+      edit load = loads.get_or_insert(at, 0.0)
+      load = max(load, carried / filled.total)
+    }
   }
 
-  splits = List.filled_by(core.edges.size, at => {
-    rate = core.edges[at].rate
-    racing_rate = min(rate, loads[at] * weakest_rate)
-    Split { racing_rate, chance_up_early: rates.chance_up(rate - racing_rate) }
+  racing = loads.map((at, load) => (at, min(core.edges[at].rate, load * weakest_rate)))
+  Case { start, end, weakest_rate, racing }
+}
+
+// The total rate of the weakest cut of all.
+pub fn HeadStart.weakest_rate(self) -> F64 {
+  @cases.map(case => case.weakest_rate).min() else F64.infinity()
+}
+
+// The fraction of the orders that each case gets. Half go by the chance of its weakest cut. A case
+// can have far more to it than that, so the rest go by how many nodes it has, and to all alike.
+pub fn HeadStart.fractions(self) -> List<F64> {
+  weakest_rate = @weakest_rate()
+  chances = @cases.map(case => rates.chance_down(case.weakest_rate - weakest_rate))
+  total = chances.sum()
+  List.filled_by(@cases.size, at => {
+    of_nodes = F64(@cases[at].end - @cases[at].start) / F64(@lineup.size - 1)
+    0.5 * chances[at] / total + 0.25 * of_nodes + 0.25 / F64(@cases.size)
   })
-
-  HeadStart { splits, weakest_rate }
 }
 
-// One direction of an edge. Edge i has arcs 2i and 2i + 1, so `arc ^ 1` is the way back.
-type Arc { to: Size, spare: F64 }
+// What each node is to a case's orders. Those that come later in the lineup don't count as chosen.
+pub fn HeadStart.roles(self, core: Graph, case: Case) -> List<Role> {
+  var roles = List.filled(core.node_count(), Role.free)
+  for turn in 0..case.end {
+    roles[@lineup[turn]] = if turn < case.start { :anchor } else { :chosen }
+  }
 
-// Maximum flows by shortest augmenting paths (Edmonds and Karp). The library's flows have whole
-// capacities and one sink, and cost the whole graph each time.
-type Flow {
-  arcs: List<Arc>,
-  arcs_from: List<List<Size>>,
-  is_sink: List<Bool>,
-  used_edges: Set<Size> = Set(),
-  // The arc by which the current search reached each node. They're all none between searches.
-  reached_by: List<Size?>,
+  roles
 }
 
-fn Flow.new(core: Graph) -> Flow {
-  var arcs = List<Arc>(), arcs_from = List.filled(core.node_count(), List<Size>())
-  for edge in core.edges {
-    for (from, to) in [(edge.from, edge.to), (edge.to, edge.from)] {
-      arcs_from[from].push(arcs.size)
-      arcs.push(Arc { to, spare: edge.rate })
-    }
-  }
-
-  Flow {
-    arcs,
-    arcs_from,
-    is_sink: List.filled(core.node_count(), false),
-    reached_by: List.filled(core.node_count(), none),
-  }
+// One for each edge.
+pub fn Case.splits(self, core: Graph) -> List<Split> {
+  var splits = core.edges.map(edge => Split.of(edge.rate, 0.0))
+  for (at, racing_rate) in @racing { splits[at] = Split.of(core.edges[at].rate, racing_rate) }
+  splits
 }
 
-// Sends as much as possible from a node to the sinks, and returns how much that is.
-fn Flow.fill_from(edit self, source: Size) -> F64 {
-  var total = 0.0
-  loop {
-    path = @shortest_path(source)
-
-    // Subtracting this leaves an arc with exactly nothing, so rounding can't keep the loop going.
-    amount = path.map(arc => @arcs[arc].spare).min() else return total
-    for arc in path {
-      @arcs[arc].spare -= amount
-      @arcs[arc ^ 1].spare += amount
-      @used_edges.add(arc / 2)
-    }
-
-    total += amount
-  }
+fn Split.of(rate: F64, racing_rate: F64) -> Split {
+  Split { racing_rate, chance_up_early: rates.chance_up(rate - racing_rate) }
 }
 
-// Arcs with capacity to spare that lead to the nearest sink. It's empty if there's no such path.
-fn Flow.shortest_path(edit self, source: Size) -> List<Size> {
-  var reached: List<Size> = [source], next = 0, sink: Size? = none
-  while next < reached.size and sink is none {
-    for arc in @arcs_from[reached[next]] {
-      to = @arcs[arc].to
-      if @arcs[arc].spare == 0.0 or to == source or @reached_by[to] is not none { continue }
-      @reached_by[to] = arc
-      reached.push(to)
-
-      // Stopping at once saves going through all of a hub's arcs for each of its neighbors.
-      if @is_sink[to] {
-        sink = to
-        break
-      }
-    }
-
-    next += 1
+// Splits `count` by fractions that add up to one. Each part is rounded up or down at random, so
+// that it's right on average, even if it's less than one.
+pub fn share_out(count: Int, fractions: [F64], edit rng: random.Rng) -> List<Int> {
+  if fractions.size == 1 { return [count] }
+  var parts = List<Int>(), given = 0, due = rng.float()
+  for at, fraction in fractions {
+    due += fraction * F64(count)
+    end = if at == fractions.size - 1 { count } else { due.floor().to_int_clamped(given, count) }
+    parts.push(end - given)
+    given = end
   }
 
-  var path = List<Size>(), node = sink else source
-  while @reached_by[node] is some(arc) {
-    path.push(arc)
-    node = @arcs[arc ^ 1].to
-  }
-
-  for each in reached { @reached_by[each] = none }
-  path
-}
-
-// Takes the flow out again, and returns how much of it each edge that was used had carried.
-fn Flow.drain(edit self, core: Graph) -> List<(Size, F64)> {
-  replace(edit @used_edges, Set()).map(at => {
-    carried = (@arcs[2 * at].spare - @arcs[2 * at + 1].spare).abs() / 2.0
-    @arcs[2 * at].spare = core.edges[at].rate
-    @arcs[2 * at + 1].spare = core.edges[at].rate
-    (at, carried)
-  })
+  parts
 }

@@ -1,17 +1,59 @@
-import ../tests/model { is_close }
+import ../tests/model { Network, is_close }
+
+// Leaves that share enough spines to be cases of their own, among chosen nodes that aren't.
+fn mixed_network(seed: u32) -> Network {
+  var rng = random.new(seed)
+  var network = model.fabric(rng.between(2, 4), 7, 0.1)
+  for spur in 0..rng.below(3) {
+    network.links.push(model.link("spur {spur}", "spine {spur}", 1e-4))
+    network.chosen.push("spur {spur}")
+  }
+
+  network
+}
 
 test "every cut keeps the weakest cut's rate in the race, and no link's odds change" (seed: u32) {
   network = model.meshed_network(seed)
   core = Graph.of(network.links, network.chosen)
   var rng = random.new(seed)
   start = HeadStart.of(core, edit rng)
+  expect start.cases.size == 1
+  splits = start.cases[0].splits(core)
 
   cuts = network.all_cuts()
   weakest = cuts.map(cut => cut.sum(at => core.edges[at].rate)).min() else 0.0
-  expect is_close(start.weakest_rate, weakest)
-  expect cuts.all(cut => cut.sum(at => start.splits[at].racing_rate) >= weakest * (1.0 - 1e-9))
-  for at, split in start.splits {
+  expect is_close(start.weakest_rate(), weakest)
+  expect cuts.all(cut => cut.sum(at => splits[at].racing_rate) >= weakest * (1.0 - 1e-9))
+  for at, split in splits {
     chance_down = (1.0 - split.chance_up_early) * (-split.racing_rate).exp()
     expect is_close(chance_down, network.links[at].failure_probability, 1e-6)
+  }
+}
+
+test "the cases cover the lineup once, and each gets some of the orders" (seed: u32) {
+  network = mixed_network(seed)
+  var rng = random.new(seed), covered = 1
+  start = HeadStart.of(Graph.of(network.links, network.chosen), edit rng)
+  for case in start.cases {
+    expect case.start == covered and case.end > case.start
+    covered = case.end
+  }
+
+  expect covered == network.chosen.size
+  expect start.lineup.sorted() == List.filled_by(covered, node => node)
+  expect is_close(start.fractions().sum(), 1.0) and start.fractions().all(each => each > 0.04)
+}
+
+test "orders are shared out in full, and fairly on average even where there are too few" {
+  (count, fractions) = (each(2, 7, 1000), [0.05, 0.6, 0.1, 0.25])
+  var rng = random.new(0), totals = [0; 4]
+  for _ in 0..2000 {
+    parts = share_out(count, fractions, edit rng)
+    expect parts.sum() == count
+    for at, part in parts { totals[at] += part }
+  }
+
+  for at, total in totals {
+    expect (F64(total) / 2000.0).is_near(fractions[at] * F64(count), 0.05)
   }
 }

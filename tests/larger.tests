@@ -99,3 +99,10 @@ test "well-linked chosen nodes aren't hidden by the poorly linked nodes around t
   ])
   expect_accurate(network, 2000, 0.05)
 }
+
+test "cases neither miss nor repeat the disconnections that leave three sides or more" {
+  // The sweep needs the links spine by spine.
+  var network = model.fabric(4, 16, each(0.6, 0.68))
+  network.links.sort_by(each => each.to[..])
+  expect_accurate(network, 2000, 0.05)
+}

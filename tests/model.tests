@@ -100,3 +100,14 @@ pub fn meshed_network(seed: u32) -> Network {
     chosen: List.filled_by(rng.between(2, nodes), node => "{node}"),
   }
 }
+
+// Chosen leaves that are each linked to every spine. The links are listed leaf by leaf.
+pub fn fabric(leaves: Size, spines: Size, failure_probability: F64) -> Network {
+  Network {
+    links: List.filled_by(
+      leaves * spines,
+      at => link("leaf {at / spines}", "spine {at % spines}", failure_probability),
+    ),
+    chosen: List.filled_by(leaves, leaf => "leaf {leaf}"),
+  }
+}

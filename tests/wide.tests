@@ -1,0 +1,97 @@
+// Networks whose weakest cuts have dozens of links, so that plain orders never leave them last.
+import connected { Estimate, Options, estimate }
+import random
+import ./model { Network, link }
+
+// The odds of a fabric whose links are listed leaf by leaf. This adds up, for each way to put the
+// leaves on two sides, the chance that no spine is linked to both. It counts an outage twice if it
+// leaves three sides, which is too rare to matter in these tests.
+fn chance_fabric_is_apart(network: Network) -> F64 {
+  leaves = network.chosen.size
+  spines = network.links.size / leaves
+  var total = 0.0
+  for sides in 1..1 << (leaves - 1) {
+    var chance = 1.0
+    for spine in 0..spines {
+      var down = [1.0, 1.0]
+      for leaf in 0..leaves {
+        down[(sides >> leaf) & 1] *= network.links[leaf * spines + spine].failure_probability
+      }
+
+      chance *= down[0] + down[1] - down[0] * down[1]
+    }
+
+    total += chance
+  }
+
+  total
+}
+
+fn expect_accurate(result: Estimate, truth: F64, tolerance: F64) {
+  expect result.method == :sampled and result.relative_error < tolerance
+  expect result.probability.is_near(truth, 4.0 * result.standard_error)
+}
+
+test "eight leaves on 128 spines are eight times as likely to be apart as one is to be cut off" {
+  set_time_limit(120s)
+  network = model.fabric(8, 128, 0.01)
+  result = estimate(network.links, network.chosen, Options { seed: each(0..4) })
+  expect_accurate(result, 8.0 * 0.01.powi(128), 0.01)
+}
+
+test "each leaf's own links are among the likeliest cuts" {
+  (leaves, spines) = each((4, 32), (3, 24))
+  network = model.fabric(leaves, spines, 0.01)
+  result = estimate(network.links, network.chosen)
+  expect result.cuts[..leaves].map(cut => cut.links).sorted()
+    == List.filled_by(leaves, leaf => List.filled_by(spines, spine => leaf * spines + spine))
+  expect_accurate(result, chance_fabric_is_apart(network), 0.01)
+}
+
+test "any fabric gets its odds, with uneven links that are listed in any order" (seed: u32) {
+  var rng = random.new(seed)
+  q = [0.05, 0.01, 1e-4][rng.below(3)]
+  unevenness = [0.0, 0.05, 0.5][rng.below(3)]
+  var network = model.fabric(rng.between(3, 6), rng.between(5, 32), q)
+  for edit each in network.links {
+    each.failure_probability = q.pow(1.0 + unevenness * rng.float())
+  }
+
+  truth = chance_fabric_is_apart(network)
+  rng.shuffle(edit network.links)
+  result = estimate(network.links, network.chosen, Options { orders: 500, seed, max_cuts: 0 })
+  expect result.relative_error < 0.25
+  expect result.probability.is_near(truth, 5.0 * result.standard_error)
+}
+
+test "a wide cut is found when it's around several chosen nodes, and not just one" {
+  // Each leaf is a sturdy ring of three chosen nodes, which share its links to the spines.
+  var network = Network { links: [], chosen: [] }
+  for leaf in 0..4 {
+    for at in 0..3 {
+      network.chosen.push("{leaf}.{at}")
+      network.links.push(link("{leaf}.{at}", "{leaf}.{(at + 1) % 3}", 1e-100))
+    }
+
+    for spine in 0..48 {
+      network.links.push(link("{leaf}.{spine % 3}", "spine {spine}", 0.01))
+    }
+  }
+
+  result = estimate(network.links, network.chosen, Options { orders: 2000, seed: each(0..4) })
+  expect_accurate(result, chance_fabric_is_apart(model.fabric(4, 48, 0.01)), 0.05)
+}
+
+test "wide cuts and narrow ones of the same strength all count" {
+  // Two of the leaves are each on a ring with two more chosen nodes. Any two of a ring's three
+  // links are as likely to be down together as a leaf's 48 are.
+  var network = model.fabric(4, 48, 0.01)
+  for leaf in 0..2 {
+    ring: List<Text> = ["leaf {leaf}", "east {leaf}", "west {leaf}"]
+    network.chosen.extend(ring[1..])
+    for at, node in ring { network.links.push(link(node, ring[(at + 1) % 3], 1e-48)) }
+  }
+
+  result = estimate(network.links, network.chosen, Options { orders: 2000, seed: each(0..4) })
+  expect_accurate(result, 6e-96 + chance_fabric_is_apart(model.fabric(4, 48, 0.01)), 0.05)
+}

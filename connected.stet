@@ -11,7 +11,7 @@ import ./engine/orders
 import ./engine/rates
 import ./engine/routes { are_joined, is_cut, joins_all, separates }
 import ./engine/simplify { Simplified }
-import ./engine/tally { Tally }
+import ./engine/tally { Summary, Tally }
 
 // A link between two named nodes: `Link { from: "plant", to: "tower", failure_probability: 1e-4 }`.
 pub type Link = routes.Link
@@ -178,15 +178,27 @@ fn sample(simple: Simplified, options: Options, edit ranking: Ranking) -> Estima
     }
   }
 
-  // The core is in series with the required parts, so its error only counts while they are up.
-  core = tally.summary(log_floor: -start.weakest_rate())
-  required_rate = simple.required_rate()
+  var core = tally.summary(log_floor: -start.weakest_rate())
+  if start.has_wide_flow {
+    // No way to put the nodes on two sides is likelier to be cut than the weakest.
+    log_ceiling = F64(simple.core.node_count() - 1) * 2.0.ln() - start.weakest_rate()
+    core = core.with_tail_up_to(min(log_ceiling, 0.0))
+  }
+
+  with_required(core, simple.required_rate())
+}
+
+// The core is in series with the required parts, so its error only counts while they are up.
+fn with_required(core: Summary, required_rate: F64) -> Estimate {
   rate = rates.series(required_rate, -core.log_mean)
-  share_of_core = (core.log_mean + rate).exp() * rates.chance_up(required_rate)
-  relative_error = max(core.relative_error * share_of_core, rounding_error)
+  log_share_of_core = core.log_mean + rate + rates.chance_up(required_rate).ln()
+  relative_error = max((core.log_relative_error + log_share_of_core).exp(), rounding_error)
+
+  // Either factor of the error may be too large or too small for a float.
+  log_relative_error = max(core.log_relative_error + log_share_of_core, rounding_error.ln())
   Estimate {
     ..exact(:sampled, rate),
-    standard_error: relative_error * rates.chance_down(rate),
+    standard_error: (log_relative_error - rate).exp(),
     relative_error,
   }
 }

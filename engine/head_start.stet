@@ -37,7 +37,7 @@ pub data Case {
 }
 
 // Each disconnection belongs to just one of the cases.
-pub data HeadStart { lineup: List<Size>, cases: List<Case> }
+pub data HeadStart { lineup: List<Size>, cases: List<Case>, has_wide_flow: Bool }
 
 pub fn HeadStart.of(core: Graph, edit rng: random.Rng) -> HeadStart {
   // In a random order, one of the nodes before each is usually near, so most searches are short.
@@ -49,7 +49,9 @@ pub fn HeadStart.of(core: Graph, edit rng: random.Rng) -> HeadStart {
   rng.shuffle(edit lineup)
   var flow = Flow.new(core), wide = Set<Size>()
   whole = Case.of(core, lineup, 1, lineup.size, edit flow, edit wide)
-  if wide.is_empty() or lineup.size == 2 { return HeadStart { lineup, cases: [whole] } }
+  if wide.is_empty() or lineup.size == 2 {
+    return HeadStart { lineup, cases: [whole], has_wide_flow: not wide.is_empty() }
+  }
 
   // A case is a run of the lineup, so the wide nodes move to the front.
   lineup[1..].sort_by(node => not wide.has(node))
@@ -64,7 +66,7 @@ pub fn HeadStart.of(core: Graph, edit rng: random.Rng) -> HeadStart {
     cases.push(Case.of(core, lineup, shared_start, lineup.size, edit flow, edit wide))
   }
 
-  HeadStart { lineup, cases }
+  HeadStart { lineup, cases, has_wide_flow: true }
 }
 
 // `flow` has been through the nodes before `start`. This adds each node with many routes to `wide`.

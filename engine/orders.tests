@@ -67,5 +67,5 @@ test "an order counts just the disconnections that leave its anchors joined" (se
   truth = network.chance_apart() - anchors.chance_apart()
 
   // A split with no race in it is plain simulation, which can't see less than 1 in 1000.
-  expect found.is_near(truth, 5.0 * (summary.relative_error * found + 1e-3))
+  expect found.is_near(truth, 5.0 * (summary.log_relative_error.exp() * found + 1e-3))
 }

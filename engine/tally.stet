@@ -26,7 +26,7 @@ pub fn Tally.add(edit self, log_value: F64) {
   @squared_deviations += deviation * (value - @mean)
 }
 
-pub data Summary { log_mean: F64, relative_error: F64 }
+pub data Summary { log_mean: F64, log_relative_error: F64 }
 
 // Sums up estimates of a probability that's known to be at least exp(log_floor).
 pub fn Tally.summary(self, log_floor: F64) -> Summary {
@@ -43,5 +43,18 @@ pub fn Tally.summary(self, log_floor: F64) -> Summary {
   spread = variance.sqrt() * (@log_unit - log_mean).exp()
 
   // A mean that's out of range was wrong by at least that much, whatever its spread says.
-  Summary { log_mean, relative_error: max(spread, (log_found - log_mean).expm1().abs()) }
+  Summary { log_mean, log_relative_error: max(spread, (log_found - log_mean).expm1().abs()).ln() }
+}
+
+// With an error above this, a mean rests on fewer than about twenty of its numbers.
+const largest_trusted_error = 0.25
+
+// For numbers that may have a long tail. If only a few of them make up the mean, far larger ones
+// may have been missed, and their spread means nothing. The error then reaches to a known ceiling.
+pub fn Summary.with_tail_up_to(self, log_ceiling: F64) -> Summary {
+  if @log_relative_error <= largest_trusted_error.ln() { return self }
+  headroom = log_ceiling - @log_mean
+  if headroom <= 0.0 { return self }
+  log_gap = headroom + (-(-headroom).expm1()).ln()
+  Summary { ..self, log_relative_error: max(@log_relative_error, log_gap) }
 }

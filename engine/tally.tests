@@ -8,15 +8,24 @@ test "the mean and error are the textbook's, plus one missed number, at any scal
   log_scale = each(-3.0, -5000.0)
   summary = tally_of([0.0, 2.0, 1.0, 8.0, 4.0], log_scale).summary(log_floor: -1e9)
   expect (summary.log_mean - log_scale).exp().is_near(3.0, 1e-9)
-  expect (summary.relative_error * 3.0).is_near((10.0 / 5.0 + 1.6 * 1.6).sqrt(), 1e-9)
+  expect (summary.log_relative_error.exp() * 3.0).is_near((10.0 / 5.0 + 1.6 * 1.6).sqrt(), 1e-9)
 }
 
 test "a mean far below what's known is raised to it, and its error says so" {
   summary = tally_of(List.filled(100, each(0.0, 1e-9))).summary(log_floor: 1e-3.ln())
-  expect summary.log_mean == 1e-3.ln() and summary.relative_error.is_near(1.0, 1e-5)
+  expect summary.log_mean == 1e-3.ln() and summary.log_relative_error.exp().is_near(1.0, 1e-5)
 }
 
 test "a mean is never more than 1" {
   summary = tally_of(List.filled(100, 1.25)).summary(log_floor: -1.0)
-  expect summary.log_mean == 0.0 and summary.relative_error.is_near(0.25, 1e-9)
+  expect summary.log_mean == 0.0 and summary.log_relative_error.exp().is_near(0.25, 1e-9)
+}
+
+test "a mean that rests on a few numbers gets an error that reaches the ceiling" {
+  even = tally_of(List.filled(100, 1e-9)).summary(log_floor: -1e9)
+  expect even.with_tail_up_to(1e-3.ln()) == even
+
+  lopsided = tally_of(List.filled(99, 0.0) + [1e-7]).summary(log_floor: -1e9)
+  expect lopsided.with_tail_up_to(1e-3.ln()).log_relative_error.exp().is_near(999_999.0, 1e-3)
+  expect lopsided.with_tail_up_to(each(1e-9, 1.5e-9).ln()) == lopsided
 }

@@ -156,12 +156,13 @@ fn exact(method: Method, rate: F64) -> Estimate {
   }
 }
 
-// Samples the core, and offers the cut from each order to `ranking`.
+// Samples the core, and offers its weakest cut and the cut from each order to `ranking`.
 fn sample(simple: Simplified, options: Options, edit ranking: Ranking) -> Estimate {
   claim result.method == :sampled
 
   var rng = random.new(options.seed), tally = Tally.new()
   start = HeadStart.of(simple.core, edit rng)
+  ranking.offer(start.weakest_cut(simple.core).map(at => simple.core_parts[at]))
   fractions = start.fractions()
   for turn, count in head_start.share_out(options.orders, fractions, edit rng) {
     if count == 0 { continue }

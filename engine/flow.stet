@@ -34,17 +34,18 @@ pub fn Flow.new(core: Graph) -> Flow {
 pub fn Flow.add_sink(edit self, node: Size) { @is_sink[node] = true }
 
 // `width` is about how many routes the flow takes through nodes that aren't chosen. A route whose
-// links are usually down counts for less than one.
-pub data Filled { total: F64, width: F64 }
+// links are usually down counts for less than one. `side` is the source's side of the weakest cut.
+pub data Filled { total: F64, width: F64, side: List<Size> }
 
 // Sends as much as possible from a node to the sinks.
 pub fn Flow.fill_from(edit self, core: Graph, source: Size) -> Filled {
   var total = 0.0, width = 0.0
   loop {
-    path = @shortest_path(source)
+    Search { path, reached } = take @search(source)
 
     // Subtracting this leaves an arc with exactly nothing, so rounding can't keep the loop going.
-    amount = path.map(arc => @arcs[arc].spare).min() else return Filled { total, width }
+    amount = path.map(arc => @arcs[arc].spare).min()
+      else return Filled { total, width, side: reached }
     for arc in path {
       @arcs[arc].spare -= amount
       @arcs[arc ^ 1].spare += amount
@@ -56,8 +57,10 @@ pub fn Flow.fill_from(edit self, core: Graph, source: Size) -> Filled {
   }
 }
 
-// Arcs with capacity to spare that lead to the nearest sink. It's empty if there's no such path.
-fn Flow.shortest_path(edit self, source: Size) -> List<Size> {
+// `path` is arcs with capacity to spare that lead to the nearest sink, and is empty if none do.
+data Search { path: List<Size>, reached: List<Size> }
+
+fn Flow.search(edit self, source: Size) -> Search {
   var reached: List<Size> = [source], next = 0, sink: Size? = none
   while next < reached.size and sink is none {
     for arc in @arcs_from[reached[next]] {
@@ -83,7 +86,7 @@ fn Flow.shortest_path(edit self, source: Size) -> List<Size> {
   }
 
   for each in reached { @reached_by[each] = none }
-  path
+  Search { path, reached }
 }
 
 // Takes the flow out again, and returns how much of it each edge that was used had carried.

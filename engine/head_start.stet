@@ -16,7 +16,7 @@
 import random
 import ./flow { Flow }
 import ./graph { Graph }
-import ./groups { Role }
+import ./groups { Groups, Role }
 import ./rates
 
 // With more routes than this, a node is a case of its own. Below it, sharing a case costs little:
@@ -32,6 +32,8 @@ pub data Case {
   end: Size,
   // The total rate of the weakest cut that parts one of its nodes from all those before it.
   weakest_rate: F64,
+  // The nodes on one side of that cut.
+  weakest_side: List<Size>,
   // The edges that race, with their rates.
   racing: List<(Size, F64)>,
 }
@@ -79,11 +81,15 @@ fn Case.of(
   edit wide: Set<Size>,
 ) -> Case {
   // An edge's load is the largest fraction of a flow that it has carried.
-  var loads = Map<Size, F64>(), weakest_rate = F64.infinity()
+  var loads = Map<Size, F64>(), weakest_rate = F64.infinity(), weakest_side = List<Size>()
   for turn in start..end {
     flow.add_sink(lineup[turn - 1])
     filled = flow.fill_from(core, lineup[turn])
-    weakest_rate = min(weakest_rate, filled.total)
+    if filled.total < weakest_rate {
+      weakest_rate = filled.total
+      weakest_side = filled.side
+    }
+
     if filled.width > widest_shared { wide.add(lineup[turn]) }
     for (at, carried) in flow.drain(core) {
       edit load = loads.get_or_insert(at, 0.0)
@@ -92,12 +98,29 @@ fn Case.of(
   }
 
   racing = loads.map((at, load) => (at, min(core.edges[at].rate, load * weakest_rate)))
-  Case { start, end, weakest_rate, racing }
+  Case { start, end, weakest_rate, weakest_side, racing }
 }
 
 // The total rate of the weakest cut of all.
 pub fn HeadStart.weakest_rate(self) -> F64 {
   @cases.map(case => case.weakest_rate).min() else F64.infinity()
+}
+
+// The edges of the weakest cut of all, in ascending order, with none to spare.
+pub fn HeadStart.weakest_cut(self, core: Graph) -> List<Size> {
+  weakest = @cases.min_by(case => case.weakest_rate) else return []
+  side = Set.of(weakest.weakest_side)
+  var groups = Groups.without_anchors(core.is_chosen), cut = List<Size>()
+  for edge in core.edges {
+    if side.has(edge.from) == side.has(edge.to) { groups.join(edge.from, edge.to) }
+  }
+
+  // An edge across it can only be spare if its rate has been lost in rounding.
+  for at, edge in core.edges {
+    if not groups.join_unless_final(edge.from, edge.to) { cut.push(at) }
+  }
+
+  cut
 }
 
 // The fraction of the orders that each case gets. Half go by the chance of its weakest cut. A case

@@ -30,6 +30,15 @@ test "every cut keeps the weakest cut's rate in the race, and no link's odds cha
   }
 }
 
+test "the weakest cut is the likeliest, and has no link to spare" (seed: u32) {
+  network = model.meshed_network(seed)
+  core = Graph.of(network.links, network.chosen)
+  var rng = random.new(seed)
+  cut = HeadStart.of(core, edit rng).weakest_cut(core).map(at => Int(at))
+  likeliest = network.all_cuts().map(each => network.chance_all_down(each)).max() else 0.0
+  expect is_close(network.chance_all_down(cut), likeliest) and network.is_minimal_cut(cut)
+}
+
 test "the cases cover the lineup once, and each gets some of the orders" (seed: u32) {
   network = mixed_network(seed)
   var rng = random.new(seed), covered = 1

@@ -127,3 +127,9 @@ test "an infinite relative error of odds that underflow doesn't make the standar
   result = estimate(network.links, network.chosen, Options { orders: 2, max_cuts: 0 })
   expect result.relative_error == F64.infinity() and result.standard_error == 0.0
 }
+
+test "the weakest cut is listed even if no order met it" {
+  network = zigzag(64, 0.1)
+  result = estimate(network.links, network.chosen, Options { orders: 2, seed: each(0..4) })
+  expect model.is_close(result.cuts[0].probability, 1e-128)
+}

@@ -9,7 +9,7 @@ import ./engine/graph { Graph }
 import ./engine/head_start { HeadStart }
 import ./engine/orders
 import ./engine/rates
-import ./engine/routes { are_joined, is_cut, joins_all, separates }
+import ./engine/routes { are_joined, has_none_to_spare, is_minimal_cut, joins_all, separates }
 import ./engine/simplify { Simplified }
 import ./engine/tally { Summary, Tally }
 
@@ -91,6 +91,12 @@ pub fn estimate(links: [Link], chosen: [Text], options: Options = Options {}) ->
     every cut in result.cuts { separates(links, cut.links, chosen) }
   }
 
+  claim if succeeds {
+    every cut in result.cuts {
+      has_none_to_spare(links, cut.links, chosen) and is_ascending(cut.links)
+    }
+  }
+
   // An empty list is surely a mistake, and would otherwise be told that it's perfectly safe.
   if chosen.is_empty() { fail :no_chosen_nodes }
   if links.find_where(link => not 0.0 <= link.failure_probability <= 1.0) is some(at) {
@@ -133,9 +139,14 @@ pub fn estimate(links: [Link], chosen: [Text], options: Options = Options {}) ->
 
 // Every cut that's reported comes through here.
 fn checked_cut(links: [Link], chosen: [Text], take cut: List<Int>, log10_apart: F64) -> Cut {
-  claim separates(links, result.links, chosen)
+  require not chosen.is_empty()
+  claim separates(links, result.links, chosen) and has_none_to_spare(links, result.links, chosen)
+  claim is_ascending(result.links)
 
-  if not is_cut(links, cut, chosen) { panic("a cut that was found separates the chosen nodes") }
+  if not (is_minimal_cut(links, cut, chosen) and is_ascending(cut)) {
+    panic("a cut that was found separates the chosen nodes, and has no link to spare")
+  }
+
   var probability = 1.0, log10_probability = 0.0
   for at in cut {
     probability *= links[at].failure_probability
@@ -143,6 +154,10 @@ fn checked_cut(links: [Link], chosen: [Text], take cut: List<Int>, log10_apart: 
   }
 
   Cut { links: cut, probability, share: 10.0.pow(log10_probability - log10_apart) }
+}
+
+fn is_ascending(positions: [Int]) -> Bool {
+  every at in 1..positions.size { positions[at - 1] < positions[at] }
 }
 
 fn exact(method: Method, rate: F64) -> Estimate {

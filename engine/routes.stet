@@ -1,6 +1,8 @@
 // Says what it means for nodes to be joined, and decides it with a proved search. This works on
 // the caller's own links and names, so that no renumbering lies between the proof and the answer.
 
+part proofs/routes
+
 // A link works in both directions, and fails independently of the others.
 pub data Link { from: Text, to: Text, failure_probability: F64 }
 
@@ -28,17 +30,57 @@ pub spec fn are_joined(links: [Link], is_up: [Bool], chosen: [Text]) -> Bool {
   every node in chosen { has_route(links, is_up, chosen[0], node) }
 }
 
-// Whether removing the links at these positions leaves some chosen node with no route to the first.
-pub spec fn separates(links: [Link], cut: [Int], chosen: [Text]) -> Bool {
-  not are_joined(links, range_list(0, links.size).map(at => not cut.has(at)), chosen)
+// Which links are up once those at these positions are removed.
+pub spec fn up_without(links: [Link], cut: [Int]) -> [Bool] {
+  range_list(0, links.size).map(at => not cut.has(at))
 }
 
-pub fn is_cut(links: [Link], cut: [Int], chosen: [Text]) -> Bool {
-  claim result == separates(links, cut, chosen)
+// Whether removing the links at these positions leaves some chosen node with no route to the first.
+pub spec fn separates(links: [Link], cut: [Int], chosen: [Text]) -> Bool {
+  not are_joined(links, up_without(links, cut), chosen)
+}
+
+// Whether each position is a link's, and putting back that link alone joins the chosen nodes.
+pub spec fn has_none_to_spare(links: [Link], cut: [Int], chosen: [Text]) -> Bool {
+  every at in cut {
+    0 <= at < links.size
+      and are_joined(links, up_without(links, cut).with_item_at(at, true), chosen)
+  }
+}
+
+// A cut has no link to spare just when it leaves the chosen nodes on two sides, and each of its
+// links goes from one side to the other. So two searches do, however many links it has.
+pub fn is_minimal_cut(links: [Link], cut: [Int], chosen: [Text]) -> Bool {
+  require not chosen.is_empty()
+  claim result == (separates(links, cut, chosen) and has_none_to_spare(links, cut, chosen))
 
   removed = Set.of(cut)
   is_up = List.filled_by(links.size, at => not removed.has(at))
-  not joins_all(links, is_up, chosen)
+  prove is_up == up_without(links, cut)
+  touching = links_by_node(links)
+  near = reachable(links, touching, is_up, chosen[0])
+  proof side_decides(links, is_up, near, chosen)
+  other = chosen.first_where(node => not near.has(node)) else return false
+  if cut.is_empty() { return true }
+  far = reachable(links, touching, is_up, other)
+
+  prove every at in cut {
+    if 0 <= at < links.size {
+      are_joined(links, is_up.with_item_at(at, true), chosen)
+        == (crosses(links[at], near, far)
+          and every node in chosen { near.has(node) or far.has(node) })
+    }
+  } by {
+    crossing_joins(links, is_up, near, far, chosen, other, at)
+    joining_crosses(links, is_up, near, far, chosen, other, at)
+  }
+
+  chosen.all(node => near.has(node) or far.has(node))
+    and cut.all(at => 0 <= at < links.size and crosses(links[at], near, far))
+}
+
+fn crosses(link: Link, near: Set<Text>, far: Set<Text>) -> Bool {
+  (near.has(link.from) and far.has(link.to)) or (far.has(link.from) and near.has(link.to))
 }
 
 pub fn joins_all(links: [Link], is_up: [Bool], chosen: [Text]) -> Bool {
@@ -46,24 +88,28 @@ pub fn joins_all(links: [Link], is_up: [Bool], chosen: [Text]) -> Bool {
   claim result == are_joined(links, is_up, chosen)
 
   if chosen.is_empty() { return true }
-  reached = reachable(links, is_up, chosen[0])
-  prove every node in chosen {
-    every hops: Hops {
-      if is_within(links, is_up, chosen[0], node, hops.count) { reached.has(node) }
-    }
-  } by {
-    routes_stay_inside(links, is_up, reached, chosen[0], node, hops.count)
-  }
-
+  reached = reachable(links, links_by_node(links), is_up, chosen[0])
+  proof side_decides(links, is_up, reached, chosen)
   chosen.all(node => reached.has(node))
 }
 
-fn reachable(links: [Link], is_up: [Bool], start: Str) -> Set<Text> {
-  require is_up.size == links.size
-  claim every node in result { has_route(links, is_up, start, node) }
-  claim result.has(start) and is_closed(links, is_up, result)
+// Whether `side` is just the nodes that have a route from `start`.
+spec fn is_side_of(links: [Link], is_up: [Bool], side: Set<Text>, start: Str) -> Bool {
+  side.has(start)
+    and is_closed(links, is_up, side)
+    and every node in side { has_route(links, is_up, start, node) }
+}
 
-  touching = links_by_node(links)
+fn reachable(
+  links: [Link],
+  touching: Map<Text, List<Size>>,
+  is_up: [Bool],
+  start: Str,
+) -> Set<Text> {
+  require is_up.size == links.size
+  proved require lists_ends(touching, links, links.size)
+  claim is_side_of(links, is_up, result, start)
+
   var reached = Set<Text>(), waiting: List<Text> = [start]
   reached.add(start)
   while waiting.pop() is some(node) {
@@ -132,93 +178,5 @@ spec fn lists_ends(touching: Map<Text, List<Size>>, links: [Link], count: Int) -
 spec fn is_closed(links: [Link], is_up: [Bool], side: Set<Text>) -> Bool {
   every at in 0..min(links.size, is_up.size) {
     if is_up[at] { side.has(links[at].from) == side.has(links[at].to) }
-  }
-}
-
-proof fn route_goes_on(links: [Link], is_up: [Bool], start: Str, via: Int, near: Str, far: Str) {
-  require is_up.size == links.size, 0 <= via < links.size, is_up[via]
-  require (links[via].from == near and links[via].to == far)
-    or (links[via].to == near and links[via].from == far)
-  require has_route(links, is_up, start, near)
-  claim has_route(links, is_up, start, far)
-
-  prove every hops: Hops {
-    if is_within(links, is_up, start, near, hops.count) { has_route(links, is_up, start, far) }
-  } by {
-    prove is_within(links, is_up, start, far, Hops { count: max(hops.count, 0) + 1 }.count)
-  }
-}
-
-proof fn routes_stay_inside(
-  links: [Link],
-  is_up: [Bool],
-  side: Set<Text>,
-  start: Str,
-  end: Str,
-  hops: Int,
-) {
-  require is_closed(links, is_up, side), side.has(start)
-  claim if is_within(links, is_up, start, end, hops) { side.has(end) }
-  decreases hops
-
-  if hops > 0 {
-    prove every at in 0..links.size {
-      (if is_within(links, is_up, start, links[at].from, hops - 1) { side.has(links[at].from) })
-        and (if is_within(links, is_up, start, links[at].to, hops - 1) { side.has(links[at].to) })
-    } by {
-      routes_stay_inside(links, is_up, side, start, links[at].from, hops - 1)
-      routes_stay_inside(links, is_up, side, start, links[at].to, hops - 1)
-    }
-  }
-}
-
-// Bringing more links up never parts nodes that were joined.
-pub proof fn more_links_still_join(links: [Link], fewer: [Bool], more: [Bool], chosen: [Text]) {
-  require fewer.size == more.size,
-    every at in 0..fewer.size {
-      if fewer[at] { more[at] }
-    }
-
-  claim if are_joined(links, fewer, chosen) { are_joined(links, more, chosen) }
-
-  prove every node in chosen {
-    every hops: Hops {
-      if is_within(links, fewer, chosen[0], node, hops.count) {
-        is_within(links, more, chosen[0], node, hops.count)
-      }
-    }
-  } by {
-    route_survives(links, fewer, more, chosen[0], node, hops.count)
-  }
-}
-
-proof fn route_survives(
-  links: [Link],
-  fewer: [Bool],
-  more: [Bool],
-  start: Str,
-  end: Str,
-  hops: Int,
-) {
-  require fewer.size == more.size,
-    every at in 0..fewer.size {
-      if fewer[at] { more[at] }
-    }
-
-  claim if is_within(links, fewer, start, end, hops) { is_within(links, more, start, end, hops) }
-  decreases hops
-
-  if hops > 0 {
-    prove every link in links {
-      (if is_within(links, fewer, start, link.from, hops - 1) {
-        is_within(links, more, start, link.from, hops - 1)
-      })
-        and (if is_within(links, fewer, start, link.to, hops - 1) {
-          is_within(links, more, start, link.to, hops - 1)
-        })
-    } by {
-      route_survives(links, fewer, more, start, link.from, hops - 1)
-      route_survives(links, fewer, more, start, link.to, hops - 1)
-    }
   }
 }

@@ -15,6 +15,14 @@ test "a node with no links is joined only to itself" {
 
 test "the check on cuts rejects links that leave a way round" {
   links = [link("a", "b"), link("b", "c"), link("a", "c")]
-  expect is_cut(links, [2, 0], ["a", "c"])
-  expect not is_cut(links, [0, 1], ["a", "c"]) and not is_cut(links, [], ["a", "c"])
+  expect is_minimal_cut(links, [2, 0], ["a", "c"])
+  expect not is_minimal_cut(links, [0, 1], ["a", "c"]) and not is_minimal_cut(links, [], ["a", "c"])
+}
+
+test "it rejects a link to spare, a third side and a position that isn't a link's" {
+  links = [link("a", "b"), link("b", "c"), link("c", "d")]
+  expect is_minimal_cut(links, [1], ["a", "c"])
+  expect not is_minimal_cut(links, [1, 2], ["a", "c"])
+  expect not is_minimal_cut(links, [0, 1], ["a", "b", "c"])
+  expect not is_minimal_cut(links, [1, each(-1, 3)], ["a", "c"])
 }

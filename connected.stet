@@ -69,13 +69,17 @@ Problem is Shown {
 
 // Finds the chance that the chosen nodes are not all joined.
 pub fn estimate(links: [Link], chosen: [Text], options: Options = Options {}) -> Estimate
-    fails Problem {
+    fails Problem uses nothing {
   spec can_be_joined = are_joined(links, links.map(link => link.failure_probability < 1.0), chosen)
   spec is_surely_joined =
     are_joined(links, links.map(link => link.failure_probability == 0.0), chosen)
 
   claim fails
     == (chosen.is_empty() or links.any(link => not 0.0 <= link.failure_probability <= 1.0))
+  claim if fails :bad_probability(at) {
+    0 <= at < links.size and not 0.0 <= links[at].failure_probability <= 1.0
+  }
+
   claim if succeeds { (result.method == :already_apart) == not can_be_joined }
   claim if succeeds { (result.method == :never_apart) == is_surely_joined }
 
@@ -85,6 +89,29 @@ pub fn estimate(links: [Link], chosen: [Text], options: Options = Options {}) ->
 
   claim if succeeds and is_surely_joined {
     result.probability == 0.0 and result.standard_error == 0.0
+  }
+
+  claim if succeeds {
+    0.0 <= result.probability <= 1.0 and result.log10_probability <= 0.0
+  }
+
+  claim if succeeds {
+    result.standard_error >= 0.0 and result.relative_error >= 0.0
+  }
+
+  claim if succeeds {
+    (result.relative_error == 0.0) == (result.method != :sampled)
+  }
+
+  claim if succeeds and result.method != :sampled { result.standard_error == 0.0 }
+
+  claim if succeeds {
+    result.cuts.size <= options.max_cuts
+      and result.cuts.is_empty() == (options.max_cuts == 0 or is_surely_joined)
+  }
+
+  claim if succeeds {
+    every cut in result.cuts { 0.0 <= cut.probability <= 1.0 }
   }
 
   claim if succeeds {
@@ -117,11 +144,20 @@ pub fn estimate(links: [Link], chosen: [Text], options: Options = Options {}) ->
       found.push(checked_cut(links, chosen, cuts.complete(graph, []), 0.0))
     }
 
-    return Estimate { ..exact(:already_apart, 0.0), probability: 1.0, cuts: found }
+    return Estimate {
+      ..exact(:already_apart, 0.0),
+      probability: 1.0,
+      log10_probability: 0.0,
+      cuts: found,
+    }
   }
 
   if joins_all(links, links.map(link => link.failure_probability == 0.0), chosen) {
-    return Estimate { ..exact(:never_apart, F64.infinity()), probability: 0.0 }
+    return Estimate {
+      ..exact(:never_apart, F64.infinity()),
+      probability: 0.0,
+      log10_probability: -F64.infinity(),
+    }
   }
 
   simple = simplify.simplify(graph)
@@ -134,7 +170,20 @@ pub fn estimate(links: [Link], chosen: [Text], options: Options = Options {}) ->
 
   found = ranking.likeliest(simple.required)
     .map(edges => checked_cut(links, chosen, cuts.complete(graph, edges), odds.log10_probability))
+  if not is_in_range(odds) {
+    panic("the odds are a probability, and their error isn't negative")
+  }
+
+  if found.is_empty() and options.max_cuts > 0 { panic("nodes that can be apart have a cut") }
   Estimate { ..odds, cuts: found }
+}
+
+// This is false if any of the numbers is NaN.
+fn is_in_range(odds: Estimate) -> Bool {
+  0.0 <= odds.probability <= 1.0
+    and odds.log10_probability <= 0.0
+    and odds.standard_error >= 0.0
+    and odds.relative_error >= 0.0
 }
 
 // Every cut that's reported comes through here.
@@ -142,6 +191,9 @@ fn checked_cut(links: [Link], chosen: [Text], take cut: List<Int>, log10_apart: 
   require not chosen.is_empty()
   claim separates(links, result.links, chosen) and has_none_to_spare(links, result.links, chosen)
   claim is_ascending(result.links)
+  claim if every link in links { 0.0 <= link.failure_probability <= 1.0 } {
+    0.0 <= result.probability <= 1.0
+  }
 
   if not (is_minimal_cut(links, cut, chosen) and is_ascending(cut)) {
     panic("a cut that was found separates the chosen nodes, and has no link to spare")
@@ -149,6 +201,10 @@ fn checked_cut(links: [Link], chosen: [Text], take cut: List<Int>, log10_apart: 
 
   var probability = 1.0, log10_probability = 0.0
   for at in cut {
+    invariant if every link in links { 0.0 <= link.failure_probability <= 1.0 } {
+      0.0 <= probability <= 1.0
+    }
+
     probability *= links[at].failure_probability
     log10_probability += links[at].failure_probability.log10()
   }
@@ -173,7 +229,8 @@ fn exact(method: Method, rate: F64) -> Estimate {
 
 // Samples the core, and offers its weakest cut and the cut from each order to `ranking`.
 fn sample(simple: Simplified, options: Options, edit ranking: Ranking) -> Estimate {
-  claim result.method == :sampled
+  claim result.method == :sampled and result.relative_error != 0.0
+  claim ranking.limit == old ranking.limit
 
   var rng = random.new(options.seed), tally = Tally.new()
   start = HeadStart.of(simple.core, edit rng)

@@ -17,13 +17,15 @@ data CoreCut { rate: F64, parts: List<Size> }
 
 // Each list of candidates or core cuts has the likeliest first, and at most `limit` items.
 pub type Ranking {
-  limit: Size,
+  pub readonly limit: Size,
   sets: List<EdgeSet> = [],
   by_part: List<List<Candidate>> = [],
   core_cuts: List<CoreCut> = [],
 }
 
 pub fn Ranking.new(simple: Simplified, limit: Size) -> Ranking {
+  claim result.limit == limit
+
   var ranking = Ranking { limit }
   for part in simple.parts {
     candidates: List<Candidate> = match part.shape {
@@ -51,6 +53,8 @@ pub fn Ranking.offer(edit self, take parts: List<Size>) {
 
 // The edges of the likeliest cuts, out of those of the required parts and those that were offered.
 pub fn Ranking.likeliest(take self, required: [Size]) -> List<List<Size>> {
+  claim result.size <= old @limit
+
   var best = List<Candidate>()
   for part in required { best = @either(best, @by_part[part]) }
   for cut in replace(edit @core_cuts, []) {

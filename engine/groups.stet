@@ -22,12 +22,36 @@ pub type Groups {
   pub readonly anchored_count: Size,
   pub readonly merge_count: Size = 0,
 }
+  claim every node, member in @members {
+    member.parent < @members.size
+      and (member.parent == node) == member.is_leader()
+      and (member.chosen_since else 0) <= @merge_count
+  }
+
+  // Going up, each step is a later merge, so there are no cycles.
+  claim every member in @members {
+    member.is_leader()
+      or (0 < member.parent_since <= @merge_count
+        and member.parent_since < @members[member.parent].parent_since)
+  }
+
+  claim @merge_count == @members.count(member => not member.is_leader())
+  claim @chosen_count
+    == @members.count(member => member.is_leader() and member.chosen_since is not none)
+  claim @anchored_count == @members.count(member => member.is_leader() and member.has_anchor)
+  claim @members.size == @members.sum(member => if member.is_leader() { member.size } else { 0 })
+
+spec fn Member.is_leader(self) -> Bool { @parent_since == Int.max_value() }
+
+pub spec fn Groups.node_count(self) -> Int { @members.size }
 
 // An anchor is a chosen node too.
 pub type Role = free | chosen | anchor
 
 // Starts with each node in a group of its own.
 pub fn Groups.new(roles: [Role]) -> Groups {
+  claim result.node_count() == roles.size
+
   Groups {
     members: List.filled_by(roles.size, node => Member {
       parent: node,
@@ -48,24 +72,42 @@ pub fn Groups.side_count(self) -> Int { @chosen_count - max(@anchored_count - 1,
 
 // The node that stands for this one's group.
 pub fn Groups.leader(self, node: Size) -> Size {
+  proved require node < @node_count()
+  claim result < @node_count() and @members[result].is_leader()
+
   var at = node
-  while @members[at].parent != at { at = @members[at].parent }
+  while @members[at].parent != at {
+    invariant at < @members.size
+    decreases Int.max_value() - @members[at].parent_since
+
+    at = @members[at].parent
+  }
+
   at
 }
 
-pub fn Groups.are_apart(self, a: Size, b: Size) -> Bool { @leader(a) != @leader(b) }
+pub fn Groups.are_apart(self, a: Size, b: Size) -> Bool {
+  proved require a < @node_count(), b < @node_count()
+
+  @leader(a) != @leader(b)
+}
 
 pub fn Groups.has_chosen(self, node: Size) -> Bool {
+  proved require node < @node_count()
+
   @members[@leader(node)].chosen_since is not none
 }
 
 pub fn Groups.join(edit self, a: Size, b: Size) {
+  proved require a < @node_count(), b < @node_count()
+  claim @node_count() == (old self).node_count() and @merge_count >= old @merge_count
+
   var large = @leader(a), small = @leader(b)
   if large == small { return }
   if @members[large].size < @members[small].size { swap(edit large, edit small) }
   @merge_count += 1
-  if @has_chosen(small) {
-    if @has_chosen(large) {
+  if @members[small].chosen_since is not none {
+    if @members[large].chosen_since is not none {
       @chosen_count -= 1
     } else {
       @members[large].chosen_since = @merge_count
@@ -84,6 +126,9 @@ pub fn Groups.join(edit self, a: Size, b: Size) {
 
 // Joins two nodes, unless that would finish the joining. Then it returns false.
 pub fn Groups.join_unless_final(edit self, a: Size, b: Size) -> Bool {
+  proved require a < @node_count(), b < @node_count()
+  claim @node_count() == (old self).node_count() and @merge_count >= old @merge_count
+
   (first, second) = (@leader(a), @leader(b))
   if first == second { return true }
   is_final = @side_count() == 2
@@ -97,8 +142,14 @@ pub fn Groups.join_unless_final(edit self, a: Size, b: Size) -> Bool {
 
 // How many merges it took to put two nodes in one group, if they are in one.
 pub fn Groups.joined_since(self, a: Size, b: Size) -> Int? {
+  proved require a < @node_count(), b < @node_count()
+  claim if result is some(merges) { 0 <= merges <= @merge_count }
+
   var earlier = a, later = b, since = 0
   while earlier != later {
+    invariant earlier < @members.size and later < @members.size and 0 <= since <= @merge_count
+    decreases 2 * Int.max_value() - @members[earlier].parent_since - @members[later].parent_since
+
     if @members[earlier].parent_since > @members[later].parent_since {
       swap(edit earlier, edit later)
     }
@@ -113,8 +164,14 @@ pub fn Groups.joined_since(self, a: Size, b: Size) -> Int? {
 
 // How many merges it took to put a node in a group with a chosen one, if it is in one.
 pub fn Groups.chosen_since(self, node: Size) -> Int? {
+  proved require node < @node_count()
+  claim if result is some(merges) { 0 <= merges <= @merge_count }
+
   var at = node, since = 0
   loop {
+    invariant at < @members.size and 0 <= since <= @merge_count
+    decreases Int.max_value() - @members[at].parent_since
+
     if @members[at].chosen_since is some(merges) { return max(since, merges) }
     if @members[at].parent == at { return none }
     since = @members[at].parent_since

@@ -4,6 +4,7 @@
 pub module
 
 import random
+import ./engine/checks { broken }
 import ./engine/cuts { Ranking }
 import ./engine/graph { Graph }
 import ./engine/head_start { HeadStart }
@@ -73,6 +74,9 @@ pub fn estimate(links: [Link], chosen: [Text], options: Options = Options {}) ->
   spec can_be_joined = are_joined(links, links.map(link => link.failure_probability < 1.0), chosen)
   spec is_surely_joined =
     are_joined(links, links.map(link => link.failure_probability == 0.0), chosen)
+
+  claim terminates
+  claim never panics except [broken]
 
   claim fails
     == (chosen.is_empty() or links.any(link => not 0.0 <= link.failure_probability <= 1.0))
@@ -170,11 +174,9 @@ pub fn estimate(links: [Link], chosen: [Text], options: Options = Options {}) ->
 
   found = ranking.likeliest(simple.required)
     .map(edges => checked_cut(links, chosen, cuts.complete(graph, edges), odds.log10_probability))
-  if not is_in_range(odds) {
-    panic("the odds are a probability, and their error isn't negative")
-  }
+  if not is_in_range(odds) { broken(:odds_in_range) }
 
-  if found.is_empty() and options.max_cuts > 0 { panic("nodes that can be apart have a cut") }
+  if found.is_empty() and options.max_cuts > 0 { broken(:some_cut) }
   Estimate { ..odds, cuts: found }
 }
 
@@ -195,9 +197,7 @@ fn checked_cut(links: [Link], chosen: [Text], take cut: List<Int>, log10_apart: 
     0.0 <= result.probability <= 1.0
   }
 
-  if not (is_minimal_cut(links, cut, chosen) and is_ascending(cut)) {
-    panic("a cut that was found separates the chosen nodes, and has no link to spare")
-  }
+  if not (is_minimal_cut(links, cut, chosen) and is_ascending(cut)) { broken(:minimal_cuts) }
 
   var probability = 1.0, log10_probability = 0.0
   for at in cut {
@@ -229,25 +229,32 @@ fn exact(method: Method, rate: F64) -> Estimate {
 
 // Samples the core, and offers its weakest cut and the cut from each order to `ranking`.
 fn sample(simple: Simplified, options: Options, edit ranking: Ranking) -> Estimate {
+  proved require simple.is_valid(), ranking.is_valid(), ranking.part_count() == simple.parts.size
+  claim ranking.is_valid()
   claim result.method == :sampled and result.relative_error != 0.0
   claim ranking.limit == old ranking.limit
 
   var rng = random.new(options.seed), tally = Tally.new()
   start = HeadStart.of(simple.core, edit rng)
-  ranking.offer(start.weakest_cut(simple.core).map(at => simple.core_parts[at]))
+  ranking.offer(simple, start.weakest_cut(simple.core))
   fractions = start.fractions()
-  for turn, count in head_start.share_out(options.orders, fractions, edit rng) {
+  counts = head_start.share_out(options.orders, fractions, edit rng)
+  for turn, count in counts {
+    invariant ranking.is_valid() and tally.count == counts[..turn].sum()
+
     if count == 0 { continue }
     case = start.cases[turn]
     (roles, splits) = (start.roles(simple.core, case), case.splits(simple.core))
-    for _ in 0..count {
+    for done in 0..count {
+      invariant ranking.is_valid() and tally.count == counts[..turn].sum() + done
+
       draw = orders.draw(simple.core, roles, splits, edit rng) else {
         tally.add(-F64.infinity())
         continue
       }
 
       tally.add(draw.log_chance - fractions[turn].ln())
-      ranking.offer(draw.cut.map(at => simple.core_parts[at]))
+      ranking.offer(simple, draw.cut)
     }
   }
 

@@ -1,9 +1,10 @@
 // Turns cuts of the simplified network back into cuts of the original one, and keeps the likeliest.
 //
 // A cut's rate is the total of its edges' rates, so a lower rate means a likelier cut.
-import ./graph { Graph }
+import ./checks { broken }
+import ./graph { Graph, are_below }
 import ./groups { Groups }
-import ./simplify { Simplified }
+import ./simplify { Simplified, are_well_made }
 
 // A set of original edges. Sets share their halves, so that a long run of parallel edges isn't
 // copied at each step.
@@ -18,16 +19,45 @@ data CoreCut { rate: F64, parts: List<Size> }
 // Each list of candidates or core cuts has the likeliest first, and at most `limit` items.
 pub type Ranking {
   pub readonly limit: Size,
+  pub readonly edge_count: Size,
   sets: List<EdgeSet> = [],
   by_part: List<List<Candidate>> = [],
   core_cuts: List<CoreCut> = [],
 }
 
-pub fn Ranking.new(simple: Simplified, limit: Size) -> Ranking {
-  claim result.limit == limit
+// Whether every position in it refers to something.
+pub spec fn Ranking.is_valid(self) -> Bool {
+  are_nested(@sets, @edge_count)
+    and every candidates in @by_part {
+      refer_to(candidates, @sets.size) and (@limit == 0 or candidates.size > 0)
+    }
+    and every cut in @core_cuts { cut.parts.size > 0 and are_below(cut.parts, @by_part.size) }
+}
 
-  var ranking = Ranking { limit }
-  for part in simple.parts {
+pub spec fn Ranking.part_count(self) -> Int { @by_part.size }
+
+spec fn are_nested(sets: [EdgeSet], edge_count: Int) -> Bool {
+  every at, set in sets {
+    match set {
+      :one(edge) => edge < edge_count
+      :union(a, b) => a < at and b < at
+    }
+  }
+}
+
+spec fn refer_to(candidates: [Candidate], set_count: Int) -> Bool {
+  every candidate in candidates { candidate.set < set_count }
+}
+
+pub fn Ranking.new(simple: Simplified, limit: Size) -> Ranking {
+  proved require are_well_made(simple.parts, simple.edge_count)
+  claim result.is_valid() and result.part_count() == simple.parts.size
+  claim result.limit == limit and result.edge_count == simple.edge_count
+
+  var ranking = Ranking { limit, edge_count: simple.edge_count }
+  for done, part in simple.parts {
+    invariant ranking.is_valid() and ranking.part_count() == done
+
     candidates: List<Candidate> = match part.shape {
       :edge(at) => [Candidate { rate: part.rate, set: ranking.add_set(:one(at)) }]
       :series(a, b) => ranking.either(ranking.by_part[a], ranking.by_part[b])
@@ -40,12 +70,18 @@ pub fn Ranking.new(simple: Simplified, limit: Size) -> Ranking {
   ranking
 }
 
-// Considers a cut of the core. The same cut has to list its parts in the same order each time.
-pub fn Ranking.offer(edit self, take parts: List<Size>) {
+// Considers a cut of the core. The same cut has to list its edges in the same order each time.
+pub fn Ranking.offer(edit self, simple: Simplified, core_edges: [Size]) {
+  proved require @is_valid(), simple.is_valid(), @part_count() == simple.parts.size
+  proved require are_below(core_edges, simple.core.edges.size)
+  claim @is_valid()
+
+  if core_edges.is_empty() { broken(:minimal_cuts) }
   if @limit == 0 { return }
+  parts = core_edges.map(at => simple.core_parts[at])
   cut = CoreCut { rate: parts.sum(part => @by_part[part][0].rate), parts }
   start = @core_cuts.partition_point(known => known.rate < cut.rate)
-  end = @core_cuts.partition_point(known => known.rate <= cut.rate)
+  end = start + @core_cuts[start..].partition_point(known => known.rate <= cut.rate)
   if end == @limit or @core_cuts[start..end].has(cut) { return }
   @core_cuts.insert(end, cut)
   @core_cuts.truncate(@limit)
@@ -53,13 +89,27 @@ pub fn Ranking.offer(edit self, take parts: List<Size>) {
 
 // The edges of the likeliest cuts, out of those of the required parts and those that were offered.
 pub fn Ranking.likeliest(take self, required: [Size]) -> List<List<Size>> {
+  proved require @is_valid(), are_below(required, @part_count())
   claim result.size <= old @limit
+  claim every edges in result { are_below(edges, old @edge_count) }
 
   var best = List<Candidate>()
-  for part in required { best = @either(best, @by_part[part]) }
+  for part in required {
+    invariant refer_to(best, @sets.size) and best.size <= @limit
+
+    best = @either(best, @by_part[part])
+  }
+
   for cut in replace(edit @core_cuts, []) {
+    invariant @is_valid() and refer_to(best, @sets.size) and best.size <= @limit
+
     var ways = copy @by_part[cut.parts[0]]
-    for part in cut.parts[1..] { ways = @both(ways, @by_part[part]) }
+    for part in cut.parts[1..] {
+      invariant @is_valid() and refer_to(best, @sets.size) and refer_to(ways, @sets.size)
+
+      ways = @both(ways, @by_part[part])
+    }
+
     best = @either(best, ways)
   }
 
@@ -73,6 +123,9 @@ fn Ranking.add_set(edit self, set: EdgeSet) -> Size {
 
 // Parts in series are cut by cutting either one.
 fn Ranking.either(self, a: [Candidate], b: [Candidate]) -> List<Candidate> {
+  proved require refer_to(a, @sets.size), refer_to(b, @sets.size)
+  claim refer_to(result, @sets.size) and result.size == min(a.size + b.size, @limit)
+
   var all = copy a
   all.extend(b)
   all.sort_by(candidate => candidate.rate)
@@ -82,22 +135,53 @@ fn Ranking.either(self, a: [Candidate], b: [Candidate]) -> List<Candidate> {
 
 // Parts in parallel are cut by cutting both.
 fn Ranking.both(edit self, a: [Candidate], b: [Candidate]) -> List<Candidate> {
+  proved require @is_valid(), refer_to(a, @sets.size), refer_to(b, @sets.size)
+  claim @is_valid() and @sets.size >= old @sets.size and refer_to(result, @sets.size)
+  claim if @limit > 0 and a.size > 0 and b.size > 0 { result.size > 0 }
+
   var pairs = List<(Candidate, Candidate)>()
   for rank, left in a {
+    invariant every pair in pairs { pair.0.set < @sets.size and pair.1.set < @sets.size }
+    invariant if @limit > 0 and rank > 0 and b.size > 0 { pairs.size > 0 }
+
     // At least (i + 1) * (j + 1) pairs are as likely as pair (i, j), so the rest can't get in.
     for right in b.first_items(@limit / (rank + 1)) { pairs.push((left, right)) }
   }
 
   pairs.sort_by(((left, right)) => left.rate + right.rate)
-  pairs.first_items(@limit).map(((left, right)) => Candidate {
-    rate: left.rate + right.rate,
-    set: @add_set(:union(left.set, right.set)),
-  })
+  var candidates = List<Candidate>()
+  for done, (left, right) in pairs.first_items(@limit) {
+    invariant are_nested(@sets, @edge_count) and @sets.size >= old @sets.size
+    invariant refer_to(candidates, @sets.size) and candidates.size == done
+
+    set = @add_set(:union(left.set, right.set))
+    candidates.push(Candidate { rate: left.rate + right.rate, set })
+  }
+
+  candidates
+}
+
+// How many sets have to be visited to list this one's edges.
+spec fn visits(sets: [EdgeSet], set: Int) -> Int {
+  claim result >= 1
+  decreases set
+
+  if 0 <= set < sets.size and sets[set] is :union(a, b) and a < set and b < set {
+    1 + visits(sets, a) + visits(sets, b)
+  } else {
+    1
+  }
 }
 
 fn Ranking.edges_of(self, set: Size) -> List<Size> {
+  proved require are_nested(@sets, @edge_count), set < @sets.size
+  claim are_below(result, @edge_count)
+
   var edges = List<Size>(), waiting: List<Size> = [set]
   while waiting.pop() is some(next) {
+    invariant are_below(edges, @edge_count) and are_below(waiting, @sets.size)
+    decreases waiting.sum(each => visits(@sets, each))
+
     match @sets[next] {
       :one(at) => edges.push(at)
       :union(a, b) => waiting.extend([a, b])
@@ -110,16 +194,22 @@ fn Ranking.edges_of(self, set: Size) -> List<Size> {
 // Simplifying leaves out the edges that are always down, but a cut has to separate the network as
 // it was given. This adds those that are needed for that, and sorts the edges.
 pub fn complete(graph: Graph, cut: [Size]) -> List<Int> {
+  proved require graph.is_valid(), are_below(cut, graph.edges.size)
+
   var is_cut = List.filled(graph.edges.size, false)
   for at in cut { is_cut[at] = true }
 
   var groups = Groups.without_anchors(graph.is_chosen)
   for at, edge in graph.edges {
+    invariant groups.node_count() == graph.node_count()
+
     if not is_cut[at] and not edge.is_always_down() { groups.join(edge.from, edge.to) }
   }
 
   var edges = List<Int>()
   for at, edge in graph.edges {
+    invariant groups.node_count() == graph.node_count()
+
     if is_cut[at] or (edge.is_always_down() and not groups.join_unless_final(edge.from, edge.to)) {
       edges.push(at)
     }

@@ -15,7 +15,7 @@
 // that its rivals' links are mostly up already. The other nodes share one case.
 import random
 import ./flow { Flow }
-import ./graph { Graph }
+import ./graph { Graph, are_below }
 import ./groups { Groups, Role }
 import ./rates
 
@@ -41,26 +41,44 @@ pub data Case {
 // Each disconnection belongs to just one of the cases.
 pub data HeadStart { lineup: List<Size>, cases: List<Case>, has_wide_flow: Bool }
 
+// Whether every position in it refers to something.
+pub spec fn HeadStart.fits(self, core: Graph) -> Bool {
+  are_below(@lineup, core.is_chosen.size)
+    and every case in @cases { case.end <= @lineup.size and case.fits(core) }
+}
+
+pub spec fn Case.fits(self, core: Graph) -> Bool {
+  every racer in @racing { racer.0 < core.edges.size }
+}
+
 pub fn HeadStart.of(core: Graph, edit rng: random.Rng) -> HeadStart {
+  proved require core.is_valid()
+  claim result.fits(core) and result.cases.size > 0
+
   // In a random order, one of the nodes before each is usually near, so most searches are short.
   var lineup = List<Size>()
   for node, is_chosen in core.is_chosen {
+    invariant are_below(lineup, core.node_count())
+
     if is_chosen { lineup.push(node) }
   }
 
   rng.shuffle(edit lineup)
   var flow = Flow.new(core), wide = Set<Size>()
   whole = Case.of(core, lineup, 1, lineup.size, edit flow, edit wide)
-  if wide.is_empty() or lineup.size == 2 {
+  if wide.is_empty() or lineup.size <= 2 {
     return HeadStart { lineup, cases: [whole], has_wide_flow: not wide.is_empty() }
   }
 
   // A case is a run of the lineup, so the wide nodes move to the front.
   lineup[1..].sort_by(node => not wide.has(node))
-  shared_start = 1 + wide.size
+  shared_start = 1 + lineup[1..].count(node => wide.has(node))
   flow = Flow.new(core)
   var cases = List<Case>()
   for turn in 1..shared_start {
+    invariant flow.fits(core) and cases.size == turn - 1
+    invariant every case in cases { case.end <= lineup.size and case.fits(core) }
+
     cases.push(Case.of(core, lineup, turn, turn + 1, edit flow, edit wide))
   }
 
@@ -80,10 +98,18 @@ fn Case.of(
   edit flow: Flow,
   edit wide: Set<Size>,
 ) -> Case {
+  proved require flow.fits(core),
+    are_below(lineup, core.node_count()),
+    start > 0,
+    end <= lineup.size
+  claim flow.fits(core) and result.fits(core) and result.start == start and result.end == end
+
   // An edge's load is the largest fraction of a flow that it has carried.
   var loads = Map<Size, F64>(), weakest_rate = F64.infinity(), weakest_side = List<Size>()
   for turn in start..end {
-    flow.add_sink(lineup[turn - 1])
+    invariant flow.fits(core) and every at, _ in loads { at < core.edges.size }
+
+    flow.add_sink(core, lineup[turn - 1])
     filled = flow.fill_from(core, lineup[turn])
     if filled.total < weakest_rate {
       weakest_rate = filled.total
@@ -92,6 +118,8 @@ fn Case.of(
 
     if filled.width > widest_shared { wide.add(lineup[turn]) }
     for (at, carried) in flow.drain(core) {
+      invariant every edge, _ in loads { edge < core.edges.size }
+
       edit load = loads.get_or_insert(at, 0.0)
       load = max(load, carried / filled.total)
     }
@@ -108,15 +136,22 @@ pub fn HeadStart.weakest_rate(self) -> F64 {
 
 // The edges of the weakest cut of all, in ascending order, with none to spare.
 pub fn HeadStart.weakest_cut(self, core: Graph) -> List<Size> {
+  proved require core.is_valid()
+  claim are_below(result, core.edges.size)
+
   weakest = @cases.min_by(case => case.weakest_rate) else return []
   side = Set.of(weakest.weakest_side)
   var groups = Groups.without_anchors(core.is_chosen), cut = List<Size>()
   for edge in core.edges {
+    invariant groups.node_count() == core.node_count()
+
     if side.has(edge.from) == side.has(edge.to) { groups.join(edge.from, edge.to) }
   }
 
   // An edge across it can only be spare if its rate has been lost in rounding.
   for at, edge in core.edges {
+    invariant groups.node_count() == core.node_count() and are_below(cut, core.edges.size)
+
     if not groups.join_unless_final(edge.from, edge.to) { cut.push(at) }
   }
 
@@ -126,6 +161,8 @@ pub fn HeadStart.weakest_cut(self, core: Graph) -> List<Size> {
 // The fraction of the orders that each case gets. Half go by the chance of its weakest cut. A case
 // can have far more to it than that, so the rest go by how many nodes it has, and to all alike.
 pub fn HeadStart.fractions(self) -> List<F64> {
+  claim result.size == @cases.size
+
   weakest_rate = @weakest_rate()
   chances = @cases.map(case => rates.chance_down(case.weakest_rate - weakest_rate))
   total = chances.sum()
@@ -137,6 +174,9 @@ pub fn HeadStart.fractions(self) -> List<F64> {
 
 // What each node is to a case's orders. Those that come later in the lineup don't count as chosen.
 pub fn HeadStart.roles(self, core: Graph, case: Case) -> List<Role> {
+  proved require @fits(core), case.end <= @lineup.size
+  claim result.size == core.node_count()
+
   var roles = List.filled(core.node_count(), Role.free)
   for turn in 0..case.end {
     roles[@lineup[turn]] = if turn < case.start { :anchor } else { :chosen }
@@ -147,6 +187,9 @@ pub fn HeadStart.roles(self, core: Graph, case: Case) -> List<Role> {
 
 // One for each edge.
 pub fn Case.splits(self, core: Graph) -> List<Split> {
+  proved require @fits(core)
+  claim result.size == core.edges.size
+
   var splits = core.edges.map(edge => Split.of(edge.rate, 0.0))
   for (at, racing_rate) in @racing { splits[at] = Split.of(core.edges[at].rate, racing_rate) }
   splits
@@ -159,9 +202,17 @@ fn Split.of(rate: F64, racing_rate: F64) -> Split {
 // Splits `count` by fractions that add up to one. Each part is rounded up or down at random, so
 // that it's right on average, even if it's less than one.
 pub fn share_out(count: Int, fractions: [F64], edit rng: random.Rng) -> List<Int> {
+  require count >= 0, not fractions.is_empty()
+  claim result.size == fractions.size and result.sum() == count
+  claim every part in result { part >= 0 }
+
   if fractions.size == 1 { return [count] }
   var parts = List<Int>(), given = 0, due = rng.float()
   for at, fraction in fractions {
+    invariant parts.size == at and parts.sum() == given and 0 <= given <= count
+    invariant every part in parts { part >= 0 }
+    invariant at < fractions.size or given == count
+
     due += fraction * F64(count)
     end = if at == fractions.size - 1 { count } else { due.floor().to_int_clamped(given, count) }
     parts.push(end - given)

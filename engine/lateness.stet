@@ -8,6 +8,7 @@
 // along a hyperbola through the saddle point of f, where almost nothing cancels. That keeps about
 // ten digits however small the chance is, in time proportional to the number of waits.
 import math { pi }
+import ./checks { broken }
 
 // The hyperbola's arms lean 22.5 degrees from the vertical, midway between the directions in which
 // f stops decaying. With this step, the trapezoid rule's error is then about exp(-30).
@@ -17,6 +18,9 @@ const negligible_term = 1e-14
 
 // A product of this many factors can't overflow or underflow.
 const factors_per_chunk = 48
+
+// Bisection runs out of floats, and the hyperbola overflows, in fewer steps than this.
+const most_steps = 10_000
 
 data Complex { re: F64, im: F64 }
 
@@ -34,7 +38,7 @@ pub fn log_chance_late(rates: [F64]) -> F64 {
   saddle = if is_usually_late {
     find_saddle(rates, low: -F64(rates.size + 2), high: 0.0)
   } else {
-    find_saddle(rates, low: 0.0, high: rates.min() else panic("there's a rate"))
+    find_saddle(rates, low: 0.0, high: rates.min() else never)
   }
 
   log_height = -saddle - saddle.abs().ln() + rates.sum(rate => (rate / (rate - saddle)).ln())
@@ -46,7 +50,7 @@ pub fn log_chance_late(rates: [F64]) -> F64 {
 // is a pole at `high`. Any point would give the same integral, so a near miss does no harm.
 fn find_saddle(rates: [F64], low: F64, high: F64) -> F64 {
   var below = low, above = high, at = high - min(1.0, (high - low) / 2.0)
-  loop {
+  for _ in 0..most_steps {
     var slope = -1.0 - 1.0 / at, curvature = 1.0 / (at * at)
     for rate in rates {
       nearness = 1.0 / (rate - at)
@@ -54,12 +58,13 @@ fn find_saddle(rates: [F64], low: F64, high: F64) -> F64 {
       curvature += nearness * nearness
     }
 
-    if slope.is_nan() { panic("the rates are finite") }
     if slope * slope < 0.01 * curvature { return at }
     if slope > 0.0 { above = at } else { below = at }
     next = at - slope / curvature
     at = if below < next < above { next } else { (below + above) / 2.0 }
   }
+
+  broken(:saddle_found)
 }
 
 // The integral of f(s) / f(saddle) along the hyperbola, over 2 pi i. The lower arm mirrors the
@@ -71,7 +76,7 @@ fn relative_integral(rates: [F64], saddle: F64) -> F64 {
   width = 1.0 / nearness.sum(each => each * each).sqrt()
 
   var total = 0.5, along = step
-  loop {
+  for _ in 0..most_steps {
     (sinh, cosh) = (along.sinh(), along.cosh())
     offset = Complex { re: width * lean * (cosh - 1.0), im: width * sinh }
     term = relative_height(nearness, offset).times(Complex { re: lean * sinh, im: cosh })
@@ -79,6 +84,8 @@ fn relative_integral(rates: [F64], saddle: F64) -> F64 {
     if not term.re.abs() + term.im.abs() > negligible_term { return total * width * step / pi }
     along += step
   }
+
+  broken(:integral_fades)
 }
 
 // f(saddle + offset) / f(saddle), which is exp(-offset) / product of (1 - offset * nearness).

@@ -10,7 +10,8 @@
 //
 // If there are several anchors, an order only counts the disconnections that leave them joined.
 import random
-import ./graph { Edge, Graph }
+import ./checks { broken }
+import ./graph { Edge, Graph, are_among, are_below }
 import ./groups { Groups, Role }
 import ./head_start { Split }
 import ./lateness
@@ -36,8 +37,13 @@ data Race { stages: List<Stage>, anchored_since: Size }
 // can't join the anchors before it finishes, or the head start alone finishes, which only rounding
 // allows.
 pub fn draw(core: Graph, roles: [Role], splits: [Split], edit rng: random.Rng) -> Draw? {
+  proved require core.is_valid(), roles.size == core.node_count(), splits.size == core.edges.size
+  claim if result is some(drawn) { are_below(drawn.cut, core.edges.size) }
+
   var groups = Groups.new(roles), racing = List<Size>()
   for at, edge in core.edges {
+    invariant groups.node_count() == core.node_count() and are_below(racing, core.edges.size)
+
     if rng.float() < splits[at].chance_up_early {
       groups.join(edge.from, edge.to)
     } else {
@@ -58,6 +64,9 @@ pub fn draw(core: Graph, roles: [Role], splits: [Split], edit rng: random.Rng) -
 
 // Repairs the edges, which lie between groups, in a random order, and returns that order's stages.
 fn race(edges: [Edge], edit groups: Groups, edit rng: random.Rng) -> Race {
+  proved require are_among(edges, groups.node_count())
+  claim groups.node_count() == (old groups).node_count()
+
   var repairs = edges.map(edge => (repair_time(edge.rate, edit rng), edge))
   repairs.sort_by(((time, _)) => time)
 
@@ -65,6 +74,10 @@ fn race(edges: [Edge], edit groups: Groups, edit rng: random.Rng) -> Race {
   start = groups.merge_count
   var two_sides_since = start, anchored_since = start
   for (_, edge) in repairs {
+    invariant groups.node_count() == (old groups).node_count()
+    invariant start <= two_sides_since <= groups.merge_count
+    invariant start <= anchored_since <= groups.merge_count
+
     (had_more_sides, had_anchors_apart) = (groups.side_count() > 2, groups.anchored_count > 1)
     _ = groups.join_unless_final(edge.from, edge.to)
     if had_more_sides { two_sides_since = groups.merge_count }
@@ -76,12 +89,13 @@ fn race(edges: [Edge], edit groups: Groups, edit rng: random.Rng) -> Race {
     List.filled(groups.merge_count - start + 1, Stage { onward_rate: 0.0, finish_rate: 0.0 })
   for edge in edges {
     if groups.joined_since(edge.from, edge.to) is some(merges) {
+      if merges <= start { broken(:merge_history) }
       stages[merges - start - 1].onward_rate += edge.rate
       continue
     }
 
-    from = groups.chosen_since(edge.from) else panic("it was passed over")
-    to = groups.chosen_since(edge.to) else panic("it was passed over")
+    from = groups.chosen_since(edge.from) else broken(:merge_history)
+    to = groups.chosen_since(edge.to) else broken(:merge_history)
     stage = max(two_sides_since, max(from, to)) - start
     stages[stage].finish_rate += edge.rate
     if stage > 0 { stages[stage - 1].onward_rate += edge.rate }
@@ -102,7 +116,7 @@ const log_negligible = -25.0
 // The chance that at time 1 the order has got to stage `since`, and hasn't finished. This adds up,
 // over the stages, the chance of finishing at that stage and of that being so.
 fn log_chance_unfinished(stages: [Stage], since: Size, edit rng: random.Rng) -> F64 {
-  last = stages.find_where(stage => stage.onward_rate == 0.0) else panic("the last stage finishes")
+  last = stages.find_where(stage => stage.onward_rate == 0.0) else broken(:merge_history)
   if since > last { return -F64.infinity() }
   wait_rates = stages.map(stage => stage.rate())
   log_too_early = if since == 0 {
@@ -124,6 +138,9 @@ fn log_chance_unfinished(stages: [Stage], since: Size, edit rng: random.Rng) -> 
   start = max(first, since)
   var log_total = -F64.infinity(), end = last + 1
   while end > start {
+    invariant end <= last + 1
+    decreases end
+
     block = min(1 + (last + 1 - end) / 8, end - start)
     end -= block
     at = end + rng.below(block)

@@ -121,9 +121,13 @@ fn reachable(
       }
     }
 
+    // A node only starts to wait when it's first reached, and a Set's size has a limit.
+    decreases waiting.size + (1 << 56) - reached.size
+
+    spec lead = reached.size - waiting.size
     nearby = touching.get(node) else []
     for done, via in nearby {
-      invariant reached.has(start) and reached.has(node)
+      invariant reached.has(start) and reached.has(node) and reached.size - waiting.size == lead
       invariant every seen in waiting { reached.has(seen) }
       invariant every seen in reached { has_route(links, is_up, start, seen) }
       invariant every at in 0..links.size {

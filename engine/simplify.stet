@@ -10,6 +10,8 @@ pub data Part { shape: Shape, rate: F64 }
 // The chosen nodes stay joined if every required part is up, and the core's chosen nodes stay
 // joined. Those events are independent.
 pub data Simplified {
+  // How many edges there were to begin with.
+  edge_count: Size,
   parts: List<Part>,
   required: List<Size>,
   // What couldn't be simplified. It has no edges if the network simplified completely.
@@ -29,8 +31,8 @@ pub spec fn are_well_made(parts: [Part], edge_count: Int) -> Bool {
 }
 
 // Whether every position in it refers to something.
-pub spec fn Simplified.is_valid(self, edge_count: Int) -> Bool {
-  are_well_made(@parts, edge_count)
+pub spec fn Simplified.is_valid(self) -> Bool {
+  are_well_made(@parts, @edge_count)
     and are_below(@required, @parts.size)
     and are_below(@core_parts, @parts.size)
     and @core.is_valid()
@@ -49,9 +51,7 @@ pub fn Simplified.required_rate(self) -> F64 {
 // The chosen nodes have to be joined when every edge that can be up is up.
 pub fn simplify(graph: Graph) -> Simplified {
   proved require graph.is_valid()
-  claim result.is_valid(graph.edges.size)
-  claim never panics
-  claim terminates
+  claim result.is_valid() and result.edge_count == graph.edges.size
 
   var work = Work.new(graph)
   while work.chosen_count > 1 and work.waiting.pop() is some(node) {
@@ -227,7 +227,7 @@ fn Work.reduce(edit self, node: Size) {
 // Numbers the remaining nodes from 0, as the core.
 fn Work.finish(take self) -> Simplified {
   proved require @is_valid()
-  claim result.is_valid(old @edge_count)
+  claim result.is_valid() and result.edge_count == old @edge_count
 
   var core = Graph { is_chosen: [], edges: [] }, core_parts = List<Size>()
   var numbers = Map<Size, Size>()
@@ -250,5 +250,5 @@ fn Work.finish(take self) -> Simplified {
     }
   }
 
-  Simplified { parts: @parts, required: @required, core, core_parts }
+  Simplified { edge_count: @edge_count, parts: @parts, required: @required, core, core_parts }
 }

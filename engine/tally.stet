@@ -3,7 +3,7 @@
 
 // The sums are Welford's, in units of the largest number so far.
 pub type Tally {
-  count: Size = 0,
+  pub readonly count: Int = 0,
   log_unit: F64 = F64.min_value(),
   mean: F64 = 0.0,
   squared_deviations: F64 = 0.0,
@@ -12,6 +12,9 @@ pub type Tally {
 pub fn Tally.new() -> Tally { Tally {} }
 
 pub fn Tally.add(edit self, log_value: F64) {
+  proved require @count < Int.max_value()
+  claim @count == old @count + 1
+
   if log_value > @log_unit {
     shrink = (@log_unit - log_value).exp()
     @mean *= shrink

@@ -1,0 +1,14 @@
+// All that the package relies on and hasn't proved. Each is checked as it runs, and `estimate` is
+// proved to have no other way to panic.
+
+pub table Check  | rule: Str {
+  minimal_cuts   | "a cut that was found separates the chosen nodes, and has no link to spare"
+  some_cut       | "nodes that can be apart have a cut"
+  odds_in_range  | "the odds are a probability, and their error isn't negative"
+  merge_history  | "an edge that raced was merged or passed over during the race"
+  flow_fills     | "a flow fills within Edmonds and Karp's limit on its paths"
+  saddle_found   | "the search for a saddle point settles"
+  integral_fades | "the integral's terms fade away"
+}
+
+pub fn broken(check: Check) -> never { panic("a bug in connected broke this rule: {check.rule}") }

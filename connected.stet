@@ -11,7 +11,7 @@ import ./engine/head_start { HeadStart }
 import ./engine/orders
 import ./engine/rates
 import ./engine/routes { are_joined, has_none_to_spare, is_minimal_cut, joins_all, separates }
-import ./engine/simplify { Simplified }
+import ./engine/simplify { Simplified, is_irreducible }
 import ./engine/tally { Summary, Tally }
 
 // A link between two named nodes: `Link { from: "plant", to: "tower", failure_probability: 1e-4 }`.
@@ -95,19 +95,27 @@ pub fn estimate(links: [Link], chosen: [Text], options: Options = Options {}) ->
     result.probability == 0.0 and result.standard_error == 0.0
   }
 
-  claim if succeeds {
-    0.0 <= result.probability <= 1.0 and result.log10_probability <= 0.0
+  // Orders are only drawn for a network that no rule can simplify any further.
+  claim before orders.draw(core, _, _, _) { not core.edges.is_empty() and is_irreducible(core) }
+  claim if succeeds and result.method != :sampled { orders.draw never called }
+  claim if succeeds and can_be_joined and not is_surely_joined {
+    (result.method == :simplified)
+      == simplify.simplify(Graph.of(links, chosen)).core.edges.is_empty()
   }
 
   claim if succeeds {
-    result.standard_error >= 0.0 and result.relative_error >= 0.0
+    0.0 <= result.probability <= 1.0
+      and result.log10_probability <= 0.0
+      and result.standard_error >= 0.0
   }
 
   claim if succeeds {
-    (result.relative_error == 0.0) == (result.method != :sampled)
+    if result.method == :sampled {
+      result.relative_error > 0.0
+    } else {
+      result.relative_error == 0.0 and result.standard_error == 0.0
+    }
   }
-
-  claim if succeeds and result.method != :sampled { result.standard_error == 0.0 }
 
   claim if succeeds {
     result.cuts.size <= options.max_cuts

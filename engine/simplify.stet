@@ -1,5 +1,5 @@
 // Replaces series and parallel links with single ones, without changing the odds.
-import ./graph { Edge, Graph, are_below }
+import ./graph { Edge, Graph, are_among, are_below }
 import ./groups { Groups }
 import ./rates
 
@@ -39,6 +39,30 @@ pub spec fn Simplified.is_valid(self) -> Bool {
     and @core_parts.size == @core.edges.size
 }
 
+// Whether no rule can remove any node, even once parallel edges are combined. Each has three
+// different neighbors, or two if it's chosen.
+pub spec fn is_irreducible(core: Graph) -> Bool {
+  every node in 0..core.is_chosen.size { has_enough_neighbors(core, node) }
+}
+
+spec fn has_enough_neighbors(core: Graph, node: Int) -> Bool {
+  any a: Size {
+    any b: Size {
+      a != b
+        and are_adjacent(core.edges, node, a)
+        and are_adjacent(core.edges, node, b)
+        and (core.is_chosen[node]
+          or any c: Size { c != a and c != b and are_adjacent(core.edges, node, c) })
+    }
+  }
+}
+
+spec fn are_adjacent(edges: [Edge], a: Int, b: Int) -> Bool {
+  a != b and any edge in edges {
+    (edge.from == a and edge.to == b) or (edge.from == b and edge.to == a)
+  }
+}
+
 // The rate of all the required parts in series.
 pub fn Simplified.required_rate(self) -> F64 {
   proved require are_below(@required, @parts.size)
@@ -52,10 +76,12 @@ pub fn Simplified.required_rate(self) -> F64 {
 pub fn simplify(graph: Graph) -> Simplified {
   proved require graph.is_valid()
   claim result.is_valid() and result.edge_count == graph.edges.size
+  claim is_irreducible(result.core)
 
   var work = Work.new(graph)
   while work.chosen_count > 1 and work.waiting.pop() is some(node) {
     invariant work.is_valid() and work.edge_count == graph.edges.size
+    invariant every each in 0..work.neighbors.size { work.is_settled_or_waiting(each) }
     decreases (work.end_count(), work.waiting.size)
 
     work.reduce(node)
@@ -97,6 +123,16 @@ spec fn are_mutual(neighbors: [Map<Size, Size>], part_count: Int) -> Bool {
   }
 }
 
+// Whether no rule applies to a node.
+spec fn Work.is_settled(self, node: Int) -> Bool {
+  size = @neighbors[node].size
+  size == 0 or size > 2 or (size == 2 and @is_chosen[node])
+}
+
+spec fn Work.is_settled_or_waiting(self, node: Int) -> Bool {
+  @is_settled(node) or @waiting.has(node)
+}
+
 // Twice the number of parts that are still between nodes.
 spec fn Work.end_count(self) -> Int { @neighbors.sum(each => each.size) }
 
@@ -104,6 +140,7 @@ spec fn Work.end_count(self) -> Int { @neighbors.sum(each => each.size) }
 fn Work.new(graph: Graph) -> Work {
   proved require graph.is_valid()
   claim result.is_valid() and result.edge_count == graph.edges.size
+  claim every node in 0..result.neighbors.size { result.waiting.has(node) }
 
   var sure = Groups.without_anchors(graph.is_chosen)
   var possible = Groups.without_anchors(graph.is_chosen)
@@ -161,6 +198,9 @@ fn Work.connect(edit self, from: Size, to: Size, part: Size) {
   proved require part < @parts.size
   claim @is_valid() and @neighbors.size == old @neighbors.size
   claim @end_count() <= (old self).end_count() + 2
+  claim every other in 0..@neighbors.size {
+    other == from or other == to or identical(@neighbors[other], (old @neighbors)[other])
+  }
 
   whole = if @neighbors[from].get(to) is some(existing) {
     @in_parallel(existing, part)
@@ -177,6 +217,12 @@ fn Work.disconnect(edit self, node: Size, neighbor: Size) {
   proved require @is_valid(), node < @neighbors.size, @neighbors[node].has(neighbor)
   claim @is_valid() and @neighbors.size == old @neighbors.size
   claim @end_count() == (old self).end_count() - 2
+  claim @neighbors[node].size == (old @neighbors)[node].size - 1
+  claim @waiting == old @waiting + [neighbor]
+  claim every other in 0..@neighbors.size {
+    other == node or other == neighbor or identical(@neighbors[other], (old @neighbors)[other])
+  }
+
   claim every other: Size {
     other == neighbor or @neighbors[node].has(other) == (old @neighbors)[node].has(other)
   }
@@ -202,6 +248,10 @@ fn Work.reduce(edit self, node: Size) {
   proved require @is_valid(), node < @neighbors.size
   claim @is_valid()
   claim identical(self, old self) or @end_count() < (old self).end_count()
+  claim @neighbors.size == old @neighbors.size and @is_settled(node)
+  claim every other in 0..@neighbors.size {
+    if (old self).is_settled_or_waiting(other) { @is_settled_or_waiting(other) }
+  }
 
   if @neighbors[node].size > 2 { return }
   match @neighbors[node].entry_list() {
@@ -227,28 +277,114 @@ fn Work.reduce(edit self, node: Size) {
 // Numbers the remaining nodes from 0, as the core.
 fn Work.finish(take self) -> Simplified {
   proved require @is_valid()
+  proved require @chosen_count <= 1 or every node in 0..@neighbors.size { @is_settled(node) }
   claim result.is_valid() and result.edge_count == old @edge_count
+  claim is_irreducible(result.core)
 
   var core = Graph { is_chosen: [], edges: [] }, core_parts = List<Size>()
-  var numbers = Map<Size, Size>()
-  for node, neighbors in @neighbors {
-    invariant core.is_valid() and core_parts.size == core.edges.size
-    invariant are_below(core_parts, @parts.size)
-    invariant every _, number in numbers { number < core.node_count() }
-
-    if @chosen_count <= 1 or neighbors.is_empty() { continue }
-    from = core.node_count()
-    numbers[node] = from
-    core.is_chosen.push(@is_chosen[node])
-    for neighbor, part in neighbors {
-      invariant core.is_valid() and core_parts.size == core.edges.size
-      invariant are_below(core_parts, @parts.size)
-
-      to = numbers.get(neighbor) else continue  // The later of its two ends adds each edge.
-      core.edges.push(Edge { from, to, rate: @parts[part].rate })
-      core_parts.push(part)
+  if @chosen_count > 1 {
+    numbering = Numbering.of(@neighbors)
+    core.is_chosen = numbering.kept.map(node => @is_chosen[node])
+    (core.edges, core_parts) = @core_edges(numbering)
+    prove every number in 0..core.is_chosen.size { has_enough_neighbors(core, number) } by {
+      settled_node_has_enough(self, numbering, core, number)
     }
   }
 
   Simplified { edge_count: @edge_count, parts: @parts, required: @required, core, core_parts }
+}
+
+// The nodes that still have neighbors, and each one's position among those.
+data Numbering { kept: List<Size>, numbers: List<Size> }
+
+spec fn Numbering.covers(self, neighbors: [Map<Size, Size>], count: Int) -> Bool {
+  @numbers.size == count
+    and count <= neighbors.size
+    and every number, node in @kept {
+      node < count and neighbors[node].size > 0 and @numbers[node] == number
+    }
+    and every node, number in @numbers {
+      neighbors[node].size == 0 or (number < @kept.size and @kept[number] == node)
+    }
+}
+
+fn Numbering.of(neighbors: [Map<Size, Size>]) -> Numbering {
+  claim result.covers(neighbors, neighbors.size)
+
+  var numbering = Numbering { kept: [], numbers: [] }
+  for node, each in neighbors {
+    invariant numbering.covers(neighbors, node)
+
+    numbering.numbers.push(numbering.kept.size)
+    if not each.is_empty() { numbering.kept.push(node) }
+  }
+
+  numbering
+}
+
+// An edge for each part that's still between two nodes, and those parts.
+fn Work.core_edges(self, numbering: Numbering) -> (List<Edge>, List<Size>) {
+  proved require are_mutual(@neighbors, @parts.size), numbering.covers(@neighbors, @neighbors.size)
+  claim are_among(result.0, numbering.kept.size)
+  claim result.1.size == result.0.size and are_below(result.1, @parts.size)
+  claim @has_edges_up_to(@neighbors.size, numbering, result.0)
+
+  var edges = List<Edge>(), parts = List<Size>()
+  for node, neighbors in @neighbors {
+    invariant are_among(edges, numbering.kept.size)
+    invariant parts.size == edges.size and are_below(parts, @parts.size)
+    invariant @has_edges_up_to(node, numbering, edges)
+
+    for neighbor, part in neighbors {
+      invariant are_among(edges, numbering.kept.size)
+      invariant parts.size == edges.size and are_below(parts, @parts.size)
+      invariant @has_edges_up_to(node, numbering, edges)
+      invariant every other, _ in neighbors {
+        other > node
+          or _rest.has(other)
+          or are_adjacent(edges, numbering.numbers[node], numbering.numbers[other])
+      }
+
+      if neighbor > node { continue }  // The later of its two ends adds each edge.
+      prove @neighbors[neighbor].has(node)
+      (from, to) = (numbering.numbers[node], numbering.numbers[neighbor])
+      edges.push(Edge { from, to, rate: @parts[part].rate })
+      parts.push(part)
+    }
+  }
+
+  (edges, parts)
+}
+
+// Whether there's an edge between each two neighbors among the first `count` nodes.
+spec fn Work.has_edges_up_to(self, count: Int, numbering: Numbering, edges: [Edge]) -> Bool {
+  every node in 0..count {
+    every other, _ in @neighbors[node] {
+      other > node or are_adjacent(edges, numbering.numbers[node], numbering.numbers[other])
+    }
+  }
+}
+
+proof fn settled_node_has_enough(work: Work, numbering: Numbering, core: Graph, number: Int) {
+  require work.is_valid(), numbering.covers(work.neighbors, work.neighbors.size)
+  require work.has_edges_up_to(work.neighbors.size, numbering, core.edges)
+  require 0 <= number < numbering.kept.size, core.is_chosen.size == numbering.kept.size
+  require core.is_chosen[number] == work.is_chosen[numbering.kept[number]]
+  require work.is_settled(numbering.kept[number])
+  claim has_enough_neighbors(core, number)
+
+  node = numbering.kept[number]
+  prove every other, _ in work.neighbors[node] {
+    work.neighbors[other].has(node)
+      and numbering.kept[numbering.numbers[other]] == other
+      and are_adjacent(core.edges, number, numbering.numbers[other])
+  }
+
+  entries = work.neighbors[node].entry_list()
+  (a, b) = (numbering.numbers[entries[0].key], numbering.numbers[entries[1].key])
+  prove a != b and are_adjacent(core.edges, number, a) and are_adjacent(core.edges, number, b)
+  if entries.size > 2 {
+    c = numbering.numbers[entries[2].key]
+    prove c != a and c != b and are_adjacent(core.edges, number, c)
+  }
 }

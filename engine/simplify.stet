@@ -1,4 +1,6 @@
 // Replaces series and parallel links with single ones, without changing the odds.
+part proofs/simplify
+
 import ./graph { Edge, Graph, are_among, are_below }
 import ./groups { Groups }
 import ./rates
@@ -79,14 +81,7 @@ pub fn simplify(graph: Graph) -> Simplified {
   claim is_irreducible(result.core)
 
   var work = Work.new(graph)
-  while work.chosen_count > 1 and work.waiting.pop() is some(node) {
-    invariant work.is_valid() and work.edge_count == graph.edges.size
-    invariant every each in 0..work.neighbors.size { work.is_settled_or_waiting(each) }
-    decreases (work.end_count(), work.waiting.size)
-
-    work.reduce(node)
-  }
-
+  work.reduce_all()
   work.finish()
 }
 
@@ -131,6 +126,58 @@ spec fn Work.is_settled(self, node: Int) -> Bool {
 
 spec fn Work.is_settled_or_waiting(self, node: Int) -> Bool {
   @is_settled(node) or @waiting.has(node)
+}
+
+// Which of the original edges are up.
+spec data Outage { is_up: List<Bool> }
+
+// One of two sides for each node.
+spec data Sides { is_near: List<Bool> }
+
+spec fn is_part_up(parts: [Part], outage: Outage, at: Int) -> Bool {
+  decreases at
+
+  0 <= at < parts.size and match parts[at].shape {
+    :edge(edge) => outage.is_up.get(edge) else false
+    :series(a, b) =>
+      a < at and b < at and is_part_up(parts, outage, a) and is_part_up(parts, outage, b)
+    :parallel(a, b) =>
+      a < at and b < at and (is_part_up(parts, outage, a) or is_part_up(parts, outage, b))
+  }
+}
+
+spec fn Work.part_between(self, a: Int, b: Int) -> Size? {
+  if 0 <= a < @neighbors.size and 0 <= b < @neighbors.size { @neighbors[a].get(b) } else { none }
+}
+
+spec fn Work.is_linked(self, outage: Outage, a: Int, b: Int) -> Bool {
+  @part_between(a, b) is some(part) and is_part_up(@parts, outage, part)
+}
+
+// Whether there are chosen nodes on both sides, and nothing that's up between the sides.
+spec fn Work.is_parted_into(self, outage: Outage, sides: Sides) -> Bool {
+  count = @is_chosen.size
+  sides.is_near.size == count
+    and (any node in 0..count { @is_chosen[node] and sides.is_near[node] })
+    and (any node in 0..count { @is_chosen[node] and not sides.is_near[node] })
+    and every a in 0..count {
+      every b in 0..count {
+        if @is_linked(outage, a, b) { sides.is_near[a] == sides.is_near[b] }
+      }
+    }
+}
+
+spec fn Work.is_parted(self, outage: Outage) -> Bool {
+  any sides: Sides { @is_parted_into(outage, sides) }
+}
+
+// Whether this outage is a disconnection.
+spec fn Work.is_apart(self, outage: Outage) -> Bool {
+  @is_parted(outage) or any part in @required { not is_part_up(@parts, outage, part) }
+}
+
+spec fn are_ends(a: Int, b: Int, from: Int, to: Int) -> Bool {
+  (a == from and b == to) or (a == to and b == from)
 }
 
 // Twice the number of parts that are still between nodes.
@@ -198,10 +245,22 @@ fn Work.connect(edit self, from: Size, to: Size, part: Size) {
   proved require part < @parts.size
   claim @is_valid() and @neighbors.size == old @neighbors.size
   claim @end_count() <= (old self).end_count() + 2
+  claim (old @parts).is_prefix_of(@parts)
+  claim every outage: Outage {
+    every a in 0..@neighbors.size {
+      every b in 0..@neighbors.size {
+        @is_linked(outage, a, b)
+          == ((old self).is_linked(outage, a, b)
+            or (are_ends(a, b, from, to) and is_part_up(old @parts, outage, part)))
+      }
+    }
+  }
+
   claim every other in 0..@neighbors.size {
     other == from or other == to or identical(@neighbors[other], (old @neighbors)[other])
   }
 
+  spec before = self
   whole = if @neighbors[from].get(to) is some(existing) {
     @in_parallel(existing, part)
   } else {
@@ -210,6 +269,13 @@ fn Work.connect(edit self, from: Size, to: Size, part: Size) {
 
   @neighbors[from][to] = whole
   @neighbors[to][from] = whole
+  prove every outage: Outage {
+    every at in 0..before.parts.size {
+      is_part_up(@parts, outage, at) == is_part_up(before.parts, outage, at)
+    }
+  } by {
+    later_parts_change_nothing(before.parts, @parts, outage, at)
+  }
 }
 
 // Takes away the part between two nodes. A rule may then apply to the second.
@@ -219,6 +285,13 @@ fn Work.disconnect(edit self, node: Size, neighbor: Size) {
   claim @end_count() == (old self).end_count() - 2
   claim @neighbors[node].size == (old @neighbors)[node].size - 1
   claim @waiting == old @waiting + [neighbor]
+  claim every a in 0..@neighbors.size {
+    every b in 0..@neighbors.size {
+      @part_between(a, b)
+        == if are_ends(a, b, node, neighbor) { none } else { (old self).part_between(a, b) }
+    }
+  }
+
   claim every other in 0..@neighbors.size {
     other == node or other == neighbor or identical(@neighbors[other], (old @neighbors)[other])
   }
@@ -243,9 +316,27 @@ fn Work.pass_choice(edit self, node: Size, neighbor: Size) {
   @is_chosen[neighbor] = true
 }
 
+// Applies the rules until none is left to apply.
+fn Work.reduce_all(edit self) {
+  proved require @is_valid(), every node in 0..@neighbors.size { @waiting.has(node) }
+  claim @is_valid()
+  claim @chosen_count <= 1 or every node in 0..@neighbors.size { @is_settled(node) }
+
+  // Just the same outages are disconnections, so the odds are the same.
+  claim every outage: Outage { @is_apart(outage) == (old self).is_apart(outage) }
+
+  while @chosen_count > 1 and @waiting.pop() is some(node) {
+    invariant @is_valid() and every each in 0..@neighbors.size { @is_settled_or_waiting(each) }
+    invariant every outage: Outage { @is_apart(outage) == (old self).is_apart(outage) }
+    decreases (@end_count(), @waiting.size)
+
+    @reduce(node)
+  }
+}
+
 // Removes a node if a rule applies to it.
 fn Work.reduce(edit self, node: Size) {
-  proved require @is_valid(), node < @neighbors.size
+  proved require @is_valid(), node < @neighbors.size, @chosen_count > 1
   claim @is_valid()
   claim identical(self, old self) or @end_count() < (old self).end_count()
   claim @neighbors.size == old @neighbors.size and @is_settled(node)
@@ -253,6 +344,10 @@ fn Work.reduce(edit self, node: Size) {
     if (old self).is_settled_or_waiting(other) { @is_settled_or_waiting(other) }
   }
 
+  claim every outage: Outage { @is_apart(outage) == (old self).is_apart(outage) }
+
+  spec before = self
+  proof another_is_chosen(@is_chosen, node)
   if @neighbors[node].size > 2 { return }
   match @neighbors[node].entry_list() {
     [only] => {
@@ -263,12 +358,37 @@ fn Work.reduce(edit self, node: Size) {
       }
 
       @disconnect(node, only.key)
+      prove every outage: Outage { @is_apart(outage) == before.is_apart(outage) } by {
+        dead_end_changes_nothing(before, self, outage, node, only.key, only.value)
+      }
     }
     [left, right] if not @is_chosen[node] => {
       @disconnect(node, left.key)
       @disconnect(node, right.key)
       part = @in_series(left.value, right.value)
+      spec between = self
       @connect(left.key, right.key, part)
+      prove every outage: Outage { @is_apart(outage) == before.is_apart(outage) } by {
+        prove every at in 0..before.parts.size {
+          is_part_up(between.parts, outage, at) == is_part_up(before.parts, outage, at)
+            and is_part_up(@parts, outage, at) == is_part_up(before.parts, outage, at)
+        } by {
+          later_parts_change_nothing(before.parts, between.parts, outage, at)
+          later_parts_change_nothing(before.parts, @parts, outage, at)
+        }
+
+        prove is_part_up(between.parts, outage, part)
+          == (before.is_linked(outage, node, left.key)
+            and before.is_linked(outage, node, right.key))
+        prove every a in 0..@neighbors.size {
+          every b in 0..@neighbors.size {
+            between.is_linked(outage, a, b)
+              == (a != node and b != node and before.is_linked(outage, a, b))
+          }
+        }
+
+        series_changes_nothing(before, self, outage, node, left.key, right.key)
+      }
     }
     else => {}
   }
@@ -362,29 +482,5 @@ spec fn Work.has_edges_up_to(self, count: Int, numbering: Numbering, edges: [Edg
     every other, _ in @neighbors[node] {
       other > node or are_adjacent(edges, numbering.numbers[node], numbering.numbers[other])
     }
-  }
-}
-
-proof fn settled_node_has_enough(work: Work, numbering: Numbering, core: Graph, number: Int) {
-  require work.is_valid(), numbering.covers(work.neighbors, work.neighbors.size)
-  require work.has_edges_up_to(work.neighbors.size, numbering, core.edges)
-  require 0 <= number < numbering.kept.size, core.is_chosen.size == numbering.kept.size
-  require core.is_chosen[number] == work.is_chosen[numbering.kept[number]]
-  require work.is_settled(numbering.kept[number])
-  claim has_enough_neighbors(core, number)
-
-  node = numbering.kept[number]
-  prove every other, _ in work.neighbors[node] {
-    work.neighbors[other].has(node)
-      and numbering.kept[numbering.numbers[other]] == other
-      and are_adjacent(core.edges, number, numbering.numbers[other])
-  }
-
-  entries = work.neighbors[node].entry_list()
-  (a, b) = (numbering.numbers[entries[0].key], numbering.numbers[entries[1].key])
-  prove a != b and are_adjacent(core.edges, number, a) and are_adjacent(core.edges, number, b)
-  if entries.size > 2 {
-    c = numbering.numbers[entries[2].key]
-    prove c != a and c != b and are_adjacent(core.edges, number, c)
   }
 }

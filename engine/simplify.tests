@@ -1,12 +1,16 @@
+import random
 import ../tests/model { Network, is_close, link }
 
 fn simplified(network: Network) -> Simplified { simplify(Graph.of(network.links, network.chosen)) }
 
 fn chance_core_is_apart(core: Graph) -> F64 {
-  if core.edges.is_empty() { return 0.0 }
+  if core.edges.is_empty() { 0.0 } else { network_of(core).chance_apart() }
+}
+
+fn network_of(core: Graph) -> Network {
   links = core.edges.map(edge => link("{edge.from}", "{edge.to}", (-edge.rate).exp()))
   nodes = List.filled_by(core.node_count(), node => node).filter(node => core.is_chosen[node])
-  Network { links, chosen: nodes.map(node => "{node}") }.chance_apart()
+  Network { links, chosen: nodes.map(node => "{node}") }
 }
 
 test "simplifying never changes the odds" (seed: u32) {
@@ -22,6 +26,45 @@ test "simplifying never changes the odds" (seed: u32) {
     required + (1.0 - required) * chance_core_is_apart(simple.core),
     network.chance_apart(),
   )
+}
+
+// The proof covers the rules. This also covers setting up the work and numbering the core, on
+// networks that are too large to try every outage of.
+test "an outage parts the simplified network just when it parts the original" (seed: u32) {
+  var rng = random.new(seed)
+  nodes = rng.between(8, 30)
+  odds = [0.0, 1.0, 0.1, 0.1, 0.1, 0.1, 0.3, 0.3]
+  network = Network {
+    links: List.filled_by(
+      nodes * 3 / 2 + rng.below(nodes),
+      _ => link("{rng.below(nodes)}", "{rng.below(nodes)}", odds[rng.below(odds.size)]),
+    ),
+    chosen: List.filled_by(rng.between(2, 4), _ => "{rng.below(nodes)}"),
+  }
+
+  positions = List.filled_by(network.links.size, at => at)
+  always_down = positions.filter(at => network.links[at].failure_probability == 1.0)
+  if network.is_apart_without(always_down) { return }
+
+  simple = simplified(network)
+  for _ in 0..20 {
+    down = positions.filter(at => rng.float() < network.links[at].failure_probability)
+    var is_down = List<Bool>()
+    for part in simple.parts {
+      is_down.push(match part.shape {
+        :edge(at) => down.has(at)
+        :series(a, b) => is_down[a] or is_down[b]
+        :parallel(a, b) => is_down[a] and is_down[b]
+      })
+    }
+
+    core_down =
+      List.filled_by(simple.core_parts.size, at => at).filter(at => is_down[simple.core_parts[at]])
+    is_core_apart =
+      not simple.core.edges.is_empty() and network_of(simple.core).is_apart_without(core_down)
+    expect network.is_apart_without(down)
+      == (is_core_apart or simple.required.any(part => is_down[part]))
+  }
 }
 
 test "nested series and parallel links leave no core" {

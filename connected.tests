@@ -127,3 +127,18 @@ test "routes so long and flimsy that their chance of working underflows are cert
   result = estimate(links, chosen[..each(2, 4)], Options { orders: 100, max_cuts: 1 })
   expect result.probability == 1.0 and result.relative_error < 0.02 and result.cuts.size == 1
 }
+
+test "the error is the size of the answers' own scatter, with or without a required link" {
+  var network = model.bridge(0.2)
+  network.links.push(link("t", "town", 0.5))
+  network.chosen = ["s", each("t", "town")]
+  truth = network.chance_apart()
+  misses = List.filled_by(200, seed => {
+    result = network.estimate(orders: 100, seed)
+    (result.probability - truth) / result.standard_error
+  })
+
+  // The allowance for a missed order makes the error a little larger than the scatter.
+  expect (misses.sum() / 200.0).abs() < 0.3
+  expect 0.7 < (misses.sum(miss => miss * miss) / 200.0).sqrt() < 1.2
+}

@@ -50,6 +50,20 @@ fn wheel(spokes: Int, failure_probability: F64) -> List<Link> {
   links
 }
 
+// Each leaf is linked to `width` spines, and shares each of them with `rivals` other leaves.
+fn fabric(leaves: Int, width: Int, rivals: Int, failure_probability: F64) -> List<Link> {
+  var links = List<Link>()
+  for leaf in 0..leaves {
+    for at in 0..width {
+      // Leaves are grouped by a different offset for each spine, so the groups overlap.
+      group = (leaf + at) % leaves / (rivals + 1)
+      links.push(Link { from: "{leaf}", to: "spine {at},{group}", failure_probability })
+    }
+  }
+
+  links
+}
+
 fn check(name: Str, links: [Link], chosen: [Text], orders: connected.OrderCount, log10_truth: F64) {
   start = Clock.monotonic()
   result = connected.estimate(links, chosen, Options { orders })
@@ -78,4 +92,7 @@ fn main() {
   check("ladder", ladder(5000, q), ["s", "t"], 1000, (5001.0 * q * q).log10())
   rim = List.filled_by(100_000, at => "{at}")
   check("wheel, its rim", wheel(rim.size, q), rim, 20, (1e5 * q.powi(3)).log10())
+  leaves = List.filled_by(1000, at => "{at}")
+  check("fabric", fabric(40, 1000, 39, q), leaves[..40], 1000, 40.0.log10() + 1000.0 * q.log10())
+  check("sparse fabric", fabric(1000, 40, 7, q), leaves, 500, 1000.0.log10() + 40.0 * q.log10())
 }

@@ -3,16 +3,15 @@
 
 pub module
 
-import random
 import ./engine/checks { broken }
 import ./engine/cuts { Ranking }
 import ./engine/graph { Graph }
-import ./engine/head_start { HeadStart }
 import ./engine/orders
 import ./engine/rates
 import ./engine/routes { are_joined, has_none_to_spare, is_minimal_cut, joins_all, separates }
+import ./engine/sampling
 import ./engine/simplify { Simplified, is_irreducible }
-import ./engine/tally { Summary, Tally }
+import ./engine/tally { Summary }
 
 // A link between two named nodes: `Link { from: "plant", to: "tower", failure_probability: 1e-4 }`.
 pub type Link = routes.Link
@@ -177,7 +176,8 @@ pub fn estimate(links: [Link], chosen: [Text], options: Options = Options {}) ->
   odds = if simple.core.edges.is_empty() {
     exact(:simplified, simple.required_rate())
   } else {
-    sample(simple, options, edit ranking)
+    core = sampling.sample_core(simple, options.orders, options.seed, edit ranking)
+    with_required(core, simple.required_rate())
   }
 
   found = ranking.likeliest(simple.required)
@@ -233,47 +233,6 @@ fn exact(method: Method, rate: F64) -> Estimate {
     relative_error: 0.0,
     cuts: [],
   }
-}
-
-// Samples the core, and offers its weakest cut and the cut from each order to `ranking`.
-fn sample(simple: Simplified, options: Options, edit ranking: Ranking) -> Estimate {
-  proved require simple.is_valid(), ranking.is_valid(), ranking.part_count() == simple.parts.size
-  claim ranking.is_valid()
-  claim result.method == :sampled and result.relative_error != 0.0
-  claim ranking.limit == old ranking.limit
-
-  var rng = random.new(options.seed), tally = Tally.new()
-  start = HeadStart.of(simple.core, edit rng)
-  ranking.offer(simple, start.weakest_cut(simple.core))
-  fractions = start.fractions()
-  counts = head_start.share_out(options.orders, fractions, edit rng)
-  for turn, count in counts {
-    invariant ranking.is_valid() and tally.count == counts[..turn].sum()
-
-    if count == 0 { continue }
-    case = start.cases[turn]
-    (roles, splits) = (start.roles(simple.core, case), case.splits(simple.core))
-    for done in 0..count {
-      invariant ranking.is_valid() and tally.count == counts[..turn].sum() + done
-
-      draw = orders.draw(simple.core, roles, splits, edit rng) else {
-        tally.add(-F64.infinity())
-        continue
-      }
-
-      tally.add(draw.log_chance - fractions[turn].ln())
-      ranking.offer(simple, draw.cut)
-    }
-  }
-
-  var core = tally.summary(log_floor: -start.weakest_rate())
-  if start.has_wide_flow {
-    // No way to put the nodes on two sides is likelier to be cut than the weakest.
-    log_ceiling = F64(simple.core.node_count() - 1) * 2.0.ln() - start.weakest_rate()
-    core = core.with_tail_up_to(min(log_ceiling, 0.0))
-  }
-
-  with_required(core, simple.required_rate())
 }
 
 // The core is in series with the required parts, so its error only counts while they are up.

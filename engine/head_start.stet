@@ -15,7 +15,7 @@
 // that its rivals' links are mostly up already. The other nodes share one case.
 import random
 import ./flow { Flow }
-import ./graph { Graph, are_below }
+import ./graph { Edge, Graph, are_below }
 import ./groups { Groups, Role }
 import ./rates
 
@@ -35,7 +35,7 @@ pub data Case {
   // The nodes on one side of that cut.
   weakest_side: List<Size>,
   // The edges that race, with their rates.
-  racing: List<(Size, F64)>,
+  racing: Map<Size, F64>,
 }
 
 // Each disconnection belongs to just one of the cases.
@@ -44,11 +44,13 @@ pub data HeadStart { lineup: List<Size>, cases: List<Case>, has_wide_flow: Bool 
 // Whether every position in it refers to something.
 pub spec fn HeadStart.fits(self, core: Graph) -> Bool {
   are_below(@lineup, core.is_chosen.size)
-    and every case in @cases { case.end <= @lineup.size and case.fits(core) }
+    and every case in @cases { case.is_within(@lineup) and case.fits(core) }
 }
 
+pub spec fn Case.is_within(self, lineup: [Size]) -> Bool { @start > 0 and @end <= lineup.size }
+
 pub spec fn Case.fits(self, core: Graph) -> Bool {
-  every racer in @racing { racer.0 < core.edges.size }
+  every at, _ in @racing { at < core.edges.size }
 }
 
 pub fn HeadStart.of(core: Graph, edit rng: random.Rng) -> HeadStart {
@@ -77,7 +79,7 @@ pub fn HeadStart.of(core: Graph, edit rng: random.Rng) -> HeadStart {
   var cases = List<Case>()
   for turn in 1..shared_start {
     invariant flow.fits(core) and cases.size == turn - 1
-    invariant every case in cases { case.end <= lineup.size and case.fits(core) }
+    invariant every case in cases { case.is_within(lineup) and case.fits(core) }
 
     cases.push(Case.of(core, lineup, turn, turn + 1, edit flow, edit wide))
   }
@@ -88,6 +90,38 @@ pub fn HeadStart.of(core: Graph, edit rng: random.Rng) -> HeadStart {
 
   HeadStart { lineup, cases, has_wide_flow: true }
 }
+
+// Another head start for the same cases. If each of m routes can be cut in two places, there are
+// 2^m cuts, and together they can outweigh a weaker one, though the flows leave them strength to
+// spare. So this takes its flows as if each link were weaker by a fixed amount, which tells most on
+// wide cuts.
+pub fn HeadStart.favoring_wide_cuts(self, core: Graph) -> HeadStart {
+  proved require core.is_valid(), @fits(core)
+  claim result.fits(core) and result.cases.size == @cases.size
+
+  edges = core.edges.map(edge => Edge { ..edge, rate: edge.rate * kept_fraction(edge.rate) })
+  weakened = Graph { ..core, edges }
+  var flow = Flow.new(weakened), wide = Set<Size>(), cases = List<Case>()
+  for done, case in @cases {
+    invariant flow.fits(weakened) and cases.size == done
+    invariant every each in cases { each.is_within(@lineup) and each.fits(core) }
+
+    var racing = Map<Size, F64>()
+    for at, rate in Case.of(weakened, @lineup, case.start, case.end, edit flow, edit wide).racing {
+      invariant every edge, _ in racing { edge < core.edges.size }
+
+      full_rate = core.edges[at].rate
+      racing[at] = min(full_rate, rate / kept_fraction(full_rate))
+    }
+
+    cases.push(Case { ..case, racing })
+  }
+
+  HeadStart { ..self, cases }
+}
+
+// This takes about 3 off a large rate, which allows for some twenty places to cut each route.
+fn kept_fraction(rate: F64) -> F64 { rate / (rate + 3.0) }
 
 // `flow` has been through the nodes before `start`. This adds each node with many routes to `wide`.
 fn Case.of(
@@ -125,7 +159,13 @@ fn Case.of(
     }
   }
 
-  racing = loads.map((at, load) => (at, min(core.edges[at].rate, load * weakest_rate)))
+  var racing = Map<Size, F64>()
+  for at, load in loads {
+    invariant every edge, _ in racing { edge < core.edges.size }
+
+    racing[at] = min(core.edges[at].rate, load * weakest_rate)
+  }
+
   Case { start, end, weakest_rate, weakest_side, racing }
 }
 
@@ -191,8 +231,16 @@ pub fn Case.splits(self, core: Graph) -> List<Split> {
   claim result.size == core.edges.size
 
   var splits = core.edges.map(edge => Split.of(edge.rate, 0.0))
-  for (at, racing_rate) in @racing { splits[at] = Split.of(core.edges[at].rate, racing_rate) }
+  for at, racing_rate in @racing { splits[at] = Split.of(core.edges[at].rate, racing_rate) }
   splits
+}
+
+// The part of a cut's rate that doesn't race. An order can only meet the cut if all of that loses
+// its coin tosses.
+pub fn Case.spare_rate(self, core: Graph, cut: [Size]) -> F64 {
+  proved require are_below(cut, core.edges.size)
+
+  cut.sum(at => core.edges[at].rate - (@racing.get(at) else 0.0))
 }
 
 fn Split.of(rate: F64, racing_rate: F64) -> Split {

@@ -15,6 +15,7 @@ import ./graph { Edge, Graph, are_among, are_below }
 import ./groups { Groups, Role }
 import ./head_start { Split }
 import ./lateness
+import ./logs { log_difference, log_sum }
 
 pub data Draw {
   // The logarithm of an unbiased estimate of the chance that the chosen nodes are apart, and the
@@ -153,13 +154,4 @@ fn log_chance_unfinished(stages: [Stage], since: Size, edit rng: random.Rng) -> 
   }
 
   log_total
-}
-
-fn log_sum(a: F64, b: F64) -> F64 {
-  if a == -F64.infinity() { b } else { max(a, b) + (-(a - b).abs()).exp().log1p() }
-}
-
-// It's only by rounding that `b` can be the larger, and the difference is then nothing.
-fn log_difference(a: F64, b: F64) -> F64 {
-  if b >= a { -F64.infinity() } else { a + (-(b - a).expm1()).ln() }
 }

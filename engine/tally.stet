@@ -1,5 +1,6 @@
 // The mean and standard error of numbers that are given by their logarithms, since they may be too
 // small for a float.
+import ./logs { log_difference, log_sum }
 
 // The sums are Welford's, in units of the largest number so far.
 pub type Tally {
@@ -56,8 +57,16 @@ const largest_trusted_error = 0.25
 // may have been missed, and their spread means nothing. The error then reaches to a known ceiling.
 pub fn Summary.with_tail_up_to(self, log_ceiling: F64) -> Summary {
   if @log_relative_error <= largest_trusted_error.ln() { return self }
-  headroom = log_ceiling - @log_mean
-  if headroom <= 0.0 { return self }
-  log_gap = headroom + (-(-headroom).expm1()).ln()
+  log_gap = log_difference(log_ceiling, @log_mean) - @log_mean
   Summary { ..self, log_relative_error: max(@log_relative_error, log_gap) }
+}
+
+// The total of two probabilities that were estimated independently.
+pub fn Summary.plus(self, other: Summary) -> Summary {
+  log_mean = log_sum(@log_mean, other.log_mean)
+  log_variance = log_sum(
+    2.0 * (@log_relative_error + (@log_mean - log_mean)),
+    2.0 * (other.log_relative_error + (other.log_mean - log_mean)),
+  )
+  Summary { log_mean: min(log_mean, 0.0), log_relative_error: log_variance / 2.0 }
 }

@@ -29,3 +29,11 @@ test "a mean that rests on a few numbers gets an error that reaches the ceiling"
   expect lopsided.with_tail_up_to(1e-3.ln()).log_relative_error.exp().is_near(999_999.0, 1e-3)
   expect lopsided.with_tail_up_to(each(1e-9, 1.5e-9).ln()) == lopsided
 }
+
+test "two estimates add, their errors add in quadrature, and an empty one changes nothing" {
+  a = Summary { log_mean: 0.1.ln(), log_relative_error: 0.3.ln() }
+  total = a.plus(Summary { log_mean: 0.4.ln(), log_relative_error: 0.1.ln() })
+  expect total.log_mean.exp().is_near(0.5, 1e-12)
+  expect total.log_relative_error.exp().is_near(0.1, 1e-12)
+  expect a.plus(tally_of([0.0, 0.0]).summary(log_floor: F64.min_value())) == a
+}

@@ -133,3 +133,31 @@ test "the weakest cut is listed even if no order met it" {
   result = estimate(network.links, network.chosen, Options { orders: 2, seed: each(0..4) })
   expect model.is_close(result.cuts[0].probability, 1e-128)
 }
+
+test "a weakest cut doesn't hide billions of stronger ones that together matter as much or more" {
+  // Each of 32 routes from s to the hub can be cut in two places. The rungs between them keep them
+  // from being simplified, and are too flimsy to change the odds.
+  var links = List<connected.Link>()
+  for at in 0..32 {
+    links.append([
+      link("s", "{at}", 1e-3),
+      link("{at}", "hub", 1e-3),
+      link("{at}", "{(at + 1) % 32}", 1.0 - 1e-12),
+    ])
+  }
+
+  // A bridge leads on to t. Only its first two links make a cut that counts.
+  chance_wide = (2e-3 - 1e-6).powi(32)
+  chance_narrow = chance_wide * each(0.01, 1.0, 10.0)
+  q = chance_narrow.sqrt()
+  links.append([
+    link("hub", "a", q),
+    link("hub", "b", q),
+    link("a", "b", q),
+    link("a", "t", q * q),
+    link("b", "t", q * q),
+  ])
+
+  result = estimate(links, ["s", "t"], Options { orders: 1000, seed: each(0..3) })
+  expect_accurate(result, chance_wide + chance_narrow, 0.05)
+}

@@ -1,0 +1,10 @@
+// Arithmetic on numbers that are given by their natural logarithms.
+
+pub fn log_sum(a: F64, b: F64) -> F64 {
+  if a == -F64.infinity() { b } else { max(a, b) + (-(a - b).abs()).exp().log1p() }
+}
+
+// The difference is nothing if `b` is the larger.
+pub fn log_difference(a: F64, b: F64) -> F64 {
+  if b >= a { -F64.infinity() } else { a + (-(b - a).expm1()).ln() }
+}

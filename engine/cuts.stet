@@ -55,9 +55,7 @@ pub fn Ranking.new(simple: Simplified, limit: Size) -> Ranking {
   claim result.limit == limit and result.edge_count == simple.edge_count
 
   var ranking = Ranking { limit, edge_count: simple.edge_count }
-  for done, part in simple.parts {
-    invariant ranking.is_valid() and ranking.part_count() == done
-
+  for part in simple.parts {
     candidates: List<Candidate> = match part.shape {
       :edge(at) => [Candidate { rate: part.rate, set: ranking.add_set(:one(at)) }]
       :series(a, b) => ranking.either(ranking.by_part[a], ranking.by_part[b])
@@ -94,21 +92,13 @@ pub fn Ranking.likeliest(take self, required: [Size]) -> List<List<Size>> {
   claim every edges in result { are_below(edges, old @edge_count) }
 
   var best = List<Candidate>()
-  for part in required {
-    invariant refer_to(best, @sets.size) and best.size <= @limit
-
-    best = @either(best, @by_part[part])
-  }
+  for part in required { best = @either(best, @by_part[part]) }
 
   for cut in replace(edit @core_cuts, []) {
     invariant @is_valid() and refer_to(best, @sets.size) and best.size <= @limit
 
     var ways = copy @by_part[cut.parts[0]]
-    for part in cut.parts[1..] {
-      invariant @is_valid() and refer_to(best, @sets.size) and refer_to(ways, @sets.size)
-
-      ways = @both(ways, @by_part[part])
-    }
+    for part in cut.parts[1..] { ways = @both(ways, @by_part[part]) }
 
     best = @either(best, ways)
   }
@@ -142,7 +132,6 @@ fn Ranking.both(edit self, a: [Candidate], b: [Candidate]) -> List<Candidate> {
   var pairs = List<(Candidate, Candidate)>()
   for rank, left in a {
     invariant every pair in pairs { pair.0.set < @sets.size and pair.1.set < @sets.size }
-    invariant if @limit > 0 and rank > 0 and b.size > 0 { pairs.size > 0 }
 
     // At least (i + 1) * (j + 1) pairs are as likely as pair (i, j), so the rest can't get in.
     for right in b.first_items(@limit / (rank + 1)) { pairs.push((left, right)) }
@@ -150,10 +139,7 @@ fn Ranking.both(edit self, a: [Candidate], b: [Candidate]) -> List<Candidate> {
 
   pairs.sort_by(((left, right)) => left.rate + right.rate)
   var candidates = List<Candidate>()
-  for done, (left, right) in pairs.first_items(@limit) {
-    invariant are_nested(@sets, @edge_count) and @sets.size >= old @sets.size
-    invariant refer_to(candidates, @sets.size) and candidates.size == done
-
+  for (left, right) in pairs.first_items(@limit) {
     set = @add_set(:union(left.set, right.set))
     candidates.push(Candidate { rate: left.rate + right.rate, set })
   }
@@ -201,15 +187,11 @@ pub fn complete(graph: Graph, cut: [Size]) -> List<Int> {
 
   var groups = Groups.without_anchors(graph.is_chosen)
   for at, edge in graph.edges {
-    invariant groups.node_count() == graph.node_count()
-
     if not is_cut[at] and not edge.is_always_down() { groups.join(edge.from, edge.to) }
   }
 
   var edges = List<Int>()
   for at, edge in graph.edges {
-    invariant groups.node_count() == graph.node_count()
-
     if is_cut[at] or (edge.is_always_down() and not groups.join_unless_final(edge.from, edge.to)) {
       edges.push(at)
     }

@@ -33,10 +33,7 @@ pub fn Flow.new(core: Graph) -> Flow {
   claim result.fits(core)
 
   var arcs = List<Arc>(), arcs_from = List.filled(core.node_count(), List<Size>())
-  for at, edge in core.edges {
-    invariant arcs.size == 2 * at and every arc in arcs { arc.to < core.node_count() }
-    invariant every leaving in arcs_from { are_below(leaving, arcs.size) }
-
+  for edge in core.edges {
     arcs_from[edge.from].push(arcs.size)
     arcs.push(Arc { to: edge.to, spare: edge.rate })
     arcs_from[edge.to].push(arcs.size)
@@ -119,7 +116,6 @@ fn Flow.search(edit self, source: Size) -> Search {
     decreases @is_sink.size + 1 - next
 
     for arc in @arcs_from[visits[next].node] {
-      invariant @is_reached.size == @is_sink.size and @can_trace(visits) and visits.size > next
       invariant visits.size + @is_reached.count(flag => not flag) <= @is_sink.size + 1
 
       to = @arcs[arc].to
@@ -139,7 +135,6 @@ fn Flow.search(edit self, source: Size) -> Search {
 
   var path = List<Size>(), at = if has_found_sink { visits.size - 1 } else { 0 }
   while at > 0 {
-    invariant at < visits.size and are_below(path, @arcs.size)
     decreases at
 
     path.push(visits[at].arc)
@@ -157,8 +152,6 @@ pub fn Flow.drain(edit self, core: Graph) -> List<(Size, F64)> {
 
   var carried = List<(Size, F64)>()
   for at in replace(edit @used_edges, Set()) {
-    invariant @fits(core) and every used in carried { used.0 < core.edges.size }
-
     carried.push((at, (@arcs[2 * at].spare - @arcs[2 * at + 1].spare).abs() / 2.0))
     @arcs[2 * at].spare = core.edges[at].rate
     @arcs[2 * at + 1].spare = core.edges[at].rate

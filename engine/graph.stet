@@ -19,11 +19,7 @@ pub fn Graph.of(links: [Link], chosen: [Text]) -> Graph {
   claim result.is_valid() and result.edges.size == links.size
 
   var numbers = Map<Text, Size>(), edges = List<Edge>()
-  for name in chosen {
-    invariant is_numbering(numbers)
-
-    _ = number(edit numbers, name)
-  }
+  for name in chosen { _ = number(edit numbers, name) }
 
   chosen_count = numbers.size
   for at, link in links {

@@ -77,7 +77,6 @@ pub fn Groups.leader(self, node: Size) -> Size {
 
   var at = node
   while @members[at].parent != at {
-    invariant at < @members.size
     decreases Int.max_value() - @members[at].parent_since
 
     at = @members[at].parent
@@ -147,7 +146,6 @@ pub fn Groups.joined_since(self, a: Size, b: Size) -> Int? {
 
   var earlier = a, later = b, since = 0
   while earlier != later {
-    invariant earlier < @members.size and later < @members.size and 0 <= since <= @merge_count
     decreases 2 * Int.max_value() - @members[earlier].parent_since - @members[later].parent_since
 
     if @members[earlier].parent_since > @members[later].parent_since {
@@ -169,7 +167,6 @@ pub fn Groups.chosen_since(self, node: Size) -> Int? {
 
   var at = node, since = 0
   loop {
-    invariant at < @members.size and 0 <= since <= @merge_count
     decreases Int.max_value() - @members[at].parent_since
 
     if @members[at].chosen_since is some(merges) { return max(since, merges) }

@@ -60,8 +60,6 @@ pub fn HeadStart.of(core: Graph, edit rng: random.Rng) -> HeadStart {
   // In a random order, one of the nodes before each is usually near, so most searches are short.
   var lineup = List<Size>()
   for node, is_chosen in core.is_chosen {
-    invariant are_below(lineup, core.node_count())
-
     if is_chosen { lineup.push(node) }
   }
 
@@ -102,10 +100,7 @@ pub fn HeadStart.favoring_wide_cuts(self, core: Graph) -> HeadStart {
   edges = core.edges.map(edge => Edge { ..edge, rate: edge.rate * kept_fraction(edge.rate) })
   weakened = Graph { ..core, edges }
   var flow = Flow.new(weakened), wide = Set<Size>(), cases = List<Case>()
-  for done, case in @cases {
-    invariant flow.fits(weakened) and cases.size == done
-    invariant every each in cases { each.is_within(@lineup) and each.fits(core) }
-
+  for case in @cases {
     var racing = Map<Size, F64>()
     for at, rate in Case.of(weakened, @lineup, case.start, case.end, edit flow, edit wide).racing {
       invariant every edge, _ in racing { edge < core.edges.size }
@@ -160,11 +155,7 @@ fn Case.of(
   }
 
   var racing = Map<Size, F64>()
-  for at, load in loads {
-    invariant every edge, _ in racing { edge < core.edges.size }
-
-    racing[at] = min(core.edges[at].rate, load * weakest_rate)
-  }
+  for at, load in loads { racing[at] = min(core.edges[at].rate, load * weakest_rate) }
 
   Case { start, end, weakest_rate, weakest_side, racing }
 }
@@ -183,15 +174,11 @@ pub fn HeadStart.weakest_cut(self, core: Graph) -> List<Size> {
   side = Set.of(weakest.weakest_side)
   var groups = Groups.without_anchors(core.is_chosen), cut = List<Size>()
   for edge in core.edges {
-    invariant groups.node_count() == core.node_count()
-
     if side.has(edge.from) == side.has(edge.to) { groups.join(edge.from, edge.to) }
   }
 
   // An edge across it can only be spare if its rate has been lost in rounding.
   for at, edge in core.edges {
-    invariant groups.node_count() == core.node_count() and are_below(cut, core.edges.size)
-
     if not groups.join_unless_final(edge.from, edge.to) { cut.push(at) }
   }
 
@@ -258,8 +245,6 @@ pub fn share_out(count: Int, fractions: [F64], edit rng: random.Rng) -> List<Int
   var parts = List<Int>(), given = 0, due = rng.float()
   for at, fraction in fractions {
     invariant parts.size == at and parts.sum() == given and 0 <= given <= count
-    invariant every part in parts { part >= 0 }
-    invariant at < fractions.size or given == count
 
     due += fraction * F64(count)
     end = if at == fractions.size - 1 { count } else { due.floor().to_int_clamped(given, count) }

@@ -139,7 +139,6 @@ fn log_chance_unfinished(stages: [Stage], since: Size, edit rng: random.Rng) -> 
   start = max(first, since)
   var log_total = -F64.infinity(), end = last + 1
   while end > start {
-    invariant end <= last + 1
     decreases end
 
     block = min(1 + (last + 1 - end) / 8, end - start)

@@ -211,7 +211,6 @@ fn Work.new(graph: Graph) -> Work {
 
   for at, edge in graph.edges {
     invariant work.is_valid() and work.edge_count == graph.edges.size
-    invariant work.neighbors.size == graph.node_count()
 
     (from, to) = (sure.leader(edge.from), sure.leader(edge.to))
     if from == to or edge.is_always_down() or not possible.has_chosen(from) { continue }
@@ -327,7 +326,6 @@ fn Work.reduce_all(edit self) {
 
   while @chosen_count > 1 and @waiting.pop() is some(node) {
     invariant @is_valid() and every each in 0..@neighbors.size { @is_settled_or_waiting(each) }
-    invariant every outage: Outage { @is_apart(outage) == (old self).is_apart(outage) }
     decreases (@end_count(), @waiting.size)
 
     @reduce(node)
@@ -347,7 +345,6 @@ fn Work.reduce(edit self, node: Size) {
   claim every outage: Outage { @is_apart(outage) == (old self).is_apart(outage) }
 
   spec before = self
-  proof another_is_chosen(@is_chosen, node)
   if @neighbors[node].size > 2 { return }
   match @neighbors[node].entry_list() {
     [only] => {
@@ -433,8 +430,6 @@ fn Numbering.of(neighbors: [Map<Size, Size>]) -> Numbering {
 
   var numbering = Numbering { kept: [], numbers: [] }
   for node, each in neighbors {
-    invariant numbering.covers(neighbors, node)
-
     numbering.numbers.push(numbering.kept.size)
     if not each.is_empty() { numbering.kept.push(node) }
   }
@@ -451,14 +446,12 @@ fn Work.core_edges(self, numbering: Numbering) -> (List<Edge>, List<Size>) {
 
   var edges = List<Edge>(), parts = List<Size>()
   for node, neighbors in @neighbors {
-    invariant are_among(edges, numbering.kept.size)
     invariant parts.size == edges.size and are_below(parts, @parts.size)
     invariant @has_edges_up_to(node, numbering, edges)
 
     for neighbor, part in neighbors {
       invariant are_among(edges, numbering.kept.size)
       invariant parts.size == edges.size and are_below(parts, @parts.size)
-      invariant @has_edges_up_to(node, numbering, edges)
       invariant every other, _ in neighbors {
         other > node
           or _rest.has(other)
@@ -466,7 +459,6 @@ fn Work.core_edges(self, numbering: Numbering) -> (List<Edge>, List<Size>) {
       }
 
       if neighbor > node { continue }  // The later of its two ends adds each edge.
-      prove @neighbors[neighbor].has(node)
       (from, to) = (numbering.numbers[node], numbering.numbers[neighbor])
       edges.push(Edge { from, to, rate: @parts[part].rate })
       parts.push(part)

@@ -189,7 +189,6 @@ proof fn crossing_joins(
   }
 
   more = is_up.with_item_at(at, true)
-  prove is_within(links, more, chosen[0], chosen[0], Hops { count: 0 }.count)
   side_is_reached_alike(links, is_up, more, chosen[0], near, chosen[0])
   side_is_reached_alike(links, is_up, more, chosen[0], far, other)
   link_is_reached_alike(links, more, chosen[0], at)
@@ -218,7 +217,6 @@ proof fn joining_crosses(
       route_stays_inside(links, is_up, near, near, other, node)
     }
 
-    prove has_route(links, more, chosen[0], other)
     prove near.has(links[at].from) != near.has(links[at].to) by {
       route_stays_inside(links, more, near, near, chosen[0], other)
     }
@@ -227,7 +225,6 @@ proof fn joining_crosses(
       route_stays_inside(links, more, far, far, chosen[0], other)
     }
 
-    prove is_union_closed(links, more, near, far)
     prove every node in chosen { near.has(node) or far.has(node) } by {
       route_stays_inside(links, more, near, far, chosen[0], node)
     }

@@ -62,12 +62,6 @@ proof fn dead_end_changes_nothing(
       and before.is_linked(outage, other, node) == (other == neighbor and is_up)
   }
 
-  prove every a in 0..count {
-    every b in 0..count {
-      after.is_linked(outage, a, b) == (a != node and b != node and before.is_linked(outage, a, b))
-    }
-  }
-
   if before.is_chosen[node] and not is_up {
     alone = Sides { is_near: range_list(0, count).map(each => each == node) }
     prove before.is_parted_into(outage, alone)
@@ -117,10 +111,6 @@ proof fn series_changes_nothing(
     before.is_linked(outage, node, other) == before.is_linked(outage, other, node)
   }
 
-  prove every sides: Sides {
-    if before.is_parted_into(outage, sides) { after.is_parted_into(outage, sides) }
-  }
-
   beside = if before.is_linked(outage, node, left) { left } else { right }
   prove every sides: Sides {
     if after.is_parted_into(outage, sides) { before.is_parted(outage) }
@@ -151,11 +141,4 @@ proof fn settled_node_has_enough(work: Work, numbering: Numbering, core: Graph, 
     c = numbering.numbers[entries[2].key]
     prove c != a and c != b and are_adjacent(core.edges, number, c)
   }
-}
-
-proof fn another_is_chosen(is_chosen: [Bool], node: Int) {
-  require 0 <= node < is_chosen.size, is_chosen.count(flag => flag) > 1
-  claim any other in 0..is_chosen.size { other != node and is_chosen[other] }
-
-  prove is_chosen.with_item_at(node, false).count(flag => flag) > 0
 }

@@ -154,10 +154,8 @@ fn Case.of(
     }
   }
 
-  var racing = Map<Size, F64>()
-  for at, load in loads { racing[at] = min(core.edges[at].rate, load * weakest_rate) }
-
-  Case { start, end, weakest_rate, weakest_side, racing }
+  for at, edit load in loads { load = min(core.edges[at].rate, load * weakest_rate) }
+  Case { start, end, weakest_rate, weakest_side, racing: loads }
 }
 
 // The total rate of the weakest cut of all.

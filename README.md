@@ -51,10 +51,14 @@ Nodes don't fail. It refuses a probability outside 0 to 1, and an empty list of 
 
 - **If `relative_error` is above about 0.1, draw more orders before you rely on the answer.** The
   error is an estimate too, and such an answer is more often low than high. It happens mostly where
-  even the weakest cut has a dozen links or more.
-- A sampled answer lists only the cuts that its orders met. It's likely to leave out one that's the
-  only cause of fewer than about 1 / `orders` of disconnections, so there may be fewer than
-  `max_cuts`. A simplified answer lists the likeliest cuts of all.
+  even the weakest cut has dozens of links, and there are very many cuts that are about as weak.
+- On such a network, an error above 0.25 means that a few orders made up the whole answer, and far
+  more may have been missed. So the error is then widened to reach a ceiling that the odds can't
+  pass. It may be enormous, or even infinite as a `relative_error`, and means "not known".
+- A sampled answer lists the cuts that its orders met, along with the simplified network's weakest.
+  It's likely to leave out one that's the only cause of fewer than about 1 / `orders` of
+  disconnections, or commoner ones if the error is large, so there may be fewer than `max_cuts`. A
+  simplified answer lists the likeliest cuts of all.
 
 ## How it works
 1. Links that never fail are merged, dead ends are dropped, and series and parallel links are
@@ -63,7 +67,10 @@ Nodes don't fail. It refuses a probability outside 0 to 1, and an empty list of 
    just its failure probability. For each random order of repairs (engine/orders.stet), the chance
    that the joining finishes after time 1 is computed (engine/lateness.stet). The answer is the mean.
 3. Links with strength to spare get a head start (engine/head_start.stet), so that flimsy parts of
-   the network can't hide a sturdy cut that matters more.
+   the network can't hide a sturdy cut that matters more. A chosen node with many routes gets a head
+   start and orders of its own, so that the nodes it shares them with can't hide its cut either.
+4. If any node has many routes, a tenth as many orders again look for wide cuts that matter only by
+   their number, and that the first orders never met (engine/sampling.stet).
 
 The time is about proportional to links times orders. A grid of 20,000 links takes 1 to 15 seconds
 for 10,000 orders, and one of a million links took 5 seconds and 360 MB for 1,000.
@@ -72,13 +79,37 @@ for 10,000 orders, and one of a million links took 5 seconds and 360 MB for 1,00
 **Proved** of every call that returns, in terms of your own links and names:
 - The answer is `already_apart`, and exactly 1, just when links that can be up don't join the nodes.
 - It's `never_apart`, and exactly 0, just when links that never fail join them.
-- A call is refused just when no node is chosen, or a probability isn't between 0 and 1.
+- A call is refused just when no node is chosen, or a probability isn't between 0 and 1. A link that
+  the refusal names has such a probability.
+- Only a `sampled` answer draws any orders, and only its `relative_error` isn't 0.
+- There are at most `max_cuts` cuts, and each one's `probability` is between 0 and 1.
 
-**Checked on every call:** each reported cut separates the chosen nodes when its links are removed.
-The check is proved to be right, and to cover every cut that's reported. A cut that failed it would
-cause a panic. That none does is only tested.
+**Proved of simplifying:**
+- Orders are only drawn if something is left in which every node has three neighbors or more, or two
+  if it's chosen, so that no series or dead-end rule applies. If nothing is left, there's no sampling.
+- The series, parallel and dead-end rules leave just the same outages as disconnections. That proof
+  stops short of the steps before and after them: numbering the nodes, merging links that never
+  fail, dropping those that can't matter, and handing over what's left. Those are only tested, and
+  so is the arithmetic that combines the links' probabilities.
 
-**Only tested:** everything else, including every other probability, its error, which networks
-simplify completely, that no cut has a link to spare, and the cuts' order and shares. Small networks
-are compared with trying every outage, middling ones with an exact sweep, and those of up to 200,000
-links with known odds (test/large.stet). That calls end, and don't panic, is also only tested.
+**Proved of every call,** if memory doesn't run out: it ends, and it can only panic by failing one
+of the seven checks in engine/checks.stet. The compiler also holds it to using no clock, file or
+outside randomness, so the same input and seed give the same answer.
+
+**Checked on every call.** It's proved that no answer skips these checks, and that the one on cuts
+is right. That no check ever fails, which would be a panic, is only tested.
+- Each reported cut lists real links in ascending order. Removing them separates the chosen nodes,
+  and putting any one back joins them again.
+- There's at least one cut, unless `max_cuts` is 0 or the nodes are never apart.
+- The probability is between 0 and 1, and its errors aren't negative or NaN.
+
+The other four checks are internal: one on the order of merges, and limits on three numeric loops.
+
+**Only tested:** everything else. That includes how near any other probability is to the truth, its
+error, that every series-parallel network simplifies completely, and which cuts are listed, with
+their order, probabilities and shares. Small networks are compared with trying every outage,
+middling ones with an exact sweep, and wide ones (tests/wide.tests) and those of up to 200,000 links
+(test/large.stet) with known odds.
+
+No sampling can promise that the truth is within a few errors on every network. The worst that's
+known is three leaves on 128 spines at 0.1, where one seed in six was 29% low, or five errors.

@@ -111,3 +111,79 @@ pub fn fabric(leaves: Size, spines: Size, failure_probability: F64) -> Network {
     chosen: List.filled_by(leaves, leaf => "leaf {leaf}"),
   }
 }
+
+// Two rows of nodes between s and t, joined in a zigzag. As q falls, only the weakest cuts count,
+// and their number is a Lucas number, which is about the golden ratio to the power of 2 * size.
+pub fn zigzag(size: Int, q: F64) -> Network {
+  var links = List<Link>()
+  for at in 0..size {
+    links.append([
+      link("s", "a{at}", q * q),
+      link("a{at}", "b{at}", q),
+      link("a{at}", "b{(at + 1) % size}", q),
+      link("b{at}", "t", q * q),
+    ])
+  }
+
+  Network { links, chosen: ["s", "t"] }
+}
+
+// A grid, with s linked to all of its left side and t to all of its right.
+pub fn strip(rows: Int, columns: Int, along: F64, across: F64) -> Network {
+  var links = List<Link>()
+  for column in 0..=columns {
+    for row in 0..rows {
+      left = if column == 0 { "s" } else { "{row},{column - 1}" }
+      if column == columns {
+        links.push(link(left, "t", along))
+        continue
+      }
+
+      links.push(link(left, "{row},{column}", along))
+      if row > 0 {
+        links.push(link("{row - 1},{column}", "{row},{column}", across))
+      }
+    }
+  }
+
+  Network { links, chosen: ["s", "t"] }
+}
+
+// The exact odds, by taking the links in turn and keeping the chance of each way to group the nodes
+// that still matter. A node's label is the first node of its group, or none once it's done with.
+pub fn chance_apart_by_sweep(network: Network) -> F64 {
+  var names = Set.of(network.chosen).keys()
+  chosen_count = names.size
+  for each in network.links {
+    names.push_unique(each.from)
+    names.push_unique(each.to)
+  }
+
+  var chances = Map<List<Int?>, F64>()
+  chances[List.filled_by(names.size, node => some(node))] = 1.0
+  for at, next in network.links {
+    (from, to) = (names.find(next.from) else 0, names.find(next.to) else 0)
+    matters = names.map(
+      name => network.chosen.has(name)
+        or network.links[at + 1..].any(later => later.from == name or later.to == name)
+    )
+    for labels, chance in replace(edit chances, Map()) {
+      joined = labels.map(label => if label == labels[from] { labels[to] } else { label })
+      chances.get_or_insert(relabeled(labels, matters), 0.0) += chance * next.failure_probability
+      chances.get_or_insert(relabeled(joined, matters), 0.0) += chance
+        * (1.0 - next.failure_probability)
+    }
+  }
+
+  var total = 0.0
+  for labels, chance in chances {
+    if labels[..chosen_count].any(label => label != labels[0]) { total += chance }
+  }
+
+  total
+}
+
+fn relabeled(labels: [Int?], matters: [Bool]) -> List<Int?> {
+  kept = List.filled_by(labels.size, node => if matters[node] { labels[node] } else { none })
+  kept.map(label => if label is none { none } else { kept.find(label) })
+}

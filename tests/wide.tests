@@ -96,25 +96,9 @@ test "wide cuts and narrow ones of the same strength all count" {
   expect_accurate(result, 6e-96 + chance_fabric_is_apart(model.fabric(4, 48, 0.01)), 0.05)
 }
 
-// Two rows of nodes between s and t, joined in a zigzag. As q falls, only the weakest cuts count,
-// and their number is a Lucas number, which is about the golden ratio to the power of 2 * size.
-fn zigzag(size: Int, q: F64) -> Network {
-  var links = List<connected.Link>()
-  for at in 0..size {
-    links.append([
-      link("s", "a{at}", q * q),
-      link("a{at}", "b{at}", q),
-      link("a{at}", "b{(at + 1) % size}", q),
-      link("b{at}", "t", q * q),
-    ])
-  }
-
-  Network { links, chosen: ["s", "t"] }
-}
-
 test "where there are too many wide cuts to sample, the error says so" {
   (size, q) = (each(8, 64, 160), 1e-6)
-  network = zigzag(size, q)
+  network = model.zigzag(size, q)
   options = Options { orders: 100, seed: each(0..4), max_cuts: 0 }
   result = estimate(network.links, network.chosen, options)
   log10_truth = F64(2 * size) * (q * (1.0 + 5.0.sqrt()) / 2.0).log10()
@@ -123,13 +107,13 @@ test "where there are too many wide cuts to sample, the error says so" {
 }
 
 test "an infinite relative error of odds that underflow doesn't make the standard error NaN" {
-  network = zigzag(1100, 1e-6)
+  network = model.zigzag(1100, 1e-6)
   result = estimate(network.links, network.chosen, Options { orders: 2, max_cuts: 0 })
   expect result.relative_error == F64.infinity() and result.standard_error == 0.0
 }
 
 test "the weakest cut is listed even if no order met it" {
-  network = zigzag(64, 0.1)
+  network = model.zigzag(64, 0.1)
   result = estimate(network.links, network.chosen, Options { orders: 2, seed: each(0..4) })
   expect model.is_close(result.cuts[0].probability, 1e-128)
 }

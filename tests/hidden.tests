@@ -1,0 +1,53 @@
+// A wide region with very many cuts, in series with a narrow part that has the weakest cut of all.
+import connected { Estimate, Options, estimate }
+import ./model { Network, link }
+
+// A network from s to t, and the chance that they're apart.
+data Region { links: List<connected.Link>, chance_apart: F64 }
+
+fn Region.of(network: Network) -> Region {
+  Region { links: network.links, chance_apart: model.chance_apart_by_sweep(network) }
+}
+
+fn Region.renamed(self, new_name: fn(Str) -> Text) -> List<connected.Link> {
+  @links.map(each => link(new_name(each.from), new_name(each.to), each.failure_probability))
+}
+
+fn Region.side_by_side(self, count: Int) -> Region {
+  var links = List<connected.Link>()
+  for at in 0..count {
+    links.append(@renamed(name => if name == "s" or name == "t" { name } else { "{at}/{name}" }))
+  }
+
+  Region { links, chance_apart: @chance_apart.powi(count) }
+}
+
+fn Region.followed_by(self, next: Region) -> Region {
+  Region {
+    links: @renamed(name => if name == "t" { "hub" } else { name })
+      + next.renamed(name => if name == "s" {
+        "hub"
+      } else if name == "t" {
+        name
+      } else {
+        "+{name}"
+      }),
+    chance_apart: @chance_apart + next.chance_apart - @chance_apart * next.chance_apart,
+  }
+}
+
+// A bridge that's about this likely to fail.
+fn bridge(chance_apart: F64) -> Region { Region.of(model.bridge((chance_apart / 2.0).sqrt())) }
+
+fn Region.estimate(self, orders: connected.OrderCount, seed: Int) -> Estimate {
+  estimate(@links, ["s", "t"], Options { orders, seed, max_cuts: 1 })
+}
+
+test "a sturdy bridge doesn't hide twenty long ladders that fail a hundred times as often" {
+  set_time_limit(120s)
+  ladders = Region.of(model.strip(2, 20, 0.1, 0.1)).side_by_side(20)
+  whole = ladders.followed_by(bridge(ladders.chance_apart / 100.0))
+  result = whole.estimate(orders: 300, seed: each(1, 2))
+  expect result.probability.is_near(whole.chance_apart, 4.0 * result.standard_error)
+  expect 0.2 < result.probability / whole.chance_apart < 5.0
+}

@@ -1,5 +1,6 @@
 // A wide region with very many cuts, in series with a narrow part that has the weakest cut of all.
 import connected { Estimate, Options, estimate }
+import random
 import ./model { Network, link }
 
 // A network from s to t, and the chance that they're apart.
@@ -50,4 +51,26 @@ test "a sturdy bridge doesn't hide twenty long ladders that fail a hundred times
   result = whole.estimate(orders: 300, seed: each(1, 2))
   expect result.probability.is_near(whole.chance_apart, 4.0 * result.standard_error)
   expect 0.2 < result.probability / whole.chance_apart < 5.0
+}
+
+// Each of these has far more cuts than links, in a different way.
+fn any_wide_region(edit rng: random.Rng) -> Region {
+  q = [0.2, 0.05, 1e-3][rng.below(3)]
+  match rng.below(3) {
+    0 => Region.of(model.strip(2, rng.between(1, 3), q, q)).side_by_side(rng.between(6, 12))
+    1 => Region.of(model.zigzag(rng.between(2, 3), q)).side_by_side(rng.between(4, 12))
+    else => Region.of(model.strip(3, 2, q, 0.9)).side_by_side(rng.between(4, 8))
+  }
+}
+
+test "the odds of a wide region and a narrow part add up, whichever is weaker or comes first" (
+  seed: u32,
+) {
+  set_time_limit(120s)
+  var rng = random.new(seed)
+  wide = any_wide_region(edit rng)
+  narrow = bridge(wide.chance_apart * [0.01, 0.1, 1.0, 10.0][rng.below(4)])
+  whole = if rng.chance(0.5) { wide.followed_by(narrow) } else { narrow.followed_by(wide) }
+  result = whole.estimate(orders: 200, seed)
+  expect result.probability.is_near(whole.chance_apart, 5.0 * result.standard_error)
 }

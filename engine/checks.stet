@@ -9,6 +9,7 @@ pub table Check  | rule: Str {
   flow_fills     | "a flow fills within Edmonds and Karp's limit on its paths"
   saddle_found   | "the search for a saddle point settles"
   integral_fades | "the integral's terms fade away"
+  late_draw_kept | "some draw of the waits is late enough to keep"
 }
 
 pub fn broken(check: Check) -> never { panic("a bug in connected broke this rule: {check.rule}") }

@@ -8,6 +8,7 @@
 // along a hyperbola through the saddle point of f, where almost nothing cancels. That keeps about
 // ten digits however small the chance is, in time proportional to the number of waits.
 import math { pi }
+import random
 import ./checks { broken }
 
 // The hyperbola's arms lean 22.5 degrees from the vertical, midway between the directions in which
@@ -22,6 +23,9 @@ const factors_per_chunk = 48
 // Bisection runs out of floats, and the hyperbola overflows, in fewer steps than this.
 const most_steps = 10_000
 
+// Of n waits, at worst about one draw in sqrt(n) is kept.
+const most_tries = 1_000_000
+
 data Complex { re: F64, im: F64 }
 
 fn Complex.times(self, other: Complex) -> Complex {
@@ -34,16 +38,65 @@ pub fn log_chance_late(rates: [F64]) -> F64 {
 
   // Left of the pole at 0, the integral is the chance of being on time, negated. Taking the side
   // with the less likely outcome is what keeps f from growing along the arms.
-  is_usually_late = rates.sum(rate => 1.0 / rate) > 1.0
+  is_usually_late = are_usually_late(rates)
   saddle = if is_usually_late {
     find_saddle(rates, low: -F64(rates.size + 2), high: 0.0)
   } else {
     find_saddle(rates, low: 0.0, high: rates.min() else never)
   }
 
-  log_height = -saddle - saddle.abs().ln() + rates.sum(rate => (rate / (rate - saddle)).ln())
-  log_integral = log_height + relative_integral(rates, saddle).ln()
+  log_integral = log_height(rates, saddle) + relative_integral(rates, saddle).ln()
   if is_usually_late { (-log_integral.exp()).log1p() } else { log_integral }
+}
+
+// The same chance to within a factor of three, several times as fast. It takes f for a bell curve.
+pub fn rough_log_chance_late(rates: [F64]) -> F64 {
+  require not rates.is_empty()
+
+  if are_usually_late(rates) { return 0.0 }
+  saddle = find_saddle(rates, low: 0.0, high: rates.min() else never)
+  curvature = saddle.powi(-2) + rates.sum(rate => 1.0 / ((rate - saddle) * (rate - saddle)))
+  log_height(rates, saddle) - (2.0 * pi * curvature).ln() / 2.0
+}
+
+// ln |f(saddle)|.
+fn log_height(rates: [F64], saddle: F64) -> F64 {
+  -saddle - saddle.abs().ln() + rates.sum(rate => (rate / (rate - saddle)).ln())
+}
+
+fn are_usually_late(rates: [F64]) -> Bool { rates.sum(rate => 1.0 / rate) > 1.0 }
+
+pub fn draw_wait(rate: F64, edit rng: random.Rng) -> F64 {
+  if rate == 0.0 { F64.infinity() } else { (1.0 - rng.float()).ln().abs() / rate }
+}
+
+// Draws the waits, given that they're late. Returns the times before 1 at which one of them ended.
+pub fn draw_late(rates: [F64], edit rng: random.Rng) -> List<F64> {
+  require not rates.is_empty()
+  claim result.size < rates.size
+
+  // With the saddle point taken off each rate, the waits end near time 1. Keeping just some of
+  // those draws undoes that. The last wait isn't drawn, since its chance of being late is known.
+  slowing = if are_usually_late(rates) {
+    0.0
+  } else {
+    find_saddle(rates, low: 0.0, high: rates.min() else never)
+  }
+
+  last = rates.size - 1
+  for _ in 0..most_tries {
+    var now = 0.0, ends = List<F64>()
+    for rate in rates[..last] {
+      now += draw_wait(rate - slowing, edit rng)
+      if now < 1.0 { ends.push(now) }
+    }
+
+    // It's kept with a chance of exp(-decay * |now - 1|).
+    decay = if now < 1.0 { rates[last] - slowing } else { slowing }
+    if draw_wait(decay, edit rng) >= (now - 1.0).abs() { return ends }
+  }
+
+  broken(:late_draw_kept)
 }
 
 // Finds where the slope of ln |f| is zero, by Newton's method with bisection to fall back on. There

@@ -18,13 +18,43 @@ fn plain_chance_late(rates: [F64]) -> F64 {
   total
 }
 
-test "it agrees with the slow way, for rates that are spread out, close or equal" (seed: u32) {
+// Rates that are spread out, close or equal.
+fn any_rates(seed: u32) -> List<F64> {
   var rng = random.new(seed)
   lowest = [1e-9, 0.5, 1.0, 5.0, 30.0, 60.0, 200.0][rng.below(7)] * (0.5 + rng.float())
   spread = [0.0, 1e-9, 1.0, 30.0, 300.0][rng.below(5)]
   count = rng.between(1, [2, 6, 60][rng.below(3)])
-  rates = List.filled_by(count, _ => lowest + spread * rng.float().powi(3))
+  List.filled_by(count, _ => lowest + spread * rng.float().powi(3))
+}
+
+test "it agrees with the slow way, for rates that are spread out, close or equal" (seed: u32) {
+  rates = any_rates(seed)
   expect log_chance_late(rates).is_near(plain_chance_late(rates).ln(), 1e-10)
+}
+
+test "the rough chance is within a factor of three" (seed: u32) {
+  rates = any_rates(seed)
+  expect rough_log_chance_late(rates).is_near(log_chance_late(rates), 3.0.ln())
+}
+
+test "waits that are drawn to be late are at each wait at time 1 as often as they should be" (
+  seed: u32,
+) {
+  var rng = random.new(seed)
+  rates = any_rates(seed)
+  draws = List.filled_by(400, _ => draw_late(rates, edit rng))
+  expect draws.all(ends => ends.is_sorted() and ends.all(end => 0.0 <= end < 1.0))
+  for count in 1..rates.size {
+    share = (log_chance_late(rates[..count]) - log_chance_late(rates)).exp()
+    expect (F64(draws.count(ends => ends.size < count)) / 400.0).is_near(share, 0.13)
+  }
+}
+
+test "waits that never end can be drawn to be late" {
+  var rng = random.new(0)
+  never_ends = each(0.0, 5e-324)
+  expect draw_late([never_ends, 5.0], edit rng).is_empty()
+  expect draw_late([1e9, never_ends], edit rng).size == 1
 }
 
 test "one slow wait before many quick ones, on either side of being usually late" {

@@ -68,7 +68,7 @@ fn race(edges: [Edge], edit groups: Groups, edit rng: random.Rng) -> Race {
   proved require are_among(edges, groups.node_count())
   claim groups.node_count() == (old groups).node_count()
 
-  var repairs = edges.map(edge => (repair_time(edge.rate, edit rng), edge))
+  var repairs = edges.map(edge => (lateness.draw_wait(edge.rate, edit rng), edge))
   repairs.sort_by(((time, _)) => time)
 
   // No repair can finish the joining until the chosen nodes are on just two sides.
@@ -105,10 +105,6 @@ fn race(edges: [Edge], edit groups: Groups, edit rng: random.Rng) -> Race {
   for at in reverse 1..stages.size { stages[at - 1].onward_rate += stages[at].onward_rate }
   for at in 1..stages.size { stages[at].finish_rate += stages[at - 1].finish_rate }
   Race { stages, anchored_since: anchored_since - start }
-}
-
-fn repair_time(rate: F64, edit rng: random.Rng) -> F64 {
-  if rate == 0.0 { F64.infinity() } else { (1.0 - rng.float()).ln().abs() / rate }
 }
 
 // Terms that are this much smaller than the total, about 1e-11 of it, are lost in its rounding.

@@ -95,8 +95,11 @@ pub fn estimate(links: [Link], chosen: [Text], options: Options = Options {}) ->
   }
 
   // Orders are only drawn for a network that no rule can simplify any further.
-  claim before orders.draw(core, _, _, _) { not core.edges.is_empty() and is_irreducible(core) }
-  claim if succeeds and result.method != :sampled { orders.draw never called }
+  claim before orders.draw_given(core, _, _, _, _) {
+    not core.edges.is_empty() and is_irreducible(core)
+  }
+
+  claim if succeeds and result.method != :sampled { orders.draw_given never called }
   claim if succeeds and can_be_joined and not is_surely_joined {
     (result.method == :simplified)
       == simplify.simplify(Graph.of(links, chosen)).core.edges.is_empty()

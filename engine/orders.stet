@@ -11,19 +11,33 @@
 // If there are several anchors, an order only counts the disconnections that leave them joined.
 import random
 import ./checks { broken }
-import ./graph { Edge, Graph, are_among, are_below }
+import ./graph { Edge, Graph, are_below }
 import ./groups { Groups, Role }
 import ./head_start { Split }
 import ./lateness
 import ./logs { log_difference, log_sum }
+import ./rates
 
-pub data Draw {
-  // The logarithm of an unbiased estimate of the chance that the chosen nodes are apart, and the
-  // anchors aren't.
-  log_chance: F64,
+pub type Draw {
   // The edges that were passed over, in ascending order. They're a cut with no edge to spare.
-  cut: List<Size>,
+  pub readonly cut: List<Size>,
+  // The edges that weren't up early.
+  tardy: List<Size>,
+  race: Race,
+  groups: Groups,
 }
+
+// Whether every position in it refers to something.
+pub spec fn Draw.fits(self, core: Graph) -> Bool {
+  are_below(@cut, core.edges.size)
+    and are_below(@tardy, core.edges.size)
+    and are_below(@race.merging, core.edges.size)
+    and @race.stages.size == @race.merging.size + 1
+    and @groups.node_count() == core.node_count()
+}
+
+// What's known about an edge at time 1.
+pub type State = unknown | up | down
 
 // The wait between two merges: the total rates of the repairs that would lead to another stage, and
 // of those that would finish the joining.
@@ -31,56 +45,147 @@ data Stage { onward_rate: F64, finish_rate: F64 }
 
 fn Stage.rate(self) -> F64 { @onward_rate + @finish_rate }
 
-// An order's stages, and the first of them in which the anchors are all joined.
-data Race { stages: List<Stage>, anchored_since: Size }
+// An order's stages, the edge that ended each but the last, and the first stage in which the
+// anchors are all joined.
+data Race { stages: List<Stage>, merging: List<Size>, anchored_since: Size }
+
+// `edge` is the one at position `at` in the core, with just its racing rate.
+data Repair { time: F64, at: Size, edge: Edge }
 
 // `roles` says which nodes count as chosen. Returns none if the order has nothing to count: it
 // can't join the anchors before it finishes, or the head start alone finishes, which only rounding
 // allows.
 pub fn draw(core: Graph, roles: [Role], splits: [Split], edit rng: random.Rng) -> Draw? {
   proved require core.is_valid(), roles.size == core.node_count(), splits.size == core.edges.size
-  claim if result is some(drawn) { are_below(drawn.cut, core.edges.size) }
+  claim if result is some(drawn) { drawn.fits(core) }
 
-  var groups = Groups.new(roles), racing = List<Size>()
+  draw_given(core, roles, splits, [], edit rng)
+}
+
+// Draws one of the orders that leave each edge in this state at time 1. Nothing is known about the
+// edges that `states` doesn't reach.
+pub fn draw_given(
+  core: Graph,
+  roles: [Role],
+  splits: [Split],
+  states: [State],
+  edit rng: random.Rng,
+) -> Draw? {
+  proved require core.is_valid(), roles.size == core.node_count(), splits.size == core.edges.size
+  claim if result is some(drawn) { drawn.fits(core) }
+
+  var groups = Groups.new(roles), tardy = List<Size>()
   for at, edge in core.edges {
-    invariant groups.node_count() == core.node_count() and are_below(racing, core.edges.size)
+    invariant groups.node_count() == core.node_count() and are_below(tardy, core.edges.size)
 
-    if rng.float() < splits[at].chance_up_early {
+    if is_up_early(splits[at], states.get(at) else :unknown, edit rng) {
       groups.join(edge.from, edge.to)
     } else {
-      racing.push(at)
+      tardy.push(at)
     }
   }
 
   if groups.side_count() < 2 { return none }
-  racing.retain(at => groups.are_apart(core.edges[at].from, core.edges[at].to))
-  edges = racing.map(at => Edge { ..core.edges[at], rate: splits[at].racing_rate })
-  order = race(edges, edit groups, edit rng)
+  racing = tardy.filter(at => groups.are_apart(core.edges[at].from, core.edges[at].to))
+  repairs = racing.map(at => Repair {
+    time: repair_time(splits[at].racing_rate, states.get(at) else :unknown, edit rng),
+    at,
+    edge: Edge { ..core.edges[at], rate: splits[at].racing_rate },
+  })
+
+  race = run_race(core, repairs, edit groups)
   if groups.anchored_count > 1 { return none }
-  Draw {
-    log_chance: log_chance_unfinished(order.stages, order.anchored_since, edit rng),
-    cut: racing.filter(at => groups.are_apart(core.edges[at].from, core.edges[at].to)),
+  cut = racing.filter(at => groups.are_apart(core.edges[at].from, core.edges[at].to))
+  Draw { cut, tardy, race, groups }
+}
+
+inline fn is_up_early(split: Split, state: State, edit rng: random.Rng) -> Bool {
+  early = split.chance_up_early
+  match state {
+    :unknown => rng.float() < early
+    :up => rng.float() * (early + (1.0 - early) * rates.chance_up(split.racing_rate)) <= early
+    :down => false
   }
 }
 
-// Repairs the edges, which lie between groups, in a random order, and returns that order's stages.
-fn race(edges: [Edge], edit groups: Groups, edit rng: random.Rng) -> Race {
-  proved require are_among(edges, groups.node_count())
-  claim groups.node_count() == (old groups).node_count()
+fn repair_time(rate: F64, state: State, edit rng: random.Rng) -> F64 {
+  match state {
+    :unknown => lateness.draw_wait(rate, edit rng)
+    :up => -(-rng.float() * rates.chance_up(rate)).log1p() / rate
+    :down => 1.0 + lateness.draw_wait(rate, edit rng)
+  }
+}
 
-  var repairs = edges.map(edge => (lateness.draw_wait(edge.rate, edit rng), edge))
-  repairs.sort_by(((time, _)) => time)
+// The logarithm of an unbiased estimate of the chance that the chosen nodes are apart, and the
+// anchors aren't.
+pub fn Draw.log_chance(self, edit rng: random.Rng) -> F64 {
+  log_chance_unfinished(@race.stages, @race.anchored_since, edit rng)
+}
+
+// Each edge's state in a disconnection, and the logarithm of the chance that it stands for.
+pub data Outage { states: List<State>, log_chance: F64 }
+
+// Draws a disconnection that this order can leave at time 1. Returns none if that one has the
+// anchors apart. With that as nothing, the outages' chances have the same mean as `log_chance`.
+pub fn Draw.outage(self, core: Graph, splits: [Split], edit rng: random.Rng) -> Outage? {
+  proved require @fits(core), core.is_valid(), splits.size == core.edges.size
+
+  endings = list_endings(@race.stages, 0, lateness.log_chance_late, edit rng)
+  log_chance = log_total(endings)
+  picked = try rng.weighted(endings.map(ending => (ending.log_chance - log_chance).exp()))
+  wait_rates = @race.stages[..endings[picked].stage + 1].map(stage => stage.rate())
+  merge_times = lateness.draw_late(wait_rates, edit rng)
+  if merge_times.size < @race.anchored_since { return none }
+
+  // An edge that made no merge can only have been repaired since its ends were joined.
+  early_merges = @groups.merge_count - @race.merging.size
+  var states = List.filled(core.edges.size, State.up)
+  for at in @tardy {
+    joined_at = match @groups.joined_since(core.edges[at].from, core.edges[at].to) {
+      some(merges) if merges <= early_merges => 0.0
+      some(merges) => merge_times.get(merges - early_merges - 1) else 1.0
+      none => 1.0
+    }
+
+    chance_up = rates.chance_up(splits[at].racing_rate * (1.0 - joined_at))
+    if not rng.chance(chance_up) { states[at] = :down }
+  }
+
+  for at in @race.merging[..merge_times.size] { states[at] = :up }
+  Outage { states, log_chance }
+}
+
+// About what this order's outages have as their `log_chance`, at a fraction of the cost.
+pub fn Draw.rough_log_chance(self, edit rng: random.Rng) -> F64 {
+  log_total(list_endings(@race.stages, 0, lateness.rough_log_chance_late, edit rng))
+}
+
+// Makes the repairs, whose edges lie between groups, in order of time.
+fn run_race(core: Graph, take repairs: List<Repair>, edit groups: Groups) -> Race {
+  proved require groups.node_count() == core.node_count()
+  proved require every repair in repairs {
+    repair.at < core.edges.size
+      and repair.edge.from < core.node_count()
+      and repair.edge.to < core.node_count()
+  }
+
+  claim groups.node_count() == (old groups).node_count()
+  claim are_below(result.merging, core.edges.size) and result.stages.size == result.merging.size + 1
+
+  repairs.sort_by(repair => repair.time)
 
   // No repair can finish the joining until the chosen nodes are on just two sides.
   start = groups.merge_count
-  var two_sides_since = start, anchored_since = start
-  for (_, edge) in repairs {
+  var two_sides_since = start, anchored_since = start, merging = List<Size>()
+  for Repair { at, edge, .. } in repairs {
     invariant groups.node_count() == (old groups).node_count()
+    invariant merging.size == groups.merge_count - start and are_below(merging, core.edges.size)
     invariant start <= two_sides_since <= groups.merge_count
     invariant start <= anchored_since <= groups.merge_count
 
     (had_more_sides, had_anchors_apart) = (groups.side_count() > 2, groups.anchored_count > 1)
     _ = groups.join_unless_final(edge.from, edge.to)
+    if groups.merge_count > start + merging.size { merging.push(at) }
     if had_more_sides { two_sides_since = groups.merge_count }
     if had_anchors_apart { anchored_since = groups.merge_count }
   }
@@ -88,7 +193,7 @@ fn race(edges: [Edge], edit groups: Groups, edit rng: random.Rng) -> Race {
   // Note each edge's rate at the last stage where it leads onward and the first where it finishes.
   var stages =
     List.filled(groups.merge_count - start + 1, Stage { onward_rate: 0.0, finish_rate: 0.0 })
-  for edge in edges {
+  for Repair { edge, .. } in repairs {
     if groups.joined_since(edge.from, edge.to) is some(merges) {
       if merges <= start { broken(:merge_history) }
       stages[merges - start - 1].onward_rate += edge.rate
@@ -104,7 +209,7 @@ fn race(edges: [Edge], edit groups: Groups, edit rng: random.Rng) -> Race {
 
   for at in reverse 1..stages.size { stages[at - 1].onward_rate += stages[at].onward_rate }
   for at in 1..stages.size { stages[at].finish_rate += stages[at - 1].finish_rate }
-  Race { stages, anchored_since: anchored_since - start }
+  Race { stages, merging, anchored_since: anchored_since - start }
 }
 
 // Terms that are this much smaller than the total, about 1e-11 of it, are lost in its rounding.
@@ -113,17 +218,33 @@ const log_negligible = -25.0
 // The chance that at time 1 the order has got to stage `since`, and hasn't finished. This adds up,
 // over the stages, the chance of finishing at that stage and of that being so.
 fn log_chance_unfinished(stages: [Stage], since: Size, edit rng: random.Rng) -> F64 {
+  log_total(list_endings(stages, since, lateness.log_chance_late, edit rng))
+}
+
+// One of those terms.
+data Ending { stage: Size, log_chance: F64 }
+
+fn log_total(endings: [Ending]) -> F64 {
+  var total = -F64.infinity()
+  for ending in endings { total = log_sum(total, ending.log_chance) }
+  total
+}
+
+fn list_endings(
+  stages: [Stage],
+  since: Size,
+  log_chance_late: fn([F64]) -> F64,
+  edit rng: random.Rng,
+) -> List<Ending> {
+  claim every ending in result { ending.stage < stages.size }
+
   last = stages.find_where(stage => stage.onward_rate == 0.0) else broken(:merge_history)
-  if since > last { return -F64.infinity() }
+  if since > last { return [] }
   wait_rates = stages.map(stage => stage.rate())
-  log_too_early = if since == 0 {
-    -F64.infinity()
-  } else {
-    lateness.log_chance_late(wait_rates[..since])
-  }
+  log_too_early = if since == 0 { -F64.infinity() } else { log_chance_late(wait_rates[..since]) }
 
   first = stages.find_where(stage => stage.finish_rate > 0.0)
-    else return log_difference(0.0, log_too_early)
+    else return [Ending { stage: last, log_chance: log_difference(0.0, log_too_early) }]
 
   var log_reached = List.filled(last + 1, 0.0)
   for at in first..last {
@@ -133,20 +254,22 @@ fn log_chance_unfinished(stages: [Stage], since: Size, edit rng: random.Rng) -> 
   // Each term costs as much as the whole order. The last few usually hold the total, so further
   // back, one term that's picked at random stands for a longer and longer block of them.
   start = max(first, since)
-  var log_total = -F64.infinity(), end = last + 1
+  var endings = List<Ending>(), log_so_far = -F64.infinity(), end = last + 1
   while end > start {
     decreases end
 
     block = min(1 + (last + 1 - end) / 8, end - start)
     end -= block
     at = end + rng.below(block)
-    log_late = log_difference(lateness.log_chance_late(wait_rates[..at + 1]), log_too_early)
+    log_late = log_difference(log_chance_late(wait_rates[..at + 1]), log_too_early)
     log_finish = log_reached[at] + (stages[at].finish_rate / wait_rates[at]).ln()
-    log_total = log_sum(log_total, F64(block).ln() + log_finish + log_late)
+    log_chance = F64(block).ln() + log_finish + log_late
+    endings.push(Ending { stage: at, log_chance })
+    log_so_far = log_sum(log_so_far, log_chance)
 
     // Finishing at any earlier stage is less likely still to be late.
-    if log_late < log_total + log_negligible { break }
+    if log_late < log_so_far + log_negligible { break }
   }
 
-  log_total
+  endings
 }

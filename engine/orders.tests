@@ -40,32 +40,102 @@ test "a cut that's never repaired is certain to be late" {
   expect log_chance_unfinished(stages, 0, edit rng) == 0.0
 }
 
-test "an order counts just the disconnections that leave its anchors joined" (seed: u32) {
-  var network = model.meshed_network(seed), rng = random.new(seed)
+// A small network with some anchors.
+data Trial { network: Network, anchors: Network, core: Graph, roles: List<Role> }
+
+fn Trial.any(seed: u32, edit rng: random.Rng) -> Trial {
+  var network = model.meshed_network(seed)
   for edit each in network.links { each.failure_probability = [0.6, 0.3, 0.1][rng.below(3)] }
   anchor_count = rng.between(1, network.chosen.size - 1)
   anchors = Network { ..network, chosen: network.chosen[..anchor_count] }
 
-  // The chosen nodes have the lowest numbers. Any split of the rates has to give the same odds.
+  // The chosen nodes have the lowest numbers.
   core = Graph.of(network.links, network.chosen)
   roles = List.filled_by(core.node_count(), node => {
     if node < anchor_count { Role.anchor } else if core.is_chosen[node] { :chosen } else { :free }
   })
 
-  splits = core.edges.map(edge => {
+  Trial { network, anchors, core, roles }
+}
+
+// Any split of the rates has to give the same odds.
+fn Trial.any_splits(self, edit rng: random.Rng) -> List<Split> {
+  @core.edges.map(edge => {
     racing_rate = edge.rate * [0.0, 0.5, 1.0, 1.0][rng.below(4)]
     Split { racing_rate, chance_up_early: 1.0 - (racing_rate - edge.rate).exp() }
   })
+}
 
-  var tally = Tally.new()
-  for _ in 0..1000 {
-    tally.add(draw(core, roles, splits, edit rng)?.log_chance else -F64.infinity())
-  }
-
+fn expect_mean(tally: Tally, truth: F64) {
   summary = tally.summary(log_floor: -20.0)
   found = summary.log_mean.exp()
-  truth = network.chance_apart() - anchors.chance_apart()
 
   // A split with no race in it is plain simulation, which can't see less than 1 in 1000.
   expect found.is_near(truth, 5.0 * (summary.log_relative_error.exp() * found + 1e-3))
+}
+
+test "an order counts just the disconnections that leave its anchors joined" (seed: u32) {
+  var rng = random.new(seed), tally = Tally.new()
+  trial = Trial.any(seed, edit rng)
+  splits = trial.any_splits(edit rng)
+  for _ in 0..1000 {
+    order = draw(trial.core, trial.roles, splits, edit rng)
+    tally.add(order?.log_chance(edit rng) else -F64.infinity())
+  }
+
+  expect_mean(tally, trial.network.chance_apart() - trial.anchors.chance_apart())
+}
+
+test "outages are those disconnections, with each link down as often as it should be" (seed: u32) {
+  var rng = random.new(seed)
+  trial = Trial.any(seed, edit rng)
+  splits = trial.any_splits(edit rng)
+  counted = trial.network.all_cuts().filter(down => not trial.anchors.is_apart_without(down))
+  var tallies = List.filled(splits.size, Tally.new())
+  for _ in 0..1000 {
+    order = draw(trial.core, trial.roles, splits, edit rng)
+    outage = if order is some(drawn) { drawn.outage(trial.core, splits, edit rng) } else { none }
+    down = List.filled_by(splits.size, at => at).filter(at => outage?.states[at] == :down)
+    expect outage is none or counted.has(down)
+    for at, edit tally in tallies {
+      tally.add(
+        if outage is some(each) and down.has(at) { each.log_chance } else { -F64.infinity() }
+      )
+    }
+  }
+
+  for at, tally in tallies {
+    with_link_down = counted.filter(down => down.has(at))
+    expect_mean(tally, with_link_down.sum(down => trial.network.chance_of_outage(down)))
+  }
+}
+
+// An order with a chance of z leads to that much of the disconnections. So the mean of z over real
+// disconnections, times their total chance, is the mean of z squared over all orders.
+test "orders that are drawn for real disconnections are as common as their chances say" (
+  seed: u32,
+) {
+  var rng = random.new(seed), plain = Tally.new(), given = Tally.new()
+  trial = Trial.any(seed, edit rng)
+  splits = trial.any_splits(edit rng)
+  counted = trial.network.all_cuts().filter(down => not trial.anchors.is_apart_without(down))
+  chances = counted.map(down => trial.network.chance_of_outage(down))
+  for _ in 0..1000 {
+    down = counted[rng.weighted(chances) else return]
+    states = List.filled_by(splits.size, at => if down.has(at) { State.down } else { :up })
+    order = draw_given(trial.core, trial.roles, splits, states, edit rng) else panic("no order")
+    expect order.cut.all(at => down.has(at))
+    given.add(order.log_chance(edit rng) + chances.sum().ln())
+    plain.add(
+      2.0
+        * (draw(trial.core, trial.roles, splits, edit rng)?.log_chance(edit rng)
+          else -F64.infinity())
+    )
+  }
+
+  summary = given.summary(log_floor: -20.0)
+  found = plain.summary(log_floor: -20.0)
+  error = summary.log_mean.exp() * summary.log_relative_error.exp()
+    + found.log_mean.exp() * found.log_relative_error.exp()
+  expect found.log_mean.exp().is_near(summary.log_mean.exp(), 5.0 * (error + 1e-3 * chances.sum()))
 }

@@ -81,7 +81,9 @@ fn Run.draw(
       spare_rate = main_start.cases[turn].spare_rate(simple.core, order.cut)
       most_spare_rate = max(most_spare_rate, spare_rate)
       is_counted = spare_rate >= @least_spare_rate
-      tally.add(if is_counted { order.log_chance - fractions[turn].ln() } else { -F64.infinity() })
+      tally.add(
+        if is_counted { order.log_chance(edit rng) - fractions[turn].ln() } else { -F64.infinity() }
+      )
     }
   }
 

@@ -69,8 +69,9 @@ Nodes don't fail. It refuses a probability outside 0 to 1, and an empty list of 
 3. Links with strength to spare get a head start (engine/head_start.stet), so that flimsy parts of
    the network can't hide a sturdy cut that matters more. A chosen node with many routes gets a head
    start and orders of its own, so that the nodes it shares them with can't hide its cut either.
-4. If any node has many routes, a tenth as many orders again look for wide cuts that matter only by
-   their number, and that the first orders never met (engine/sampling.stet).
+4. A few more orders, with other head starts or none, look for outages that the first orders would
+   hardly ever meet, as in a wide region whose cuts matter only by their number. If they find any
+   that may matter, the orders are drawn again with a blend of the head starts (engine/sampling.stet).
 
 The time is about proportional to links times orders. A grid of 20,000 links takes 1 to 15 seconds
 for 10,000 orders, and one of a million links took 5 seconds and 360 MB for 1,000.
@@ -93,7 +94,7 @@ for 10,000 orders, and one of a million links took 5 seconds and 360 MB for 1,00
   so is the arithmetic that combines the links' probabilities.
 
 **Proved of every call,** if memory doesn't run out: it ends, and it can only panic by failing one
-of the seven checks in engine/checks.stet. The compiler also holds it to using no clock, file or
+of the eight checks in engine/checks.stet. The compiler also holds it to using no clock, file or
 outside randomness, so the same input and seed give the same answer.
 
 **Checked on every call.** It's proved that no answer skips these checks, and that the one on cuts
@@ -103,7 +104,7 @@ is right. That no check ever fails, which would be a panic, is only tested.
 - There's at least one cut, unless `max_cuts` is 0 or the nodes are never apart.
 - The probability is between 0 and 1, and its errors aren't negative or NaN.
 
-The other four checks are internal: one on the order of merges, and limits on three numeric loops.
+The other five checks are internal: one on the order of merges, and limits on four numeric loops.
 
 **Only tested:** everything else. That includes how near any other probability is to the truth, its
 error, that every series-parallel network simplifies completely, and which cuts are listed, with

@@ -220,12 +220,11 @@ pub fn Case.splits(self, core: Graph) -> List<Split> {
   splits
 }
 
-// The part of a cut's rate that doesn't race. An order can only meet the cut if all of that loses
-// its coin tosses.
-pub fn Case.spare_rate(self, core: Graph, cut: [Size]) -> F64 {
-  proved require are_below(cut, core.edges.size)
+// No head start at all.
+pub fn plain_splits(core: Graph) -> List<Split> {
+  claim result.size == core.edges.size
 
-  cut.sum(at => core.edges[at].rate - (@racing.get(at) else 0.0))
+  core.edges.map(edge => Split.of(edge.rate, edge.rate))
 }
 
 fn Split.of(rate: F64, racing_rate: F64) -> Split {

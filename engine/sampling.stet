@@ -1,10 +1,22 @@
 // Estimates the chance that the core's chosen nodes are apart, from many orders.
+//
+// Every head start gives the right odds on average, but each has outages that it hardly ever meets,
+// and makes up for that with a huge number when it does. The main one suits the weakest cuts, and
+// can miss a great many stronger ones that matter more together. So a few orders with other head
+// starts look for such outages. If they find any that may matter, all the head starts are blended.
 import random
 import ./cuts { Ranking }
-import ./head_start { HeadStart }
-import ./orders
+import ./graph { Graph }
+import ./groups { Role }
+import ./head_start { HeadStart, Split }
+import ./logs { log_average }
+import ./orders { Draw, Outage }
 import ./simplify { Simplified }
 import ./tally { Summary, Tally }
+
+// A probe is short, and can find far less than there is. So anything over this fraction of the
+// error is taken seriously.
+const least_suspicious = 1e-3
 
 // Also offers `ranking` the weakest cut, and the cut from each order.
 pub fn sample_core(
@@ -16,76 +28,178 @@ pub fn sample_core(
   require order_count >= 2
   proved require simple.is_valid(), ranking.is_valid(), ranking.part_count() == simple.parts.size
   claim ranking.is_valid()
+  claim before orders.draw_given(core, _, _, _, _) { identical(core, simple.core) }
 
   var rng = random.new(seed)
-  start = HeadStart.of(simple.core, edit rng)
-  ranking.offer(simple, start.weakest_cut(simple.core))
-  log_floor = -start.weakest_rate()
-  main_run = Run { start, order_count, least_spare_rate: -F64.infinity() }
-  drawn = main_run.draw(simple, start, edit rng, edit ranking)
-  found = drawn.tally.summary(log_floor)
-  if not start.has_wide_flow { return found }
+  main = HeadStart.of(simple.core, edit rng)
+  ranking.offer(simple, main.weakest_cut(simple.core))
+  log_floor = -main.weakest_rate()
+  wide = if main.has_wide_flow { some(main.favoring_wide_cuts(simple.core)) } else { none }
+  starts = Starts { main, wide }
+  var found = starts.draw(simple, :main, order_count, edit rng, edit ranking).summary(log_floor)
 
-  // A shorter run looks for wide cuts that the head start hid. It only counts those with clearly
-  // more to spare than any that was met, since the others have been counted.
-  extra_run = Run {
-    start: start.favoring_wide_cuts(simple.core),
-    order_count: max(order_count / 10, 2),
-    least_spare_rate: drawn.most_spare_rate + 1.0,
+  // The main run hardly ever meets an outage whose number would move its answer by a whole error.
+  // Numbers that are near the mean are within its reach, however small the error is.
+  log_error = found.log_mean + found.log_relative_error
+  log_reach = max(log_error + F64(order_count).ln(), found.log_mean + 10.0.ln())
+
+  // Each of a probe's orders has a fair chance of showing what its case has missed.
+  probe_count = (12 + 4 * starts.main.cases.size).clamp(2, max(order_count / 10, 2))
+  probe = starts.draw(simple, :probe(log_reach), probe_count, edit rng, edit ranking)
+  has_missed_some = probe.log_mean() > log_error + least_suspicious.ln()
+  if has_missed_some {
+    found = starts.draw(simple, :blend, order_count, edit rng, edit ranking).summary(log_floor)
   }
 
-  hidden = extra_run.draw(simple, start, edit rng, edit ranking).tally.summary(F64.min_value())
+  if not (starts.main.has_wide_flow or has_missed_some) { return found }
 
   // No way to put the nodes on two sides is likelier to be cut than the weakest.
   log_ceiling = log_floor + F64(simple.core.node_count() - 1) * 2.0.ln()
-  found.plus(hidden).with_tail_up_to(min(log_ceiling, 0.0))
+  found.with_tail_up_to(min(log_ceiling, 0.0))
 }
 
-// An order counts as nothing if its cut has less than `least_spare_rate` to spare.
-data Run { start: HeadStart, order_count: Int, least_spare_rate: F64 }
+// Head starts for the same cases. Having none at all is always another choice.
+data Starts { main: HeadStart, wide: HeadStart? }
+
+// `:probe(log_reach)` uses the other head starts, and only counts the outages to which the main one
+// would give a number above exp(log_reach).
+type Run = main | probe(F64) | blend
 
 // The numbers in the tally are weighted, so that their mean estimates the total of all the cases.
-data Drawn { tally: Tally, most_spare_rate: F64 }
-
-// What a cut has to spare is always measured by `main_start`.
-fn Run.draw(
+fn Starts.draw(
   self,
   simple: Simplified,
-  main_start: HeadStart,
+  run: Run,
+  order_count: Int,
   edit rng: random.Rng,
   edit ranking: Ranking,
-) -> Drawn {
-  proved require simple.is_valid(), @start.fits(simple.core), @order_count >= 0
-  proved require @start.cases.size > 0, main_start.cases.size == @start.cases.size
-  proved require ranking.is_valid(), ranking.part_count() == simple.parts.size
-  claim ranking.is_valid() and result.tally.count == @order_count
+) -> Tally {
+  proved require simple.is_valid(), @main.fits(simple.core), @main.cases.size > 0, order_count >= 0
+  proved require if @wide is some(wide) {
+    wide.fits(simple.core) and wide.cases.size == @main.cases.size
+  }
 
-  var tally = Tally.new(), most_spare_rate = 0.0
-  fractions = @start.fractions()
-  counts = head_start.share_out(@order_count, fractions, edit rng)
+  proved require ranking.is_valid(), ranking.part_count() == simple.parts.size
+  claim ranking.is_valid() and result.count == order_count
+
+  var tally = Tally.new()
+  core = simple.core
+  log_floor = -@main.weakest_rate()
+  fractions = @main.fractions()
+  counts = head_start.share_out(order_count, fractions, edit rng)
   for turn, count in counts {
     invariant ranking.is_valid() and tally.count == counts[..turn].sum()
 
     if count == 0 { continue }
-    case = @start.cases[turn]
-    (roles, splits) = (@start.roles(simple.core, case), case.splits(simple.core))
+    course = @course(core, turn)
+    log_weight = -fractions[turn].ln()
     for done in 0..count {
       invariant ranking.is_valid() and tally.count == counts[..turn].sum() + done
 
-      order = orders.draw(simple.core, roles, splits, edit rng) else {
+      own = match run {
+        :main => 0
+        :probe(_) => rng.between(1, course.choices.size - 1)
+        :blend => rng.below(course.choices.size)
+      }
+
+      order = orders.draw(core, course.roles, course.choices[own], edit rng) else {
         tally.add(-F64.infinity())
         continue
       }
 
       ranking.offer(simple, order.cut)
-      spare_rate = main_start.cases[turn].spare_rate(simple.core, order.cut)
-      most_spare_rate = max(most_spare_rate, spare_rate)
-      is_counted = spare_rate >= @least_spare_rate
-      tally.add(
-        if is_counted { order.log_chance(edit rng) - fractions[turn].ln() } else { -F64.infinity() }
-      )
+      number = match run {
+        :main => Number { log_value: order.log_chance(edit rng) }
+        :probe(log_reach) => course.probe(core, own, order, log_reach - log_weight, edit rng)
+        :blend => course.blend(core, own, order, log_floor, edit rng)
+      }
+
+      tally.add(number.log_value + log_weight, number.log_twin + log_weight)
     }
   }
 
-  Drawn { tally, most_spare_rate }
+  tally
+}
+
+// What an order adds to the tally.
+data Number { log_value: F64, log_twin: F64 = -F64.infinity() }
+
+const nothing = Number { log_value: -F64.infinity() }
+
+// What one case's orders need. `choices` has the splits of each head start, the main one's first.
+data Course { roles: List<Role>, choices: List<List<Split>> }
+
+spec fn Course.fits(self, core: Graph) -> Bool {
+  core.is_valid()
+    and @roles.size == core.node_count()
+    and every splits in @choices { splits.size == core.edges.size }
+}
+
+fn Starts.course(self, core: Graph, turn: Size) -> Course {
+  proved require core.is_valid(), @main.fits(core), turn < @main.cases.size
+  proved require if @wide is some(wide) { wide.fits(core) and turn < wide.cases.size }
+  claim result.fits(core) and result.choices.size >= 2
+
+  case = @main.cases[turn]
+  var choices: List<List<Split>> = [case.splits(core), head_start.plain_splits(core)]
+  if @wide is some(wide) { choices.push(wide.cases[turn].splits(core)) }
+  Course { roles: @main.roles(core, case), choices }
+}
+
+// The logarithm of about the number that an order with this head start might give to an outage.
+fn Course.log_number_for(
+  self,
+  core: Graph,
+  choice: Size,
+  outage: Outage,
+  edit rng: random.Rng,
+) -> F64 {
+  proved require @fits(core), choice < @choices.size
+
+  order = orders.draw_given(core, @roles, @choices[choice], outage.states, edit rng)
+  order?.rough_log_chance(edit rng) else -F64.infinity()
+}
+
+fn Course.probe(
+  self,
+  core: Graph,
+  own: Size,
+  order: Draw,
+  log_reach: F64,
+  edit rng: random.Rng,
+) -> Number {
+  proved require @fits(core), own < @choices.size, order.fits(core)
+
+  outage = order.outage(core, @choices[own], edit rng) else return nothing
+  if @log_number_for(core, 0, outage, edit rng) <= log_reach { return nothing }
+
+  // Where cuts are wide, most orders give far less than the mean, and those that lead to a given
+  // outage give more. The probe errs on the high side, since a false alarm only costs time.
+  Number { log_value: max(outage.log_chance, @log_number_for(core, own, outage, edit rng)) }
+}
+
+// Each head start gets a share of each outage, by how often it meets it, which is the reciprocal of
+// the number that it gives (multiple importance sampling). The shares add up to one, so nothing is
+// counted twice, and each outage is left mostly to the head start that suits it.
+fn Course.blend(
+  self,
+  core: Graph,
+  own: Size,
+  order: Draw,
+  log_floor: F64,
+  edit rng: random.Rng,
+) -> Number {
+  proved require @fits(core), own < @choices.size, order.fits(core)
+
+  outage = order.outage(core, @choices[own], edit rng) else return nothing
+
+  // A number that's below the odds does no harm, so all of those are as good as each other.
+  var log_often = List<F64>()
+  for choice in 0..@choices.size {
+    log_often.push(-max(@log_number_for(core, choice, outage, edit rng), log_floor))
+  }
+
+  log_twin = -log_average(log_often)
+  log_often[own] = -max(order.rough_log_chance(edit rng), log_floor)
+  Number { log_value: outage.log_chance + log_often[own] - log_average(log_often), log_twin }
 }

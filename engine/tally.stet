@@ -8,11 +8,15 @@ pub type Tally {
   log_unit: F64 = F64.min_value(),
   mean: F64 = 0.0,
   squared_deviations: F64 = 0.0,
+  // The total of each number times its twin.
+  log_products: F64 = -F64.infinity(),
 }
 
 pub fn Tally.new() -> Tally { Tally {} }
 
-pub fn Tally.add(edit self, log_value: F64) {
+// A twin is what another order might have given for the same outage. A number times its twin has
+// the same mean as its square, but shows a long tail long before any number from the tail is met.
+pub fn Tally.add(edit self, log_value: F64, log_twin: F64 = -F64.infinity()) {
   proved require @count < Int.max_value()
   claim @count == old @count + 1
 
@@ -28,7 +32,10 @@ pub fn Tally.add(edit self, log_value: F64) {
   @count += 1
   @mean += deviation / F64(@count)
   @squared_deviations += deviation * (value - @mean)
+  @log_products = log_sum(@log_products, log_value + log_twin)
 }
+
+pub fn Tally.log_mean(self) -> F64 { @log_unit + @mean.ln() }
 
 pub data Summary { log_mean: F64, log_relative_error: F64 }
 
@@ -37,7 +44,7 @@ pub fn Tally.summary(self, log_floor: F64) -> Summary {
   require @count >= 2
 
   // A mean that noise has taken out of the possible range is nearer the truth at its edge.
-  log_found = @log_unit + @mean.ln()
+  log_found = @log_mean()
   log_mean = log_found.clamp(log_floor, 0.0)
 
   // Numbers that all agree don't show that the mean is exact, only that the others are rare. So the
@@ -47,7 +54,9 @@ pub fn Tally.summary(self, log_floor: F64) -> Summary {
   spread = variance.sqrt() * (@log_unit - log_mean).exp()
 
   // A mean that's out of range was wrong by at least that much, whatever its spread says.
-  Summary { log_mean, log_relative_error: max(spread, (log_found - log_mean).expm1().abs()).ln() }
+  by_numbers = max(spread, (log_found - log_mean).expm1().abs()).ln()
+  by_twins = (log_difference(@log_products - count.ln() - 2.0 * log_mean, 0.0) - count.ln()) / 2.0
+  Summary { log_mean, log_relative_error: max(by_numbers, by_twins) }
 }
 
 // With an error above this, a mean rests on fewer than about twenty of its numbers.
@@ -59,14 +68,4 @@ pub fn Summary.with_tail_up_to(self, log_ceiling: F64) -> Summary {
   if @log_relative_error <= largest_trusted_error.ln() { return self }
   log_gap = log_difference(log_ceiling, @log_mean) - @log_mean
   Summary { ..self, log_relative_error: max(@log_relative_error, log_gap) }
-}
-
-// The total of two probabilities that were estimated independently.
-pub fn Summary.plus(self, other: Summary) -> Summary {
-  log_mean = log_sum(@log_mean, other.log_mean)
-  log_variance = log_sum(
-    2.0 * (@log_relative_error + (@log_mean - log_mean)),
-    2.0 * (other.log_relative_error + (other.log_mean - log_mean)),
-  )
-  Summary { log_mean: min(log_mean, 0.0), log_relative_error: log_variance / 2.0 }
 }

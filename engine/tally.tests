@@ -30,10 +30,9 @@ test "a mean that rests on a few numbers gets an error that reaches the ceiling"
   expect lopsided.with_tail_up_to(each(1e-9, 1.5e-9).ln()) == lopsided
 }
 
-test "two estimates add, their errors add in quadrature, and an empty one changes nothing" {
-  a = Summary { log_mean: 0.1.ln(), log_relative_error: 0.3.ln() }
-  total = a.plus(Summary { log_mean: 0.4.ln(), log_relative_error: 0.1.ln() })
-  expect total.log_mean.exp().is_near(0.5, 1e-12)
-  expect total.log_relative_error.exp().is_near(0.1, 1e-12)
-  expect a.plus(tally_of([0.0, 0.0]).summary(log_floor: F64.min_value())) == a
+test "twins that are larger than their numbers widen the error, and smaller ones don't narrow it" {
+  (twin, error) = each((101.0, 1.0), (1.0, 0.01), (1e-9, 0.01))
+  var tally = Tally.new()
+  for _ in 0..100 { tally.add(-5000.0, twin.ln() - 5000.0) }
+  expect tally.summary(log_floor: -1e9).log_relative_error.exp().is_near(error, 1e-9)
 }

@@ -1,0 +1,28 @@
+import ../tests/model { Network }
+
+fn expect_blend_agrees(network: Network, truth: F64, order_count: Int, seed: Int) {
+  // Only a network that's all core is sampled as a whole.
+  if network.is_apart_without([]) { return }
+  simple = simplify.simplify(Graph.of(network.links, network.chosen))
+  if simple.core.edges.is_empty() or not simple.required.is_empty() { return }
+
+  var rng = random.new(seed), ranking = Ranking.new(simple, 0)
+  main = HeadStart.of(simple.core, edit rng)
+  starts = Starts { main, wide: main.favoring_wide_cuts(simple.core) }
+  tally = starts.draw(simple, :blend, order_count, edit rng, edit ranking)
+  summary = tally.summary(log_floor: -main.weakest_rate())
+  error = summary.log_relative_error.exp()
+  expect error < 0.15 and (truth / summary.log_mean.exp()).is_near(1.0, 5.0 * error)
+}
+
+test "a blend of head starts agrees with the model" (seed: u32) {
+  network = model.meshed_network(seed)
+  expect_blend_agrees(network, network.chance_apart(), 500, seed)
+}
+
+test "so does a blend of several cases, which counts nothing twice" {
+  // The sweep needs the links spine by spine.
+  var network = model.fabric(4, 16, each(0.6, 0.1))
+  network.links.sort_by(each => each.to[..])
+  expect_blend_agrees(network, model.chance_apart_by_sweep(network), 2000, 0)
+}

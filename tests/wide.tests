@@ -167,3 +167,10 @@ test "extreme probabilities in a dense network give an answer that its cuts agre
   result = estimate(links, chosen, Options { orders: rng.between(2, 20), seed, max_cuts: 3 })
   expect result.cuts.all(cut => 0.0 <= cut.share <= 1.0 + 1e-6)
 }
+
+test "three leaves on 128 spines, whose odds are spread over very many cuts, get an honest error" {
+  set_time_limit(120s)
+  network = model.fabric(3, 128, 0.1)
+  result = estimate(network.links, network.chosen, Options { seed: 11, max_cuts: 0 })
+  expect_accurate(result, chance_fabric_is_apart(network), 0.25)
+}

@@ -1,3 +1,5 @@
+import random
+
 fn tally_of(values: [F64], log_scale: F64 = 0.0) -> Tally {
   var tally = Tally.new()
   for value in values { tally.add(value.ln() + log_scale) }
@@ -35,4 +37,22 @@ test "twins that are larger than their numbers widen the error, and smaller ones
   var tally = Tally.new()
   for _ in 0..100 { tally.add(-5000.0, twin.ln() - 5000.0) }
   expect tally.summary(log_floor: -1e9).log_relative_error.exp().is_near(error, 1e-9)
+}
+
+// Where cuts are wide, an order's number is a product of many factors, so it's about lognormal.
+test "numbers with a long tail seldom give a mean that's four errors from the truth" {
+  spread = each(1.0, 2.0, 2.5)
+  var rng = random.new(0), misses = 0
+  for _ in 0..400 {
+    var tally = Tally.new()
+    for _ in 0..1000 {
+      tally.add(-50.0 + spread * rng.normal() - spread * spread / 2.0)
+    }
+
+    summary = tally.summary(log_floor: -1e9).with_tail_up_to(0.0)
+    truth = (-50.0 - summary.log_mean).exp()
+    if not truth.is_near(1.0, 4.0 * summary.log_relative_error.exp()) { misses += 1 }
+  }
+
+  expect misses <= 4
 }

@@ -30,5 +30,7 @@
 - Nodes that are already apart get one cut, and nodes that are never apart get none.
 - A sampled answer is never less than the chance of the weakest cut, nor more than one.
 - A sampled answer's error is never zero. It allows for one order that was missed, and for rounding.
+- On a network with wide cuts, the error also allows for five times the largest order's part of the
+  answer, and for what a blend's other orders might have given. So it's often above the real scatter.
 - Where chosen nodes get orders of their own, the orders are shared out evenly, but the error is
   worked out as if that were left to chance. So it can be larger than the answers' real scatter.

@@ -112,5 +112,4 @@ their order, probabilities and shares. Small networks are compared with trying e
 middling ones with an exact sweep, and wide ones (tests/wide.tests) and those of up to 200,000 links
 (test/large.stet) with known odds.
 
-No sampling can promise that the truth is within a few errors on every network. The worst that's
-known is three leaves on 128 spines at 0.1, where one seed in six was 29% low, or five errors.
+No sampling can promise that the truth is within a few errors on every network.

@@ -37,7 +37,8 @@ pub fn Tally.add(edit self, log_value: F64, log_twin: F64 = -F64.infinity()) {
 
 pub fn Tally.log_mean(self) -> F64 { @log_unit + @mean.ln() }
 
-pub data Summary { log_mean: F64, log_relative_error: F64 }
+// `largest_excess` is the fraction of the mean that comes from the largest number being above it.
+pub data Summary { log_mean: F64, log_relative_error: F64, largest_excess: F64 }
 
 // Sums up estimates of a probability that's known to be at least exp(log_floor).
 pub fn Tally.summary(self, log_floor: F64) -> Summary {
@@ -51,21 +52,34 @@ pub fn Tally.summary(self, log_floor: F64) -> Summary {
   // error also allows for one number that was missed, as large as the largest.
   count = F64(@count)
   variance = @squared_deviations / (count * (count - 1.0)) + 1.0 / (count * count)
-  spread = variance.sqrt() * (@log_unit - log_mean).exp()
+  largest = (@log_unit - log_mean).exp()
+  spread = variance.sqrt() * largest
 
   // A mean that's out of range was wrong by at least that much, whatever its spread says.
   by_numbers = max(spread, (log_found - log_mean).expm1().abs()).ln()
   by_twins = (log_difference(@log_products - count.ln() - 2.0 * log_mean, 0.0) - count.ln()) / 2.0
-  Summary { log_mean, log_relative_error: max(by_numbers, by_twins) }
+  Summary {
+    log_mean,
+    log_relative_error: max(by_numbers, by_twins),
+    largest_excess: (1.0 - @mean) * largest / count,
+  }
 }
 
 // With an error above this, a mean rests on fewer than about twenty of its numbers.
 const largest_trusted_error = 0.25
 
+// In a long tail, the part that was missed is often several times the largest number that was met.
+// This much keeps all but about one in two hundred lognormal means within four errors.
+const tail_factor = 5.0
+
 // For numbers that may have a long tail. If only a few of them make up the mean, far larger ones
 // may have been missed, and their spread means nothing. The error then reaches to a known ceiling.
 pub fn Summary.with_tail_up_to(self, log_ceiling: F64) -> Summary {
-  if @log_relative_error <= largest_trusted_error.ln() { return self }
+  if @log_relative_error <= largest_trusted_error.ln() {
+    log_missed = (tail_factor * @largest_excess).ln()
+    return Summary { ..self, log_relative_error: max(@log_relative_error, log_missed) }
+  }
+
   log_gap = log_difference(log_ceiling, @log_mean) - @log_mean
   Summary { ..self, log_relative_error: max(@log_relative_error, log_gap) }
 }

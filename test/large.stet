@@ -2,6 +2,10 @@
 import connected { Link, Options }
 
 data WrongAnswer { name: Text }
+data TooSlow { name: Text, time: Duration }
+
+// Each of these takes a few seconds at most, so this allows for a far slower machine.
+const time_limit = 40s
 
 fn grid(side: Int, failure_probability: F64) -> List<Link> {
   var links = List<Link>()
@@ -67,11 +71,11 @@ fn fabric(leaves: Int, width: Int, rivals: Int, failure_probability: F64) -> Lis
 fn check(name: Str, links: [Link], chosen: [Text], orders: connected.OrderCount, log10_truth: F64) {
   start = Clock.monotonic()
   result = connected.estimate(links, chosen, Options { orders })
+  time = Clock.monotonic() - start
   ratio = 10.0.pow(result.log10_probability - log10_truth)
   accuracy = "{ratio.to_fixed(4)} of the truth, give or take {result.relative_error.to_fixed(4)}"
-  Console.print(
-    "{name}: {links.size} links, {result.method}, {accuracy}, in {Clock.monotonic() - start}"
-  )
+  Console.print("{name}: {links.size} links, {result.method}, {accuracy}, in {time}")
+  if time > time_limit { fail TooSlow { name, time } }
   if not (ratio.is_near(1.0, 4.0 * result.relative_error + 1e-5) and result.relative_error < 0.25) {
     fail WrongAnswer { name }
   }
@@ -95,4 +99,6 @@ fn main() {
   leaves = List.filled_by(1000, at => "{at}")
   check("fabric", fabric(40, 1000, 39, q), leaves[..40], 1000, 40.0.log10() + 1000.0 * q.log10())
   check("sparse fabric", fabric(1000, 40, 7, q), leaves, 500, 1000.0.log10() + 40.0 * q.log10())
+  log10_leaf = 50_000.0 * q.log10()
+  check("wide fabric", fabric(4, 50_000, 3, q), leaves[..4], 50, 4.0.log10() + log10_leaf)
 }

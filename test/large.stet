@@ -68,6 +68,25 @@ fn fabric(leaves: Int, width: Int, rivals: Int, failure_probability: F64) -> Lis
   links
 }
 
+// Routes from s to t that each have a link to the next, and whose first links are the weakest by
+// far. No two of those are alike. Returns the log10 of the chance that they're all down, too.
+fn uneven_routes(count: Int, length: Int) -> (List<Link>, F64) {
+  var links = List<Link>(), log10_truth = 0.0
+  for route in 0..count {
+    log10_first = -3.0 - 6.0 * F64(route) / F64(count)
+    log10_truth += log10_first
+    links.push(Link { from: "s", to: "{route},1", failure_probability: 10.0.pow(log10_first) })
+    for at in 1..length {
+      from: Text = "{route},{at}"
+      to: Text = if at == length - 1 { "t" } else { "{route},{at + 1}" }
+      links.push(Link { from, to, failure_probability: 1e-30 })
+      links.push(Link { from, to: "{(route + 1) % count},{at}", failure_probability: 1e-30 })
+    }
+  }
+
+  (links, log10_truth)
+}
+
 fn check(name: Str, links: [Link], chosen: [Text], orders: connected.OrderCount, log10_truth: F64) {
   start = Clock.monotonic()
   result = connected.estimate(links, chosen, Options { orders })
@@ -101,4 +120,8 @@ fn main() {
   check("sparse fabric", fabric(1000, 40, 7, q), leaves, 500, 1000.0.log10() + 40.0 * q.log10())
   log10_leaf = 50_000.0 * q.log10()
   check("wide fabric", fabric(4, 50_000, 3, q), leaves[..4], 50, 4.0.log10() + log10_leaf)
+  for (count, length) in [(80_000, 2), (20_000, 8)] {
+    (links, log10_truth) = uneven_routes(count, length)
+    check("{count} uneven routes", links, ["s", "t"], 20, log10_truth)
+  }
 }

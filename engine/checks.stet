@@ -6,7 +6,7 @@ pub table Check  | rule: Str {
   some_cut       | "nodes that can be apart have a cut"
   odds_in_range  | "the odds are a probability, and their error isn't negative"
   merge_history  | "an edge that raced was merged or passed over during the race"
-  flow_fills     | "a flow fills within Edmonds and Karp's limit on its paths"
+  flow_fills     | "a flow fills within Dinic's limits on its rounds and steps"
   saddle_found   | "the search for a saddle point settles"
   integral_fades | "the integral's terms fade away"
   late_draw_kept | "some draw of the waits is late enough to keep"

@@ -1,5 +1,6 @@
-// Maximum flows by shortest augmenting paths (Edmonds and Karp), with rates as capacities. The
-// library's flows have whole capacities and one sink, and cost the whole graph each time.
+// Maximum flows, with rates as capacities. Each round fills all of the shortest paths that are left
+// (Dinic's method). The library's flows have whole capacities and one sink, and cost the whole
+// graph each time.
 import ./checks { broken }
 import ./graph { Graph, are_below }
 
@@ -11,9 +12,12 @@ pub type Flow {
   arcs_from: List<List<Size>>,
   is_sink: List<Bool>,
   used_edges: Set<Size> = Set(),
-  // The nodes that the current search has reached. They're all false between searches.
-  is_reached: List<Bool>,
+  // One for each node. They're all blank between rounds.
+  marks: List<Mark>,
 }
+
+// A node has no distance until a search reaches it, or once it turns out to lead nowhere.
+data Mark { distance: Size? = none, arcs_given_up: Size = 0 }
 
 // Whether its nodes and arcs are those of the graph, by their numbers.
 pub spec fn Flow.fits(self, core: Graph) -> Bool {
@@ -22,7 +26,7 @@ pub spec fn Flow.fits(self, core: Graph) -> Bool {
 
 spec fn Flow.is_valid(self) -> Bool {
   @arcs_from.size == @is_sink.size
-    and @is_reached.size == @is_sink.size
+    and @marks.size == @is_sink.size
     and every arc in @arcs { arc.to < @is_sink.size }
     and every arcs in @arcs_from { are_below(arcs, @arcs.size) }
     and every edge in @used_edges { 2 * edge + 1 < @arcs.size }
@@ -44,7 +48,7 @@ pub fn Flow.new(core: Graph) -> Flow {
     arcs,
     arcs_from,
     is_sink: List.filled(core.node_count(), false),
-    is_reached: List.filled(core.node_count(), false),
+    marks: List.filled(core.node_count(), Mark {}),
   }
 }
 
@@ -64,85 +68,117 @@ pub fn Flow.fill_from(edit self, core: Graph, source: Size) -> Filled {
   proved require @fits(core), source < core.node_count()
   claim @fits(core)
 
-  // Each path fills an arc, and the paths grow longer before one fills the same arc again.
-  most_paths = core.node_count().checked_mul(@arcs.size) else Int.max_value()
+  // The shortest paths are longer in each round than in the one before.
   var total = 0.0, width = 0.0
-  for _ in 0..=most_paths {
+  for _ in 0..=core.node_count() {
     invariant @fits(core)
 
-    Search { path, visits } = take @search(source)
+    Search { reached, sink_distance } = take @search(source)
+    if sink_distance is some(length) {
+      // Each path fills an arc for the rest of the round.
+      for _ in 0..@arcs.size {
+        invariant @fits(core)
 
-    // Subtracting this leaves an arc with exactly nothing, so rounding can't keep the loop going.
-    amount = path.map(arc => @arcs[arc].spare).min()
-      else return Filled { total, width, side: visits.map(visit => visit.node) }
-
-    if path.any(arc => not core.is_chosen[@arcs[arc].to]) { width += min(amount, 1.0) }
-    total += amount
-    for arc in path {
-      invariant @fits(core)
-
-      @arcs[arc].spare -= amount
-      @arcs[arc ^ 1].spare += amount
-      @used_edges.add(arc / 2)
+        path = @next_path(source, length)
+        amount = path.map(arc => @arcs[arc].spare).min() else break
+        if path.any(arc => not core.is_chosen[@arcs[arc].to]) { width += min(amount, 1.0) }
+        total += amount
+        @send(core, path, amount)
+      }
     }
+
+    for node in reached { @marks[node] = Mark {} }
+    if sink_distance is none { return Filled { total, width, side: reached } }
   }
 
   broken(:flow_fills)
 }
 
-// A node that a search reached, by `arc`, from the visit at position `previous`. The source is the
-// first visit, and those two mean nothing for it.
-data Visit { node: Size, arc: Size, previous: Size }
+// Sending the least that any arc has to spare leaves it exactly nothing, whatever the rounding.
+fn Flow.send(edit self, core: Graph, path: [Size], amount: F64) {
+  proved require @fits(core), are_below(path, @arcs.size)
+  claim @fits(core)
 
-// `path` is arcs with capacity to spare that lead to the nearest sink, and is empty if none do.
-data Search { path: List<Size>, visits: List<Visit> }
+  for arc in path {
+    invariant @fits(core)
 
-spec fn Flow.can_trace(self, visits: [Visit]) -> Bool {
-  every at, visit in visits {
-    visit.node < @is_sink.size and (at == 0 or (visit.arc < @arcs.size and visit.previous < at))
+    // An edge's two arcs are alike until it's used.
+    if @arcs[arc].spare == @arcs[arc ^ 1].spare { @used_edges.add(arc / 2) }
+    @arcs[arc].spare -= amount
+    @arcs[arc ^ 1].spare += amount
   }
 }
 
+// The nodes that were marked, and how far it is to the nearest sink, if any can be reached.
+data Search { reached: List<Size>, sink_distance: Int? }
+
+// Marks each node with its distance over arcs with capacity to spare, until it comes to a sink.
 fn Flow.search(edit self, source: Size) -> Search {
   proved require @is_valid(), source < @is_sink.size
-  claim @is_valid() and are_below(result.path, @arcs.size)
+  claim @is_valid() and are_below(result.reached, @is_sink.size)
 
-  var visits: List<Visit> = [Visit { node: source, arc: 0, previous: 0 }]
-  var next: Size = 0, has_found_sink = false
-  @is_reached[source] = true
-  while next < visits.size and not has_found_sink {
-    invariant @is_reached.size == @is_sink.size and @can_trace(visits) and visits.size > 0
-    invariant visits.size + @is_reached.count(flag => not flag) <= @is_sink.size + 1
+  var reached: List<Size> = [source], next: Size = 0
+  var distance: Size = 0, layer_end: Size = 0
+  @marks[source].distance = 0
+  while next < reached.size {
+    invariant @marks.size == @is_sink.size and are_below(reached, @is_sink.size)
+    invariant reached.size + @marks.count(mark => mark.distance is none) <= @is_sink.size + 1
+    invariant distance <= next
     decreases @is_sink.size + 1 - next
 
-    for arc in @arcs_from[visits[next].node] {
-      invariant visits.size + @is_reached.count(flag => not flag) <= @is_sink.size + 1
+    if next == layer_end { (distance, layer_end) = (distance + 1, reached.size) }
+    for arc in @arcs_from[reached[next]] {
+      invariant reached.size + @marks.count(mark => mark.distance is none) <= @is_sink.size + 1
 
       to = @arcs[arc].to
-      if @arcs[arc].spare == 0.0 or @is_reached[to] { continue }
-      @is_reached[to] = true
-      visits.push(Visit { node: to, arc, previous: next })
+      if @arcs[arc].spare == 0.0 or @marks[to].distance is not none { continue }
 
       // Stopping at once saves going through all of a hub's arcs for each of its neighbors.
-      if @is_sink[to] {
-        has_found_sink = true
-        break
-      }
+      if @is_sink[to] { return Search { reached, sink_distance: distance } }
+      @marks[to].distance = distance
+      reached.push(to)
     }
 
     next += 1
   }
 
-  var path = List<Size>(), at = if has_found_sink { visits.size - 1 } else { 0 }
-  while at > 0 {
-    decreases at
+  Search { reached, sink_distance: none }
+}
 
-    path.push(visits[at].arc)
-    at = visits[at].previous
+// The next path of this many arcs that leads to a sink, and has capacity to spare. It's empty if
+// there are no more. An arc that leads nowhere is never tried again in the same round.
+fn Flow.next_path(edit self, source: Size, length: Int) -> List<Size> {
+  proved require @is_valid(), source < @is_sink.size
+  claim @is_valid() and are_below(result, @arcs.size)
+
+  // An arc is followed, backed out of and given up at most once each.
+  var path = List<Size>()
+  for _ in 0..=3 * @arcs.size {
+    invariant @is_valid() and are_below(path, @arcs.size)
+
+    if path.size == length { return path }
+    node = if path.last() is some(arc) { @arcs[arc].to } else { source }
+    arc = @arcs_from[node].get(@marks[node].arcs_given_up) else {
+      if path.pop() is none { return path }
+      @marks[node].distance = none
+      continue
+    }
+
+    to = @arcs[arc].to
+    leads_on = if path.size + 1 == length {
+      @is_sink[to]
+    } else {
+      @marks[to].distance == path.size + 1
+    }
+
+    if leads_on and @arcs[arc].spare > 0.0 {
+      path.push(arc)
+    } else {
+      @marks[node].arcs_given_up += 1
+    }
   }
 
-  for visit in visits { @is_reached[visit.node] = false }
-  Search { path, visits }
+  broken(:flow_fills)
 }
 
 // Takes the flow out again, and returns how much of it each edge that was used had carried.

@@ -127,10 +127,17 @@ pub data Outage { states: List<State>, log_chance: F64 }
 
 // Draws a disconnection that this order can leave at time 1. Returns none if that one has the
 // anchors apart. With that as nothing, the outages' chances have the same mean as `log_chance`.
-pub fn Draw.outage(self, core: Graph, splits: [Split], edit rng: random.Rng) -> Outage? {
+// If `is_rough`, that's only roughly so, at a fraction of the cost.
+pub fn Draw.outage(
+  self,
+  core: Graph,
+  splits: [Split],
+  edit rng: random.Rng,
+  is_rough: Bool = false,
+) -> Outage? {
   proved require @fits(core), core.is_valid(), splits.size == core.edges.size
 
-  endings = list_endings(@race.stages, 0, lateness.log_chance_late, edit rng)
+  endings = list_endings(@race.stages, 0, is_rough, edit rng)
   log_chance = log_total(endings)
   picked = try rng.weighted(endings.map(ending => (ending.log_chance - log_chance).exp()))
   wait_rates = @race.stages[..endings[picked].stage + 1].map(stage => stage.rate())
@@ -157,7 +164,7 @@ pub fn Draw.outage(self, core: Graph, splits: [Split], edit rng: random.Rng) -> 
 
 // About what this order's outages have as their `log_chance`, at a fraction of the cost.
 pub fn Draw.rough_log_chance(self, edit rng: random.Rng) -> F64 {
-  log_total(list_endings(@race.stages, 0, lateness.rough_log_chance_late, edit rng))
+  log_total(list_endings(@race.stages, 0, is_rough: true, edit rng))
 }
 
 // Makes the repairs, whose edges lie between groups, in order of time.
@@ -218,7 +225,7 @@ const log_negligible = -25.0
 // The chance that at time 1 the order has got to stage `since`, and hasn't finished. This adds up,
 // over the stages, the chance of finishing at that stage and of that being so.
 fn log_chance_unfinished(stages: [Stage], since: Size, edit rng: random.Rng) -> F64 {
-  log_total(list_endings(stages, since, lateness.log_chance_late, edit rng))
+  log_total(list_endings(stages, since, is_rough: false, edit rng))
 }
 
 // One of those terms.
@@ -233,7 +240,7 @@ fn log_total(endings: [Ending]) -> F64 {
 fn list_endings(
   stages: [Stage],
   since: Size,
-  log_chance_late: fn([F64]) -> F64,
+  is_rough: Bool,
   edit rng: random.Rng,
 ) -> List<Ending> {
   claim every ending in result { ending.stage < stages.size }
@@ -241,7 +248,11 @@ fn list_endings(
   last = stages.find_where(stage => stage.onward_rate == 0.0) else broken(:merge_history)
   if since > last { return [] }
   wait_rates = stages.map(stage => stage.rate())
-  log_too_early = if since == 0 { -F64.infinity() } else { log_chance_late(wait_rates[..since]) }
+  log_too_early = if since == 0 {
+    -F64.infinity()
+  } else {
+    log_chance_late(wait_rates[..since], is_rough)
+  }
 
   first = stages.find_where(stage => stage.finish_rate > 0.0)
     else return [Ending { stage: last, log_chance: log_difference(0.0, log_too_early) }]
@@ -261,7 +272,7 @@ fn list_endings(
     block = min(1 + (last + 1 - end) / 8, end - start)
     end -= block
     at = end + rng.below(block)
-    log_late = log_difference(log_chance_late(wait_rates[..at + 1]), log_too_early)
+    log_late = log_difference(log_chance_late(wait_rates[..at + 1], is_rough), log_too_early)
     log_finish = log_reached[at] + (stages[at].finish_rate / wait_rates[at]).ln()
     log_chance = F64(block).ln() + log_finish + log_late
     endings.push(Ending { stage: at, log_chance })
@@ -272,4 +283,14 @@ fn list_endings(
   }
 
   endings
+}
+
+fn log_chance_late(wait_rates: [F64], is_rough: Bool) -> F64 {
+  require not wait_rates.is_empty()
+
+  if is_rough {
+    lateness.rough_log_chance_late(wait_rates)
+  } else {
+    lateness.log_chance_late(wait_rates)
+  }
 }

@@ -170,7 +170,7 @@ fn Course.probe(
 ) -> Number {
   proved require @fits(core), own < @choices.size, order.fits(core)
 
-  outage = order.outage(core, @choices[own], edit rng) else return nothing
+  outage = order.outage(core, @choices[own], edit rng, is_rough: true) else return nothing
   if @log_number_for(core, 0, outage, edit rng) <= log_reach { return nothing }
 
   // Where cuts are wide, most orders give far less than the mean, and those that lead to a given

@@ -6,7 +6,11 @@
   add up to more than one.
 - **What is "its error"?** Taken as one standard error of the sampling.
 - **What should a network get if sampling can't handle it?** Taken here as an answer whose error
-  reaches to a known ceiling, and not a refusal. README.md says when that happens.
+  reaches to a known ceiling, and not a refusal. README.md says when that happens. A caller who
+  reads only `probability` can't tell, and it may be many times too low.
+- **How far should "simplifies completely" reach?** Taken here as the series, parallel and dead-end
+  rules alone. A ring with three chosen nodes, or a mesh that hangs from one node and has no chosen
+  node in it, could be answered exactly by further rules, but is sampled.
 
 ## Rules that must always hold
 1. If I remove the links of a reported cut, my chosen nodes really are apart. If I put any one of

@@ -52,9 +52,9 @@ Nodes don't fail. It refuses a probability outside 0 to 1, and an empty list of 
 - **If `relative_error` is above about 0.1, draw more orders before you rely on the answer.** The
   error is an estimate too, and such an answer is more often low than high. It happens mostly where
   even the weakest cut has dozens of links, and there are very many cuts that are about as weak.
-- On such a network, an error above 0.25 means that a few orders made up the whole answer, and far
-  more may have been missed. So the error is then widened to reach a ceiling that the odds can't
-  pass. It may be enormous, or even infinite as a `relative_error`, and means "not known".
+- On such a network, if a few orders made up the whole answer, far more may have been missed. So the
+  error is then widened to reach a ceiling that the odds can't pass. It may be enormous, or even
+  infinite as a `relative_error`, and means "not known".
 - A sampled answer lists the cuts that its orders met, along with the simplified network's weakest.
   It's likely to leave out one that's the only cause of fewer than about 1 / `orders` of
   disconnections, or commoner ones if the error is large, so there may be fewer than `max_cuts`. A
@@ -62,7 +62,8 @@ Nodes don't fail. It refuses a probability outside 0 to 1, and an empty list of 
 
 ## How it works
 1. Links that never fail are merged, dead ends are dropped, and series and parallel links are
-   combined (engine/simplify.stet). A node that's chosen is never the middle of a series.
+   combined (engine/simplify.stet). A node that's chosen is never the middle of a series, so a ring
+   with three chosen nodes is sampled. So is a network with a mesh in it that can't matter.
 2. Each remaining link is pictured as being repaired at a random time, which is after time 1 with
    just its failure probability. For each random order of repairs (engine/orders.stet), the chance
    that the joining finishes after time 1 is computed (engine/lateness.stet). The answer is the mean.
@@ -73,8 +74,12 @@ Nodes don't fail. It refuses a probability outside 0 to 1, and an empty list of 
    hardly ever meet, as in a wide region whose cuts matter only by their number. If they find any
    that may matter, the orders are drawn again with a blend of the head starts (engine/sampling.stet).
 
-The time is about proportional to links times orders. A grid of 20,000 links takes 1 to 15 seconds
-for 10,000 orders, and one of a million links took 5 seconds and 360 MB for 1,000.
+The time is about proportional to links times orders. Between two of its nodes, a grid of 20,000
+links takes 2 to 10 seconds for 10,000 orders, and one of a million links took 30 seconds and 430 MB
+for 1,000. Three things cost more:
+- Wide cuts. The same 20,000 links, joined from side to side, take over a minute.
+- A blend, which takes four to ten times as long.
+- A large `max_cuts`, since each cut is checked against all of the links.
 
 ## What's proved, checked and tested
 **Proved** of every call that returns, in terms of your own links and names:
@@ -107,9 +112,11 @@ is right. That no check ever fails, which would be a panic, is only tested.
 The other five checks are internal: one on the order of merges, and limits on four numeric loops.
 
 **Only tested:** everything else. That includes how near any other probability is to the truth, its
-error, that every series-parallel network simplifies completely, and which cuts are listed, with
-their order, probabilities and shares. Small networks are compared with trying every outage,
-middling ones with an exact sweep, and wide ones (tests/wide.tests) and those of up to 200,000 links
-(test/large.stet) with known odds.
+error, that series and parallel steps between two chosen nodes simplify completely, and which cuts
+are listed, with their order, probabilities and shares. Small networks are compared with trying
+every outage, middling ones with an exact sweep, and wide ones (tests/wide.tests, tests/hidden.tests)
+and those of up to 300,000 links (test/large.stet) with known odds.
 
-No sampling can promise that the truth is within a few errors on every network.
+No sampling can promise that the truth is within a few errors on every network. A region that none
+of the head starts meets would be missed with no warning, and that's likelier with only a few
+hundred orders. At 10,000, the worst that's known is about four errors.

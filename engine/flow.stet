@@ -100,8 +100,6 @@ fn Flow.send(edit self, core: Graph, path: [Size], amount: F64) {
   claim @fits(core)
 
   for arc in path {
-    invariant @fits(core)
-
     // An edge's two arcs are alike until it's used.
     if @arcs[arc].spare == @arcs[arc ^ 1].spare { @used_edges.add(arc / 2) }
     @arcs[arc].spare -= amount

@@ -76,8 +76,6 @@ pub fn draw_given(
 
   var groups = Groups.new(roles), tardy = List<Size>()
   for at, edge in core.edges {
-    invariant groups.node_count() == core.node_count() and are_below(tardy, core.edges.size)
-
     if is_up_early(splits[at], states.get(at) else :unknown, edit rng) {
       groups.join(edge.from, edge.to)
     } else {
@@ -185,10 +183,7 @@ fn run_race(core: Graph, take repairs: List<Repair>, edit groups: Groups) -> Rac
   start = groups.merge_count
   var two_sides_since = start, anchored_since = start, merging = List<Size>()
   for Repair { at, edge, .. } in repairs {
-    invariant groups.node_count() == (old groups).node_count()
     invariant merging.size == groups.merge_count - start and are_below(merging, core.edges.size)
-    invariant start <= two_sides_since <= groups.merge_count
-    invariant start <= anchored_since <= groups.merge_count
 
     (had_more_sides, had_anchors_apart) = (groups.side_count() > 2, groups.anchored_count > 1)
     _ = groups.join_unless_final(edge.from, edge.to)

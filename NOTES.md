@@ -1,16 +1,7 @@
 # Notes
 
 ## Open questions about the spec
-- **What makes a cut "responsible"?** Taken here as the usual cut-set importance: the share of
-  disconnections in which every link of the cut is down. Two cuts can be down at once, so shares may
-  add up to more than one.
-- **What is "its error"?** Taken as one standard error of the sampling.
-- **What should a network get if sampling can't handle it?** Taken here as an answer whose error
-  reaches to a known ceiling, and not a refusal. README.md says when that happens. A caller who
-  reads only `probability` can't tell, and it may be many times too low.
-- **How far should "simplifies completely" reach?** Taken here as the series, parallel and dead-end
-  rules alone. A ring with three chosen nodes, or a mesh that hangs from one node and has no chosen
-  node in it, could be answered exactly by further rules, but is sampled.
+None.
 
 ## Rules that must always hold
 1. If I remove the links of a reported cut, my chosen nodes really are apart. If I put any one of
@@ -23,8 +14,19 @@
 5. A failure probability that isn't between zero and one is refused, never guessed at.
 6. The same network and seed give me the same answer.
 7. Every call ends, and its answer is a probability between zero and one.
+8. If my answer says `sampled`, its relative error is at most 0.25. If it says `unresolved`, the
+   error is above that.
 
 ## Other rules
+- A cut's share is the fraction of disconnections in which all of its links are down. Two cuts can
+  be down at once, so shares may add up to more than one.
+- The error is one standard error of the sampling, widened as the rules below say.
+- A network that sampling can't handle is `unresolved`. It isn't refused, since its cuts are of use.
+- Only the reported `relative_error` decides between `sampled` and `unresolved`, whether the cause is
+  a hard network or too few orders. So if a part that's known exactly dwarfs the uncertain part, the
+  answer is `sampled`. An answer that drew no orders is never `unresolved`.
+- "Simplifies completely" means the series, parallel and dead-end rules alone. A ring with three
+  chosen nodes, and a mesh that can't matter, may still be sampled.
 - Nodes are told apart by their exact names. A chosen name that no link has is a node on its own, so
   it's already apart from the others, and the cut is empty.
 - One chosen node, or the same one twice, is never apart.
@@ -32,9 +34,11 @@
 - A link with probability 1 is always down. A cut includes such links where it needs them to separate
   the network as it was given. A link with probability 0 is never in a cut.
 - Nodes that are already apart get one cut, and nodes that are never apart get none.
-- A sampled answer is never less than the chance of the weakest cut, nor more than one.
-- A sampled answer's error is never zero. It allows for one order that was missed, and for rounding.
-- On a network with wide cuts, the error also allows for five times the largest order's part of the
-  answer, and for what a blend's other orders might have given. So it's often above the real scatter.
+- A `sampled` or `unresolved` answer is never less than the chance of the weakest cut, nor more than
+  one. Its error is never zero, and allows for one order that was missed, and for rounding.
+- Where cuts are wide or orders are blended, the error allows for a long tail: five times the largest
+  order's part of the answer, and what a blend's other orders might have given. So it's often above
+  the real scatter. If a few orders made up the answer, it reaches to a ceiling that the odds can't
+  pass.
 - Where chosen nodes get orders of their own, the orders are shared out evenly, but the error is
   worked out as if that were left to chance. So it can be larger than the answers' real scatter.

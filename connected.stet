@@ -16,8 +16,11 @@ import ./engine/tally { Summary }
 // A link between two named nodes: `Link { from: "plant", to: "tower", failure_probability: 1e-4 }`.
 pub type Link = routes.Link
 
-// The arithmetic keeps about ten digits, so a sampled answer never claims more.
+// The arithmetic keeps about ten digits, so an answer that drew orders never claims more.
 const rounding_error = 1e-10
+
+// Four relative errors that are larger than this reach below zero.
+const largest_usable_error = 0.25
 
 // An error can't be estimated from fewer than two orders.
 pub type OrderCount = Int where it >= 2
@@ -30,8 +33,10 @@ pub data Options {
   max_cuts: Size = 10,
 }
 
-// How an answer was found. Only `sampled` has an error.
-pub type Method = already_apart | never_apart | simplified | sampled
+// How an answer was found. Only the last two draw orders and have an error. `unresolved` means that
+// `relative_error` is above 0.25, so the probability and shares may be many times too low or too
+// high. The cuts are still real, and more orders may resolve it.
+pub type Method = already_apart | never_apart | simplified | sampled | unresolved
 
 // Links whose removal separates the chosen nodes, and that don't if any one of them is put back.
 pub data Cut {
@@ -99,7 +104,10 @@ pub fn estimate(links: [Link], chosen: [Text], options: Options = Options {}) ->
     not core.edges.is_empty() and is_irreducible(core)
   }
 
-  claim if succeeds and result.method != :sampled { orders.draw_given never called }
+  claim if succeeds and result.method is not :sampled | :unresolved {
+    orders.draw_given never called
+  }
+
   claim if succeeds and can_be_joined and not is_surely_joined {
     (result.method == :simplified)
       == simplify.simplify(Graph.of(links, chosen)).core.edges.is_empty()
@@ -112,10 +120,11 @@ pub fn estimate(links: [Link], chosen: [Text], options: Options = Options {}) ->
   }
 
   claim if succeeds {
-    if result.method == :sampled {
-      result.relative_error > 0.0
-    } else {
-      result.relative_error == 0.0 and result.standard_error == 0.0
+    match result.method {
+      :sampled => 0.0 < result.relative_error <= 0.25
+      :unresolved => result.relative_error > 0.25
+      :already_apart | :never_apart | :simplified =>
+        result.relative_error == 0.0 and result.standard_error == 0.0
     }
   }
 
@@ -246,8 +255,9 @@ fn with_required(core: Summary, required_rate: F64) -> Estimate {
 
   // Either factor of the error may be too large or too small for a float.
   log_relative_error = max(core.log_relative_error + log_share_of_core, rounding_error.ln())
+  method: Method = if relative_error > largest_usable_error { :unresolved } else { :sampled }
   Estimate {
-    ..exact(:sampled, rate),
+    ..exact(method, rate),
     standard_error: (log_relative_error - rate).exp(),
     relative_error,
   }

@@ -8,7 +8,7 @@ fn Network.estimate(self, orders: OrderCount = 500, seed: Int = 0) -> Estimate {
 fn Estimate.covers(self, truth: F64) -> Bool {
   @probability.is_near(
     truth,
-    if @method == :sampled { 5.0 * @standard_error } else { 1e-11 * truth },
+    if @method is :sampled | :unresolved { 5.0 * @standard_error } else { 1e-11 * truth },
   )
 }
 

@@ -104,12 +104,14 @@ test "where there are too many wide cuts to sample, the error says so" {
   log10_truth = F64(2 * size) * (q * (1.0 + 5.0.sqrt()) / 2.0).log10()
   expect 10.0.pow(log10_truth - result.log10_probability).is_near(1.0, 4.0 * result.relative_error)
   expect (result.relative_error < 0.25) == (size == 8)
+  expect (result.method == :unresolved) == (size != 8)
 }
 
 test "an infinite relative error of odds that underflow doesn't make the standard error NaN" {
   network = model.zigzag(1100, 1e-6)
   result = estimate(network.links, network.chosen, Options { orders: 2, max_cuts: 0 })
   expect result.relative_error == F64.infinity() and result.standard_error == 0.0
+  expect result.method == :unresolved
 }
 
 test "the weakest cut is listed even if no order met it" {

@@ -19,6 +19,11 @@ fn main() {
   ]
 
   odds = connected.estimate(links, ["plant", "town"])
+  if odds.method == :unresolved {
+    Console.print("The odds aren't known. More orders may resolve them.")
+    return
+  }
+
   Console.print("{odds.probability} give or take {odds.standard_error}")  // About 5e-12.
   for cut in odds.cuts { Console.print("links {cut.links}: {cut.share}") }  // [3, 4], then [0, 1].
 }
@@ -46,19 +51,23 @@ Nodes don't fail. It refuses a probability outside 0 to 1, and an empty list of 
 |-|-|
 | `probability`, `standard_error` | The chance that some two chosen nodes have no route between them, and its error. |
 | `log10_probability`, `relative_error` | The same, in a form that still works below 1e-308, where `probability` underflows to 0. |
-| `method` | `already_apart` (exactly 1), `never_apart` (exactly 0), `simplified` (exact but for rounding) or `sampled`. |
+| `method` | `already_apart` (exactly 1), `never_apart` (exactly 0), `simplified` (exact but for rounding), `sampled` (`relative_error` is at most 0.25) or `unresolved` (it's above that). |
 | `cuts` | Likeliest first. Each has its `links`, as positions in your list, the `probability` that they're all down, and the `share` of disconnections in which they are. |
 
+- **Check `method` before you use the odds.** An `unresolved` answer's probability and shares may be
+  many times too low or too high. Its cuts are real, and more orders may resolve it. Only the
+  reported error decides, whether the cause is a hard network or too few orders.
 - **If `relative_error` is above about 0.1, draw more orders before you rely on the answer.** The
   error is an estimate too, and such an answer is more often low than high. It happens mostly where
   even the weakest cut has dozens of links, and there are very many cuts that are about as weak.
 - On such a network, if a few orders made up the whole answer, far more may have been missed. So the
   error is then widened to reach a ceiling that the odds can't pass. It may be enormous, or even
-  infinite as a `relative_error`, and means "not known".
-- A sampled answer lists the cuts that its orders met, along with the simplified network's weakest.
-  It's likely to leave out one that's the only cause of fewer than about 1 / `orders` of
-  disconnections, or commoner ones if the error is large, so there may be fewer than `max_cuts`. A
-  simplified answer lists the likeliest cuts of all.
+  infinite as a `relative_error`. The answer is `unresolved`, unless a part of the network that's
+  known exactly dwarfs even that error.
+- A `sampled` or `unresolved` answer lists the cuts that its orders met, along with the simplified
+  network's weakest. It's likely to leave out one that's the only cause of fewer than about
+  1 / `orders` of disconnections, or commoner ones if the error is large, so there may be fewer than
+  `max_cuts`. A simplified answer lists the likeliest cuts of all.
 
 ## How it works
 1. Links that never fail are merged, dead ends are dropped, and series and parallel links are
@@ -87,7 +96,8 @@ for 1,000. Three things cost more:
 - It's `never_apart`, and exactly 0, just when links that never fail join them.
 - A call is refused just when no node is chosen, or a probability isn't between 0 and 1. A link that
   the refusal names has such a probability.
-- Only a `sampled` answer draws any orders, and only its `relative_error` isn't 0.
+- A `sampled` answer's `relative_error` is above 0 and at most 0.25, and an `unresolved` one's is
+  above 0.25. Any other answer draws no orders, and has no error.
 - There are at most `max_cuts` cuts, and each one's `probability` is between 0 and 1.
 
 **Proved of simplifying:**
@@ -117,6 +127,7 @@ are listed, with their order, probabilities and shares. Small networks are compa
 every outage, middling ones with an exact sweep, and wide ones (tests/wide.tests, tests/hidden.tests)
 and those of up to 300,000 links (test/large.stet) with known odds.
 
-No sampling can promise that the truth is within a few errors on every network. A region that none
-of the head starts meets would be missed with no warning, and that's likelier with only a few
-hundred orders. At 10,000, the worst that's known is about four errors.
+That the truth is within a few errors is only tested, and no sampling can promise it on every
+network. A region that none of the head starts meets would be missed with no warning, even in a
+`sampled` answer, and that's likelier with only a few hundred orders. At 10,000, the worst that's
+known is about four errors.

@@ -12,3 +12,19 @@ test "the demo prints what README.md shows" {
     "  3.2%  plant-north, plant-south, plant-market",
   ]
 }
+
+test "an unresolved answer prints its cuts, but no odds or shares" {
+  ring = [
+    Link { from: "a", to: "b", failure_probability: 0.01 },
+    Link { from: "b", to: "c", failure_probability: 0.02 },
+    Link { from: "c", to: "a", failure_probability: 0.03 },
+  ]
+
+  var stdout = FakeStdout.new()
+  with Console = edit stdout {
+    report(ring, ["a", "b", "c"], Options { orders: 2, max_cuts: 1 })
+  }
+
+  expect stdout.out.utf8_lossy().lines()
+    == ["The odds aren't known. More orders may resolve them.", "        b-c, c-a"]
+}

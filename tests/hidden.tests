@@ -74,3 +74,19 @@ test "the odds of a wide region and a narrow part add up, whichever is weaker or
   result = whole.estimate(orders: 200, seed)
   expect result.probability.is_near(whole.chance_apart, 5.0 * result.standard_error)
 }
+
+// These cuts aren't wide, so it's the blend alone that widens the error.
+test "a blend of too few orders gets an error that allows for a long tail" {
+  set_time_limit(120s)
+  ladders = Region.of(model.strip(2, 200, 1e-3, 1e-3)).side_by_side(3)
+  whole = ladders.followed_by(Region.of(model.bridge(2.0207e-7)))
+  expect model.is_close(whole.chance_apart, 8.248e-12, 1e-4)
+  results = List.filled_by(40, seed => whole.estimate(orders: 100, seed))
+  expect results.count(result => result.method == :unresolved) >= 30
+  for result in results {
+    expect result.probability.is_near(whole.chance_apart, 4.0 * result.standard_error)
+  }
+
+  // Where a few orders made up the answer, the error reaches the ceiling, which here is 1.
+  expect results.any(result => model.is_close(result.probability + result.standard_error, 1.0))
+}

@@ -4,35 +4,41 @@
 None.
 
 ## Rules that must always hold
-1. If I remove the links of a reported cut, my chosen nodes really are apart. If I put any one of
-   them back, they're joined again.
-2. If my nodes are already apart, I get exactly one. If links that never fail join them, I get
-   exactly zero. No other network is given either verdict.
-3. A network that simplifies completely is answered without sampling, and simplifying never changes
-   the odds.
-4. The true odds are within a few errors of my answer, however rare failure is.
-5. A failure probability that isn't between zero and one is refused, never guessed at.
+1. If I remove a reported cut's links and nodes, my chosen nodes really are apart. If I put any one
+   of them back, they're joined again.
+2. If the links and nodes that can be up don't join my chosen nodes, I get exactly one. If those that
+   never fail join them, I get exactly zero. No other network is given either verdict.
+3. A network that simplifies completely is answered without sampling, whichever of its nodes can
+   fail, and simplifying never changes the odds.
+4. The true odds, with my nodes counted, are within a few errors of my answer, however rare failure
+   is, and whether nodes, links or both are to blame.
+5. A failure probability that isn't between zero and one is refused, never guessed at. So is a node
+   that's listed twice, or that's neither chosen nor an end of any link.
 6. The same network and seed give me the same answer.
 7. Every call ends, and its answer is a probability between zero and one.
 8. If my answer says `sampled`, its relative error is at most 0.25. If it says `unresolved`, the
    error is above that.
+9. A node that never fails is never blamed, and listing it changes none of my odds or errors. If no
+   node can fail, I get the same answer as with no list of nodes, and as quickly.
 
 ## Other rules
-- A cut's share is the fraction of disconnections in which all of its links are down. Two cuts can
-  be down at once, so shares may add up to more than one.
+- A cut's share is the fraction of disconnections in which all of its links and nodes are down. Two
+  cuts can be down at once, so shares may add up to more than one.
 - The error is one standard error of the sampling, widened as the rules below say.
 - A network that sampling can't handle is `unresolved`. It isn't refused, since its cuts are of use.
 - Only the reported `relative_error` decides between `sampled` and `unresolved`, whether the cause is
   a hard network or too few orders. So if a part that's known exactly dwarfs the uncertain part, the
   answer is `sampled`. An answer that drew no orders is never `unresolved`.
 - "Simplifies completely" means the series, parallel and dead-end rules alone. A ring with three
-  chosen nodes, and a mesh that can't matter, may still be sampled.
+  chosen nodes, and a mesh that can't matter, may still be sampled. So may a network that only
+  simplified by merging the ends of a link that never fails, once one of those ends can fail.
 - Nodes are told apart by their exact names. A chosen name that no link has is a node on its own, so
   it's already apart from the others, and the cut is empty.
-- One chosen node, or the same one twice, is never apart.
-- A link from a node to itself is allowed, and changes nothing.
-- A link with probability 1 is always down. A cut includes such links where it needs them to separate
-  the network as it was given. A link with probability 0 is never in a cut.
+- One chosen node, or the same one twice, is never apart, even if it's always down.
+- A link from a node to itself is allowed, and changes no odds. Its node may be listed.
+- A link or a node with probability 1 is always down. A cut includes those where it needs them to
+  separate the network as it was given. If either such a node or such links of its own would do, the
+  cut has the node. A link with probability 0 is never in a cut.
 - Nodes that are already apart get one cut, and nodes that are never apart get none.
 - A `sampled` or `unresolved` answer is never less than the chance of the weakest cut, nor more than
   one. Its error is never zero, and allows for one order that was missed, and for rounding.

@@ -6,6 +6,9 @@ part proofs/routes
 // A link works in both directions, and fails independently of the others.
 pub data Link { from: Text, to: Text, failure_probability: F64 }
 
+// While a node is down, none of its links can be used. It fails independently of everything else.
+pub data Node { name: Text, failure_probability: F64 }
+
 // Spec data has no upper limit, so a route may be of any length.
 pub spec data Hops { count: Int }
 

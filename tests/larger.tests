@@ -7,6 +7,26 @@ test "the sweep agrees with trying every outage" (seed: u32) {
   expect is_close(model.chance_apart_by_sweep(network), network.chance_apart())
 }
 
+test "it does with nodes that fail too, whether they're chosen or not" (
+  seed: u32,
+  is_meshed: Bool,
+) {
+  network = if is_meshed {
+    model.meshed_network_with_nodes(seed)
+  } else {
+    model.any_network_with_nodes(seed)
+  }
+
+  expect is_close(model.chance_apart_by_sweep(network), network.chance_apart())
+}
+
+test "the model counts a chosen node that's down, unless it's the only one" {
+  links = [link("a", "b", 0.1), link("b", "c", 0.2), link("b", "d", 0.5)]
+  nodes = [model.node("a", 0.01), model.node("b", 0.05), model.node("d", 0.5)]
+  expect is_close(Network { links, nodes, chosen: ["a", "c"] }.chance_apart(), 0.32284)
+  expect Network { links, nodes, chosen: ["b"] }.chance_apart() == 0.0
+}
+
 fn expect_accurate(network: Network, orders: connected.OrderCount, tolerance: F64) {
   truth = model.chance_apart_by_sweep(network)
   result = estimate(network.links, network.chosen, Options { orders })

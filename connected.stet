@@ -138,12 +138,12 @@ pub fn estimate(links: [Link], chosen: [Text], options: Options = Options {}) ->
   }
 
   claim if succeeds {
-    every cut in result.cuts { separates(links, cut.links, chosen) }
+    every cut in result.cuts { separates(links, cut.links, [], chosen) }
   }
 
   claim if succeeds {
     every cut in result.cuts {
-      has_none_to_spare(links, cut.links, chosen) and is_ascending(cut.links)
+      has_none_to_spare(links, cut.links, [], chosen) and is_ascending(cut.links)
     }
   }
 
@@ -211,13 +211,14 @@ fn is_in_range(odds: Estimate) -> Bool {
 // Every cut that's reported comes through here.
 fn checked_cut(links: [Link], chosen: [Text], take cut: List<Int>, log10_apart: F64) -> Cut {
   require not chosen.is_empty()
-  claim separates(links, result.links, chosen) and has_none_to_spare(links, result.links, chosen)
+  claim separates(links, result.links, [], chosen)
+    and has_none_to_spare(links, result.links, [], chosen)
   claim is_ascending(result.links)
   claim if every link in links { 0.0 <= link.failure_probability <= 1.0 } {
     0.0 <= result.probability <= 1.0
   }
 
-  if not (is_minimal_cut(links, cut, chosen) and is_ascending(cut)) { broken(:minimal_cuts) }
+  if not (is_minimal_cut(links, cut, [], chosen) and is_ascending(cut)) { broken(:minimal_cuts) }
 
   var probability = 1.0, log10_probability = 0.0
   for at in cut {

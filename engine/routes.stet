@@ -33,57 +33,88 @@ pub spec fn are_joined(links: [Link], is_up: [Bool], chosen: [Text]) -> Bool {
   every node in chosen { has_route(links, is_up, chosen[0], node) }
 }
 
-// Which links are up once those at these positions are removed.
-pub spec fn up_without(links: [Link], cut: [Int]) -> [Bool] {
-  range_list(0, links.size).map(at => not cut.has(at))
+// Which links can be used once those at the positions in `cut` are removed, and so are the nodes
+// that `down` names. A node that's removed is left with no route to any other.
+pub spec fn up_without(links: [Link], cut: [Int], down: [Text]) -> [Bool] {
+  range_list(0, links.size)
+    .map(at => not cut.has(at) and not down.has(links[at].from) and not down.has(links[at].to))
 }
 
-// Whether removing the links at these positions leaves some chosen node with no route to the first.
-pub spec fn separates(links: [Link], cut: [Int], chosen: [Text]) -> Bool {
-  not are_joined(links, up_without(links, cut), chosen)
+// Whether removing these links and nodes leaves some chosen node with no route to the first.
+pub spec fn separates(links: [Link], cut: [Int], down: [Text], chosen: [Text]) -> Bool {
+  not are_joined(links, up_without(links, cut, down), chosen)
 }
 
-// Whether each position is a link's, and putting back that link alone joins the chosen nodes.
-pub spec fn has_none_to_spare(links: [Link], cut: [Int], chosen: [Text]) -> Bool {
-  every at in cut {
-    0 <= at < links.size
-      and are_joined(links, up_without(links, cut).with_item_at(at, true), chosen)
-  }
-}
-
-// A cut has no link to spare just when it leaves the chosen nodes on two sides, and each of its
-// links goes from one side to the other. So two searches do, however many links it has.
-pub fn is_minimal_cut(links: [Link], cut: [Int], chosen: [Text]) -> Bool {
-  require not chosen.is_empty()
-  claim result == (separates(links, cut, chosen) and has_none_to_spare(links, cut, chosen))
-
-  removed = Set.of(cut)
-  is_up = List.filled_by(links.size, at => not removed.has(at))
-  prove is_up == up_without(links, cut)
-  touching = links_by_node(links)
-  near = reachable(links, touching, is_up, chosen[0])
-  proof side_decides(links, is_up, near, chosen)
-  other = chosen.first_where(node => not near.has(node)) else return false
-  if cut.is_empty() { return true }
-  far = reachable(links, touching, is_up, other)
-
-  prove every at in cut {
-    if 0 <= at < links.size {
-      are_joined(links, is_up.with_item_at(at, true), chosen)
-        == (crosses(links[at], near, far)
-          and every node in chosen { near.has(node) or far.has(node) })
+// Whether each position is a link's, and putting back any one link or node joins the chosen nodes.
+pub spec fn has_none_to_spare(links: [Link], cut: [Int], down: [Text], chosen: [Text]) -> Bool {
+  (every at in cut {
+    0 <= at < links.size and not separates(links, cut.filter(other => other != at), down, chosen)
+  })
+    and every name in down {
+      not separates(links, cut, down.filter(other => other != name), chosen)
     }
-  } by {
-    crossing_joins(links, is_up, near, far, chosen, other, at)
-    joining_crosses(links, is_up, near, far, chosen, other, at)
-  }
-
-  chosen.all(node => near.has(node) or far.has(node))
-    and cut.all(at => 0 <= at < links.size and crosses(links[at], near, far))
 }
 
-fn crosses(link: Link, near: Set<Text>, far: Set<Text>) -> Bool {
-  (near.has(link.from) and far.has(link.to)) or (far.has(link.from) and near.has(link.to))
+// Call all that a chosen node can still reach a side. A cut has nothing to spare just when each of
+// its links and nodes, put back alone, would open a way out of every side. So one search for each
+// side does, however large the cut is.
+pub fn is_minimal_cut(links: [Link], cut: [Int], down: [Text], chosen: [Text]) -> Bool {
+  require not chosen.is_empty()
+  claim result
+    == (separates(links, cut, down, chosen) and has_none_to_spare(links, cut, down, chosen))
+
+  (removed, gone) = (Set.of(cut), Set.of(down))
+  is_up = List.filled_by(links.size, at => not removed.has(at) and avoids(links[at], gone))
+  if not cut.all(at => 0 <= at < links.size and avoids(links[at], gone)) { return false }
+
+  touching = links_by_node(links)
+  all_chosen = Set.of(chosen)
+  var seen = Set<Text>()
+  for start in chosen {
+    if seen.has(start) { continue }
+    side = reachable(links, touching, is_up, start)
+    if chosen.all(node => side.has(node)) { return false }
+    if not cut.all(at => leaves(links[at], side)) { return false }
+    if not down.is_empty() {
+      exits = nodes_in_the_way(links, touching, removed, gone, side)
+      if not down.all(name => exits.has(name)) { return false }
+    }
+
+    for node in side {
+      if all_chosen.has(node) { seen.add(node) }
+    }
+  }
+
+  true
+}
+
+fn avoids(link: Link, nodes: Set<Text>) -> Bool {
+  not nodes.has(link.from) and not nodes.has(link.to)
+}
+
+fn leaves(link: Link, side: Set<Text>) -> Bool { side.has(link.from) != side.has(link.to) }
+
+// The nodes that are each all that stops some link from leading out of a side.
+fn nodes_in_the_way(
+  links: [Link],
+  touching: Map<Text, List<Size>>,
+  removed: Set<Int>,
+  gone: Set<Text>,
+  side: Set<Text>,
+) -> Set<Text> {
+  proved require lists_ends(touching, links, links.size)
+
+  var found = Set<Text>()
+  for node in side {
+    for via in touching.get(node) else [] {
+      link = links[via]
+      if removed.has(via) or not leaves(link, side) { continue }
+      if not gone.has(link.from) { found.add(link.to) }
+      if not gone.has(link.to) { found.add(link.from) }
+    }
+  }
+
+  found
 }
 
 pub fn joins_all(links: [Link], is_up: [Bool], chosen: [Text]) -> Bool {

@@ -171,66 +171,6 @@ proof fn side_is_reached_alike(
   }
 }
 
-// Putting back a link between the only two sides joins the chosen nodes.
-proof fn crossing_joins(
-  links: [Link],
-  is_up: [Bool],
-  near: Set<Text>,
-  far: Set<Text>,
-  chosen: [Text],
-  other: Str,
-  at: Int,
-) {
-  require is_up.size == links.size, 0 <= at < links.size, chosen.size > 0
-  require is_side_of(links, is_up, near, chosen[0]), is_side_of(links, is_up, far, other)
-  claim if crosses(links[at], near, far)
-      and every node in chosen { near.has(node) or far.has(node) } {
-    are_joined(links, is_up.with_item_at(at, true), chosen)
-  }
-
-  more = is_up.with_item_at(at, true)
-  side_is_reached_alike(links, is_up, more, chosen[0], near, chosen[0])
-  side_is_reached_alike(links, is_up, more, chosen[0], far, other)
-  link_is_reached_alike(links, more, chosen[0], at)
-}
-
-// No other link does, and none does if there's a third side.
-proof fn joining_crosses(
-  links: [Link],
-  is_up: [Bool],
-  near: Set<Text>,
-  far: Set<Text>,
-  chosen: [Text],
-  other: Str,
-  at: Int,
-) {
-  require is_up.size == links.size, 0 <= at < links.size, chosen.size > 0
-  require is_side_of(links, is_up, near, chosen[0]), is_side_of(links, is_up, far, other)
-  require not near.has(other), any node in chosen { node == other }
-  claim if are_joined(links, is_up.with_item_at(at, true), chosen) {
-    crosses(links[at], near, far) and every node in chosen { near.has(node) or far.has(node) }
-  }
-
-  more = is_up.with_item_at(at, true)
-  if are_joined(links, more, chosen) {
-    prove every node in far { not near.has(node) } by {
-      route_stays_inside(links, is_up, near, near, other, node)
-    }
-
-    prove near.has(links[at].from) != near.has(links[at].to) by {
-      route_stays_inside(links, more, near, near, chosen[0], other)
-    }
-
-    prove far.has(links[at].from) != far.has(links[at].to) by {
-      route_stays_inside(links, more, far, far, chosen[0], other)
-    }
-
-    prove every node in chosen { near.has(node) or far.has(node) } by {
-      route_stays_inside(links, more, near, far, chosen[0], node)
-    }
-  }
-}
-
 // Bringing more links up never parts nodes that were joined.
 pub proof fn more_links_still_join(links: [Link], fewer: [Bool], more: [Bool], chosen: [Text]) {
   require fewer.size == more.size,

@@ -164,7 +164,7 @@ pub fn estimate(links: [Link], chosen: [Text], options: Options = Options {}) ->
   if not joins_all(links, links.map(link => link.failure_probability < 1.0), chosen) {
     var found = List<Cut>()
     if options.max_cuts > 0 {
-      found.push(checked_cut(links, chosen, cuts.complete(graph, []), 0.0))
+      found.push(checked_cut(links, chosen, cuts.complete(graph, []).map(at => Int(at)), 0.0))
     }
 
     return Estimate {
@@ -192,8 +192,14 @@ pub fn estimate(links: [Link], chosen: [Text], options: Options = Options {}) ->
     with_required(core, simple.required_rate())
   }
 
-  found = ranking.likeliest(simple.required)
-    .map(edges => checked_cut(links, chosen, cuts.complete(graph, edges), odds.log10_probability))
+  found = ranking.likeliest(simple.required).map(
+    edges => checked_cut(
+      links,
+      chosen,
+      cuts.complete(graph, edges).map(at => Int(at)),
+      odds.log10_probability,
+    )
+  )
   if not is_in_range(odds) { broken(:odds_in_range) }
 
   if found.is_empty() and options.max_cuts > 0 { broken(:some_cut) }

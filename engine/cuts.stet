@@ -3,7 +3,7 @@
 // A cut's rate is the total of its edges' rates, so a lower rate means a likelier cut.
 import ./checks { broken }
 import ./graph { Graph, are_below }
-import ./groups { Groups }
+import ./joining
 import ./simplify { Simplified, are_well_made }
 
 // A set of original edges. Sets share their halves, so that a long run of parallel edges isn't
@@ -179,23 +179,8 @@ fn Ranking.edges_of(self, set: Size) -> List<Size> {
 
 // Simplifying leaves out the edges that are always down, but a cut has to separate the network as
 // it was given. This adds those that are needed for that, and sorts the edges.
-pub fn complete(graph: Graph, cut: [Size]) -> List<Int> {
+pub fn complete(graph: Graph, cut: [Size]) -> List<Size> {
   proved require graph.is_valid(), are_below(cut, graph.edges.size)
 
-  var is_cut = List.filled(graph.edges.size, false)
-  for at in cut { is_cut[at] = true }
-
-  var groups = Groups.without_anchors(graph.is_chosen)
-  for at, edge in graph.edges {
-    if not is_cut[at] and not edge.is_always_down() { groups.join(edge.from, edge.to) }
-  }
-
-  var edges = List<Int>()
-  for at, edge in graph.edges {
-    if is_cut[at] or (edge.is_always_down() and not groups.join_unless_final(edge.from, edge.to)) {
-      edges.push(at)
-    }
-  }
-
-  edges
+  joining.needed(graph, cut, graph.positions_where(edge => edge.is_always_down()))
 }

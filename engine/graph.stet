@@ -1,7 +1,9 @@
 // A network with numbered nodes, and with repair rates in place of probabilities.
 import ./rates
-import ./routes { Link }
+import ./routes { Link, Node }
 
+// Something that can fail. That's a link between two nodes, or if both ends are the same, the node
+// itself.
 pub data Edge { from: Size, to: Size, rate: F64 }
 
 // There's an item in `is_chosen` for each node.
@@ -14,9 +16,9 @@ pub spec fn are_among(edges: [Edge], node_count: Int) -> Bool {
   every edge in edges { edge.from < node_count and edge.to < node_count }
 }
 
-// Each link becomes the edge at the same position.
-pub fn Graph.of(links: [Link], chosen: [Text]) -> Graph {
-  claim result.is_valid() and result.edges.size == links.size
+// Each link becomes the edge at the same position, and the listed nodes come after them.
+pub fn Graph.of(links: [Link], chosen: [Text], nodes: [Node] = []) -> Graph {
+  claim result.is_valid() and result.edges.size == links.size + nodes.size
 
   var numbers = Map<Text, Size>(), edges = List<Edge>()
   for name in chosen { _ = number(edit numbers, name) }
@@ -25,11 +27,16 @@ pub fn Graph.of(links: [Link], chosen: [Text]) -> Graph {
   for at, link in links {
     invariant is_numbering(numbers) and are_among(edges, numbers.size) and edges.size == at
 
-    edges.push(Edge {
-      from: number(edit numbers, link.from),
-      to: number(edit numbers, link.to),
-      rate: rates.of(link.failure_probability),
-    })
+    (from, to) = (number(edit numbers, link.from), number(edit numbers, link.to))
+
+    // A link from a node to itself mustn't take that node down with it.
+    rate = if from == to { F64.infinity() } else { rates.of(link.failure_probability) }
+    edges.push(Edge { from, to, rate })
+  }
+
+  for node in nodes {
+    own = number(edit numbers, node.name)
+    edges.push(Edge { from: own, to: own, rate: rates.of(node.failure_probability) })
   }
 
   Graph { is_chosen: List.filled_by(numbers.size, node => node < chosen_count), edges }
@@ -48,6 +55,21 @@ fn number(edit numbers: Map<Text, Size>, name: Str) -> Size {
 }
 
 pub fn Graph.node_count(self) -> Size { @is_chosen.size }
+
+pub fn Graph.positions_where(self, test: fn(Edge) -> Bool) -> List<Size> {
+  var positions = List<Size>()
+  for at, edge in @edges {
+    if test(edge) { positions.push(at) }
+  }
+
+  positions
+}
+
+pub fn Edge.is_node(self) -> Bool { @from == @to }
+
+pub fn Edge.other_end(self, node: Size) -> Size {
+  if @from == node { @to } else { @from }
+}
 
 pub fn Edge.never_fails(self) -> Bool { @rate == F64.infinity() }
 

@@ -4,14 +4,14 @@
 // reached an anchor, whether or not the anchors have reached each other.
 
 // Time here is the number of merges so far. Paths are never compressed, since that would lose the
-// history that `joined_since` and `chosen_since` read.
+// history that `joined_since`, `chosen_since` and `side_of` read.
 type Member {
   parent: Size,
   parent_since: Int = Int.max_value(),
   size: Size = 1,
-  // Since when the nodes under this one have included a chosen one, if they do.
+  // Since when the nodes under this one have included a chosen one, and an anchor, if they do.
   chosen_since: Size?,
-  has_anchor: Bool,
+  anchored_since: Size?,
 }
 
 pub type Groups {
@@ -38,10 +38,12 @@ pub type Groups {
   claim @merge_count == @members.count(member => not member.is_leader())
   claim @chosen_count
     == @members.count(member => member.is_leader() and member.chosen_since is not none)
-  claim @anchored_count == @members.count(member => member.is_leader() and member.has_anchor)
+  claim @anchored_count == @members.count(member => member.is_leader() and member.has_anchor())
   claim @members.size == @members.sum(member => if member.is_leader() { member.size } else { 0 })
 
 spec fn Member.is_leader(self) -> Bool { @parent_since == Int.max_value() }
+
+fn Member.has_anchor(self) -> Bool { @anchored_since is not none }
 
 pub spec fn Groups.node_count(self) -> Int { @members.size }
 
@@ -56,15 +58,19 @@ pub fn Groups.new(roles: [Role]) -> Groups {
     members: List.filled_by(roles.size, node => Member {
       parent: node,
       chosen_since: if roles[node] == :free { none } else { 0 },
-      has_anchor: roles[node] == :anchor,
+      anchored_since: if roles[node] == :anchor { 0 } else { none },
     }),
     chosen_count: roles.count(role => role != :free),
     anchored_count: roles.count(role => role == :anchor),
   }
 }
 
+pub fn roles_without_anchors(is_chosen: [Bool]) -> List<Role> {
+  is_chosen.map(flag => if flag { Role.chosen } else { :free })
+}
+
 pub fn Groups.without_anchors(is_chosen: [Bool]) -> Groups {
-  Groups.new(is_chosen.map(flag => if flag { Role.chosen } else { :free }))
+  Groups.new(roles_without_anchors(is_chosen))
 }
 
 // How many groups with a chosen node are still to be joined, if all the anchored ones count as one.
@@ -97,6 +103,14 @@ pub fn Groups.has_chosen(self, node: Size) -> Bool {
   @members[@leader(node)].chosen_since is not none
 }
 
+// Whether a node is in a group of its own, and isn't chosen.
+pub fn Groups.is_stray(self, node: Size) -> Bool {
+  proved require node < @node_count()
+
+  member = @members[node]
+  member.parent == node and member.size == 1 and member.chosen_since is none
+}
+
 pub fn Groups.join(edit self, a: Size, b: Size) {
   proved require a < @node_count(), b < @node_count()
   claim @node_count() == (old self).node_count() and @merge_count >= old @merge_count
@@ -113,9 +127,12 @@ pub fn Groups.join(edit self, a: Size, b: Size) {
     }
   }
 
-  if @members[small].has_anchor {
-    if @members[large].has_anchor { @anchored_count -= 1 }
-    @members[large].has_anchor = true
+  if @members[small].has_anchor() {
+    if @members[large].has_anchor() {
+      @anchored_count -= 1
+    } else {
+      @members[large].anchored_since = @merge_count
+    }
   }
 
   @members[small].parent = large
@@ -133,7 +150,7 @@ pub fn Groups.join_unless_final(edit self, a: Size, b: Size) -> Bool {
   is_final = @side_count() == 2
     and @has_chosen(first)
     and @has_chosen(second)
-    and not (@members[first].has_anchor and @members[second].has_anchor)
+    and not (@members[first].has_anchor() and @members[second].has_anchor())
   if is_final { return false }
   @join(first, second)
   true
@@ -174,4 +191,22 @@ pub fn Groups.chosen_since(self, node: Size) -> Int? {
     since = @members[at].parent_since
     at = @members[at].parent
   }
+}
+
+// One of the things that `side_count` counts.
+pub type Side = anchored | led_by(Size)
+
+// The side that a node was on after this many merges, if its group had a chosen node.
+pub fn Groups.side_of(self, node: Size, merges: Size) -> Side? {
+  proved require node < @node_count()
+
+  var at = node
+  while @members[at].parent_since <= merges {
+    decreases Int.max_value() - @members[at].parent_since
+
+    at = @members[at].parent
+  }
+
+  if @members[at].anchored_since is some(since) and since <= merges { return :anchored }
+  if @members[at].chosen_since is some(since) and since <= merges { :led_by(at) } else { none }
 }

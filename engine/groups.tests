@@ -24,4 +24,12 @@ test "the history agrees with a label for each node after each merge" (
   expect groups.joined_since(a, b) == history.find_where(then => then[a] == then[b])
   expect groups.chosen_since(a)
     == history.find_where(then => chosen.any(node => then[node] == then[a]))
+  for merges, then in history {
+    side = groups.side_of(a, merges)
+    expect (side is none) == chosen.all(node => then[node] != then[a])
+    expect (side is some(:anchored)) == anchors.any(node => then[node] == then[a])
+    if side is some(:led_by(_)) {
+      expect (groups.side_of(b, merges) == side) == (then[a] == then[b])
+    }
+  }
 }

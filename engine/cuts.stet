@@ -103,6 +103,8 @@ pub fn Ranking.likeliest(take self, required: [Size]) -> List<List<Size>> {
     best = @either(best, ways)
   }
 
+  // A link that never fails is still a part if one of its ends can fail.
+  best.retain(candidate => candidate.rate < F64.infinity())
   best.map(candidate => @edges_of(candidate.set))
 }
 

@@ -1,4 +1,5 @@
 // A network with numbered nodes, and with repair rates in place of probabilities.
+import ./groups { Groups }
 import ./rates
 import ./routes { Link, Node }
 
@@ -63,6 +64,27 @@ pub fn Graph.positions_where(self, test: fn(Edge) -> Bool) -> List<Size> {
   }
 
   positions
+}
+
+// The groups that are joined if just the edges that pass `is_up` are up. Chosen nodes count as up.
+pub fn Graph.groups_joined_by(self, is_up: fn(Edge) -> Bool) -> Groups {
+  proved require @is_valid()
+  claim result.node_count() == @node_count()
+
+  var is_down = List.filled(@node_count(), false), joined = Groups.without_anchors(@is_chosen)
+  for edge in @edges {
+    if edge.is_node() and not is_up(edge) and not @is_chosen[edge.from] {
+      is_down[edge.from] = true
+    }
+  }
+
+  for edge in @edges {
+    if is_up(edge) and not is_down[edge.from] and not is_down[edge.to] {
+      joined.join(edge.from, edge.to)
+    }
+  }
+
+  joined
 }
 
 pub fn Edge.is_node(self) -> Bool { @from == @to }

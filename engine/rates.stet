@@ -15,9 +15,10 @@ pub fn chance_up(rate: F64) -> F64 { -(-rate).expm1() }
 // The rate of a pair that's down only if both links are.
 pub fn parallel(a: F64, b: F64) -> F64 { a + b }
 
-// The rate of a pair that's down if either link is. One of the rates has to be finite.
+// The rate of a pair that's down if either link is.
 pub fn series(a: F64, b: F64) -> F64 {
   (weak, strong) = (min(a, b), max(a, b))
+  if weak == F64.infinity() { return weak }
 
   // Each form would lose digits on the other side of this test.
   if weak < 1.0 { return -(-chance_up(a) * chance_up(b)).log1p() }

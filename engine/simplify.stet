@@ -1,8 +1,10 @@
 // Replaces series and parallel links with single ones, without changing the odds.
+//
+// A node that can fail is a part too. It's required if the node is chosen, and it goes into the
+// series if the node is the middle of one.
 part proofs/simplify
 
 import ./graph { Edge, Graph, are_among, are_below }
-import ./groups { Groups }
 import ./rates
 
 // How a part is made: from one of the original edges, or from two earlier parts.
@@ -16,7 +18,8 @@ pub data Simplified {
   edge_count: Size,
   parts: List<Part>,
   required: List<Size>,
-  // What couldn't be simplified. It has no edges if the network simplified completely.
+  // What couldn't be simplified. It has no edges if the network simplified completely. Its chosen
+  // nodes never fail.
   core: Graph,
   // The part that each of the core's edges stands for.
   core_parts: List<Size>,
@@ -82,7 +85,11 @@ pub fn simplify(graph: Graph) -> Simplified {
 
   var work = Work.new(graph)
   work.reduce_all()
-  work.finish()
+  simple = work.finish()
+
+  // A node stops counting as one that can fail once it's required, so the core may be quite safe.
+  if simple.core.groups_joined_by(edge => edge.never_fails()).chosen_count > 1 { return simple }
+  Simplified { ..simple, core: Graph { is_chosen: [], edges: [] }, core_parts: [] }
 }
 
 type Work {
@@ -91,6 +98,8 @@ type Work {
   required: List<Size> = [],
   // For each node, the part that leads to each of its neighbors.
   neighbors: List<Map<Size, Size>>,
+  // The part that stands for each node, if it can fail and isn't required.
+  own_parts: List<Size?>,
   is_chosen: List<Bool>,
   chosen_count: Size,
   // The nodes that a rule may apply to.
@@ -183,27 +192,21 @@ spec fn are_ends(a: Int, b: Int, from: Int, to: Int) -> Bool {
 // Twice the number of parts that are still between nodes.
 spec fn Work.end_count(self) -> Int { @neighbors.sum(each => each.size) }
 
-// Merges the ends of edges that never fail, and leaves out the edges that can't matter.
+// Merges the ends of links that never fail, unless one of those can, and leaves out the edges that
+// can't matter.
 fn Work.new(graph: Graph) -> Work {
   proved require graph.is_valid()
   claim result.is_valid() and result.edge_count == graph.edges.size
   claim every node in 0..result.neighbors.size { result.waiting.has(node) }
 
-  var sure = Groups.without_anchors(graph.is_chosen)
-  var possible = Groups.without_anchors(graph.is_chosen)
-  for edge in graph.edges {
-    invariant sure.node_count() == graph.node_count()
-      and possible.node_count() == graph.node_count()
-
-    if edge.never_fails() { sure.join(edge.from, edge.to) }
-    if not edge.is_always_down() { possible.join(edge.from, edge.to) }
-  }
-
+  sure = graph.groups_joined_by(edge => edge.never_fails())
+  possible = graph.groups_joined_by(edge => not edge.is_always_down())
   is_chosen =
     List.filled_by(graph.node_count(), node => sure.leader(node) == node and sure.has_chosen(node))
   var work = Work {
     edge_count: graph.edges.size,
     neighbors: List.filled(graph.node_count(), Map<Size, Size>()),
+    own_parts: List.filled(graph.node_count(), none),
     chosen_count: is_chosen.count(flag => flag),
     is_chosen,
     waiting: List.filled_by(graph.node_count(), node => node),
@@ -213,9 +216,17 @@ fn Work.new(graph: Graph) -> Work {
     invariant work.is_valid() and work.edge_count == graph.edges.size
 
     (from, to) = (sure.leader(edge.from), sure.leader(edge.to))
-    if from == to or edge.is_always_down() or not possible.has_chosen(from) { continue }
-    part = work.add_part(:edge(at), edge.rate)
-    work.connect(from, to, part)
+    if edge.is_always_down() or not (possible.has_chosen(from) and possible.has_chosen(to)) {
+      continue
+    }
+
+    if from != to {
+      part = work.add_part(:edge(at), edge.rate)
+      work.connect(from, to, part)
+    } else if edge.is_node() and not edge.never_fails() {
+      part = work.add_part(:edge(at), edge.rate)
+      if work.is_chosen[from] { work.required.push(part) } else { work.own_parts[from] = part }
+    }
   }
 
   work
@@ -304,7 +315,7 @@ fn Work.disconnect(edit self, node: Size, neighbor: Size) {
   @waiting.push(neighbor)
 }
 
-// Has a chosen node's neighbor be joined in its place.
+// Has a chosen node's neighbor be joined in its place, so that neighbor has to be up.
 fn Work.pass_choice(edit self, node: Size, neighbor: Size) {
   proved require @is_valid(), node < @neighbors.size, neighbor < @neighbors.size
   proved require @is_chosen[node], node != neighbor
@@ -313,6 +324,7 @@ fn Work.pass_choice(edit self, node: Size, neighbor: Size) {
   if @is_chosen[neighbor] { @chosen_count -= 1 }
   @is_chosen[node] = false
   @is_chosen[neighbor] = true
+  if @own_parts[neighbor].take() is some(own) { @required.push(own) }
 }
 
 // Applies the rules until none is left to apply.
@@ -362,7 +374,8 @@ fn Work.reduce(edit self, node: Size) {
     [left, right] if not @is_chosen[node] => {
       @disconnect(node, left.key)
       @disconnect(node, right.key)
-      part = @in_series(left.value, right.value)
+      first = if @own_parts[node] is some(own) { @in_series(left.value, own) } else { left.value }
+      part = @in_series(first, right.value)
       spec between = self
       @connect(left.key, right.key, part)
       prove every outage: Outage { @is_apart(outage) == before.is_apart(outage) } by {
@@ -403,6 +416,12 @@ fn Work.finish(take self) -> Simplified {
     numbering = Numbering.of(@neighbors)
     core.is_chosen = numbering.kept.map(node => @is_chosen[node])
     (core.edges, core_parts) = @core_edges(numbering)
+    for number, node in numbering.kept {
+      own = @own_parts[node] else continue
+      core.edges.push(Edge { from: number, to: number, rate: @parts[own].rate })
+      core_parts.push(own)
+    }
+
     prove every number in 0..core.is_chosen.size { has_enough_neighbors(core, number) } by {
       settled_node_has_enough(self, numbering, core, number)
     }

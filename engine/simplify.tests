@@ -1,24 +1,46 @@
 import random
-import ../tests/model { Network, is_close, link }
+import ../tests/model { Network, is_close, link, node }
 
-fn simplified(network: Network) -> Simplified { simplify(Graph.of(network.links, network.chosen)) }
+fn simplified(network: Network) -> Simplified {
+  simplify(Graph.of(network.links, network.chosen, network.nodes))
+}
 
 fn chance_core_is_apart(core: Graph) -> F64 {
   if core.edges.is_empty() { 0.0 } else { network_of(core).chance_apart() }
 }
 
+// The core lists its nodes after its links, so positions are the same in both.
 fn network_of(core: Graph) -> Network {
-  links = core.edges.map(edge => link("{edge.from}", "{edge.to}", (-edge.rate).exp()))
-  nodes = List.filled_by(core.node_count(), node => node).filter(node => core.is_chosen[node])
-  Network { links, chosen: nodes.map(node => "{node}") }
+  links = core.edges.filter(edge => not edge.is_node())
+  chosen = List.filled_by(core.node_count(), at => at).filter(at => core.is_chosen[at])
+  Network {
+    links: links.map(edge => link("{edge.from}", "{edge.to}", (-edge.rate).exp())),
+    nodes: core.edges[links.size..].map(edge => node("{edge.from}", (-edge.rate).exp())),
+    chosen: chosen.map(at => "{at}"),
+  }
 }
 
-test "simplifying never changes the odds" (seed: u32) {
-  network = model.any_network(seed)
-  always_down = List
-    .filled_by(network.links.size, at => at)
-    .filter(at => network.links[at].failure_probability == 1.0)
-  if network.is_apart_without(always_down) { return }
+// `simplify` isn't called for a network that's already apart, or for just one chosen node.
+fn can_simplify(network: Network) -> Bool {
+  chances = network.chances()
+  not network.is_apart_without(network.positions().filter(at => chances[at] == 1.0))
+    and (network.nodes.is_empty() or Set.of(network.chosen).size > 1)
+}
+
+test "simplifying never changes the odds" (seed: u32) { expect_same_odds(model.any_network(seed)) }
+
+test "nor does it when nodes can fail" (seed: u32, is_meshed: Bool) {
+  expect_same_odds(
+    if is_meshed {
+      model.meshed_network_with_nodes(seed)
+    } else {
+      model.any_network_with_nodes(seed)
+    }
+  )
+}
+
+fn expect_same_odds(network: Network) {
+  if not can_simplify(network) { return }
 
   simple = simplified(network)
   required = (-simple.required_rate()).exp()
@@ -30,11 +52,14 @@ test "simplifying never changes the odds" (seed: u32) {
 
 // The proof covers the rules. This also covers setting up the work and numbering the core, on
 // networks that are too large to try every outage of.
-test "an outage parts the simplified network just when it parts the original" (seed: u32) {
+test "an outage parts the simplified network just when it parts the original" (
+  seed: u32,
+  has_nodes: Bool,
+) {
   var rng = random.new(seed)
   nodes = rng.between(8, 30)
   odds = [0.0, 1.0, 0.1, 0.1, 0.1, 0.1, 0.3, 0.3]
-  network = Network {
+  var network = Network {
     links: List.filled_by(
       nodes * 3 / 2 + rng.below(nodes),
       _ => link("{rng.below(nodes)}", "{rng.below(nodes)}", odds[rng.below(odds.size)]),
@@ -42,13 +67,13 @@ test "an outage parts the simplified network just when it parts the original" (s
     chosen: List.filled_by(rng.between(2, 4), _ => "{rng.below(nodes)}"),
   }
 
-  positions = List.filled_by(network.links.size, at => at)
-  always_down = positions.filter(at => network.links[at].failure_probability == 1.0)
-  if network.is_apart_without(always_down) { return }
+  if has_nodes { network = network.with_any_nodes(nodes, odds, seed) }
+  if not can_simplify(network) { return }
 
+  (positions, chances) = (network.positions(), network.chances())
   simple = simplified(network)
   for _ in 0..20 {
-    down = positions.filter(at => rng.float() < network.links[at].failure_probability)
+    down = positions.filter(at => rng.float() < chances[at])
     var is_down = List<Bool>()
     for part in simple.parts {
       is_down.push(match part.shape {
@@ -94,4 +119,20 @@ test "a bridge simplifies if its middle link never fails or is always down" {
 test "a series keeps its digits when its links almost never fail, or almost always do" {
   expect is_close(rates.series(5000.0, 5000.0), 5000.0 - 2.0.ln(), 1e-15)
   expect is_close(rates.series(1e-20, 1e-30), 1e-50)
+}
+
+test "a link that never fails doesn't merge its ends if one can fail, unless that one is chosen" {
+  var network = model.bridge(0.1)
+  network.links[2].failure_probability = 0.0
+  network.nodes = [node("a", 0.1)]
+  expect simplified(network).core.edges.size == 6
+  network.chosen = ["a", "t"]
+  expect simplified(network).core.edges.is_empty()
+}
+
+test "a mesh is dropped if links that never fail get round it, once its way in is required" {
+  var network = model.bridge(0.1)
+  network.links.append([link("town", "s", 0.2), link("s", "t", 0.0)])
+  simple = simplified(Network { ..network, chosen: ["town", "t"], nodes: [node("s", 0.5)] })
+  expect simple.core.edges.is_empty() and is_close((-simple.required_rate()).exp(), 0.6)
 }

@@ -1,17 +1,24 @@
 // Maximum flows, with rates as capacities. Each round fills all of the shortest paths that are left
 // (Dinic's method). The library's flows have whole capacities and one sink, and cost the whole
 // graph each time.
+//
+// A node that can fail has a capacity too. So it gets a second node as its exit, with a one-way
+// pipe that leads there, and its links become one-way pipes from exit to entrance.
 import ./checks { broken }
-import ./graph { Graph, are_below }
+import ./graph { Edge, Graph, are_below }
 
-// One direction of an edge. Edge i has arcs 2i and 2i + 1, so `arc ^ 1` is the way back.
+// `edge` is the one whose rate is its capacity.
+data Pipe { edge: Size, is_one_way: Bool }
+
+// One direction of a pipe. Pipe i has arcs 2i and 2i + 1, so `arc ^ 1` is the way back.
 type Arc { to: Size, spare: F64 }
 
 pub type Flow {
+  pipes: List<Pipe>,
   arcs: List<Arc>,
   arcs_from: List<List<Size>>,
   is_sink: List<Bool>,
-  used_edges: Set<Size> = Set(),
+  used_pipes: Set<Size> = Set(),
   // One for each node. They're all blank between rounds.
   marks: List<Mark>,
 }
@@ -19,37 +26,66 @@ pub type Flow {
 // A node has no distance until a search reaches it, or once it turns out to lead nowhere.
 data Mark { distance: Size? = none, arcs_given_up: Size = 0 }
 
-// Whether its nodes and arcs are those of the graph, by their numbers.
+// Whether it has the graph's nodes, and its pipes are for the graph's edges.
 pub spec fn Flow.fits(self, core: Graph) -> Bool {
-  @is_valid() and @is_sink.size == core.is_chosen.size and @arcs.size == 2 * core.edges.size
+  @is_valid()
+    and @is_sink.size >= core.is_chosen.size
+    and every pipe in @pipes { pipe.edge < core.edges.size }
 }
 
 spec fn Flow.is_valid(self) -> Bool {
   @arcs_from.size == @is_sink.size
     and @marks.size == @is_sink.size
+    and @arcs.size == 2 * @pipes.size
     and every arc in @arcs { arc.to < @is_sink.size }
     and every arcs in @arcs_from { are_below(arcs, @arcs.size) }
-    and every edge in @used_edges { 2 * edge + 1 < @arcs.size }
+    and every pipe in @used_pipes { pipe < @pipes.size }
 }
 
 pub fn Flow.new(core: Graph) -> Flow {
   proved require core.is_valid()
   claim result.fits(core)
 
-  var arcs = List<Arc>(), arcs_from = List.filled(core.node_count(), List<Size>())
+  var exits: List<Size> = List.filled_by(core.node_count(), node => node), count = core.node_count()
   for edge in core.edges {
-    arcs_from[edge.from].push(arcs.size)
-    arcs.push(Arc { to: edge.to, spare: edge.rate })
-    arcs_from[edge.to].push(arcs.size)
-    arcs.push(Arc { to: edge.from, spare: edge.rate })
+    if edge.is_node() {
+      exits[edge.from] = count
+      count += 1
+    }
   }
 
-  Flow {
-    arcs,
-    arcs_from,
-    is_sink: List.filled(core.node_count(), false),
-    marks: List.filled(core.node_count(), Mark {}),
+  var flow = Flow {
+    pipes: [],
+    arcs: [],
+    arcs_from: List.filled(count, List<Size>()),
+    is_sink: List.filled(count, false),
+    marks: List.filled(count, Mark {}),
   }
+
+  for at, Edge { from, to, rate } in core.edges {
+    pipe = Pipe { edge: at, is_one_way: exits[from] != from or exits[to] != to }
+    if from == to {
+      flow.add_pipe(pipe, from, exits[from], rate)
+      continue
+    }
+
+    flow.add_pipe(pipe, exits[from], to, rate)
+    if pipe.is_one_way { flow.add_pipe(pipe, exits[to], from, rate) }
+  }
+
+  flow
+}
+
+fn Flow.add_pipe(edit self, pipe: Pipe, from: Size, to: Size, rate: F64) {
+  @pipes.push(pipe)
+  @arcs_from[from].push(@arcs.size)
+  @arcs.push(Arc { to, spare: rate })
+  @arcs_from[to].push(@arcs.size)
+  @arcs.push(Arc { to: from, spare: pipe.capacity_back(rate) })
+}
+
+fn Pipe.capacity_back(self, rate: F64) -> F64 {
+  if @is_one_way { 0.0 } else { rate }
 }
 
 pub fn Flow.add_sink(edit self, core: Graph, node: Size) {
@@ -60,17 +96,17 @@ pub fn Flow.add_sink(edit self, core: Graph, node: Size) {
 }
 
 // `width` is about how many routes the flow takes through nodes that aren't chosen. A route whose
-// links are usually down counts for less than one. `side` is the source's side of the weakest cut.
-pub data Filled { total: F64, width: F64, side: List<Size> }
+// links are usually down counts for less than one. `cut` is the edges of the weakest cut.
+pub data Filled { total: F64, width: F64, cut: List<Size> }
 
-// Sends as much as possible from a node to the sinks.
+// Sends as much as possible from a node to the sinks. Each route there has to be able to fail.
 pub fn Flow.fill_from(edit self, core: Graph, source: Size) -> Filled {
   proved require @fits(core), source < core.node_count()
   claim @fits(core)
 
   // The shortest paths are longer in each round than in the one before.
   var total = 0.0, width = 0.0
-  for _ in 0..=core.node_count() {
+  for _ in 0..=@is_sink.size {
     invariant @fits(core)
 
     Search { reached, sink_distance } = take @search(source)
@@ -81,17 +117,32 @@ pub fn Flow.fill_from(edit self, core: Graph, source: Size) -> Filled {
 
         path = @next_path(source, length)
         amount = path.map(arc => @arcs[arc].spare).min() else break
-        if path.any(arc => not core.is_chosen[@arcs[arc].to]) { width += min(amount, 1.0) }
+        if path.any(arc => core.is_chosen.get(@arcs[arc].to) != true) { width += min(amount, 1.0) }
         total += amount
         @send(core, path, amount)
       }
     }
 
+    cut = if sink_distance is none { some(@edges_out_of(reached)) } else { none }
     for node in reached { @marks[node] = Mark {} }
-    if sink_distance is none { return Filled { total, width, side: reached } }
+    if cut is some(edges) { return Filled { total, width, cut: edges } }
   }
 
   broken(:flow_fills)
+}
+
+// The edges whose pipes lead from these nodes to one that isn't marked.
+fn Flow.edges_out_of(self, marked: [Size]) -> List<Size> {
+  var edges = List<Size>()
+  for node in marked {
+    for arc in @arcs_from[node] {
+      if @marks[@arcs[arc].to].distance is not none { continue }
+      pipe = @pipes[arc / 2]
+      if arc % 2 == 0 or not pipe.is_one_way { edges.push(pipe.edge) }
+    }
+  }
+
+  edges
 }
 
 // Sending the least that any arc has to spare leaves it exactly nothing, whatever the rounding.
@@ -100,8 +151,11 @@ fn Flow.send(edit self, core: Graph, path: [Size], amount: F64) {
   claim @fits(core)
 
   for arc in path {
-    // An edge's two arcs are alike until it's used.
-    if @arcs[arc].spare == @arcs[arc ^ 1].spare { @used_edges.add(arc / 2) }
+    // A two-way pipe's arcs are alike until it's used.
+    if @arcs[arc].spare == @arcs[arc ^ 1].spare or @pipes[arc / 2].is_one_way {
+      @used_pipes.add(arc / 2)
+    }
+
     @arcs[arc].spare -= amount
     @arcs[arc ^ 1].spare += amount
   }
@@ -179,16 +233,23 @@ fn Flow.next_path(edit self, source: Size, length: Int) -> List<Size> {
   broken(:flow_fills)
 }
 
-// Takes the flow out again, and returns how much of it each edge that was used had carried.
+// Takes the flow out again, and returns how much of it each pipe that was used had carried, by its
+// edge. Those that never fail are left out.
 pub fn Flow.drain(edit self, core: Graph) -> List<(Size, F64)> {
   proved require @fits(core)
   claim @fits(core) and every used in result { used.0 < core.edges.size }
 
   var carried = List<(Size, F64)>()
-  for at in replace(edit @used_edges, Set()) {
-    carried.push((at, (@arcs[2 * at].spare - @arcs[2 * at + 1].spare).abs() / 2.0))
-    @arcs[2 * at].spare = core.edges[at].rate
-    @arcs[2 * at + 1].spare = core.edges[at].rate
+  for at in replace(edit @used_pipes, Set()) {
+    pipe = @pipes[at]
+    edge = core.edges[pipe.edge]
+    (forward, back) = (@arcs[2 * at].spare, @arcs[2 * at + 1].spare)
+    if not edge.never_fails() {
+      carried.push((pipe.edge, if pipe.is_one_way { back } else { (forward - back).abs() / 2.0 }))
+    }
+
+    @arcs[2 * at].spare = edge.rate
+    @arcs[2 * at + 1].spare = pipe.capacity_back(edge.rate)
   }
 
   carried

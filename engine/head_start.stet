@@ -1,4 +1,4 @@
-// Gives a head start to the links that have strength to spare.
+// Gives a head start to the links and nodes that have strength to spare.
 //
 // In a plain order, a sturdy cut is almost never the last thing left if there are flimsy links
 // elsewhere, even ones that don't matter. Sampling then misses it, and reports far too little.
@@ -7,6 +7,7 @@
 // order, and the other is settled by a coin toss before the race. Any split gives the same odds.
 // The racing parts are taken from maximum flows, with rates as capacities, so that every cut keeps
 // at least the weakest cut's rate in the race, and nearly everything else is merged at once.
+// A node that can fail is split in the same way, and its rate limits the flow through it.
 //
 // That isn't enough if a chosen node has many routes, and shares them with other chosen nodes. Its
 // own cut is then only left last if its rivals win every one of those races. So the chosen nodes
@@ -16,7 +17,8 @@
 import random
 import ./flow { Flow }
 import ./graph { Edge, Graph, are_below }
-import ./groups { Groups, Role }
+import ./groups { Role }
+import ./joining
 import ./rates
 
 // With more routes than this, a node is a case of its own. Below it, sharing a case costs little:
@@ -32,8 +34,8 @@ pub data Case {
   end: Size,
   // The total rate of the weakest cut that parts one of its nodes from all those before it.
   weakest_rate: F64,
-  // The nodes on one side of that cut.
-  weakest_side: List<Size>,
+  // The edges of that cut.
+  weakest_edges: List<Size>,
   // The edges that race, with their rates.
   racing: Map<Size, F64>,
 }
@@ -57,12 +59,16 @@ pub fn HeadStart.of(core: Graph, edit rng: random.Rng) -> HeadStart {
   proved require core.is_valid()
   claim result.fits(core) and result.cases.size > 0
 
-  // In a random order, one of the nodes before each is usually near, so most searches are short.
-  var lineup = List<Size>()
+  // Of chosen nodes that are sure to be joined, one stands for all, since no flow could fill them.
+  sure = core.groups_joined_by(edge => edge.never_fails())
+  var lineup = List<Size>(), leaders = Set<Size>()
   for node, is_chosen in core.is_chosen {
-    if is_chosen { lineup.push(node) }
+    if not is_chosen or leaders.has(sure.leader(node)) { continue }
+    leaders.add(sure.leader(node))
+    lineup.push(node)
   }
 
+  // In a random order, one of the nodes before each is usually near, so most searches are short.
   rng.shuffle(edit lineup)
   var flow = Flow.new(core), wide = Set<Size>()
   whole = Case.of(core, lineup, 1, lineup.size, edit flow, edit wide)
@@ -116,7 +122,9 @@ pub fn HeadStart.favoring_wide_cuts(self, core: Graph) -> HeadStart {
 }
 
 // This takes about 3 off a large rate, which allows for some twenty places to cut each route.
-fn kept_fraction(rate: F64) -> F64 { rate / (rate + 3.0) }
+fn kept_fraction(rate: F64) -> F64 {
+  if rate == F64.infinity() { 1.0 } else { rate / (rate + 3.0) }
+}
 
 // `flow` has been through the nodes before `start`. This adds each node with many routes to `wide`.
 fn Case.of(
@@ -134,7 +142,7 @@ fn Case.of(
   claim flow.fits(core) and result.fits(core) and result.start == start and result.end == end
 
   // An edge's load is the largest fraction of a flow that it has carried.
-  var loads = Map<Size, F64>(), weakest_rate = F64.infinity(), weakest_side = List<Size>()
+  var loads = Map<Size, F64>(), weakest_rate = F64.infinity(), weakest_edges = List<Size>()
   for turn in start..end {
     invariant flow.fits(core) and every at, _ in loads { at < core.edges.size }
 
@@ -142,7 +150,7 @@ fn Case.of(
     filled = flow.fill_from(core, lineup[turn])
     if filled.total < weakest_rate {
       weakest_rate = filled.total
-      weakest_side = filled.side
+      weakest_edges = filled.cut
     }
 
     if filled.width > widest_shared { wide.add(lineup[turn]) }
@@ -155,7 +163,7 @@ fn Case.of(
   }
 
   for at, edit load in loads { load = min(core.edges[at].rate, load * weakest_rate) }
-  Case { start, end, weakest_rate, weakest_side, racing: loads }
+  Case { start, end, weakest_rate, weakest_edges, racing: loads }
 }
 
 // The total rate of the weakest cut of all.
@@ -169,18 +177,9 @@ pub fn HeadStart.weakest_cut(self, core: Graph) -> List<Size> {
   claim are_below(result, core.edges.size)
 
   weakest = @cases.min_by(case => case.weakest_rate) else return []
-  side = Set.of(weakest.weakest_side)
-  var groups = Groups.without_anchors(core.is_chosen), cut = List<Size>()
-  for edge in core.edges {
-    if side.has(edge.from) == side.has(edge.to) { groups.join(edge.from, edge.to) }
-  }
 
-  // An edge across it can only be spare if its rate has been lost in rounding.
-  for at, edge in core.edges {
-    if not groups.join_unless_final(edge.from, edge.to) { cut.push(at) }
-  }
-
-  cut
+  // An edge can only be spare if its rate has been lost in rounding.
+  joining.needed(core, [], Set.of(weakest.weakest_edges).keys().sorted())
 }
 
 // The fraction of the orders that each case gets. Half go by the chance of its weakest cut. A case
@@ -220,11 +219,11 @@ pub fn Case.splits(self, core: Graph) -> List<Split> {
   splits
 }
 
-// No head start at all.
+// No head start at all, except that an edge that never fails is always up early.
 pub fn plain_splits(core: Graph) -> List<Split> {
   claim result.size == core.edges.size
 
-  core.edges.map(edge => Split.of(edge.rate, edge.rate))
+  core.edges.map(edge => Split.of(edge.rate, if edge.never_fails() { 0.0 } else { edge.rate }))
 }
 
 fn Split.of(rate: F64, racing_rate: F64) -> Split {

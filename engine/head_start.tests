@@ -12,27 +12,43 @@ fn mixed_network(seed: u32) -> Network {
   network
 }
 
-test "every cut keeps the weakest cut's rate in the race, and no link's odds change" (seed: u32) {
-  network = model.meshed_network(seed)
-  core = Graph.of(network.links, network.chosen)
+// A network that's like a core, in that its chosen nodes never fail and it can be cut.
+fn any_core(seed: u32, has_nodes: Bool) -> (Network, Graph) {
+  network = if has_nodes {
+    model.meshed_network_with_nodes(seed)
+  } else {
+    model.meshed_network(seed)
+  }
+
+  (network, Graph.of(network.links, network.chosen, network.nodes))
+}
+
+test "every cut keeps the weakest cut's rate in the race, and no edge's odds change" (
+  seed: u32,
+  has_nodes: Bool,
+) {
+  (network, core) = any_core(seed, has_nodes)
   var rng = random.new(seed)
   start = HeadStart.of(core, edit rng)
   expect start.cases.size == 1
   splits = start.cases[0].splits(core)
 
-  cuts = network.all_cuts()
+  cuts = network.all_cuts().filter(cut => cut.all(at => not core.edges[at].never_fails()))
   weakest = cuts.map(cut => cut.sum(at => core.edges[at].rate)).min() else 0.0
   expect is_close(start.weakest_rate(), weakest)
   expect cuts.all(cut => cut.sum(at => splits[at].racing_rate) >= weakest * (1.0 - 1e-9))
   for at, split in splits {
-    chance_down = (1.0 - split.chance_up_early) * (-split.racing_rate).exp()
-    expect is_close(chance_down, network.links[at].failure_probability, 1e-6)
+    // A chance of being up that's within 1e-16 of one is rounded to one.
+    chance_tardy = network.chances()[at] * split.racing_rate.exp()
+    expect (1.0 - split.chance_up_early).is_near(
+      chance_tardy,
+      max(1e-6 * chance_tardy, F64.epsilon()),
+    )
   }
 }
 
-test "the weakest cut is the likeliest, and has no link to spare" (seed: u32) {
-  network = model.meshed_network(seed)
-  core = Graph.of(network.links, network.chosen)
+test "the weakest cut is the likeliest, and has nothing to spare" (seed: u32, has_nodes: Bool) {
+  (network, core) = any_core(seed, has_nodes)
   var rng = random.new(seed)
   cut = HeadStart.of(core, edit rng).weakest_cut(core).map(at => Int(at))
   likeliest = network.all_cuts().map(each => network.chance_all_down(each)).max() else 0.0

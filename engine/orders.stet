@@ -1,8 +1,9 @@
-// Draws random orders in which links are repaired (permutation Monte Carlo, with merging).
+// Draws random orders in which links and nodes are repaired (permutation Monte Carlo, with
+// merging).
 //
-// Given the order, the wait for each merge of two groups is exponential, and its rate is the total
-// of the links that still lie between groups. So the chance that the chosen nodes are still apart
-// at time 1 can be computed, and nothing has to fail in the simulation.
+// Given the order, the wait for each repair that matters is exponential, and its rate is the total
+// of the edges that are down and can still matter. So the chance that the chosen nodes are still
+// apart at time 1 can be computed, and nothing has to fail in the simulation.
 //
 // An order passes over each repair that would finish the joining, and goes on until only those are
 // left. The chance of finishing at each stage is then computed too. If orders stopped there, the
@@ -11,46 +12,52 @@
 // If there are several anchors, an order only counts the disconnections that leave them joined.
 import random
 import ./checks { broken }
-import ./graph { Edge, Graph, are_below }
-import ./groups { Groups, Role }
+import ./graph { Graph, are_below }
+import ./groups { Role }
 import ./head_start { Split }
+import ./joining { Joining }
 import ./lateness
 import ./logs { log_difference, log_sum }
 import ./rates
 
 pub type Draw {
-  // The edges that were passed over, in ascending order. They're a cut with no edge to spare.
+  // Edges that were passed over, in ascending order. They're a cut with no edge to spare.
   pub readonly cut: List<Size>,
   // The edges that weren't up early.
   tardy: List<Size>,
   race: Race,
-  groups: Groups,
+  joining: Joining,
 }
 
 // Whether every position in it refers to something.
 pub spec fn Draw.fits(self, core: Graph) -> Bool {
   are_below(@cut, core.edges.size)
     and are_below(@tardy, core.edges.size)
-    and are_below(@race.merging, core.edges.size)
-    and @race.stages.size == @race.merging.size + 1
-    and @groups.node_count() == core.node_count()
+    and are_below(@race.enders, core.edges.size)
+    and @race.stages.size == @race.enders.size + 1
 }
 
 // What's known about an edge at time 1.
 pub type State = unknown | up | down
 
-// The wait between two merges: the total rates of the repairs that would lead to another stage, and
-// of those that would finish the joining.
-data Stage { onward_rate: F64, finish_rate: F64 }
+// The wait between two repairs that matter: the total rates of the repairs that would lead to
+// another stage, and of those that would finish the joining.
+data Stage { onward_rate: F64 = 0.0, finish_rate: F64 = 0.0 }
 
 fn Stage.rate(self) -> F64 { @onward_rate + @finish_rate }
 
-// An order's stages, the edge that ended each but the last, and the first stage in which the
-// anchors are all joined.
-data Race { stages: List<Stage>, merging: List<Size>, anchored_since: Size }
+data Race {
+  stages: List<Stage>,
+  // The edge that ended each stage but the last.
+  enders: List<Size>,
+  // The stage that the order was in at first, and after each of the joining's steps.
+  stage_after: List<Size>,
+  // The first stage in which the anchors are all joined.
+  anchored_since: Size,
+}
 
-// `edge` is the one at position `at` in the core, with just its racing rate.
-data Repair { time: F64, at: Size, edge: Edge }
+// The repair of the edge at position `at` in the core, which has this racing rate.
+data Repair { time: F64, at: Size, rate: F64 }
 
 // `roles` says which nodes count as chosen. Returns none if the order has nothing to count: it
 // can't join the anchors before it finishes, or the head start alone finishes, which only rounding
@@ -74,27 +81,37 @@ pub fn draw_given(
   proved require core.is_valid(), roles.size == core.node_count(), splits.size == core.edges.size
   claim if result is some(drawn) { drawn.fits(core) }
 
-  var groups = Groups.new(roles), tardy = List<Size>()
-  for at, edge in core.edges {
-    if is_up_early(splits[at], states.get(at) else :unknown, edit rng) {
-      groups.join(edge.from, edge.to)
-    } else {
-      tardy.push(at)
-    }
+  var tardy = List<Size>()
+  for at, split in splits {
+    if not is_up_early(split, states.get(at) else :unknown, edit rng) { tardy.push(at) }
   }
 
-  if groups.side_count() < 2 { return none }
-  racing = tardy.filter(at => groups.are_apart(core.edges[at].from, core.edges[at].to))
+  var order = Joining.new(core, roles, tardy)
+  if order.groups.side_count() < 2 { return none }
+  racing = tardy.filter(at => order.settled_since(core, at) is none)
   repairs = racing.map(at => Repair {
     time: repair_time(splits[at].racing_rate, states.get(at) else :unknown, edit rng),
     at,
-    edge: Edge { ..core.edges[at], rate: splits[at].racing_rate },
+    rate: splits[at].racing_rate,
   })
 
-  race = run_race(core, repairs, edit groups)
-  if groups.anchored_count > 1 { return none }
-  cut = racing.filter(at => groups.are_apart(core.edges[at].from, core.edges[at].to))
-  Draw { cut, tardy, race, groups }
+  race = try run_race(core, repairs, edit order)
+  cut = trimmed(core, order, racing.filter(at => not order.is_up(at)))
+  Draw { cut, tardy, race, joining: order }
+}
+
+// Nodes that are down can also strand a chosen node that this order doesn't count as chosen. Some
+// of the edges that were passed over may then be to spare.
+fn trimmed(core: Graph, order: Joining, take passed_over: List<Size>) -> List<Size> {
+  if passed_over.any(at => core.edges[at].is_node()) {
+    for node, is_chosen in core.is_chosen {
+      if is_chosen and not order.groups.has_chosen(node) {
+        return joining.needed(core, [], passed_over)
+      }
+    }
+  }
+
+  passed_over
 }
 
 inline fn is_up_early(split: Split, state: State, edit rng: random.Rng) -> Bool {
@@ -139,24 +156,23 @@ pub fn Draw.outage(
   log_chance = log_total(endings)
   picked = try rng.weighted(endings.map(ending => (ending.log_chance - log_chance).exp()))
   wait_rates = @race.stages[..endings[picked].stage + 1].map(stage => stage.rate())
-  merge_times = lateness.draw_late(wait_rates, edit rng)
-  if merge_times.size < @race.anchored_since { return none }
+  stage_ends = lateness.draw_late(wait_rates, edit rng)
+  if stage_ends.size < @race.anchored_since { return none }
 
-  // An edge that made no merge can only have been repaired since its ends were joined.
-  early_merges = @groups.merge_count - @race.merging.size
+  // An edge that ended no stage can only have been repaired since it stopped mattering.
   var states = List.filled(core.edges.size, State.up)
   for at in @tardy {
-    joined_at = match @groups.joined_since(core.edges[at].from, core.edges[at].to) {
-      some(merges) if merges <= early_merges => 0.0
-      some(merges) => merge_times.get(merges - early_merges - 1) else 1.0
+    settled_at = match @joining.settled_since(core, at).map(step => @race.stage_after[step]) {
+      some(0) => 0.0
+      some(stage) => stage_ends.get(stage - 1) else 1.0
       none => 1.0
     }
 
-    chance_up = rates.chance_up(splits[at].racing_rate * (1.0 - joined_at))
+    chance_up = rates.chance_up(splits[at].racing_rate * (1.0 - settled_at))
     if not rng.chance(chance_up) { states[at] = :down }
   }
 
-  for at in @race.merging[..merge_times.size] { states[at] = :up }
+  for at in @race.enders[..stage_ends.size] { states[at] = :up }
   Outage { states, log_chance }
 }
 
@@ -165,53 +181,31 @@ pub fn Draw.rough_log_chance(self, edit rng: random.Rng) -> F64 {
   log_total(list_endings(@race.stages, 0, is_rough: true, edit rng))
 }
 
-// Makes the repairs, whose edges lie between groups, in order of time.
-fn run_race(core: Graph, take repairs: List<Repair>, edit groups: Groups) -> Race {
-  proved require groups.node_count() == core.node_count()
-  proved require every repair in repairs {
-    repair.at < core.edges.size
-      and repair.edge.from < core.node_count()
-      and repair.edge.to < core.node_count()
-  }
-
-  claim groups.node_count() == (old groups).node_count()
-  claim are_below(result.merging, core.edges.size) and result.stages.size == result.merging.size + 1
-
+// Makes the repairs in order of time. Returns none if the anchors are left apart.
+fn run_race(core: Graph, take repairs: List<Repair>, edit order: Joining) -> Race? {
   repairs.sort_by(repair => repair.time)
-
-  // No repair can finish the joining until the chosen nodes are on just two sides.
-  start = groups.merge_count
-  var two_sides_since = start, anchored_since = start, merging = List<Size>()
-  for Repair { at, edge, .. } in repairs {
-    invariant merging.size == groups.merge_count - start and are_below(merging, core.edges.size)
-
-    (had_more_sides, had_anchors_apart) = (groups.side_count() > 2, groups.anchored_count > 1)
-    _ = groups.join_unless_final(edge.from, edge.to)
-    if groups.merge_count > start + merging.size { merging.push(at) }
-    if had_more_sides { two_sides_since = groups.merge_count }
-    if had_anchors_apart { anchored_since = groups.merge_count }
-  }
+  for repair in repairs { _ = order.repair_unless_final(core, repair.at) }
+  anchored_step = try order.anchored_since()
 
   // Note each edge's rate at the last stage where it leads onward and the first where it finishes.
-  var stages =
-    List.filled(groups.merge_count - start + 1, Stage { onward_rate: 0.0, finish_rate: 0.0 })
-  for Repair { edge, .. } in repairs {
-    if groups.joined_since(edge.from, edge.to) is some(merges) {
-      if merges <= start { broken(:merge_history) }
-      stages[merges - start - 1].onward_rate += edge.rate
-      continue
+  var stages: List<Stage> = [Stage {}], enders = List<Size>(), stage_after: List<Size> = [0]
+  for Repair { at, rate, .. } in repairs {
+    settled = order.settled_since(core, at)
+    if settled == stage_after.size {
+      enders.push(at)
+      stages.push(Stage {})
     }
 
-    from = groups.chosen_since(edge.from) else broken(:merge_history)
-    to = groups.chosen_since(edge.to) else broken(:merge_history)
-    stage = max(two_sides_since, max(from, to)) - start
-    stages[stage].finish_rate += edge.rate
-    if stage > 0 { stages[stage - 1].onward_rate += edge.rate }
+    stage_after.push(enders.size)
+    step = (settled else order.final_since(core, at)) else broken(:merge_history)
+    stage = stage_after.get(step) else broken(:merge_history)
+    if settled is none { stages[stage].finish_rate += rate }
+    if stage > 0 { stages[stage - 1].onward_rate += rate }
   }
 
   for at in reverse 1..stages.size { stages[at - 1].onward_rate += stages[at].onward_rate }
   for at in 1..stages.size { stages[at].finish_rate += stages[at - 1].finish_rate }
-  Race { stages, merging, anchored_since: anchored_since - start }
+  Race { stages, enders, stage_after, anchored_since: stage_after[anchored_step] }
 }
 
 // Terms that are this much smaller than the total, about 1e-11 of it, are lost in its rounding.

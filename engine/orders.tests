@@ -43,14 +43,20 @@ test "a cut that's never repaired is certain to be late" {
 // A small network with some anchors.
 data Trial { network: Network, anchors: Network, core: Graph, roles: List<Role> }
 
-fn Trial.any(seed: u32, edit rng: random.Rng) -> Trial {
+fn Trial.any(seed: u32, has_nodes: Bool, edit rng: random.Rng) -> Trial {
   var network = model.meshed_network(seed)
   for edit each in network.links { each.failure_probability = [0.6, 0.3, 0.1][rng.below(3)] }
+  if has_nodes {
+    network.chosen.truncate(rng.between(2, 3))
+    network.links.truncate(8)
+    network = network.with_others_at([0.6, 0.3, 0.1][rng.below(3)])
+  }
+
   anchor_count = rng.between(1, network.chosen.size - 1)
   anchors = Network { ..network, chosen: network.chosen[..anchor_count] }
 
   // The chosen nodes have the lowest numbers.
-  core = Graph.of(network.links, network.chosen)
+  core = Graph.of(network.links, network.chosen, network.nodes)
   roles = List.filled_by(core.node_count(), node => {
     if node < anchor_count { Role.anchor } else if core.is_chosen[node] { :chosen } else { :free }
   })
@@ -74,9 +80,12 @@ fn expect_mean(tally: Tally, truth: F64) {
   expect found.is_near(truth, 5.0 * (summary.log_relative_error.exp() * found + 1e-3))
 }
 
-test "an order counts just the disconnections that leave its anchors joined" (seed: u32) {
+test "an order counts just the disconnections that leave its anchors joined" (
+  seed: u32,
+  has_nodes: Bool,
+) {
   var rng = random.new(seed), tally = Tally.new()
-  trial = Trial.any(seed, edit rng)
+  trial = Trial.any(seed, has_nodes, edit rng)
   splits = trial.any_splits(edit rng)
   for _ in 0..1000 {
     order = draw(trial.core, trial.roles, splits, edit rng)
@@ -86,9 +95,12 @@ test "an order counts just the disconnections that leave its anchors joined" (se
   expect_mean(tally, trial.network.chance_apart() - trial.anchors.chance_apart())
 }
 
-test "outages are those disconnections, with each link down as often as it should be" (seed: u32) {
+test "outages are those disconnections, with each edge down as often as it should be" (
+  seed: u32,
+  has_nodes: Bool,
+) {
   var rng = random.new(seed)
-  trial = Trial.any(seed, edit rng)
+  trial = Trial.any(seed, has_nodes, edit rng)
   splits = trial.any_splits(edit rng)
   counted = trial.network.all_cuts().filter(down => not trial.anchors.is_apart_without(down))
   var tallies = List.filled(splits.size, Tally.new())
@@ -105,8 +117,8 @@ test "outages are those disconnections, with each link down as often as it shoul
   }
 
   for at, tally in tallies {
-    with_link_down = counted.filter(down => down.has(at))
-    expect_mean(tally, with_link_down.sum(down => trial.network.chance_of_outage(down)))
+    with_edge_down = counted.filter(down => down.has(at))
+    expect_mean(tally, with_edge_down.sum(down => trial.network.chance_of_outage(down)))
   }
 }
 
@@ -114,9 +126,10 @@ test "outages are those disconnections, with each link down as often as it shoul
 // disconnections, times their total chance, is the mean of z squared over all orders.
 test "orders that are drawn for real disconnections are as common as their chances say" (
   seed: u32,
+  has_nodes: Bool,
 ) {
   var rng = random.new(seed), plain = Tally.new(), given = Tally.new()
-  trial = Trial.any(seed, edit rng)
+  trial = Trial.any(seed, has_nodes, edit rng)
   splits = trial.any_splits(edit rng)
   counted = trial.network.all_cuts().filter(down => not trial.anchors.is_apart_without(down))
   chances = counted.map(down => trial.network.chance_of_outage(down))

@@ -53,8 +53,10 @@ pub fn sample_core(
 
   if not (starts.main.has_wide_flow or has_missed_some) { return found }
 
-  // No way to put the nodes on two sides is likelier to be cut than the weakest.
-  log_ceiling = log_floor + F64(simple.core.node_count() - 1) * 2.0.ln()
+  // No way to put the nodes on two sides is likelier to be cut than the weakest. A node that can
+  // fail has a third place to be, which is in the cut.
+  can_fail = simple.core.edges.count(edge => edge.is_node())
+  log_ceiling = log_floor + F64(simple.core.node_count() - 1) * 2.0.ln() + F64(can_fail) * 1.5.ln()
   found.with_tail_up_to(min(log_ceiling, 0.0))
 }
 

@@ -3,7 +3,7 @@ import ../tests/model { Network }
 fn expect_blend_agrees(network: Network, truth: F64, order_count: Int, seed: Int) {
   // Only a network that's all core is sampled as a whole.
   if network.is_apart_without([]) { return }
-  simple = simplify.simplify(Graph.of(network.links, network.chosen))
+  simple = simplify.simplify(Graph.of(network.links, network.chosen, network.nodes))
   if simple.core.edges.is_empty() or not simple.required.is_empty() { return }
 
   var rng = random.new(seed), ranking = Ranking.new(simple, 0)
@@ -15,14 +15,19 @@ fn expect_blend_agrees(network: Network, truth: F64, order_count: Int, seed: Int
   expect error < 0.15 and (truth / summary.log_mean.exp()).is_near(1.0, 5.0 * error)
 }
 
-test "a blend of head starts agrees with the model" (seed: u32) {
-  network = model.meshed_network(seed)
+test "a blend of head starts agrees with the model" (seed: u32, has_nodes: Bool) {
+  network = if has_nodes {
+    model.meshed_network_with_nodes(seed)
+  } else {
+    model.meshed_network(seed)
+  }
+
   expect_blend_agrees(network, network.chance_apart(), 500, seed)
 }
 
 test "so does a blend of several cases, which counts nothing twice" {
   // The sweep needs the links spine by spine.
-  var network = model.fabric(4, 16, each(0.6, 0.1))
+  var network = model.fabric(4, 16, each(0.6, 0.1)).with_others_at(each(0.0, 0.2))
   network.links.sort_by(each => each.to[..])
   expect_blend_agrees(network, model.chance_apart_by_sweep(network), 2000, 0)
 }

@@ -1,5 +1,5 @@
-// Estimates the chance that chosen nodes of a network are cut apart when its links fail at random,
-// even where that is far too rare for plain simulation to see.
+// Estimates the chance that chosen nodes of a network are cut apart when its links and nodes fail
+// at random, even where that is far too rare for plain simulation to see.
 
 pub module
 
@@ -8,13 +8,18 @@ import ./engine/cuts { Ranking }
 import ./engine/graph { Graph }
 import ./engine/orders
 import ./engine/rates
-import ./engine/routes { are_joined, has_none_to_spare, is_minimal_cut, joins_all, separates }
+import ./engine/routes {
+  are_joined, has_none_to_spare, is_minimal_cut, joins_all, separates, usable_links,
+}
 import ./engine/sampling
 import ./engine/simplify { Simplified, is_irreducible }
 import ./engine/tally { Summary }
 
 // A link between two named nodes: `Link { from: "plant", to: "tower", failure_probability: 1e-4 }`.
 pub type Link = routes.Link
+
+// A node that can fail: `Node { name: "pump", failure_probability: 1e-5 }`.
+pub type Node = routes.Node
 
 // The arithmetic keeps about ten digits, so an answer that drew orders never claims more.
 const rounding_error = 1e-10
@@ -38,10 +43,13 @@ pub data Options {
 // high. The cuts are still real, and more orders may resolve it.
 pub type Method = already_apart | never_apart | simplified | sampled | unresolved
 
-// Links whose removal separates the chosen nodes, and that don't if any one of them is put back.
+// Links and nodes whose removal separates the chosen nodes, and that don't if any one of them is
+// put back.
 pub data Cut {
   // Positions in the list of links, in ascending order.
   links: List<Int>,
+  // Positions in the list of nodes, in ascending order. None of the cut's links touches these.
+  nodes: List<Int> = [],
   // The chance that all of them are down.
   probability: F64,
   // The fraction of disconnections in which all of them are down.
@@ -50,7 +58,7 @@ pub data Cut {
 
 pub data Estimate {
   method: Method,
-  // The chance that some two of the chosen nodes have no route between them.
+  // The chance that some two of the chosen nodes have no working route between them.
   probability: F64,
   standard_error: F64,
   // These two stay accurate below 1e-308, where the two above underflow to 0.
@@ -60,32 +68,65 @@ pub data Estimate {
   cuts: List<Cut>,
 }
 
-// `bad_probability` holds the position of a link whose probability isn't between 0 and 1.
-pub type Problem = no_chosen_nodes | bad_probability(Int)
+// `bad_probability` holds the position of a link whose probability isn't between 0 and 1. The
+// cases after it hold a position in the list of nodes.
+pub type Problem =
+  | no_chosen_nodes
+  | bad_probability(Int)
+  | bad_node_probability(Int)
+  | repeated_node(Int)
+  | unknown_node(Int)
 
 Problem is Shown {
   fn text(self) -> Text {
     match self {
       :no_chosen_nodes => "no nodes were chosen"
       :bad_probability(at) => "the failure probability of link {at} isn't between 0 and 1"
+      :bad_node_probability(at) => "the failure probability of node {at} isn't between 0 and 1"
+      :repeated_node(at) => "node {at} has the same name as an earlier one"
+      :unknown_node(at) => "node {at} is neither chosen nor an end of any link"
     }
   }
 }
 
-// Finds the chance that the chosen nodes are not all joined.
-pub fn estimate(links: [Link], chosen: [Text], options: Options = Options {}) -> Estimate
-    fails Problem uses nothing {
-  spec can_be_joined = are_joined(links, links.map(link => link.failure_probability < 1.0), chosen)
-  spec is_surely_joined =
-    are_joined(links, links.map(link => link.failure_probability == 0.0), chosen)
+// Finds the chance that the chosen nodes are not all joined. A node that isn't in `nodes` never
+// fails.
+pub fn estimate(
+  links: [Link],
+  chosen: [Text],
+  options: Options = Options {},
+  nodes: [Node] = [],
+) -> Estimate fails Problem uses nothing {
+  spec can_be_joined = are_joined(links, can_be_used(links, nodes), chosen)
+  spec is_surely_joined = are_joined(links, can_always_be_used(links, nodes), chosen)
+  spec has_bad_link = links.any(link => not 0.0 <= link.failure_probability <= 1.0)
 
   claim terminates
   claim never panics except [broken]
 
   claim fails
-    == (chosen.is_empty() or links.any(link => not 0.0 <= link.failure_probability <= 1.0))
+    == (chosen.is_empty() or has_bad_link or not are_sound(links, chosen, nodes, nodes.size))
   claim if fails :bad_probability(at) {
     0 <= at < links.size and not 0.0 <= links[at].failure_probability <= 1.0
+  }
+
+  // A node is only blamed if nothing before it is wrong, and for the first reason that fits.
+  claim if fails :bad_node_probability(at) | :repeated_node(at) | :unknown_node(at) {
+    not chosen.is_empty()
+      and not has_bad_link
+      and 0 <= at < nodes.size
+      and are_sound(links, chosen, nodes, at)
+  }
+
+  claim if fails :bad_node_probability(at) { not 0.0 <= nodes[at].failure_probability <= 1.0 }
+  claim if fails :repeated_node(at) {
+    0.0 <= nodes[at].failure_probability <= 1.0 and is_repeat(nodes, at)
+  }
+
+  claim if fails :unknown_node(at) {
+    0.0 <= nodes[at].failure_probability <= 1.0
+      and not is_repeat(nodes, at)
+      and not is_known(links, chosen, nodes[at].name)
   }
 
   claim if succeeds { (result.method == :already_apart) == not can_be_joined }
@@ -110,7 +151,7 @@ pub fn estimate(links: [Link], chosen: [Text], options: Options = Options {}) ->
 
   claim if succeeds and can_be_joined and not is_surely_joined {
     (result.method == :simplified)
-      == simplify.simplify(Graph.of(links, chosen)).core.edges.is_empty()
+      == simplify.simplify(Graph.of(links, chosen, nodes)).core.edges.is_empty()
   }
 
   claim if succeeds {
@@ -138,13 +179,7 @@ pub fn estimate(links: [Link], chosen: [Text], options: Options = Options {}) ->
   }
 
   claim if succeeds {
-    every cut in result.cuts { separates(links, cut.links, [], chosen) }
-  }
-
-  claim if succeeds {
-    every cut in result.cuts {
-      has_none_to_spare(links, cut.links, [], chosen) and is_ascending(cut.links)
-    }
+    every cut in result.cuts { cut.is_real(links, chosen, nodes) }
   }
 
   // An empty list is surely a mistake, and would otherwise be told that it's perfectly safe.
@@ -153,18 +188,19 @@ pub fn estimate(links: [Link], chosen: [Text], options: Options = Options {}) ->
     fail :bad_probability(at)
   }
 
+  check_nodes(links, chosen, nodes)
   proof routes.more_links_still_join(
     links,
-    links.map(link => link.failure_probability == 0.0),
-    links.map(link => link.failure_probability < 1.0),
+    can_always_be_used(links, nodes),
+    can_be_used(links, nodes),
     chosen,
   )
 
-  graph = Graph.of(links, chosen)
-  if not joins_all(links, links.map(link => link.failure_probability < 1.0), chosen) {
+  graph = Graph.of(links, chosen, nodes)
+  if not joins_all(links, usable_links(links, nodes, chance => chance < 1.0), chosen) {
     var found = List<Cut>()
     if options.max_cuts > 0 {
-      found.push(checked_cut(links, chosen, cuts.complete(graph, []).map(at => Int(at)), 0.0))
+      found.push(checked_cut(links, chosen, nodes, cuts.complete(graph, []), 0.0))
     }
 
     return Estimate {
@@ -175,7 +211,7 @@ pub fn estimate(links: [Link], chosen: [Text], options: Options = Options {}) ->
     }
   }
 
-  if joins_all(links, links.map(link => link.failure_probability == 0.0), chosen) {
+  if joins_all(links, usable_links(links, nodes, chance => chance == 0.0), chosen) {
     return Estimate {
       ..exact(:never_apart, F64.infinity()),
       probability: 0.0,
@@ -193,17 +229,67 @@ pub fn estimate(links: [Link], chosen: [Text], options: Options = Options {}) ->
   }
 
   found = ranking.likeliest(simple.required).map(
-    edges => checked_cut(
-      links,
-      chosen,
-      cuts.complete(graph, edges).map(at => Int(at)),
-      odds.log10_probability,
-    )
+    edges => checked_cut(links, chosen, nodes, cuts.complete(graph, edges), odds.log10_probability)
   )
   if not is_in_range(odds) { broken(:odds_in_range) }
 
   if found.is_empty() and options.max_cuts > 0 { broken(:some_cut) }
   Estimate { ..odds, cuts: found }
+}
+
+// Which links can be up, along with both of their ends.
+spec fn can_be_used(links: [Link], nodes: [Node]) -> [Bool] {
+  links.map(
+    link => link.failure_probability < 1.0 and every node in nodes {
+      if is_end_of(link, node.name) { node.failure_probability < 1.0 }
+    }
+  )
+}
+
+// Which links never fail, and have no end that can.
+spec fn can_always_be_used(links: [Link], nodes: [Node]) -> [Bool] {
+  links.map(
+    link => link.failure_probability == 0.0 and every node in nodes {
+      if is_end_of(link, node.name) { node.failure_probability == 0.0 }
+    }
+  )
+}
+
+spec fn is_end_of(link: Link, name: Str) -> Bool { link.from == name or link.to == name }
+
+// Whether there's no reason to refuse any of the first `count` nodes.
+spec fn are_sound(links: [Link], chosen: [Text], nodes: [Node], count: Int) -> Bool {
+  every at in 0..min(count, nodes.size) {
+    0.0 <= nodes[at].failure_probability <= 1.0
+      and not is_repeat(nodes, at)
+      and is_known(links, chosen, nodes[at].name)
+  }
+}
+
+spec fn is_repeat(nodes: [Node], at: Int) -> Bool {
+  at < nodes.size and any earlier in 0..at { nodes[earlier].name == nodes[at].name }
+}
+
+spec fn is_known(links: [Link], chosen: [Text], name: Str) -> Bool {
+  chosen.has(name) or any link in links { is_end_of(link, name) }
+}
+
+fn check_nodes(links: [Link], chosen: [Text], nodes: [Node]) fails Problem {
+  // A misspelled name would make the network look safer than it is.
+  var unknown = Set.of(nodes.map(node => node.name))
+  for name in chosen { _ = unknown.swap_remove(name) }
+  for link in links {
+    _ = unknown.swap_remove(link.from)
+    _ = unknown.swap_remove(link.to)
+  }
+
+  var listed = Set<Text>()
+  for at, node in nodes {
+    if not 0.0 <= node.failure_probability <= 1.0 { fail :bad_node_probability(at) }
+    if listed.has(node.name) { fail :repeated_node(at) }
+    if unknown.has(node.name) { fail :unknown_node(at) }
+    listed.add(node.name)
+  }
 }
 
 // This is false if any of the numbers is NaN.
@@ -214,29 +300,48 @@ fn is_in_range(odds: Estimate) -> Bool {
     and odds.relative_error >= 0.0
 }
 
-// Every cut that's reported comes through here.
-fn checked_cut(links: [Link], chosen: [Text], take cut: List<Int>, log10_apart: F64) -> Cut {
+// Whether it lists links and nodes that there are, in ascending order, and they separate the chosen
+// nodes with none to spare.
+spec fn Cut.is_real(self, links: [Link], chosen: [Text], nodes: [Node]) -> Bool {
+  down = @nodes.filter_map(at => nodes.get(at)?.name)
+  is_ascending(@links)
+    and is_ascending(@nodes)
+    and (every at in @nodes { 0 <= at < nodes.size })
+    and separates(links, @links, down, chosen)
+    and has_none_to_spare(links, @links, down, chosen)
+}
+
+// Every cut that's reported comes through here. The edges of the nodes come after the links'.
+fn checked_cut(
+  links: [Link],
+  chosen: [Text],
+  nodes: [Node],
+  edges: [Size],
+  log10_apart: F64,
+) -> Cut {
   require not chosen.is_empty()
-  claim separates(links, result.links, [], chosen)
-    and has_none_to_spare(links, result.links, [], chosen)
-  claim is_ascending(result.links)
-  claim if every link in links { 0.0 <= link.failure_probability <= 1.0 } {
-    0.0 <= result.probability <= 1.0
-  }
+  claim result.is_real(links, chosen, nodes)
+  claim 0.0 <= result.probability <= 1.0
 
-  if not (is_minimal_cut(links, cut, [], chosen) and is_ascending(cut)) { broken(:minimal_cuts) }
+  cut_links = edges.filter(at => at < links.size).map(at => Int(at))
+  cut_nodes = edges.filter(at => at >= links.size).map(at => at - links.size)
+  is_real = is_minimal_cut(links, cut_links, cut_nodes.map(at => nodes[at].name), chosen)
+  if not (is_real and is_ascending(cut_links) and is_ascending(cut_nodes)) { broken(:minimal_cuts) }
 
+  chances = cut_links.map(at => links[at].failure_probability)
+    + cut_nodes.map(at => nodes[at].failure_probability)
   var probability = 1.0, log10_probability = 0.0
-  for at in cut {
-    invariant if every link in links { 0.0 <= link.failure_probability <= 1.0 } {
-      0.0 <= probability <= 1.0
-    }
-
-    probability *= links[at].failure_probability
-    log10_probability += links[at].failure_probability.log10()
+  for chance in chances {
+    probability *= chance
+    log10_probability += chance.log10()
   }
 
-  Cut { links: cut, probability, share: 10.0.pow(log10_probability - log10_apart) }
+  Cut {
+    links: cut_links,
+    nodes: cut_nodes,
+    probability,
+    share: 10.0.pow(log10_probability - log10_apart),
+  }
 }
 
 fn is_ascending(positions: [Int]) -> Bool {

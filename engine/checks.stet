@@ -2,7 +2,7 @@
 // proved to have no other way to panic.
 
 pub table Check  | rule: Str {
-  minimal_cuts   | "a cut that was found separates the chosen nodes, and has no link to spare"
+  minimal_cuts   | "a cut that was found separates the chosen nodes, and has nothing to spare"
   some_cut       | "nodes that can be apart have a cut"
   odds_in_range  | "the odds are a probability, and their error isn't negative"
   merge_history  | "an edge that raced was settled or passed over during the race"

@@ -117,6 +117,12 @@ fn nodes_in_the_way(
   found
 }
 
+// Which links pass a test of their failure probability, and have ends that both pass it too.
+pub fn usable_links(links: [Link], nodes: [Node], is_up: pure fn(F64) -> Bool) -> List<Bool> {
+  down = Set.of(nodes.filter(node => not is_up(node.failure_probability)).map(node => node.name))
+  links.map(link => is_up(link.failure_probability) and avoids(link, down))
+}
+
 pub fn joins_all(links: [Link], is_up: [Bool], chosen: [Text]) -> Bool {
   require is_up.size == links.size
   claim result == are_joined(links, is_up, chosen)

@@ -212,6 +212,25 @@ pub fn strip(rows: Int, columns: Int, along: F64, across: F64) -> Network {
   Network { links, chosen: ["s", "t"] }
 }
 
+// Each node is named by its column and its row.
+pub fn grid(columns: Int, rows: Int, failure_probability: F64) -> List<Link> {
+  var links = List<Link>()
+  for column in 0..columns {
+    for row in 0..rows {
+      name: Text = "{column},{row}"
+      if column > 0 {
+        links.push(link("{column - 1},{row}", name, failure_probability))
+      }
+
+      if row > 0 {
+        links.push(link("{column},{row - 1}", name, failure_probability))
+      }
+    }
+  }
+
+  links
+}
+
 // The exact odds, by taking the links in turn and keeping the chance of each way to group the nodes
 // that still matter. A node's label is the first node of its group, or none if it's down or
 // done with.

@@ -7,7 +7,7 @@ import ./routes { Link, Node }
 // itself.
 pub data Edge { from: Size, to: Size, rate: F64 }
 
-// There's an item in `is_chosen` for each node.
+// There's an item in `is_chosen` for each node. The nodes that can fail come last among the edges.
 pub data Graph { is_chosen: List<Bool>, edges: List<Edge> }
 
 // Whether each edge's ends are nodes.
@@ -56,6 +56,11 @@ fn number(edit numbers: Map<Text, Size>, name: Str) -> Size {
 }
 
 pub fn Graph.node_count(self) -> Size { @is_chosen.size }
+
+// The position from which all the edges are nodes.
+pub fn Graph.links_end(self) -> Size {
+  if @edges.find_last_where(edge => not edge.is_node()) is some(last) { last + 1 } else { 0 }
+}
 
 pub fn Graph.positions_where(self, test: fn(Edge) -> Bool) -> List<Size> {
   var positions = List<Size>()

@@ -111,7 +111,7 @@ pub fn Groups.is_stray(self, node: Size) -> Bool {
   member.parent == node and member.size == 1 and member.chosen_since is none
 }
 
-pub fn Groups.join(edit self, a: Size, b: Size) {
+pub inline fn Groups.join(edit self, a: Size, b: Size) {
   proved require a < @node_count(), b < @node_count()
   claim @node_count() == (old self).node_count() and @merge_count >= old @merge_count
 
@@ -141,7 +141,7 @@ pub fn Groups.join(edit self, a: Size, b: Size) {
 }
 
 // Joins two nodes, unless that would finish the joining. Then it returns false.
-pub fn Groups.join_unless_final(edit self, a: Size, b: Size) -> Bool {
+pub inline fn Groups.join_unless_final(edit self, a: Size, b: Size) -> Bool {
   proved require a < @node_count(), b < @node_count()
   claim @node_count() == (old self).node_count() and @merge_count >= old @merge_count
 

@@ -4,57 +4,105 @@
 // A node that's down joins nothing together. But it's put in the group of the first working
 // neighbor that it's linked to, which it's sure to join when it comes up. That changes no route,
 // and it means that a link whose ends are in one group can no longer matter, even if they're down.
-import ./graph { Graph, are_below }
+import ./checks { broken }
+import ./graph { Edge, Graph, are_below }
 import ./groups { Groups, Role, Side }
 
-// Time here is in steps. Each repair that's tried takes one, and the first takes step 1.
+// Time here is the number of steps so far. A step is a repair that was made while it could matter.
 pub type Joining {
   pub readonly groups: Groups,
-  // Since when each edge has been up, and each node, if it is.
-  edge_up_since: List<Size?>,
-  node_up_since: List<Size?>,
-  // The edges of the links of each node that was down at first.
-  links_at: Map<Size, List<Size>> = Map(),
-  // For each node that was passed over, the first step after which it would have finished.
-  final_nodes: Map<Size, Size> = Map(),
+  is_edge_up: List<Bool>,
+  is_node_up: List<Bool>,
+  // The edges that were down at first, and the nodes.
+  pub readonly late_edges: List<Size> = [],
+  late_nodes: Map<Size, LateNode> = Map(),
   // How things stood at first, and after each step.
   history: List<Snapshot> = [],
   // The step that made each merge, apart from those that were there at first.
   merge_steps: List<Size> = [],
 }
 
+data LateNode {
+  spokes: List<Spoke> = [],
+  contacts: List<Contact> = [],
+  up_since: Size = 0,
+  // If it was passed over, the first step after which it would have finished the joining.
+  final_since: Size? = none,
+}
+
+// One of a node's links, and its other end.
+data Spoke { link: Size, neighbor: Size }
+
+// A neighbor of a node that's down, and the step since which it and the link to it have been up.
+data Contact { neighbor: Size, since: Size }
+
 data Snapshot { step: Size, merge_count: Size, side_count: Int, are_anchors_joined: Bool }
 
-// Starts with just these edges down.
-pub fn Joining.new(graph: Graph, roles: [Role], down: [Size]) -> Joining {
+// `starts_up` is asked once about each edge.
+pub fn Joining.new(graph: Graph, roles: [Role], starts_up: fn(Size) -> Bool) -> Joining {
   var joining = Joining {
     groups: Groups.new(roles),
-    edge_up_since: List.filled(graph.edges.size, some(0)),
-    node_up_since: List.filled(graph.node_count(), some(0)),
+    is_edge_up: List.filled(graph.edges.size, true),
+    is_node_up: List.filled(graph.node_count(), true),
   }
 
-  for at in down {
-    joining.edge_up_since[at] = none
-    if graph.edges[at].is_node() { joining.node_up_since[graph.edges[at].from] = none }
+  links_end = graph.links_end()
+  for at in links_end..graph.edges.size {
+    if starts_up(at) { continue }
+    node = graph.edges[at].from
+    joining.note_down(at)
+    joining.is_node_up[node] = false
+    joining.late_nodes[node] = LateNode {}
   }
 
-  for at, edge in graph.edges {
-    if edge.is_node() { continue }
-    for end in [edge.from, edge.to] {
-      if not joining.is_node_up(end) { joining.links_at.get_or_insert(end, []).push(at) }
+  // Most of a large network's time is spent here.
+  are_all_nodes_up = joining.late_nodes.is_empty()
+  for at, edge in graph.edges[..links_end] {
+    are_ends_up = are_all_nodes_up or joining.are_ends_up(edge)
+    if not starts_up(at) {
+      joining.note_down(at)
+    } else if are_ends_up {
+      joining.groups.join(edge.from, edge.to)
+    } else {
+      joining.make_contact(edge.from, edge.to)
     }
 
-    if joining.is_up(at) { joining.link(edge.from, edge.to) }
+    if are_ends_up { continue }
+    for end in [edge.from, edge.to] {
+      if edit joining.late_nodes.get(end) is some(late) {
+        late.spokes.push(Spoke { link: at, neighbor: edge.other_end(end) })
+      }
+    }
   }
 
   joining.end_step()
   joining
 }
 
-fn Joining.end_step(edit self) {
+pub fn Joining.step_count(self) -> Int { @history.size - 1 }
+
+pub fn Joining.is_up(self, at: Size) -> Bool { @is_edge_up[at] }
+
+fn Joining.are_ends_up(self, edge: Edge) -> Bool { @is_node_up[edge.from] and @is_node_up[edge.to] }
+
+// Takes note of a link that's up, but has an end that's down.
+fn Joining.make_contact(edit self, a: Size, b: Size) {
+  (node, neighbor) = if @is_node_up[a] { (b, a) } else { (a, b) }
+  if not @is_node_up[neighbor] { return }
+  edit late = @late_nodes.get(node) else broken(:merge_history)
+  late.contacts.push(Contact { neighbor, since: @history.size })
+  if @groups.is_stray(node) { @groups.join(node, neighbor) }
+}
+
+inline fn Joining.note_down(edit self, at: Size) {
+  @late_edges.push(at)
+  @is_edge_up[at] = false
+}
+
+inline fn Joining.end_step(edit self) {
   step = @history.size
   if @history.last() is some(last) {
-    @merge_steps.grow_by(@groups.merge_count - last.merge_count, step)
+    for _ in last.merge_count..@groups.merge_count { @merge_steps.push(step) }
   }
 
   @history.push(Snapshot {
@@ -65,107 +113,87 @@ fn Joining.end_step(edit self) {
   })
 }
 
-pub fn Joining.is_up(self, at: Size) -> Bool { @edge_up_since[at] is not none }
+// Brings up an edge that's down, unless that would finish the joining. Then it stays down.
+pub inline fn Joining.repair(edit self, at: Size, edge: Edge) {
+  if edge.is_node() { return @repair_node(at, edge.from) }
+  if @groups.are_apart(edge.from, edge.to) {
+    if not @are_ends_up(edge) {
+      @make_contact(edge.from, edge.to)
+    } else if not @groups.join_unless_final(edge.from, edge.to) {
+      return
+    }
 
-fn Joining.is_node_up(self, node: Size) -> Bool { @node_up_since[node] is not none }
-
-// Takes note of a link that's up.
-fn Joining.link(edit self, a: Size, b: Size) {
-  is_joining = if @is_node_up(a) {
-    @is_node_up(b) or @groups.is_stray(b)
-  } else {
-    @is_node_up(b) and @groups.is_stray(a)
+    @end_step()
   }
 
-  if is_joining { @groups.join(a, b) }
+  @is_edge_up[at] = true
 }
 
-// Brings up an edge that's down, unless that would finish the joining. Then it returns false.
-pub fn Joining.repair_unless_final(edit self, graph: Graph, at: Size) -> Bool {
-  edge = graph.edges[at]
-  is_made = if edge.is_node() {
-    @repair_node_unless_final(graph, edge.from)
-  } else if @is_node_up(edge.from) and @is_node_up(edge.to) {
-    @groups.join_unless_final(edge.from, edge.to)
-  } else {
-    @link(edge.from, edge.to)
-    true
+fn Joining.repair_node(edit self, at: Size, node: Size) {
+  if @surrounded_since(node) is none {
+    edit late = @late_nodes.get(node) else broken(:merge_history)
+    if would_finish(@groups, node, late.contacts, @history[@history.size - 1]) {
+      late.final_since =
+        @history.partition_point(then => not would_finish(@groups, node, late.contacts, then))
+      return
+    }
+
+    late.up_since = @history.size
+    @is_node_up[node] = true
+    for Spoke { link, neighbor } in copy late.spokes {
+      if not @is_up(link) { continue }
+      if @is_node_up[neighbor] {
+        @groups.join(node, neighbor)
+      } else {
+        @make_contact(node, neighbor)
+      }
+    }
+
+    @end_step()
   }
 
-  if is_made { @edge_up_since[at] = @history.size }
-  @end_step()
-  is_made
-}
-
-fn Joining.repair_node_unless_final(edit self, graph: Graph, node: Size) -> Bool {
-  if @would_finish(graph, node, @history[@history.size - 1]) {
-    @final_nodes[node] = @history.partition_point(then => not @would_finish(graph, node, then))
-    return false
-  }
-
-  @node_up_since[node] = @history.size
-  for via in copy (@links_at.get(node) else []) {
-    if @is_up(via) { @link(graph.edges[via].from, graph.edges[via].to) }
-  }
-
-  true
+  @is_edge_up[at] = true
 }
 
 // Whether a node that's down had every side next to it. Unlike a link, it can join more than two.
-fn Joining.would_finish(self, graph: Graph, node: Size, then: Snapshot) -> Bool {
+fn would_finish(joined: Groups, node: Size, contacts: [Contact], then: Snapshot) -> Bool {
   var sides = Set<Side>()
-  if @groups.side_of(node, then.merge_count) is some(side) { sides.add(side) }
-  for via in @links_at.get(node) else [] {
-    neighbor = graph.edges[via].other_end(node)
-    link_since = @edge_up_since[via] else continue
-    neighbor_since = @node_up_since[neighbor] else continue
-    if max(link_since, neighbor_since) > then.step { continue }
-    if @groups.side_of(neighbor, then.merge_count) is some(side) { sides.add(side) }
+  if joined.side_of(node, then.merge_count) is some(side) { sides.add(side) }
+  for Contact { neighbor, since } in contacts {
+    if since <= then.step and joined.side_of(neighbor, then.merge_count) is some(side) {
+      sides.add(side)
+    }
   }
 
   sides.size == then.side_count
 }
 
-// The step since which an edge has been up, or unable to matter, if there is one. A link can't
-// matter once its ends are in one group, or one of them would finish. A node can't once it's in one
-// group with all of its neighbors.
-pub fn Joining.settled_since(self, graph: Graph, at: Size) -> Size? {
-  edge = graph.edges[at]
-  var since = @edge_up_since[at]
-  if edge.is_node() { return earlier(since, @surrounded_since(graph, edge.from)) }
-  if @groups.joined_since(edge.from, edge.to) is some(merges) {
-    since = earlier(since, @step_of(merges))
-  }
-
-  for end in [edge.from, edge.to] {
-    if not @is_node_up(end) { since = earlier(since, @final_nodes.get(end)) }
-  }
-
-  since
+// The step since which an edge can't matter, if there is one. A link can't once its ends are in one
+// group, and a node can't once it's in one group with all of its neighbors.
+pub inline fn Joining.idle_since(self, edge: Edge) -> Size? {
+  if edge.is_node() { return @surrounded_since(edge.from) }
+  @step_of(try @groups.joined_since(edge.from, edge.to))
 }
 
-fn earlier(a: Size?, b: Size?) -> Size? {
-  if a is some(first) and b is some(second) { min(first, second) } else { a else b }
-}
-
-fn Joining.surrounded_since(self, graph: Graph, node: Size) -> Size? {
+fn Joining.surrounded_since(self, node: Size) -> Size? {
+  late = try @late_nodes.get(node)
   var merges = 0
-  for via in @links_at.get(node) else [] {
-    merges = max(merges, try @groups.joined_since(graph.edges[via].from, graph.edges[via].to))
+  for spoke in late.spokes {
+    merges = max(merges, try @groups.joined_since(node, spoke.neighbor))
   }
 
   @step_of(merges)
 }
 
 // For an edge that was passed over, the first step after which it would have finished the joining.
-pub fn Joining.final_since(self, graph: Graph, at: Size) -> Size? {
-  edge = graph.edges[at]
-  if edge.is_node() { return @final_nodes.get(edge.from) }
+pub fn Joining.final_since(self, edge: Edge) -> Size? {
+  if edge.is_node() { return @late_nodes.get(edge.from)?.final_since }
 
   // No link can finish the joining until the chosen nodes are on just two sides.
   var since: Size = @history.partition_point(then => then.side_count > 2)
   for end in [edge.from, edge.to] {
-    since = max(since, max(try @node_up_since[end], @step_of(try @groups.chosen_since(end))))
+    since = max(since, @step_of(try @groups.chosen_since(end)))
+    if @late_nodes.get(end) is some(late) { since = max(since, late.up_since) }
   }
 
   since
@@ -179,16 +207,22 @@ pub fn Joining.anchored_since(self) -> Size? {
 // The first step after which there had been this many merges.
 fn Joining.step_of(self, merges: Int) -> Size {
   later_merges = merges - @history[0].merge_count
-  if later_merges <= 0 { 0 } else { @merge_steps[later_merges - 1] }
+  if later_merges <= 0 { return 0 }
+
+  // With links alone, each step is one merge. Looking that up would slow down a large network.
+  if @late_nodes.is_empty() { later_merges } else { @merge_steps[later_merges - 1] }
 }
 
 // The edges in `cut`, along with those in `spare` that are needed to keep the chosen nodes apart,
 // in ascending order. Of two that would each do, the later one is kept.
 pub fn needed(graph: Graph, cut: [Size], spare: [Size]) -> List<Size> {
-  var edges = copy cut
-  var joining = Joining.new(graph, groups.roles_without_anchors(graph.is_chosen), cut + spare)
+  var edges = copy cut, is_up = List.filled(graph.edges.size, true)
+  for at in cut + spare { is_up[at] = false }
+
+  var joining = Joining.new(graph, groups.roles_without_anchors(graph.is_chosen), at => is_up[at])
   for at in spare {
-    if not joining.repair_unless_final(graph, at) { edges.push(at) }
+    joining.repair(at, graph.edges[at])
+    if not joining.is_up(at) { edges.push(at) }
   }
 
   edges.sort()

@@ -12,7 +12,7 @@
 // If there are several anchors, an order only counts the disconnections that leave them joined.
 import random
 import ./checks { broken }
-import ./graph { Graph, are_below }
+import ./graph { Edge, Graph, are_below }
 import ./groups { Role }
 import ./head_start { Split }
 import ./joining { Joining }
@@ -23,8 +23,6 @@ import ./rates
 pub type Draw {
   // Edges that were passed over, in ascending order. They're a cut with no edge to spare.
   pub readonly cut: List<Size>,
-  // The edges that weren't up early.
-  tardy: List<Size>,
   race: Race,
   joining: Joining,
 }
@@ -32,7 +30,6 @@ pub type Draw {
 // Whether every position in it refers to something.
 pub spec fn Draw.fits(self, core: Graph) -> Bool {
   are_below(@cut, core.edges.size)
-    and are_below(@tardy, core.edges.size)
     and are_below(@race.enders, core.edges.size)
     and @race.stages.size == @race.enders.size + 1
 }
@@ -42,22 +39,16 @@ pub type State = unknown | up | down
 
 // The wait between two repairs that matter: the total rates of the repairs that would lead to
 // another stage, and of those that would finish the joining.
-data Stage { onward_rate: F64 = 0.0, finish_rate: F64 = 0.0 }
+data Stage { onward_rate: F64, finish_rate: F64 }
 
 fn Stage.rate(self) -> F64 { @onward_rate + @finish_rate }
 
-data Race {
-  stages: List<Stage>,
-  // The edge that ended each stage but the last.
-  enders: List<Size>,
-  // The stage that the order was in at first, and after each of the joining's steps.
-  stage_after: List<Size>,
-  // The first stage in which the anchors are all joined.
-  anchored_since: Size,
-}
+// An order's stages, the edge that ended each but the last, and the first stage in which the
+// anchors are all joined. Each stage ends with one of the joining's steps.
+data Race { stages: List<Stage>, enders: List<Size>, anchored_since: Size }
 
-// The repair of the edge at position `at` in the core, which has this racing rate.
-data Repair { time: F64, at: Size, rate: F64 }
+// `edge` is the one at position `at` in the core, with just its racing rate.
+data Repair { time: F64, at: Size, edge: Edge }
 
 // `roles` says which nodes count as chosen. Returns none if the order has nothing to count: it
 // can't join the anchors before it finishes, or the head start alone finishes, which only rounding
@@ -81,23 +72,19 @@ pub fn draw_given(
   proved require core.is_valid(), roles.size == core.node_count(), splits.size == core.edges.size
   claim if result is some(drawn) { drawn.fits(core) }
 
-  var tardy = List<Size>()
-  for at, split in splits {
-    if not is_up_early(split, states.get(at) else :unknown, edit rng) { tardy.push(at) }
-  }
-
-  var order = Joining.new(core, roles, tardy)
+  var order =
+    Joining.new(core, roles, at => is_up_early(splits[at], states.get(at) else :unknown, edit rng))
   if order.groups.side_count() < 2 { return none }
-  racing = tardy.filter(at => order.settled_since(core, at) is none)
+  racing = order.late_edges.filter(at => order.idle_since(core.edges[at]) is none)
   repairs = racing.map(at => Repair {
     time: repair_time(splits[at].racing_rate, states.get(at) else :unknown, edit rng),
     at,
-    rate: splits[at].racing_rate,
+    edge: Edge { ..core.edges[at], rate: splits[at].racing_rate },
   })
 
-  race = try run_race(core, repairs, edit order)
-  cut = trimmed(core, order, racing.filter(at => not order.is_up(at)))
-  Draw { cut, tardy, race, joining: order }
+  race = try run_race(repairs, edit order)
+  cut = trimmed(core, order, racing.filter(at => not order.is_up(at)).sorted())
+  Draw { cut, race, joining: order }
 }
 
 // Nodes that are down can also strand a chosen node that this order doesn't count as chosen. Some
@@ -161,14 +148,14 @@ pub fn Draw.outage(
 
   // An edge that ended no stage can only have been repaired since it stopped mattering.
   var states = List.filled(core.edges.size, State.up)
-  for at in @tardy {
-    settled_at = match @joining.settled_since(core, at).map(step => @race.stage_after[step]) {
+  for at in @joining.late_edges {
+    idle_at = match @joining.idle_since(core.edges[at]) {
       some(0) => 0.0
       some(stage) => stage_ends.get(stage - 1) else 1.0
       none => 1.0
     }
 
-    chance_up = rates.chance_up(splits[at].racing_rate * (1.0 - settled_at))
+    chance_up = rates.chance_up(splits[at].racing_rate * (1.0 - idle_at))
     if not rng.chance(chance_up) { states[at] = :down }
   }
 
@@ -182,30 +169,35 @@ pub fn Draw.rough_log_chance(self, edit rng: random.Rng) -> F64 {
 }
 
 // Makes the repairs in order of time. Returns none if the anchors are left apart.
-fn run_race(core: Graph, take repairs: List<Repair>, edit order: Joining) -> Race? {
+fn run_race(take repairs: List<Repair>, edit order: Joining) -> Race? {
   repairs.sort_by(repair => repair.time)
-  for repair in repairs { _ = order.repair_unless_final(core, repair.at) }
-  anchored_step = try order.anchored_since()
+  var enders = List<Size>()
+  for Repair { at, edge, .. } in repairs {
+    order.repair(at, edge)
+    if order.step_count() > enders.size { enders.push(at) }
+  }
+
+  anchored_since = try order.anchored_since()
 
   // Note each edge's rate at the last stage where it leads onward and the first where it finishes.
-  var stages: List<Stage> = [Stage {}], enders = List<Size>(), stage_after: List<Size> = [0]
-  for Repair { at, rate, .. } in repairs {
-    settled = order.settled_since(core, at)
-    if settled == stage_after.size {
-      enders.push(at)
-      stages.push(Stage {})
+  var stages = List.filled(enders.size + 1, Stage { onward_rate: 0.0, finish_rate: 0.0 })
+  var ended: Size = 0
+  for Repair { at, edge, .. } in repairs {
+    if enders.get(ended) == at {
+      stages[ended].onward_rate += edge.rate
+      ended += 1
+      continue
     }
 
-    stage_after.push(enders.size)
-    step = (settled else order.final_since(core, at)) else broken(:merge_history)
-    stage = stage_after.get(step) else broken(:merge_history)
-    if settled is none { stages[stage].finish_rate += rate }
-    if stage > 0 { stages[stage - 1].onward_rate += rate }
+    since = if order.is_up(at) { order.idle_since(edge) } else { order.final_since(edge) }
+    stage = since else broken(:merge_history)
+    if not order.is_up(at) { stages[stage].finish_rate += edge.rate }
+    if stage > 0 { stages[stage - 1].onward_rate += edge.rate }
   }
 
   for at in reverse 1..stages.size { stages[at - 1].onward_rate += stages[at].onward_rate }
   for at in 1..stages.size { stages[at].finish_rate += stages[at - 1].finish_rate }
-  Race { stages, enders, stage_after, anchored_since: stage_after[anchored_step] }
+  Race { stages, enders, anchored_since }
 }
 
 // Terms that are this much smaller than the total, about 1e-11 of it, are lost in its rounding.

@@ -188,7 +188,17 @@ pub fn HeadStart.fractions(self) -> List<F64> {
   claim result.size == @cases.size
 
   weakest_rate = @weakest_rate()
-  chances = @cases.map(case => rates.chance_down(case.weakest_rate - weakest_rate))
+
+  // A cut of nodes can be the weakest of many cases, but its disconnections all go to the first.
+  var chances = List<F64>(), cuts = Set<List<Size>>()
+  for case in @cases {
+    cut = case.weakest_edges.sorted()
+    chances.push(
+      if cuts.has(cut) { 0.0 } else { rates.chance_down(case.weakest_rate - weakest_rate) }
+    )
+    cuts.add(cut)
+  }
+
   total = chances.sum()
   List.filled_by(@cases.size, at => {
     of_nodes = F64(@cases[at].end - @cases[at].start) / F64(@lineup.size - 1)

@@ -176,3 +176,9 @@ test "three leaves on 128 spines, whose odds are spread over very many cuts, get
   result = estimate(network.links, network.chosen, Options { seed: 11, max_cuts: 0 })
   expect_accurate(result, chance_fabric_is_apart(network), 0.25)
 }
+
+test "spines that are all a hundred leaves' weakest cut get enough of the orders" {
+  network = model.fabric(100, 8, each(0.0, 1e-9)).with_others_at(0.01)
+  result = estimate(network.links, network.chosen, Options { orders: 1000 }, network.nodes)
+  expect_accurate(result, 1e-16, 0.05)
+}

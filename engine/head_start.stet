@@ -13,17 +13,15 @@
 // own cut is then only left last if its rivals win every one of those races. So the chosen nodes
 // are lined up, and each disconnection is put down to the first one that's apart from those before
 // it. A node with many routes is a case of its own, whose head start comes from its flow alone, so
-// that its rivals' links are mostly up already. The other nodes share one case.
+// that its rivals' links are mostly up already. The other nodes share one case, unless they
+// crowd a hub that can fail (survey.stet).
 import random
 import ./flow { Flow }
 import ./graph { Edge, Graph, are_below }
 import ./groups { Role }
 import ./joining
 import ./rates
-
-// With more routes than this, a node is a case of its own. Below it, sharing a case costs little:
-// three nodes that share six routes get an error of 2.5% from 10,000 orders.
-const widest_shared = 6.0
+import ./survey { Survey }
 
 pub data Split { racing_rate: F64, chance_up_early: F64 }
 
@@ -70,29 +68,21 @@ pub fn HeadStart.of(core: Graph, edit rng: random.Rng) -> HeadStart {
 
   // In a random order, one of the nodes before each is usually near, so most searches are short.
   rng.shuffle(edit lineup)
-  var flow = Flow.new(core), wide = Set<Size>()
-  whole = Case.of(core, lineup, 1, lineup.size, edit flow, edit wide)
-  if wide.is_empty() or lineup.size <= 2 {
-    return HeadStart { lineup, cases: [whole], has_wide_flow: not wide.is_empty() }
+  var flow = Flow.new(core), survey = Survey.new()
+  whole = Case.of(core, lineup, 1, lineup.size, edit flow, edit survey)
+  has_wide_flow = survey.has_wide_flow
+  if not survey.has_loners() or lineup.size <= 2 {
+    return HeadStart { lineup, cases: [whole], has_wide_flow }
   }
 
-  // A case is a run of the lineup, so the wide nodes move to the front.
-  lineup[1..].sort_by(node => not wide.has(node))
-  shared_start = 1 + lineup[1..].count(node => wide.has(node))
   flow = Flow.new(core)
-  var cases = List<Case>()
-  for turn in 1..shared_start {
-    invariant flow.fits(core) and cases.size == turn - 1
-    invariant every case in cases { case.is_within(lineup) and case.fits(core) }
-
-    cases.push(Case.of(core, lineup, turn, turn + 1, edit flow, edit wide))
+  var cases = List<Case>(), start: Size = 1
+  for end in survey.arrange(edit lineup) {
+    cases.push(Case.of(core, lineup, start, end, edit flow, edit survey))
+    start = end
   }
 
-  if shared_start < lineup.size {
-    cases.push(Case.of(core, lineup, shared_start, lineup.size, edit flow, edit wide))
-  }
-
-  HeadStart { lineup, cases, has_wide_flow: true }
+  HeadStart { lineup, cases, has_wide_flow }
 }
 
 // Another head start for the same cases. If each of m routes can be cut in two places, there are
@@ -105,10 +95,17 @@ pub fn HeadStart.favoring_wide_cuts(self, core: Graph) -> HeadStart {
 
   edges = core.edges.map(edge => Edge { ..edge, rate: edge.rate * kept_fraction(edge.rate) })
   weakened = Graph { ..core, edges }
-  var flow = Flow.new(weakened), wide = Set<Size>(), cases = List<Case>()
+  var flow = Flow.new(weakened), survey = Survey.new(), cases = List<Case>()
   for case in @cases {
     var racing = Map<Size, F64>()
-    for at, rate in Case.of(weakened, @lineup, case.start, case.end, edit flow, edit wide).racing {
+    for at, rate in Case.of(
+      weakened,
+      @lineup,
+      case.start,
+      case.end,
+      edit flow,
+      edit survey,
+    ).racing {
       invariant every edge, _ in racing { edge < core.edges.size }
 
       full_rate = core.edges[at].rate
@@ -126,14 +123,14 @@ fn kept_fraction(rate: F64) -> F64 {
   if rate == F64.infinity() { 1.0 } else { rate / (rate + 3.0) }
 }
 
-// `flow` has been through the nodes before `start`. This adds each node with many routes to `wide`.
+// `flow` has been through the nodes before `start`. This notes each node's flow in `survey`.
 fn Case.of(
   core: Graph,
   lineup: [Size],
   start: Size,
   end: Size,
   edit flow: Flow,
-  edit wide: Set<Size>,
+  edit survey: Survey,
 ) -> Case {
   proved require flow.fits(core),
     are_below(lineup, core.node_count()),
@@ -153,13 +150,17 @@ fn Case.of(
       weakest_edges = filled.cut
     }
 
-    if filled.width > widest_shared { wide.add(lineup[turn]) }
+    var rivals = 0.0, hubs = List<Size>()
     for (at, carried) in flow.drain(core) {
       invariant every edge, _ in loads { edge < core.edges.size }
 
       edit load = loads.get_or_insert(at, 0.0)
+      if load == 0.0 { rivals += rates.chance_down(core.edges[at].rate - carried) }
+      if core.edges[at].is_node() { hubs.push(at) }
       load = max(load, carried / filled.total)
     }
+
+    survey.note(lineup[turn], filled, rivals, hubs)
   }
 
   for at, edit load in loads { load = min(core.edges[at].rate, load * weakest_rate) }
@@ -188,17 +189,7 @@ pub fn HeadStart.fractions(self) -> List<F64> {
   claim result.size == @cases.size
 
   weakest_rate = @weakest_rate()
-
-  // A cut of nodes can be the weakest of many cases, but its disconnections all go to the first.
-  var chances = List<F64>(), cuts = Set<List<Size>>()
-  for case in @cases {
-    cut = case.weakest_edges.sorted()
-    chances.push(
-      if cuts.has(cut) { 0.0 } else { rates.chance_down(case.weakest_rate - weakest_rate) }
-    )
-    cuts.add(cut)
-  }
-
+  chances = @cases.map(case => rates.chance_down(case.weakest_rate - weakest_rate))
   total = chances.sum()
   List.filled_by(@cases.size, at => {
     of_nodes = F64(@cases[at].end - @cases[at].start) / F64(@lineup.size - 1)

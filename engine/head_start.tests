@@ -82,3 +82,11 @@ test "orders are shared out in full, and fairly on average even where there are 
     expect (F64(total) / 2000.0).is_near(fractions[at] * F64(count), 0.05)
   }
 }
+
+test "leaves share a case until their links give it enough rivals" {
+  (link_down, cases) = each((1e-9, 1), (1e-3, 10), (1e-2, 39))
+  network = model.fabric(40, 6, link_down).with_others_at(0.01)
+  var rng = random.new(0)
+  start = HeadStart.of(Graph.of(network.links, network.chosen, network.nodes), edit rng)
+  expect start.cases.size == cases
+}

@@ -182,3 +182,27 @@ test "spines that are all a hundred leaves' weakest cut get enough of the orders
   result = estimate(network.links, network.chosen, Options { orders: 1000 }, network.nodes)
   expect_accurate(result, 1e-16, 0.05)
 }
+
+// The odds of a fabric whose spines can fail. With so many leaves, it's only ever parted by losing
+// every spine, or by some leaf losing its links to those that are up.
+fn chance_many_leaves_are_apart(leaves: Int, spines: Int, link_down: F64, spine_down: F64) -> F64 {
+  var total = spine_down.powi(spines), ways = 1.0
+  for up in 1..=spines {
+    ways *= F64(spines + 1 - up) / F64(up)
+    chance_cut_off = -(F64(leaves) * (-link_down.powi(up)).log1p()).expm1()
+    total += ways * (1.0 - spine_down).powi(up) * spine_down.powi(spines - up) * chance_cut_off
+  }
+
+  total
+}
+
+test "many leaves that share a few spines get their odds, whether links, spines or both are weak" {
+  set_time_limit(120s)
+  (leaves, spines) = each((64, 6), (300, 4), (200, 8))
+  (link_down, spine_down) =
+    each((1e-3, 1e-5), (1e-3, 1e-3), (1e-3, 1e-2), (1e-4, 1e-2), (1e-6, 1e-2))
+  network = model.fabric(leaves, spines, link_down).with_others_at(spine_down)
+  result =
+    estimate(network.links, network.chosen, Options { orders: 2000, max_cuts: 1 }, network.nodes)
+  expect_accurate(result, chance_many_leaves_are_apart(leaves, spines, link_down, spine_down), 0.07)
+}

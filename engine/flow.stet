@@ -16,6 +16,8 @@ type Arc { to: Size, spare: F64 }
 pub type Flow {
   pipes: List<Pipe>,
   arcs: List<Arc>,
+  // The way back along a one-way pipe is only listed while that pipe is in use. Otherwise every
+  // search through a hub would go through all of the pipes that lead into it.
   arcs_from: List<List<Size>>,
   is_sink: List<Bool>,
   used_pipes: Set<Size> = Set(),
@@ -80,7 +82,7 @@ fn Flow.add_pipe(edit self, pipe: Pipe, from: Size, to: Size, rate: F64) {
   @pipes.push(pipe)
   @arcs_from[from].push(@arcs.size)
   @arcs.push(Arc { to, spare: rate })
-  @arcs_from[to].push(@arcs.size)
+  if not pipe.is_one_way { @arcs_from[to].push(@arcs.size) }
   @arcs.push(Arc { to: from, spare: pipe.capacity_back(rate) })
 }
 
@@ -151,9 +153,12 @@ fn Flow.send(edit self, core: Graph, path: [Size], amount: F64) {
   claim @fits(core)
 
   for arc in path {
-    // A two-way pipe's arcs are alike until it's used.
-    if @arcs[arc].spare == @arcs[arc ^ 1].spare or @pipes[arc / 2].is_one_way {
-      @used_pipes.add(arc / 2)
+    pipe = arc / 2
+    if @pipes[pipe].is_one_way {
+      if not @used_pipes.has(pipe) { @arcs_from[@arcs[arc].to].push(arc ^ 1) }
+      @used_pipes.add(pipe)
+    } else if @arcs[arc].spare == @arcs[arc ^ 1].spare {
+      @used_pipes.add(pipe)  // Its two arcs are alike until it's used.
     }
 
     @arcs[arc].spare -= amount
@@ -250,6 +255,7 @@ pub fn Flow.drain(edit self, core: Graph) -> List<(Size, F64)> {
 
     @arcs[2 * at].spare = edge.rate
     @arcs[2 * at + 1].spare = pipe.capacity_back(edge.rate)
+    if pipe.is_one_way { _ = @arcs_from[@arcs[2 * at].to].pop() }
   }
 
   carried

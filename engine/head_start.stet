@@ -39,7 +39,12 @@ pub data Case {
 }
 
 // Each disconnection belongs to just one of the cases.
-pub data HeadStart { lineup: List<Size>, cases: List<Case>, has_wide_flow: Bool }
+pub data HeadStart {
+  lineup: List<Size>,
+  cases: List<Case>,
+  has_wide_flow: Bool,
+  has_crowded_hub: Bool,
+}
 
 // Whether every position in it refers to something.
 pub spec fn HeadStart.fits(self, core: Graph) -> Bool {
@@ -70,9 +75,9 @@ pub fn HeadStart.of(core: Graph, edit rng: random.Rng) -> HeadStart {
   rng.shuffle(edit lineup)
   var flow = Flow.new(core), survey = Survey.new()
   whole = Case.of(core, lineup, 1, lineup.size, edit flow, edit survey)
-  has_wide_flow = survey.has_wide_flow
+  (has_wide_flow, has_crowded_hub) = (survey.has_wide_flow, survey.has_crowded_hub)
   if not survey.has_loners() or lineup.size <= 2 {
-    return HeadStart { lineup, cases: [whole], has_wide_flow }
+    return HeadStart { lineup, cases: [whole], has_wide_flow, has_crowded_hub }
   }
 
   flow = Flow.new(core)
@@ -82,7 +87,7 @@ pub fn HeadStart.of(core: Graph, edit rng: random.Rng) -> HeadStart {
     start = end
   }
 
-  HeadStart { lineup, cases, has_wide_flow }
+  HeadStart { lineup, cases, has_wide_flow, has_crowded_hub }
 }
 
 // Another head start for the same cases. If each of m routes can be cut in two places, there are
@@ -192,8 +197,15 @@ pub fn HeadStart.fractions(self) -> List<F64> {
   chances = @cases.map(case => rates.chance_down(case.weakest_rate - weakest_rate))
   total = chances.sum()
   List.filled_by(@cases.size, at => {
-    of_nodes = F64(@cases[at].end - @cases[at].start) / F64(@lineup.size - 1)
-    0.5 * chances[at] / total + 0.25 * of_nodes + 0.25 / F64(@cases.size)
+    (start, end) = (F64(@cases[at].start), F64(@cases[at].end))
+    of_nodes = (end - start) / F64(@lineup.size - 1)
+    fraction = 0.5 * chances[at] / total + 0.25 * of_nodes + 0.25 / F64(@cases.size)
+    if not @has_crowded_hub { return fraction }
+
+    // Round a hub, the odds can be mostly in cuts with many chosen nodes on each side, and those go
+    // to the first few cases. So a quarter of the orders go by how early each case comes.
+    earliness = (1.0 / start.sqrt() - 1.0 / end.sqrt()) / (1.0 - 1.0 / F64(@lineup.size).sqrt())
+    0.75 * fraction + 0.25 * earliness
   })
 }
 

@@ -25,6 +25,7 @@ const enough_rivals = 2.0
 
 pub type Survey {
   pub readonly has_wide_flow: Bool = false,
+  pub readonly has_crowded_hub: Bool = false,
   // The nodes that can't be in the shared case.
   loners: Map<Size, Loner> = Map(),
   // A number for each of their weakest cuts, in the order that those were met.
@@ -45,6 +46,7 @@ pub fn Survey.note(edit self, node: Size, filled: Filled, rivals: F64, hubs: [Si
   for hub in hubs { @rivals_at_hub.get_or_insert(hub, 0.0) += rivals }
 
   if is_wide { @has_wide_flow = true }
+  if is_crowded { @has_crowded_hub = true }
   if is_wide or is_crowded {
     next = @families.size
     @loners[node] = Loner { family: @families.get_or_insert(filled.cut.sorted(), next), rivals }

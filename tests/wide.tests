@@ -203,6 +203,15 @@ test "many leaves that share a few spines get their odds, whether links, spines 
     each((1e-3, 1e-5), (1e-3, 1e-3), (1e-3, 1e-2), (1e-4, 1e-2), (1e-6, 1e-2))
   network = model.fabric(leaves, spines, link_down).with_others_at(spine_down)
   result =
-    estimate(network.links, network.chosen, Options { orders: 2000, max_cuts: 1 }, network.nodes)
+    estimate(network.links, network.chosen, Options { orders: 4000, max_cuts: 1 }, network.nodes)
   expect_accurate(result, chance_many_leaves_are_apart(leaves, spines, link_down, spine_down), 0.07)
+}
+
+test "a ring round a hub is cut by the hub and any two of its links, however far apart" {
+  (size, q) = (1000, 1e-9)
+  ring = List.filled_by(size, at => link("{at}", "{(at + 1) % size}", q))
+  links = ring + ring.map(each => link(each.from, "hub", q))
+  options = Options { orders: 2000, seed: each(0..3), max_cuts: 1 }
+  result = estimate(links, ring.map(each => each.from), options, [model.node("hub", 1e-3)])
+  expect_accurate(result, 1e-3 * F64(size * (size - 1) / 2) * q * q, 0.1)
 }

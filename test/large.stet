@@ -1,5 +1,5 @@
 // Runs large networks whose odds are known through the package, and prints how long each takes.
-import connected { Link, Options }
+import connected { Link, Node, Options }
 
 data WrongAnswer { name: Text }
 data TooSlow { name: Text, time: Duration }
@@ -87,9 +87,16 @@ fn uneven_routes(count: Int, length: Int) -> (List<Link>, F64) {
   (links, log10_truth)
 }
 
-fn check(name: Str, links: [Link], chosen: [Text], orders: connected.OrderCount, log10_truth: F64) {
+fn check(
+  name: Str,
+  links: [Link],
+  chosen: [Text],
+  orders: connected.OrderCount,
+  log10_truth: F64,
+  nodes: [Node] = [],
+) {
   start = Clock.monotonic()
-  result = connected.estimate(links, chosen, Options { orders })
+  result = connected.estimate(links, chosen, Options { orders }, nodes)
   time = Clock.monotonic() - start
   ratio = 10.0.pow(result.log10_probability - log10_truth)
   accuracy = "{ratio.to_fixed(4)} of the truth, give or take {result.relative_error.to_fixed(4)}"
@@ -97,6 +104,33 @@ fn check(name: Str, links: [Link], chosen: [Text], orders: connected.OrderCount,
   if time > time_limit { fail TooSlow { name, time } }
   if not (ratio.is_near(1.0, 4.0 * result.relative_error + 1e-5) and result.relative_error < 0.25) {
     fail WrongAnswer { name }
+  }
+}
+
+// Every node that isn't chosen.
+fn others(links: [Link], chosen: [Text], failure_probability: F64) -> List<Node> {
+  names = Set.of(links.flat_map(link => [link.from, link.to])).difference(Set.of(chosen))
+  names.keys().map(name => Node { name, failure_probability })
+}
+
+// Very many nodes, cuts with very many nodes or sides, and nodes with very many links.
+fn check_failing_nodes(q: F64) {
+  streets = grid(70, 1e-6)
+  corners: List<Text> = ["0,0", "69,69"]
+  junctions = others(streets, corners, 1e-5)
+  check("grid, failing nodes", streets, corners, 10_000, 2.42007e-10.log10(), junctions)
+  many = List.filled_by(100_000, at => "{at}")
+  hub = [Node { name: "hub", failure_probability: 1e-3 }]
+  star = many.map(leaf => Link { from: leaf, to: "hub", failure_probability: 0.0 })
+  check("star, failing hub", star, many, 2, -3.0, hub)
+
+  // Without its hub, a wheel is cut by any two links of its rim.
+  log10_truth = (1e-3 * F64(many.size * (many.size - 1) / 2) * q * q).log10()
+  check("wheel, failing hub", wheel(many.size, q), many, 250, log10_truth, hub)
+  for (leaves, spines) in [(50_000, 3), (4, 50_000)] {
+    links = fabric(leaves, spines, leaves - 1, 0.0)
+    nodes = others(links, many[..leaves], q)
+    check("{spines} failing spines", links, many[..leaves], 100, F64(spines) * q.log10(), nodes)
   }
 }
 
@@ -124,4 +158,6 @@ fn main() {
     (links, log10_truth) = uneven_routes(count, length)
     check("{count} uneven routes", links, ["s", "t"], 20, log10_truth)
   }
+
+  check_failing_nodes(q)
 }

@@ -149,3 +149,15 @@ test "a street grid gets its odds, whether its links or its junctions are more t
   streets = Network { links: model.grid(20, 5, links), chosen: ["0,2", "10,2", "19,2"] }
   expect_near(streets.with_others_at(junctions).estimate(), truth)
 }
+
+test "a large grid's corner is mostly cut off by its two neighbors" {
+  set_time_limit(120s)
+  network =
+    Network { links: model.grid(70, 70, 1e-6), chosen: ["0,0", "69,69"] }.with_others_at(1e-5)
+  result = network.estimate()
+  expect_near(result, 2.42007e-10)
+  blamed =
+    result.cuts[..2].map(cut => cut.nodes.map(at => network.nodes[at].name).sorted().join(" "))
+  expect blamed.sorted() == ["0,1 1,0", "68,69 69,68"]
+  expect result.cuts[..2].all(cut => cut.links.is_empty() and is_close(cut.probability, 1e-10))
+}

@@ -30,21 +30,31 @@ test "every cut keeps the weakest cut's rate in the race, and no edge's odds cha
   (network, core) = any_core(seed, has_nodes)
   var rng = random.new(seed)
   start = HeadStart.of(core, edit rng)
-  expect start.cases.size == 1
-  splits = start.cases[0].splits(core)
+  expect has_nodes or start.cases.size == 1
 
-  cuts = network.all_cuts().filter(cut => cut.all(at => not core.edges[at].never_fails()))
+  var cuts = network.all_cuts().filter(cut => cut.all(at => not core.edges[at].never_fails()))
   weakest = cuts.map(cut => cut.sum(at => core.edges[at].rate)).min() else 0.0
   expect is_close(start.weakest_rate(), weakest)
-  expect cuts.all(cut => cut.sum(at => splits[at].racing_rate) >= weakest * (1.0 - 1e-9))
-  for at, split in splits {
-    // A chance of being up that's within 1e-16 of one is rounded to one.
-    chance_tardy = network.chances()[at] * split.racing_rate.exp()
-    expect (1.0 - split.chance_up_early).is_near(
-      chance_tardy,
-      max(1e-6 * chance_tardy, F64.epsilon()),
-    )
+  for case in start.cases {
+    // A cut belongs to the first case whose nodes it parts.
+    so_far = Network { ..network, chosen: start.lineup[..case.end].map(at => network.chosen[at]) }
+    splits = case.splits(core)
+    for cut in cuts.filter(each => so_far.is_apart_without(each)) {
+      expect cut.sum(at => splits[at].racing_rate) >= weakest * (1.0 - 1e-9)
+    }
+
+    cuts.retain(cut => not so_far.is_apart_without(cut))
+    for at, split in splits {
+      // A chance of being up that's within 1e-16 of one is rounded to one.
+      chance_tardy = network.chances()[at] * split.racing_rate.exp()
+      expect (1.0 - split.chance_up_early).is_near(
+        chance_tardy,
+        max(1e-6 * chance_tardy, F64.epsilon()),
+      )
+    }
   }
+
+  expect cuts.is_empty()
 }
 
 test "the weakest cut is the likeliest, and has nothing to spare" (seed: u32, has_nodes: Bool) {

@@ -29,7 +29,7 @@ test "the model counts a chosen node that's down, unless it's the only one" {
 
 fn expect_accurate(network: Network, orders: connected.OrderCount, tolerance: F64) {
   truth = model.chance_apart_by_sweep(network)
-  result = estimate(network.links, network.chosen, Options { orders })
+  result = estimate(network.links, network.chosen, Options { orders }, network.nodes)
   expect result.method == :sampled and result.relative_error < tolerance
   expect result.probability.is_near(truth, 4.0 * result.standard_error)
 }
@@ -62,7 +62,19 @@ test "well-linked chosen nodes aren't hidden by the poorly linked nodes around t
 
 test "cases neither miss nor repeat the disconnections that leave three sides or more" {
   // The sweep needs the links spine by spine.
-  var network = model.fabric(4, 16, each(0.6, 0.68))
+  var network = model.fabric(4, 16, each(0.6, 0.68)).with_others_at(each(0.0, 0.3))
   network.links.sort_by(each => each.to[..])
   expect_accurate(network, 2000, 0.05)
+}
+
+test "sturdy nodes aren't hidden by flimsy links, nor sturdy links by flimsy nodes" {
+  q = each(1e-3, 1e-9)
+  (trunk_links, trunk_nodes, mesh_links, mesh_nodes) = each((0.0, q, 0.1, 0.0), (q, 0.0, 0.0, 0.1))
+  mesh = model.strip(2, 20, mesh_links, mesh_links).with_others_at(mesh_nodes)
+  trunk = model.bridge(trunk_links).with_others_at(trunk_nodes)
+  expect_accurate(
+    Network { ..mesh, links: mesh.links + trunk.links, nodes: mesh.nodes + trunk.nodes },
+    2000,
+    0.05,
+  )
 }

@@ -215,3 +215,15 @@ test "a ring round a hub is cut by the hub and any two of its links, however far
   result = estimate(links, ring.map(each => each.from), options, [model.node("hub", 1e-3)])
   expect_accurate(result, 1e-3 * F64(size * (size - 1) / 2) * q * q, 0.1)
 }
+
+test "all eight spines aren't reported as a cut, if another chosen node is on just two of them" {
+  // A case that only counts the leaves passes over all eight.
+  var network = model.fabric(5, 8, 0.0)
+  network.chosen.push("stray")
+  network.links.append([link("stray", "spine 0", 0.0), link("stray", "spine 1", 0.0)])
+  network = network.with_others_at(0.1)
+  options = Options { orders: 500, seed: each(0..8) }
+  result = estimate(network.links, network.chosen, options, network.nodes)
+  expect result.cuts.map(cut => cut.nodes) == [[0, 1]]
+  expect_accurate(result, 0.01, 0.1)
+}

@@ -64,7 +64,7 @@ test "the first cut is the likeliest of all, and without sampling so are the res
     each.failure_probability = min(each.failure_probability, 0.99)
   }
 
-  result = network.estimate(Options { orders: 2, seed, max_cuts: 6 })
+  result = network.estimate(Options { orders: 1000, seed, max_cuts: 6 })
   chances = network.all_cuts()
     .filter(cut => network.chance_all_down(cut) > 0.0 and network.is_minimal_cut(cut))
     .map(cut => network.chance_all_down(cut))

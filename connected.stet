@@ -5,7 +5,7 @@ pub module
 
 import ./engine/checks { broken }
 import ./engine/cuts { Ranking }
-import ./engine/graph { Graph }
+import ./engine/graph { Graph, are_below }
 import ./engine/orders
 import ./engine/rates
 import ./engine/routes {
@@ -197,7 +197,10 @@ pub fn estimate(
   )
 
   graph = Graph.of(links, chosen, nodes)
-  if not joins_all(links, usable_links(links, nodes, chance => chance < 1.0), chosen) {
+  possible = usable_links(links, nodes, chance => chance < 1.0)
+  sure = usable_links(links, nodes, chance => chance == 0.0)
+  prove possible == can_be_used(links, nodes) and sure == can_always_be_used(links, nodes)
+  if not joins_all(links, possible, chosen) {
     var found = List<Cut>()
     if options.max_cuts > 0 {
       found.push(checked_cut(links, chosen, nodes, cuts.complete(graph, []), 0.0))
@@ -211,7 +214,7 @@ pub fn estimate(
     }
   }
 
-  if joins_all(links, usable_links(links, nodes, chance => chance == 0.0), chosen) {
+  if joins_all(links, sure, chosen) {
     return Estimate {
       ..exact(:never_apart, F64.infinity()),
       probability: 0.0,
@@ -276,20 +279,35 @@ spec fn is_known(links: [Link], chosen: [Text], name: Str) -> Bool {
 
 fn check_nodes(links: [Link], chosen: [Text], nodes: [Node]) fails Problem {
   // A misspelled name would make the network look safer than it is.
-  var unknown = Set.of(nodes.map(node => node.name))
-  for name in chosen { _ = unknown.swap_remove(name) }
-  for link in links {
-    _ = unknown.swap_remove(link.from)
-    _ = unknown.swap_remove(link.to)
-  }
-
+  unknown = unknown_names(links, chosen, nodes)
   var listed = Set<Text>()
   for at, node in nodes {
+    invariant are_sound(links, chosen, nodes, at)
+    invariant every name: Text {
+      listed.has(name) == any earlier in 0..at { nodes[earlier].name == name }
+    }
+
     if not 0.0 <= node.failure_probability <= 1.0 { fail :bad_node_probability(at) }
     if listed.has(node.name) { fail :repeated_node(at) }
     if unknown.has(node.name) { fail :unknown_node(at) }
     listed.add(node.name)
   }
+}
+
+fn unknown_names(links: [Link], chosen: [Text], nodes: [Node]) -> Set<Text> {
+  claim every node in nodes { result.has(node.name) != is_known(links, chosen, node.name) }
+
+  var unknown = Set.of(nodes.map(node => node.name)).difference(Set.of(chosen))
+  for at, link in links {
+    invariant every node in nodes {
+      unknown.has(node.name) != is_known(links[..at], chosen, node.name)
+    }
+
+    _ = unknown.swap_remove(link.from)
+    _ = unknown.swap_remove(link.to)
+  }
+
+  unknown
 }
 
 // This is false if any of the numbers is NaN.
@@ -320,6 +338,9 @@ fn checked_cut(
   log10_apart: F64,
 ) -> Cut {
   require not chosen.is_empty()
+  proved require are_below(edges, links.size + nodes.size)
+  proved require every link in links { 0.0 <= link.failure_probability <= 1.0 }
+  proved require every node in nodes { 0.0 <= node.failure_probability <= 1.0 }
   claim result.is_real(links, chosen, nodes)
   claim 0.0 <= result.probability <= 1.0
 
@@ -332,6 +353,8 @@ fn checked_cut(
     + cut_nodes.map(at => nodes[at].failure_probability)
   var probability = 1.0, log10_probability = 0.0
   for chance in chances {
+    invariant 0.0 <= probability <= 1.0
+
     probability *= chance
     log10_probability += chance.log10()
   }

@@ -5,7 +5,7 @@ pub table Check  | rule: Str {
   minimal_cuts   | "a cut that was found separates the chosen nodes, and has nothing to spare"
   some_cut       | "nodes that can be apart have a cut"
   odds_in_range  | "the odds are a probability, and their error isn't negative"
-  merge_history  | "an edge that raced was repaired or passed over during the race"
+  merge_history  | "a race's history says when each edge stopped mattering or could finish"
   flow_fills     | "a flow fills within Dinic's limits on its rounds and steps"
   saddle_found   | "the search for a saddle point settles"
   integral_fades | "the integral's terms fade away"

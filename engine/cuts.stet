@@ -183,6 +183,7 @@ fn Ranking.edges_of(self, set: Size) -> List<Size> {
 // it was given. This adds those that are needed for that, and sorts the edges.
 pub fn complete(graph: Graph, cut: [Size]) -> List<Size> {
   proved require graph.is_valid(), are_below(cut, graph.edges.size)
+  claim are_below(result, graph.edges.size)
 
   joining.needed(graph, cut, graph.positions_where(edge => edge.is_always_down()))
 }

@@ -65,6 +65,8 @@ pub fn Flow.new(core: Graph) -> Flow {
   }
 
   for at, Edge { from, to, rate } in core.edges {
+    invariant flow.fits(core) and flow.is_sink.size == count
+
     pipe = Pipe { edge: at, is_one_way: exits[from] != from or exits[to] != to }
     if from == to {
       flow.add_pipe(pipe, from, exits[from], rate)
@@ -79,6 +81,9 @@ pub fn Flow.new(core: Graph) -> Flow {
 }
 
 fn Flow.add_pipe(edit self, pipe: Pipe, from: Size, to: Size, rate: F64) {
+  proved require @is_valid(), from < @is_sink.size, to < @is_sink.size
+  claim @is_valid() and @pipes == old @pipes + [pipe]
+
   @pipes.push(pipe)
   @arcs_from[from].push(@arcs.size)
   @arcs.push(Arc { to, spare: rate })
@@ -104,7 +109,7 @@ pub data Filled { total: F64, width: F64, cut: List<Size> }
 // Sends as much as possible from a node to the sinks. Each route there has to be able to fail.
 pub fn Flow.fill_from(edit self, core: Graph, source: Size) -> Filled {
   proved require @fits(core), source < core.node_count()
-  claim @fits(core)
+  claim @fits(core) and are_below(result.cut, core.edges.size)
 
   // The shortest paths are longer in each round than in the one before.
   var total = 0.0, width = 0.0
@@ -135,6 +140,11 @@ pub fn Flow.fill_from(edit self, core: Graph, source: Size) -> Filled {
 
 // The edges whose pipes lead from these nodes to one that isn't marked.
 fn Flow.edges_out_of(self, marked: [Size]) -> List<Size> {
+  proved require @is_valid(), are_below(marked, @is_sink.size)
+  claim every edge in result {
+    any pipe in @pipes { pipe.edge == edge }
+  }
+
   var edges = List<Size>()
   for node in marked {
     for arc in @arcs_from[node] {

@@ -35,7 +35,11 @@ pub fn Graph.of(links: [Link], chosen: [Text], nodes: [Node] = []) -> Graph {
     edges.push(Edge { from, to, rate })
   }
 
-  for node in nodes {
+  for at, node in nodes {
+    invariant is_numbering(numbers)
+      and are_among(edges, numbers.size)
+      and edges.size == links.size + at
+
     own = number(edit numbers, node.name)
     edges.push(Edge { from: own, to: own, rate: rates.of(node.failure_probability) })
   }
@@ -59,10 +63,14 @@ pub fn Graph.node_count(self) -> Size { @is_chosen.size }
 
 // The position from which all the edges are nodes.
 pub fn Graph.links_end(self) -> Size {
+  claim result <= @edges.size
+
   if @edges.find_last_where(edge => not edge.is_node()) is some(last) { last + 1 } else { 0 }
 }
 
 pub fn Graph.positions_where(self, test: fn(Edge) -> Bool) -> List<Size> {
+  claim are_below(result, @edges.size)
+
   var positions = List<Size>()
   for at, edge in @edges {
     if test(edge) { positions.push(at) }

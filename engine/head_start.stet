@@ -55,7 +55,7 @@ pub spec fn HeadStart.fits(self, core: Graph) -> Bool {
 pub spec fn Case.is_within(self, lineup: [Size]) -> Bool { @start > 0 and @end <= lineup.size }
 
 pub spec fn Case.fits(self, core: Graph) -> Bool {
-  every at, _ in @racing { at < core.edges.size }
+  are_below(@weakest_edges, core.edges.size) and every at, _ in @racing { at < core.edges.size }
 }
 
 pub fn HeadStart.of(core: Graph, edit rng: random.Rng) -> HeadStart {
@@ -82,7 +82,10 @@ pub fn HeadStart.of(core: Graph, edit rng: random.Rng) -> HeadStart {
 
   flow = Flow.new(core)
   var cases = List<Case>(), start: Size = 1
-  for end in survey.arrange(edit lineup) {
+  for done, end in survey.arrange(edit lineup) {
+    invariant flow.fits(core) and cases.size == done and start > 0
+    invariant every case in cases { case.is_within(lineup) and case.fits(core) }
+
     cases.push(Case.of(core, lineup, start, end, edit flow, edit survey))
     start = end
   }
@@ -179,7 +182,7 @@ pub fn HeadStart.weakest_rate(self) -> F64 {
 
 // The edges of the weakest cut of all, in ascending order, with none to spare.
 pub fn HeadStart.weakest_cut(self, core: Graph) -> List<Size> {
-  proved require core.is_valid()
+  proved require core.is_valid(), @fits(core)
   claim are_below(result, core.edges.size)
 
   weakest = @cases.min_by(case => case.weakest_rate) else return []

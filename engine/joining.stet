@@ -21,6 +21,25 @@ pub type Joining {
   // The step that made each merge, apart from those that were there at first.
   merge_steps: List<Size> = [],
 }
+  claim @groups.node_count() == @is_node_up.size and are_below(@late_edges, @is_edge_up.size)
+  claim every node, is_up in @is_node_up { is_up or @late_nodes.has(node) }
+  claim every _, late in @late_nodes {
+    (every spoke in late.spokes {
+      spoke.link < @is_edge_up.size and spoke.neighbor < @is_node_up.size
+    }) and every contact in late.contacts { contact.neighbor < @is_node_up.size }
+  }
+
+pub spec fn Joining.node_count(self) -> Int { @is_node_up.size }
+
+pub spec fn Joining.edge_count(self) -> Int { @is_edge_up.size }
+
+pub spec fn Joining.fits(self, graph: Graph) -> Bool {
+  @node_count() == graph.node_count() and @edge_count() == graph.edges.size
+}
+
+pub spec fn Joining.has_ends(self, edge: Edge) -> Bool {
+  edge.from < @node_count() and edge.to < @node_count()
+}
 
 data LateNode {
   spokes: List<Spoke> = [],
@@ -38,8 +57,16 @@ data Contact { neighbor: Size, since: Size }
 
 data Snapshot { step: Size, merge_count: Size, side_count: Int, are_anchors_joined: Bool }
 
-// `starts_up` is asked once about each edge.
-pub fn Joining.new(graph: Graph, roles: [Role], starts_up: fn(Size) -> Bool) -> Joining {
+// `starts_up` is asked once about each edge, by its position and its item in `starts`.
+pub fn Joining.new<Start>(
+  graph: Graph,
+  roles: [Role],
+  starts: [Start],
+  starts_up: fn(Size, Start) -> Bool,
+) -> Joining {
+  proved require graph.is_valid(), roles.size == graph.node_count(), starts.size == graph.edges.size
+  claim result.fits(graph)
+
   var joining = Joining {
     groups: Groups.new(roles),
     is_edge_up: List.filled(graph.edges.size, true),
@@ -48,7 +75,7 @@ pub fn Joining.new(graph: Graph, roles: [Role], starts_up: fn(Size) -> Bool) -> 
 
   links_end = graph.links_end()
   for at in links_end..graph.edges.size {
-    if starts_up(at) { continue }
+    if starts_up(at, starts[at]) { continue }
     node = graph.edges[at].from
     joining.note_down(at)
     joining.is_node_up[node] = false
@@ -59,7 +86,7 @@ pub fn Joining.new(graph: Graph, roles: [Role], starts_up: fn(Size) -> Bool) -> 
   are_all_nodes_up = joining.late_nodes.is_empty()
   for at, edge in graph.edges[..links_end] {
     are_ends_up = are_all_nodes_up or joining.are_ends_up(edge)
-    if not starts_up(at) {
+    if not starts_up(at, starts[at]) {
       joining.note_down(at)
     } else if are_ends_up {
       joining.groups.join(edge.from, edge.to)
@@ -81,20 +108,32 @@ pub fn Joining.new(graph: Graph, roles: [Role], starts_up: fn(Size) -> Bool) -> 
 
 pub fn Joining.step_count(self) -> Int { @history.size - 1 }
 
-pub fn Joining.is_up(self, at: Size) -> Bool { @is_edge_up[at] }
+pub fn Joining.is_up(self, at: Size) -> Bool {
+  proved require at < @edge_count()
 
-fn Joining.are_ends_up(self, edge: Edge) -> Bool { @is_node_up[edge.from] and @is_node_up[edge.to] }
+  @is_edge_up[at]
+}
+
+fn Joining.are_ends_up(self, edge: Edge) -> Bool {
+  proved require @has_ends(edge)
+
+  @is_node_up[edge.from] and @is_node_up[edge.to]
+}
 
 // Takes note of a link that's up, but has an end that's down.
 fn Joining.make_contact(edit self, a: Size, b: Size) {
+  proved require a < @node_count(), b < @node_count(), not (@is_node_up[a] and @is_node_up[b])
+
   (node, neighbor) = if @is_node_up[a] { (b, a) } else { (a, b) }
   if not @is_node_up[neighbor] { return }
-  edit late = @late_nodes.get(node) else broken(:merge_history)
+  edit late = @late_nodes.get(node) else never
   late.contacts.push(Contact { neighbor, since: @history.size })
   if @groups.is_stray(node) { @groups.join(node, neighbor) }
 }
 
 inline fn Joining.note_down(edit self, at: Size) {
+  proved require at < @edge_count()
+
   @late_edges.push(at)
   @is_edge_up[at] = false
 }
@@ -115,6 +154,9 @@ inline fn Joining.end_step(edit self) {
 
 // Brings up an edge that's down, unless that would finish the joining. Then it stays down.
 pub inline fn Joining.repair(edit self, at: Size, edge: Edge) {
+  proved require at < @edge_count(), @has_ends(edge)
+  claim @node_count() == (old self).node_count() and @edge_count() == (old self).edge_count()
+
   if edge.is_node() { return @repair_node(at, edge.from) }
   if @groups.are_apart(edge.from, edge.to) {
     if not @are_ends_up(edge) {
@@ -130,9 +172,12 @@ pub inline fn Joining.repair(edit self, at: Size, edge: Edge) {
 }
 
 fn Joining.repair_node(edit self, at: Size, node: Size) {
+  proved require at < @edge_count(), node < @node_count()
+  claim @node_count() == (old self).node_count() and @edge_count() == (old self).edge_count()
+
   if @surrounded_since(node) is none {
     edit late = @late_nodes.get(node) else broken(:merge_history)
-    if would_finish(@groups, node, late.contacts, @history[@history.size - 1]) {
+    if would_finish(@groups, node, late.contacts, @history.last() else broken(:merge_history)) {
       late.final_since =
         @history.partition_point(then => not would_finish(@groups, node, late.contacts, then))
       return
@@ -157,6 +202,9 @@ fn Joining.repair_node(edit self, at: Size, node: Size) {
 
 // Whether a node that's down had every side next to it. Unlike a link, it can join more than two.
 fn would_finish(joined: Groups, node: Size, contacts: [Contact], then: Snapshot) -> Bool {
+  proved require node < joined.node_count()
+  proved require every contact in contacts { contact.neighbor < joined.node_count() }
+
   var sides = Set<Side>()
   if joined.side_of(node, then.merge_count) is some(side) { sides.add(side) }
   for Contact { neighbor, since } in contacts {
@@ -171,13 +219,17 @@ fn would_finish(joined: Groups, node: Size, contacts: [Contact], then: Snapshot)
 // The step since which an edge can't matter, if there is one. A link can't once its ends are in one
 // group, and a node can't once it's in one group with all of its neighbors.
 pub inline fn Joining.idle_since(self, edge: Edge) -> Size? {
+  proved require @has_ends(edge)
+
   if edge.is_node() { return @surrounded_since(edge.from) }
   @step_of(try @groups.joined_since(edge.from, edge.to))
 }
 
 fn Joining.surrounded_since(self, node: Size) -> Size? {
+  proved require node < @node_count()
+
   late = try @late_nodes.get(node)
-  var merges = 0
+  var merges: Size = 0
   for spoke in late.spokes {
     merges = max(merges, try @groups.joined_since(node, spoke.neighbor))
   }
@@ -187,6 +239,8 @@ fn Joining.surrounded_since(self, node: Size) -> Size? {
 
 // For an edge that was passed over, the first step after which it would have finished the joining.
 pub fn Joining.final_since(self, edge: Edge) -> Size? {
+  proved require @has_ends(edge)
+
   if edge.is_node() { return @late_nodes.get(edge.from)?.final_since }
 
   // No link can finish the joining until the chosen nodes are on just two sides.
@@ -205,21 +259,28 @@ pub fn Joining.anchored_since(self) -> Size? {
 }
 
 // The first step after which there had been this many merges.
-fn Joining.step_of(self, merges: Int) -> Size {
-  later_merges = merges - @history[0].merge_count
+fn Joining.step_of(self, merges: Size) -> Size {
+  later_merges = merges - (@history.first() else broken(:merge_history)).merge_count
   if later_merges <= 0 { return 0 }
 
   // With links alone, each step is one merge. Looking that up would slow down a large network.
-  if @late_nodes.is_empty() { later_merges } else { @merge_steps[later_merges - 1] }
+  if @late_nodes.is_empty() { return later_merges }
+  @merge_steps.get(later_merges - 1) else broken(:merge_history)
 }
 
 // The edges in `cut`, along with those in `spare` that are needed to keep the chosen nodes apart,
 // in ascending order. Of two that would each do, the later one is kept.
 pub fn needed(graph: Graph, cut: [Size], spare: [Size]) -> List<Size> {
+  proved require graph.is_valid(),
+    are_below(cut, graph.edges.size),
+    are_below(spare, graph.edges.size)
+  claim are_below(result, graph.edges.size)
+
   var edges = copy cut, is_up = List.filled(graph.edges.size, true)
   for at in cut + spare { is_up[at] = false }
 
-  var joining = Joining.new(graph, groups.roles_without_anchors(graph.is_chosen), at => is_up[at])
+  var joining =
+    Joining.new(graph, groups.roles_without_anchors(graph.is_chosen), is_up, (_, flag) => flag)
   for at in spare {
     joining.repair(at, graph.edges[at])
     if not joining.is_up(at) { edges.push(at) }

@@ -32,6 +32,7 @@ pub spec fn Draw.fits(self, core: Graph) -> Bool {
   are_below(@cut, core.edges.size)
     and are_below(@race.enders, core.edges.size)
     and @race.stages.size == @race.enders.size + 1
+    and @joining.fits(core)
 }
 
 // What's known about an edge at time 1.
@@ -72,24 +73,34 @@ pub fn draw_given(
   proved require core.is_valid(), roles.size == core.node_count(), splits.size == core.edges.size
   claim if result is some(drawn) { drawn.fits(core) }
 
-  var order =
-    Joining.new(core, roles, at => is_up_early(splits[at], states.get(at) else :unknown, edit rng))
+  var order = Joining.new(
+    core,
+    roles,
+    splits,
+    (at, split) => is_up_early(split, states.get(at) else :unknown, edit rng),
+  )
   if order.groups.side_count() < 2 { return none }
-  racing = order.late_edges.filter(at => order.idle_since(core.edges[at]) is none)
-  repairs = racing.map(at => Repair {
-    time: repair_time(splits[at].racing_rate, states.get(at) else :unknown, edit rng),
-    at,
-    edge: Edge { ..core.edges[at], rate: splits[at].racing_rate },
-  })
+  var racing = List<Size>(), repairs = List<Repair>()
+  for at in order.late_edges {
+    if order.idle_since(core.edges[at]) is not none { continue }
+    edge = Edge { ..core.edges[at], rate: splits[at].racing_rate }
+    time = repair_time(edge.rate, states.get(at) else :unknown, edit rng)
+    racing.push(at)
+    repairs.push(Repair { time, at, edge })
+  }
 
   race = try run_race(repairs, edit order)
-  cut = trimmed(core, order, racing.filter(at => not order.is_up(at)).sorted())
-  Draw { cut, race, joining: order }
+  var passed_over = racing.filter(at => not order.is_up(at))
+  passed_over.sort()
+  Draw { cut: trimmed(core, order, passed_over), race, joining: order }
 }
 
 // Nodes that are down can also strand a chosen node that this order doesn't count as chosen. Some
 // of the edges that were passed over may then be to spare.
 fn trimmed(core: Graph, order: Joining, take passed_over: List<Size>) -> List<Size> {
+  proved require core.is_valid(), order.fits(core), are_below(passed_over, core.edges.size)
+  claim are_below(result, core.edges.size)
+
   if passed_over.any(at => core.edges[at].is_node()) {
     for node, is_chosen in core.is_chosen {
       if is_chosen and not order.groups.has_chosen(node) {
@@ -170,6 +181,16 @@ pub fn Draw.rough_log_chance(self, edit rng: random.Rng) -> F64 {
 
 // Makes the repairs in order of time. Returns none if the anchors are left apart.
 fn run_race(take repairs: List<Repair>, edit order: Joining) -> Race? {
+  proved require every repair in repairs {
+    repair.at < order.edge_count() and order.has_ends(repair.edge)
+  }
+
+  claim order.node_count() == (old order).node_count()
+    and order.edge_count() == (old order).edge_count()
+  claim if result is some(race) {
+    are_below(race.enders, order.edge_count()) and race.stages.size == race.enders.size + 1
+  }
+
   repairs.sort_by(repair => repair.time)
   var enders = List<Size>()
   for Repair { at, edge, .. } in repairs {
@@ -191,6 +212,7 @@ fn run_race(take repairs: List<Repair>, edit order: Joining) -> Race? {
 
     since = if order.is_up(at) { order.idle_since(edge) } else { order.final_since(edge) }
     stage = since else broken(:merge_history)
+    if stage >= stages.size { broken(:merge_history) }
     if not order.is_up(at) { stages[stage].finish_rate += edge.rate }
     if stage > 0 { stages[stage - 1].onward_rate += edge.rate }
   }

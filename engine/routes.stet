@@ -65,27 +65,70 @@ pub fn is_minimal_cut(links: [Link], cut: [Int], down: [Text], chosen: [Text]) -
 
   (removed, gone) = (Set.of(cut), Set.of(down))
   is_up = List.filled_by(links.size, at => not removed.has(at) and avoids(links[at], gone))
-  if not cut.all(at => 0 <= at < links.size and avoids(links[at], gone)) { return false }
-
+  prove is_up == up_without(links, cut, down)
   touching = links_by_node(links)
   all_chosen = Set.of(chosen)
   var seen = Set<Text>()
-  for start in chosen {
+  for done, start in chosen {
+    invariant every node in chosen[..done] { seen.has(node) }
+    invariant every node in seen {
+      separates(links, cut, down, chosen) and goes_with_each(links, cut, down, chosen[0], node)
+    }
+
     if seen.has(start) { continue }
     side = reachable(links, touching, is_up, start)
+    proof cut_opens_side(links, cut, down, chosen, side, done)
     if chosen.all(node => side.has(node)) { return false }
-    if not cut.all(at => leaves(links[at], side)) { return false }
-    if not down.is_empty() {
-      exits = nodes_in_the_way(links, touching, removed, gone, side)
-      if not down.all(name => exits.has(name)) { return false }
-    }
 
-    for node in side {
-      if all_chosen.has(node) { seen.add(node) }
-    }
+    if not is_opened_by_each(links, touching, cut, down, removed, gone, side) { return false }
+    proof side_goes_with_each(links, cut, down, chosen[0], side, start)
+    seen.add_all(side.intersection(all_chosen))
   }
 
+  proof all_going_with_each_joins(links, cut, down, chosen)
   true
+}
+
+// `removed` and `gone` are `cut` and `down` as sets.
+fn is_opened_by_each(
+  links: [Link],
+  touching: Map<Text, List<Size>>,
+  cut: [Int],
+  down: [Text],
+  removed: Set<Int>,
+  gone: Set<Text>,
+  side: Set<Text>,
+) -> Bool {
+  proved require lists_ends(touching, links, links.size),
+    is_closed(links, up_without(links, cut, down), side)
+  proved require (every at: Int { removed.has(at) == cut.has(at) }),
+    every name: Text { gone.has(name) == down.has(name) }
+  claim result == each_opens(links, cut, down, side)
+
+  prove every at in cut {
+    if 0 <= at < links.size {
+      is_closed(links, with_link_back(links, cut, down, at), side)
+        != (avoids(links[at], gone) and leaves(links[at], side))
+    }
+  } by {
+    link_opens(links, cut, down, gone, side, at)
+  }
+
+  if not cut.all(
+    at => 0 <= at < links.size and avoids(links[at], gone) and leaves(links[at], side)
+  ) {
+    return false
+  }
+
+  if down.is_empty() { return true }
+  blockers = nodes_in_the_way(links, touching, removed, gone, side)
+  prove every name in down {
+    is_closed(links, with_node_back(links, cut, down, name), side) != blockers.has(name)
+  } by {
+    node_opens(links, cut, down, removed, gone, side, name)
+  }
+
+  down.all(name => blockers.has(name))
 }
 
 fn avoids(link: Link, nodes: Set<Text>) -> Bool {
@@ -103,10 +146,30 @@ fn nodes_in_the_way(
   side: Set<Text>,
 ) -> Set<Text> {
   proved require lists_ends(touching, links, links.size)
+  claim every name in result { is_in_the_way(links, removed, gone, side, name) }
+  claim every at in 0..links.size {
+    removed.has(at) or has_stops_of(result, links[at], gone, side)
+  }
 
   var found = Set<Text>()
   for node in side {
-    for via in touching.get(node) else [] {
+    invariant every name in found { is_in_the_way(links, removed, gone, side, name) }
+    invariant every at in 0..links.size {
+      removed.has(at)
+        or has_stops_of(found, links[at], gone, side)
+        or _rest.has(links[at].from)
+        or _rest.has(links[at].to)
+    }
+
+    spec before = found
+    nearby = touching.get(node) else []
+    for done, via in nearby {
+      invariant every name in found { is_in_the_way(links, removed, gone, side, name) }
+      invariant every name in before { found.has(name) }
+      invariant every at in nearby[..done] {
+        removed.has(at) or has_stops_of(found, links[at], gone, side)
+      }
+
       link = links[via]
       if removed.has(via) or not leaves(link, side) { continue }
       if not gone.has(link.from) { found.add(link.to) }
@@ -119,6 +182,14 @@ fn nodes_in_the_way(
 
 // Which links pass a test of their failure probability, and have ends that both pass it too.
 pub fn usable_links(links: [Link], nodes: [Node], is_up: pure fn(F64) -> Bool) -> List<Bool> {
+  claim result.size == links.size
+  claim every at, link in links {
+    result[at]
+      == (is_up(link.failure_probability) and every node in nodes {
+        if link.from == node.name or link.to == node.name { is_up(node.failure_probability) }
+      })
+  }
+
   down = Set.of(nodes.filter(node => not is_up(node.failure_probability)).map(node => node.name))
   links.map(link => is_up(link.failure_probability) and avoids(link, down))
 }

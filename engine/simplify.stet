@@ -111,6 +111,10 @@ spec fn Work.is_valid(self) -> Bool {
     and are_below(@required, @parts.size)
     and are_below(@waiting, @neighbors.size)
     and @is_chosen.size == @neighbors.size
+    and @own_parts.size == @neighbors.size
+    and every node, own in @own_parts {
+      if own is some(part) { part < @parts.size and not @is_chosen[node] }
+    }
     and @chosen_count == @is_chosen.count(flag => flag)
     and are_mutual(@neighbors, @parts.size)
 }
@@ -163,7 +167,18 @@ spec fn Work.is_linked(self, outage: Outage, a: Int, b: Int) -> Bool {
   @part_between(a, b) is some(part) and is_part_up(@parts, outage, part)
 }
 
-// Whether there are chosen nodes on both sides, and nothing that's up between the sides.
+spec fn Work.is_node_up(self, outage: Outage, node: Int) -> Bool {
+  not (0 <= node < @own_parts.size
+    and @own_parts[node] is some(own)
+    and not is_part_up(@parts, outage, own))
+}
+
+// Whether the part between two nodes is up, and so are they.
+spec fn Work.is_open(self, outage: Outage, a: Int, b: Int) -> Bool {
+  @is_linked(outage, a, b) and @is_node_up(outage, a) and @is_node_up(outage, b)
+}
+
+// Whether there are chosen nodes on both sides, and no open way between the sides.
 spec fn Work.is_parted_into(self, outage: Outage, sides: Sides) -> Bool {
   count = @is_chosen.size
   sides.is_near.size == count
@@ -171,7 +186,7 @@ spec fn Work.is_parted_into(self, outage: Outage, sides: Sides) -> Bool {
     and (any node in 0..count { @is_chosen[node] and not sides.is_near[node] })
     and every a in 0..count {
       every b in 0..count {
-        if @is_linked(outage, a, b) { sides.is_near[a] == sides.is_near[b] }
+        if @is_open(outage, a, b) { sides.is_near[a] == sides.is_near[b] }
       }
     }
 }
@@ -387,8 +402,13 @@ fn Work.reduce(edit self, node: Size) {
           later_parts_change_nothing(before.parts, @parts, outage, at)
         }
 
+        prove every each in 0..@neighbors.size {
+          @is_node_up(outage, each) == before.is_node_up(outage, each)
+        }
+
         prove is_part_up(between.parts, outage, part)
           == (before.is_linked(outage, node, left.key)
+            and before.is_node_up(outage, node)
             and before.is_linked(outage, node, right.key))
         prove every a in 0..@neighbors.size {
           every b in 0..@neighbors.size {

@@ -58,6 +58,10 @@ pub fn Survey.has_loners(self) -> Bool { not @loners.is_empty() }
 // A case is a run of the lineup, so this moves the loners to the front, after its first node. It
 // returns where each case ends.
 pub fn Survey.arrange(self, edit lineup: [Size]) -> List<Size> {
+  require not lineup.is_empty()
+  claim is_permutation(lineup, old lineup)
+  claim result.size > 0 and every end in result { 0 < end <= lineup.size }
+
   lineup[1..].sort_by(node => @loners.get(node)?.family else @families.size)
   var ends = List<Size>(), rivals = 0.0
   for turn in 2..lineup.size {

@@ -171,6 +171,265 @@ proof fn side_is_reached_alike(
   }
 }
 
+// Whether some link that isn't removed leaves a side, with this node at one end, and one that isn't
+// gone at the other.
+spec fn is_in_the_way(
+  links: [Link],
+  removed: Set<Int>,
+  gone: Set<Text>,
+  side: Set<Text>,
+  name: Str,
+) -> Bool {
+  any at, link in links {
+    not removed.has(at)
+      and leaves(link, side)
+      and ((link.to == name and not gone.has(link.from))
+        or (link.from == name and not gone.has(link.to)))
+  }
+}
+
+// Whether `found` has each node that this link puts in the way.
+spec fn has_stops_of(found: Set<Text>, link: Link, gone: Set<Text>, side: Set<Text>) -> Bool {
+  not leaves(link, side)
+    or ((gone.has(link.from) or found.has(link.to)) and (gone.has(link.to) or found.has(link.from)))
+}
+
+spec fn with_link_back(links: [Link], cut: [Int], down: [Text], at: Int) -> [Bool] {
+  up_without(links, cut.filter(other => other != at), down)
+}
+
+spec fn with_node_back(links: [Link], cut: [Int], down: [Text], name: Str) -> [Bool] {
+  up_without(links, cut, down.filter(other => other != name))
+}
+
+// Whether each of a cut's links and nodes, put back alone, opens a way out of a side.
+spec fn each_opens(links: [Link], cut: [Int], down: [Text], side: Set<Text>) -> Bool {
+  (every at in cut {
+    0 <= at < links.size and not is_closed(links, with_link_back(links, cut, down, at), side)
+  })
+    and every name in down {
+      not is_closed(links, with_node_back(links, cut, down, name), side)
+    }
+}
+
+proof fn link_opens(
+  links: [Link],
+  cut: [Int],
+  down: [Text],
+  gone: Set<Text>,
+  side: Set<Text>,
+  at: Int,
+) {
+  require 0 <= at < links.size, is_closed(links, up_without(links, cut, down), side)
+  require every name: Text { gone.has(name) == down.has(name) }
+  claim is_closed(links, with_link_back(links, cut, down, at), side)
+    != (avoids(links[at], gone) and leaves(links[at], side))
+
+  prove with_link_back(links, cut, down, at)
+    == up_without(links, cut, down).with_item_at(at, avoids(links[at], gone))
+}
+
+proof fn node_opens(
+  links: [Link],
+  cut: [Int],
+  down: [Text],
+  removed: Set<Int>,
+  gone: Set<Text>,
+  side: Set<Text>,
+  name: Str,
+) {
+  require is_closed(links, up_without(links, cut, down), side)
+  require (every at: Int { removed.has(at) == cut.has(at) }),
+    every other: Text { gone.has(other) == down.has(other) }
+  claim is_closed(links, with_node_back(links, cut, down, name), side)
+    != is_in_the_way(links, removed, gone, side, name)
+
+  prove every at, link in links {
+    with_node_back(links, cut, down, name)[at]
+        == (not removed.has(at)
+          and (link.from == name or not gone.has(link.from))
+          and (link.to == name or not gone.has(link.to)))
+      and up_without(links, cut, down)[at] == (not removed.has(at) and avoids(link, gone))
+  }
+}
+
+// Whether, with any one of a cut's links and nodes put back, `origin` reaches `node` just when it
+// reaches what was put back.
+spec fn goes_with_each(links: [Link], cut: [Int], down: [Text], origin: Str, node: Str) -> Bool {
+  (every at in cut {
+    0 <= at < links.size
+      and are_reached_alike(
+        links,
+        with_link_back(links, cut, down, at),
+        origin,
+        node,
+        links[at].from,
+      )
+  })
+    and every name in down {
+      are_reached_alike(links, with_node_back(links, cut, down, name), origin, node, name)
+    }
+}
+
+spec fn are_reached_alike(links: [Link], is_up: [Bool], origin: Str, a: Str, b: Str) -> Bool {
+  has_route(links, is_up, origin, a) == has_route(links, is_up, origin, b)
+}
+
+// Chosen nodes can't be joined while a side that has just some of them stays closed.
+proof fn closed_side_parts(links: [Link], is_up: [Bool], chosen: [Text], side: Set<Text>) {
+  require (any node in chosen { side.has(node) }), any node in chosen { not side.has(node) }
+  claim if is_closed(links, is_up, side) { not are_joined(links, is_up, chosen) }
+
+  prove every node in chosen {
+    if is_closed(links, is_up, side) and has_route(links, is_up, chosen[0], node) {
+      side.has(chosen[0]) == side.has(node)
+    }
+  } by {
+    route_stays_inside(links, is_up, side, side, chosen[0], node)
+  }
+}
+
+// So a cut with nothing to spare has to open each side.
+proof fn cut_opens_side(
+  links: [Link],
+  cut: [Int],
+  down: [Text],
+  chosen: [Text],
+  side: Set<Text>,
+  start: Int,
+) {
+  require 0 <= start < chosen.size,
+    is_side_of(links, up_without(links, cut, down), side, chosen[start])
+  claim separates(links, cut, down, chosen) == any node in chosen { not side.has(node) }
+  claim if separates(links, cut, down, chosen) and has_none_to_spare(links, cut, down, chosen) {
+    each_opens(links, cut, down, side)
+  }
+
+  is_up = up_without(links, cut, down)
+  if every node in chosen { side.has(node) } {
+    side_is_reached_alike(links, is_up, is_up, chosen[0], side, chosen[start])
+    prove is_within(links, is_up, chosen[0], chosen[0], Hops { count: 0 }.count)
+  } else {
+    closed_side_parts(links, is_up, chosen, side)
+    prove every at in cut {
+      if is_closed(links, with_link_back(links, cut, down, at), side) {
+        not are_joined(links, with_link_back(links, cut, down, at), chosen)
+      }
+    } by {
+      closed_side_parts(links, with_link_back(links, cut, down, at), chosen, side)
+    }
+
+    prove every name in down {
+      if is_closed(links, with_node_back(links, cut, down, name), side) {
+        not are_joined(links, with_node_back(links, cut, down, name), chosen)
+      }
+    } by {
+      closed_side_parts(links, with_node_back(links, cut, down, name), chosen, side)
+    }
+  }
+}
+
+// If more links open a side, and they all meet at one node, the whole side is joined to that node.
+proof fn opened_side_goes_with(
+  links: [Link],
+  fewer: [Bool],
+  more: [Bool],
+  origin: Str,
+  side: Set<Text>,
+  start: Str,
+  hub: Str,
+) {
+  require fewer.size == links.size, more.size == links.size
+  require every at in 0..links.size {
+    fewer[at] == more[at] or (more[at] and (links[at].from == hub or links[at].to == hub))
+  }
+
+  require is_side_of(links, fewer, side, start), not is_closed(links, more, side)
+  claim every node in side { are_reached_alike(links, more, origin, node, hub) }
+
+  side_is_reached_alike(links, fewer, more, origin, side, start)
+  prove every at in 0..links.size {
+    if more[at] {
+      are_reached_alike(links, more, origin, links[at].from, links[at].to)
+    }
+  } by {
+    link_is_reached_alike(links, more, origin, at)
+  }
+}
+
+proof fn side_goes_with_each(
+  links: [Link],
+  cut: [Int],
+  down: [Text],
+  origin: Str,
+  side: Set<Text>,
+  start: Str,
+) {
+  require is_side_of(links, up_without(links, cut, down), side, start),
+    each_opens(links, cut, down, side)
+  claim every node in side { goes_with_each(links, cut, down, origin, node) }
+
+  is_up = up_without(links, cut, down)
+  prove every at in cut {
+    every node in side {
+      are_reached_alike(links, with_link_back(links, cut, down, at), origin, node, links[at].from)
+    }
+  } by {
+    opened_side_goes_with(
+      links,
+      is_up,
+      with_link_back(links, cut, down, at),
+      origin,
+      side,
+      start,
+      links[at].from,
+    )
+  }
+
+  prove every name in down {
+    every node in side {
+      are_reached_alike(links, with_node_back(links, cut, down, name), origin, node, name)
+    }
+  } by {
+    opened_side_goes_with(
+      links,
+      is_up,
+      with_node_back(links, cut, down, name),
+      origin,
+      side,
+      start,
+      name,
+    )
+  }
+}
+
+proof fn all_going_with_each_joins(links: [Link], cut: [Int], down: [Text], chosen: [Text]) {
+  require chosen.size > 0,
+    every node in chosen { goes_with_each(links, cut, down, chosen[0], node) }
+  claim has_none_to_spare(links, cut, down, chosen)
+
+  prove goes_with_each(links, cut, down, chosen[0], chosen[0])
+  prove every at in cut {
+    is_within(
+      links,
+      with_link_back(links, cut, down, at),
+      chosen[0],
+      chosen[0],
+      Hops { count: 0 }.count,
+    )
+  }
+
+  prove every name in down {
+    is_within(
+      links,
+      with_node_back(links, cut, down, name),
+      chosen[0],
+      chosen[0],
+      Hops { count: 0 }.count,
+    )
+  }
+}
+
 // Bringing more links up never parts nodes that were joined.
 pub proof fn more_links_still_join(links: [Link], fewer: [Bool], more: [Bool], chosen: [Text]) {
   require fewer.size == more.size,

@@ -48,10 +48,18 @@ proof fn dead_end_changes_nothing(
   }
 
   require if before.is_chosen[node] {
-    after.required == before.required + [part]
+    after.required
+        == (if before.own_parts[neighbor] is some(own) {
+          before.required + [part] + [own]
+        } else {
+          before.required + [part]
+        })
+      and after.own_parts == before.own_parts.with_item_at(neighbor, none)
       and after.is_chosen == before.is_chosen.with_item_at(node, false).with_item_at(neighbor, true)
   } else {
-    after.required == before.required and after.is_chosen == before.is_chosen
+    after.required == before.required
+      and after.is_chosen == before.is_chosen
+      and after.own_parts == before.own_parts
   }
 
   claim after.is_apart(outage) == before.is_apart(outage)
@@ -62,10 +70,14 @@ proof fn dead_end_changes_nothing(
       and before.is_linked(outage, other, node) == (other == neighbor and is_up)
   }
 
-  if before.is_chosen[node] and not is_up {
+  if before.is_chosen[node] and not (is_up and before.is_node_up(outage, neighbor)) {
     alone = Sides { is_near: range_list(0, count).map(each => each == node) }
     prove before.is_parted_into(outage, alone)
   } else {
+    prove every each in 0..count {
+      after.is_node_up(outage, each) == before.is_node_up(outage, each)
+    }
+
     prove every sides: Sides {
       if before.is_parted_into(outage, sides) { after.is_parted_into(outage, sides) }
     }
@@ -78,7 +90,7 @@ proof fn dead_end_changes_nothing(
   }
 }
 
-// The middle of a series goes beside a neighbor that it's linked to, if there is one.
+// The middle of a series goes beside a neighbor that it has an open way to, if there is one.
 proof fn series_changes_nothing(
   before: Work,
   after: Work,
@@ -95,7 +107,13 @@ proof fn series_changes_nothing(
     other == left or other == right or before.part_between(node, other) is none
   }
 
-  is_bridged = before.is_linked(outage, node, left) and before.is_linked(outage, node, right)
+  require every each in 0..count {
+    after.is_node_up(outage, each) == before.is_node_up(outage, each)
+  }
+
+  is_bridged = before.is_linked(outage, node, left)
+    and before.is_node_up(outage, node)
+    and before.is_linked(outage, node, right)
 
   require every a in 0..count {
     every b in 0..count {
@@ -111,7 +129,7 @@ proof fn series_changes_nothing(
     before.is_linked(outage, node, other) == before.is_linked(outage, other, node)
   }
 
-  beside = if before.is_linked(outage, node, left) { left } else { right }
+  beside = if before.is_open(outage, node, left) { left } else { right }
   prove every sides: Sides {
     if after.is_parted_into(outage, sides) { before.is_parted(outage) }
   } by {

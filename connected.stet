@@ -182,6 +182,10 @@ pub fn estimate(
     every cut in result.cuts { cut.is_real(links, chosen, nodes) }
   }
 
+  claim if succeeds {
+    every cut in result.cuts { cut.blames_only_what_can_fail(links, nodes) }
+  }
+
   // An empty list is surely a mistake, and would otherwise be told that it's perfectly safe.
   if chosen.is_empty() { fail :no_chosen_nodes }
   if links.find_where(link => not 0.0 <= link.failure_probability <= 1.0) is some(at) {
@@ -329,6 +333,11 @@ spec fn Cut.is_real(self, links: [Link], chosen: [Text], nodes: [Node]) -> Bool 
     and has_none_to_spare(links, @links, down, chosen)
 }
 
+spec fn Cut.blames_only_what_can_fail(self, links: [Link], nodes: [Node]) -> Bool {
+  (every at in @links { 0 <= at < links.size and links[at].failure_probability > 0.0 })
+    and every at in @nodes { 0 <= at < nodes.size and nodes[at].failure_probability > 0.0 }
+}
+
 // Every cut that's reported comes through here. The edges of the nodes come after the links'.
 fn checked_cut(
   links: [Link],
@@ -341,7 +350,7 @@ fn checked_cut(
   proved require are_below(edges, links.size + nodes.size)
   proved require every link in links { 0.0 <= link.failure_probability <= 1.0 }
   proved require every node in nodes { 0.0 <= node.failure_probability <= 1.0 }
-  claim result.is_real(links, chosen, nodes)
+  claim result.is_real(links, chosen, nodes) and result.blames_only_what_can_fail(links, nodes)
   claim 0.0 <= result.probability <= 1.0
 
   cut_links = edges.filter(at => at < links.size).map(at => Int(at))
@@ -351,6 +360,8 @@ fn checked_cut(
 
   chances = cut_links.map(at => links[at].failure_probability)
     + cut_nodes.map(at => nodes[at].failure_probability)
+  if not chances.all(chance => chance > 0.0) { broken(:minimal_cuts) }
+
   var probability = 1.0, log10_probability = 0.0
   for chance in chances {
     invariant 0.0 <= probability <= 1.0

@@ -2,7 +2,7 @@
 // proved to have no other way to panic.
 
 pub table Check  | rule: Str {
-  minimal_cuts   | "a cut that was found separates the chosen nodes, and has nothing to spare"
+  minimal_cuts   | "a cut can happen, separates the chosen nodes, and has nothing to spare"
   some_cut       | "nodes that can be apart have a cut"
   odds_in_range  | "the odds are a probability, and their error isn't negative"
   merge_history  | "a race's history says when each edge stopped mattering or could finish"

@@ -286,6 +286,7 @@ fn check_nodes(links: [Link], chosen: [Text], nodes: [Node]) fails Problem {
   unknown = unknown_names(links, chosen, nodes)
   var listed = Set<Text>()
   for at, node in nodes {
+    // So the one that's refused is the earliest that's faulty.
     invariant are_sound(links, chosen, nodes, at)
     invariant every name: Text {
       listed.has(name) == any earlier in 0..at { nodes[earlier].name == name }

@@ -65,8 +65,6 @@ pub fn Flow.new(core: Graph) -> Flow {
   }
 
   for at, Edge { from, to, rate } in core.edges {
-    invariant flow.fits(core) and flow.is_sink.size == count
-
     pipe = Pipe { edge: at, is_one_way: exits[from] != from or exits[to] != to }
     if from == to {
       flow.add_pipe(pipe, from, exits[from], rate)

@@ -25,9 +25,7 @@ pub fn Graph.of(links: [Link], chosen: [Text], nodes: [Node] = []) -> Graph {
   for name in chosen { _ = number(edit numbers, name) }
 
   chosen_count = numbers.size
-  for at, link in links {
-    invariant is_numbering(numbers) and are_among(edges, numbers.size) and edges.size == at
-
+  for link in links {
     (from, to) = (number(edit numbers, link.from), number(edit numbers, link.to))
 
     // A link from a node to itself mustn't take that node down with it.

@@ -82,10 +82,7 @@ pub fn HeadStart.of(core: Graph, edit rng: random.Rng) -> HeadStart {
 
   flow = Flow.new(core)
   var cases = List<Case>(), start: Size = 1
-  for done, end in survey.arrange(edit lineup) {
-    invariant flow.fits(core) and cases.size == done and start > 0
-    invariant every case in cases { case.is_within(lineup) and case.fits(core) }
-
+  for end in survey.arrange(edit lineup) {
     cases.push(Case.of(core, lineup, start, end, edit flow, edit survey))
     start = end
   }

@@ -110,8 +110,6 @@ fn is_opened_by_each(
       is_closed(links, with_link_back(links, cut, down, at), side)
         != (avoids(links[at], gone) and leaves(links[at], side))
     }
-  } by {
-    link_opens(links, cut, down, gone, side, at)
   }
 
   if not cut.all(

@@ -298,8 +298,6 @@ fn Work.connect(edit self, from: Size, to: Size, part: Size) {
     every at in 0..before.parts.size {
       is_part_up(@parts, outage, at) == is_part_up(before.parts, outage, at)
     }
-  } by {
-    later_parts_change_nothing(before.parts, @parts, outage, at)
   }
 }
 
@@ -399,7 +397,6 @@ fn Work.reduce(edit self, node: Size) {
             and is_part_up(@parts, outage, at) == is_part_up(before.parts, outage, at)
         } by {
           later_parts_change_nothing(before.parts, between.parts, outage, at)
-          later_parts_change_nothing(before.parts, @parts, outage, at)
         }
 
         prove every each in 0..@neighbors.size {
@@ -485,17 +482,9 @@ fn Work.core_edges(self, numbering: Numbering) -> (List<Edge>, List<Size>) {
 
   var edges = List<Edge>(), parts = List<Size>()
   for node, neighbors in @neighbors {
-    invariant parts.size == edges.size and are_below(parts, @parts.size)
-    invariant @has_edges_up_to(node, numbering, edges)
-
     for neighbor, part in neighbors {
       invariant are_among(edges, numbering.kept.size)
       invariant parts.size == edges.size and are_below(parts, @parts.size)
-      invariant every other, _ in neighbors {
-        other > node
-          or _rest.has(other)
-          or are_adjacent(edges, numbering.numbers[node], numbering.numbers[other])
-      }
 
       if neighbor > node { continue }  // The later of its two ends adds each edge.
       (from, to) = (numbering.numbers[node], numbering.numbers[neighbor])

@@ -212,23 +212,6 @@ spec fn each_opens(links: [Link], cut: [Int], down: [Text], side: Set<Text>) -> 
     }
 }
 
-proof fn link_opens(
-  links: [Link],
-  cut: [Int],
-  down: [Text],
-  gone: Set<Text>,
-  side: Set<Text>,
-  at: Int,
-) {
-  require 0 <= at < links.size, is_closed(links, up_without(links, cut, down), side)
-  require every name: Text { gone.has(name) == down.has(name) }
-  claim is_closed(links, with_link_back(links, cut, down, at), side)
-    != (avoids(links[at], gone) and leaves(links[at], side))
-
-  prove with_link_back(links, cut, down, at)
-    == up_without(links, cut, down).with_item_at(at, avoids(links[at], gone))
-}
-
 proof fn node_opens(
   links: [Link],
   cut: [Int],
@@ -243,14 +226,6 @@ proof fn node_opens(
     every other: Text { gone.has(other) == down.has(other) }
   claim is_closed(links, with_node_back(links, cut, down, name), side)
     != is_in_the_way(links, removed, gone, side, name)
-
-  prove every at, link in links {
-    with_node_back(links, cut, down, name)[at]
-        == (not removed.has(at)
-          and (link.from == name or not gone.has(link.from))
-          and (link.to == name or not gone.has(link.to)))
-      and up_without(links, cut, down)[at] == (not removed.has(at) and avoids(link, gone))
-  }
 }
 
 // Whether, with any one of a cut's links and nodes put back, `origin` reaches `node` just when it
@@ -308,7 +283,6 @@ proof fn cut_opens_side(
   is_up = up_without(links, cut, down)
   if every node in chosen { side.has(node) } {
     side_is_reached_alike(links, is_up, is_up, chosen[0], side, chosen[start])
-    prove is_within(links, is_up, chosen[0], chosen[0], Hops { count: 0 }.count)
   } else {
     closed_side_parts(links, is_up, chosen, side)
     prove every at in cut {
@@ -408,21 +382,10 @@ proof fn all_going_with_each_joins(links: [Link], cut: [Int], down: [Text], chos
     every node in chosen { goes_with_each(links, cut, down, chosen[0], node) }
   claim has_none_to_spare(links, cut, down, chosen)
 
-  prove goes_with_each(links, cut, down, chosen[0], chosen[0])
   prove every at in cut {
     is_within(
       links,
       with_link_back(links, cut, down, at),
-      chosen[0],
-      chosen[0],
-      Hops { count: 0 }.count,
-    )
-  }
-
-  prove every name in down {
-    is_within(
-      links,
-      with_node_back(links, cut, down, name),
       chosen[0],
       chosen[0],
       Hops { count: 0 }.count,

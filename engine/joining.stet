@@ -102,6 +102,7 @@ pub fn Joining.new<Start>(
     }
   }
 
+  joining.history.reserve(min(joining.late_edges.size, graph.node_count()) + 1)
   joining.end_step()
   joining
 }
@@ -158,13 +159,12 @@ pub inline fn Joining.repair(edit self, at: Size, edge: Edge) {
   claim @node_count() == (old self).node_count() and @edge_count() == (old self).edge_count()
 
   if edge.is_node() { return @repair_node(at, edge.from) }
-  if @groups.are_apart(edge.from, edge.to) {
-    if not @are_ends_up(edge) {
-      @make_contact(edge.from, edge.to)
-    } else if not @groups.join_unless_final(edge.from, edge.to) {
-      return
-    }
-
+  if @are_ends_up(edge) {
+    merges = @groups.merge_count
+    if not @groups.join_unless_final(edge.from, edge.to) { return }
+    if @groups.merge_count > merges { @end_step() }
+  } else if @groups.are_apart(edge.from, edge.to) {
+    @make_contact(edge.from, edge.to)
     @end_step()
   }
 

@@ -90,3 +90,25 @@ test "a blend of too few orders gets an error that allows for a long tail" {
   // Where a few orders made up the answer, the error reaches the ceiling, which here is 1.
   expect results.any(result => model.is_close(result.probability + result.standard_error, 1.0))
 }
+
+test "a sturdy pair of nodes doesn't hide ladders whose nodes fail a hundred times as often" {
+  set_time_limit(120s)
+  ladder = model.strip(2, 5, 0.0, 0.0).with_others_at(1e-3)
+  ladders = Region.of(ladder).side_by_side(6)
+  pair = Region { links: model.bridge(0.0).links, chance_apart: ladders.chance_apart / 100.0 }
+  whole = ladders.followed_by(pair)
+  var network = Network { links: whole.links, chosen: ["s", "t"] }.with_others_at(1e-3)
+  network.nodes.retain(each => each.name != "hub")
+  for edit each in network.nodes {
+    if each.name.starts_with("+") { each.failure_probability = pair.chance_apart.sqrt() }
+  }
+
+  result = estimate(
+    network.links,
+    network.chosen,
+    Options { orders: 1000, seed: each(0..3) },
+    network.nodes,
+  )
+  expect result.probability.is_near(whole.chance_apart, 4.0 * result.standard_error)
+  expect 0.2 < result.probability / whole.chance_apart < 5.0
+}

@@ -47,4 +47,5 @@ None.
   the real scatter. If a few orders made up the answer, it reaches to a ceiling that the odds can't
   pass.
 - Where chosen nodes get orders of their own, the orders are shared out evenly, but the error is
-  worked out as if that were left to chance. So it can be larger than the answers' real scatter.
+  worked out as if that were left to chance. So it can be larger than the answers' real scatter. That
+  includes chosen nodes whose routes share a node that can fail.

@@ -1,8 +1,8 @@
 # connected
 
-Estimates the chance that chosen nodes of a network are cut apart when its links fail at random, and
-finds the cuts that are most often to blame. It works where failure is far too rare for plain
-simulation to see.
+Estimates the chance that chosen nodes of a network are cut apart when its links and nodes fail at
+random, and finds the cuts that are most often to blame. It works where failure is far too rare for
+plain simulation to see.
 
 Add it to a Stet project with `stet add PATH/TO/THIS/FOLDER odds/connected`, and then:
 
@@ -29,7 +29,29 @@ fn main() {
 }
 ```
 
-demo/main.stet does the same for a town's water mains, and prints:
+If the two substations can fail too, import `Node` as well, and list them. They turn out to matter
+thirty times as much as the links:
+
+```stet
+nodes = [
+  Node { name: "north", failure_probability: 1e-5 },
+  Node { name: "south", failure_probability: 1e-5 },
+]
+
+odds = connected.estimate(links, ["plant", "town"], nodes: nodes)
+if odds.method == :unresolved {
+  Console.print("The odds aren't known. More orders may resolve them.")
+  return
+}
+
+Console.print("{odds.probability} give or take {odds.standard_error}")  // About 1.65e-10.
+for cut in odds.cuts {
+  // Nodes [0, 1] and no links come first, with a share of about 0.61.
+  Console.print("nodes {cut.nodes}, links {cut.links}: {cut.share}")
+}
+```
+
+demo/main.stet finds the odds for a town's water mains, and prints:
 
     The odds are 1 in 1,614,274,486, give or take 0.5%.
      48.4%  north-bridge, market-hospital, hospital-fire station
@@ -38,8 +60,19 @@ demo/main.stet does the same for a town's water mains, and prints:
       3.2%  plant-north, plant-south, plant-market
 
 ## The call
-`estimate(links, chosen, options)` takes links that work in both directions and fail independently.
-Nodes don't fail. It refuses a probability outside 0 to 1, and an empty list of chosen nodes.
+`estimate(links, chosen, options, nodes)` takes links that work in both directions, and optionally
+the nodes that can fail. They all fail independently, and a node that isn't listed never does. A
+route works when all of its links and nodes are up, its two ends included. So a chosen node that's
+down is a disconnection, unless it's the only one.
+
+It refuses an empty list of chosen nodes, and then a link whose probability is outside 0 to 1. After
+those it refuses the earliest faulty node, by its position and the first of these that fits:
+
+| `Problem` | |
+|-|-|
+| `bad_node_probability` | Its probability is outside 0 to 1, or is NaN. |
+| `repeated_node` | An earlier entry has its name. |
+| `unknown_node` | Its name is neither chosen nor an end of any link. |
 
 | `Options` | Default | |
 |-|-|-|
@@ -49,17 +82,22 @@ Nodes don't fail. It refuses a probability outside 0 to 1, and an empty list of 
 
 | `Estimate` | |
 |-|-|
-| `probability`, `standard_error` | The chance that some two chosen nodes have no route between them, and its error. |
+| `probability`, `standard_error` | The chance that some two chosen nodes have no working route between them, and its error. |
 | `log10_probability`, `relative_error` | The same, in a form that still works below 1e-308, where `probability` underflows to 0. |
 | `method` | `already_apart` (exactly 1), `never_apart` (exactly 0), `simplified` (exact but for rounding), `sampled` (`relative_error` is at most 0.25) or `unresolved` (it's above that). |
-| `cuts` | Likeliest first. Each has its `links`, as positions in your list, the `probability` that they're all down, and the `share` of disconnections in which they are. |
+| `cuts` | Likeliest first. Each has its `links` and its `nodes`, as ascending positions in your lists, the `probability` that they're all down, and the `share` of disconnections in which they are. Either list may be empty, and no link touches one of the cut's nodes. |
 
 - **Check `method` before you use the odds.** An `unresolved` answer's probability and shares may be
   many times too low or too high. Its cuts are real, and more orders may resolve it. Only the
   reported error decides, whether the cause is a hard network or too few orders.
 - **If `relative_error` is above about 0.1, draw more orders before you rely on the answer.** The
   error is an estimate too, and such an answer is more often low than high. It happens mostly where
-  even the weakest cut has dozens of links, and there are very many cuts that are about as weak.
+  even the weakest cut has dozens of links or nodes, and there are very many cuts that are about as
+  weak.
+- **Failing nodes make that likelier,** since each route can be cut at a node or at its links. With
+  spines and links that are within a factor of ten of each other, 10,000 orders give leaves on 8
+  spines an error of a few percent, and on 32 about 10%. On 64 they're often `unresolved`, and so is
+  a grid of failing nodes that's joined from side to side, once it's about twenty nodes wide.
 - On such a network, if a few orders made up the whole answer, far more may have been missed. So the
   error is then widened to reach a ceiling that the odds can't pass. It may be enormous, or even
   infinite as a `relative_error`. The answer is `unresolved`, unless a part of the network that's
@@ -72,30 +110,39 @@ Nodes don't fail. It refuses a probability outside 0 to 1, and an empty list of 
 ## How it works
 1. Links that never fail are merged, dead ends are dropped, and series and parallel links are
    combined (engine/simplify.stet). A node that's chosen is never the middle of a series, so a ring
-   with three chosen nodes is sampled. So is a network with a mesh in it that can't matter.
-2. Each remaining link is pictured as being repaired at a random time, which is after time 1 with
-   just its failure probability. For each random order of repairs (engine/orders.stet), the chance
-   that the joining finishes after time 1 is computed (engine/lateness.stet). The answer is the mean.
-3. Links with strength to spare get a head start (engine/head_start.stet), so that flimsy parts of
-   the network can't hide a sturdy cut that matters more. A chosen node with many routes gets a head
-   start and orders of its own, so that the nodes it shares them with can't hide its cut either.
+   with three chosen nodes is sampled. So is a network with a mesh in it that can't matter. A node
+   that can fail is counted exactly if it's chosen or the middle of a series. Unless it's chosen,
+   it's never merged with a neighbor.
+2. Each remaining link and node is pictured as being repaired at a random time, which is after time 1
+   with just its failure probability. For each random order of repairs (engine/orders.stet and
+   engine/joining.stet), the chance that the joining finishes after time 1 is computed
+   (engine/lateness.stet). The answer is the mean.
+3. Links and nodes with strength to spare get a head start (engine/head_start.stet), so that flimsy
+   parts of the network can't hide a sturdy cut that matters more. A chosen node with many routes
+   gets a head start and orders of its own, so that the nodes it shares them with can't hide its cut
+   either. So do chosen nodes that crowd a hub that can fail (engine/survey.stet).
 4. A few more orders, with other head starts or none, look for outages that the first orders would
    hardly ever meet, as in a wide region whose cuts matter only by their number. If they find any
    that may matter, the orders are drawn again with a blend of the head starts (engine/sampling.stet).
 
 The time is about proportional to links times orders. Between two of its nodes, a grid of 20,000
 links takes 2 to 10 seconds for 10,000 orders, and one of a million links took 30 seconds and 430 MB
-for 1,000. Three things cost more:
+for 1,000. Four things cost more:
+- Nodes that can fail. If all of them can, a grid or a ladder takes about two to four times as long:
+  a grid of 70 by 70 takes 1 second between two corners, where its links alone take 0.6. It can be
+  ten times or more if they call for a blend. Nodes that are listed at 0 add almost nothing.
 - Wide cuts. The same 20,000 links, joined from side to side, take over a minute.
 - A blend, which takes four to ten times as long.
 - A large `max_cuts`, since each cut is checked against all of the links.
 
 ## What's proved, checked and tested
-**Proved** of every call that returns, in terms of your own links and names:
-- The answer is `already_apart`, and exactly 1, just when links that can be up don't join the nodes.
-- It's `never_apart`, and exactly 0, just when links that never fail join them.
-- A call is refused just when no node is chosen, or a probability isn't between 0 and 1. A link that
-  the refusal names has such a probability.
+**Proved** of every call that returns, in terms of your own links, nodes and names:
+- The answer is `already_apart`, and exactly 1, just when the links and nodes that can be up don't
+  join the chosen nodes.
+- It's `never_apart`, and exactly 0, just when those that never fail join them.
+- A call is refused just when no node is chosen, a probability isn't between 0 and 1, or a listed
+  node is repeated or unknown. A link that the refusal names has such a probability. A node is only
+  named if nothing before it is wrong, and for the first reason that fits it.
 - A `sampled` answer's `relative_error` is above 0 and at most 0.25, and an `unresolved` one's is
   above 0.25. Any other answer draws no orders, and has no error.
 - There are at most `max_cuts` cuts, and each one's `probability` is between 0 and 1.
@@ -103,10 +150,11 @@ for 1,000. Three things cost more:
 **Proved of simplifying:**
 - Orders are only drawn if something is left in which every node has three neighbors or more, or two
   if it's chosen, so that no series or dead-end rule applies. If nothing is left, there's no sampling.
-- The series, parallel and dead-end rules leave just the same outages as disconnections. That proof
-  stops short of the steps before and after them: numbering the nodes, merging links that never
-  fail, dropping those that can't matter, and handing over what's left. Those are only tested, and
-  so is the arithmetic that combines the links' probabilities.
+- The series, parallel and dead-end rules leave just the same outages of links and nodes as
+  disconnections. That proof stops short of the steps before and after them: numbering the nodes,
+  setting aside the failures of those you chose, merging links that never fail, dropping what can't
+  matter, and handing over what's left. Those are only tested, and so is the arithmetic that combines
+  the probabilities.
 
 **Proved of every call,** if memory doesn't run out: it ends, and it can only panic by failing one
 of the eight checks in engine/checks.stet. The compiler also holds it to using no clock, file or
@@ -114,18 +162,19 @@ outside randomness, so the same input and seed give the same answer.
 
 **Checked on every call.** It's proved that no answer skips these checks, and that the one on cuts
 is right. That no check ever fails, which would be a panic, is only tested.
-- Each reported cut lists real links in ascending order. Removing them separates the chosen nodes,
-  and putting any one back joins them again.
+- Each reported cut lists real links and nodes in ascending order, and none that never fails. Removing
+  them separates the chosen nodes, and putting any one back joins them again.
 - There's at least one cut, unless `max_cuts` is 0 or the nodes are never apart.
 - The probability is between 0 and 1, and its errors aren't negative or NaN.
 
-The other five checks are internal: one on the order of merges, and limits on four numeric loops.
+The other five checks are internal: one on the history of an order, and limits on four numeric loops.
 
 **Only tested:** everything else. That includes how near any other probability is to the truth, its
-error, that series and parallel steps between two chosen nodes simplify completely, and which cuts
-are listed, with their order, probabilities and shares. Small networks are compared with trying
-every outage, middling ones with an exact sweep, and wide ones (tests/wide.tests, tests/hidden.tests)
-and those of up to 300,000 links (test/large.stet) with known odds.
+error, that series and parallel steps between two chosen nodes simplify completely, that listing a
+node that never fails changes no odds, and which cuts are listed, with their order, probabilities and
+shares. With failing nodes and without, small networks are compared with trying every outage, middling
+ones with an exact sweep, and wide ones (tests/wide.tests, tests/hidden.tests) and those of up to
+300,000 links (test/large.stet) with known odds.
 
 That the truth is within a few errors is only tested, and no sampling can promise it on every
 network. A region that none of the head starts meets would be missed with no warning, even in a

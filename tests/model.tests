@@ -71,6 +71,25 @@ pub fn Network.chance_of_outage(self, down: [Int]) -> F64 {
 
 pub fn Network.chance_apart(self) -> F64 { @all_cuts().sum(down => @chance_of_outage(down)) }
 
+// The positions of a link's two entries, if links may be listed from both ends.
+pub data Pair { earlier: Size, later: Size }
+
+pub fn Network.pairs(self) -> List<Pair> {
+  var pairs = List<Pair>()
+  for later, entry in @links {
+    for earlier, other in @links[..later] {
+      is_free = pairs.all(pair => pair.earlier != earlier and pair.later != earlier)
+      is_reversed = other.from == entry.to and other.to == entry.from and other.from != entry.from
+      if is_free and is_reversed and other.failure_probability == entry.failure_probability {
+        pairs.push(Pair { earlier, later })
+        break
+      }
+    }
+  }
+
+  pairs
+}
+
 pub fn is_close(a: F64, b: F64, relative_tolerance: F64 = 1e-11) -> Bool {
   a.is_near(b, relative_tolerance * b.abs())
 }
@@ -116,6 +135,20 @@ pub fn any_network_with_nodes(seed: u32) -> Network {
   }
 
   network.with_any_nodes(4, [0.0, 1.0, 0.9, 0.5, 0.1, 0.1, 0.01, 1e-3, 1e-6, 1e-12], seed)
+}
+
+// The same network, with copies of its entries put in anywhere. Most are reversed, and a few have
+// another probability.
+pub fn Network.with_repeats(self, seed: u32) -> Network {
+  var rng = random.stream(seed, 3), links = copy @links
+  for _ in 0..rng.between(0, 2 * @links.size) {
+    var entry = copy links[rng.below(links.size)]
+    if rng.chance(0.8) { swap(edit entry.from, edit entry.to) }
+    if rng.chance(0.1) { entry.failure_probability *= 0.5 }
+    links.insert(rng.between(0, links.size), entry)
+  }
+
+  Network { ..self, links }
 }
 
 // The smallest network that series and parallel rules can't simplify.

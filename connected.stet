@@ -7,6 +7,7 @@ import ./engine/checks { broken }
 import ./engine/cuts { Ranking }
 import ./engine/graph { Graph, are_below }
 import ./engine/orders
+import ./engine/pairs
 import ./engine/rates
 import ./engine/routes {
   are_joined, has_none_to_spare, is_minimal_cut, joins_all, separates, usable_links,
@@ -36,6 +37,10 @@ pub data Options {
   seed: Int = 0,
   // The most cuts to report.
   max_cuts: Size = 10,
+  // Whether a link may be listed twice, as a-b and as b-a. Each entry is then paired with the
+  // earliest unpaired one before it that runs the other way and has exactly the same probability,
+  // and a pair is one link. Two entries whose probabilities differ at all are still two links.
+  listed_from_both_ends: Bool = false,
 }
 
 // How an answer was found. Only the last two draw orders and have an error. `unresolved` means that
@@ -46,11 +51,12 @@ pub type Method = already_apart | never_apart | simplified | sampled | unresolve
 // Links and nodes whose removal separates the chosen nodes, and that don't if any one of them is
 // put back.
 pub data Cut {
-  // Positions in the list of links, in ascending order.
+  // Positions in the list of links, in ascending order. A link that's listed from both ends has
+  // both of its entries here, since either one would keep its ends joined.
   links: List<Int>,
   // Positions in the list of nodes, in ascending order. None of the cut's links touches these.
   nodes: List<Int> = [],
-  // The chance that all of them are down.
+  // The chance that all of them are down. A pair of entries counts once.
   probability: F64,
   // The fraction of disconnections in which all of them are down.
   share: F64,
@@ -151,7 +157,9 @@ pub fn estimate(
 
   claim if succeeds and can_be_joined and not is_surely_joined {
     (result.method == :simplified)
-      == simplify.simplify(Graph.of(links, chosen, nodes)).core.edges.is_empty()
+      == simplify.simplify(
+        Graph.of(links, chosen, nodes).with_always_down(ignored_entries(links, options))
+      ).core.edges.is_empty()
   }
 
   claim if succeeds {
@@ -200,14 +208,17 @@ pub fn estimate(
     chosen,
   )
 
-  graph = Graph.of(links, chosen, nodes)
+  // An edge that's always down changes no odds and keeps its position. It's also put in each cut
+  // that needs it to separate the list as it was given, which is just where its earlier entry is.
+  ignored = ignored_entries(links, options)
+  graph = Graph.of(links, chosen, nodes).with_always_down(ignored)
   possible = usable_links(links, nodes, chance => chance < 1.0)
   sure = usable_links(links, nodes, chance => chance == 0.0)
   prove possible == can_be_used(links, nodes) and sure == can_always_be_used(links, nodes)
   if not joins_all(links, possible, chosen) {
     var found = List<Cut>()
     if options.max_cuts > 0 {
-      found.push(checked_cut(links, chosen, nodes, cuts.complete(graph, []), 0.0))
+      found.push(checked_cut(links, ignored, chosen, nodes, cuts.complete(graph, []), 0.0))
     }
 
     return Estimate {
@@ -236,12 +247,24 @@ pub fn estimate(
   }
 
   found = ranking.likeliest(simple.required).map(
-    edges => checked_cut(links, chosen, nodes, cuts.complete(graph, edges), odds.log10_probability)
+    edges => checked_cut(
+      links,
+      ignored,
+      chosen,
+      nodes,
+      cuts.complete(graph, edges),
+      odds.log10_probability,
+    )
   )
   if not is_in_range(odds) { broken(:odds_in_range) }
 
   if found.is_empty() and options.max_cuts > 0 { broken(:some_cut) }
   Estimate { ..odds, cuts: found }
+}
+
+// The entries that have no chance of failing of their own, since an earlier one stands for them.
+fn ignored_entries(links: [Link], options: Options) -> Set<Size> {
+  if options.listed_from_both_ends { pairs.later_entries(links) } else { Set() }
 }
 
 // Which links can be up, along with both of their ends.
@@ -342,6 +365,7 @@ spec fn Cut.blames_only_what_can_fail(self, links: [Link], nodes: [Node]) -> Boo
 // Every cut that's reported comes through here. The edges of the nodes come after the links'.
 fn checked_cut(
   links: [Link],
+  ignored: Set<Size>,
   chosen: [Text],
   nodes: [Node],
   edges: [Size],
@@ -359,9 +383,12 @@ fn checked_cut(
   is_real = is_minimal_cut(links, cut_links, cut_nodes.map(at => nodes[at].name), chosen)
   if not (is_real and is_ascending(cut_links) and is_ascending(cut_nodes)) { broken(:minimal_cuts) }
 
-  chances = cut_links.map(at => links[at].failure_probability)
+  can_happen = cut_links.all(at => links[at].failure_probability > 0.0)
+    and cut_nodes.all(at => nodes[at].failure_probability > 0.0)
+  if not can_happen { broken(:minimal_cuts) }
+
+  chances = cut_links.filter(at => not ignored.has(at)).map(at => links[at].failure_probability)
     + cut_nodes.map(at => nodes[at].failure_probability)
-  if not chances.all(chance => chance > 0.0) { broken(:minimal_cuts) }
 
   var probability = 1.0, log10_probability = 0.0
   for chance in chances {

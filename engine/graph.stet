@@ -57,6 +57,15 @@ fn number(edit numbers: Map<Text, Size>, name: Str) -> Size {
   numbers.get_or_insert(name, next)
 }
 
+// The same graph, with the edges at these positions always down.
+pub fn Graph.with_always_down(take self, positions: Set<Size>) -> Graph {
+  proved require @is_valid(), every at in positions { at < @edges.size }
+  claim result.is_valid() and result.edges.size == old @edges.size
+
+  for at in positions { @edges[at].rate = 0.0 }
+  self
+}
+
 pub fn Graph.node_count(self) -> Size { @is_chosen.size }
 
 // The position from which all the edges are nodes.

@@ -94,9 +94,10 @@ fn check(
   orders: connected.OrderCount,
   log10_truth: F64,
   nodes: [Node] = [],
+  listed_from_both_ends: Bool = false,
 ) {
   start = Clock.monotonic()
-  result = connected.estimate(links, chosen, Options { orders }, nodes)
+  result = connected.estimate(links, chosen, Options { orders, listed_from_both_ends }, nodes)
   time = Clock.monotonic() - start
   ratio = 10.0.pow(result.log10_probability - log10_truth)
   accuracy = "{ratio.to_fixed(4)} of the truth, give or take {result.relative_error.to_fixed(4)}"
@@ -134,6 +135,33 @@ fn check_failing_nodes(q: F64) {
   }
 }
 
+fn with_reverses(links: [Link]) -> List<Link> {
+  links + links.map(link => Link { ..link, from: link.to, to: link.from })
+}
+
+// Very many pairs that are alike, very many at one node, and cuts with very many of them.
+fn check_both_ends(q: F64) {
+  bundle =
+    with_reverses(List.filled(100_000, Link { from: "a", to: "b", failure_probability: 0.1 }))
+  check("bundle, both ends", bundle, ["a", "b"], 2, -100_000.0, listed_from_both_ends: true)
+  streets = with_reverses(grid(70, 1e-6))
+  corners: List<Text> = ["0,0", "69,69"]
+  junctions = others(streets, corners, 1e-5)
+  check(
+    "grid, both ends",
+    streets,
+    corners,
+    10_000,
+    2.42007e-10.log10(),
+    junctions,
+    listed_from_both_ends: true,
+  )
+  leaves: List<Text> = ["0", "1", "2", "3"]
+  wide = with_reverses(fabric(4, 30_000, 3, q))
+  log10_truth = 4.0.log10() + 30_000.0 * q.log10()
+  check("wide fabric, both ends", wide, leaves, 50, log10_truth, listed_from_both_ends: true)
+}
+
 // At these odds, only the smallest cuts count.
 fn main() {
   q = 1e-9
@@ -160,4 +188,5 @@ fn main() {
   }
 
   check_failing_nodes(q)
+  check_both_ends(q)
 }

@@ -1,0 +1,45 @@
+// The promises about links that may be listed from both ends, on random networks.
+import connected { Options, estimate }
+import ./model { Network }
+
+type Kind = any_shape | meshed | any_shape_with_nodes | meshed_with_nodes
+
+fn any_listing(kind: Kind, seed: u32) -> Network {
+  network = match kind {
+    :any_shape => model.any_network(seed)
+    :meshed => model.meshed_network(seed)
+    :any_shape_with_nodes => model.any_network_with_nodes(seed)
+    :meshed_with_nodes => model.meshed_network_with_nodes(seed)
+  }
+
+  network.with_repeats(seed)
+}
+
+test "the answer is that of the list without its later entries, whose cuts get them back" (
+  kind: Kind,
+  seed: u32,
+) {
+  network = any_listing(kind, seed)
+  Network { links, chosen, nodes } = network
+  pairs = network.pairs()
+  kept = List.filled_by(links.size, at => at).filter(at => pairs.all(pair => pair.later != at))
+  options = Options { orders: 50, seed, max_cuts: Int(seed % 7) }
+  var expected = estimate(kept.map(at => links[at]), chosen, options, nodes)
+  for edit cut in expected.cuts {
+    earlier = cut.links.map(at => kept[at])
+    later = pairs.filter(pair => earlier.has(pair.earlier)).map(pair => Int(pair.later))
+    cut.links = (earlier + later).sorted()
+  }
+
+  expect estimate(links, chosen, Options { ..options, listed_from_both_ends: true }, nodes)
+    == expected
+}
+
+test "a cut separates the list as it was given, and has no entry to spare" (kind: Kind, seed: u32) {
+  network = any_listing(kind, seed)
+  Network { links, chosen, nodes } = network
+  options = Options { orders: 50, seed, listed_from_both_ends: true }
+  for cut in estimate(links, chosen, options, nodes).cuts {
+    expect network.is_minimal_cut(cut.links + cut.nodes.map(at => links.size + at))
+  }
+}

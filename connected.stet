@@ -264,6 +264,8 @@ pub fn estimate(
 
 // The entries that have no chance of failing of their own, since an earlier one stands for them.
 fn ignored_entries(links: [Link], options: Options) -> Set<Size> {
+  proved require every link in links { 0.0 <= link.failure_probability <= 1.0 }
+
   if options.listed_from_both_ends { pairs.later_entries(links) } else { Set() }
 }
 

@@ -16,16 +16,7 @@ proof fn listings_count_alike(links: [Link], from: Str, to: Str, chance: F64) {
   prove every link in links {
     (Listing.of(link.from, link.to, link.failure_probability) == Listing.of(from, to, chance))
       == runs(link, from, to, chance)
-  } by {
-    same_bits_are_equal(link.failure_probability, chance)
   }
-
-  count_same(
-    links,
-    link => Listing.of(link.from, link.to, link.failure_probability)
-      == Listing.of(from, to, chance),
-    link => runs(link, from, to, chance),
-  )
 }
 
 proof fn same_bits_are_equal(a: F64, b: F64) {

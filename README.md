@@ -79,6 +79,7 @@ those it refuses the earliest faulty node, by its position and the first of thes
 | `orders` | 10,000 | How many repair orders to draw, at least 2. Four times as many halve the error. |
 | `seed` | 0 | The same input and seed give the same answer. |
 | `max_cuts` | 10 | The most cuts to report. |
+| `listed_from_both_ends` | false | Whether a link may be listed twice, as a–b and as b–a. See below. |
 
 | `Estimate` | |
 |-|-|
@@ -106,6 +107,30 @@ those it refuses the earliest faulty node, by its position and the first of thes
   network's weakest. It's likely to leave out one that's the only cause of fewer than about
   1 / `orders` of disconnections, or commoner ones if the error is large, so there may be fewer than
   `max_cuts`. A simplified answer lists the likeliest cuts of all.
+
+## Links that are listed from both ends
+If your list comes from asking each node for its neighbors, most links are in it twice. By default
+those count as two parallel links, so the network looks far safer than it is: the five links above
+would get 1.7e-23, and not 5e-12. To count them once, import `Options` as well, and say so:
+
+```stet
+odds = connected.estimate(links, ["plant", "town"], Options { listed_from_both_ends: true })
+```
+
+Going through your list in order, an entry is then paired with the earliest one before it that isn't
+yet in a pair, has the same two ends the other way round, and has exactly the same probability. A
+pair is one link, with that one chance of failing. Your odds, errors and method are just those that
+you'd get, with the same seed, if the later entry of each pair weren't in your list.
+
+- **Two entries whose probabilities differ at all still count as two links,** even 0.3 and 0.1 + 0.2.
+  Nothing tells you so, and the network looks safer than it is. If each end works out or rounds its
+  own figure, make them the same first.
+- An entry that's in no pair is an ordinary link, and two that run the same way are never a pair. So
+  (a–b, a–b, b–a, b–a) is two links, and so is (a–b, b–a, b–a).
+- Positions, in cuts and in refusals, count every entry of your list.
+- **A cut names both entries of a pair,** so that removing its positions from your list really does
+  separate the chosen nodes. Its `probability` and `share` count the link once. With each of the five
+  links followed by its reverse, the likeliest cut is `[6, 7, 8, 9]`, at 4e-12.
 
 ## How it works
 1. Links that never fail are merged, dead ends are dropped, and series and parallel links are
@@ -147,6 +172,11 @@ for 1,000. Four things cost more:
   above 0.25. Any other answer draws no orders, and has no error.
 - There are at most `max_cuts` cuts, and each one's `probability` is between 0 and 1.
 
+**Proved of pairing,** with `listed_from_both_ends`: an entry is picked as a pair's later one just
+when, of the entries before it with the same ends and probability, more run the other way than run its
+way. Each one that's picked has an earlier reverse, with the same probability, that isn't. That the
+answer is then the same as without the later entries is only tested.
+
 **Proved of simplifying:**
 - Orders are only drawn if something is left in which every node has three neighbors or more, or two
   if it's chosen, so that no series or dead-end rule applies. If nothing is left, there's no sampling.
@@ -163,7 +193,8 @@ outside randomness, so the same input and seed give the same answer.
 **Checked on every call.** It's proved that no answer skips these checks, and that the one on cuts
 is right. That no check ever fails, which would be a panic, is only tested.
 - Each reported cut lists real links and nodes in ascending order, and none that never fails. Removing
-  them separates the chosen nodes, and putting any one back joins them again.
+  them separates the chosen nodes, and putting any one back joins them again. That's checked against
+  every entry of your list, paired or not.
 - There's at least one cut, unless `max_cuts` is 0 or the nodes are never apart.
 - The probability is between 0 and 1, and its errors aren't negative or NaN.
 

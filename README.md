@@ -162,29 +162,34 @@ for 1,000. Four things cost more:
 
 ## What's proved, checked and tested
 **Proved** of every call that returns, in terms of your own links, nodes and names:
-- The answer is `already_apart`, and exactly 1, just when the links and nodes that can be up don't
-  join the chosen nodes.
-- It's `never_apart`, and exactly 0, just when those that never fail join them.
+- The answer is `already_apart` just when the links and nodes that can be up don't join the chosen
+  nodes. Its `probability` is then exactly 1.
+- It's `never_apart` just when those that never fail join them. Its `probability` is then exactly 0.
+  Other answers can round to 0 or 1 too, so only `method` tells you that either is certain.
 - A call is refused just when no node is chosen, a probability isn't between 0 and 1, or a listed
   node is repeated or unknown. A link that the refusal names has such a probability. A node is only
   named if nothing before it is wrong, and for the first reason that fits it.
-- A `sampled` answer's `relative_error` is above 0 and at most 0.25, and an `unresolved` one's is
-  above 0.25. Any other answer draws no orders, and has no error.
+- A `sampled` answer reports a `relative_error` above 0 and at most 0.25, and an `unresolved` one
+  reports more. Any other answer draws no orders, and reports no error. The real error can be larger
+  than the reported one (see the last paragraph).
 - There are at most `max_cuts` cuts, and each one's `probability` is between 0 and 1.
 
-**Proved of pairing,** with `listed_from_both_ends`: an entry is picked as a pair's later one just
-when, of the entries before it with the same ends and probability, more run the other way than run its
-way. Each one that's picked has an earlier reverse, with the same probability, that isn't. That the
-answer is then the same as without the later entries is only tested.
+**Proved of pairing,** with `listed_from_both_ends`:
+- An entry a–b is picked as a repeat just when b–a comes before it more often than a–b does, counting
+  only the entries with its probability.
+- No link is lost. Each repeat has an earlier reverse, with the same probability, that isn't a repeat.
+
+That your answer is then the same as without the repeats is only tested.
 
 **Proved of simplifying:**
-- Orders are only drawn if something is left in which every node has three neighbors or more, or two
-  if it's chosen, so that no series or dead-end rule applies. If nothing is left, there's no sampling.
-- The series, parallel and dead-end rules leave just the same outages of links and nodes as
-  disconnections. That proof stops short of the steps before and after them: numbering the nodes,
-  setting aside the failures of those you chose, merging links that never fail, dropping what can't
-  matter, and handing over what's left. Those are only tested, and so is the arithmetic that combines
-  the probabilities.
+- Orders are only drawn if something is left that no series or dead-end rule can simplify. Each of its
+  nodes has at least three neighbors, or at least two if it's chosen.
+- The series, parallel and dead-end rules never change which outages cut the chosen nodes apart.
+
+That a `simplified` answer's odds are right is only tested. The proof leaves out the arithmetic that
+combines probabilities, and the steps before and after those rules: numbering the nodes, setting aside
+the failures of those you chose, merging links that never fail, dropping what can't matter, and
+handing over what's left.
 
 **Proved of every call,** if memory doesn't run out: it ends, and it can only panic by failing one
 of the eight checks in engine/checks.stet. The compiler also holds it to using no clock, file or
@@ -207,7 +212,8 @@ shares. With failing nodes and without, small networks are compared with trying 
 ones with an exact sweep, and wide ones (tests/wide.tests, tests/hidden.tests) and those of up to
 300,000 links (test/large.stet) with known odds.
 
-That the truth is within a few errors is only tested, and no sampling can promise it on every
-network. A region that none of the head starts meets would be missed with no warning, even in a
-`sampled` answer, and that's likelier with only a few hundred orders. At 10,000, the worst that's
-known is about four errors.
+**The truth is meant to be within a few errors of the answer, but that's only tested, and it doesn't
+hold on every network.** Sampling can miss a region with very many cuts that are each unlikely. The
+odds are then too low, with no warning, even in a `sampled` answer. That's likelier with only a few
+hundred orders, but more don't always help. REVIEWS.md has a network of 3,921 links whose odds come
+out 108 times too low, with a reported error of 2% at 10,000 orders and 0.7% at 100,000.

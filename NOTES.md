@@ -1,12 +1,7 @@
 # Notes
 
 ## Open questions about the spec
-- Should a cut name both entries of a link that's listed from both ends? The ticket for
-  `listed_from_both_ends` says that the earlier entry stands for the link and the later one is
-  ignored, and none of its cases has such a link in a cut. But if I removed only the earlier entry
-  from my list, the later one would still join my nodes, which breaks rule 1 and SPEC.md. So a cut
-  names both, and its probability and share count the link once. Naming only the earlier one would
-  need the owner to change rule 1.
+None.
 
 ## Rules that must always hold
 1. If I remove a reported cut's links and nodes, my chosen nodes really are apart. If I put any one
@@ -28,6 +23,7 @@
 10. With `listed_from_both_ends` on, my odds, errors and method are just those that I'd get, with the
     same seed, if the later entry of each pair weren't in my list. It refuses nothing new.
 11. With it off, every entry is a link of its own, and the option costs me no time.
+12. A cut names both entries of a pair, and its probability and share count the link once.
 
 ## Other rules
 - Pairing compares probabilities as numbers, so 0 and -0 are the same. Two entries from a node to

@@ -48,6 +48,17 @@ test "a pair is one link, and an entry that's left over is another" {
   expect_exact(paired([there, there, there, back], chosen, max_cuts: 0), 0.001)
 }
 
+test "a cut that's just one pair has that link's probability, and the whole share" {
+  result = paired([link("a", "b", 0.1), link("b", "a", 0.1)], ["a", "b"])
+  expect_exact(result, 0.1)
+  expect result.cuts.map(cut => cut.links) == [[0, 1]]
+  expect is_close(result.cuts[0].probability, 0.1) and is_close(result.cuts[0].share, 1.0)
+}
+
+test "probabilities that differ only by rounding still make two links" {
+  expect_exact(paired([link("a", "b", 0.3), link("b", "a", 0.1 + 0.2)], ["a", "b"]), 0.09)
+}
+
 test "entries that run the same way, or whose probabilities differ, are two links" {
   (second, truth) = each((link("a", "b", 0.1), 0.01), (link("b", "a", 0.2), 0.02))
   result = paired([link("a", "b", 0.1), second], ["a", "b"])

@@ -1,6 +1,7 @@
 // Checks that the time is about proportional to the links, on networks with very many sites round a
 // few hubs.
 import connected { Estimate, Link, Node, Options }
+import random
 
 data WrongAnswer { name: Text }
 data TooSlow { name: Text, growth: F64 }
@@ -9,8 +10,8 @@ data Network { links: List<Link> = [], chosen: List<Text> = [], nodes: List<Node
 
 const q = 1e-4
 
-fn Network.link(edit self, from: Str, to: Str) {
-  @links.push(Link { from, to, failure_probability: q })
+fn Network.link(edit self, from: Str, to: Str, failure_probability: F64 = q) {
+  @links.push(Link { from, to, failure_probability })
 }
 
 // The same network, in which every node that isn't chosen can fail.
@@ -47,6 +48,31 @@ fn pods(count: Int) -> Network {
   }
 
   network
+}
+
+// Sites whose chosen node is behind a few layers of switches. The seed decides their shape, how
+// many hubs they share, whether their links are alike, how many of the first ones have no chosen
+// node, and whether nodes fail.
+fn any_sites(seed: Int, count: Int) -> Network {
+  var rng = random.new(seed), network = Network {}
+  (hubs, width, layers) = (rng.between(2, 4), rng.between(2, 4), rng.between(1, 3))
+  unevenness = [0.0, 0.5][rng.below(2)]
+  first_chosen = count * rng.below(3) / 3
+  has_failing_nodes = rng.chance(0.5)
+  for at in 0..count {
+    for layer in 0..=layers {
+      for rail in 0..width {
+        from: Text = if layer == 0 { "h{rail % hubs}" } else { "{at} {layer} {rail}" }
+        to: Text = if layer == layers { "s{at}" } else { "{at} {layer + 1} {rail}" }
+        network.link(from, to, q.pow(1.0 + unevenness * rng.float()))
+        if rail > 0 and layer < layers { network.link("{at} {layer + 1} {rail - 1}", to) }
+      }
+    }
+
+    if at >= first_chosen { network.chosen.push("s{at}") }
+  }
+
+  if has_failing_nodes { network.with_failing_nodes() } else { network }
 }
 
 data Timed { odds: Estimate, seconds: F64 }
@@ -86,6 +112,12 @@ fn check_known(name: Str, small: Network, large: Network, truths: [F64], may_war
 }
 
 fn main() {
+  // Two orders leave just the work that comes before them. Eight times the links would take 64
+  // times as long if that were quadratic.
+  for seed in 0..12 {
+    _ = check_growth("shape {seed}", any_sites(seed, 1000), any_sites(seed, 8000), 2, most: 24.0)
+  }
+
   check_known("sites", sites(15_000), sites(60_000), [3.000e-4, 1.199e-3])
   check_known("pods", pods(10_000), pods(40_000), [2.000e-4, 7.997e-4])
   check_known(

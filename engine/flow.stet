@@ -4,23 +4,50 @@
 //
 // A node that can fail has a capacity too. So it gets a second node as its exit, with a one-way
 // pipe that leads there, and its links become one-way pipes from exit to entrance.
+//
+// If each of a hub's many sites searched all of its links, the time would be quadratic. So a search
+// first tries just those by which the latest searches came in, whose sources are sinks by now.
 import ./checks { broken }
 import ./graph { Edge, Graph, are_below }
 
-// `edge` is the one whose rate is its capacity.
-data Pipe { edge: Size, is_one_way: Bool }
+// A hub has more than 2^5 links. A search starts by trying that many, and doubles it as it needs.
+const hub_bits = 5
+
+// `edge` is the one whose rate is its capacity. If that's a link with two pipes, `twin` is the
+// other one.
+data Pipe { edge: Size, is_one_way: Bool, twin: Size? = none }
 
 // One direction of a pipe. Pipe i has arcs 2i and 2i + 1, so `arc ^ 1` is the way back.
 type Arc { to: Size, spare: F64 }
 
+// The arcs that lead from one node.
+type Fan {
+  // The way back along a one-way pipe is only listed while that pipe is in use. Otherwise every
+  // search through a hub would go through all of the pipes that lead into it.
+  all: List<Size> = [],
+  // For a hub, one that leads back toward each earlier source that reached it, oldest first.
+  to_sinks: List<Size> = [],
+}
+
+// Whether a search of this breadth tries only some of them. With just a few that lead to sinks, it
+// might go a long way round.
+fn Fan.is_narrowed(self, breadth: Size) -> Bool {
+  @all.size > breadth and 8 * @to_sinks.size >= breadth
+}
+
+fn Fan.to_try(self, breadth: Size) -> [Size] {
+  if @is_narrowed(breadth) { @to_sinks.last_items(breadth) } else { @all }
+}
+
 pub type Flow {
   pipes: List<Pipe>,
   arcs: List<Arc>,
-  // The way back along a one-way pipe is only listed while that pipe is in use. Otherwise every
-  // search through a hub would go through all of the pipes that lead into it.
-  arcs_from: List<List<Size>>,
+  arcs_from: List<Fan>,
   is_sink: List<Bool>,
+  is_hub: List<Bool>,
   used_pipes: Set<Size> = Set(),
+  // The arc by which the present source first reached each hub.
+  arrivals: Map<Size, Size> = Map(),
   // One for each node. They're all blank between rounds.
   marks: List<Mark>,
 }
@@ -33,15 +60,20 @@ pub spec fn Flow.fits(self, core: Graph) -> Bool {
   @is_valid()
     and @is_sink.size >= core.is_chosen.size
     and every pipe in @pipes { pipe.edge < core.edges.size }
+    and every pipe in @pipes { (pipe.twin else 0) < @pipes.size }
 }
 
 spec fn Flow.is_valid(self) -> Bool {
   @arcs_from.size == @is_sink.size
+    and @is_hub.size == @is_sink.size
     and @marks.size == @is_sink.size
     and @arcs.size == 2 * @pipes.size
     and every arc in @arcs { arc.to < @is_sink.size }
-    and every arcs in @arcs_from { are_below(arcs, @arcs.size) }
+    and every fan in @arcs_from {
+      are_below(fan.all, @arcs.size) and are_below(fan.to_sinks, @arcs.size)
+    }
     and every pipe in @used_pipes { pipe < @pipes.size }
+    and every _, arc in @arrivals { arc < @arcs.size }
 }
 
 pub fn Flow.new(core: Graph) -> Flow {
@@ -59,8 +91,9 @@ pub fn Flow.new(core: Graph) -> Flow {
   var flow = Flow {
     pipes: [],
     arcs: [],
-    arcs_from: List.filled(count, List<Size>()),
+    arcs_from: List.filled(count, Fan {}),
     is_sink: List.filled(count, false),
+    is_hub: List.filled(count, false),
     marks: List.filled(count, Mark {}),
   }
 
@@ -68,11 +101,17 @@ pub fn Flow.new(core: Graph) -> Flow {
     pipe = Pipe { edge: at, is_one_way: exits[from] != from or exits[to] != to }
     if from == to {
       flow.add_pipe(pipe, from, exits[from], rate)
-      continue
+    } else if pipe.is_one_way {
+      first = flow.pipes.size
+      flow.add_pipe(Pipe { ..pipe, twin: first + 1 }, exits[from], to, rate)
+      flow.add_pipe(Pipe { ..pipe, twin: first }, exits[to], from, rate)
+    } else {
+      flow.add_pipe(pipe, from, to, rate)
     }
+  }
 
-    flow.add_pipe(pipe, exits[from], to, rate)
-    if pipe.is_one_way { flow.add_pipe(pipe, exits[to], from, rate) }
+  for node, exit in exits {
+    flow.is_hub[node] = flow.arcs_from[exit].all.size > 1 << hub_bits
   }
 
   flow
@@ -83,9 +122,9 @@ fn Flow.add_pipe(edit self, pipe: Pipe, from: Size, to: Size, rate: F64) {
   claim @is_valid() and @pipes == old @pipes + [pipe]
 
   @pipes.push(pipe)
-  @arcs_from[from].push(@arcs.size)
+  @arcs_from[from].all.push(@arcs.size)
   @arcs.push(Arc { to, spare: rate })
-  if not pipe.is_one_way { @arcs_from[to].push(@arcs.size) }
+  if not pipe.is_one_way { @arcs_from[to].all.push(@arcs.size) }
   @arcs.push(Arc { to: from, spare: pipe.capacity_back(rate) })
 }
 
@@ -93,11 +132,16 @@ fn Pipe.capacity_back(self, rate: F64) -> F64 {
   if @is_one_way { 0.0 } else { rate }
 }
 
+// If the node was the last source, the ways by which it reached the hubs now lead to a sink.
 pub fn Flow.add_sink(edit self, core: Graph, node: Size) {
   proved require @fits(core), node < core.node_count()
   claim @fits(core)
 
   @is_sink[node] = true
+  for _, arc in replace(edit @arrivals, Map()) {
+    back = if @pipes[arc / 2].twin is some(twin) and arc % 2 == 0 { 2 * twin } else { arc ^ 1 }
+    @arcs_from[@arcs[back ^ 1].to].to_sinks.push(back)
+  }
 }
 
 // `width` is about how many routes the flow takes through nodes that aren't chosen. A route whose
@@ -109,31 +153,64 @@ pub fn Flow.fill_from(edit self, core: Graph, source: Size) -> Filled {
   proved require @fits(core), source < core.node_count()
   claim @fits(core) and are_below(result.cut, core.edges.size)
 
-  // The shortest paths are longer in each round than in the one before.
-  var total = 0.0, width = 0.0
-  for _ in 0..=@is_sink.size {
+  var filled = Filled { total: 0.0, width: 0.0, cut: [] }
+  for bits in hub_bits..=56 {
     invariant @fits(core)
 
-    Search { reached, sink_distance } = take @search(source)
-    if sink_distance is some(length) {
-      // Each path fills an arc for the rest of the round.
-      for _ in 0..@arcs.size {
-        invariant @fits(core)
-
-        path = @next_path(source, length)
-        amount = path.map(arc => @arcs[arc].spare).min() else break
-        if path.any(arc => core.is_chosen.get(@arcs[arc].to) != true) { width += min(amount, 1.0) }
-        total += amount
-        @send(core, path, amount)
-      }
-    }
-
-    cut = if sink_distance is none { some(@edges_out_of(reached)) } else { none }
-    for node in reached { @marks[node] = Mark {} }
-    if cut is some(edges) { return Filled { total, width, cut: edges } }
+    breadth: Size = 1 << bits
+    reached = @fill_within(core, source, breadth, edit filled)
+    is_full = not reached.any(node => @arcs_from[node].is_narrowed(breadth))
+    cut = if is_full { some(@edges_out_of(reached)) } else { none }
+    @unmark(reached)
+    if cut is some(edges) { return Filled { ..filled, cut: edges } }
   }
 
   broken(:flow_fills)
+}
+
+// Adds as much as fits through `breadth` arcs of each hub. Returns the nodes that it can still
+// reach, which are left marked.
+fn Flow.fill_within(
+  edit self,
+  core: Graph,
+  source: Size,
+  breadth: Size,
+  edit filled: Filled,
+) -> List<Size> {
+  proved require @fits(core), source < core.node_count()
+  claim @fits(core) and are_below(result, @is_sink.size)
+
+  // The shortest paths are longer in each round than in the one before.
+  for _ in 0..=@is_sink.size {
+    invariant @fits(core)
+
+    Search { reached, sink_distance } = take @search(source, breadth)
+    length = sink_distance else return reached
+
+    // Each path fills an arc for the rest of the round.
+    for _ in 0..@arcs.size {
+      invariant @fits(core)
+
+      path = @next_path(source, length, breadth)
+      amount = path.map(arc => @arcs[arc].spare).min() else break
+      if path.any(arc => core.is_chosen.get(@arcs[arc].to) != true) {
+        filled.width += min(amount, 1.0)
+      }
+
+      filled.total += amount
+      @send(core, path, amount)
+    }
+
+    @unmark(reached)
+  }
+
+  broken(:flow_fills)
+}
+
+fn Flow.unmark(edit self, nodes: [Size]) {
+  proved require are_below(nodes, @marks.size)
+
+  for node in nodes { @marks[node] = Mark {} }
 }
 
 // The edges whose pipes lead from these nodes to one that isn't marked.
@@ -145,7 +222,7 @@ fn Flow.edges_out_of(self, marked: [Size]) -> List<Size> {
 
   var edges = List<Size>()
   for node in marked {
-    for arc in @arcs_from[node] {
+    for arc in @arcs_from[node].all {
       if @marks[@arcs[arc].to].distance is not none { continue }
       pipe = @pipes[arc / 2]
       if arc % 2 == 0 or not pipe.is_one_way { edges.push(pipe.edge) }
@@ -163,7 +240,7 @@ fn Flow.send(edit self, core: Graph, path: [Size], amount: F64) {
   for arc in path {
     pipe = arc / 2
     if @pipes[pipe].is_one_way {
-      if not @used_pipes.has(pipe) { @arcs_from[@arcs[arc].to].push(arc ^ 1) }
+      if not @used_pipes.has(pipe) { @arcs_from[@arcs[arc].to].all.push(arc ^ 1) }
       @used_pipes.add(pipe)
     } else if @arcs[arc].spare == @arcs[arc ^ 1].spare {
       @used_pipes.add(pipe)  // Its two arcs are alike until it's used.
@@ -178,7 +255,7 @@ fn Flow.send(edit self, core: Graph, path: [Size], amount: F64) {
 data Search { reached: List<Size>, sink_distance: Int? }
 
 // Marks each node with its distance over arcs with capacity to spare, until it comes to a sink.
-fn Flow.search(edit self, source: Size) -> Search {
+fn Flow.search(edit self, source: Size, breadth: Size) -> Search {
   proved require @is_valid(), source < @is_sink.size
   claim @is_valid() and are_below(result.reached, @is_sink.size)
 
@@ -192,7 +269,7 @@ fn Flow.search(edit self, source: Size) -> Search {
     decreases @is_sink.size + 1 - next
 
     if next == layer_end { (distance, layer_end) = (distance + 1, reached.size) }
-    for arc in @arcs_from[reached[next]] {
+    for arc in @arcs_from[reached[next]].to_try(breadth) {
       invariant reached.size + @marks.count(mark => mark.distance is none) <= @is_sink.size + 1
 
       to = @arcs[arc].to
@@ -200,6 +277,7 @@ fn Flow.search(edit self, source: Size) -> Search {
 
       // Stopping at once saves going through all of a hub's arcs for each of its neighbors.
       if @is_sink[to] { return Search { reached, sink_distance: distance } }
+      if @is_hub[to] { _ = @arrivals.get_or_insert(to, arc) }
       @marks[to].distance = distance
       reached.push(to)
     }
@@ -212,7 +290,7 @@ fn Flow.search(edit self, source: Size) -> Search {
 
 // The next path of this many arcs that leads to a sink, and has capacity to spare. It's empty if
 // there are no more. An arc that leads nowhere is never tried again in the same round.
-fn Flow.next_path(edit self, source: Size, length: Int) -> List<Size> {
+fn Flow.next_path(edit self, source: Size, length: Int, breadth: Size) -> List<Size> {
   proved require @is_valid(), source < @is_sink.size
   claim @is_valid() and are_below(result, @arcs.size)
 
@@ -223,7 +301,7 @@ fn Flow.next_path(edit self, source: Size, length: Int) -> List<Size> {
 
     if path.size == length { return path }
     node = if path.last() is some(arc) { @arcs[arc].to } else { source }
-    arc = @arcs_from[node].get(@marks[node].arcs_given_up) else {
+    arc = @arcs_from[node].to_try(breadth).get(@marks[node].arcs_given_up) else {
       if path.pop() is none { return path }
       @marks[node].distance = none
       continue
@@ -263,7 +341,7 @@ pub fn Flow.drain(edit self, core: Graph) -> List<(Size, F64)> {
 
     @arcs[2 * at].spare = edge.rate
     @arcs[2 * at + 1].spare = pipe.capacity_back(edge.rate)
-    if pipe.is_one_way { _ = @arcs_from[@arcs[2 * at].to].pop() }
+    if pipe.is_one_way { _ = @arcs_from[@arcs[2 * at].to].all.pop() }
   }
 
   carried

@@ -77,13 +77,14 @@ fn any_sites(seed: Int, count: Int) -> Network {
 
 data Timed { odds: Estimate, seconds: F64 }
 
-fn Network.timed(self, orders: connected.OrderCount) -> Timed {
+fn Network.timed(self, orders: connected.OrderCount, seed: Int) -> Timed {
   start = Clock.monotonic()
-  odds = connected.estimate(@links, @chosen, Options { orders }, @nodes)
+  odds = connected.estimate(@links, @chosen, Options { orders, seed }, @nodes)
   Timed { odds, seconds: (Clock.monotonic() - start).float_seconds() }
 }
 
-// Returns both answers. Other work on the machine can slow any one call, so there are three tries.
+// Returns both answers. A blend, or other work on the machine, can slow any one call. So there are
+// a few tries, with different seeds.
 fn check_growth(
   name: Str,
   small: Network,
@@ -92,8 +93,8 @@ fn check_growth(
   most: F64,
 ) -> List<Estimate> {
   var growth = 0.0
-  for _ in 0..3 {
-    (first, second) = (small.timed(orders), large.timed(orders))
+  for seed in 0..4 {
+    (first, second) = (small.timed(orders, seed), large.timed(orders, seed))
     growth = second.seconds / first.seconds
     Console.print("{name}: {first.seconds.to_fixed(2)} s, then {second.seconds.to_fixed(2)} s")
     if growth <= most { return [first.odds, second.odds] }

@@ -91,6 +91,12 @@ pub fn Groups.leader(self, node: Size) -> Size {
   at
 }
 
+// A hint that these nodes will be looked up soon.
+pub inline fn Groups.prefetch(self, a: Size, b: Size) {
+  @members.prefetch(a)
+  @members.prefetch(b)
+}
+
 pub fn Groups.are_apart(self, a: Size, b: Size) -> Bool {
   proved require a < @node_count(), b < @node_count()
 

@@ -179,6 +179,10 @@ pub fn Draw.rough_log_chance(self, edit rng: random.Rng) -> F64 {
   log_total(list_endings(@race.stages, 0, is_rough: true, edit rng))
 }
 
+// A large network's nodes don't fit in the cache, so each repair's are fetched this many turns
+// ahead.
+const lookahead = 12
+
 // Makes the repairs in order of time. Returns none if the anchors are left apart.
 fn run_race(take repairs: List<Repair>, edit order: Joining) -> Race? {
   proved require every repair in repairs {
@@ -191,9 +195,14 @@ fn run_race(take repairs: List<Repair>, edit order: Joining) -> Race? {
     are_below(race.enders, order.edge_count()) and race.stages.size == race.enders.size + 1
   }
 
-  repairs.sort_by(repair => repair.time)
+  // No time is negative, so their bits are in the same order.
+  repairs.sort_by_int(repair => Int.wrap(repair.time.bits()))
   var enders = List<Size>()
-  for Repair { at, edge, .. } in repairs {
+  for turn, Repair { at, edge, .. } in repairs {
+    if repairs.get(turn + lookahead) is some(soon) {
+      order.groups.prefetch(soon.edge.from, soon.edge.to)
+    }
+
     order.repair(at, edge)
     if order.step_count() > enders.size { enders.push(at) }
   }
@@ -203,7 +212,11 @@ fn run_race(take repairs: List<Repair>, edit order: Joining) -> Race? {
   // Note each edge's rate at the last stage where it leads onward and the first where it finishes.
   var stages = List.filled(enders.size + 1, Stage { onward_rate: 0.0, finish_rate: 0.0 })
   var ended: Size = 0
-  for Repair { at, edge, .. } in repairs {
+  for turn, Repair { at, edge, .. } in repairs {
+    if repairs.get(turn + lookahead) is some(soon) {
+      order.groups.prefetch(soon.edge.from, soon.edge.to)
+    }
+
     if enders.get(ended) == at {
       stages[ended].onward_rate += edge.rate
       ended += 1

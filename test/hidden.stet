@@ -1,0 +1,73 @@
+// Networks in which nearly all of the risk is in very many unlikely cuts, far from the weakest one.
+// Each takes too long for an ordinary test.
+import connected { Link, Node, Options }
+
+data WrongAnswer { name: Text, seed: Int }
+
+data Network { links: List<Link>, chosen: List<Text>, nodes: List<Node> = [] }
+
+data Ladders { count: Int, rails: Int = 2, rungs: Int, failure_probability: F64 }
+
+// The rails take turns to start at each of `starts`.
+fn Ladders.between(self, starts: [Text], end: Str) -> List<Link> {
+  var links = List<Link>()
+  failure_probability = @failure_probability
+  for ladder in 0..@count {
+    for at in 0..=@rungs {
+      for rail in 0..@rails {
+        start = starts[(ladder * @rails + rail) % starts.size]
+        from: Text = if at == 0 { start } else { "{end} {ladder} {at} {rail}" }
+        to: Text = if at == @rungs { end } else { "{end} {ladder} {at + 1} {rail}" }
+        links.push(Link { from, to, failure_probability })
+        if rail > 0 and at < @rungs {
+          links.push(Link { from: "{end} {ladder} {at + 1} {rail - 1}", to, failure_probability })
+        }
+      }
+    }
+  }
+
+  links
+}
+
+fn route(first: Ladders, second: Ladders, third: Ladders) -> Network {
+  links = first.between(["s"], "m") + second.between(["m"], "n") + third.between(["n"], "t")
+  Network { links, chosen: ["s", "t"] }
+}
+
+// Each seed's answer has to be `sampled` and right, with an error below `most_error` if there is
+// one. Otherwise it may be `unresolved`.
+fn Network.check(self, name: Str, truth: F64, options: [Options], most_error: F64? = none) {
+  for each in options {
+    odds = connected.estimate(@links, @chosen, each, @nodes)
+    accuracy = "{(odds.probability / truth).to_fixed(3)} of the truth"
+    Console.print(
+      "{name}: {odds.method}, {accuracy}, give or take {odds.relative_error.to_fixed(3)}"
+    )
+    if odds.method == :unresolved and most_error is none { continue }
+    is_right =
+      odds.method == :sampled and odds.probability.is_near(truth, 4.0 * odds.standard_error)
+    if not (is_right and odds.relative_error <= (most_error else 0.25)) {
+      fail WrongAnswer { name, seed: each.seed }
+    }
+  }
+}
+
+fn ten_seeds() -> List<Options> { List.filled_by(10, seed => Options { orders: 1000, seed }) }
+
+fn check_routes() {
+  short = Ladders { count: 8, rungs: 10, failure_probability: 1e-3 }
+  alone = Network { links: short.between(["s"], "m"), chosen: ["s", "m"] }
+  alone.check("eight ladders", 2.175e-40, [Options {}], most_error: 0.02)
+  route(
+    short,
+    Ladders { count: 1, rails: 14, rungs: 1, failure_probability: 1e-3 },
+    Ladders { count: 12, rungs: 100, failure_probability: 1e-3 },
+  ).check("eight ladders, then more", 2.195e-40, ten_seeds() + [Options {}])
+  route(
+    Ladders { count: 4, rungs: 100, failure_probability: 3e-4 },
+    Ladders { count: 1, rails: 6, rungs: 1, failure_probability: 3e-4 },
+    Ladders { count: 20, rungs: 30, failure_probability: 0.03 },
+  ).check("four ladders, then more", 8.30e-21, ten_seeds())
+}
+
+fn main() { check_routes() }

@@ -1,4 +1,4 @@
-// A wide region with very many cuts, in series with a narrow part that has the weakest cut of all.
+// A region with very many cuts, in a network whose weakest cut is somewhere else.
 import connected { Estimate, Options, estimate }
 import random
 import ./model { Network, link }
@@ -23,11 +23,11 @@ fn Region.side_by_side(self, count: Int) -> Region {
   Region { links, chance_apart: @chance_apart.powi(count) }
 }
 
-fn Region.followed_by(self, next: Region) -> Region {
+fn Region.followed_by(self, next: Region, junction: Str = "hub") -> Region {
   Region {
-    links: @renamed(name => if name == "t" { "hub" } else { name })
+    links: @renamed(name => if name == "t" { junction } else { name })
       + next.renamed(name => if name == "s" {
-        "hub"
+        junction
       } else if name == "t" {
         name
       } else {
@@ -111,4 +111,40 @@ test "a sturdy pair of nodes doesn't hide ladders whose nodes fail a hundred tim
   )
   expect result.probability.is_near(whole.chance_apart, 4.0 * result.standard_error)
   expect 0.2 < result.probability / whole.chance_apart < 5.0
+}
+
+// As many of one kind of ladder as make its odds at most `chance_apart`.
+fn ladders_within(chance_apart: F64, rungs: Int, q: F64) -> Region {
+  one = Region.of(model.strip(2, rungs, q, q))
+  one.side_by_side((chance_apart.ln() / one.chance_apart.ln()).ceil().to_int_clamped(1, 100))
+}
+
+// Three stretches in any order. One has most of the risk, one the weakest cut, and one is the
+// slowest to be joined in a plain order.
+fn any_route(edit rng: random.Rng) -> Region {
+  q = [1e-2, 3e-3][rng.below(2)]
+  risky = Region.of(model.strip(2, rng.between(10, 20), q, q)).side_by_side(rng.between(5, 7))
+  short = ladders_within(risky.chance_apart * [0.1, 1.0][rng.below(2)], 1, q)
+  slow = ladders_within(risky.chance_apart * [1e-4, 0.1][rng.below(2)], rng.between(10, 20), 0.04)
+  var stretches: List<Region> = [risky, short, slow]
+  rng.shuffle(edit stretches)
+  stretches[0].followed_by(stretches[1].followed_by(stretches[2]), "gate")
+}
+
+fn expect_right_or_warned(result: Estimate, truth: F64) {
+  expect result.method == :unresolved
+    or result.probability.is_near(truth, 4.0 * result.standard_error)
+}
+
+test "a route's odds count every stretch, whether or not its junctions are chosen or can fail" (
+  seed: u32,
+) {
+  set_time_limit(120s)
+  var rng = random.new(seed)
+  route = any_route(edit rng)
+  chosen: List<Text> = ["s", "t", "gate", "+hub"]
+  gate = model.node("gate", route.chance_apart * [0.0, 0.1][rng.below(2)])
+  options = Options { orders: 200, seed, max_cuts: 1 }
+  result = estimate(route.links, chosen[..rng.between(2, 4)], options, [gate])
+  expect_right_or_warned(result, route.chance_apart + gate.failure_probability)
 }

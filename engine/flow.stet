@@ -35,8 +35,13 @@ fn Fan.is_narrowed(self, breadth: Size) -> Bool {
   @all.size > breadth and 8 * @to_sinks.size >= breadth
 }
 
+// These only change now and then, so that a case's nodes mostly share their sinks. Each further
+// sink would put more links in its race, and widen its error.
 fn Fan.to_try(self, breadth: Size) -> [Size] {
-  if @is_narrowed(breadth) { @to_sinks.last_items(breadth) } else { @all }
+  proved require breadth > 0
+
+  if not @is_narrowed(breadth) { return @all }
+  @to_sinks.first_items(max(@to_sinks.size / breadth, 1) * breadth).last_items(breadth)
 }
 
 pub type Flow {
@@ -177,7 +182,7 @@ fn Flow.fill_within(
   breadth: Size,
   edit filled: Filled,
 ) -> List<Size> {
-  proved require @fits(core), source < core.node_count()
+  proved require @fits(core), source < core.node_count(), breadth > 0
   claim @fits(core) and are_below(result, @is_sink.size)
 
   // The shortest paths are longer in each round than in the one before.
@@ -256,7 +261,7 @@ data Search { reached: List<Size>, sink_distance: Int? }
 
 // Marks each node with its distance over arcs with capacity to spare, until it comes to a sink.
 fn Flow.search(edit self, source: Size, breadth: Size) -> Search {
-  proved require @is_valid(), source < @is_sink.size
+  proved require @is_valid(), source < @is_sink.size, breadth > 0
   claim @is_valid() and are_below(result.reached, @is_sink.size)
 
   var reached: List<Size> = [source], next: Size = 0
@@ -291,7 +296,7 @@ fn Flow.search(edit self, source: Size, breadth: Size) -> Search {
 // The next path of this many arcs that leads to a sink, and has capacity to spare. It's empty if
 // there are no more. An arc that leads nowhere is never tried again in the same round.
 fn Flow.next_path(edit self, source: Size, length: Int, breadth: Size) -> List<Size> {
-  proved require @is_valid(), source < @is_sink.size
+  proved require @is_valid(), source < @is_sink.size, breadth > 0
   claim @is_valid() and are_below(result, @arcs.size)
 
   // An arc is followed, backed out of and given up at most once each.

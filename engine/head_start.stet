@@ -188,18 +188,26 @@ pub fn HeadStart.weakest_cut(self, core: Graph) -> List<Size> {
   joining.needed(core, [], Set.of(weakest.weakest_edges).keys().sorted())
 }
 
-// The fraction of the orders that each case gets. Half go by the chance of its weakest cut. A case
-// can have far more to it than that, so the rest go by how many nodes it has, and to all alike.
-pub fn HeadStart.fractions(self) -> List<F64> {
+// Each case's share of the odds, if they went by the chance of its weakest cut.
+pub fn HeadStart.weakest_shares(self) -> List<F64> {
   claim result.size == @cases.size
 
   weakest_rate = @weakest_rate()
   chances = @cases.map(case => rates.chance_down(case.weakest_rate - weakest_rate))
   total = chances.sum()
+  chances.map(chance => chance / total)
+}
+
+// The fraction of the orders that each case gets. Half go by its likely share of the odds. A case
+// can have far more to it than that, so the rest go by how many nodes it has, and to all alike.
+pub fn HeadStart.fractions(self, shares: [F64]) -> List<F64> {
+  proved require shares.size == @cases.size
+  claim result.size == @cases.size
+
   List.filled_by(@cases.size, at => {
     (start, end) = (F64(@cases[at].start), F64(@cases[at].end))
     of_nodes = (end - start) / F64(@lineup.size - 1)
-    fraction = 0.5 * chances[at] / total + 0.25 * of_nodes + 0.25 / F64(@cases.size)
+    fraction = 0.5 * shares[at] + 0.25 * of_nodes + 0.25 / F64(@cases.size)
     if not @has_crowded_hub { return fraction }
 
     // Round a hub, the odds can be mostly in cuts with many chosen nodes on each side, and those go

@@ -76,7 +76,8 @@ test "the cases cover the lineup once, and each gets some of the orders" (seed: 
 
   expect covered == network.chosen.size
   expect start.lineup.sorted() == List.filled_by(covered, node => node)
-  expect is_close(start.fractions().sum(), 1.0) and start.fractions().all(each => each > 0.04)
+  fractions = start.fractions(start.weakest_shares())
+  expect is_close(fractions.sum(), 1.0) and fractions.all(each => each > 0.04)
 }
 
 test "orders are shared out in full, and fairly on average even where there are too few" {

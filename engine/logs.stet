@@ -9,8 +9,10 @@ pub fn log_difference(a: F64, b: F64) -> F64 {
   if b >= a { -F64.infinity() } else { a + (-(b - a).expm1()).ln() }
 }
 
-pub fn log_average(logs: [F64]) -> F64 {
+pub fn log_total(logs: [F64]) -> F64 {
   var total = -F64.infinity()
   for each in logs { total = log_sum(total, each) }
-  total - F64(logs.size).ln()
+  total
 }
+
+pub fn log_average(logs: [F64]) -> F64 { log_total(logs) - F64(logs.size).ln() }

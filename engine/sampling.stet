@@ -11,6 +11,7 @@ import ./groups { Role }
 import ./head_start { HeadStart, Split }
 import ./logs { log_average }
 import ./orders { Draw, Outage }
+import ./scouts
 import ./simplify { Simplified }
 import ./tally { Summary, Tally }
 
@@ -35,7 +36,9 @@ pub fn sample_core(
   ranking.offer(simple, main.weakest_cut(simple.core))
   log_floor = -main.weakest_rate()
   wide = if main.has_wide_flow { some(main.favoring_wide_cuts(simple.core)) } else { none }
-  starts = Starts { main, wide }
+  var scout_rng = random.stream(seed, 1)
+  fractions = scouts.fractions(simple.core, main, order_count, edit scout_rng)
+  starts = Starts { main, wide, fractions }
   var found = starts.draw(simple, :main, order_count, edit rng, edit ranking).summary(log_floor)
 
   // The main run hardly ever meets an outage whose number would move its answer by a whole error.
@@ -60,8 +63,9 @@ pub fn sample_core(
   found.with_tail_up_to(min(log_ceiling, 0.0))
 }
 
-// Head starts for the same cases. Having none at all is always another choice.
-data Starts { main: HeadStart, wide: HeadStart? }
+// Head starts for the same cases. Having none at all is always another choice. `fractions` is
+// how the orders are shared among the cases.
+data Starts { main: HeadStart, wide: HeadStart?, fractions: List<F64> }
 
 // `:probe(log_reach)` uses the other head starts, and only counts the outages to which the main one
 // would give a number above exp(log_reach).
@@ -77,6 +81,7 @@ fn Starts.draw(
   edit ranking: Ranking,
 ) -> Tally {
   proved require simple.is_valid(), @main.fits(simple.core), @main.cases.size > 0, order_count >= 0
+  proved require @fractions.size == @main.cases.size
   proved require if @wide is some(wide) {
     wide.fits(simple.core) and wide.cases.size == @main.cases.size
   }
@@ -87,14 +92,13 @@ fn Starts.draw(
   var tally = Tally.new()
   core = simple.core
   log_floor = -@main.weakest_rate()
-  fractions = @main.fractions()
-  counts = head_start.share_out(order_count, fractions, edit rng)
+  counts = head_start.share_out(order_count, @fractions, edit rng)
   for turn, count in counts {
     invariant ranking.is_valid() and tally.count == counts[..turn].sum()
 
     if count == 0 { continue }
     course = @course(core, turn)
-    log_weight = -fractions[turn].ln()
+    log_weight = -@fractions[turn].ln()
     for done in 0..count {
       invariant ranking.is_valid() and tally.count == counts[..turn].sum() + done
 

@@ -8,7 +8,8 @@ fn expect_blend_agrees(network: Network, truth: F64, order_count: Int, seed: Int
 
   var rng = random.new(seed), ranking = Ranking.new(simple, 0)
   main = HeadStart.of(simple.core, edit rng)
-  starts = Starts { main, wide: main.favoring_wide_cuts(simple.core) }
+  fractions = main.fractions(main.weakest_shares())
+  starts = Starts { main, wide: main.favoring_wide_cuts(simple.core), fractions }
   tally = starts.draw(simple, :blend, order_count, edit rng, edit ranking)
   summary = tally.summary(log_floor: -main.weakest_rate())
   error = summary.log_relative_error.exp()

@@ -128,6 +128,21 @@ test "routes so long and flimsy that their chance of working underflows are cert
   expect result.probability == 1.0 and result.relative_error < 0.02 and result.cuts.size == 1
 }
 
+test "so is such a route between two meshes, and it's the cut" {
+  var links = List<Link>()
+  for side in ["east", "west"] {
+    for each in model.bridge(0.1).links {
+      links.push(link("{side} {each.from}", "{side} {each.to}", 0.1))
+    }
+  }
+
+  stops = ["east t"] + List.filled_by(400, at => "{at}") + ["west s"]
+  for at in 1..stops.size { links.push(link(stops[at - 1], stops[at], 0.9)) }
+
+  result = estimate(links, ["east s", "west t"], Options { orders: 100, max_cuts: 1 })
+  expect result.probability == 1.0 and result.cuts[0].probability == 0.9
+}
+
 test "the error is the size of the answers' own scatter, with or without a required link" {
   var network = model.bridge(0.2)
   network.links.push(link("t", "town", 0.5))

@@ -20,6 +20,7 @@ import ./flow { Flow }
 import ./graph { Edge, Graph, are_below }
 import ./groups { Role }
 import ./joining
+import ./junctions
 import ./rates
 import ./survey { Survey }
 
@@ -73,6 +74,10 @@ pub fn HeadStart.of(core: Graph, edit rng: random.Rng) -> HeadStart {
 
   // In a random order, one of the nodes before each is usually near, so most searches are short.
   rng.shuffle(edit lineup)
+
+  // With the stretches' common start as a sink, no flow goes through two of them.
+  start_node = junctions.common_start(core)
+  if lineup.find_where(node => node == start_node) is some(at) { lineup.swap(0, at) }
   var flow = Flow.new(core), survey = Survey.new()
   whole = Case.of(core, lineup, 1, lineup.size, edit flow, edit survey)
   (has_wide_flow, has_crowded_hub) = (survey.has_wide_flow, survey.has_crowded_hub)

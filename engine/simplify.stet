@@ -1,10 +1,12 @@
 // Replaces series and parallel links with single ones, without changing the odds.
 //
 // A node that can fail is a part too. It's required if the node is chosen, and it goes into the
-// series if the node is the middle of one.
+// series if the node is the middle of one. What's left is then taken apart at its junctions, and
+// the rules are applied again.
 part proofs/simplify
 
 import ./graph { Edge, Graph, are_among, are_below }
+import ./junctions
 import ./rates
 
 // How a part is made: from one of the original edges, or from two earlier parts.
@@ -79,6 +81,46 @@ pub fn Simplified.required_rate(self) -> F64 {
 
 // The chosen nodes have to be joined when every edge that can be up is up.
 pub fn simplify(graph: Graph) -> Simplified {
+  proved require graph.is_valid()
+  claim result.is_valid() and result.edge_count == graph.edges.size
+  claim is_irreducible(result.core)
+
+  simple = by_rules(graph)
+  var apart = junctions.taken_apart(simple.core) else return simple
+
+  // A part's rate can underflow, but it mustn't then be left out as one that's always down.
+  for edit edge in apart.edges { edge.rate = max(edge.rate, least_rate) }
+  simple.followed_by(by_rules(apart))
+}
+
+const least_rate = 5e-324
+
+// `next` was made from this one's core, and takes its place.
+fn Simplified.followed_by(take self, next: Simplified) -> Simplified {
+  proved require @is_valid(), next.is_valid(), next.edge_count == @core_parts.size
+  claim result.is_valid() and result.edge_count == old @edge_count
+  claim identical(result.core, next.core)
+
+  // Where each of its parts is among these.
+  var places = List<Size>()
+  for Part { shape, rate } in next.parts {
+    match shape {
+      :edge(at) => {
+        places.push(@core_parts[at])
+        continue
+      }
+      :series(a, b) => @parts.push(Part { shape: :series(places[a], places[b]), rate })
+      :parallel(a, b) => @parts.push(Part { shape: :parallel(places[a], places[b]), rate })
+    }
+
+    places.push(@parts.size - 1)
+  }
+
+  @required.append(next.required.map(part => places[part]))
+  Simplified { ..self, core: next.core, core_parts: next.core_parts.map(part => places[part]) }
+}
+
+fn by_rules(graph: Graph) -> Simplified {
   proved require graph.is_valid()
   claim result.is_valid() and result.edge_count == graph.edges.size
   claim is_irreducible(result.core)

@@ -37,6 +37,15 @@ fn Region.followed_by(self, next: Region, junction: Str = "hub") -> Region {
   }
 }
 
+// With a link all the way round it, it can't be taken apart at its junctions.
+fn Region.bypassed(self, q: F64 = 1.0 - 1e-9) -> Region {
+  Region { links: @links + [link("s", "t", q)], chance_apart: @chance_apart * q }
+}
+
+fn Region.maybe_bypassed(take self, is_bypassed: Bool) -> Region {
+  if is_bypassed { @bypassed() } else { self }
+}
+
 // A bridge that's about this likely to fail.
 fn bridge(chance_apart: F64) -> Region { Region.of(model.bridge((chance_apart / 2.0).sqrt())) }
 
@@ -47,7 +56,8 @@ fn Region.estimate(self, orders: connected.OrderCount, seed: Int) -> Estimate {
 test "a sturdy bridge doesn't hide twenty long ladders that fail a hundred times as often" {
   set_time_limit(120s)
   ladders = Region.of(model.strip(2, 20, 0.1, 0.1)).side_by_side(20)
-  whole = ladders.followed_by(bridge(ladders.chance_apart / 100.0))
+  whole =
+    ladders.followed_by(bridge(ladders.chance_apart / 100.0)).maybe_bypassed(each(false, true))
   result = whole.estimate(orders: 300, seed: each(1, 2))
   expect result.probability.is_near(whole.chance_apart, 4.0 * result.standard_error)
   expect 0.2 < result.probability / whole.chance_apart < 5.0
@@ -71,7 +81,7 @@ test "the odds of a wide region and a narrow part add up, whichever is weaker or
   wide = any_wide_region(edit rng)
   narrow = bridge(wide.chance_apart * [0.01, 0.1, 1.0, 10.0][rng.below(4)])
   whole = if rng.chance(0.5) { wide.followed_by(narrow) } else { narrow.followed_by(wide) }
-  result = whole.estimate(orders: 200, seed)
+  result = whole.maybe_bypassed(rng.chance(0.5)).estimate(orders: 200, seed)
   expect result.probability.is_near(whole.chance_apart, 5.0 * result.standard_error)
 }
 
@@ -79,7 +89,7 @@ test "the odds of a wide region and a narrow part add up, whichever is weaker or
 test "a blend of too few orders gets an error that allows for a long tail" {
   set_time_limit(120s)
   ladders = Region.of(model.strip(2, 200, 1e-3, 1e-3)).side_by_side(3)
-  whole = ladders.followed_by(Region.of(model.bridge(2.0207e-7)))
+  whole = ladders.followed_by(Region.of(model.bridge(2.0207e-7))).bypassed()
   expect model.is_close(whole.chance_apart, 8.248e-12, 1e-4)
   results = List.filled_by(40, seed => whole.estimate(orders: 100, seed))
   expect results.count(result => result.method == :unresolved) >= 30
@@ -96,7 +106,7 @@ test "a sturdy pair of nodes doesn't hide ladders whose nodes fail a hundred tim
   ladder = model.strip(2, 5, 0.0, 0.0).with_others_at(1e-3)
   ladders = Region.of(ladder).side_by_side(6)
   pair = Region { links: model.bridge(0.0).links, chance_apart: ladders.chance_apart / 100.0 }
-  whole = ladders.followed_by(pair)
+  whole = ladders.followed_by(pair).maybe_bypassed(each(false, true))
   var network = Network { links: whole.links, chosen: ["s", "t"] }.with_others_at(1e-3)
   network.nodes.retain(each => each.name != "hub")
   for edit each in network.nodes {

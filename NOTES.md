@@ -54,4 +54,6 @@ None.
   pass.
 - Where chosen nodes get orders of their own, the orders are shared out evenly, but the error is
   worked out as if that were left to chance. So it can be larger than the answers' real scatter. That
-  includes chosen nodes whose routes share a node that can fail.
+  includes chosen nodes whose routes share a node that can fail. But if the part that's sampled has a
+  junction, which is a node on every route between some two chosen ones, the error only counts the
+  scatter within each share.

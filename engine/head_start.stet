@@ -45,6 +45,7 @@ pub data HeadStart {
   cases: List<Case>,
   has_wide_flow: Bool,
   has_crowded_hub: Bool,
+  has_junction: Bool,
 }
 
 // Whether every position in it refers to something.
@@ -77,12 +78,13 @@ pub fn HeadStart.of(core: Graph, edit rng: random.Rng) -> HeadStart {
 
   // With the stretches' common start as a sink, no flow goes through two of them.
   start_node = junctions.common_start(core)
+  has_junction = start_node is not none
   if lineup.find_where(node => node == start_node) is some(at) { lineup.swap(0, at) }
   var flow = Flow.new(core), survey = Survey.new()
   whole = Case.of(core, lineup, 1, lineup.size, edit flow, edit survey)
   (has_wide_flow, has_crowded_hub) = (survey.has_wide_flow, survey.has_crowded_hub)
   if not survey.has_loners() or lineup.size <= 2 {
-    return HeadStart { lineup, cases: [whole], has_wide_flow, has_crowded_hub }
+    return HeadStart { lineup, cases: [whole], has_wide_flow, has_crowded_hub, has_junction }
   }
 
   flow = Flow.new(core)
@@ -92,7 +94,7 @@ pub fn HeadStart.of(core: Graph, edit rng: random.Rng) -> HeadStart {
     start = end
   }
 
-  HeadStart { lineup, cases, has_wide_flow, has_crowded_hub }
+  HeadStart { lineup, cases, has_wide_flow, has_crowded_hub, has_junction }
 }
 
 // Another head start for the same cases. If each of m routes can be cut in two places, there are

@@ -97,6 +97,9 @@ fn Starts.draw(
     invariant ranking.is_valid() and tally.count == counts[..turn].sum()
 
     if count == 0 { continue }
+
+    // Otherwise a stretch that hardly matters would widen the error, just by taking some orders.
+    if @main.has_junction { tally.start_batch() }
     course = @course(core, turn)
     log_weight = -@fractions[turn].ln()
     for done in 0..count {

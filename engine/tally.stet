@@ -8,11 +8,18 @@ pub type Tally {
   log_unit: F64 = F64.min_value(),
   mean: F64 = 0.0,
   squared_deviations: F64 = 0.0,
+  // The numbers since `start_batch`, whose deviations are from their own mean.
+  batch_count: F64 = 0.0,
+  batch_mean: F64 = 0.0,
   // The total of each number times its twin.
   log_products: F64 = -F64.infinity(),
 }
 
 pub fn Tally.new() -> Tally { Tally {} }
+
+// Starts a batch whose size was fixed beforehand, give or take one. So only its first number counts
+// as an error for being unlike the earlier ones (stratified sampling).
+pub fn Tally.start_batch(edit self) { @batch_count = 0.0 }
 
 // A twin is what another order might have given for the same outage. A number times its twin has
 // the same mean as its square, but shows a long tail long before any number from the tail is met.
@@ -23,6 +30,7 @@ pub fn Tally.add(edit self, log_value: F64, log_twin: F64 = -F64.infinity()) {
   if log_value > @log_unit {
     shrink = (@log_unit - log_value).exp()
     @mean *= shrink
+    @batch_mean *= shrink
     @squared_deviations *= shrink * shrink
     @log_unit = log_value
   }
@@ -31,7 +39,15 @@ pub fn Tally.add(edit self, log_value: F64, log_twin: F64 = -F64.infinity()) {
   deviation = value - @mean
   @count += 1
   @mean += deviation / F64(@count)
-  @squared_deviations += deviation * (value - @mean)
+  batch_deviation = value - @batch_mean
+  @batch_count += 1.0
+  @batch_mean += batch_deviation / @batch_count
+  @squared_deviations += if @batch_count == 1.0 {
+    deviation * (value - @mean)
+  } else {
+    batch_deviation * (value - @batch_mean)
+  }
+
   @log_products = log_sum(@log_products, log_value + log_twin)
 }
 

@@ -13,6 +13,20 @@ test "the mean and error are the textbook's, plus one missed number, at any scal
   expect (summary.log_relative_error.exp() * 3.0).is_near((10.0 / 5.0 + 1.6 * 1.6).sqrt(), 1e-9)
 }
 
+test "batches that are unlike each other only count once each toward the error" {
+  var tally = Tally.new()
+  for values in [[1.0, 3.0], [0.0, 0.0]] {
+    tally.start_batch()
+    for at in 0..50 { tally.add(values[at % 2].ln() - 10.0) }
+  }
+
+  // The first batch's own deviations are all 1, and the second starts 2 below it.
+  variance = (50.0 + 4.0 * 50.0 / 51.0) / (100.0 * 99.0) + 0.03 * 0.03
+  summary = tally.summary(log_floor: -1e9)
+  expect summary.log_mean.is_near(-10.0, 1e-9)
+  expect summary.log_relative_error.exp().is_near(variance.sqrt(), 1e-9)
+}
+
 test "a mean far below what's known is raised to it, and its error says so" {
   summary = tally_of(List.filled(100, each(0.0, 1e-9))).summary(log_floor: 1e-3.ln())
   expect summary.log_mean == 1e-3.ln() and summary.log_relative_error.exp().is_near(1.0, 1e-5)

@@ -158,3 +158,18 @@ test "a route's odds count every stretch, whether or not its junctions are chose
   result = estimate(route.links, chosen[..rng.between(2, 4)], options, [gate])
   expect_right_or_warned(result, route.chance_apart + gate.failure_probability)
 }
+
+test "a stretch that hardly matters doesn't widen a route's error, which still covers its scatter" {
+  set_time_limit(120s)
+  short = Region.of(model.strip(2, 1, 1e-3, 1e-3))
+  route = short.side_by_side(4).followed_by(short.side_by_side(6))
+  misses = List.filled_by(40, seed => {
+    result = route.estimate(orders: 400, seed)
+
+    // If the safer stretch got its quarter of the orders by chance, that alone would give 0.029.
+    expect result.relative_error < 0.025
+    (result.probability - route.chance_apart) / result.standard_error
+  })
+
+  expect (misses.sum(miss => miss * miss) / 40.0).sqrt() < 1.2
+}

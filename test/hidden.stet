@@ -70,4 +70,35 @@ fn check_routes() {
   ).check("four ladders, then more", 8.30e-21, ten_seeds())
 }
 
-fn main() { check_routes() }
+// Chosen sites that each have a link to every hub, and a chosen town behind ladders from the hubs.
+fn sites_and_town(
+  sites: Size,
+  hub_count: Size,
+  link_down: F64,
+  hub_down: F64,
+  ladders: Ladders,
+) -> Network {
+  hubs: List<Text> = List.filled_by(hub_count, hub => "hub {hub}")
+  names: List<Text> = List.filled_by(sites, site => "site {site}")
+  links = names.flat_map(from => hubs.map(to => Link { from, to, failure_probability: link_down }))
+  Network {
+    links: links + ladders.between(hubs, "town"),
+    chosen: names + ["town"],
+    nodes: hubs.map(name => Node { name, failure_probability: hub_down }),
+  }
+}
+
+fn check_towns() {
+  long = Ladders { count: 4, rungs: 200, failure_probability: 0.01 }
+  everyone = sites_and_town(1000, 2, 1e-7, 1e-9, long)
+  everyone.check("town, two hubs", 1.694e-7, ten_seeds())
+  two = Network { ..everyone, chosen: ["site 0", "town"] }
+  two.check("town, one site", 1.694e-7, [Options {}], most_error: 0.03)
+  on_seven = sites_and_town(1000, 7, 0.01, 0.0, Ladders { ..long, rungs: 100 })
+  on_seven.check("town, seven hubs", 1.103e-8, ten_seeds())
+}
+
+fn main() {
+  check_routes()
+  check_towns()
+}

@@ -173,3 +173,35 @@ test "a stretch that hardly matters doesn't widen a route's error, which still c
 
   expect (misses.sum(miss => miss * miss) / 40.0).sqrt() < 1.2
 }
+
+// Far more sites than orders, each with a link to every hub, and a few towns behind ladders whose
+// rails start at each hub in turn. The hubs fail too seldom to change the towns' odds.
+test "the odds count every chosen node, however many others there are" (seed: u32) {
+  set_time_limit(120s)
+  var rng = random.new(seed)
+  (hubs, hub_factor) = [(2, 0.01), (3, 0.01), (7, 0.0)][rng.below(3)]
+  q = [1e-2, 1e-3][rng.below(2)]
+  ladder = Region.of(model.strip(2, rng.between(10, 25), q, q))
+  (ladders, towns) = (rng.between(2, 5), rng.between(1, 3))
+  towns_part = F64(towns) * ladder.chance_apart.powi(ladders)
+
+  sites = rng.between(150, 300)
+  sites_part = towns_part * [1e-3, 0.1, 1.0][rng.below(3)]
+  link_down = (sites_part / F64(sites)).pow(1.0 / F64(hubs)) / (1.0 + hub_factor)
+  var network = model.fabric(sites, hubs, link_down).with_others_at(hub_factor * link_down)
+  rails = ladder.side_by_side(ladders)
+  for town in 0..towns {
+    var hub = 0
+    for each in rails.renamed(name => if name == "s" { name } else { "town {town} {name}" }) {
+      if each.from == "s" { hub = (hub + 1) % hubs }
+      from: Text = if each.from == "s" { "spine {hub}" } else { each.from }
+      network.links.push(link(from, each.to, q))
+    }
+
+    network.chosen.push("town {town} t")
+  }
+
+  options = Options { orders: 100, seed, max_cuts: 1 }
+  result = estimate(network.links, network.chosen, options, network.nodes)
+  expect_right_or_warned(result, towns_part + sites_part)
+}

@@ -151,14 +151,17 @@ pub fn Flow.add_sink(edit self, core: Graph, node: Size) {
 
 // `width` is about how many routes the flow takes through nodes that aren't chosen. A route whose
 // links are usually down counts for less than one. `cut` is the edges of the weakest cut.
-pub data Filled { total: F64, width: F64, cut: List<Size> }
+//
+// `log_cut_count` is the logarithm of about how many ways there are to cut each of those routes
+// once. A route's last link doesn't count, since other sinks can usually stand in for its own.
+pub data Filled { total: F64, width: F64, log_cut_count: F64, cut: List<Size> }
 
 // Sends as much as possible from a node to the sinks. Each route there has to be able to fail.
 pub fn Flow.fill_from(edit self, core: Graph, source: Size) -> Filled {
   proved require @fits(core), source < core.node_count()
   claim @fits(core) and are_below(result.cut, core.edges.size)
 
-  var filled = Filled { total: 0.0, width: 0.0, cut: [] }
+  var filled = Filled { total: 0.0, width: 0.0, log_cut_count: 0.0, cut: [] }
   for bits in hub_bits..=56 {
     invariant @fits(core)
 
@@ -200,6 +203,7 @@ fn Flow.fill_within(
       amount = path.map(arc => @arcs[arc].spare).min() else break
       if path.any(arc => core.is_chosen.get(@arcs[arc].to) != true) {
         filled.width += min(amount, 1.0)
+        filled.log_cut_count += min(amount, 1.0) * F64(path.size - 1).ln()
       }
 
       filled.total += amount

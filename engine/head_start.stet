@@ -35,6 +35,8 @@ pub data Case {
   weakest_rate: F64,
   // The edges of that cut.
   weakest_edges: List<Size>,
+  // About the least that the rate of all of one node's cuts together could be.
+  least_rate: F64,
   // The edges that race, with their rates.
   racing: Map<Size, F64>,
 }
@@ -152,11 +154,13 @@ fn Case.of(
 
   // An edge's load is the largest fraction of a flow that it has carried.
   var loads = Map<Size, F64>(), weakest_rate = F64.infinity(), weakest_edges = List<Size>()
+  var least_rate = F64.infinity()
   for turn in start..end {
     invariant flow.fits(core) and every at, _ in loads { at < core.edges.size }
 
     flow.add_sink(core, lineup[turn - 1])
     filled = flow.fill_from(core, lineup[turn])
+    least_rate = min(least_rate, filled.total - filled.log_cut_count)
     if filled.total < weakest_rate {
       weakest_rate = filled.total
       weakest_edges = filled.cut
@@ -176,7 +180,7 @@ fn Case.of(
   }
 
   for at, edit load in loads { load = min(core.edges[at].rate, load * weakest_rate) }
-  Case { start, end, weakest_rate, weakest_edges, racing: loads }
+  Case { start, end, weakest_rate, weakest_edges, least_rate, racing: loads }
 }
 
 // The total rate of the weakest cut of all.
@@ -205,6 +209,25 @@ pub fn HeadStart.weakest_shares(self) -> List<F64> {
   chances.map(chance => chance / total)
 }
 
+// Fractions that favor the cases that could have the most. Their least rates are far too rough to
+// use for more than their order, so the first gets about 30%, and the first hundred 90%.
+pub fn HeadStart.suspicions(self) -> List<F64> {
+  claim result.size == @cases.size
+
+  turns: List<Size> = List.filled_by(@cases.size, turn => turn)
+  var fractions = List.filled(@cases.size, 0.0)
+  for rank, turn in turns.sorted_by(turn => @cases[turn].least_rate) {
+    fractions[turn] = earliness(F64(rank + 1), F64(rank + 2), F64(@cases.size + 1))
+  }
+
+  fractions
+}
+
+// The fraction from `start` to `end`, of a whole that runs from 1 to `last` and falls off steeply.
+fn earliness(start: F64, end: F64, last: F64) -> F64 {
+  (1.0 / start.sqrt() - 1.0 / end.sqrt()) / (1.0 - 1.0 / last.sqrt())
+}
+
 // The fraction of the orders that each case gets. Half go by its likely share of the odds. A case
 // can have far more to it than that, so the rest go by how many nodes it has, and to all alike.
 pub fn HeadStart.fractions(self, shares: [F64]) -> List<F64> {
@@ -219,8 +242,7 @@ pub fn HeadStart.fractions(self, shares: [F64]) -> List<F64> {
 
     // Round a hub, the odds can be mostly in cuts with many chosen nodes on each side, and those go
     // to the first few cases. So a quarter of the orders go by how early each case comes.
-    earliness = (1.0 / start.sqrt() - 1.0 / end.sqrt()) / (1.0 - 1.0 / F64(@lineup.size).sqrt())
-    0.75 * fraction + 0.25 * earliness
+    0.75 * fraction + 0.25 * earliness(start, end, F64(@lineup.size))
   })
 }
 

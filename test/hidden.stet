@@ -58,11 +58,15 @@ fn check_routes() {
   short = Ladders { count: 8, rungs: 10, failure_probability: 1e-3 }
   alone = Network { links: short.between(["s"], "m"), chosen: ["s", "m"] }
   alone.check("eight ladders", 2.175e-40, [Options {}], most_error: 0.02)
-  route(
+  longer = route(
     short,
     Ladders { count: 1, rails: 14, rungs: 1, failure_probability: 1e-3 },
     Ladders { count: 12, rungs: 100, failure_probability: 1e-3 },
-  ).check("eight ladders, then more", 2.195e-40, ten_seeds() + [Options {}])
+  )
+  longer.check("eight ladders, then more", 2.195e-40, ten_seeds() + [Options {}])
+  backup = Link { from: "s", to: "t", failure_probability: 0.5 }
+  bypassed = Network { ..longer, links: longer.links + [backup] }
+  bypassed.check("the same, with a backup", 0.5 * 2.195e-40, ten_seeds()[..3])
   route(
     Ladders { count: 4, rungs: 100, failure_probability: 3e-4 },
     Ladders { count: 1, rails: 6, rungs: 1, failure_probability: 3e-4 },

@@ -1,6 +1,7 @@
 // Networks in which nearly all of the risk is in very many unlikely cuts, far from the weakest one.
 // Each takes too long for an ordinary test.
 import connected { Link, Node, Options }
+import random
 
 data WrongAnswer { name: Text, seed: Int }
 
@@ -29,6 +30,21 @@ fn Ladders.between(self, starts: [Text], end: Str) -> List<Link> {
   links
 }
 
+// The chance that ladders of two rails are all cut, by following which rails are still fed.
+fn Ladders.chance_apart(self) -> F64 {
+  require @rails == 2
+
+  (down, up) = (@failure_probability, 1.0 - @failure_probability)
+  var both = 1.0, one = 0.0, neither = 0.0
+  for _ in 0..=@rungs {
+    neither += both * down * down + one * down
+    fed = both * 2.0 * up * down + one * up
+    (both, one) = (both * up * up + fed * up, fed * down)
+  }
+
+  neither.powi(@count)
+}
+
 fn route(first: Ladders, second: Ladders, third: Ladders) -> Network {
   links = first.between(["s"], "m") + second.between(["m"], "n") + third.between(["n"], "t")
   Network { links, chosen: ["s", "t"] }
@@ -40,9 +56,7 @@ fn Network.check(self, name: Str, truth: F64, options: [Options], most_error: F6
   for each in options {
     odds = connected.estimate(@links, @chosen, each, @nodes)
     accuracy = "{(odds.probability / truth).to_fixed(3)} of the truth"
-    Console.print(
-      "{name}: {odds.method}, {accuracy}, give or take {odds.relative_error.to_fixed(3)}"
-    )
+    Console.print("{name}: {odds.method}, {accuracy}, give or take {odds.relative_error}")
     if odds.method == :unresolved and most_error is none { continue }
     is_right =
       odds.method == :sampled and odds.probability.is_near(truth, 4.0 * odds.standard_error)
@@ -66,12 +80,34 @@ fn check_routes() {
   longer.check("eight ladders, then more", 2.195e-40, ten_seeds() + [Options {}])
   backup = Link { from: "s", to: "t", failure_probability: 0.5 }
   bypassed = Network { ..longer, links: longer.links + [backup] }
-  bypassed.check("the same, with a backup", 0.5 * 2.195e-40, ten_seeds()[..3])
+  bypassed.check("the same, with a backup", 0.5 * 2.195e-40, ten_seeds()[..1])
   route(
     Ladders { count: 4, rungs: 100, failure_probability: 3e-4 },
     Ladders { count: 1, rails: 6, rungs: 1, failure_probability: 3e-4 },
     Ladders { count: 20, rungs: 30, failure_probability: 0.03 },
   ).check("four ladders, then more", 8.30e-21, ten_seeds())
+}
+
+// Three stretches in any order, with a link round them all. One has most of the risk, one has the
+// weakest cut, and one is the slowest to be joined in a plain order.
+fn check_any_bypassed_route(seed: Int) {
+  var rng = random.new(seed)
+  q = [3e-3, 1e-3][rng.below(2)]
+  count = rng.between(4, 7)
+  rungs = (F64(rng.between(10, 100)) / (q * q)).pow(1.0 / F64(count)).to_int_clamped(1, 100)
+  risky = Ladders { count, rungs, failure_probability: q }
+  weakest = Ladders { count: 1, rails: 2 * count - 2, rungs: 1, failure_probability: q }
+  var slow = Ladders { count: 1, rungs: rng.between(15, 30), failure_probability: 0.01 }
+  while slow.chance_apart() > 1e-3 * risky.chance_apart() { slow.count += 1 }
+
+  var stretches = [risky, weakest, slow]
+  rng.shuffle(edit stretches)
+  var network = route(stretches[0], stretches[1], stretches[2])
+  backup = Link { from: "s", to: "t", failure_probability: [0.5, 1e-6][rng.below(2)] }
+  network.links.push(backup)
+  truth = risky.chance_apart() + 2.0 * q.powi(weakest.rails) + slow.chance_apart()
+  options = Options { orders: 500, seed }
+  network.check("route {seed}, with a backup", backup.failure_probability * truth, [options])
 }
 
 // Chosen sites that each have a link to every hub, and a chosen town behind ladders from the hubs.
@@ -103,6 +139,8 @@ fn check_towns() {
 }
 
 fn main() {
+  for seed in 0..10 { check_any_bypassed_route(seed) }
+
   check_routes()
   check_towns()
 }

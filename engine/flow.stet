@@ -13,6 +13,9 @@ import ./graph { Edge, Graph, are_below }
 // A hub has more than 2^5 links. A search starts by trying that many, and doubles it as it needs.
 const hub_bits = 5
 
+// A leg of a route ends at a node with this many links, which is more than in a ladder or a grid.
+const least_links_after_leg = 5
+
 // `edge` is the one whose rate is its capacity. If that's a link with two pipes, `twin` is the
 // other one.
 data Pipe { edge: Size, is_one_way: Bool, twin: Size? = none }
@@ -154,14 +157,29 @@ pub fn Flow.add_sink(edit self, core: Graph, node: Size) {
 //
 // `log_cut_count` is the logarithm of about how many ways there are to cut each of those routes
 // once. A route's last link doesn't count, since other sinks can usually stand in for its own.
-pub data Filled { total: F64, width: F64, log_cut_count: F64, cut: List<Size> }
+//
+// `legs` are those of the last route that's usually up, which is about the longest.
+pub data Filled {
+  total: F64 = 0.0,
+  width: F64 = 0.0,
+  log_cut_count: F64 = 0.0,
+  cut: List<Size> = [],
+  legs: List<Leg> = [],
+}
+
+pub data Leg { from: Size, to: Size, length: Size }
+
+pub spec fn are_within(legs: [Leg], core: Graph) -> Bool {
+  every leg in legs { leg.from < core.node_count() and leg.to < core.node_count() }
+}
 
 // Sends as much as possible from a node to the sinks. Each route there has to be able to fail.
 pub fn Flow.fill_from(edit self, core: Graph, source: Size) -> Filled {
-  proved require @fits(core), source < core.node_count()
+  proved require @fits(core), core.is_valid(), source < core.node_count()
   claim @fits(core) and are_below(result.cut, core.edges.size)
+  claim are_within(result.legs, core)
 
-  var filled = Filled { total: 0.0, width: 0.0, log_cut_count: 0.0, cut: [] }
+  var filled = Filled {}
   for bits in hub_bits..=56 {
     invariant @fits(core)
 
@@ -185,8 +203,10 @@ fn Flow.fill_within(
   breadth: Size,
   edit filled: Filled,
 ) -> List<Size> {
-  proved require @fits(core), source < core.node_count(), breadth > 0
+  proved require @fits(core), core.is_valid(), source < core.node_count(), breadth > 0
+  proved require are_within(filled.legs, core)
   claim @fits(core) and are_below(result, @is_sink.size)
+  claim are_within(filled.legs, core)
 
   // The shortest paths are longer in each round than in the one before.
   for _ in 0..=@is_sink.size {
@@ -206,6 +226,7 @@ fn Flow.fill_within(
         filled.log_cut_count += min(amount, 1.0) * F64(path.size - 1).ln()
       }
 
+      if amount >= 1.0 { filled.legs = @legs_of(core, source, path) }
       filled.total += amount
       @send(core, path, amount)
     }
@@ -214,6 +235,30 @@ fn Flow.fill_within(
   }
 
   broken(:flow_fills)
+}
+
+fn Flow.legs_of(self, core: Graph, source: Size, path: [Size]) -> List<Leg> {
+  proved require @fits(core),
+    core.is_valid(),
+    source < core.node_count(),
+    are_below(path, @arcs.size)
+  claim are_within(result, core)
+
+  var legs = List<Leg>(), from = source, length: Size = 0
+  for turn, arc in path {
+    invariant are_within(legs, core) and from < core.node_count() and length <= turn
+
+    length += 1
+    end = @arcs[arc].to
+    if @arcs_from[end].all.size < least_links_after_leg and turn < path.size - 1 { continue }
+
+    // The way to a node's exit is that node's own edge.
+    to = if end < core.node_count() { end } else { core.edges[@pipes[arc / 2].edge].from }
+    if to != from { legs.push(Leg { from, to, length }) }
+    (from, length) = (to, 0)
+  }
+
+  legs
 }
 
 fn Flow.unmark(edit self, nodes: [Size]) {

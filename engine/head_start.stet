@@ -16,13 +16,19 @@
 // that its rivals' links are mostly up already. The other nodes share one case, unless they
 // crowd a hub that can fail (survey.stet).
 import random
-import ./flow { Flow }
+import ./flow { Flow, Leg, are_within }
 import ./graph { Edge, Graph, are_below }
 import ./groups { Role }
 import ./joining
 import ./junctions
 import ./rates
 import ./survey { Survey }
+
+// A shorter leg has few places to be cut, and is soon repaired.
+const shortest_long_leg = 5
+
+// Each of them makes a blend slower.
+const most_raced_legs = 3
 
 pub data Split { racing_rate: F64, chance_up_early: F64 }
 
@@ -37,6 +43,8 @@ pub data Case {
   weakest_edges: List<Size>,
   // About the least that the rate of all of one node's cuts together could be.
   least_rate: F64,
+  // The legs of one of that node's routes.
+  legs: List<Leg>,
   // The edges that race, with their rates.
   racing: Map<Size, F64>,
 }
@@ -59,7 +67,9 @@ pub spec fn HeadStart.fits(self, core: Graph) -> Bool {
 pub spec fn Case.is_within(self, lineup: [Size]) -> Bool { @start > 0 and @end <= lineup.size }
 
 pub spec fn Case.fits(self, core: Graph) -> Bool {
-  are_below(@weakest_edges, core.edges.size) and every at, _ in @racing { at < core.edges.size }
+  are_below(@weakest_edges, core.edges.size)
+    and are_within(@legs, core)
+    and every at, _ in @racing { at < core.edges.size }
 }
 
 pub fn HeadStart.of(core: Graph, edit rng: random.Rng) -> HeadStart {
@@ -132,6 +142,44 @@ pub fn HeadStart.favoring_wide_cuts(self, core: Graph) -> HeadStart {
   HeadStart { ..self, cases }
 }
 
+// Other head starts for just one of the cases.
+pub data ByLeg { turn: Size, cases: List<Case> }
+
+// Stretches in a row have no junction if a link goes round them, or if they meet at several nodes.
+// A flow can then leave part of one out of the race, and plain orders can always leave another one
+// last. So for the case that could have the most, this takes flows as if a sturdy link went round
+// all but one leg of a route. Each then fills just one stretch.
+pub fn HeadStart.by_leg(self, core: Graph) -> ByLeg? {
+  proved require core.is_valid(), @fits(core)
+  claim if result is some(found) {
+    every case in found.cases { case.fits(core) }
+  }
+
+  turn = try @cases.find_min_by(case => case.least_rate)
+  case = @cases[turn]
+
+  // It takes two long legs for one to be hidden.
+  long = case.legs.filter(leg => leg.length >= shortest_long_leg).sorted_by(leg => -leg.length)
+  if long.size < 2 { return none }
+
+  var cases = List<Case>()
+  for own in long.first_items(most_raced_legs) {
+    var sturdy = copy core
+    for Leg { from, to, .. } in case.legs.filter(leg => leg != own) {
+      sturdy.edges.push(Edge { from, to, rate: 1000.0 * case.weakest_rate })
+    }
+
+    var flow = Flow.new(sturdy), survey = Survey.new()
+    for node in @lineup[..case.start] { flow.add_sink(sturdy, node) }
+
+    var racing = Case.of(sturdy, @lineup, case.start, case.end, edit flow, edit survey).racing
+    racing.retain((at, _) => at < core.edges.size)
+    cases.push(Case { ..case, racing })
+  }
+
+  ByLeg { turn, cases }
+}
+
 // This takes about 3 off a large rate, which allows for some twenty places to cut each route.
 fn kept_fraction(rate: F64) -> F64 {
   if rate == F64.infinity() { 1.0 } else { rate / (rate + 3.0) }
@@ -147,6 +195,7 @@ fn Case.of(
   edit survey: Survey,
 ) -> Case {
   proved require flow.fits(core),
+    core.is_valid(),
     are_below(lineup, core.node_count()),
     start > 0,
     end <= lineup.size
@@ -154,13 +203,17 @@ fn Case.of(
 
   // An edge's load is the largest fraction of a flow that it has carried.
   var loads = Map<Size, F64>(), weakest_rate = F64.infinity(), weakest_edges = List<Size>()
-  var least_rate = F64.infinity()
+  var least_rate = F64.infinity(), legs = List<Leg>()
   for turn in start..end {
     invariant flow.fits(core) and every at, _ in loads { at < core.edges.size }
 
     flow.add_sink(core, lineup[turn - 1])
     filled = flow.fill_from(core, lineup[turn])
-    least_rate = min(least_rate, filled.total - filled.log_cut_count)
+    if filled.total - filled.log_cut_count < least_rate {
+      least_rate = filled.total - filled.log_cut_count
+      legs = filled.legs
+    }
+
     if filled.total < weakest_rate {
       weakest_rate = filled.total
       weakest_edges = filled.cut
@@ -180,7 +233,7 @@ fn Case.of(
   }
 
   for at, edit load in loads { load = min(core.edges[at].rate, load * weakest_rate) }
-  Case { start, end, weakest_rate, weakest_edges, least_rate, racing: loads }
+  Case { start, end, weakest_rate, weakest_edges, least_rate, legs, racing: loads }
 }
 
 // The total rate of the weakest cut of all.

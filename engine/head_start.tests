@@ -1,4 +1,5 @@
 import ../tests/model { Network, is_close }
+import ./routes { Link }
 
 // Leaves that share enough spines to be cases of their own, among chosen nodes that aren't.
 fn mixed_network(seed: u32) -> Network {
@@ -78,6 +79,31 @@ test "the cases cover the lineup once, and each gets some of the orders" (seed: 
   expect start.lineup.sorted() == List.filled_by(covered, node => node)
   fractions = start.fractions(start.weakest_shares())
   expect is_close(fractions.sum(), 1.0) and fractions.all(each => each > 0.04)
+}
+
+test "each long leg of a route gets a race of its own, with every rail of its stretch in it" {
+  // Three ladders and then four, with a link round them all.
+  var links: List<Link> = [model.link("s", "t", 0.5)]
+  for (from, to, count) in [("s", "m", 3), ("m", "t", 4)] {
+    for ladder in 0..count {
+      for each in model.strip(2, 8, 0.01, 0.01).links {
+        ends = [each.from, each.to].map(name => if name == "s" {
+          "{from}"
+        } else if name == "t" {
+          "{to}"
+        } else {
+          "{to}{ladder} {name}"
+        })
+
+        links.push(model.link(ends[0], ends[1], 0.01))
+      }
+    }
+  }
+
+  core = Graph.of(links, ["s", "t"])
+  var rng = random.new(each(0..4))
+  by_leg = HeadStart.of(core, edit rng).by_leg(core) else panic("there are two long legs")
+  expect by_leg.cases.map(case => case.racing.size).sorted() == [1 + 3 * 2 * 9, 1 + 4 * 2 * 9]
 }
 
 test "orders are shared out in full, and fairly on average even where there are too few" {

@@ -4,11 +4,12 @@
 // and makes up for that with a huge number when it does. The main one suits the weakest cuts, and
 // can miss a great many stronger ones that matter more together. So a few orders with other head
 // starts look for such outages. If they find any that may matter, all the head starts are blended.
+// A long route with several legs then gets one more look, with a head start for each leg.
 import random
 import ./cuts { Ranking }
 import ./graph { Graph }
 import ./groups { Role }
-import ./head_start { HeadStart, Split }
+import ./head_start { ByLeg, HeadStart, Split }
 import ./logs { log_average }
 import ./orders { Draw, Outage }
 import ./scouts
@@ -38,23 +39,29 @@ pub fn sample_core(
   wide = if main.has_wide_flow { some(main.favoring_wide_cuts(simple.core)) } else { none }
   var scout_rng = random.stream(seed, 1)
   fractions = scouts.fractions(simple.core, main, order_count, edit scout_rng)
-  starts = Starts { main, wide, fractions }
+  starts = Starts { by_leg: main.by_leg(simple.core), main, wide, fractions }
   var found = starts.draw(simple, :main, order_count, edit rng, edit ranking).summary(log_floor)
 
-  // The main run hardly ever meets an outage whose number would move its answer by a whole error.
-  // Numbers that are near the mean are within its reach, however small the error is.
-  log_error = found.log_mean + found.log_relative_error
-  log_reach = max(log_error + F64(order_count).ln(), found.log_mean + 10.0.ln())
+  var drawn: Tier = :main
+  for tier in [Tier.broad, :by_leg] {
+    if tier == :by_leg and starts.by_leg is none { break }
 
-  // Each of a probe's orders has a fair chance of showing what its case has missed.
-  probe_count = (12 + 4 * starts.main.cases.size).clamp(2, max(order_count / 10, 2))
-  probe = starts.draw(simple, :probe(log_reach), probe_count, edit rng, edit ranking)
-  has_missed_some = probe.log_mean() > log_error + least_suspicious.ln()
-  if has_missed_some {
-    found = starts.draw(simple, :blend, order_count, edit rng, edit ranking).summary(log_floor)
+    // The run so far hardly ever meets an outage whose number would move its answer by a whole
+    // error. Numbers that are near the mean are within its reach, however small the error is.
+    log_error = found.log_mean + found.log_relative_error
+    log_reach = max(log_error + F64(order_count).ln(), found.log_mean + 10.0.ln())
+
+    // Each of a probe's orders has a fair chance of showing what its case has missed.
+    probe_count = (12 + 4 * starts.main.cases.size).clamp(2, max(order_count / 10, 2))
+    run: Run = :probe(Probe { tier, drawn, log_reach })
+    probe = starts.draw(simple, run, probe_count, edit rng, edit ranking)
+    if probe.log_mean() > log_error + least_suspicious.ln() {
+      blend = starts.draw(simple, :blend(tier), order_count, edit rng, edit ranking)
+      (found, drawn) = (blend.summary(log_floor), tier)
+    }
   }
 
-  if not (starts.main.has_wide_flow or has_missed_some) { return found }
+  if not starts.main.has_wide_flow and drawn == :main { return found }
 
   // No way to put the nodes on two sides is likelier to be cut than the weakest. A node that can
   // fail has a third place to be, which is in the cut.
@@ -65,11 +72,23 @@ pub fn sample_core(
 
 // Head starts for the same cases. Having none at all is always another choice. `fractions` is
 // how the orders are shared among the cases.
-data Starts { main: HeadStart, wide: HeadStart?, fractions: List<F64> }
+data Starts { main: HeadStart, wide: HeadStart?, by_leg: ByLeg?, fractions: List<F64> }
 
-// `:probe(log_reach)` uses the other head starts, and only counts the outages to which the main one
-// would give a number above exp(log_reach).
-type Run = main | probe(F64) | blend
+spec fn Starts.has_legs_that_fit(self, core: Graph) -> Bool {
+  if @by_leg is some(by_leg) {
+    every case in by_leg.cases { case.fits(core) }
+  }
+}
+
+// Each tier adds head starts to those before it. `broad` adds having none, and the one for wide
+// cuts.
+type Tier = main | broad | by_leg
+
+type Run = main | probe(Probe) | blend(Tier)
+
+// A probe uses the head starts that its tier adds. It only counts the outages to which all of those
+// in the `drawn` tier would give a number above exp(log_reach).
+data Probe { tier: Tier, drawn: Tier, log_reach: F64 }
 
 // The numbers in the tally are weighted, so that their mean estimates the total of all the cases.
 fn Starts.draw(
@@ -81,7 +100,7 @@ fn Starts.draw(
   edit ranking: Ranking,
 ) -> Tally {
   proved require simple.is_valid(), @main.fits(simple.core), @main.cases.size > 0, order_count >= 0
-  proved require @fractions.size == @main.cases.size
+  proved require @fractions.size == @main.cases.size, @has_legs_that_fit(simple.core)
   proved require if @wide is some(wide) {
     wide.fits(simple.core) and wide.cases.size == @main.cases.size
   }
@@ -105,10 +124,9 @@ fn Starts.draw(
     for done in 0..count {
       invariant ranking.is_valid() and tally.count == counts[..turn].sum() + done
 
-      own = match run {
-        :main => 0
-        :probe(_) => rng.between(1, course.choices.size - 1)
-        :blend => rng.below(course.choices.size)
+      own = course.pick(run, edit rng) else {
+        tally.add(-F64.infinity())
+        continue
       }
 
       order = orders.draw(core, course.roles, course.choices[own], edit rng) else {
@@ -119,8 +137,9 @@ fn Starts.draw(
       ranking.offer(simple, order.cut)
       number = match run {
         :main => Number { log_value: order.log_chance(edit rng) }
-        :probe(log_reach) => course.probe(core, own, order, log_reach - log_weight, edit rng)
-        :blend => course.blend(core, own, order, log_floor, edit rng)
+        :probe(probe) =>
+          course.probe(core, own, order, probe.drawn, probe.log_reach - log_weight, edit rng)
+        :blend(tier) => course.blend(core, own, order, tier, log_floor, edit rng)
       }
 
       tally.add(number.log_value + log_weight, number.log_twin + log_weight)
@@ -136,23 +155,59 @@ data Number { log_value: F64, log_twin: F64 = -F64.infinity() }
 const nothing = Number { log_value: -F64.infinity() }
 
 // What one case's orders need. `choices` has the splits of each head start, the main one's first.
-data Course { roles: List<Role>, choices: List<List<Split>> }
+data Course { roles: List<Role>, choices: List<List<Split>>, broad_count: Size }
 
 spec fn Course.fits(self, core: Graph) -> Bool {
   core.is_valid()
     and @roles.size == core.node_count()
+    and 2 <= @broad_count <= @choices.size
     and every splits in @choices { splits.size == core.edges.size }
 }
 
 fn Starts.course(self, core: Graph, turn: Size) -> Course {
-  proved require core.is_valid(), @main.fits(core), turn < @main.cases.size
+  proved require core.is_valid(),
+    @main.fits(core),
+    turn < @main.cases.size,
+    @has_legs_that_fit(core)
   proved require if @wide is some(wide) { wide.fits(core) and turn < wide.cases.size }
-  claim result.fits(core) and result.choices.size >= 2
+  claim result.fits(core)
 
   case = @main.cases[turn]
   var choices: List<List<Split>> = [case.splits(core), head_start.plain_splits(core)]
   if @wide is some(wide) { choices.push(wide.cases[turn].splits(core)) }
-  Course { roles: @main.roles(core, case), choices }
+  broad_count = choices.size
+  if @by_leg is some(by_leg) and by_leg.turn == turn {
+    choices.append(by_leg.cases.map(each => each.splits(core)))
+  }
+
+  Course { roles: @main.roles(core, case), choices, broad_count }
+}
+
+// How many of the choices are in a tier.
+fn Course.count_in(self, tier: Tier) -> Size {
+  match tier {
+    :main => 1
+    :broad => @broad_count
+    :by_leg => @choices.size
+  }
+}
+
+// The head start for an order. There's none to probe with, if the tier adds none for this case.
+fn Course.pick(self, run: Run, edit rng: random.Rng) -> Size? {
+  proved require 2 <= @broad_count <= @choices.size
+  claim if result is some(own) {
+    own < @choices.size and if run is :blend(tier) { own < @count_in(tier) }
+  }
+
+  match run {
+    :main => 0
+    :probe(probe) => {
+      first = @count_in(if probe.tier == :by_leg { :broad } else { :main })
+      last = @count_in(probe.tier) - 1
+      if first <= last { rng.between(first, last) } else { none }
+    }
+    :blend(tier) => rng.below(@count_in(tier))
+  }
 }
 
 // The logarithm of about the number that an order with this head start might give to an outage.
@@ -174,13 +229,16 @@ fn Course.probe(
   core: Graph,
   own: Size,
   order: Draw,
+  drawn: Tier,
   log_reach: F64,
   edit rng: random.Rng,
 ) -> Number {
   proved require @fits(core), own < @choices.size, order.fits(core)
 
   outage = order.outage(core, @choices[own], edit rng, is_rough: true) else return nothing
-  if @log_number_for(core, 0, outage, edit rng) <= log_reach { return nothing }
+  for choice in 0..@count_in(drawn) {
+    if @log_number_for(core, choice, outage, edit rng) <= log_reach { return nothing }
+  }
 
   // Where cuts are wide, most orders give far less than the mean, and those that lead to a given
   // outage give more. The probe errs on the high side, since a false alarm only costs time.
@@ -195,16 +253,17 @@ fn Course.blend(
   core: Graph,
   own: Size,
   order: Draw,
+  tier: Tier,
   log_floor: F64,
   edit rng: random.Rng,
 ) -> Number {
-  proved require @fits(core), own < @choices.size, order.fits(core)
+  proved require @fits(core), own < @count_in(tier), order.fits(core)
 
   outage = order.outage(core, @choices[own], edit rng) else return nothing
 
   // A number that's below the odds does no harm, so all of those are as good as each other.
   var log_often = List<F64>()
-  for choice in 0..@choices.size {
+  for choice in 0..@count_in(tier) {
     log_often.push(-max(@log_number_for(core, choice, outage, edit rng), log_floor))
   }
 

@@ -9,8 +9,14 @@ fn expect_blend_agrees(network: Network, truth: F64, order_count: Int, seed: Int
   var rng = random.new(seed), ranking = Ranking.new(simple, 0)
   main = HeadStart.of(simple.core, edit rng)
   fractions = main.fractions(main.weakest_shares())
-  starts = Starts { main, wide: main.favoring_wide_cuts(simple.core), fractions }
-  tally = starts.draw(simple, :blend, order_count, edit rng, edit ranking)
+  starts = Starts {
+    main,
+    wide: main.favoring_wide_cuts(simple.core),
+    by_leg: main.by_leg(simple.core),
+    fractions,
+  }
+
+  tally = starts.draw(simple, :blend(:by_leg), order_count, edit rng, edit ranking)
   summary = tally.summary(log_floor: -main.weakest_rate())
   error = summary.log_relative_error.exp()
   expect error < 0.15 and (truth / summary.log_mean.exp()).is_near(1.0, 5.0 * error)

@@ -170,7 +170,9 @@ pub fn HeadStart.by_leg(self, core: Graph) -> ByLeg? {
     }
 
     var flow = Flow.new(sturdy), survey = Survey.new()
-    for node in @lineup[..case.start] { flow.add_sink(sturdy, node) }
+    for place, node in @lineup {
+      if place < case.start { flow.add_sink(sturdy, node) }
+    }
 
     var racing = Case.of(sturdy, @lineup, case.start, case.end, edit flow, edit survey).racing
     racing.retain((at, _) => at < core.edges.size)

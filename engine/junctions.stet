@@ -18,11 +18,14 @@ pub fn taken_apart(graph: Graph) -> Graph? {
   var is_chosen = copy graph.is_chosen
   for node in junctions { is_chosen[node] = true }
 
-  edges = graph.edges.map(edge => Edge {
-    from: if starts[edge.to] == edge.from { root } else { edge.from },
-    to: if starts[edge.from] == edge.to { root } else { edge.to },
-    rate: edge.rate,
-  })
+  var edges = List<Edge>()
+  for Edge { from, to, rate } in graph.edges {
+    edges.push(Edge {
+      from: if starts[to] == from { root } else { from },
+      to: if starts[from] == to { root } else { to },
+      rate,
+    })
+  }
 
   Graph { is_chosen, edges }
 }
@@ -103,6 +106,7 @@ fn Tree.of(graph: Graph, root: Size) -> Tree {
 
   var path: List<Size> = [root]
   while path.last() is some(node) {
+    invariant every each in neighbors { are_below(each, graph.node_count()) }
     decreases 2 * neighbors.sum(each => each.size) + path.size
 
     next = neighbors[node].pop() else {

@@ -103,7 +103,10 @@ fn Simplified.followed_by(take self, next: Simplified) -> Simplified {
 
   // Where each of its parts is among these.
   var places = List<Size>()
-  for Part { shape, rate } in next.parts {
+  for done, Part { shape, rate } in next.parts {
+    invariant @is_valid() and @edge_count == old @edge_count and @core_parts == old @core_parts
+    invariant places.size == done and are_below(places, @parts.size)
+
     match shape {
       :edge(at) => {
         places.push(@core_parts[at])

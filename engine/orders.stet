@@ -195,8 +195,7 @@ fn run_race(take repairs: List<Repair>, edit order: Joining) -> Race? {
     are_below(race.enders, order.edge_count()) and race.stages.size == race.enders.size + 1
   }
 
-  // No time is negative, so their bits are in the same order.
-  repairs.sort_by_int(repair => Int.wrap(repair.time.bits()))
+  repairs.sort_by(repair => repair.time)
   var enders = List<Size>()
   for turn, Repair { at, edge, .. } in repairs {
     if repairs.get(turn + lookahead) is some(soon) {

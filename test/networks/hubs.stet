@@ -1,0 +1,82 @@
+// Networks with very many sites round a few hubs, and ways to time them.
+import connected { Estimate, Link, Node, Options }
+
+pub data WrongAnswer { name: Text }
+pub data TooSlow { name: Text, growth: F64 }
+
+pub data Network { links: List<Link> = [], chosen: List<Text> = [], nodes: List<Node> = [] }
+
+pub const q = 1e-4
+
+pub fn Network.link(edit self, from: Str, to: Str, failure_probability: F64 = q) {
+  @links.push(Link { from, to, failure_probability })
+}
+
+// The same network, in which every node that isn't chosen can fail.
+pub fn Network.with_failing_nodes(take self) -> Network {
+  names = Set.of(@links.flat_map(link => [link.from, link.to])).difference(Set.of(@chosen))
+  Network { ..self, nodes: names.keys().map(name => Node { name, failure_probability: q }) }
+}
+
+// Each site has two switches, and each switch has a link to one of two hubs.
+pub fn sites(count: Int) -> Network {
+  var network = Network {}
+  for at in 0..count {
+    network.link("h0", "a{at}")
+    network.link("h1", "b{at}")
+    network.link("a{at}", "b{at}")
+    network.link("a{at}", "s{at}")
+    network.link("b{at}", "s{at}")
+    network.chosen.push("s{at}")
+  }
+
+  network
+}
+
+// Each pod has two racks under two switches, and each switch has a link to both hubs.
+pub fn pods(count: Int) -> Network {
+  var network = Network {}
+  for at in 0..count {
+    ends: List<Text> = ["left {at}", "right {at}", "h0", "h1"]
+    for switch in ["a", "b"] {
+      for end in ends { network.link("{switch}{at}", end) }
+    }
+
+    network.chosen.extend(ends[..2])
+  }
+
+  network
+}
+
+pub data Timed { odds: Estimate, seconds: F64 }
+
+pub fn Network.timed(self, orders: connected.OrderCount, seed: Int) -> Timed {
+  start = Clock.monotonic()
+  odds = connected.estimate(@links, @chosen, Options { orders, seed }, @nodes)
+  Timed { odds, seconds: (Clock.monotonic() - start).float_seconds() }
+}
+
+// Returns both answers. A blend, or other work on the machine, can slow any one call. So there are
+// a few tries, with different seeds.
+pub fn check_growth(
+  name: Str,
+  small: Network,
+  large: Network,
+  orders: connected.OrderCount,
+  most: F64,
+) -> List<Estimate> {
+  var growth = 0.0
+  for seed in 0..4 {
+    (first, second) = (small.timed(orders, seed), large.timed(orders, seed))
+    growth = second.seconds / first.seconds
+    Console.print("{name}: {first.seconds.to_fixed(2)} s, then {second.seconds.to_fixed(2)} s")
+    if growth <= most { return [first.odds, second.odds] }
+  }
+
+  fail TooSlow { name, growth }
+}
+
+pub fn check_odds(name: Str, odds: Estimate, truth: F64, may_warn: Bool = false) {
+  is_right = odds.method == :sampled and odds.probability.is_near(truth, 4.0 * odds.standard_error)
+  if not (is_right or (may_warn and odds.method == :unresolved)) { fail WrongAnswer { name } }
+}

@@ -42,6 +42,8 @@ pub fn sample_core(
   starts = Starts { by_leg: main.by_leg(simple.core), main, wide, fractions }
   var found = starts.draw(simple, :main, order_count, edit rng, edit ranking).summary(log_floor)
 
+  // Stretches that hardly matter can take half of the orders, which doubles the other's numbers.
+  near_factor = if starts.main.has_junction { 20.0 } else { 10.0 }
   var drawn: Tier = :main
   for tier in [Tier.broad, :by_leg] {
     if tier == :by_leg and starts.by_leg is none { break }
@@ -49,7 +51,7 @@ pub fn sample_core(
     // The run so far hardly ever meets an outage whose number would move its answer by a whole
     // error. Numbers that are near the mean are within its reach, however small the error is.
     log_error = found.log_mean + found.log_relative_error
-    log_reach = max(log_error + F64(order_count).ln(), found.log_mean + 10.0.ln())
+    log_reach = max(log_error + F64(order_count).ln(), found.log_mean + near_factor.ln())
 
     // Each of a probe's orders has a fair chance of showing what its case has missed.
     probe_count = (12 + 4 * starts.main.cases.size).clamp(2, max(order_count / 10, 2))

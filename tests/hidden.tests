@@ -179,15 +179,19 @@ test "a stretch that hardly matters doesn't widen a route's error, which still c
 test "the odds count every chosen node, however many others there are" (seed: u32) {
   set_time_limit(120s)
   var rng = random.new(seed)
-  (hubs, hub_factor) = [(2, 0.01), (3, 0.01), (7, 0.0)][rng.below(3)]
+  (hubs, hub_factor) = [(2, 0.01), (3, 0.01), (7, 0.0), (2, 1.0), (2, 3.0)][rng.below(5)]
   q = [1e-2, 1e-3][rng.below(2)]
   ladder = Region.of(model.strip(2, rng.between(10, 25), q, q))
-  (ladders, towns) = (rng.between(2, 5), rng.between(1, 3))
+  (ladders, towns) = (rng.between(2, 8), rng.between(1, 3))
   towns_part = F64(towns) * ladder.chance_apart.powi(ladders)
 
   sites = rng.between(150, 300)
   sites_part = towns_part * [1e-3, 0.1, 1.0][rng.below(3)]
-  link_down = (sites_part / F64(sites)).pow(1.0 / F64(hubs)) / (1.0 + hub_factor)
+
+  // A site loses each hub by its link or by the hub itself, but losing all the hubs only counts
+  // once.
+  ways = F64(sites) * (1.0 + hub_factor).powi(hubs) - F64(sites - 1) * hub_factor.powi(hubs)
+  link_down = (sites_part / ways).pow(1.0 / F64(hubs))
   var network = model.fabric(sites, hubs, link_down).with_others_at(hub_factor * link_down)
   rails = ladder.side_by_side(ladders)
   for town in 0..towns {

@@ -292,16 +292,45 @@ fn Flow.send(edit self, core: Graph, path: [Size], amount: F64) {
   claim @fits(core)
 
   for arc in path {
-    pipe = arc / 2
-    if @pipes[pipe].is_one_way {
-      if not @used_pipes.has(pipe) { @arcs_from[@arcs[arc].to].all.push(arc ^ 1) }
-      @used_pipes.add(pipe)
-    } else if @arcs[arc].spare == @arcs[arc ^ 1].spare {
-      @used_pipes.add(pipe)  // Its two arcs are alike until it's used.
-    }
-
+    @note_use(core, arc)
     @arcs[arc].spare -= amount
     @arcs[arc ^ 1].spare += amount
+  }
+}
+
+inline fn Flow.note_use(edit self, core: Graph, arc: Size) {
+  proved require @fits(core), arc < @arcs.size
+  claim @fits(core) and @arcs.size == old @arcs.size
+
+  pipe = arc / 2
+  if @pipes[pipe].is_one_way {
+    if not @used_pipes.has(pipe) { @arcs_from[@arcs[arc].to].all.push(arc ^ 1) }
+    @used_pipes.add(pipe)
+  } else if @arcs[arc].spare == @arcs[arc ^ 1].spare {
+    @used_pipes.add(pipe)  // Its two arcs are alike until it's used.
+  }
+}
+
+// Whether an edge is a hub that can fail.
+pub fn Flow.is_hub_edge(self, core: Graph, at: Size) -> Bool {
+  proved require @fits(core), core.is_valid(), at < core.edges.size
+
+  core.edges[at].is_node() and @is_hub[core.edges[at].from]
+}
+
+// Multiplies the capacity of any hubs among these edges, until the next flow is drained.
+pub fn Flow.strengthen_hubs(edit self, core: Graph, edges: [Size], factor: F64) {
+  proved require @fits(core), core.is_valid(), are_below(edges, core.edges.size)
+  claim @fits(core)
+
+  for at in edges {
+    invariant @fits(core)
+
+    // The only way on from the entrance of a node that can fail is through it.
+    if @is_hub_edge(core, at) and @arcs_from[core.edges[at].from].all.first() is some(arc) {
+      @note_use(core, arc)
+      @arcs[arc].spare *= factor
+    }
   }
 }
 

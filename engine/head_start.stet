@@ -16,7 +16,7 @@
 // that its rivals' links are mostly up already. The other nodes share one case, unless they
 // crowd a hub that can fail (survey.stet).
 import random
-import ./flow { Flow, Leg, are_within }
+import ./flow { Filled, Flow, Leg, are_within }
 import ./graph { Edge, Graph, are_below }
 import ./groups { Role }
 import ./joining
@@ -29,6 +29,9 @@ const shortest_long_leg = 5
 
 // Each of them makes a blend slower.
 const most_raced_legs = 3
+
+// Routes that are this many times as sturdy as the hubs could only matter if they were very long.
+const hub_factor = 8.0
 
 pub data Split { racing_rate: F64, chance_up_early: F64 }
 
@@ -211,11 +214,6 @@ fn Case.of(
 
     flow.add_sink(core, lineup[turn - 1])
     filled = flow.fill_from(core, lineup[turn])
-    if filled.total - filled.log_cut_count < least_rate {
-      least_rate = filled.total - filled.log_cut_count
-      legs = filled.legs
-    }
-
     if filled.total < weakest_rate {
       weakest_rate = filled.total
       weakest_edges = filled.cut
@@ -231,7 +229,26 @@ fn Case.of(
       load = max(load, carried / filled.total)
     }
 
-    survey.note(lineup[turn], filled, rivals, hubs)
+    // A flow that's stopped by the hubs may have left some long routes empty, so it's taken again.
+    is_stopped_by_hubs = filled.cut.any(at => flow.is_hub_edge(core, at))
+      and filled.legs.any(leg => leg.length >= shortest_long_leg)
+    var own = copy filled
+    if is_stopped_by_hubs {
+      flow.strengthen_hubs(core, hubs, hub_factor)
+      own = flow.fill_from(core, lineup[turn])
+      for (at, carried) in flow.drain(core) {
+        invariant every edge, _ in loads { edge < core.edges.size }
+
+        edit load = loads.get_or_insert(at, 0.0)
+        load = max(load, carried / own.total)
+      }
+    }
+
+    if own.total - own.log_cut_count < least_rate {
+      (least_rate, legs) = (own.total - own.log_cut_count, own.legs)
+    }
+
+    survey.note(lineup[turn], Filled { ..filled, width: own.width }, rivals, hubs)
   }
 
   for at, edit load in loads { load = min(core.edges[at].rate, load * weakest_rate) }

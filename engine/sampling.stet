@@ -37,8 +37,10 @@ pub fn sample_core(
   ranking.offer(simple, main.weakest_cut(simple.core))
   log_floor = -main.weakest_rate()
   wide = if main.has_wide_flow { some(main.favoring_wide_cuts(simple.core)) } else { none }
+
+  // Where the two differ, the head start for wide cuts is the likelier to find a surprise.
   var scout_rng = random.stream(seed, 1)
-  fractions = scouts.fractions(simple.core, main, order_count, edit scout_rng)
+  fractions = scouts.fractions(simple.core, wide else main, order_count, edit scout_rng)
   starts = Starts { by_leg: main.by_leg(simple.core), main, wide, fractions }
   var found = starts.draw(simple, :main, order_count, edit rng, edit ranking).summary(log_floor)
 

@@ -11,7 +11,8 @@ None.
 3. A network that simplifies completely is answered without sampling, whichever of its nodes can
    fail, and simplifying never changes the odds.
 4. The true odds, with my nodes counted, are within a few errors of my answer, however rare failure
-   is, and whether nodes, links or both are to blame.
+   is, and whether nodes, links or both are to blame. If it says `sampled`, that's so however many
+   nodes I choose, and whichever stretch is to blame. README.md says what sampling can still miss.
 5. A failure probability that isn't between zero and one is refused, never guessed at. So is a node
    that's listed twice, or that's neither chosen nor an end of any link.
 6. The same network and seed give me the same answer.
@@ -24,13 +25,17 @@ None.
     same seed, if the later entry of each pair weren't in my list. It refuses nothing new.
 11. With it off, every entry is a link of its own, and the option costs me no time.
 12. A cut names both entries of a pair, and its probability and share count the link once.
+13. On sites and pods round hubs, twice the links take about twice as long.
 
 ## Other rules
 - Pairing compares probabilities as numbers, so 0 and -0 are the same. Two entries from a node to
   itself run the same way, so they aren't a pair.
+- Two entries whose probabilities differ at all are two links, and nothing warns of it but README.md.
 - A cut's share is the fraction of disconnections in which all of its links and nodes are down. Two
   cuts can be down at once, so shares may add up to more than one.
 - The error is one standard error of the sampling, widened as the rules below say.
+- A junction is a node on every route between some two chosen ones. One that can fail is counted
+  exactly, and so is a link that's the only way from one junction to the next.
 - A network that sampling can't handle is `unresolved`. It isn't refused, since its cuts are of use.
 - Only the reported `relative_error` decides between `sampled` and `unresolved`, whether the cause is
   a hard network or too few orders. So if a part that's known exactly dwarfs the uncertain part, the
@@ -55,5 +60,4 @@ None.
 - Where chosen nodes get orders of their own, the orders are shared out evenly, but the error is
   worked out as if that were left to chance. So it can be larger than the answers' real scatter. That
   includes chosen nodes whose routes share a node that can fail. But if the part that's sampled has a
-  junction, which is a node on every route between some two chosen ones, the error only counts the
-  scatter within each share.
+  junction, the error only counts the scatter within each share.

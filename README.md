@@ -137,7 +137,9 @@ you'd get, with the same seed, if the later entry of each pair weren't in your l
    combined (engine/simplify.stet). A node that's chosen is never the middle of a series, so a ring
    with three chosen nodes is sampled. So is a network with a mesh in it that can't matter. A node
    that can fail is counted exactly if it's chosen or the middle of a series. Unless it's chosen,
-   it's never merged with a neighbor.
+   it's never merged with a neighbor. What's left is taken apart at its junctions, which are the nodes
+   on every route between some two chosen ones, so that no stretch can hide another
+   (engine/junctions.stet).
 2. Each remaining link and node is pictured as being repaired at a random time, which is after time 1
    with just its failure probability. For each random order of repairs (engine/orders.stet and
    engine/joining.stet), the chance that the joining finishes after time 1 is computed
@@ -145,19 +147,26 @@ you'd get, with the same seed, if the later entry of each pair weren't in your l
 3. Links and nodes with strength to spare get a head start (engine/head_start.stet), so that flimsy
    parts of the network can't hide a sturdy cut that matters more. A chosen node with many routes
    gets a head start and orders of its own, so that the nodes it shares them with can't hide its cut
-   either. So do chosen nodes that crowd a hub that can fail (engine/survey.stet).
+   either. So do chosen nodes that crowd a hub that can fail (engine/survey.stet). A few orders
+   scout those nodes first, starting with the ones whose routes have the most cuts, and any that
+   turns out to matter gets more of the orders (engine/scouts.stet).
 4. A few more orders, with other head starts or none, look for outages that the first orders would
    hardly ever meet, as in a wide region whose cuts matter only by their number. If they find any
    that may matter, the orders are drawn again with a blend of the head starts (engine/sampling.stet).
+   A long route with no junction then gets one more look, at each of its three longest stretches.
 
 The time is about proportional to links times orders. Between two of its nodes, a grid of 20,000
 links takes 2 to 10 seconds for 10,000 orders, and one of a million links took 30 seconds and 430 MB
-for 1,000. Four things cost more:
+for 1,000. For 100 orders, 15,000 chosen sites behind switches round two hubs take 3 seconds, and
+60,000 take 14. Four things cost more:
 - Nodes that can fail. If all of them can, a grid or a ladder takes about two to four times as long:
   a grid of 70 by 70 takes 1 second between two corners, where its links alone take 0.6. It can be
   ten times or more if they call for a blend. Nodes that are listed at 0 add almost nothing.
 - Wide cuts. The same 20,000 links, joined from side to side, take over a minute.
-- A blend, which takes four to ten times as long.
+- A blend, which takes about five to ten times as long, and up to fifteen where thousands of sites
+  share hubs that can fail. **The seed can decide whether there is one.** 200 leaves on eight failing
+  spines took 2 seconds with 13 seeds of 14, and 15 seconds with the other. Often it makes no
+  difference: 10,000 sites and a town behind four ladders took 19 to 22 seconds with each of 20 seeds.
 - A large `max_cuts`, since each cut is checked against all of the links.
 
 ## What's proved, checked and tested
@@ -188,8 +197,8 @@ That your answer is then the same as without the repeats is only tested.
 
 That a `simplified` answer's odds are right is only tested. The proof leaves out the arithmetic that
 combines probabilities, and the steps before and after those rules: numbering the nodes, setting aside
-the failures of those you chose, merging links that never fail, dropping what can't matter, and
-handing over what's left.
+the failures of those you chose, merging links that never fail, dropping what can't matter, taking
+the network apart at its junctions, and handing over what's left.
 
 **Proved of every call,** if memory doesn't run out: it ends, and it can only panic by failing one
 of the eight checks in engine/checks.stet. The compiler also holds it to using no clock, file or
@@ -210,10 +219,21 @@ error, that series and parallel steps between two chosen nodes simplify complete
 node that never fails changes no odds, and which cuts are listed, with their order, probabilities and
 shares. With failing nodes and without, small networks are compared with trying every outage, middling
 ones with an exact sweep, and wide ones (tests/wide.tests, tests/hidden.tests) and those of up to
-300,000 links (test/large.stet) with known odds.
+300,000 links (the scripts in test/) with known odds. test/growth.stet times networks round hubs at two
+sizes. slow/largest.stet does that with larger ones, and has to be run by hand.
 
 **The truth is meant to be within a few errors of the answer, but that's only tested, and it doesn't
 hold on every network.** Sampling can miss a region with very many cuts that are each unlikely. The
 odds are then too low, with no warning, even in a `sampled` answer. That's likelier with only a few
-hundred orders, but more don't always help. REVIEWS.md has a network of 3,921 links whose odds come
-out 108 times too low, with a reported error of 2% at 10,000 orders and 0.7% at 100,000.
+hundred orders, but more don't always help. Stretches in a row that meet at single nodes, and towns
+among thousands of chosen sites, were right or `unresolved` in all of the last tests. These are still
+known to be missed, both on routes that have no junction:
+- A stretch that isn't one of the three longest, on a route with a backup link round it. One of five
+  stretches gave odds that were 100 times too low, with an error of 16%, for one seed of three at
+  1,000 orders.
+- A stretch that meets the next at two nodes. One of three such stretches was left out for three
+  seeds of six at 1,000 orders, which halved the odds, with errors of 14% to 25%.
+
+Only one chosen node's route gets that closer look, and only the few dozen chosen nodes with the
+longest and most routes are likely to be scouted. So a risky town may also be missed among very many
+safer ones that have longer routes.

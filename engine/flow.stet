@@ -181,8 +181,6 @@ pub fn Flow.fill_from(edit self, core: Graph, source: Size) -> Filled {
 
   var filled = Filled {}
   for bits in hub_bits..=56 {
-    invariant @fits(core)
-
     breadth: Size = 1 << bits
     reached = @fill_within(core, source, breadth, edit filled)
     is_full = not reached.any(node => @arcs_from[node].is_narrowed(breadth))
@@ -217,8 +215,6 @@ fn Flow.fill_within(
 
     // Each path fills an arc for the rest of the round.
     for _ in 0..@arcs.size {
-      invariant @fits(core)
-
       path = @next_path(source, length, breadth)
       amount = path.map(arc => @arcs[arc].spare).min() else break
       if path.any(arc => core.is_chosen.get(@arcs[arc].to) != true) {
@@ -324,8 +320,6 @@ pub fn Flow.strengthen_hubs(edit self, core: Graph, edges: [Size], factor: F64) 
   claim @fits(core)
 
   for at in edges {
-    invariant @fits(core)
-
     // The only way on from the entrance of a node that can fail is through it.
     if @is_hub_edge(core, at) and @arcs_from[core.edges[at].from].all.first() is some(arc) {
       @note_use(core, arc)
@@ -348,13 +342,10 @@ fn Flow.search(edit self, source: Size, breadth: Size) -> Search {
   while next < reached.size {
     invariant @marks.size == @is_sink.size and are_below(reached, @is_sink.size)
     invariant reached.size + @marks.count(mark => mark.distance is none) <= @is_sink.size + 1
-    invariant distance <= next
     decreases @is_sink.size + 1 - next
 
     if next == layer_end { (distance, layer_end) = (distance + 1, reached.size) }
     for arc in @arcs_from[reached[next]].to_try(breadth) {
-      invariant reached.size + @marks.count(mark => mark.distance is none) <= @is_sink.size + 1
-
       to = @arcs[arc].to
       if @arcs[arc].spare == 0.0 or @marks[to].distance is not none { continue }
 

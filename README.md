@@ -163,10 +163,10 @@ for 1,000. For 100 orders, 15,000 chosen sites behind switches round two hubs ta
   a grid of 70 by 70 takes 1 second between two corners, where its links alone take 0.6. It can be
   ten times or more if they call for a blend. Nodes that are listed at 0 add almost nothing.
 - Wide cuts. The same 20,000 links, joined from side to side, take over a minute.
-- A blend, which takes about five to ten times as long, and up to fifteen where thousands of sites
-  share hubs that can fail. **The seed can decide whether there is one.** 200 leaves on eight failing
-  spines took 2 seconds with 13 seeds of 14, and 15 seconds with the other. Often it makes no
-  difference: 10,000 sites and a town behind four ladders took 19 to 22 seconds with each of 20 seeds.
+- A blend, which takes about five to twelve times as long. **The seed can decide whether there is
+  one.** 200 leaves on eight failing spines took 2 seconds with 13 seeds of 14, and 15 seconds with the
+  other. On some networks half of the seeds blend, and on many none do: 10,000 sites and a town behind
+  four ladders took 19 to 22 seconds with each of 20 seeds.
 - A large `max_cuts`, since each cut is checked against all of the links.
 
 ## What's proved, checked and tested
@@ -226,14 +226,16 @@ sizes. slow/largest.stet does that with larger ones, and has to be run by hand.
 hold on every network.** Sampling can miss a region with very many cuts that are each unlikely. The
 odds are then too low, with no warning, even in a `sampled` answer. That's likelier with only a few
 hundred orders, but more don't always help. Stretches in a row that meet at single nodes, and towns
-among thousands of chosen sites, were right or `unresolved` in all of the last tests. These are still
-known to be missed, both on routes that have no junction:
+among thousands of chosen sites, were right or `unresolved` in hundreds of drawn networks. These are
+still known to be missed:
+- One of two towns among 30 chosen sites, with only 200 orders. About one seed in 14 left it out, which
+  halved the odds, with errors of 3% to 16%. With 1,000 orders, none of 25 did.
 - A stretch that isn't one of the three longest, on a route with a backup link round it. One of five
   stretches gave odds that were 100 times too low, with an error of 16%, for one seed of three at
   1,000 orders.
 - A stretch that meets the next at two nodes. One of three such stretches was left out for three
   seeds of six at 1,000 orders, which halved the odds, with errors of 14% to 25%.
 
-Only one chosen node's route gets that closer look, and only the few dozen chosen nodes with the
-longest and most routes are likely to be scouted. So a risky town may also be missed among very many
-safer ones that have longer routes.
+Where there's no junction, only one chosen node's route is looked at stretch by stretch. And only the
+few dozen chosen nodes with the longest and most routes are likely to be scouted. So a risky town may
+also be missed among very many safer ones that have longer routes.

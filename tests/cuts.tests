@@ -71,6 +71,20 @@ test "a chain of chosen nodes is cut by each link alone, and never by two" {
   expect result.method == :simplified and result.cuts.map(cut => cut.links) == [[1], [0]]
 }
 
+test "two cuts can be down at once, so shares can add up to more than one" {
+  result = estimate([link("a", "b", 0.5), link("b", "c", 0.5)], ["a", "c"])
+  expect result.method == :simplified and is_close(result.probability, 0.75)
+  expect result.cuts.map(cut => cut.links).sorted() == [[0], [1]]
+  expect result.cuts.all(cut => is_close(cut.share, 2.0 / 3.0))
+}
+
+test "a link from a node to itself is in no cut, and its node may be listed" {
+  links = [link("a", "b", 0.1), link("a", "a", 1.0), link("x", "x", 0.5)]
+  result = estimate(links, ["a", "b"], nodes: [model.node("x", 0.5)])
+  expect result.method == :simplified and is_close(result.probability, 0.1)
+  expect result.cuts.map(cut => (cut.links, cut.nodes)) == [([0], [])]
+}
+
 test "sampling finds the likeliest cut, and each that's the only cause of a twentieth of failures" (
   seed: u32,
 ) {

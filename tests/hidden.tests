@@ -85,11 +85,27 @@ test "the odds of a wide region and a narrow part add up, whichever is weaker or
   expect result.probability.is_near(whole.chance_apart, 5.0 * result.standard_error)
 }
 
+// The bridge has the weakest cut, and the ladders have 99% of the odds.
+fn three_ladders_and_bridge() -> Region {
+  ladders = Region.of(model.strip(2, 200, 1e-3, 1e-3)).side_by_side(3)
+  ladders.followed_by(Region.of(model.bridge(2.0207e-7)))
+}
+
+test "a hundred orders are enough for three long ladders and a bridge that meet at a junction" {
+  set_time_limit(120s)
+  whole = three_ladders_and_bridge()
+  expect whole.links.size == 1811
+  for seed in 0..40 {
+    result = estimate(whole.links, ["s", "t"], Options { orders: 100, seed })
+    expect result.method == :sampled
+    expect result.probability.is_near(8.248e-12, 4.0 * result.standard_error)
+  }
+}
+
 // These cuts aren't wide, so it's the blend alone that widens the error.
 test "a blend of too few orders gets an error that allows for a long tail" {
   set_time_limit(120s)
-  ladders = Region.of(model.strip(2, 200, 1e-3, 1e-3)).side_by_side(3)
-  whole = ladders.followed_by(Region.of(model.bridge(2.0207e-7))).bypassed()
+  whole = three_ladders_and_bridge().bypassed()
   expect model.is_close(whole.chance_apart, 8.248e-12, 1e-4)
   results = List.filled_by(40, seed => whole.estimate(orders: 100, seed))
   expect results.count(result => result.method == :unresolved) >= 30

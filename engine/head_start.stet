@@ -286,9 +286,14 @@ pub fn HeadStart.weakest_shares(self) -> List<F64> {
 pub fn HeadStart.suspicions(self) -> List<F64> {
   claim result.size == @cases.size
 
-  turns: List<Size> = List.filled_by(@cases.size, turn => turn)
+  // The key is stored beside each turn. To look it up while sorting, the proof would have to assume
+  // that the sort only asks about its own items, which the library doesn't prove.
+  var ranked: List<(Size, F64)> =
+    List.filled_by(@cases.size, turn => (turn, @cases[turn].least_rate))
+  ranked.sort_by(((_, least_rate)) => least_rate)
+
   var fractions = List.filled(@cases.size, 0.0)
-  for rank, turn in turns.sorted_by(turn => @cases[turn].least_rate) {
+  for rank, (turn, _) in ranked {
     fractions[turn] = earliness(F64(rank + 1), F64(rank + 2), F64(@cases.size + 1))
   }
 

@@ -271,58 +271,6 @@ pub fn HeadStart.weakest_cut(self, core: Graph) -> List<Size> {
   joining.needed(core, [], Set.of(weakest.weakest_edges).keys().sorted())
 }
 
-// Each case's share of the odds, if they went by the chance of its weakest cut.
-pub fn HeadStart.weakest_shares(self) -> List<F64> {
-  claim result.size == @cases.size
-
-  weakest_rate = @weakest_rate()
-  chances = @cases.map(case => rates.chance_down(case.weakest_rate - weakest_rate))
-  total = chances.sum()
-  chances.map(chance => chance / total)
-}
-
-// Fractions that favor the cases that could have the most. Their least rates are far too rough to
-// use for more than their order, so the first gets about 30%, and the first hundred 90%.
-pub fn HeadStart.suspicions(self) -> List<F64> {
-  claim result.size == @cases.size
-
-  // The key is stored beside each turn. To look it up while sorting, the proof would have to assume
-  // that the sort only asks about its own items, which the library doesn't prove.
-  var ranked: List<(Size, F64)> =
-    List.filled_by(@cases.size, turn => (turn, @cases[turn].least_rate))
-  ranked.sort_by(((_, least_rate)) => least_rate)
-
-  var fractions = List.filled(@cases.size, 0.0)
-  for rank, (turn, _) in ranked {
-    fractions[turn] = earliness(F64(rank + 1), F64(rank + 2), F64(@cases.size + 1))
-  }
-
-  fractions
-}
-
-// The fraction from `start` to `end`, of a whole that runs from 1 to `last` and falls off steeply.
-fn earliness(start: F64, end: F64, last: F64) -> F64 {
-  (1.0 / start.sqrt() - 1.0 / end.sqrt()) / (1.0 - 1.0 / last.sqrt())
-}
-
-// The fraction of the orders that each case gets. Half go by its likely share of the odds. A case
-// can have far more to it than that, so the rest go by how many nodes it has, and to all alike.
-pub fn HeadStart.fractions(self, shares: [F64]) -> List<F64> {
-  proved require shares.size == @cases.size
-  claim result.size == @cases.size
-
-  List.filled_by(@cases.size, at => {
-    (start, end) = (F64(@cases[at].start), F64(@cases[at].end))
-    of_nodes = (end - start) / F64(@lineup.size - 1)
-    fraction = 0.5 * shares[at] + 0.25 * of_nodes + 0.25 / F64(@cases.size)
-    if not @has_crowded_hub { return fraction }
-
-    // Round a hub, the odds can be mostly in cuts with many chosen nodes on each side, and those go
-    // to the first few cases. So a quarter of the orders go by how early each case comes.
-    0.75 * fraction + 0.25 * earliness(start, end, F64(@lineup.size))
-  })
-}
-
 // What each node is to a case's orders. Those that come later in the lineup don't count as chosen.
 pub fn HeadStart.roles(self, core: Graph, case: Case) -> List<Role> {
   proved require @fits(core), case.end <= @lineup.size
@@ -355,25 +303,4 @@ pub fn plain_splits(core: Graph) -> List<Split> {
 
 fn Split.of(rate: F64, racing_rate: F64) -> Split {
   Split { racing_rate, chance_up_early: rates.chance_up(rate - racing_rate) }
-}
-
-// Splits `count` by fractions that add up to one. Each part is rounded up or down at random, so
-// that it's right on average, even if it's less than one.
-pub fn share_out(count: Int, fractions: [F64], edit rng: random.Rng) -> List<Int> {
-  require count >= 0, not fractions.is_empty()
-  claim result.size == fractions.size and result.sum() == count
-  claim every part in result { part >= 0 }
-
-  if fractions.size == 1 { return [count] }
-  var parts = List<Int>(), given = 0, due = rng.float()
-  for at, fraction in fractions {
-    invariant parts.size == at and parts.sum() == given and 0 <= given <= count
-
-    due += fraction * F64(count)
-    end = if at == fractions.size - 1 { count } else { due.floor().to_int_clamped(given, count) }
-    parts.push(end - given)
-    given = end
-  }
-
-  parts
 }

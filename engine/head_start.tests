@@ -1,18 +1,6 @@
 import ../tests/model { Network, is_close }
 import ./routes { Link }
 
-// Leaves that share enough spines to be cases of their own, among chosen nodes that aren't.
-fn mixed_network(seed: u32) -> Network {
-  var rng = random.new(seed)
-  var network = model.fabric(rng.between(2, 4), 7, 0.1)
-  for spur in 0..rng.below(3) {
-    network.links.push(model.link("spur {spur}", "spine {spur}", 1e-4))
-    network.chosen.push("spur {spur}")
-  }
-
-  network
-}
-
 // A network that's like a core, in that its chosen nodes never fail and it can be cut.
 fn any_core(seed: u32, has_nodes: Bool) -> (Network, Graph) {
   network = if has_nodes {
@@ -66,21 +54,6 @@ test "the weakest cut is the likeliest, and has nothing to spare" (seed: u32, ha
   expect is_close(network.chance_all_down(cut), likeliest) and network.is_minimal_cut(cut)
 }
 
-test "the cases cover the lineup once, and each gets some of the orders" (seed: u32) {
-  network = mixed_network(seed)
-  var rng = random.new(seed), covered = 1
-  start = HeadStart.of(Graph.of(network.links, network.chosen), edit rng)
-  for case in start.cases {
-    expect case.start == covered and case.end > case.start
-    covered = case.end
-  }
-
-  expect covered == network.chosen.size
-  expect start.lineup.sorted() == List.filled_by(covered, node => node)
-  fractions = start.fractions(start.weakest_shares())
-  expect is_close(fractions.sum(), 1.0) and fractions.all(each => each > 0.04)
-}
-
 test "each long leg of a route gets a race of its own, with every rail of its stretch in it" {
   // Three ladders and then four, with a link round them all.
   var links: List<Link> = [model.link("s", "t", 0.5)]
@@ -104,20 +77,6 @@ test "each long leg of a route gets a race of its own, with every rail of its st
   var rng = random.new(each(0..4))
   by_leg = HeadStart.of(core, edit rng).by_leg(core) else panic("there are two long legs")
   expect by_leg.cases.map(case => case.racing.size).sorted() == [1 + 3 * 2 * 9, 1 + 4 * 2 * 9]
-}
-
-test "orders are shared out in full, and fairly on average even where there are too few" {
-  (count, fractions) = (each(2, 7, 1000), [0.05, 0.6, 0.1, 0.25])
-  var rng = random.new(0), totals = [0; 4]
-  for _ in 0..2000 {
-    parts = share_out(count, fractions, edit rng)
-    expect parts.sum() == count
-    for at, part in parts { totals[at] += part }
-  }
-
-  for at, total in totals {
-    expect (F64(total) / 2000.0).is_near(fractions[at] * F64(count), 0.05)
-  }
 }
 
 test "leaves share a case until their links give it enough rivals" {

@@ -115,7 +115,7 @@ fn Starts.draw(
   var tally = Tally.new()
   core = simple.core
   log_floor = -@main.weakest_rate()
-  counts = head_start.share_out(order_count, @fractions, edit rng)
+  counts = scouts.share_out(order_count, @fractions, edit rng)
   for turn, count in counts {
     invariant ranking.is_valid() and tally.count == counts[..turn].sum()
 

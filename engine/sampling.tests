@@ -8,7 +8,7 @@ fn expect_blend_agrees(network: Network, truth: F64, order_count: Int, seed: Int
 
   var rng = random.new(seed), ranking = Ranking.new(simple, 0)
   main = HeadStart.of(simple.core, edit rng)
-  fractions = main.fractions(main.weakest_shares())
+  fractions = scouts.unscouted_fractions(main)
   starts = Starts {
     main,
     wide: main.favoring_wide_cuts(simple.core),

@@ -1,4 +1,4 @@
-// Decides what fraction of the orders each case gets.
+// Shares out the orders among the cases.
 //
 // A case's weakest cut is only a guess at its odds. With very many cuts, it can have a billion
 // times as much, and among thousands of cases it would then get no order at all. So a few orders
@@ -9,6 +9,7 @@ import ./graph { Graph }
 import ./head_start { HeadStart }
 import ./logs { log_average, log_total }
 import ./orders
+import ./rates
 
 // A case is underrated if it has this many times the share that its weakest cut suggests. Any less
 // may be the scouts' own scatter, which would only spoil an even share.
@@ -17,6 +18,7 @@ const least_surprise = 8.0
 // Scatter hardly ever gives this many times.
 const least_alarm = 1000.0
 
+// The fraction of the orders that each case gets.
 pub fn fractions(
   core: Graph,
   start: HeadStart,
@@ -26,14 +28,14 @@ pub fn fractions(
   proved require core.is_valid(), start.fits(core), start.cases.size > 0, order_count > 0
   claim result.size == start.cases.size
 
-  guesses = start.weakest_shares()
-  usual = start.fractions(guesses)
+  guesses = weakest_shares(start)
+  usual = unscouted_fractions(start)
   if guesses.all(guess => least_surprise * guess >= 1.0) { return usual }
 
-  suspicions = start.suspicions()
+  suspicions = suspicions_of(start)
   visits = mixed(usual, suspicions, 0.5)
   scout_count = min(24 + 8 * start.cases.size, 8 + 2 * order_count.isqrt())
-  counts = head_start.share_out(scout_count, visits, edit rng)
+  counts = share_out(scout_count, visits, edit rng)
   log_chances =
     List.filled_by(counts.size, turn => scout(core, start, turn, counts[turn], edit rng))
 
@@ -58,7 +60,14 @@ pub fn fractions(
     if share > least_alarm * guesses[turn] { hidden += (log_parts[turn] - log_odds).exp() }
   }
 
-  start.fractions(mixed(likely, suspicions, 0.5 * hidden.sqrt()))
+  hedged(start, mixed(likely, suspicions, 0.5 * hidden.sqrt()))
+}
+
+// The fractions that the cases get if the scouts find no surprise.
+pub fn unscouted_fractions(start: HeadStart) -> List<F64> {
+  claim result.size == start.cases.size
+
+  hedged(start, weakest_shares(start))
 }
 
 // The logarithm of a rough estimate of a case's odds. Every other order has no head start, since
@@ -79,9 +88,83 @@ fn scout(core: Graph, start: HeadStart, turn: Size, count: Int, edit rng: random
   log_average(log_chances)
 }
 
+// Each case's share of the odds, if they went by the chance of its weakest cut.
+fn weakest_shares(start: HeadStart) -> List<F64> {
+  claim result.size == start.cases.size
+
+  weakest_rate = start.weakest_rate()
+  chances = start.cases.map(case => rates.chance_down(case.weakest_rate - weakest_rate))
+  total = chances.sum()
+  chances.map(chance => chance / total)
+}
+
+// Fractions that favor the cases that could have the most. Their least rates are far too rough to
+// use for more than their order, so the first gets about 30%, and the first hundred 90%.
+fn suspicions_of(start: HeadStart) -> List<F64> {
+  claim result.size == start.cases.size
+
+  // The key is stored beside each turn. To look it up while sorting, the proof would have to assume
+  // that the sort only asks about its own items, which the library doesn't prove.
+  var ranked: List<(Size, F64)> =
+    List.filled_by(start.cases.size, turn => (turn, start.cases[turn].least_rate))
+  ranked.sort_by(((_, least_rate)) => least_rate)
+
+  var fractions = List.filled(start.cases.size, 0.0)
+  for rank, (turn, _) in ranked {
+    fractions[turn] = earliness(F64(rank + 1), F64(rank + 2), F64(start.cases.size + 1))
+  }
+
+  fractions
+}
+
+// The fraction from `start` to `end`, of a whole that runs from 1 to `last` and falls off steeply.
+fn earliness(start: F64, end: F64, last: F64) -> F64 {
+  (1.0 / start.sqrt() - 1.0 / end.sqrt()) / (1.0 - 1.0 / last.sqrt())
+}
+
+// Turns the cases' likely shares of the odds into fractions of the orders. Half go by those shares.
+// A case can have far more to it than that, so the rest go by how many nodes it has, and to all
+// alike.
+fn hedged(start: HeadStart, shares: [F64]) -> List<F64> {
+  proved require shares.size == start.cases.size
+  claim result.size == start.cases.size
+
+  List.filled_by(start.cases.size, at => {
+    (first, end) = (F64(start.cases[at].start), F64(start.cases[at].end))
+    of_nodes = (end - first) / F64(start.lineup.size - 1)
+    fraction = 0.5 * shares[at] + 0.25 * of_nodes + 0.25 / F64(start.cases.size)
+    if not start.has_crowded_hub { return fraction }
+
+    // Round a hub, the odds can be mostly in cuts with many chosen nodes on each side, and those go
+    // to the first few cases. So a quarter of the orders go by how early each case comes.
+    0.75 * fraction + 0.25 * earliness(first, end, F64(start.lineup.size))
+  })
+}
+
 fn mixed(first: [F64], second: [F64], part_of_second: F64) -> List<F64> {
   proved require first.size == second.size
   claim result.size == first.size
 
   List.filled_by(first.size, at => first[at] + part_of_second * (second[at] - first[at]))
+}
+
+// Splits `count` by fractions that add up to one. Each part is rounded up or down at random, so
+// that it's right on average, even if it's less than one.
+pub fn share_out(count: Int, fractions: [F64], edit rng: random.Rng) -> List<Int> {
+  require count >= 0, not fractions.is_empty()
+  claim result.size == fractions.size and result.sum() == count
+  claim every part in result { part >= 0 }
+
+  if fractions.size == 1 { return [count] }
+  var parts = List<Int>(), given = 0, due = rng.float()
+  for at, fraction in fractions {
+    invariant parts.size == at and parts.sum() == given and 0 <= given <= count
+
+    due += fraction * F64(count)
+    end = if at == fractions.size - 1 { count } else { due.floor().to_int_clamped(given, count) }
+    parts.push(end - given)
+    given = end
+  }
+
+  parts
 }

@@ -5,7 +5,7 @@ fn scouted(network: Network, seed: Int) -> (List<F64>, List<F64>) {
   core = Graph.of(network.links, network.chosen)
   var rng = random.new(seed)
   start = HeadStart.of(core, edit rng)
-  (start.fractions(start.weakest_shares()), fractions(core, start, 1000, edit rng))
+  (unscouted_fractions(start), fractions(core, start, 1000, edit rng))
 }
 
 test "cases that are alike keep their even shares" {
@@ -25,4 +25,45 @@ test "a case with far more to it than its weakest cut gets far more of the order
   (usual, found) = scouted(network, seed: each(0..4))
   expect usual.all(each => each < 0.1) and found.any(each => each > 0.3)
   expect is_close(found.sum(), 1.0) and found.all(each => each > 0.04)
+}
+
+// Leaves that share enough spines to be cases of their own, among chosen nodes that aren't.
+fn mixed_network(seed: u32) -> Network {
+  var rng = random.new(seed)
+  var network = model.fabric(rng.between(2, 4), 7, 0.1)
+  for spur in 0..rng.below(3) {
+    network.links.push(model.link("spur {spur}", "spine {spur}", 1e-4))
+    network.chosen.push("spur {spur}")
+  }
+
+  network
+}
+
+test "the cases cover the lineup once, and each gets some of the orders" (seed: u32) {
+  network = mixed_network(seed)
+  var rng = random.new(seed), covered = 1
+  start = HeadStart.of(Graph.of(network.links, network.chosen), edit rng)
+  for case in start.cases {
+    expect case.start == covered and case.end > case.start
+    covered = case.end
+  }
+
+  expect covered == network.chosen.size
+  expect start.lineup.sorted() == List.filled_by(covered, node => node)
+  usual = unscouted_fractions(start)
+  expect is_close(usual.sum(), 1.0) and usual.all(each => each > 0.04)
+}
+
+test "orders are shared out in full, and fairly on average even where there are too few" {
+  (count, shares) = (each(2, 7, 1000), [0.05, 0.6, 0.1, 0.25])
+  var rng = random.new(0), totals = [0; 4]
+  for _ in 0..2000 {
+    parts = share_out(count, shares, edit rng)
+    expect parts.sum() == count
+    for at, part in parts { totals[at] += part }
+  }
+
+  for at, total in totals {
+    expect (F64(total) / 2000.0).is_near(shares[at] * F64(count), 0.05)
+  }
 }

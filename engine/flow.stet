@@ -9,12 +9,10 @@
 // first tries just those by which the latest searches came in, whose sources are sinks by now.
 import ./checks { broken }
 import ./graph { Edge, Graph, are_below }
+import ./spread { Spread, Stop, are_within }
 
 // A hub has more than 2^5 links. A search starts by trying that many, and doubles it as it needs.
 const hub_bits = 5
-
-// A leg of a route ends at a node with this many links, which is more than in a ladder or a grid.
-const least_links_after_leg = 5
 
 // `edge` is the one whose rate is its capacity. If that's a link with two pipes, `twin` is the
 // other one.
@@ -152,32 +150,14 @@ pub fn Flow.add_sink(edit self, core: Graph, node: Size) {
   }
 }
 
-// `width` is about how many routes the flow takes through nodes that aren't chosen. A route whose
-// links are usually down counts for less than one. `cut` is the edges of the weakest cut.
-//
-// `log_cut_count` is the logarithm of about how many ways there are to cut each of those routes
-// once. A route's last link doesn't count, since other sinks can usually stand in for its own.
-//
-// `legs` are those of the last route that's usually up, which is about the longest.
-pub data Filled {
-  total: F64 = 0.0,
-  width: F64 = 0.0,
-  log_cut_count: F64 = 0.0,
-  cut: List<Size> = [],
-  legs: List<Leg> = [],
-}
-
-pub data Leg { from: Size, to: Size, length: Size }
-
-pub spec fn are_within(legs: [Leg], core: Graph) -> Bool {
-  every leg in legs { leg.from < core.node_count() and leg.to < core.node_count() }
-}
+// `cut` is the edges of the weakest cut.
+pub data Filled { total: F64 = 0.0, cut: List<Size> = [], spread: Spread = Spread {} }
 
 // Sends as much as possible from a node to the sinks. Each route there has to be able to fail.
 pub fn Flow.fill_from(edit self, core: Graph, source: Size) -> Filled {
   proved require @fits(core), core.is_valid(), source < core.node_count()
   claim @fits(core) and are_below(result.cut, core.edges.size)
-  claim are_within(result.legs, core)
+  claim are_within(result.spread.legs, core)
 
   var filled = Filled {}
   for bits in hub_bits..=56 {
@@ -202,9 +182,9 @@ fn Flow.fill_within(
   edit filled: Filled,
 ) -> List<Size> {
   proved require @fits(core), core.is_valid(), source < core.node_count(), breadth > 0
-  proved require are_within(filled.legs, core)
+  proved require are_within(filled.spread.legs, core)
   claim @fits(core) and are_below(result, @is_sink.size)
-  claim are_within(filled.legs, core)
+  claim are_within(filled.spread.legs, core)
 
   // The shortest paths are longer in each round than in the one before.
   for _ in 0..=@is_sink.size {
@@ -217,12 +197,7 @@ fn Flow.fill_within(
     for _ in 0..@arcs.size {
       path = @next_path(source, length, breadth)
       amount = path.map(arc => @arcs[arc].spare).min() else break
-      if path.any(arc => core.is_chosen.get(@arcs[arc].to) != true) {
-        filled.width += min(amount, 1.0)
-        filled.log_cut_count += min(amount, 1.0) * F64(path.size - 1).ln()
-      }
-
-      if amount >= 1.0 { filled.legs = @legs_of(core, source, path) }
+      filled.spread.add_route(source, path.map(arc => @stop_after(core, arc)), amount)
       filled.total += amount
       @send(core, path, amount)
     }
@@ -233,28 +208,14 @@ fn Flow.fill_within(
   broken(:flow_fills)
 }
 
-fn Flow.legs_of(self, core: Graph, source: Size, path: [Size]) -> List<Leg> {
-  proved require @fits(core),
-    core.is_valid(),
-    source < core.node_count(),
-    are_below(path, @arcs.size)
-  claim are_within(result, core)
+fn Flow.stop_after(self, core: Graph, arc: Size) -> Stop {
+  proved require @fits(core), core.is_valid(), arc < @arcs.size
+  claim result.node < core.node_count()
 
-  var legs = List<Leg>(), from = source, length: Size = 0
-  for turn, arc in path {
-    invariant are_within(legs, core) and from < core.node_count() and length <= turn
-
-    length += 1
-    end = @arcs[arc].to
-    if @arcs_from[end].all.size < least_links_after_leg and turn < path.size - 1 { continue }
-
-    // The way to a node's exit is that node's own edge.
-    to = if end < core.node_count() { end } else { core.edges[@pipes[arc / 2].edge].from }
-    if to != from { legs.push(Leg { from, to, length }) }
-    (from, length) = (to, 0)
-  }
-
-  legs
+  // The way to a node's exit is that node's own edge.
+  end = @arcs[arc].to
+  node = if end < core.node_count() { end } else { core.edges[@pipes[arc / 2].edge].from }
+  Stop { node, is_chosen: core.is_chosen.get(end) == true, ways_on: @arcs_from[end].all.size }
 }
 
 fn Flow.unmark(edit self, nodes: [Size]) {

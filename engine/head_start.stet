@@ -16,12 +16,13 @@
 // that its rivals' links are mostly up already. The other nodes share one case, unless they
 // crowd a hub that can fail (survey.stet).
 import random
-import ./flow { Filled, Flow, Leg, are_within }
+import ./flow { Filled, Flow }
 import ./graph { Edge, Graph, are_below }
 import ./groups { Role }
 import ./joining
 import ./junctions
 import ./rates
+import ./spread { Leg, are_within }
 import ./survey { Survey }
 
 // A shorter leg has few places to be cut, and is soon repaired.
@@ -231,7 +232,7 @@ fn Case.of(
 
     // A flow that's stopped by the hubs may have left some long routes empty, so it's taken again.
     is_stopped_by_hubs = filled.cut.any(at => flow.is_hub_edge(core, at))
-      and filled.legs.any(leg => leg.length >= shortest_long_leg)
+      and filled.spread.legs.any(leg => leg.length >= shortest_long_leg)
     var own = copy filled
     if is_stopped_by_hubs {
       flow.strengthen_hubs(core, hubs, hub_factor)
@@ -244,11 +245,11 @@ fn Case.of(
       }
     }
 
-    if own.total - own.log_cut_count < least_rate {
-      (least_rate, legs) = (own.total - own.log_cut_count, own.legs)
+    if own.total - own.spread.log_cut_count < least_rate {
+      (least_rate, legs) = (own.total - own.spread.log_cut_count, own.spread.legs)
     }
 
-    survey.note(lineup[turn], Filled { ..filled, width: own.width }, rivals, hubs)
+    survey.note(lineup[turn], Filled { ..filled, spread: own.spread }, rivals, hubs)
   }
 
   for at, edit load in loads { load = min(core.edges[at].rate, load * weakest_rate) }

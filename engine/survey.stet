@@ -41,7 +41,7 @@ pub fn Survey.new() -> Survey { Survey {} }
 // `rivals` is how many this node has on average, and `hubs` are the edges of the nodes that can
 // fail along its flow.
 pub fn Survey.note(edit self, node: Size, filled: Filled, rivals: F64, hubs: [Size]) {
-  is_wide = filled.width > widest_shared
+  is_wide = filled.spread.width > widest_shared
   is_crowded = hubs.any(hub => (@rivals_at_hub.get(hub) else 0.0) > most_rivals_at_hub)
   for hub in hubs { @rivals_at_hub.get_or_insert(hub, 0.0) += rivals }
 

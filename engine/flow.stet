@@ -5,52 +5,37 @@
 // A node that can fail has a capacity too. So it gets a second node as its exit, with a one-way
 // pipe that leads there, and its links become one-way pipes from exit to entrance.
 //
-// If each of a hub's many sites searched all of its links, the time would be quadratic. So a search
-// first tries just those by which the latest searches came in, whose sources are sinks by now.
+// hubs.stet says which arcs a search tries first, and spread.stet measures the routes that it
+// finds.
 import ./checks { broken }
 import ./graph { Edge, Graph, are_below }
+import ./hubs { Hubs, first_breadth_bits, last_breadth_bits }
 import ./spread { Spread, Stop, are_within }
-
-// A hub has more than 2^5 links. A search starts by trying that many, and doubles it as it needs.
-const hub_bits = 5
 
 // `edge` is the one whose rate is its capacity. If that's a link with two pipes, `twin` is the
 // other one.
 data Pipe { edge: Size, is_one_way: Bool, twin: Size? = none }
 
-// One direction of a pipe. Pipe i has arcs 2i and 2i + 1, so `arc ^ 1` is the way back.
+// One direction of a pipe.
 type Arc { to: Size, spare: F64 }
 
-// The arcs that lead from one node.
-type Fan {
-  // The way back along a one-way pipe is only listed while that pipe is in use. Otherwise every
-  // search through a hub would go through all of the pipes that lead into it.
-  all: List<Size> = [],
-  // For a hub, one that leads back toward each earlier source that reached it, oldest first.
-  to_sinks: List<Size> = [],
-}
+// A pipe's two arcs are side by side in the list, with the forward one first.
+inline fn forward_arc(pipe: Size) -> Int { 2 * pipe }
 
-// Whether a search of this breadth tries only some of them. With just a few that lead to sinks, it
-// might go a long way round.
-fn Fan.is_narrowed(self, breadth: Size) -> Bool {
-  @all.size > breadth and 8 * @to_sinks.size >= breadth
-}
+inline fn is_forward(arc: Size) -> Bool { arc % 2 == 0 }
 
-// These only change now and then, so that a case's nodes mostly share their sinks. Each further
-// sink would put more links in its race, and widen its error.
-fn Fan.to_try(self, breadth: Size) -> [Size] {
-  proved require breadth > 0
+inline fn opposite(arc: Size) -> Int { arc ^ 1 }
 
-  if not @is_narrowed(breadth) { return @all }
-  @to_sinks.first_items(max(@to_sinks.size / breadth, 1) * breadth).last_items(breadth)
-}
+inline fn pipe_of(arc: Size) -> Size { arc / 2 }
 
 pub type Flow {
   pipes: List<Pipe>,
   arcs: List<Arc>,
-  arcs_from: List<Fan>,
+  // The way back along a one-way pipe is only listed while that pipe is in use. Otherwise every
+  // search through a hub would go through all of the pipes that lead into it.
+  arcs_from: List<List<Size>>,
   is_sink: List<Bool>,
-  is_hub: List<Bool>,
+  hubs: Hubs,
   used_pipes: Set<Size> = Set(),
   // The arc by which the present source first reached each hub.
   arrivals: Map<Size, Size> = Map(),
@@ -71,13 +56,11 @@ pub spec fn Flow.fits(self, core: Graph) -> Bool {
 
 spec fn Flow.is_valid(self) -> Bool {
   @arcs_from.size == @is_sink.size
-    and @is_hub.size == @is_sink.size
+    and @hubs.fits(@is_sink.size, @arcs.size)
     and @marks.size == @is_sink.size
     and @arcs.size == 2 * @pipes.size
     and every arc in @arcs { arc.to < @is_sink.size }
-    and every fan in @arcs_from {
-      are_below(fan.all, @arcs.size) and are_below(fan.to_sinks, @arcs.size)
-    }
+    and every leaving in @arcs_from { are_below(leaving, @arcs.size) }
     and every pipe in @used_pipes { pipe < @pipes.size }
     and every _, arc in @arrivals { arc < @arcs.size }
 }
@@ -97,9 +80,9 @@ pub fn Flow.new(core: Graph) -> Flow {
   var flow = Flow {
     pipes: [],
     arcs: [],
-    arcs_from: List.filled(count, Fan {}),
+    arcs_from: List.filled(count, List<Size>()),
     is_sink: List.filled(count, false),
-    is_hub: List.filled(count, false),
+    hubs: Hubs.new(count),
     marks: List.filled(count, Mark {}),
   }
 
@@ -116,9 +99,7 @@ pub fn Flow.new(core: Graph) -> Flow {
     }
   }
 
-  for node, exit in exits {
-    flow.is_hub[node] = flow.arcs_from[exit].all.size > 1 << hub_bits
-  }
+  for node, exit in exits { flow.hubs.note_links(node, flow.arcs_from[exit].size) }
 
   flow
 }
@@ -128,9 +109,9 @@ fn Flow.add_pipe(edit self, pipe: Pipe, from: Size, to: Size, rate: F64) {
   claim @is_valid() and @pipes == old @pipes + [pipe]
 
   @pipes.push(pipe)
-  @arcs_from[from].all.push(@arcs.size)
+  @arcs_from[from].push(@arcs.size)
   @arcs.push(Arc { to, spare: rate })
-  if not pipe.is_one_way { @arcs_from[to].all.push(@arcs.size) }
+  if not pipe.is_one_way { @arcs_from[to].push(@arcs.size) }
   @arcs.push(Arc { to: from, spare: pipe.capacity_back(rate) })
 }
 
@@ -145,9 +126,21 @@ pub fn Flow.add_sink(edit self, core: Graph, node: Size) {
 
   @is_sink[node] = true
   for _, arc in replace(edit @arrivals, Map()) {
-    back = if @pipes[arc / 2].twin is some(twin) and arc % 2 == 0 { 2 * twin } else { arc ^ 1 }
-    @arcs_from[@arcs[back ^ 1].to].to_sinks.push(back)
+    back = @way_back(arc)
+    start = @arcs[opposite(back)].to
+    @hubs.add_way_to_sink(start, back)
   }
+}
+
+// The arc by which a flow could leave a node along the link that this one came in by. It can't go
+// backward along a one-way pipe that's empty, so it takes that pipe's twin.
+fn Flow.way_back(self, arc: Size) -> Size {
+  proved require @arcs.size == 2 * @pipes.size, arc < @arcs.size
+  proved require every pipe in @pipes { (pipe.twin else 0) < @pipes.size }
+  claim result < @arcs.size
+
+  twin = @pipes[pipe_of(arc)].twin
+  if is_forward(arc) and twin is some(pipe) { forward_arc(pipe) } else { opposite(arc) }
 }
 
 // `cut` is the edges of the weakest cut.
@@ -160,10 +153,10 @@ pub fn Flow.fill_from(edit self, core: Graph, source: Size) -> Filled {
   claim are_within(result.spread.legs, core)
 
   var filled = Filled {}
-  for bits in hub_bits..=56 {
+  for bits in first_breadth_bits..=last_breadth_bits {
     breadth: Size = 1 << bits
     reached = @fill_within(core, source, breadth, edit filled)
-    is_full = not reached.any(node => @arcs_from[node].is_narrowed(breadth))
+    is_full = not reached.any(node => @hubs.is_narrowed(node, @arcs_from[node], breadth))
     cut = if is_full { some(@edges_out_of(reached)) } else { none }
     @unmark(reached)
     if cut is some(edges) { return Filled { ..filled, cut: edges } }
@@ -214,8 +207,8 @@ fn Flow.stop_after(self, core: Graph, arc: Size) -> Stop {
 
   // The way to a node's exit is that node's own edge.
   end = @arcs[arc].to
-  node = if end < core.node_count() { end } else { core.edges[@pipes[arc / 2].edge].from }
-  Stop { node, is_chosen: core.is_chosen.get(end) == true, ways_on: @arcs_from[end].all.size }
+  node = if end < core.node_count() { end } else { core.edges[@pipes[pipe_of(arc)].edge].from }
+  Stop { node, is_chosen: core.is_chosen.get(end) == true, ways_on: @arcs_from[end].size }
 }
 
 fn Flow.unmark(edit self, nodes: [Size]) {
@@ -233,10 +226,10 @@ fn Flow.edges_out_of(self, marked: [Size]) -> List<Size> {
 
   var edges = List<Size>()
   for node in marked {
-    for arc in @arcs_from[node].all {
+    for arc in @arcs_from[node] {
       if @marks[@arcs[arc].to].distance is not none { continue }
-      pipe = @pipes[arc / 2]
-      if arc % 2 == 0 or not pipe.is_one_way { edges.push(pipe.edge) }
+      pipe = @pipes[pipe_of(arc)]
+      if is_forward(arc) or not pipe.is_one_way { edges.push(pipe.edge) }
     }
   }
 
@@ -251,7 +244,7 @@ fn Flow.send(edit self, core: Graph, path: [Size], amount: F64) {
   for arc in path {
     @note_use(core, arc)
     @arcs[arc].spare -= amount
-    @arcs[arc ^ 1].spare += amount
+    @arcs[opposite(arc)].spare += amount
   }
 }
 
@@ -259,11 +252,11 @@ inline fn Flow.note_use(edit self, core: Graph, arc: Size) {
   proved require @fits(core), arc < @arcs.size
   claim @fits(core) and @arcs.size == old @arcs.size
 
-  pipe = arc / 2
+  pipe = pipe_of(arc)
   if @pipes[pipe].is_one_way {
-    if not @used_pipes.has(pipe) { @arcs_from[@arcs[arc].to].all.push(arc ^ 1) }
+    if not @used_pipes.has(pipe) { @arcs_from[@arcs[arc].to].push(opposite(arc)) }
     @used_pipes.add(pipe)
-  } else if @arcs[arc].spare == @arcs[arc ^ 1].spare {
+  } else if @arcs[arc].spare == @arcs[opposite(arc)].spare {
     @used_pipes.add(pipe)  // Its two arcs are alike until it's used.
   }
 }
@@ -272,7 +265,7 @@ inline fn Flow.note_use(edit self, core: Graph, arc: Size) {
 pub fn Flow.is_hub_edge(self, core: Graph, at: Size) -> Bool {
   proved require @fits(core), core.is_valid(), at < core.edges.size
 
-  core.edges[at].is_node() and @is_hub[core.edges[at].from]
+  core.edges[at].is_node() and @hubs.has(core.edges[at].from)
 }
 
 // Multiplies the capacity of any hubs among these edges, until the next flow is drained.
@@ -282,7 +275,7 @@ pub fn Flow.strengthen_hubs(edit self, core: Graph, edges: [Size], factor: F64) 
 
   for at in edges {
     // The only way on from the entrance of a node that can fail is through it.
-    if @is_hub_edge(core, at) and @arcs_from[core.edges[at].from].all.first() is some(arc) {
+    if @is_hub_edge(core, at) and @arcs_from[core.edges[at].from].first() is some(arc) {
       @note_use(core, arc)
       @arcs[arc].spare *= factor
     }
@@ -306,13 +299,14 @@ fn Flow.search(edit self, source: Size, breadth: Size) -> Search {
     decreases @is_sink.size + 1 - next
 
     if next == layer_end { (distance, layer_end) = (distance + 1, reached.size) }
-    for arc in @arcs_from[reached[next]].to_try(breadth) {
+    node = reached[next]
+    for arc in @hubs.to_try(node, @arcs_from[node], breadth) {
       to = @arcs[arc].to
       if @arcs[arc].spare == 0.0 or @marks[to].distance is not none { continue }
 
       // Stopping at once saves going through all of a hub's arcs for each of its neighbors.
       if @is_sink[to] { return Search { reached, sink_distance: distance } }
-      if @is_hub[to] { _ = @arrivals.get_or_insert(to, arc) }
+      if @hubs.has(to) { _ = @arrivals.get_or_insert(to, arc) }
       @marks[to].distance = distance
       reached.push(to)
     }
@@ -336,7 +330,7 @@ fn Flow.next_path(edit self, source: Size, length: Int, breadth: Size) -> List<S
 
     if path.size == length { return path }
     node = if path.last() is some(arc) { @arcs[arc].to } else { source }
-    arc = @arcs_from[node].to_try(breadth).get(@marks[node].arcs_given_up) else {
+    arc = @hubs.to_try(node, @arcs_from[node], breadth).get(@marks[node].arcs_given_up) else {
       if path.pop() is none { return path }
       @marks[node].distance = none
       continue
@@ -369,14 +363,15 @@ pub fn Flow.drain(edit self, core: Graph) -> List<(Size, F64)> {
   for at in replace(edit @used_pipes, Set()) {
     pipe = @pipes[at]
     edge = core.edges[pipe.edge]
-    (forward, back) = (@arcs[2 * at].spare, @arcs[2 * at + 1].spare)
+    arc = forward_arc(at)
+    (forward, back) = (@arcs[arc].spare, @arcs[opposite(arc)].spare)
     if not edge.never_fails() {
       carried.push((pipe.edge, if pipe.is_one_way { back } else { (forward - back).abs() / 2.0 }))
     }
 
-    @arcs[2 * at].spare = edge.rate
-    @arcs[2 * at + 1].spare = pipe.capacity_back(edge.rate)
-    if pipe.is_one_way { _ = @arcs_from[@arcs[2 * at].to].all.pop() }
+    @arcs[arc].spare = edge.rate
+    @arcs[opposite(arc)].spare = pipe.capacity_back(edge.rate)
+    if pipe.is_one_way { _ = @arcs_from[@arcs[arc].to].pop() }
   }
 
   carried

@@ -261,7 +261,7 @@ inline fn Flow.note_use(edit self, core: Graph, arc: Size) {
   }
 }
 
-// Whether an edge is a hub that can fail.
+// Whether an edge stands for a hub itself, and not for a link or a smaller node.
 pub fn Flow.is_hub_edge(self, core: Graph, at: Size) -> Bool {
   proved require @fits(core), core.is_valid(), at < core.edges.size
 

@@ -14,7 +14,7 @@
 // are lined up, and each disconnection is put down to the first one that's apart from those before
 // it. A node with many routes is a case of its own, whose head start comes from its flow alone, so
 // that its rivals' links are mostly up already. The other nodes share one case, unless they
-// crowd a hub that can fail (survey.stet).
+// crowd a node that can fail (survey.stet).
 import random
 import ./flow { Filled, Flow }
 import ./graph { Edge, Graph, are_below }
@@ -58,7 +58,7 @@ pub data HeadStart {
   lineup: List<Size>,
   cases: List<Case>,
   has_wide_flow: Bool,
-  has_crowded_hub: Bool,
+  has_crowded_node: Bool,
   has_junction: Bool,
 }
 
@@ -98,9 +98,9 @@ pub fn HeadStart.of(core: Graph, edit rng: random.Rng) -> HeadStart {
   if lineup.find_where(node => node == start_node) is some(at) { lineup.swap(0, at) }
   var flow = Flow.new(core), survey = Survey.new()
   whole = Case.of(core, lineup, 1, lineup.size, edit flow, edit survey)
-  (has_wide_flow, has_crowded_hub) = (survey.has_wide_flow, survey.has_crowded_hub)
+  (has_wide_flow, has_crowded_node) = (survey.has_wide_flow, survey.has_crowded_node)
   if not survey.has_loners() or lineup.size <= 2 {
-    return HeadStart { lineup, cases: [whole], has_wide_flow, has_crowded_hub, has_junction }
+    return HeadStart { lineup, cases: [whole], has_wide_flow, has_crowded_node, has_junction }
   }
 
   flow = Flow.new(core)
@@ -110,7 +110,7 @@ pub fn HeadStart.of(core: Graph, edit rng: random.Rng) -> HeadStart {
     start = end
   }
 
-  HeadStart { lineup, cases, has_wide_flow, has_crowded_hub, has_junction }
+  HeadStart { lineup, cases, has_wide_flow, has_crowded_node, has_junction }
 }
 
 // Another head start for the same cases. If each of m routes can be cut in two places, there are
@@ -220,13 +220,13 @@ fn Case.of(
       weakest_edges = filled.cut
     }
 
-    var rivals = 0.0, hubs = List<Size>()
+    var rivals = 0.0, failing_nodes = List<Size>()
     for (at, carried) in flow.drain(core) {
       invariant every edge, _ in loads { edge < core.edges.size }
 
       edit load = loads.get_or_insert(at, 0.0)
       if load == 0.0 { rivals += rates.chance_down(core.edges[at].rate - carried) }
-      if core.edges[at].is_node() { hubs.push(at) }
+      if core.edges[at].is_node() { failing_nodes.push(at) }
       load = max(load, carried / filled.total)
     }
 
@@ -235,7 +235,7 @@ fn Case.of(
       and filled.spread.legs.any(leg => leg.length >= shortest_long_leg)
     var own = copy filled
     if is_stopped_by_hubs {
-      flow.strengthen_hubs(core, hubs, hub_factor)
+      flow.strengthen_hubs(core, failing_nodes, hub_factor)
       own = flow.fill_from(core, lineup[turn])
       for (at, carried) in flow.drain(core) {
         invariant every edge, _ in loads { edge < core.edges.size }
@@ -249,7 +249,7 @@ fn Case.of(
       (least_rate, legs) = (own.total - own.spread.log_cut_count, own.spread.legs)
     }
 
-    survey.note(lineup[turn], Filled { ..filled, spread: own.spread }, rivals, hubs)
+    survey.note(lineup[turn], Filled { ..filled, spread: own.spread }, rivals, failing_nodes)
   }
 
   for at, edit load in loads { load = min(core.edges[at].rate, load * weakest_rate) }

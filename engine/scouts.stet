@@ -133,10 +133,10 @@ fn hedged(start: HeadStart, shares: [F64]) -> List<F64> {
     (first, end) = (F64(start.cases[at].start), F64(start.cases[at].end))
     of_nodes = (end - first) / F64(start.lineup.size - 1)
     fraction = 0.5 * shares[at] + 0.25 * of_nodes + 0.25 / F64(start.cases.size)
-    if not start.has_crowded_hub { return fraction }
+    if not start.has_crowded_node { return fraction }
 
-    // Round a hub, the odds can be mostly in cuts with many chosen nodes on each side, and those go
-    // to the first few cases. So a quarter of the orders go by how early each case comes.
+    // Round a crowded node, the odds can be mostly in cuts with many chosen nodes on each side, and
+    // those go to the first few cases. So a quarter of the orders go by how early each case comes.
     0.75 * fraction + 0.25 * earliness(first, end, F64(start.lineup.size))
   })
 }

@@ -4,11 +4,12 @@
 // with all of the others' rivals, but two kinds can't:
 // - A node with many routes. Its own cut is only left last if its rivals win every one of its
 //   races.
-// - A node whose flow goes through a hub that can fail, and that many other flows go through too.
-//   The hub is in cuts of them all, but is only left last if it outlasts all of their rivals.
+// - A node whose flow goes through a crowded node, which is one that can fail and that many other
+//   flows go through too. That one is in cuts of them all, but is only left last if it outlasts all
+//   of their rivals.
 //
 // Each of those gets a case of its own, unless several have the same weakest cut, as leaves with
-// sturdy links to the same hubs do. That cut's disconnections all go to the first, and an order
+// sturdy links to the same spines do. That cut's disconnections all go to the first, and an order
 // would hardly ever meet one of the others' cuts. So they fill a case until it has enough rivals.
 import ./flow { Filled }
 
@@ -16,37 +17,37 @@ import ./flow { Filled }
 // three nodes that share six routes get an error of 2.5% from 10,000 orders.
 const widest_shared = 6.0
 
-// A hub with more rivals than this is left last too seldom. With no limit, 64 leaves on six hubs
+// A node whose flows have more rivals than this is crowded. With no limit, 64 leaves on six spines
 // were up to five errors out.
-const most_rivals_at_hub = 8.0
+const most_rivals_at_node = 8.0
 
 // With this many, most of a case's orders have at least one.
 const enough_rivals = 2.0
 
 pub type Survey {
   pub readonly has_wide_flow: Bool = false,
-  pub readonly has_crowded_hub: Bool = false,
+  pub readonly has_crowded_node: Bool = false,
   // The nodes that can't be in the shared case.
   loners: Map<Size, Loner> = Map(),
   // A number for each of their weakest cuts, in the order that those were met.
   families: Map<List<Size>, Size> = Map(),
   // For the edge of each node that can fail, the rivals of the flows that have gone through it.
-  rivals_at_hub: Map<Size, F64> = Map(),
+  rivals_at_node: Map<Size, F64> = Map(),
 }
 
 data Loner { family: Size, rivals: F64 }
 
 pub fn Survey.new() -> Survey { Survey {} }
 
-// `rivals` is how many this node has on average, and `hubs` are the edges of the nodes that can
-// fail along its flow.
-pub fn Survey.note(edit self, node: Size, filled: Filled, rivals: F64, hubs: [Size]) {
+// `rivals` is how many this node has on average, and `failing_nodes` are the edges of the nodes
+// that can fail along its flow.
+pub fn Survey.note(edit self, node: Size, filled: Filled, rivals: F64, failing_nodes: [Size]) {
   is_wide = filled.spread.width > widest_shared
-  is_crowded = hubs.any(hub => (@rivals_at_hub.get(hub) else 0.0) > most_rivals_at_hub)
-  for hub in hubs { @rivals_at_hub.get_or_insert(hub, 0.0) += rivals }
+  is_crowded = failing_nodes.any(at => (@rivals_at_node.get(at) else 0.0) > most_rivals_at_node)
+  for at in failing_nodes { @rivals_at_node.get_or_insert(at, 0.0) += rivals }
 
   if is_wide { @has_wide_flow = true }
-  if is_crowded { @has_crowded_hub = true }
+  if is_crowded { @has_crowded_node = true }
   if is_wide or is_crowded {
     next = @families.size
     @loners[node] = Loner { family: @families.get_or_insert(filled.cut.sorted(), next), rivals }

@@ -143,14 +143,24 @@ fn Flow.way_back(self, arc: Size) -> Size {
   if is_forward(arc) and twin is some(pipe) { forward_arc(pipe) } else { opposite(arc) }
 }
 
-// `cut` is the edges of the weakest cut.
-pub data Filled { total: F64 = 0.0, cut: List<Size> = [], spread: Spread = Spread {} }
+pub data Filled {
+  total: F64 = 0.0,
+  // The edges of the weakest cut.
+  cut: List<Size> = [],
+  spread: Spread = Spread {},
+  // An item for each pipe that was used. Those that never fail are left out.
+  carried: List<Carried> = [],
+}
 
-// Sends as much as possible from a node to the sinks. Each route there has to be able to fail.
-pub fn Flow.fill_from(edit self, core: Graph, source: Size) -> Filled {
+pub data Carried { edge: Size, amount: F64 }
+
+// Sends as much as possible from a node to the sinks, and then takes it out again. Each route there
+// has to be able to fail.
+pub fn Flow.measure_from(edit self, core: Graph, source: Size) -> Filled {
   proved require @fits(core), core.is_valid(), source < core.node_count()
   claim @fits(core) and are_below(result.cut, core.edges.size)
   claim are_within(result.spread.legs, core)
+  claim every used in result.carried { used.edge < core.edges.size }
 
   var filled = Filled {}
   for bits in first_breadth_bits..=last_breadth_bits {
@@ -159,7 +169,9 @@ pub fn Flow.fill_from(edit self, core: Graph, source: Size) -> Filled {
     is_full = not reached.any(node => @hubs.is_narrowed(node, @arcs_from[node], breadth))
     cut = if is_full { some(@edges_out_of(reached)) } else { none }
     @unmark(reached)
-    if cut is some(edges) { return Filled { ..filled, cut: edges } }
+    if cut is some(edges) {
+      return Filled { ..filled, cut: edges, carried: @drain(core) }
+    }
   }
 
   broken(:flow_fills)
@@ -268,7 +280,7 @@ pub fn Flow.is_hub_edge(self, core: Graph, at: Size) -> Bool {
   core.edges[at].is_node() and @hubs.has(core.edges[at].from)
 }
 
-// Multiplies the capacity of any hubs among these edges, until the next flow is drained.
+// Multiplies the capacity of any hubs among these edges, for just the next flow.
 pub fn Flow.strengthen_hubs(edit self, core: Graph, edges: [Size], factor: F64) {
   proved require @fits(core), core.is_valid(), are_below(edges, core.edges.size)
   claim @fits(core)
@@ -353,20 +365,20 @@ fn Flow.next_path(edit self, source: Size, length: Int, breadth: Size) -> List<S
   broken(:flow_fills)
 }
 
-// Takes the flow out again, and returns how much of it each pipe that was used had carried, by its
-// edge. Those that never fail are left out.
-pub fn Flow.drain(edit self, core: Graph) -> List<(Size, F64)> {
+// Takes the flow out again, and returns how much of it each pipe had carried.
+fn Flow.drain(edit self, core: Graph) -> List<Carried> {
   proved require @fits(core)
-  claim @fits(core) and every used in result { used.0 < core.edges.size }
+  claim @fits(core) and every used in result { used.edge < core.edges.size }
 
-  var carried = List<(Size, F64)>()
+  var carried = List<Carried>()
   for at in replace(edit @used_pipes, Set()) {
     pipe = @pipes[at]
     edge = core.edges[pipe.edge]
     arc = forward_arc(at)
     (forward, back) = (@arcs[arc].spare, @arcs[opposite(arc)].spare)
     if not edge.never_fails() {
-      carried.push((pipe.edge, if pipe.is_one_way { back } else { (forward - back).abs() / 2.0 }))
+      amount = if pipe.is_one_way { back } else { (forward - back).abs() / 2.0 }
+      carried.push(Carried { edge: pipe.edge, amount })
     }
 
     @arcs[arc].spare = edge.rate

@@ -27,12 +27,11 @@ test "a flow that tries a hub's latest ways first is as large as one that tries 
   var flow = Flow.new(core)
   for source in 1..core.is_chosen.count(flag => flag) {
     flow.add_sink(core, source - 1)
-    filled = flow.fill_from(core, source)
-    _ = flow.drain(core)
+    filled = flow.measure_from(core, source)
     expect is_close(filled.cut.sum(at => core.edges[at].rate), filled.total, 1e-9)
 
     var fresh = Flow.new(core)
     for sink in 0..source { fresh.add_sink(core, sink) }
-    expect is_close(filled.total, fresh.fill_from(core, source).total, 1e-9)
+    expect is_close(filled.total, fresh.measure_from(core, source).total, 1e-9)
   }
 }

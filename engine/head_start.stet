@@ -16,23 +16,18 @@
 // that its rivals' links are mostly up already. The other nodes share one case, unless they
 // crowd a node that can fail (survey.stet).
 import random
-import ./flow { Filled, Flow }
+import ./flow { Flow }
 import ./graph { Edge, Graph, are_below }
 import ./groups { Role }
 import ./joining
 import ./junctions
+import ./loads { Finding, Loads }
 import ./rates
 import ./spread { Leg, are_within }
 import ./survey { Survey }
 
-// A shorter leg has few places to be cut, and is soon repaired.
-const shortest_long_leg = 5
-
 // Each of them makes a blend slower.
 const most_raced_legs = 3
-
-// Routes that are this many times as sturdy as the hubs could only matter if they were very long.
-const hub_factor = 8.0
 
 pub data Split { racing_rate: F64, chance_up_early: F64 }
 
@@ -42,15 +37,15 @@ pub data Case {
   start: Size,
   end: Size,
   // The total rate of the weakest cut that parts one of its nodes from all those before it.
-  weakest_rate: F64,
+  weakest_rate: F64 = F64.infinity(),
   // The edges of that cut.
-  weakest_edges: List<Size>,
+  weakest_edges: List<Size> = [],
   // About the least that the rate of all of one node's cuts together could be.
-  least_rate: F64,
+  least_rate: F64 = F64.infinity(),
   // The legs of one of that node's routes.
-  legs: List<Leg>,
+  legs: List<Leg> = [],
   // The edges that race, with their rates.
-  racing: Map<Size, F64>,
+  racing: Map<Size, F64> = Map(),
 }
 
 // Each disconnection belongs to just one of the cases.
@@ -97,7 +92,7 @@ pub fn HeadStart.of(core: Graph, edit rng: random.Rng) -> HeadStart {
   has_junction = start_node is not none
   if lineup.find_where(node => node == start_node) is some(at) { lineup.swap(0, at) }
   var flow = Flow.new(core), survey = Survey.new()
-  whole = Case.of(core, lineup, 1, lineup.size, edit flow, edit survey)
+  whole = Case.of(core, lineup, 1, lineup.size, edit flow, found => survey.note(found))
   (has_wide_flow, has_crowded_node) = (survey.has_wide_flow, survey.has_crowded_node)
   if not survey.has_loners() or lineup.size <= 2 {
     return HeadStart { lineup, cases: [whole], has_wide_flow, has_crowded_node, has_junction }
@@ -106,7 +101,7 @@ pub fn HeadStart.of(core: Graph, edit rng: random.Rng) -> HeadStart {
   flow = Flow.new(core)
   var cases = List<Case>(), start: Size = 1
   for end in survey.arrange(edit lineup) {
-    cases.push(Case.of(core, lineup, start, end, edit flow, edit survey))
+    cases.push(Case.of(core, lineup, start, end, edit flow, _ => {}))
     start = end
   }
 
@@ -123,17 +118,10 @@ pub fn HeadStart.favoring_wide_cuts(self, core: Graph) -> HeadStart {
 
   edges = core.edges.map(edge => Edge { ..edge, rate: edge.rate * kept_fraction(edge.rate) })
   weakened = Graph { ..core, edges }
-  var flow = Flow.new(weakened), survey = Survey.new(), cases = List<Case>()
+  var flow = Flow.new(weakened), cases = List<Case>()
   for case in @cases {
     var racing = Map<Size, F64>()
-    for at, rate in Case.of(
-      weakened,
-      @lineup,
-      case.start,
-      case.end,
-      edit flow,
-      edit survey,
-    ).racing {
+    for at, rate in loads.racing(weakened, @lineup, case.start, case.end, edit flow) {
       invariant every edge, _ in racing { edge < core.edges.size }
 
       full_rate = core.edges[at].rate
@@ -163,7 +151,7 @@ pub fn HeadStart.by_leg(self, core: Graph) -> ByLeg? {
   case = @cases[turn]
 
   // It takes two long legs for one to be hidden.
-  long = case.legs.filter(leg => leg.length >= shortest_long_leg).sorted_by(leg => -leg.length)
+  long = case.legs.filter(leg => leg.is_long()).sorted_by(leg => -leg.length)
   if long.size < 2 { return none }
 
   var cases = List<Case>()
@@ -173,12 +161,12 @@ pub fn HeadStart.by_leg(self, core: Graph) -> ByLeg? {
       sturdy.edges.push(Edge { from, to, rate: 1000.0 * case.weakest_rate })
     }
 
-    var flow = Flow.new(sturdy), survey = Survey.new()
+    var flow = Flow.new(sturdy)
     for place, node in @lineup {
       if place < case.start { flow.add_sink(sturdy, node) }
     }
 
-    var racing = Case.of(sturdy, @lineup, case.start, case.end, edit flow, edit survey).racing
+    var racing = loads.racing(sturdy, @lineup, case.start, case.end, edit flow)
     racing.retain((at, _) => at < core.edges.size)
     cases.push(Case { ..case, racing })
   }
@@ -191,14 +179,14 @@ fn kept_fraction(rate: F64) -> F64 {
   if rate == F64.infinity() { 1.0 } else { rate / (rate + 3.0) }
 }
 
-// `flow` has been through the nodes before `start`. This notes each node's flow in `survey`.
+// `flow` has been through the nodes before `start`. `on_finding` is told about each of the case's.
 fn Case.of(
   core: Graph,
   lineup: [Size],
   start: Size,
   end: Size,
   edit flow: Flow,
-  edit survey: Survey,
+  on_finding: fn(Finding),
 ) -> Case {
   proved require flow.fits(core),
     core.is_valid(),
@@ -207,53 +195,26 @@ fn Case.of(
     end <= lineup.size
   claim flow.fits(core) and result.fits(core) and result.start == start and result.end == end
 
-  // An edge's load is the largest fraction of a flow that it has carried.
-  var loads = Map<Size, F64>(), weakest_rate = F64.infinity(), weakest_edges = List<Size>()
-  var least_rate = F64.infinity(), legs = List<Leg>()
+  var case = Case { start, end }, so_far = Loads.new()
   for turn in start..end {
-    invariant flow.fits(core) and every at, _ in loads { at < core.edges.size }
+    invariant flow.fits(core) and so_far.fits(core) and case.fits(core)
+    invariant case.start == start and case.end == end
 
-    flow.add_sink(core, lineup[turn - 1])
-    filled = flow.fill_from(core, lineup[turn])
-    if filled.total < weakest_rate {
-      weakest_rate = filled.total
-      weakest_edges = filled.cut
-    }
-
-    var rivals = 0.0, failing_nodes = List<Size>()
-    for (at, carried) in flow.drain(core) {
-      invariant every edge, _ in loads { edge < core.edges.size }
-
-      edit load = loads.get_or_insert(at, 0.0)
-      if load == 0.0 { rivals += rates.chance_down(core.edges[at].rate - carried) }
-      if core.edges[at].is_node() { failing_nodes.push(at) }
-      load = max(load, carried / filled.total)
-    }
-
-    // A flow that's stopped by the hubs may have left some long routes empty, so it's taken again.
-    is_stopped_by_hubs = filled.cut.any(at => flow.is_hub_edge(core, at))
-      and filled.spread.legs.any(leg => leg.length >= shortest_long_leg)
-    var own = copy filled
-    if is_stopped_by_hubs {
-      flow.strengthen_hubs(core, failing_nodes, hub_factor)
-      own = flow.fill_from(core, lineup[turn])
-      for (at, carried) in flow.drain(core) {
-        invariant every edge, _ in loads { edge < core.edges.size }
-
-        edit load = loads.get_or_insert(at, 0.0)
-        load = max(load, carried / own.total)
-      }
-    }
-
-    if own.total - own.spread.log_cut_count < least_rate {
-      (least_rate, legs) = (own.total - own.spread.log_cut_count, own.spread.legs)
-    }
-
-    survey.note(lineup[turn], Filled { ..filled, spread: own.spread }, rivals, failing_nodes)
+    found = so_far.add_turn(core, lineup, turn, edit flow)
+    case.note(found)
+    on_finding(found)
   }
 
-  for at, edit load in loads { load = min(core.edges[at].rate, load * weakest_rate) }
-  Case { start, end, weakest_rate, weakest_edges, least_rate, legs, racing: loads }
+  Case { ..case, racing: so_far.into_racing(core) }
+}
+
+// The node with the weakest cut needn't be the one whose cuts could come to the most.
+fn Case.note(edit self, found: Finding) {
+  if found.weakest_rate < @weakest_rate {
+    (@weakest_rate, @weakest_edges) = (found.weakest_rate, found.weakest_edges)
+  }
+
+  if found.least_rate < @least_rate { (@least_rate, @legs) = (found.least_rate, found.legs) }
 }
 
 // The total rate of the weakest cut of all.

@@ -5,6 +5,9 @@ import ./graph { Graph }
 // A leg of a route ends at a node with this many links, which is more than in a ladder or a grid.
 const least_links_after_leg = 5
 
+// A shorter leg has few places to be cut, and is soon repaired.
+const shortest_long_leg = 5
+
 pub data Spread {
   // About how many routes go through nodes that aren't chosen. A route whose links are usually down
   // counts for less than one.
@@ -17,6 +20,8 @@ pub data Spread {
 }
 
 pub data Leg { from: Size, to: Size, length: Size }
+
+pub fn Leg.is_long(self) -> Bool { @length >= shortest_long_leg }
 
 pub spec fn are_within(legs: [Leg], core: Graph) -> Bool {
   every leg in legs { leg.from < core.node_count() and leg.to < core.node_count() }

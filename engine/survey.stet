@@ -11,7 +11,7 @@
 // Each of those gets a case of its own, unless several have the same weakest cut, as leaves with
 // sturdy links to the same spines do. That cut's disconnections all go to the first, and an order
 // would hardly ever meet one of the others' cuts. So they fill a case until it has enough rivals.
-import ./flow { Filled }
+import ./loads { Finding }
 
 // With more routes than this, a node is a case of its own. Below it, sharing a case costs little:
 // three nodes that share six routes get an error of 2.5% from 10,000 orders.
@@ -39,10 +39,9 @@ data Loner { family: Size, rivals: F64 }
 
 pub fn Survey.new() -> Survey { Survey {} }
 
-// `rivals` is how many this node has on average, and `failing_nodes` are the edges of the nodes
-// that can fail along its flow.
-pub fn Survey.note(edit self, node: Size, filled: Filled, rivals: F64, failing_nodes: [Size]) {
-  is_wide = filled.spread.width > widest_shared
+pub fn Survey.note(edit self, found: Finding) {
+  Finding { node, rivals, failing_nodes, .. } = found
+  is_wide = found.width > widest_shared
   is_crowded = failing_nodes.any(at => (@rivals_at_node.get(at) else 0.0) > most_rivals_at_node)
   for at in failing_nodes { @rivals_at_node.get_or_insert(at, 0.0) += rivals }
 
@@ -50,7 +49,10 @@ pub fn Survey.note(edit self, node: Size, filled: Filled, rivals: F64, failing_n
   if is_crowded { @has_crowded_node = true }
   if is_wide or is_crowded {
     next = @families.size
-    @loners[node] = Loner { family: @families.get_or_insert(filled.cut.sorted(), next), rivals }
+    @loners[node] = Loner {
+      family: @families.get_or_insert(found.weakest_edges.sorted(), next),
+      rivals,
+    }
   }
 }
 

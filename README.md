@@ -147,7 +147,7 @@ you'd get, with the same seed, if the later entry of each pair weren't in your l
 3. Links and nodes with strength to spare get a head start (engine/head_start.stet), so that flimsy
    parts of the network can't hide a sturdy cut that matters more. A chosen node with many routes
    gets a head start and orders of its own, so that the nodes it shares them with can't hide its cut
-   either. So do chosen nodes that crowd a node that can fail (engine/survey.stet). A few orders
+   either (engine/plan.stet). So do chosen nodes that crowd a node that can fail (engine/survey.stet). A few orders
    scout those nodes first, starting with the ones whose routes have the most cuts, and any that
    turns out to matter gets more of the orders (engine/scouts.stet).
 4. A few more orders, with other head starts or none, look for outages that the first orders would

@@ -9,7 +9,8 @@ import random
 import ./cuts { Ranking }
 import ./graph { Graph }
 import ./groups { Role }
-import ./head_start { ByLeg, HeadStart, Split }
+import ./head_start { Split }
+import ./plan { ByLeg, Plan }
 import ./logs { log_average }
 import ./orders { Draw, Outage }
 import ./scouts
@@ -33,7 +34,7 @@ pub fn sample_core(
   claim before orders.draw_given(core, _, _, _, _) { identical(core, simple.core) }
 
   var rng = random.new(seed)
-  main = HeadStart.of(simple.core, edit rng)
+  main = Plan.of(simple.core, edit rng)
   ranking.offer(simple, main.weakest_cut(simple.core))
   log_floor = -main.weakest_rate()
   wide = if main.has_wide_flow { some(main.favoring_wide_cuts(simple.core)) } else { none }
@@ -76,7 +77,7 @@ pub fn sample_core(
 
 // Head starts for the same cases. Having none at all is always another choice. `fractions` is
 // how the orders are shared among the cases.
-data Starts { main: HeadStart, wide: HeadStart?, by_leg: ByLeg?, fractions: List<F64> }
+data Starts { main: Plan, wide: Plan?, by_leg: ByLeg?, fractions: List<F64> }
 
 spec fn Starts.has_legs_that_fit(self, core: Graph) -> Bool {
   if @by_leg is some(by_leg) {

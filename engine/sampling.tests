@@ -7,7 +7,7 @@ fn expect_blend_agrees(network: Network, truth: F64, order_count: Int, seed: Int
   if simple.core.edges.is_empty() or not simple.required.is_empty() { return }
 
   var rng = random.new(seed), ranking = Ranking.new(simple, 0)
-  main = HeadStart.of(simple.core, edit rng)
+  main = Plan.of(simple.core, edit rng)
   fractions = scouts.unscouted_fractions(main)
   starts = Starts {
     main,

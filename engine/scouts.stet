@@ -6,7 +6,8 @@
 // fractions, and any fractions give the right odds on average.
 import random
 import ./graph { Graph }
-import ./head_start { HeadStart }
+import ./head_start
+import ./plan { Plan }
 import ./logs { log_average, log_total }
 import ./orders
 import ./rates
@@ -19,25 +20,19 @@ const least_surprise = 8.0
 const least_alarm = 1000.0
 
 // The fraction of the orders that each case gets.
-pub fn fractions(
-  core: Graph,
-  start: HeadStart,
-  order_count: Int,
-  edit rng: random.Rng,
-) -> List<F64> {
-  proved require core.is_valid(), start.fits(core), start.cases.size > 0, order_count > 0
-  claim result.size == start.cases.size
+pub fn fractions(core: Graph, plan: Plan, order_count: Int, edit rng: random.Rng) -> List<F64> {
+  proved require core.is_valid(), plan.fits(core), plan.cases.size > 0, order_count > 0
+  claim result.size == plan.cases.size
 
-  guesses = weakest_shares(start)
-  usual = unscouted_fractions(start)
+  guesses = weakest_shares(plan)
+  usual = unscouted_fractions(plan)
   if guesses.all(guess => least_surprise * guess >= 1.0) { return usual }
 
-  suspicions = suspicions_of(start)
+  suspicions = suspicions_of(plan)
   visits = mixed(usual, suspicions, 0.5)
-  scout_count = min(24 + 8 * start.cases.size, 8 + 2 * order_count.isqrt())
+  scout_count = min(24 + 8 * plan.cases.size, 8 + 2 * order_count.isqrt())
   counts = share_out(scout_count, visits, edit rng)
-  log_chances =
-    List.filled_by(counts.size, turn => scout(core, start, turn, counts[turn], edit rng))
+  log_chances = List.filled_by(counts.size, turn => scout(core, plan, turn, counts[turn], edit rng))
 
   // A case that was lucky to be visited stands for others like it.
   log_parts = List.filled_by(
@@ -45,7 +40,7 @@ pub fn fractions(
     turn => log_chances[turn] + (F64(counts[turn]) / (F64(scout_count) * visits[turn])).ln(),
   )
 
-  log_odds = max(log_total(log_parts), -start.weakest_rate())
+  log_odds = max(log_total(log_parts), -plan.weakest_rate())
   shares = log_chances.map(log_chance => (log_chance - log_odds).exp())
   excesses =
     List.filled_by(counts.size, turn => max(shares[turn] - least_surprise * guesses[turn], 0.0))
@@ -60,24 +55,24 @@ pub fn fractions(
     if share > least_alarm * guesses[turn] { hidden += (log_parts[turn] - log_odds).exp() }
   }
 
-  hedged(start, mixed(likely, suspicions, 0.5 * hidden.sqrt()))
+  hedged(plan, mixed(likely, suspicions, 0.5 * hidden.sqrt()))
 }
 
 // The fractions that the cases get if the scouts find no surprise.
-pub fn unscouted_fractions(start: HeadStart) -> List<F64> {
-  claim result.size == start.cases.size
+pub fn unscouted_fractions(plan: Plan) -> List<F64> {
+  claim result.size == plan.cases.size
 
-  hedged(start, weakest_shares(start))
+  hedged(plan, weakest_shares(plan))
 }
 
 // The logarithm of a rough estimate of a case's odds. Every other order has no head start, since
 // that has outages that it hardly ever meets.
-fn scout(core: Graph, start: HeadStart, turn: Size, count: Int, edit rng: random.Rng) -> F64 {
-  proved require core.is_valid(), start.fits(core), turn < start.cases.size
+fn scout(core: Graph, plan: Plan, turn: Size, count: Int, edit rng: random.Rng) -> F64 {
+  proved require core.is_valid(), plan.fits(core), turn < plan.cases.size
 
   if count == 0 { return -F64.infinity() }
-  case = start.cases[turn]
-  roles = start.roles(core, case)
+  case = plan.cases[turn]
+  roles = plan.roles(core, case)
   choices = [case.splits(core), head_start.plain_splits(core)]
   var log_chances = List<F64>()
   for done in 0..count {
@@ -89,29 +84,29 @@ fn scout(core: Graph, start: HeadStart, turn: Size, count: Int, edit rng: random
 }
 
 // Each case's share of the odds, if they went by the chance of its weakest cut.
-fn weakest_shares(start: HeadStart) -> List<F64> {
-  claim result.size == start.cases.size
+fn weakest_shares(plan: Plan) -> List<F64> {
+  claim result.size == plan.cases.size
 
-  weakest_rate = start.weakest_rate()
-  chances = start.cases.map(case => rates.chance_down(case.weakest_rate - weakest_rate))
+  weakest_rate = plan.weakest_rate()
+  chances = plan.cases.map(case => rates.chance_down(case.weakest_rate - weakest_rate))
   total = chances.sum()
   chances.map(chance => chance / total)
 }
 
 // Fractions that favor the cases that could have the most. Their least rates are far too rough to
 // use for more than their order, so the first gets about 30%, and the first hundred 90%.
-fn suspicions_of(start: HeadStart) -> List<F64> {
-  claim result.size == start.cases.size
+fn suspicions_of(plan: Plan) -> List<F64> {
+  claim result.size == plan.cases.size
 
   // The key is stored beside each turn. To look it up while sorting, the proof would have to assume
   // that the sort only asks about its own items, which the library doesn't prove.
   var ranked: List<(Size, F64)> =
-    List.filled_by(start.cases.size, turn => (turn, start.cases[turn].least_rate))
+    List.filled_by(plan.cases.size, turn => (turn, plan.cases[turn].least_rate))
   ranked.sort_by(((_, least_rate)) => least_rate)
 
-  var fractions = List.filled(start.cases.size, 0.0)
+  var fractions = List.filled(plan.cases.size, 0.0)
   for rank, (turn, _) in ranked {
-    fractions[turn] = earliness(F64(rank + 1), F64(rank + 2), F64(start.cases.size + 1))
+    fractions[turn] = earliness(F64(rank + 1), F64(rank + 2), F64(plan.cases.size + 1))
   }
 
   fractions
@@ -125,19 +120,19 @@ fn earliness(start: F64, end: F64, last: F64) -> F64 {
 // Turns the cases' likely shares of the odds into fractions of the orders. Half go by those shares.
 // A case can have far more to it than that, so the rest go by how many nodes it has, and to all
 // alike.
-fn hedged(start: HeadStart, shares: [F64]) -> List<F64> {
-  proved require shares.size == start.cases.size
-  claim result.size == start.cases.size
+fn hedged(plan: Plan, shares: [F64]) -> List<F64> {
+  proved require shares.size == plan.cases.size
+  claim result.size == plan.cases.size
 
-  List.filled_by(start.cases.size, at => {
-    (first, end) = (F64(start.cases[at].start), F64(start.cases[at].end))
-    of_nodes = (end - first) / F64(start.lineup.size - 1)
-    fraction = 0.5 * shares[at] + 0.25 * of_nodes + 0.25 / F64(start.cases.size)
-    if not start.has_crowded_node { return fraction }
+  List.filled_by(plan.cases.size, at => {
+    (start, end) = (F64(plan.cases[at].start), F64(plan.cases[at].end))
+    of_nodes = (end - start) / F64(plan.lineup.size - 1)
+    fraction = 0.5 * shares[at] + 0.25 * of_nodes + 0.25 / F64(plan.cases.size)
+    if not plan.has_crowded_node { return fraction }
 
     // Round a crowded node, the odds can be mostly in cuts with many chosen nodes on each side, and
     // those go to the first few cases. So a quarter of the orders go by how early each case comes.
-    0.75 * fraction + 0.25 * earliness(first, end, F64(start.lineup.size))
+    0.75 * fraction + 0.25 * earliness(start, end, F64(plan.lineup.size))
   })
 }
 

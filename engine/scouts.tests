@@ -4,8 +4,8 @@ import ../tests/model { Network, is_close, link }
 fn scouted(network: Network, seed: Int) -> (List<F64>, List<F64>) {
   core = Graph.of(network.links, network.chosen)
   var rng = random.new(seed)
-  start = HeadStart.of(core, edit rng)
-  (unscouted_fractions(start), fractions(core, start, 1000, edit rng))
+  plan = Plan.of(core, edit rng)
+  (unscouted_fractions(plan), fractions(core, plan, 1000, edit rng))
 }
 
 test "cases that are alike keep their even shares" {
@@ -42,15 +42,15 @@ fn mixed_network(seed: u32) -> Network {
 test "the cases cover the lineup once, and each gets some of the orders" (seed: u32) {
   network = mixed_network(seed)
   var rng = random.new(seed), covered = 1
-  start = HeadStart.of(Graph.of(network.links, network.chosen), edit rng)
-  for case in start.cases {
+  plan = Plan.of(Graph.of(network.links, network.chosen), edit rng)
+  for case in plan.cases {
     expect case.start == covered and case.end > case.start
     covered = case.end
   }
 
   expect covered == network.chosen.size
-  expect start.lineup.sorted() == List.filled_by(covered, node => node)
-  usual = unscouted_fractions(start)
+  expect plan.lineup.sorted() == List.filled_by(covered, node => node)
+  usual = unscouted_fractions(plan)
   expect is_close(usual.sum(), 1.0) and usual.all(each => each > 0.04)
 }
 

@@ -18,15 +18,15 @@ test "every cut keeps the weakest cut's rate in the race, and no edge's odds cha
 ) {
   (network, core) = any_core(seed, has_nodes)
   var rng = random.new(seed)
-  start = HeadStart.of(core, edit rng)
-  expect has_nodes or start.cases.size == 1
+  plan = Plan.of(core, edit rng)
+  expect has_nodes or plan.cases.size == 1
 
   var cuts = network.all_cuts().filter(cut => cut.all(at => not core.edges[at].never_fails()))
   weakest = cuts.map(cut => cut.sum(at => core.edges[at].rate)).min() else 0.0
-  expect is_close(start.weakest_rate(), weakest)
-  for case in start.cases {
+  expect is_close(plan.weakest_rate(), weakest)
+  for case in plan.cases {
     // A cut belongs to the first case whose nodes it parts.
-    so_far = Network { ..network, chosen: start.lineup[..case.end].map(at => network.chosen[at]) }
+    so_far = Network { ..network, chosen: plan.lineup[..case.end].map(at => network.chosen[at]) }
     splits = case.splits(core)
     for cut in cuts.filter(each => so_far.is_apart_without(each)) {
       expect cut.sum(at => splits[at].racing_rate) >= weakest * (1.0 - 1e-9)
@@ -49,7 +49,7 @@ test "every cut keeps the weakest cut's rate in the race, and no edge's odds cha
 test "the weakest cut is the likeliest, and has nothing to spare" (seed: u32, has_nodes: Bool) {
   (network, core) = any_core(seed, has_nodes)
   var rng = random.new(seed)
-  cut = HeadStart.of(core, edit rng).weakest_cut(core).map(at => Int(at))
+  cut = Plan.of(core, edit rng).weakest_cut(core).map(at => Int(at))
   likeliest = network.all_cuts().map(each => network.chance_all_down(each)).max() else 0.0
   expect is_close(network.chance_all_down(cut), likeliest) and network.is_minimal_cut(cut)
 }
@@ -75,7 +75,7 @@ test "each long leg of a route gets a race of its own, with every rail of its st
 
   core = Graph.of(links, ["s", "t"])
   var rng = random.new(each(0..4))
-  by_leg = HeadStart.of(core, edit rng).by_leg(core) else panic("there are two long legs")
+  by_leg = Plan.of(core, edit rng).by_leg(core) else panic("there are two long legs")
   expect by_leg.cases.map(case => case.racing.size).sorted() == [1 + 3 * 2 * 9, 1 + 4 * 2 * 9]
 }
 
@@ -83,6 +83,6 @@ test "leaves share a case until their links give it enough rivals" {
   (link_down, cases) = each((1e-9, 1), (1e-3, 10), (1e-2, 39))
   network = model.fabric(40, 6, link_down).with_others_at(0.01)
   var rng = random.new(0)
-  start = HeadStart.of(Graph.of(network.links, network.chosen, network.nodes), edit rng)
-  expect start.cases.size == cases
+  plan = Plan.of(Graph.of(network.links, network.chosen, network.nodes), edit rng)
+  expect plan.cases.size == cases
 }

@@ -10,7 +10,7 @@ import random
 import ./flow { Flow }
 import ./graph { Edge, Graph, are_below }
 import ./groups { Role }
-import ./head_start { Split }
+import ./head_start { HeadStart, Kind, Split }
 import ./joining
 import ./junctions
 import ./loads { Finding, Loads }
@@ -19,6 +19,11 @@ import ./survey { Survey }
 
 // Each of them makes a blend slower.
 const most_raced_legs = 3
+
+// A link that goes round a leg has this many times the rate of the case's weakest cut. It only has
+// to be too sturdy for the flow to fill. But it has to be able to fail, since no flow could fill a
+// route that never does.
+const bypass_factor = 1000.0
 
 // The disconnections in which the first `start` nodes of the lineup are joined, and the first `end`
 // aren't.
@@ -33,8 +38,7 @@ pub data Case {
   least_rate: F64 = F64.infinity(),
   // The legs of one of that node's routes.
   legs: List<Leg> = [],
-  // The edges that race, with their rates.
-  racing: Map<Size, F64> = Map(),
+  head_starts: List<HeadStart> = [],
 }
 
 // Each disconnection belongs to just one of the cases.
@@ -48,8 +52,9 @@ pub data Plan {
 
 // Whether every position in it refers to something.
 pub spec fn Plan.fits(self, core: Graph) -> Bool {
-  are_below(@lineup, core.is_chosen.size)
-    and every case in @cases { case.is_within(@lineup) and case.fits(core) }
+  are_below(@lineup, core.is_chosen.size) and every case in @cases {
+    case.is_within(@lineup) and case.fits(core) and case.has(:plain)
+  }
 }
 
 pub spec fn Case.is_within(self, lineup: [Size]) -> Bool { @start > 0 and @end <= lineup.size }
@@ -57,9 +62,10 @@ pub spec fn Case.is_within(self, lineup: [Size]) -> Bool { @start > 0 and @end <
 pub spec fn Case.fits(self, core: Graph) -> Bool {
   are_below(@weakest_edges, core.edges.size)
     and are_within(@legs, core)
-    and every at, _ in @racing { at < core.edges.size }
+    and every each in @head_starts { each.fits(core) }
 }
 
+// Each case starts with two head starts: the one for its weakest cuts, and the plain one.
 pub fn Plan.of(core: Graph, edit rng: random.Rng) -> Plan {
   proved require core.is_valid()
   claim result.fits(core) and result.cases.size > 0
@@ -97,70 +103,62 @@ pub fn Plan.of(core: Graph, edit rng: random.Rng) -> Plan {
   Plan { lineup, cases, has_wide_flow, has_crowded_node, has_junction }
 }
 
-// Another head start for the same cases. If each of m routes can be cut in two places, there are
-// 2^m cuts, and together they can outweigh a weaker one, though the flows leave them strength to
-// spare. So this takes its flows as if each link were weaker by a fixed amount, which tells most on
-// wide cuts.
-pub fn Plan.favoring_wide_cuts(self, core: Graph) -> Plan {
+// Gives each case another head start. If each of m routes can be cut in two places, there are 2^m
+// cuts, and together they can outweigh a weaker one, though the flows leave them strength to spare.
+// So this takes its flows as if each link were weaker by a fixed amount, which tells most on wide
+// cuts.
+pub fn Plan.add_for_wide_cuts(edit self, core: Graph) {
   proved require core.is_valid(), @fits(core)
-  claim result.fits(core) and result.cases.size == @cases.size
+  claim @fits(core) and @cases.size == old @cases.size
 
   edges = core.edges.map(edge => Edge { ..edge, rate: edge.rate * kept_fraction(edge.rate) })
   weakened = Graph { ..core, edges }
-  var flow = Flow.new(weakened), cases = List<Case>()
-  for case in @cases {
-    var racing = Map<Size, F64>()
-    for at, rate in loads.racing(weakened, @lineup, case.start, case.end, edit flow) {
-      invariant every edge, _ in racing { edge < core.edges.size }
-
+  var flow = Flow.new(weakened)
+  for edit case in @cases {
+    var racing = loads.racing(weakened, @lineup, case.start, case.end, edit flow)
+    for at, edit rate in racing {
       full_rate = core.edges[at].rate
-      racing[at] = min(full_rate, rate / kept_fraction(full_rate))
+      rate = min(full_rate, rate / kept_fraction(full_rate))
     }
 
-    cases.push(Case { ..case, racing })
+    case.head_starts.push(HeadStart { kind: :wide_cuts, racing })
   }
-
-  Plan { ..self, cases }
 }
-
-// Other head starts for just one of the cases.
-pub data ByLeg { turn: Size, cases: List<Case> }
 
 // Stretches in a row have no junction if a link goes round them, or if they meet at several nodes.
 // A flow can then leave part of one out of the race, and plain orders can always leave another one
-// last. So for the case that could have the most, this takes flows as if a sturdy link went round
-// all but one leg of a route. Each then fills just one stretch.
-pub fn Plan.by_leg(self, core: Graph) -> ByLeg? {
+// last. So the case that could have the most gets a head start for each long leg of its route.
+pub fn Plan.add_for_legs(edit self, core: Graph) {
   proved require core.is_valid(), @fits(core)
-  claim if result is some(found) {
-    every case in found.cases { case.fits(core) }
-  }
+  claim @fits(core) and @cases.size == old @cases.size
 
-  turn = try @cases.find_min_by(case => case.least_rate)
-  case = @cases[turn]
+  turn = @cases.find_min_by(case => case.least_rate) else return
 
   // It takes two long legs for one to be hidden.
-  long = case.legs.filter(leg => leg.is_long()).sorted_by(leg => -leg.length)
-  if long.size < 2 { return none }
+  long = @cases[turn].legs.filter(leg => leg.is_long()).sorted_by(leg => -leg.length)
+  if long.size < 2 { return }
+  added = long.first_items(most_raced_legs).map(leg => @cases[turn].for_leg(core, @lineup, leg))
+  @cases[turn].head_starts.append(added)
+}
 
-  var cases = List<Case>()
-  for own in long.first_items(most_raced_legs) {
-    var sturdy = copy core
-    for Leg { from, to, .. } in case.legs.filter(leg => leg != own) {
-      sturdy.edges.push(Edge { from, to, rate: 1000.0 * case.weakest_rate })
-    }
+// This takes the flows as if a sturdy link went round each of the other legs, so that they fill
+// just one stretch.
+fn Case.for_leg(self, core: Graph, lineup: [Size], own: Leg) -> HeadStart {
+  proved require core.is_valid(), @fits(core)
+  proved require @is_within(lineup), are_below(lineup, core.node_count())
+  claim result.fits(core)
 
-    var flow = Flow.new(sturdy)
-    for place, node in @lineup {
-      if place < case.start { flow.add_sink(sturdy, node) }
-    }
-
-    var racing = loads.racing(sturdy, @lineup, case.start, case.end, edit flow)
-    racing.retain((at, _) => at < core.edges.size)
-    cases.push(Case { ..case, racing })
+  var sturdy = copy core
+  for Leg { from, to, .. } in @legs.filter(leg => leg != own) {
+    sturdy.edges.push(Edge { from, to, rate: bypass_factor * @weakest_rate })
   }
 
-  ByLeg { turn, cases }
+  var flow = Flow.new(sturdy)
+  for node in lineup.first_items(@start) { flow.add_sink(sturdy, node) }
+
+  var racing = loads.racing(sturdy, lineup, @start, @end, edit flow)
+  racing.retain((at, _) => at < core.edges.size)
+  HeadStart { kind: :one_leg, racing }
 }
 
 // This takes about 3 off a large rate, which allows for some twenty places to cut each route.
@@ -183,6 +181,7 @@ fn Case.of(
     start > 0,
     end <= lineup.size
   claim flow.fits(core) and result.fits(core) and result.start == start and result.end == end
+  claim result.has(:plain)
 
   var case = Case { start, end }, so_far = Loads.new()
   for turn in start..end {
@@ -194,7 +193,8 @@ fn Case.of(
     on_finding(found)
   }
 
-  Case { ..case, racing: so_far.into_racing(core) }
+  usual = HeadStart { kind: :weakest_cuts, racing: so_far.into_racing(core) }
+  Case { ..case, head_starts: [usual, HeadStart { kind: :plain }] }
 }
 
 // The node with the weakest cut needn't be the one whose cuts could come to the most.
@@ -235,12 +235,24 @@ pub fn Plan.roles(self, core: Graph, case: Case) -> List<Role> {
   roles
 }
 
-// One for each edge.
-pub fn Case.splits(self, core: Graph) -> List<Split> {
-  proved require @fits(core)
-  claim result.size == core.edges.size
+pub fn Plan.has_any(self, kinds: [Kind]) -> Bool {
+  @cases.any(case => kinds.any(kind => case.has(kind)))
+}
 
-  var splits = core.edges.map(edge => Split.of(edge.rate, 0.0))
-  for at, racing_rate in @racing { splits[at] = Split.of(core.edges[at].rate, racing_rate) }
-  splits
+pub fn Case.has(self, kind: Kind) -> Bool { @head_starts.any(each => each.kind == kind) }
+
+// The splits of each head start that it has of these kinds, in the kinds' order.
+pub fn Case.splits(self, core: Graph, kinds: [Kind]) -> List<List<Split>> {
+  proved require @fits(core)
+  claim every splits in result { splits.size == core.edges.size }
+  claim if kinds.any(kind => @has(kind)) { result.size > 0 }
+
+  var found = List<List<Split>>()
+  for kind in kinds {
+    for each in @head_starts {
+      if each.kind == kind { found.push(each.splits(core)) }
+    }
+  }
+
+  found
 }

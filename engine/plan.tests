@@ -27,7 +27,7 @@ test "every cut keeps the weakest cut's rate in the race, and no edge's odds cha
   for case in plan.cases {
     // A cut belongs to the first case whose nodes it parts.
     so_far = Network { ..network, chosen: plan.lineup[..case.end].map(at => network.chosen[at]) }
-    splits = case.splits(core)
+    splits = case.splits(core, [:weakest_cuts])[0]
     for cut in cuts.filter(each => so_far.is_apart_without(each)) {
       expect cut.sum(at => splits[at].racing_rate) >= weakest * (1.0 - 1e-9)
     }
@@ -75,8 +75,10 @@ test "each long leg of a route gets a race of its own, with every rail of its st
 
   core = Graph.of(links, ["s", "t"])
   var rng = random.new(each(0..4))
-  by_leg = Plan.of(core, edit rng).by_leg(core) else panic("there are two long legs")
-  expect by_leg.cases.map(case => case.racing.size).sorted() == [1 + 3 * 2 * 9, 1 + 4 * 2 * 9]
+  var plan = Plan.of(core, edit rng)
+  plan.add_for_legs(core)
+  for_legs = plan.cases.flat_map(case => case.head_starts).filter(each => each.kind == :one_leg)
+  expect for_legs.map(each => each.racing.size).sorted() == [1 + 3 * 2 * 9, 1 + 4 * 2 * 9]
 }
 
 test "leaves share a case until their links give it enough rivals" {

@@ -7,17 +7,12 @@ fn expect_blend_agrees(network: Network, truth: F64, order_count: Int, seed: Int
   if simple.core.edges.is_empty() or not simple.required.is_empty() { return }
 
   var rng = random.new(seed), ranking = Ranking.new(simple, 0)
-  main = Plan.of(simple.core, edit rng)
-  fractions = scouts.unscouted_fractions(main)
-  starts = Starts {
-    main,
-    wide: main.favoring_wide_cuts(simple.core),
-    by_leg: main.by_leg(simple.core),
-    fractions,
-  }
-
-  tally = starts.draw(simple, :blend(:by_leg), order_count, edit rng, edit ranking)
-  summary = tally.summary(log_floor: -main.weakest_rate())
+  var plan = Plan.of(simple.core, edit rng)
+  plan.add_for_wide_cuts(simple.core)
+  plan.add_for_legs(simple.core)
+  sampler = Sampler { plan, fractions: scouts.unscouted_fractions(plan) }
+  tally = sampler.draw(simple, :blend, Kind.all, order_count, edit rng, edit ranking)
+  summary = tally.summary(log_floor: -plan.weakest_rate())
   error = summary.log_relative_error.exp()
   expect error < 0.15 and (truth / summary.log_mean.exp()).is_near(1.0, 5.0 * error)
 }

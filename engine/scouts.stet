@@ -6,7 +6,7 @@
 // fractions, and any fractions give the right odds on average.
 import random
 import ./graph { Graph }
-import ./head_start
+import ./head_start { Kind }
 import ./plan { Plan }
 import ./logs { log_average, log_total }
 import ./orders
@@ -73,10 +73,13 @@ fn scout(core: Graph, plan: Plan, turn: Size, count: Int, edit rng: random.Rng) 
   if count == 0 { return -F64.infinity() }
   case = plan.cases[turn]
   roles = plan.roles(core, case)
-  choices = [case.splits(core), head_start.plain_splits(core)]
+
+  // The head start for wide cuts is the likelier to find a surprise.
+  sharpest: Kind = if case.has(:wide_cuts) { :wide_cuts } else { :weakest_cuts }
+  choices = case.splits(core, [sharpest, :plain])
   var log_chances = List<F64>()
   for done in 0..count {
-    order = orders.draw(core, roles, choices[done % 2], edit rng)
+    order = orders.draw(core, roles, choices[done % choices.size], edit rng)
     log_chances.push(order?.log_chance(edit rng) else -F64.infinity())
   }
 

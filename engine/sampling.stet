@@ -41,51 +41,45 @@ pub fn sample_core(
   if plan.has_wide_flow { plan.add_for_wide_cuts(simple.core) }
   plan.add_for_legs(simple.core)
   ranking.offer(simple, plan.weakest_cut(simple.core))
-  log_floor = -plan.weakest_rate()
 
+  // The scouts have their own random numbers, so they only change an answer by what they find.
   var scout_rng = random.stream(seed, 1)
   fractions = scouts.fractions(simple.core, plan, order_count, edit scout_rng)
-  sampler = Sampler { plan, fractions }
-  var tried: List<Kind> = [:weakest_cuts]
-  var drawn = copy tried
-  var found =
-    sampler.draw(simple, :single, drawn, order_count, edit rng, edit ranking).summary(log_floor)
+  sampler = Sampler { plan, fractions, order_count }
 
-  // Stretches that hardly matter can take half of the orders, which doubles the other's numbers.
-  near_factor = if sampler.plan.has_junction { 20.0 } else { 10.0 }
+  var tried: List<Kind> = [:weakest_cuts]
+  var found = sampler.answer(simple, :single, tried, edit rng, edit ranking)
   for kinds in probed_kinds {
     if not sampler.plan.has_any(kinds) { continue }
     tried.extend(kinds)
-
-    // The run so far hardly ever meets an outage whose number would move its answer by a whole
-    // error. Numbers that are near the mean are within its reach, however small the error is.
-    log_error = found.log_mean + found.log_relative_error
-    log_reach = max(log_error + F64(order_count).ln(), found.log_mean + near_factor.ln())
-
-    // Each of a probe's orders has a fair chance of showing what its case has missed.
-    probe_count = (12 + 4 * sampler.plan.cases.size).clamp(2, max(order_count / 10, 2))
-    run: Run = :probe(Probe { drawn, log_reach })
-    probe = sampler.draw(simple, run, kinds, probe_count, edit rng, edit ranking)
-    if probe.log_mean() > log_error + least_suspicious.ln() {
-      blend = sampler.draw(simple, :blend, tried, order_count, edit rng, edit ranking)
-      (found, drawn) = (blend.summary(log_floor), tried)
+    if sampler.finds_missed_outages(simple, found, kinds, edit rng, edit ranking) {
+      found = sampler.answer(simple, :blend, tried, edit rng, edit ranking)
     }
   }
 
-  if not sampler.plan.has_wide_flow and drawn.size == 1 { return found }
-
-  // No way to put the nodes on two sides is likelier to be cut than the weakest. A node that can
-  // fail has a third place to be, which is in the cut.
-  can_fail = simple.core.edges.count(edge => edge.is_node())
-  log_ceiling = log_floor + F64(simple.core.node_count() - 1) * 2.0.ln() + F64(can_fail) * 1.5.ln()
-  found.with_tail_up_to(min(log_ceiling, 0.0))
+  may_have_long_tail = sampler.plan.has_wide_flow or found.run is :blend
+  if not may_have_long_tail { return found.summary }
+  found.summary.with_tail_up_to(log_ceiling(simple.core, sampler.plan))
 }
 
-// `fractions` is how the orders are shared among the plan's cases.
-data Sampler { plan: Plan, fractions: List<F64> }
+// The logarithm of a chance that the odds can't pass. No way to put the nodes on two sides is
+// likelier to be cut than the weakest. A node that can fail has a third place to be, which is in
+// the cut.
+fn log_ceiling(core: Graph, plan: Plan) -> F64 {
+  log_weakest = -plan.weakest_rate()
+  can_fail = core.edges.count(edge => edge.is_node())
+  min(log_weakest + F64(core.node_count() - 1) * 2.0.ln() + F64(can_fail) * 1.5.ln(), 0.0)
+}
+
+// `fractions` is how the orders are shared among the plan's cases, and `order_count` is how many an
+// answer gets.
+data Sampler { plan: Plan, fractions: List<F64>, order_count: Int }
 
 spec fn Sampler.fits(self, core: Graph) -> Bool {
-  @plan.fits(core) and @plan.cases.size > 0 and @fractions.size == @plan.cases.size
+  @plan.fits(core)
+    and @plan.cases.size > 0
+    and @fractions.size == @plan.cases.size
+    and @order_count >= 2
 }
 
 // How a run's orders use the head starts that it's given. A `single` run has just one for each
@@ -96,6 +90,63 @@ type Run = single | probe(Probe) | blend
 // number above exp(log_reach).
 data Probe { drawn: List<Kind>, log_reach: F64 }
 
+// The odds from a full run, and how that was drawn.
+data Answer { summary: Summary, run: Run, kinds: List<Kind> }
+
+fn Sampler.answer(
+  self,
+  simple: Simplified,
+  run: Run,
+  kinds: [Kind],
+  edit rng: random.Rng,
+  edit ranking: Ranking,
+) -> Answer {
+  proved require simple.is_valid(), @fits(simple.core)
+  proved require ranking.is_valid(), ranking.part_count() == simple.parts.size
+  claim ranking.is_valid()
+
+  tally = @draw(simple, run, kinds, @order_count, edit rng, edit ranking)
+  Answer { summary: tally.summary(log_floor: -@plan.weakest_rate()), run, kinds }
+}
+
+// Probes with the head starts of these kinds, for outages that may matter and that the answer's own
+// orders would hardly ever meet.
+fn Sampler.finds_missed_outages(
+  self,
+  simple: Simplified,
+  found: Answer,
+  kinds: [Kind],
+  edit rng: random.Rng,
+  edit ranking: Ranking,
+) -> Bool {
+  proved require simple.is_valid(), @fits(simple.core)
+  proved require ranking.is_valid(), ranking.part_count() == simple.parts.size
+  claim ranking.is_valid()
+
+  // Stretches that hardly matter can take half of the orders, which doubles the other's numbers.
+  near_factor = if @plan.has_junction { 20.0 } else { 10.0 }
+
+  // The answer's run hardly ever meets an outage whose number would move it by a whole error.
+  // Numbers that are near the mean are within its reach, however small the error is.
+  Summary { log_mean, log_relative_error, .. } = found.summary
+  log_error = log_mean + log_relative_error
+  log_reach = max(log_error + F64(@order_count).ln(), log_mean + near_factor.ln())
+
+  run: Run = :probe(Probe { drawn: found.kinds, log_reach })
+  probe = @draw(simple, run, kinds, @probe_count(), edit rng, edit ranking)
+  probe.log_mean() > log_error + least_suspicious.ln()
+}
+
+// Each of a probe's orders has a fair chance of showing what its case has missed. If that's one in
+// four, a dozen orders miss it one time in thirty, and four more for each case give the others
+// their turn. But each costs as much as several of the answer's, so a probe has at most a tenth as
+// many, down to the two that any run has. These numbers are rules of thumb.
+fn Sampler.probe_count(self) -> Int {
+  claim result >= 2
+
+  (12 + 4 * @plan.cases.size).clamp(2, max(@order_count / 10, 2))
+}
+
 // Draws orders with the head starts of these kinds. The numbers in the tally are weighted, so that
 // their mean estimates the total of all the cases.
 fn Sampler.draw(
@@ -103,28 +154,28 @@ fn Sampler.draw(
   simple: Simplified,
   run: Run,
   kinds: [Kind],
-  order_count: Int,
+  count: Int,
   edit rng: random.Rng,
   edit ranking: Ranking,
 ) -> Tally {
-  proved require simple.is_valid(), @fits(simple.core), order_count >= 0
+  proved require simple.is_valid(), @fits(simple.core), count >= 0
   proved require ranking.is_valid(), ranking.part_count() == simple.parts.size
-  claim ranking.is_valid() and result.count == order_count
+  claim ranking.is_valid() and result.count == count
 
   var tally = Tally.new()
   core = simple.core
   log_floor = -@plan.weakest_rate()
-  counts = scouts.share_out(order_count, @fractions, edit rng)
-  for turn, count in counts {
+  counts = scouts.share_out(count, @fractions, edit rng)
+  for turn, share in counts {
     invariant ranking.is_valid() and tally.count == counts[..turn].sum()
 
-    if count == 0 { continue }
+    if share == 0 { continue }
 
     // Otherwise a stretch that hardly matters would widen the error, just by taking some orders.
     if @plan.has_junction { tally.start_batch() }
     course = Course.of(core, @plan, turn, run, kinds)
     log_weight = -@fractions[turn].ln()
-    for done in 0..count {
+    for done in 0..share {
       invariant ranking.is_valid() and tally.count == counts[..turn].sum() + done
 
       own = course.pick(run, edit rng) else {

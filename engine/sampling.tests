@@ -10,9 +10,8 @@ fn expect_blend_agrees(network: Network, truth: F64, order_count: Int, seed: Int
   var plan = Plan.of(simple.core, edit rng)
   plan.add_for_wide_cuts(simple.core)
   plan.add_for_legs(simple.core)
-  sampler = Sampler { plan, fractions: scouts.unscouted_fractions(plan) }
-  tally = sampler.draw(simple, :blend, Kind.all, order_count, edit rng, edit ranking)
-  summary = tally.summary(log_floor: -plan.weakest_rate())
+  sampler = Sampler { plan, fractions: scouts.unscouted_fractions(plan), order_count }
+  summary = sampler.answer(simple, :blend, Kind.all, edit rng, edit ranking).summary
   error = summary.log_relative_error.exp()
   expect error < 0.15 and (truth / summary.log_mean.exp()).is_near(1.0, 5.0 * error)
 }

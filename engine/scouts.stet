@@ -30,7 +30,7 @@ pub fn fractions(core: Graph, plan: Plan, order_count: Int, edit rng: random.Rng
 
   suspicions = suspicions_of(plan)
   visits = mixed(usual, suspicions, 0.5)
-  scout_count = min(24 + 8 * plan.cases.size, 8 + 2 * order_count.isqrt())
+  scout_count = count_scouts(plan.cases.size, order_count)
   counts = share_out(scout_count, visits, edit rng)
   log_chances = List.filled_by(counts.size, turn => scout(core, plan, turn, counts[turn], edit rng))
 
@@ -56,6 +56,17 @@ pub fn fractions(core: Graph, plan: Plan, order_count: Int, edit rng: random.Rng
   }
 
   hedged(plan, mixed(likely, suspicions, 0.5 * hidden.sqrt()))
+}
+
+// Scouts take turns with two head starts, so they need twice as many orders as a probe does
+// (sampling.stet). But they add nothing to the answer, and their plain orders are slow. So their
+// limit only grows with the square root of its orders: 208 for 10,000, and still 10 for two. These
+// numbers are rules of thumb.
+fn count_scouts(case_count: Size, order_count: Int) -> Int {
+  proved require order_count > 0
+  claim result > 0
+
+  min(24 + 8 * case_count, 8 + 2 * order_count.isqrt())
 }
 
 // The fractions that the cases get if the scouts find no surprise.

@@ -25,7 +25,9 @@ pub type Node = routes.Node
 // The arithmetic keeps about ten digits, so an answer that drew orders never claims more.
 const rounding_error = 1e-10
 
-// Four relative errors that are larger than this reach below zero.
+// Four relative errors that are larger than this reach below zero. It's the line between `sampled`
+// and `unresolved` that callers are promised. engine/tally.stet's `largest_trusted_error` needn't
+// equal it, since this is applied last, to whatever error is reported.
 const largest_usable_error = 0.25
 
 // An error can't be estimated from fewer than two orders.
@@ -158,7 +160,7 @@ pub fn estimate(
   claim if succeeds and can_be_joined and not is_surely_joined {
     (result.method == :simplified)
       == simplify.simplify(
-        Graph.of(links, chosen, nodes).with_always_down(ignored_entries(links, options))
+        Graph.of(links, chosen, nodes).with_always_down(later_entries(links, options))
       ).core.edges.is_empty()
   }
 
@@ -208,17 +210,18 @@ pub fn estimate(
     chosen,
   )
 
-  // An edge that's always down changes no odds and keeps its position. It's also put in each cut
-  // that needs it to separate the list as it was given, which is just where its earlier entry is.
-  ignored = ignored_entries(links, options)
-  graph = Graph.of(links, chosen, nodes).with_always_down(ignored)
+  // A pair of entries is one link, so only its earlier entry has a chance of failing. The later one
+  // becomes an edge that's always down, which changes no odds and keeps every position. A cut gets
+  // each such edge that it needs to separate the list as it was given, so it names both entries.
+  later = later_entries(links, options)
+  graph = Graph.of(links, chosen, nodes).with_always_down(later)
   possible = usable_links(links, nodes, chance => chance < 1.0)
   sure = usable_links(links, nodes, chance => chance == 0.0)
   prove possible == can_be_used(links, nodes) and sure == can_always_be_used(links, nodes)
   if not joins_all(links, possible, chosen) {
     var found = List<Cut>()
     if options.max_cuts > 0 {
-      found.push(checked_cut(links, ignored, chosen, nodes, cuts.complete(graph, []), 0.0))
+      found.push(checked_cut(links, later, chosen, nodes, cuts.complete(graph, []), 0.0))
     }
 
     return Estimate {
@@ -249,7 +252,7 @@ pub fn estimate(
   found = ranking.likeliest(simple.required).map(
     edges => checked_cut(
       links,
-      ignored,
+      later,
       chosen,
       nodes,
       cuts.complete(graph, edges),
@@ -262,8 +265,9 @@ pub fn estimate(
   Estimate { ..odds, cuts: found }
 }
 
-// The entries that have no chance of failing of their own, since an earlier one stands for them.
-fn ignored_entries(links: [Link], options: Options) -> Set<Size> {
+// The later entry of each pair, if the options allow pairs. Its earlier entry stands for it in the
+// odds, but cuts name both.
+fn later_entries(links: [Link], options: Options) -> Set<Size> {
   proved require every link in links { 0.0 <= link.failure_probability <= 1.0 }
 
   if options.listed_from_both_ends { pairs.later_entries(links) } else { Set() }
@@ -367,7 +371,7 @@ spec fn Cut.blames_only_what_can_fail(self, links: [Link], nodes: [Node]) -> Boo
 // Every cut that's reported comes through here. The edges of the nodes come after the links'.
 fn checked_cut(
   links: [Link],
-  ignored: Set<Size>,
+  later: Set<Size>,
   chosen: [Text],
   nodes: [Node],
   edges: [Size],
@@ -389,7 +393,7 @@ fn checked_cut(
     and cut_nodes.all(at => nodes[at].failure_probability > 0.0)
   if not can_happen { broken(:minimal_cuts) }
 
-  chances = cut_links.filter(at => not ignored.has(at)).map(at => links[at].failure_probability)
+  chances = cut_links.filter(at => not later.has(at)).map(at => links[at].failure_probability)
     + cut_nodes.map(at => nodes[at].failure_probability)
 
   var probability = 1.0, log10_probability = 0.0

@@ -9,9 +9,9 @@ pub fn log_difference(a: F64, b: F64) -> F64 {
   if b >= a { -F64.infinity() } else { a + (-(b - a).expm1()).ln() }
 }
 
-pub fn log_total(logs: [F64]) -> F64 {
+pub fn log_total<T: Plain>(items: [T], log_of: fn(T) -> F64 = itself) -> F64 {
   var total = -F64.infinity()
-  for each in logs { total = log_sum(total, each) }
+  for item in items { total = log_sum(total, log_of(item)) }
   total
 }
 

@@ -17,7 +17,7 @@ import ./groups { Role }
 import ./head_start { Split }
 import ./joining { Joining }
 import ./lateness
-import ./logs { log_difference, log_sum }
+import ./logs { log_difference, log_sum, log_total }
 import ./rates
 
 pub type Draw {
@@ -151,7 +151,7 @@ pub fn Draw.outage(
   proved require @fits(core), core.is_valid(), splits.size == core.edges.size
 
   endings = list_endings(@race.stages, 0, is_rough, edit rng)
-  log_chance = log_total(endings)
+  log_chance = log_total(endings, ending => ending.log_chance)
   picked = try rng.weighted(endings.map(ending => (ending.log_chance - log_chance).exp()))
   wait_rates = @race.stages[..endings[picked].stage + 1].map(stage => stage.rate())
   stage_ends = lateness.draw_late(wait_rates, edit rng)
@@ -176,7 +176,7 @@ pub fn Draw.outage(
 
 // About what this order's outages have as their `log_chance`, at a fraction of the cost.
 pub fn Draw.rough_log_chance(self, edit rng: random.Rng) -> F64 {
-  log_total(list_endings(@race.stages, 0, is_rough: true, edit rng))
+  log_total(list_endings(@race.stages, 0, is_rough: true, edit rng), ending => ending.log_chance)
 }
 
 // A large network's nodes don't fit in the cache, so each repair's are fetched this many turns
@@ -240,17 +240,11 @@ const log_negligible = -25.0
 // The chance that at time 1 the order has got to stage `since`, and hasn't finished. This adds up,
 // over the stages, the chance of finishing at that stage and of that being so.
 fn log_chance_unfinished(stages: [Stage], since: Size, edit rng: random.Rng) -> F64 {
-  log_total(list_endings(stages, since, is_rough: false, edit rng))
+  log_total(list_endings(stages, since, is_rough: false, edit rng), ending => ending.log_chance)
 }
 
 // One of those terms.
 data Ending { stage: Size, log_chance: F64 }
-
-fn log_total(endings: [Ending]) -> F64 {
-  var total = -F64.infinity()
-  for ending in endings { total = log_sum(total, ending.log_chance) }
-  total
-}
 
 fn list_endings(
   stages: [Stage],

@@ -81,7 +81,8 @@ pub fn Tally.summary(self, log_floor: F64) -> Summary {
   }
 }
 
-// With an error above this, a mean rests on fewer than about twenty of its numbers.
+// With an error above this, a mean rests on fewer than about twenty of its numbers. It only decides
+// when an error is widened, so it needn't equal connected.stet's `largest_usable_error`.
 const largest_trusted_error = 0.25
 
 // In a long tail, the part that was missed is often several times the largest number that was met.

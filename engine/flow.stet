@@ -201,7 +201,8 @@ fn Flow.fill_within(
     // Each path fills an arc for the rest of the round.
     for _ in 0..@arcs.size {
       path = @next_path(source, length, breadth)
-      amount = path.map(arc => @arcs[arc].spare).min() else break
+      if path.is_empty() { break }
+      amount = @least_spare(path)
       filled.spread.add_route(source, path.map(arc => @stop_after(core, arc)), amount)
       filled.total += amount
       @send(core, path, amount)
@@ -213,7 +214,15 @@ fn Flow.fill_within(
   broken(:flow_fills)
 }
 
-fn Flow.stop_after(self, core: Graph, arc: Size) -> Stop {
+fn Flow.least_spare(self, path: [Size]) -> F64 {
+  proved require are_below(path, @arcs.size)
+
+  var least = F64.infinity()
+  for arc in path { least = min(least, @arcs[arc].spare) }
+  least
+}
+
+inline fn Flow.stop_after(self, core: Graph, arc: Size) -> Stop {
   proved require @fits(core), core.is_valid(), arc < @arcs.size
   claim result.node < core.node_count()
 

@@ -59,7 +59,10 @@ pub fn Loads.add_turn(
   Filled { total, cut, spread, carried } = take flow.measure_from(core, node)
   if total < @weakest_rate { @weakest_rate = total }
   rivals = @add(core, carried, total)
-  failing_nodes = carried.map(used => used.edge).filter(at => core.edges[at].is_node())
+  var failing_nodes = List<Size>()
+  for used in carried {
+    if core.edges[used.edge].is_node() { failing_nodes.push(used.edge) }
+  }
 
   // A flow that's stopped by the hubs may have left some long routes empty, so it's taken again.
   var widest = spread, largest = total

@@ -31,7 +31,7 @@ pub spec fn are_within(legs: [Leg], core: Graph) -> Bool {
 pub data Stop { node: Size, is_chosen: Bool, ways_on: Size }
 
 // Counts a route that carries this amount of the flow.
-pub fn Spread.add_route(edit self, source: Size, stops: [Stop], amount: F64) {
+pub inline fn Spread.add_route(edit self, source: Size, stops: [Stop], amount: F64) {
   if stops.any(stop => not stop.is_chosen) {
     @width += min(amount, 1.0)
     @log_cut_count += min(amount, 1.0) * F64(stops.size - 1).ln()

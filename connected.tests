@@ -1,9 +1,8 @@
 import random
-import ./tests/model { Network, is_close, link }
-
-fn Network.estimate(self, orders: OrderCount = 500, seed: Int = 0) -> Estimate {
-  estimate(@links, @chosen, Options { orders, seed })
-}
+import ./tests/model
+import ./tests/samples
+import ./tests/shared/accuracy { is_close }
+import ./tests/shared/networks { Network, link }
 
 fn Estimate.covers(self, truth: F64) -> Bool {
   @probability.is_near(
@@ -65,33 +64,35 @@ test "so is any network that's grown by series steps, parallel steps and dead en
 
 test "a bridge gets its known answer to within 2%, however rare failure is" {
   q = each(0.9, 0.5, 1e-2, 1e-6, 1e-30, 1e-150)
-  result = model.bridge(q).estimate(orders: 5000)
+  result = networks.bridge(q).estimate(Options { orders: 5000 })
   expect result.method == :sampled and result.relative_error < 0.02
   expect result.covers(2.0 * q.powi(2) + 2.0 * q.powi(3) - 5.0 * q.powi(4) + 2.0 * q.powi(5))
   expect is_close(result.standard_error, result.relative_error * result.probability)
 }
 
 test "odds too small for a float keep their logarithm" {
-  result = model.bridge(1e-300).estimate(orders: 5000)
+  result = networks.bridge(1e-300).estimate(Options { orders: 5000 })
   expect result.method == :sampled and result.probability == 0.0
   expect result.log10_probability.is_near(2.0.log10() - 600.0, 0.03)
     and result.relative_error < 0.02
 }
 
 test "any small network agrees with the model" (seed: u32) {
-  network = model.any_network(seed)
-  expect network.estimate(seed: seed).covers(network.chance_apart())
+  network = samples.any_network(seed)
+  expect network.estimate(Options { orders: 500, seed }).covers(model.chance_apart(network))
 }
 
 test "a seed repeats its answer, and another seed gives another" {
-  network = model.bridge(0.3)
-  expect network.estimate(seed: 7) == network.estimate(seed: 7)
-  expect network.estimate(seed: 7).probability != network.estimate(seed: 8).probability
+  network = networks.bridge(0.3)
+  expect network.estimate(Options { orders: 500, seed: 7 })
+    == network.estimate(Options { orders: 500, seed: 7 })
+  expect network.estimate(Options { orders: 500, seed: 7 }).probability
+    != network.estimate(Options { orders: 500, seed: 8 }).probability
 }
 
 test "a meshed network agrees with the model" (seed: u32) {
-  network = model.meshed_network(seed)
-  expect network.estimate(seed: seed).covers(network.chance_apart())
+  network = samples.meshed_network(seed)
+  expect network.estimate(Options { orders: 500, seed }).covers(model.chance_apart(network))
 }
 
 test "a node that's slow to join either side still counts" {
@@ -104,21 +105,21 @@ test "a node that's slow to join either side still counts" {
     link("b", "t", 0.9),
   ]
   network = Network { links, chosen: ["s", "t"] }
-  result = network.estimate(orders: 2000, seed: each(0..5))
-  expect result.covers(network.chance_apart()) and result.relative_error < 0.02
+  result = network.estimate(Options { orders: 2000, seed: each(0..5) })
+  expect result.covers(model.chance_apart(network)) and result.relative_error < 0.02
 }
 
 test "a sampled answer that a required link outweighs doesn't claim more digits than it has" {
-  var network = model.bridge(1e-20)
+  var network = networks.bridge(1e-20)
   network.links.push(link("t", "town", 0.1))
   network.chosen = ["s", "town"]
-  result = network.estimate()
+  result = network.estimate(Options { orders: 500 })
   expect result.relative_error == 1e-10 and result.covers(0.1)
 }
 
 test "routes so long and flimsy that their chance of working underflows are certain to fail" {
   var links = List<Link>()
-  for each in model.bridge(0.9).links {
+  for each in networks.bridge(0.9).links {
     stops = [each.from] + List.filled_by(400, at => "{each.from}{each.to}{at}") + [each.to]
     for at in 1..stops.size { links.push(link(stops[at - 1], stops[at], 0.9)) }
   }
@@ -131,7 +132,7 @@ test "routes so long and flimsy that their chance of working underflows are cert
 test "so is such a route between two meshes, and it's the cut" {
   var links = List<Link>()
   for side in ["east", "west"] {
-    for each in model.bridge(0.1).links {
+    for each in networks.bridge(0.1).links {
       links.push(link("{side} {each.from}", "{side} {each.to}", 0.1))
     }
   }
@@ -144,12 +145,12 @@ test "so is such a route between two meshes, and it's the cut" {
 }
 
 test "the error is the size of the answers' own scatter, with or without a required link" {
-  var network = model.bridge(0.2)
+  var network = networks.bridge(0.2)
   network.links.push(link("t", "town", 0.5))
   network.chosen = ["s", each("t", "town")]
-  truth = network.chance_apart()
+  truth = model.chance_apart(network)
   misses = List.filled_by(200, seed => {
-    result = network.estimate(orders: 100, seed)
+    result = network.estimate(Options { orders: 100, seed })
     (result.probability - truth) / result.standard_error
   })
 

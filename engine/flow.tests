@@ -1,5 +1,6 @@
 import random
-import ../tests/model { Network, is_close, link }
+import ../tests/shared/accuracy { is_close }
+import ../tests/shared/networks { Network, link }
 
 // Sites with a few uneven links each, to hubs and to each other.
 fn any_sites_round_hubs(seed: u32, has_nodes: Bool) -> Graph {

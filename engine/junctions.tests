@@ -1,5 +1,6 @@
 import random
-import ../tests/model { Network, link }
+import ../tests/model
+import ../tests/shared/networks { Network, link }
 import ./routes { Link }
 
 // A sparse network that's all joined, whose chosen nodes never fail.
@@ -20,11 +21,13 @@ fn any_graph(edit rng: random.Rng) -> Graph {
 
 fn Graph.is_apart_without(self, removed: [Int]) -> Bool {
   nodes = List.filled_by(@node_count(), node => node)
-  Network {
+  network = Network {
     links: @edges[..@links_end()].map(edge => link("{edge.from}", "{edge.to}", 0.5)),
-    nodes: @edges[@links_end()..].map(edge => model.node("{edge.from}", 0.5)),
+    nodes: @edges[@links_end()..].map(edge => networks.node("{edge.from}", 0.5)),
     chosen: nodes.filter(node => @is_chosen[node]).map(node => "{node}"),
-  }.is_apart_without(removed)
+  }
+
+  model.is_apart_without(network, removed)
 }
 
 test "just the same outages part a network that's been taken apart" (seed: u32) {

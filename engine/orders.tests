@@ -1,4 +1,6 @@
-import ../tests/model { Network }
+import ../tests/model
+import ../tests/samples
+import ../tests/shared/networks { Network }
 import ./tally { Tally }
 
 // The stages of `count` routes side by side, each of two links in series, with nothing simplified.
@@ -44,7 +46,7 @@ test "a cut that's never repaired is certain to be late" {
 data Trial { network: Network, anchors: Network, core: Graph, roles: List<Role> }
 
 fn Trial.any(seed: u32, has_nodes: Bool, edit rng: random.Rng) -> Trial {
-  var network = model.meshed_network(seed)
+  var network = samples.meshed_network(seed)
   for edit each in network.links { each.failure_probability = [0.6, 0.3, 0.1][rng.below(3)] }
   if has_nodes {
     network.chosen.truncate(rng.between(2, 3))
@@ -92,7 +94,7 @@ test "an order counts just the disconnections that leave its anchors joined" (
     tally.add(order?.log_chance(edit rng) else -F64.infinity())
   }
 
-  expect_mean(tally, trial.network.chance_apart() - trial.anchors.chance_apart())
+  expect_mean(tally, model.chance_apart(trial.network) - model.chance_apart(trial.anchors))
 }
 
 test "outages are those disconnections, with each edge down as often as it should be" (
@@ -102,7 +104,8 @@ test "outages are those disconnections, with each edge down as often as it shoul
   var rng = random.new(seed)
   trial = Trial.any(seed, has_nodes, edit rng)
   splits = trial.any_splits(edit rng)
-  counted = trial.network.all_cuts().filter(down => not trial.anchors.is_apart_without(down))
+  counted =
+    model.all_cuts(trial.network).filter(down => not model.is_apart_without(trial.anchors, down))
   var tallies = List.filled(splits.size, Tally.new())
   for _ in 0..1000 {
     order = draw(trial.core, trial.roles, splits, edit rng)
@@ -118,7 +121,7 @@ test "outages are those disconnections, with each edge down as often as it shoul
 
   for at, tally in tallies {
     with_edge_down = counted.filter(down => down.has(at))
-    expect_mean(tally, with_edge_down.sum(down => trial.network.chance_of_outage(down)))
+    expect_mean(tally, with_edge_down.sum(down => model.chance_of_outage(trial.network, down)))
   }
 }
 
@@ -131,8 +134,9 @@ test "orders that are drawn for real disconnections are as common as their chanc
   var rng = random.new(seed), plain = Tally.new(), given = Tally.new()
   trial = Trial.any(seed, has_nodes, edit rng)
   splits = trial.any_splits(edit rng)
-  counted = trial.network.all_cuts().filter(down => not trial.anchors.is_apart_without(down))
-  chances = counted.map(down => trial.network.chance_of_outage(down))
+  counted =
+    model.all_cuts(trial.network).filter(down => not model.is_apart_without(trial.anchors, down))
+  chances = counted.map(down => model.chance_of_outage(trial.network, down))
   for _ in 0..1000 {
     down = counted[rng.weighted(chances) else return]
     states = List.filled_by(splits.size, at => if down.has(at) { State.down } else { :up })

@@ -1,4 +1,6 @@
-import ../tests/model { link }
+import ../tests/model
+import ../tests/samples
+import ../tests/shared/networks { link }
 
 fn later_of(links: [Link]) -> List<Size> { later_entries(links).keys() }
 
@@ -25,6 +27,6 @@ test "probabilities have to be exactly the same, as numbers" {
 }
 
 test "it agrees with the model" (seed: u32) {
-  network = model.any_network(seed).with_repeats(seed)
-  expect later_of(network.links) == network.pairs().map(pair => pair.later)
+  network = samples.with_repeats(samples.any_network(seed), seed)
+  expect later_of(network.links) == model.pairs_of(network).map(pair => pair.later)
 }

@@ -1,12 +1,15 @@
-import ../tests/model { Network, is_close }
+import ../tests/model
+import ../tests/samples
+import ../tests/shared/accuracy { is_close }
+import ../tests/shared/networks { Network }
 import ./routes { Link }
 
 // A network that's like a core, in that its chosen nodes never fail and it can be cut.
 fn any_core(seed: u32, has_nodes: Bool) -> (Network, Graph) {
   network = if has_nodes {
-    model.meshed_network_with_nodes(seed)
+    samples.meshed_network_with_nodes(seed)
   } else {
-    model.meshed_network(seed)
+    samples.meshed_network(seed)
   }
 
   (network, Graph.of(network.links, network.chosen, network.nodes))
@@ -21,18 +24,18 @@ test "every cut keeps the weakest cut's rate in the race, and no edge's odds cha
   plan = Plan.of(core, edit rng)
   expect has_nodes or plan.cases.size == 1
 
-  var cuts = network.all_cuts().filter(cut => cut.all(at => not core.edges[at].never_fails()))
+  var cuts = model.all_cuts(network).filter(cut => cut.all(at => not core.edges[at].never_fails()))
   weakest = cuts.map(cut => cut.sum(at => core.edges[at].rate)).min() else 0.0
   expect is_close(plan.weakest_rate(), weakest)
   for case in plan.cases {
     // A cut belongs to the first case whose nodes it parts.
     so_far = Network { ..network, chosen: plan.lineup[..case.end].map(at => network.chosen[at]) }
     splits = case.splits(core, [:weakest_cuts])[0]
-    for cut in cuts.filter(each => so_far.is_apart_without(each)) {
+    for cut in cuts.filter(each => model.is_apart_without(so_far, each)) {
       expect cut.sum(at => splits[at].racing_rate) >= weakest * (1.0 - 1e-9)
     }
 
-    cuts.retain(cut => not so_far.is_apart_without(cut))
+    cuts.retain(cut => not model.is_apart_without(so_far, cut))
     for at, split in splits {
       // A chance of being up that's within 1e-16 of one is rounded to one.
       chance_tardy = network.chances()[at] * split.racing_rate.exp()
@@ -50,16 +53,18 @@ test "the weakest cut is the likeliest, and has nothing to spare" (seed: u32, ha
   (network, core) = any_core(seed, has_nodes)
   var rng = random.new(seed)
   cut = Plan.of(core, edit rng).weakest_cut(core).map(at => Int(at))
-  likeliest = network.all_cuts().map(each => network.chance_all_down(each)).max() else 0.0
-  expect is_close(network.chance_all_down(cut), likeliest) and network.is_minimal_cut(cut)
+  likeliest =
+    model.all_cuts(network).map(each => model.chance_all_down(network, each)).max() else 0.0
+  expect is_close(model.chance_all_down(network, cut), likeliest)
+    and model.is_minimal_cut(network, cut)
 }
 
 test "each long leg of a route gets a race of its own, with every rail of its stretch in it" {
   // Three ladders and then four, with a link round them all.
-  var links: List<Link> = [model.link("s", "t", 0.5)]
+  var links: List<Link> = [networks.link("s", "t", 0.5)]
   for (from, to, count) in [("s", "m", 3), ("m", "t", 4)] {
     for ladder in 0..count {
-      for each in model.strip(2, 8, 0.01, 0.01).links {
+      for each in networks.strip(2, 8, 0.01, 0.01).links {
         ends = [each.from, each.to].map(name => if name == "s" {
           "{from}"
         } else if name == "t" {
@@ -68,7 +73,7 @@ test "each long leg of a route gets a race of its own, with every rail of its st
           "{to}{ladder} {name}"
         })
 
-        links.push(model.link(ends[0], ends[1], 0.01))
+        links.push(networks.link(ends[0], ends[1], 0.01))
       }
     }
   }
@@ -83,7 +88,7 @@ test "each long leg of a route gets a race of its own, with every rail of its st
 
 test "leaves share a case until their links give it enough rivals" {
   (link_down, cases) = each((1e-9, 1), (1e-3, 10), (1e-2, 39))
-  network = model.fabric(40, 6, link_down).with_others_at(0.01)
+  network = networks.fabric(40, 6, link_down).with_others_at(0.01)
   var rng = random.new(0)
   plan = Plan.of(Graph.of(network.links, network.chosen, network.nodes), edit rng)
   expect plan.cases.size == cases

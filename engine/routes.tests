@@ -1,4 +1,5 @@
 import ../tests/model
+import ../tests/samples
 
 fn link(from: Str, to: Str) -> Link { Link { from, to, failure_probability: 0.5 } }
 
@@ -39,15 +40,15 @@ test "a node can be a cut that leaves many sides, but not along with one of its 
 }
 
 test "it agrees with the model on every set of links and nodes" (seed: u32) {
-  var network = model.any_network(seed)
+  var network = samples.any_network(seed)
   network.links.truncate(6)
-  network = network.with_any_nodes(3, [0.5], seed)
+  network = samples.with_any_nodes(network, 3, [0.5], seed)
   positions = network.positions()
   for bits in 0..1 << positions.size {
     removed = positions.filter(at => ((bits >> at) & 1) == 1)
     cut = removed.filter(at => at < network.links.size)
     down = removed[cut.size..].map(at => network.nodes[at - network.links.size].name)
     expect is_minimal_cut(network.links, cut, down, network.chosen)
-      == network.is_minimal_cut(removed)
+      == model.is_minimal_cut(network, removed)
   }
 }

@@ -1,8 +1,10 @@
-import ../tests/model { Network }
+import ../tests/model
+import ../tests/samples
+import ../tests/shared/networks { Network }
 
 fn expect_blend_agrees(network: Network, truth: F64, order_count: Int, seed: Int) {
   // Only a network that's all core is sampled as a whole.
-  if network.is_apart_without([]) { return }
+  if model.is_apart_without(network, []) { return }
   simple = simplify.simplify(Graph.of(network.links, network.chosen, network.nodes))
   if simple.core.edges.is_empty() or not simple.required.is_empty() { return }
 
@@ -18,17 +20,17 @@ fn expect_blend_agrees(network: Network, truth: F64, order_count: Int, seed: Int
 
 test "a blend of head starts agrees with the model" (seed: u32, has_nodes: Bool) {
   network = if has_nodes {
-    model.meshed_network_with_nodes(seed)
+    samples.meshed_network_with_nodes(seed)
   } else {
-    model.meshed_network(seed)
+    samples.meshed_network(seed)
   }
 
-  expect_blend_agrees(network, network.chance_apart(), 500, seed)
+  expect_blend_agrees(network, model.chance_apart(network), 500, seed)
 }
 
 test "so does a blend of several cases, which counts nothing twice" {
   // The sweep needs the links spine by spine.
-  var network = model.fabric(4, 16, each(0.6, 0.1)).with_others_at(each(0.0, 0.2))
+  var network = networks.fabric(4, 16, each(0.6, 0.1)).with_others_at(each(0.0, 0.2))
   network.links.sort_by(each => each.to[..])
   expect_blend_agrees(network, model.chance_apart_by_sweep(network), 2000, 0)
 }

@@ -1,4 +1,5 @@
-import ../tests/model { Network, is_close, link }
+import ../tests/shared/accuracy { is_close }
+import ../tests/shared/networks { Network, link }
 
 // The fractions before and after scouting.
 fn scouted(network: Network, seed: Int) -> (List<F64>, List<F64>) {
@@ -9,13 +10,13 @@ fn scouted(network: Network, seed: Int) -> (List<F64>, List<F64>) {
 }
 
 test "cases that are alike keep their even shares" {
-  (usual, found) = scouted(model.fabric(each(3, 20, 100), 8, 1e-3), seed: each(0..3))
+  (usual, found) = scouted(networks.fabric(each(3, 20, 100), 8, 1e-3), seed: each(0..3))
   expect found == usual
 }
 
 test "a case with far more to it than its weakest cut gets far more of the orders" {
   // The town has ten routes to the leaves' eight, but each can be cut in 31 places.
-  var network = model.fabric(12, 8, 0.01)
+  var network = networks.fabric(12, 8, 0.01)
   for route in 0..10 {
     stops = ["spine {route % 8}"] + List.filled_by(30, at => "{route},{at}") + ["town"]
     for at in 1..stops.size { network.links.push(link(stops[at - 1], stops[at], 0.01)) }
@@ -30,9 +31,9 @@ test "a case with far more to it than its weakest cut gets far more of the order
 // Leaves that share enough spines to be cases of their own, among chosen nodes that aren't.
 fn mixed_network(seed: u32) -> Network {
   var rng = random.new(seed)
-  var network = model.fabric(rng.between(2, 4), 7, 0.1)
+  var network = networks.fabric(rng.between(2, 4), 7, 0.1)
   for spur in 0..rng.below(3) {
-    network.links.push(model.link("spur {spur}", "spine {spur}", 1e-4))
+    network.links.push(networks.link("spur {spur}", "spine {spur}", 1e-4))
     network.chosen.push("spur {spur}")
   }
 

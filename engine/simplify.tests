@@ -1,12 +1,15 @@
 import random
-import ../tests/model { Network, is_close, link, node }
+import ../tests/model
+import ../tests/samples
+import ../tests/shared/accuracy { is_close }
+import ../tests/shared/networks { Network, link, node }
 
 fn simplified(network: Network) -> Simplified {
   simplify(Graph.of(network.links, network.chosen, network.nodes))
 }
 
 fn chance_core_is_apart(core: Graph) -> F64 {
-  if core.edges.is_empty() { 0.0 } else { network_of(core).chance_apart() }
+  if core.edges.is_empty() { 0.0 } else { model.chance_apart(network_of(core)) }
 }
 
 // The core lists its nodes after its links, so positions are the same in both.
@@ -23,18 +26,20 @@ fn network_of(core: Graph) -> Network {
 // `simplify` isn't called for a network that's already apart, or for just one chosen node.
 fn can_simplify(network: Network) -> Bool {
   chances = network.chances()
-  not network.is_apart_without(network.positions().filter(at => chances[at] == 1.0))
+  not model.is_apart_without(network, network.positions().filter(at => chances[at] == 1.0))
     and (network.nodes.is_empty() or Set.of(network.chosen).size > 1)
 }
 
-test "simplifying never changes the odds" (seed: u32) { expect_same_odds(model.any_network(seed)) }
+test "simplifying never changes the odds" (seed: u32) {
+  expect_same_odds(samples.any_network(seed))
+}
 
 test "nor does it when nodes can fail" (seed: u32, is_meshed: Bool) {
   expect_same_odds(
     if is_meshed {
-      model.meshed_network_with_nodes(seed)
+      samples.meshed_network_with_nodes(seed)
     } else {
-      model.any_network_with_nodes(seed)
+      samples.any_network_with_nodes(seed)
     }
   )
 }
@@ -46,7 +51,7 @@ fn expect_same_odds(network: Network) {
   required = (-simple.required_rate()).exp()
   expect is_close(
     required + (1.0 - required) * chance_core_is_apart(simple.core),
-    network.chance_apart(),
+    model.chance_apart(network),
   )
 }
 
@@ -67,7 +72,7 @@ test "an outage parts the simplified network just when it parts the original" (
     chosen: List.filled_by(rng.between(2, 4), _ => "{rng.below(nodes)}"),
   }
 
-  if has_nodes { network = network.with_any_nodes(nodes, odds, seed) }
+  if has_nodes { network = samples.with_any_nodes(network, nodes, odds, seed) }
   if not can_simplify(network) { return }
 
   (positions, chances) = (network.positions(), network.chances())
@@ -85,9 +90,9 @@ test "an outage parts the simplified network just when it parts the original" (
 
     core_down =
       List.filled_by(simple.core_parts.size, at => at).filter(at => is_down[simple.core_parts[at]])
-    is_core_apart =
-      not simple.core.edges.is_empty() and network_of(simple.core).is_apart_without(core_down)
-    expect network.is_apart_without(down)
+    is_core_apart = not simple.core.edges.is_empty()
+      and model.is_apart_without(network_of(simple.core), core_down)
+    expect model.is_apart_without(network, down)
       == (is_core_apart or simple.required.any(part => is_down[part]))
   }
 }
@@ -100,9 +105,9 @@ test "nested series and parallel links leave no core" {
 }
 
 test "a bridge is left as the core, without its dead end or a separate network" {
-  var network = model.bridge(0.1)
+  var network = networks.bridge(0.1)
   network.links.push(link("a", "spur", 0.5))
-  for each in model.bridge(0.2).links + [link("s", "t", 0.2)] {
+  for each in networks.bridge(0.2).links + [link("s", "t", 0.2)] {
     network.links.push(link("far {each.from}", "far {each.to}", 0.2))
   }
 
@@ -111,7 +116,7 @@ test "a bridge is left as the core, without its dead end or a separate network" 
 }
 
 test "a bridge simplifies if its middle link never fails or is always down" {
-  var network = model.bridge(0.1)
+  var network = networks.bridge(0.1)
   network.links[2].failure_probability = each(0.0, 1.0)
   expect simplified(network).core.edges.is_empty()
 }
@@ -122,7 +127,7 @@ test "a series keeps its digits when its links almost never fail, or almost alwa
 }
 
 test "a link that never fails doesn't merge its ends if one can fail, unless that one is chosen" {
-  var network = model.bridge(0.1)
+  var network = networks.bridge(0.1)
   network.links[2].failure_probability = 0.0
   network.nodes = [node("a", 0.1)]
   expect simplified(network).core.edges.size == 6
@@ -131,7 +136,7 @@ test "a link that never fails doesn't merge its ends if one can fail, unless tha
 }
 
 test "a mesh is dropped if links that never fail get round it, once its way in is required" {
-  var network = model.bridge(0.1)
+  var network = networks.bridge(0.1)
   network.links.append([link("town", "s", 0.2), link("s", "t", 0.0)])
   simple = simplified(Network { ..network, chosen: ["town", "t"], nodes: [node("s", 0.5)] })
   expect simple.core.edges.is_empty() and is_close((-simple.required_rate()).exp(), 0.6)

@@ -1,8 +1,9 @@
 // Networks that take too long for the gate. Build this with `stet build slow/largest.stet`, and run
 // it on a quiet machine.
 import connected { Options }
-import ../test/networks/hubs { Network, check_growth, check_odds, pods, sites }
-import ../test/networks/ladders { Ladders, sites_and_town }
+import ../tests/shared/networks { Network }
+import ../test/networks/hubs { check_growth, check_odds, pods, q, sites }
+import ../test/networks/ladders { Ladders, check, sites_and_town }
 
 // `large` has four times the links.
 fn check_known(name: Str, small: Network, large: Network, truths: [F64], may_warn: Bool = false) {
@@ -16,12 +17,12 @@ fn main() {
   check_known("pods", pods(10_000), pods(40_000), [2.000e-4, 7.997e-4])
   check_known(
     "sites, failing nodes",
-    sites(15_000).with_failing_nodes(),
-    sites(60_000).with_failing_nodes(),
+    sites(15_000).with_others_at(q),
+    sites(60_000).with_others_at(q),
     [1.239e-3, 4.390e-3],
     may_warn: true,
   )
 
   long = Ladders { count: 4, rungs: 200, failure_probability: 0.01 }
-  sites_and_town(20_000, 2, 1e-7, 1e-9, long).check("town, 20,000 sites", 1.696e-7, [Options {}])
+  check("town, 20,000 sites", sites_and_town(20_000, 2, 1e-7, 1e-9, long), 1.696e-7, [Options {}])
 }

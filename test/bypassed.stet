@@ -1,7 +1,7 @@
 // Routes that can't be taken apart at their junctions, since a backup link goes round them.
 import connected { Link, Options }
 import random
-import ./networks/ladders { Ladders, route }
+import ./networks/ladders { Ladders, check, route }
 
 // Three stretches in any order, with a link round them all. One has most of the risk, one has the
 // weakest cut, and one is the slowest to be joined in a plain order.
@@ -22,7 +22,7 @@ fn check_any_bypassed_route(seed: Int) {
   network.links.push(backup)
   truth = risky.chance_apart() + 2.0 * q.powi(weakest.rails) + slow.chance_apart()
   options = Options { orders: 500, seed }
-  network.check("route {seed}, with a backup", backup.failure_probability * truth, [options])
+  check("route {seed}, with a backup", network, backup.failure_probability * truth, [options])
 }
 
 fn main() {

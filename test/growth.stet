@@ -1,7 +1,8 @@
 // Checks that the time is about proportional to the links, on networks with very many sites round a
 // few hubs. slow/largest.stet has larger ones, with a tighter limit.
 import random
-import ./networks/hubs { Network, check_growth, check_odds, pods, q, sites }
+import ../tests/shared/networks { Network, link }
+import ./networks/hubs { check_growth, check_odds, pods, q, sites, timed }
 
 // Sites whose chosen node is behind a few layers of switches. The seed decides their shape, how
 // many hubs they share, whether their links are alike, how many of the first ones have no chosen
@@ -17,15 +18,17 @@ fn any_sites(seed: Int, count: Int) -> Network {
       for rail in 0..width {
         from: Text = if layer == 0 { "h{rail % hubs}" } else { "{at} {layer} {rail}" }
         to: Text = if layer == layers { "s{at}" } else { "{at} {layer + 1} {rail}" }
-        network.link(from, to, q.pow(1.0 + unevenness * rng.float()))
-        if rail > 0 and layer < layers { network.link("{at} {layer + 1} {rail - 1}", to) }
+        network.links.push(link(from, to, q.pow(1.0 + unevenness * rng.float())))
+        if rail > 0 and layer < layers {
+          network.links.push(link("{at} {layer + 1} {rail - 1}", to, q))
+        }
       }
     }
 
     if at >= first_chosen { network.chosen.push("s{at}") }
   }
 
-  if has_failing_nodes { network.with_failing_nodes() } else { network }
+  if has_failing_nodes { network.with_others_at(q) } else { network }
 }
 
 fn main() {
@@ -36,6 +39,6 @@ fn main() {
     _ = check_growth("shape {seed}", any_sites(seed, 1000), any_sites(seed, 8000), 2, most: 32.0)
   }
 
-  check_odds("sites", sites(15_000).timed(orders: 100, seed: 0).odds, 3.000e-4)
-  check_odds("pods", pods(10_000).timed(orders: 100, seed: 0).odds, 2.000e-4)
+  check_odds("sites", timed(sites(15_000), orders: 100, seed: 0).odds, 3.000e-4)
+  check_odds("pods", timed(pods(10_000), orders: 100, seed: 0).odds, 2.000e-4)
 }

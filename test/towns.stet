@@ -1,20 +1,21 @@
 // Towns that are easy to miss among many chosen sites. Each takes too long for an ordinary test.
 import connected { Options }
-import ./networks/ladders { Ladders, Network, sites_and_town, ten_seeds }
+import ../tests/shared/networks { Network }
+import ./networks/ladders { Ladders, check, sites_and_town, ten_seeds }
 
 fn main() {
   long = Ladders { count: 4, rungs: 200, failure_probability: 0.01 }
   everyone = sites_and_town(1000, 2, 1e-7, 1e-9, long)
-  everyone.check("town, two hubs", 1.694e-7, ten_seeds())
+  check("town, two hubs", everyone, 1.694e-7, ten_seeds())
   two = Network { ..everyone, chosen: ["site 0", "town"] }
-  two.check("town, one site", 1.694e-7, [Options {}], most_error: 0.03)
+  check("town, one site", two, 1.694e-7, [Options {}], most_error: 0.03)
   on_seven = sites_and_town(1000, 7, 0.01, 0.0, Ladders { ..long, rungs: 100 })
-  on_seven.check("town, seven hubs", 1.103e-8, ten_seeds())
+  check("town, seven hubs", on_seven, 1.103e-8, ten_seeds())
 
   // Here the hubs are the town's weakest cut, and it has about a third of the risk.
   wide = Ladders { count: 8, rungs: 10, failure_probability: 1e-3 }
   q = 2.3e-22
   on_weak = sites_and_town(3000, 2, q, q, wide)
   options = List.filled_by(20, seed => Options { orders: 300, seed })
-  on_weak.check("town, weak hubs", wide.chance_apart() + 3000.0 * (3.0 * q * q) + q * q, options)
+  check("town, weak hubs", on_weak, wide.chance_apart() + 3000.0 * (3.0 * q * q) + q * q, options)
 }

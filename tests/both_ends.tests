@@ -1,6 +1,7 @@
 // Links that may be listed from both ends, with known answers.
 import connected { Estimate, Link, Node, Options, estimate }
-import ./model { Network, is_close, link, node }
+import ./shared/accuracy { is_close }
+import ./shared/networks { Network, link, node }
 
 fn paired(links: [Link], chosen: [Text], max_cuts: Size = 10, nodes: [Node] = []) -> Estimate {
   estimate(links, chosen, Options { max_cuts, listed_from_both_ends: true }, nodes)
@@ -95,7 +96,7 @@ test "pairs can be already apart, or never apart" {
 test "a large grid that's followed by its reverses gets the grid's own answer" {
   set_time_limit(120s)
   Network { links, chosen, nodes } =
-    Network { links: model.grid(70, 70, 1e-6), chosen: ["0,0", "69,69"] }.with_others_at(1e-5)
+    Network { links: networks.grid(70, 70, 1e-6), chosen: ["0,0", "69,69"] }.with_others_at(1e-5)
   result = paired(links + links.map(reversed), chosen, 2, nodes)
   expect result == estimate(links, chosen, Options { max_cuts: 2 }, nodes)
   expect is_close(result.probability, 2.4e-10, 0.05)

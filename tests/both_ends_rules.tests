@@ -1,18 +1,20 @@
 // The promises about links that may be listed from both ends, on random networks.
 import connected { Options, estimate }
-import ./model { Network }
+import ./model
+import ./samples
+import ./shared/networks { Network }
 
 type Kind = any_shape | meshed | any_shape_with_nodes | meshed_with_nodes
 
 fn any_listing(kind: Kind, seed: u32) -> Network {
   network = match kind {
-    :any_shape => model.any_network(seed)
-    :meshed => model.meshed_network(seed)
-    :any_shape_with_nodes => model.any_network_with_nodes(seed)
-    :meshed_with_nodes => model.meshed_network_with_nodes(seed)
+    :any_shape => samples.any_network(seed)
+    :meshed => samples.meshed_network(seed)
+    :any_shape_with_nodes => samples.any_network_with_nodes(seed)
+    :meshed_with_nodes => samples.meshed_network_with_nodes(seed)
   }
 
-  network.with_repeats(seed)
+  samples.with_repeats(network, seed)
 }
 
 test "the answer is that of the list without its later entries, whose cuts get them back" (
@@ -21,7 +23,7 @@ test "the answer is that of the list without its later entries, whose cuts get t
 ) {
   network = any_listing(kind, seed)
   Network { links, chosen, nodes } = network
-  pairs = network.pairs()
+  pairs = model.pairs_of(network)
   kept = List.filled_by(links.size, at => at).filter(at => pairs.all(pair => pair.later != at))
   options = Options { orders: 50, seed, max_cuts: Int(seed % 7) }
   var expected = estimate(kept.map(at => links[at]), chosen, options, nodes)
@@ -40,6 +42,6 @@ test "a cut separates the list as it was given, and has no entry to spare" (kind
   Network { links, chosen, nodes } = network
   options = Options { orders: 50, seed, listed_from_both_ends: true }
   for cut in estimate(links, chosen, options, nodes).cuts {
-    expect network.is_minimal_cut(cut.links + cut.nodes.map(at => links.size + at))
+    expect model.is_minimal_cut(network, cut.links + cut.nodes.map(at => links.size + at))
   }
 }

@@ -1,5 +1,8 @@
 import connected { Options, estimate }
-import ./model { Network, is_close, link }
+import ./model
+import ./samples
+import ./shared/accuracy { is_close }
+import ./shared/networks { link }
 
 test "cuts are given in the caller's links, through series and parallel steps" {
   links = [link("s", "a", 0.1), link("a", "b", 0.2), link("s", "b", 0.3), link("b", "t", 0.05)]
@@ -10,9 +13,8 @@ test "cuts are given in the caller's links, through series and parallel steps" {
 }
 
 test "a bridge's four cuts are found, with the short ones first" {
-  network = model.bridge(0.1)
-  found =
-    estimate(network.links, network.chosen, Options { orders: 500 }).cuts.map(cut => cut.links)
+  network = networks.bridge(0.1)
+  found = network.estimate(Options { orders: 500 }).cuts.map(cut => cut.links)
   expect found[..2].sorted() == [[0, 1], [3, 4]] and found[2..].sorted() == [[0, 2, 4], [1, 2, 3]]
 }
 
@@ -32,15 +34,16 @@ test "reported cuts separate, have no spare link, can happen, and come in order"
   seed: u32,
   is_meshed: Bool,
 ) {
-  network = if is_meshed { model.meshed_network(seed) } else { model.any_network(seed) }
+  network = if is_meshed { samples.meshed_network(seed) } else { samples.any_network(seed) }
   max_cuts = Int(seed % 7)
-  result = estimate(network.links, network.chosen, Options { orders: 50, seed, max_cuts })
+  result = network.estimate(Options { orders: 50, seed, max_cuts })
   expect result.cuts.size <= max_cuts
   expect result.cuts.is_empty() == (max_cuts == 0 or result.method == :never_apart)
   expect Set.of(result.cuts.map(cut => cut.links)).size == result.cuts.size
   for rank, cut in result.cuts {
-    expect network.is_minimal_cut(cut.links) and cut.links.is_sorted()
-    expect cut.probability > 0.0 and is_close(cut.probability, network.chance_all_down(cut.links))
+    expect model.is_minimal_cut(network, cut.links) and cut.links.is_sorted()
+    expect cut.probability > 0.0
+      and is_close(cut.probability, model.chance_all_down(network, cut.links))
     expect is_close(cut.share, cut.probability / result.probability)
     expect cut.share <= 1.0 + 1e-12  // The odds can't be lower than those of one cut.
     if rank > 0 {
@@ -50,15 +53,15 @@ test "reported cuts separate, have no spare link, can happen, and come in order"
 }
 
 test "without sampling, the reported cuts are the likeliest of all" (seed: u32) {
-  var network = model.any_network(seed)
+  var network = samples.any_network(seed)
   network.links.retain(each => each.failure_probability < 1.0)
   max_cuts = Int(seed % 7)
-  result = estimate(network.links, network.chosen, Options { orders: 2, max_cuts })
+  result = network.estimate(Options { orders: 2, max_cuts })
   if result.method != :simplified { return }
 
-  minimal = network.all_cuts().filter(cut => network.is_minimal_cut(cut))
+  minimal = model.all_cuts(network).filter(cut => model.is_minimal_cut(network, cut))
   chances = minimal
-    .map(cut => network.chance_all_down(cut))
+    .map(cut => model.chance_all_down(network, cut))
     .filter(chance => chance > 0.0)
     .sorted_by(chance => -chance)
   expect result.cuts.size == min(max_cuts, chances.size)
@@ -80,7 +83,7 @@ test "two cuts can be down at once, so shares can add up to more than one" {
 
 test "a link from a node to itself is in no cut, and its node may be listed" {
   links = [link("a", "b", 0.1), link("a", "a", 1.0), link("x", "x", 0.5)]
-  result = estimate(links, ["a", "b"], nodes: [model.node("x", 0.5)])
+  result = estimate(links, ["a", "b"], nodes: [networks.node("x", 0.5)])
   expect result.method == :simplified and is_close(result.probability, 0.1)
   expect result.cuts.map(cut => (cut.links, cut.nodes)) == [([0], [])]
 }
@@ -88,19 +91,19 @@ test "a link from a node to itself is in no cut, and its node may be listed" {
 test "sampling finds the likeliest cut, and each that's the only cause of a twentieth of failures" (
   seed: u32,
 ) {
-  network = model.meshed_network(seed)
-  result = estimate(network.links, network.chosen, Options { orders: 1000, seed, max_cuts: 100 })
-  outages = network.all_cuts()
-  minimal = outages.filter(cut => network.is_minimal_cut(cut))
+  network = samples.meshed_network(seed)
+  result = network.estimate(Options { orders: 1000, seed, max_cuts: 100 })
+  outages = model.all_cuts(network)
+  minimal = outages.filter(cut => model.is_minimal_cut(network, cut))
   expect is_close(
     result.cuts[0].probability,
-    minimal.map(cut => network.chance_all_down(cut)).max() else 0.0,
+    minimal.map(cut => model.chance_all_down(network, cut)).max() else 0.0,
   )
 
   var chance_alone = Map<List<Int>, F64>()
   for down in outages {
     if minimal.filter(cut => cut.all(at => down.has(at))) is [only] {
-      chance_alone.get_or_insert(only, 0.0) += network.chance_of_outage(down)
+      chance_alone.get_or_insert(only, 0.0) += model.chance_of_outage(network, down)
     }
   }
 

@@ -1,7 +1,9 @@
 // A region with very many cuts, in a network whose weakest cut is somewhere else.
 import connected { Estimate, Options, estimate }
 import random
-import ./model { Network, link }
+import ./model
+import ./shared/accuracy { is_close }
+import ./shared/networks { Network, link }
 
 // A network from s to t, and the chance that they're apart.
 data Region { links: List<connected.Link>, chance_apart: F64 }
@@ -47,7 +49,7 @@ fn Region.maybe_bypassed(take self, is_bypassed: Bool) -> Region {
 }
 
 // A bridge that's about this likely to fail.
-fn bridge(chance_apart: F64) -> Region { Region.of(model.bridge((chance_apart / 2.0).sqrt())) }
+fn bridge(chance_apart: F64) -> Region { Region.of(networks.bridge((chance_apart / 2.0).sqrt())) }
 
 fn Region.estimate(self, orders: connected.OrderCount, seed: Int) -> Estimate {
   estimate(@links, ["s", "t"], Options { orders, seed, max_cuts: 1 })
@@ -55,7 +57,7 @@ fn Region.estimate(self, orders: connected.OrderCount, seed: Int) -> Estimate {
 
 test "a sturdy bridge doesn't hide twenty long ladders that fail a hundred times as often" {
   set_time_limit(120s)
-  ladders = Region.of(model.strip(2, 20, 0.1, 0.1)).side_by_side(20)
+  ladders = Region.of(networks.strip(2, 20, 0.1, 0.1)).side_by_side(20)
   whole =
     ladders.followed_by(bridge(ladders.chance_apart / 100.0)).maybe_bypassed(each(false, true))
   result = whole.estimate(orders: 300, seed: each(1, 2))
@@ -67,9 +69,9 @@ test "a sturdy bridge doesn't hide twenty long ladders that fail a hundred times
 fn any_wide_region(edit rng: random.Rng) -> Region {
   q = [0.2, 0.05, 1e-3][rng.below(3)]
   match rng.below(3) {
-    0 => Region.of(model.strip(2, rng.between(1, 3), q, q)).side_by_side(rng.between(6, 12))
-    1 => Region.of(model.zigzag(rng.between(2, 3), q)).side_by_side(rng.between(4, 12))
-    else => Region.of(model.strip(3, 2, q, 0.9)).side_by_side(rng.between(4, 8))
+    0 => Region.of(networks.strip(2, rng.between(1, 3), q, q)).side_by_side(rng.between(6, 12))
+    1 => Region.of(networks.zigzag(rng.between(2, 3), q)).side_by_side(rng.between(4, 12))
+    else => Region.of(networks.strip(3, 2, q, 0.9)).side_by_side(rng.between(4, 8))
   }
 }
 
@@ -87,8 +89,8 @@ test "the odds of a wide region and a narrow part add up, whichever is weaker or
 
 // The bridge has the weakest cut, and the ladders have 99% of the odds.
 fn three_ladders_and_bridge() -> Region {
-  ladders = Region.of(model.strip(2, 200, 1e-3, 1e-3)).side_by_side(3)
-  ladders.followed_by(Region.of(model.bridge(2.0207e-7)))
+  ladders = Region.of(networks.strip(2, 200, 1e-3, 1e-3)).side_by_side(3)
+  ladders.followed_by(Region.of(networks.bridge(2.0207e-7)))
 }
 
 test "a hundred orders are enough for three long ladders and a bridge that meet at a junction" {
@@ -106,7 +108,7 @@ test "a hundred orders are enough for three long ladders and a bridge that meet 
 test "a blend of too few orders gets an error that allows for a long tail" {
   set_time_limit(120s)
   whole = three_ladders_and_bridge().bypassed()
-  expect model.is_close(whole.chance_apart, 8.248e-12, 1e-4)
+  expect is_close(whole.chance_apart, 8.248e-12, 1e-4)
   results = List.filled_by(40, seed => whole.estimate(orders: 100, seed))
   expect results.count(result => result.method == :unresolved) >= 30
   for result in results {
@@ -114,14 +116,14 @@ test "a blend of too few orders gets an error that allows for a long tail" {
   }
 
   // Where a few orders made up the answer, the error reaches the ceiling, which here is 1.
-  expect results.any(result => model.is_close(result.probability + result.standard_error, 1.0))
+  expect results.any(result => is_close(result.probability + result.standard_error, 1.0))
 }
 
 test "a sturdy pair of nodes doesn't hide ladders whose nodes fail a hundred times as often" {
   set_time_limit(120s)
-  ladder = model.strip(2, 5, 0.0, 0.0).with_others_at(1e-3)
+  ladder = networks.strip(2, 5, 0.0, 0.0).with_others_at(1e-3)
   ladders = Region.of(ladder).side_by_side(6)
-  pair = Region { links: model.bridge(0.0).links, chance_apart: ladders.chance_apart / 100.0 }
+  pair = Region { links: networks.bridge(0.0).links, chance_apart: ladders.chance_apart / 100.0 }
   whole = ladders.followed_by(pair).maybe_bypassed(each(false, true))
   var network = Network { links: whole.links, chosen: ["s", "t"] }.with_others_at(1e-3)
   network.nodes.retain(each => each.name != "hub")
@@ -129,19 +131,14 @@ test "a sturdy pair of nodes doesn't hide ladders whose nodes fail a hundred tim
     if each.name.starts_with("+") { each.failure_probability = pair.chance_apart.sqrt() }
   }
 
-  result = estimate(
-    network.links,
-    network.chosen,
-    Options { orders: 1000, seed: each(0..3) },
-    network.nodes,
-  )
+  result = network.estimate(Options { orders: 1000, seed: each(0..3) })
   expect result.probability.is_near(whole.chance_apart, 4.0 * result.standard_error)
   expect 0.2 < result.probability / whole.chance_apart < 5.0
 }
 
 // As many of one kind of ladder as make its odds at most `chance_apart`.
 fn ladders_within(chance_apart: F64, rungs: Int, q: F64) -> Region {
-  one = Region.of(model.strip(2, rungs, q, q))
+  one = Region.of(networks.strip(2, rungs, q, q))
   one.side_by_side((chance_apart.ln() / one.chance_apart.ln()).ceil().to_int_clamped(1, 100))
 }
 
@@ -149,7 +146,7 @@ fn ladders_within(chance_apart: F64, rungs: Int, q: F64) -> Region {
 // slowest to be joined in a plain order.
 fn any_route(edit rng: random.Rng) -> Region {
   q = [1e-2, 3e-3][rng.below(2)]
-  risky = Region.of(model.strip(2, rng.between(10, 20), q, q)).side_by_side(rng.between(5, 7))
+  risky = Region.of(networks.strip(2, rng.between(10, 20), q, q)).side_by_side(rng.between(5, 7))
   short = ladders_within(risky.chance_apart * [0.1, 1.0][rng.below(2)], 1, q)
   slow = ladders_within(risky.chance_apart * [1e-4, 0.1][rng.below(2)], rng.between(10, 20), 0.04)
   var stretches: List<Region> = [risky, short, slow]
@@ -169,7 +166,7 @@ test "a route's odds count every stretch, whether or not its junctions are chose
   var rng = random.new(seed)
   route = any_route(edit rng)
   chosen: List<Text> = ["s", "t", "gate", "+hub"]
-  gate = model.node("gate", route.chance_apart * [0.0, 0.1][rng.below(2)])
+  gate = networks.node("gate", route.chance_apart * [0.0, 0.1][rng.below(2)])
   options = Options { orders: 200, seed, max_cuts: 1 }
   result = estimate(route.links, chosen[..rng.between(2, 4)], options, [gate])
   expect_right_or_warned(result, route.chance_apart + gate.failure_probability)
@@ -177,7 +174,7 @@ test "a route's odds count every stretch, whether or not its junctions are chose
 
 test "a stretch that hardly matters doesn't widen a route's error, which still covers its scatter" {
   set_time_limit(120s)
-  short = Region.of(model.strip(2, 1, 1e-3, 1e-3))
+  short = Region.of(networks.strip(2, 1, 1e-3, 1e-3))
   route = short.side_by_side(4).followed_by(short.side_by_side(6))
   misses = List.filled_by(40, seed => {
     result = route.estimate(orders: 400, seed)
@@ -197,7 +194,7 @@ test "the odds count every chosen node, however many others there are" (seed: u3
   var rng = random.new(seed)
   (hubs, hub_factor) = [(2, 0.01), (3, 0.01), (7, 0.0), (2, 1.0), (2, 3.0)][rng.below(5)]
   q = [1e-2, 1e-3][rng.below(2)]
-  ladder = Region.of(model.strip(2, rng.between(10, 25), q, q))
+  ladder = Region.of(networks.strip(2, rng.between(10, 25), q, q))
   (ladders, towns) = (rng.between(2, 8), rng.between(1, 3))
   towns_part = F64(towns) * ladder.chance_apart.powi(ladders)
 
@@ -208,7 +205,7 @@ test "the odds count every chosen node, however many others there are" (seed: u3
   // once.
   ways = F64(sites) * (1.0 + hub_factor).powi(hubs) - F64(sites - 1) * hub_factor.powi(hubs)
   link_down = (sites_part / ways).pow(1.0 / F64(hubs))
-  var network = model.fabric(sites, hubs, link_down).with_others_at(hub_factor * link_down)
+  var network = networks.fabric(sites, hubs, link_down).with_others_at(hub_factor * link_down)
   rails = ladder.side_by_side(ladders)
   for town in 0..towns {
     var hub = 0
@@ -222,6 +219,6 @@ test "the odds count every chosen node, however many others there are" (seed: u3
   }
 
   options = Options { orders: 100, seed, max_cuts: 1 }
-  result = estimate(network.links, network.chosen, options, network.nodes)
+  result = network.estimate(options)
   expect_right_or_warned(result, towns_part + sites_part)
 }

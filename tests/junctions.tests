@@ -1,6 +1,6 @@
 // Networks with junctions, which are counted exactly, with known answers.
 import connected { Estimate, Link, Options, estimate }
-import ./model { is_close, link, node }
+import ./shared/networks { link, node }
 
 fn bridge(from: Str, to: Str, q: F64) -> List<Link> {
   (u, v) = ("{to} u", "{to} v")

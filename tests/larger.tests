@@ -1,10 +1,13 @@
 // Networks that are too large to try every outage of, and that mislead plain permutation sampling.
 import connected { Options, estimate }
-import ./model { Network, is_close, link }
+import ./model
+import ./samples
+import ./shared/accuracy { is_close }
+import ./shared/networks { Network, link }
 
 test "the sweep agrees with trying every outage" (seed: u32) {
-  network = model.meshed_network(seed)
-  expect is_close(model.chance_apart_by_sweep(network), network.chance_apart())
+  network = samples.meshed_network(seed)
+  expect is_close(model.chance_apart_by_sweep(network), model.chance_apart(network))
 }
 
 test "it does with nodes that fail too, whether they're chosen or not" (
@@ -12,41 +15,41 @@ test "it does with nodes that fail too, whether they're chosen or not" (
   is_meshed: Bool,
 ) {
   network = if is_meshed {
-    model.meshed_network_with_nodes(seed)
+    samples.meshed_network_with_nodes(seed)
   } else {
-    model.any_network_with_nodes(seed)
+    samples.any_network_with_nodes(seed)
   }
 
-  expect is_close(model.chance_apart_by_sweep(network), network.chance_apart())
+  expect is_close(model.chance_apart_by_sweep(network), model.chance_apart(network))
 }
 
 test "the model counts a chosen node that's down, unless it's the only one" {
   links = [link("a", "b", 0.1), link("b", "c", 0.2), link("b", "d", 0.5)]
-  nodes = [model.node("a", 0.01), model.node("b", 0.05), model.node("d", 0.5)]
-  expect is_close(Network { links, nodes, chosen: ["a", "c"] }.chance_apart(), 0.32284)
-  expect Network { links, nodes, chosen: ["b"] }.chance_apart() == 0.0
+  nodes = [networks.node("a", 0.01), networks.node("b", 0.05), networks.node("d", 0.5)]
+  expect is_close(model.chance_apart(Network { links, nodes, chosen: ["a", "c"] }), 0.32284)
+  expect model.chance_apart(Network { links, nodes, chosen: ["b"] }) == 0.0
 }
 
 fn expect_accurate(network: Network, orders: connected.OrderCount, tolerance: F64) {
   truth = model.chance_apart_by_sweep(network)
-  result = estimate(network.links, network.chosen, Options { orders }, network.nodes)
+  result = network.estimate(Options { orders })
   expect result.method == :sampled and result.relative_error < tolerance
   expect result.probability.is_near(truth, 4.0 * result.standard_error)
 }
 
 test "a sturdy trunk isn't hidden by a flimsy mesh beside it" {
-  var network = model.strip(2, 20, 0.1, 0.1)
-  network.links.append(model.bridge(each(1e-3, 1e-9)).links)
+  var network = networks.strip(2, 20, 0.1, 0.1)
+  network.links.append(networks.bridge(each(1e-3, 1e-9)).links)
   expect_accurate(network, 2000, 0.05)
 }
 
 test "many routes side by side, with only flimsy links between them" {
-  expect_accurate(model.strip(12, 1, each(0.1, 1e-6), 0.99), 2000, 0.05)
+  expect_accurate(networks.strip(12, 1, each(0.1, 1e-6), 0.99), 2000, 0.05)
 }
 
 test "well-linked chosen nodes aren't hidden by the poorly linked nodes around them" {
   q = each(0.05, 1e-6)
-  var network = model.strip(2, 30, q, q)
+  var network = networks.strip(2, 30, q, q)
   for column in 0..30 by 6 {
     network.links.push(link(if column < 15 { "s" } else { "t" }, "0,{column}", q))
   }
@@ -62,7 +65,7 @@ test "well-linked chosen nodes aren't hidden by the poorly linked nodes around t
 
 test "cases neither miss nor repeat the disconnections that leave three sides or more" {
   // The sweep needs the links spine by spine.
-  var network = model.fabric(4, 16, each(0.6, 0.68)).with_others_at(each(0.0, 0.3))
+  var network = networks.fabric(4, 16, each(0.6, 0.68)).with_others_at(each(0.0, 0.3))
   network.links.sort_by(each => each.to[..])
   expect_accurate(network, 2000, 0.05)
 }
@@ -70,8 +73,8 @@ test "cases neither miss nor repeat the disconnections that leave three sides or
 test "sturdy nodes aren't hidden by flimsy links, nor sturdy links by flimsy nodes" {
   q = each(1e-3, 1e-9)
   (trunk_links, trunk_nodes, mesh_links, mesh_nodes) = each((0.0, q, 0.1, 0.0), (q, 0.0, 0.0, 0.1))
-  mesh = model.strip(2, 20, mesh_links, mesh_links).with_others_at(mesh_nodes)
-  trunk = model.bridge(trunk_links).with_others_at(trunk_nodes)
+  mesh = networks.strip(2, 20, mesh_links, mesh_links).with_others_at(mesh_nodes)
+  trunk = networks.bridge(trunk_links).with_others_at(trunk_nodes)
   expect_accurate(
     Network { ..mesh, links: mesh.links + trunk.links, nodes: mesh.nodes + trunk.nodes },
     2000,

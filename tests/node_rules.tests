@@ -1,14 +1,17 @@
 // The promises about nodes that fail, on random networks.
 import connected { Cut, Estimate, Link, Options, estimate }
 import random
-import ./model { Network, is_close, link, node }
+import ./model
+import ./samples
+import ./shared/accuracy { is_close }
+import ./shared/networks { Network, link, node }
 
 fn any_network(seed: u32, is_meshed: Bool) -> Network {
-  if is_meshed { model.meshed_network_with_nodes(seed) } else { model.any_network_with_nodes(seed) }
-}
-
-fn Network.estimate(self, options: Options) -> Estimate {
-  estimate(@links, @chosen, options, @nodes)
+  if is_meshed {
+    samples.meshed_network_with_nodes(seed)
+  } else {
+    samples.any_network_with_nodes(seed)
+  }
 }
 
 fn Network.positions_of(self, cut: Cut) -> List<Int> {
@@ -22,12 +25,12 @@ fn expect_covers(result: Estimate, truth: F64) {
 test "the odds and the verdicts agree with the model" (seed: u32, is_meshed: Bool) {
   network = any_network(seed, is_meshed)
   result = network.estimate(Options { orders: 500, seed })
-  truth = network.chance_apart()
+  truth = model.chance_apart(network)
   expect_covers(result, truth)
   expect (result.method == :never_apart) == (truth == 0.0)
   chances = network.chances()
   always_down = network.positions().filter(at => chances[at] == 1.0)
-  expect (result.method == :already_apart) == network.is_apart_without(always_down)
+  expect (result.method == :already_apart) == model.is_apart_without(network, always_down)
   if result.method == :already_apart { expect result.cuts.map(cut => cut.probability) == [1.0] }
 }
 
@@ -42,8 +45,9 @@ test "cuts separate, have nothing to spare, can happen, and come in order" (
   expect Set.of(result.cuts.map(cut => network.positions_of(cut))).size == result.cuts.size
   for rank, cut in result.cuts {
     positions = network.positions_of(cut)
-    expect network.is_minimal_cut(positions) and positions.is_sorted()
-    expect cut.probability > 0.0 and is_close(cut.probability, network.chance_all_down(positions))
+    expect model.is_minimal_cut(network, positions) and positions.is_sorted()
+    expect cut.probability > 0.0
+      and is_close(cut.probability, model.chance_all_down(network, positions))
     expect is_close(cut.share, cut.probability / result.probability) and cut.share <= 1.0 + 1e-12
     if rank > 0 {
       expect cut.probability <= result.cuts[rank - 1].probability * (1.0 + 1e-12)
@@ -65,9 +69,9 @@ test "the first cut is the likeliest of all, and without sampling so are the res
   }
 
   result = network.estimate(Options { orders: 1000, seed, max_cuts: 6 })
-  chances = network.all_cuts()
-    .filter(cut => network.chance_all_down(cut) > 0.0 and network.is_minimal_cut(cut))
-    .map(cut => network.chance_all_down(cut))
+  chances = model.all_cuts(network)
+    .filter(cut => model.chance_all_down(network, cut) > 0.0 and model.is_minimal_cut(network, cut))
+    .map(cut => model.chance_all_down(network, cut))
     .sorted_by(chance => -chance)
   for rank, chance in chances.first_items(if result.method == :simplified { 6 } else { 1 }) {
     expect is_close(result.cuts[rank].probability, chance)
@@ -106,7 +110,7 @@ test "what's grown by series steps, parallel steps and dead ends is still simpli
     })
   }
 
-  network = Network { links, chosen: ["s", "t"] }.with_any_nodes(40, [0.0, 0.1, 0.3], seed)
+  network = samples.with_any_nodes(Network { links, chosen: ["s", "t"] }, 40, [0.0, 0.1, 0.3], seed)
   expect network.estimate(Options { orders: 2 }).method is :simplified | :never_apart
 }
 
@@ -115,7 +119,7 @@ test "a street grid of any mix agrees with the sweep" (seed: u32) {
   q = [0.1, 1e-3, 1e-9][rng.below(3)]
   mixes: List<List<F64>> = [[q], [0.0, q], [q * q], [q.sqrt()], [0.3, q, q * q]]
   (link_odds, node_odds) = (mixes[rng.below(mixes.size)], mixes[rng.below(mixes.size)])
-  var network = Network { links: model.grid(5, 3, q), chosen: [] }
+  var network = Network { links: networks.grid(5, 3, q), chosen: [] }
   network.chosen = rng.sample(network.names(), rng.between(2, 4))
   network = network.with_others_at(q)
   for edit each in network.links {
@@ -146,8 +150,12 @@ test "extreme probabilities in a dense network give an answer that its cuts agre
   )
 
   chosen = List.filled_by(rng.between(2, 8), _ => "{rng.below(size)}")
-  network =
-    Network { links, chosen }.with_any_nodes(size, rng.sample(extremes, rng.between(1, 3)), seed)
+  network = samples.with_any_nodes(
+    Network { links, chosen },
+    size,
+    rng.sample(extremes, rng.between(1, 3)),
+    seed,
+  )
   result = network.estimate(Options { orders: rng.between(2, 20), seed, max_cuts: 3 })
   expect result.cuts.all(cut => 0.0 <= cut.share <= 1.0 + 1e-6)
 }

@@ -1,8 +1,7 @@
 // Networks whose nodes fail too, with known answers.
 import connected { Estimate, Problem, estimate }
-import ./model { Network, is_close, link, node }
-
-fn Network.estimate(self) -> Estimate { estimate(@links, @chosen, nodes: @nodes) }
+import ./shared/accuracy { is_close }
+import ./shared/networks { Network, link, node }
 
 // The links and the nodes of each cut.
 fn Estimate.blamed(self) -> List<(List<Int>, List<Int>)> {
@@ -64,7 +63,7 @@ test "a chosen node that's always down is already apart, and is the cut" {
 }
 
 fn sturdy_bridge(a: F64, b: F64) -> Network {
-  Network { ..model.bridge(0.0), nodes: [node("a", a), node("b", b)] }
+  Network { ..networks.bridge(0.0), nodes: [node("a", a), node("b", b)] }
 }
 
 test "where links never fail, only nodes are blamed, and one that's always down is among them" {
@@ -131,14 +130,14 @@ test "flimsy links don't hide the sturdy station between two groups" {
 }
 
 test "eight spines are a cut that leaves five leaves on five sides" {
-  result = model.fabric(5, 8, 0.001).with_others_at(0.01).estimate()
+  result = networks.fabric(5, 8, 0.001).with_others_at(0.01).estimate()
   expect_near(result, 6.632328e-16)
   expect result.blamed()[0] == ([], [0, 1, 2, 3, 4, 5, 6, 7])
   expect is_close(result.cuts[0].probability, 1e-16)
 }
 
 test "two leaves on 200 spines simplify completely" {
-  result = model.fabric(2, 200, 0.0).with_others_at(0.01).estimate()
+  result = networks.fabric(2, 200, 0.0).with_others_at(0.01).estimate()
   expect result.method == :simplified and is_close(result.log10_probability, -400.0)
   expect result.cuts.map(cut => cut.nodes.size) == [200]
 }
@@ -146,14 +145,14 @@ test "two leaves on 200 spines simplify completely" {
 test "a street grid gets its odds, whether its links or its junctions are more to blame" {
   set_time_limit(120s)
   (links, junctions, truth) = each((0.01, 0.003, 4.725366e-6), (1e-9, 1e-6, 2.006031e-18))
-  streets = Network { links: model.grid(20, 5, links), chosen: ["0,2", "10,2", "19,2"] }
+  streets = Network { links: networks.grid(20, 5, links), chosen: ["0,2", "10,2", "19,2"] }
   expect_near(streets.with_others_at(junctions).estimate(), truth)
 }
 
 test "a large grid's corner is mostly cut off by its two neighbors" {
   set_time_limit(120s)
   network =
-    Network { links: model.grid(70, 70, 1e-6), chosen: ["0,0", "69,69"] }.with_others_at(1e-5)
+    Network { links: networks.grid(70, 70, 1e-6), chosen: ["0,0", "69,69"] }.with_others_at(1e-5)
   result = network.estimate()
   expect_near(result, 2.42007e-10)
   blamed =

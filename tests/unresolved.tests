@@ -1,12 +1,12 @@
 // Answers on both sides of the line between `sampled` and `unresolved`.
 import connected { Estimate, Options, estimate }
-import ./model { Network, is_close, link }
+import ./model
+import ./shared/accuracy { is_close }
+import ./shared/networks { link }
 
 fn ring() -> List<connected.Link> {
   [link("a", "b", 0.01), link("b", "c", 0.01), link("c", "a", 0.01)]
 }
-
-fn Network.estimate(self, seed: Int) -> Estimate { estimate(@links, @chosen, Options { seed }) }
 
 test "README.md's five links are sampled, but two orders leave them unresolved" {
   links = [
@@ -41,20 +41,20 @@ test "too few orders don't matter to a network that simplifies completely" {
 
 test "three leaves on 512 spines are unresolved, and still get real cuts" {
   set_time_limit(120s)
-  network = model.fabric(3, 512, 0.1)
-  result = network.estimate(seed: 1)
+  network = networks.fabric(3, 512, 0.1)
+  result = network.estimate(Options { seed: 1 })
   expect result.method == :unresolved and result.log10_probability.is_near(-493.275, 5e-4)
   expect 10.0.pow(-492.361 - result.log10_probability).is_near(1.0, 4.0 * result.relative_error)
   expect result.cuts.size == 10 and result.cuts[0].links.size == 512
-  expect result.cuts.all(cut => network.is_apart_without(cut.links))
+  expect result.cuts.all(cut => model.is_apart_without(network, cut.links))
 }
 
 test "an exact part that dwarfs an unresolved one makes the answer sampled" {
   set_time_limit(120s)
-  var network = model.fabric(3, 512, 0.1)
+  var network = networks.fabric(3, 512, 0.1)
   network.links.push(link("leaf 0", "town", 0.001))
   network.chosen.push("town")
-  result = network.estimate(seed: 1)
+  result = network.estimate(Options { seed: 1 })
   expect result.method == :sampled and result.relative_error == 1e-10
   expect is_close(result.probability, 0.001) and result.cuts[0].links == [3 * 512]
 }
@@ -62,6 +62,6 @@ test "an exact part that dwarfs an unresolved one makes the answer sampled" {
 test "three leaves on 128 spines are sampled or unresolved, as each seed's error falls" {
   set_time_limit(120s)
   (seed, method, error) = each((1, connected.Method.sampled, 0.203), (0, :unresolved, 0.364))
-  result = model.fabric(3, 128, 0.1).estimate(seed)
+  result = networks.fabric(3, 128, 0.1).estimate(Options { seed })
   expect result.method == method and result.relative_error.is_near(error, 5e-4)
 }

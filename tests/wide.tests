@@ -1,7 +1,8 @@
 // Networks whose weakest cuts have dozens of links, so that plain orders never leave them last.
 import connected { Estimate, Options, estimate }
 import random
-import ./model { Network, link }
+import ./shared/accuracy { is_close }
+import ./shared/networks { Network, link }
 
 // The odds of a fabric whose links are listed leaf by leaf. This adds up, for each way to put the
 // leaves on two sides, the chance that no spine is linked to both. It counts an outage twice if it
@@ -34,15 +35,15 @@ fn expect_accurate(result: Estimate, truth: F64, tolerance: F64) {
 
 test "eight leaves on 128 spines are eight times as likely to be apart as one is to be cut off" {
   set_time_limit(120s)
-  network = model.fabric(8, 128, 0.01)
-  result = estimate(network.links, network.chosen, Options { seed: each(0..4) })
+  network = networks.fabric(8, 128, 0.01)
+  result = network.estimate(Options { seed: each(0..4) })
   expect_accurate(result, 8.0 * 0.01.powi(128), 0.01)
 }
 
 test "each leaf's own links are among the likeliest cuts" {
   (leaves, spines) = each((4, 32), (3, 24))
-  network = model.fabric(leaves, spines, 0.01)
-  result = estimate(network.links, network.chosen)
+  network = networks.fabric(leaves, spines, 0.01)
+  result = network.estimate()
   expect result.cuts[..leaves].map(cut => cut.links).sorted()
     == List.filled_by(leaves, leaf => List.filled_by(spines, spine => leaf * spines + spine))
   expect_accurate(result, chance_fabric_is_apart(network), 0.01)
@@ -52,14 +53,14 @@ test "any fabric gets its odds, with uneven links that are listed in any order" 
   var rng = random.new(seed)
   q = [0.05, 0.01, 1e-4][rng.below(3)]
   unevenness = [0.0, 0.05, 0.5][rng.below(3)]
-  var network = model.fabric(rng.between(3, 6), rng.between(5, 32), q)
+  var network = networks.fabric(rng.between(3, 6), rng.between(5, 32), q)
   for edit each in network.links {
     each.failure_probability = q.pow(1.0 + unevenness * rng.float())
   }
 
   truth = chance_fabric_is_apart(network)
   rng.shuffle(edit network.links)
-  result = estimate(network.links, network.chosen, Options { orders: 500, seed, max_cuts: 0 })
+  result = network.estimate(Options { orders: 500, seed, max_cuts: 0 })
   expect result.relative_error < 0.25
   expect result.probability.is_near(truth, 5.0 * result.standard_error)
 }
@@ -78,29 +79,29 @@ test "a wide cut is found when it's around several chosen nodes, and not just on
     }
   }
 
-  result = estimate(network.links, network.chosen, Options { orders: 2000, seed: each(0..4) })
-  expect_accurate(result, chance_fabric_is_apart(model.fabric(4, 48, 0.01)), 0.05)
+  result = network.estimate(Options { orders: 2000, seed: each(0..4) })
+  expect_accurate(result, chance_fabric_is_apart(networks.fabric(4, 48, 0.01)), 0.05)
 }
 
 test "wide cuts and narrow ones of the same strength all count" {
   // Two of the leaves are each on a ring with two more chosen nodes. Any two of a ring's three
   // links are as likely to be down together as a leaf's 48 are.
-  var network = model.fabric(4, 48, 0.01)
+  var network = networks.fabric(4, 48, 0.01)
   for leaf in 0..2 {
     ring: List<Text> = ["leaf {leaf}", "east {leaf}", "west {leaf}"]
     network.chosen.extend(ring[1..])
     for at, node in ring { network.links.push(link(node, ring[(at + 1) % 3], 1e-48)) }
   }
 
-  result = estimate(network.links, network.chosen, Options { orders: 2000, seed: each(0..4) })
-  expect_accurate(result, 6e-96 + chance_fabric_is_apart(model.fabric(4, 48, 0.01)), 0.05)
+  result = network.estimate(Options { orders: 2000, seed: each(0..4) })
+  expect_accurate(result, 6e-96 + chance_fabric_is_apart(networks.fabric(4, 48, 0.01)), 0.05)
 }
 
 test "where there are too many wide cuts to sample, the error says so" {
   (size, q) = (each(8, 64, 160), 1e-6)
-  network = model.zigzag(size, q)
+  network = networks.zigzag(size, q)
   options = Options { orders: 100, seed: each(0..4), max_cuts: 0 }
-  result = estimate(network.links, network.chosen, options)
+  result = network.estimate(options)
   log10_truth = F64(2 * size) * (q * (1.0 + 5.0.sqrt()) / 2.0).log10()
   expect 10.0.pow(log10_truth - result.log10_probability).is_near(1.0, 4.0 * result.relative_error)
   expect (result.relative_error < 0.25) == (size == 8)
@@ -108,16 +109,16 @@ test "where there are too many wide cuts to sample, the error says so" {
 }
 
 test "an infinite relative error of odds that underflow doesn't make the standard error NaN" {
-  network = model.zigzag(1100, 1e-6)
-  result = estimate(network.links, network.chosen, Options { orders: 2, max_cuts: 0 })
+  network = networks.zigzag(1100, 1e-6)
+  result = network.estimate(Options { orders: 2, max_cuts: 0 })
   expect result.relative_error == F64.infinity() and result.standard_error == 0.0
   expect result.method == :unresolved
 }
 
 test "the weakest cut is listed even if no order met it" {
-  network = model.zigzag(64, 0.1)
-  result = estimate(network.links, network.chosen, Options { orders: 2, seed: each(0..4) })
-  expect model.is_close(result.cuts[0].probability, 1e-128)
+  network = networks.zigzag(64, 0.1)
+  result = network.estimate(Options { orders: 2, seed: each(0..4) })
+  expect is_close(result.cuts[0].probability, 1e-128)
 }
 
 test "a weakest cut doesn't hide billions of stronger ones that together matter as much or more" {
@@ -172,14 +173,14 @@ test "extreme probabilities in a dense network give an answer that its cuts agre
 
 test "three leaves on 128 spines, whose odds are spread over very many cuts, get an honest error" {
   set_time_limit(120s)
-  network = model.fabric(3, 128, 0.1)
-  result = estimate(network.links, network.chosen, Options { seed: 11, max_cuts: 0 })
+  network = networks.fabric(3, 128, 0.1)
+  result = network.estimate(Options { seed: 11, max_cuts: 0 })
   expect_accurate(result, chance_fabric_is_apart(network), 0.25)
 }
 
 test "spines that are all a hundred leaves' weakest cut get enough of the orders" {
-  network = model.fabric(100, 8, each(0.0, 1e-9)).with_others_at(0.01)
-  result = estimate(network.links, network.chosen, Options { orders: 1000 }, network.nodes)
+  network = networks.fabric(100, 8, each(0.0, 1e-9)).with_others_at(0.01)
+  result = network.estimate(Options { orders: 1000 })
   expect_accurate(result, 1e-16, 0.05)
 }
 
@@ -201,9 +202,8 @@ test "many leaves that share a few spines get their odds, whether links, spines 
   (leaves, spines) = each((64, 6), (300, 4), (200, 8))
   (link_down, spine_down) =
     each((1e-3, 1e-5), (1e-3, 1e-3), (1e-3, 1e-2), (1e-4, 1e-2), (1e-6, 1e-2))
-  network = model.fabric(leaves, spines, link_down).with_others_at(spine_down)
-  result =
-    estimate(network.links, network.chosen, Options { orders: 4000, max_cuts: 1 }, network.nodes)
+  network = networks.fabric(leaves, spines, link_down).with_others_at(spine_down)
+  result = network.estimate(Options { orders: 4000, max_cuts: 1 })
   expect_accurate(result, chance_many_leaves_are_apart(leaves, spines, link_down, spine_down), 0.07)
 }
 
@@ -212,18 +212,18 @@ test "a ring round a hub is cut by the hub and any two of its links, however far
   ring = List.filled_by(size, at => link("{at}", "{(at + 1) % size}", q))
   links = ring + ring.map(each => link(each.from, "hub", q))
   options = Options { orders: 2000, seed: each(0..3), max_cuts: 1 }
-  result = estimate(links, ring.map(each => each.from), options, [model.node("hub", 1e-3)])
+  result = estimate(links, ring.map(each => each.from), options, [networks.node("hub", 1e-3)])
   expect_accurate(result, 1e-3 * F64(size * (size - 1) / 2) * q * q, 0.1)
 }
 
 test "all eight spines aren't reported as a cut, if another chosen node is on just two of them" {
   // A case that only counts the leaves passes over all eight.
-  var network = model.fabric(5, 8, 0.0)
+  var network = networks.fabric(5, 8, 0.0)
   network.chosen.push("stray")
   network.links.append([link("stray", "spine 0", 0.0), link("stray", "spine 1", 0.0)])
   network = network.with_others_at(0.1)
   options = Options { orders: 500, seed: each(0..8) }
-  result = estimate(network.links, network.chosen, options, network.nodes)
+  result = network.estimate(options)
   expect result.cuts.map(cut => cut.nodes) == [[0, 1]]
   expect_accurate(result, 0.01, 0.1)
 }

@@ -1,32 +1,21 @@
 // Networks with very many sites round a few hubs, and ways to time them.
-import connected { Estimate, Link, Node, Options }
+import connected { Estimate, Options }
+import ../../tests/shared/networks { Network, link }
 
 pub data WrongAnswer { name: Text }
 pub data TooSlow { name: Text, growth: F64 }
 
-pub data Network { links: List<Link> = [], chosen: List<Text> = [], nodes: List<Node> = [] }
-
 pub const q = 1e-4
-
-pub fn Network.link(edit self, from: Str, to: Str, failure_probability: F64 = q) {
-  @links.push(Link { from, to, failure_probability })
-}
-
-// The same network, in which every node that isn't chosen can fail.
-pub fn Network.with_failing_nodes(take self) -> Network {
-  names = Set.of(@links.flat_map(link => [link.from, link.to])).difference(Set.of(@chosen))
-  Network { ..self, nodes: names.keys().map(name => Node { name, failure_probability: q }) }
-}
 
 // Each site has two switches, and each switch has a link to one of two hubs.
 pub fn sites(count: Int) -> Network {
   var network = Network {}
   for at in 0..count {
-    network.link("h0", "a{at}")
-    network.link("h1", "b{at}")
-    network.link("a{at}", "b{at}")
-    network.link("a{at}", "s{at}")
-    network.link("b{at}", "s{at}")
+    network.links.push(link("h0", "a{at}", q))
+    network.links.push(link("h1", "b{at}", q))
+    network.links.push(link("a{at}", "b{at}", q))
+    network.links.push(link("a{at}", "s{at}", q))
+    network.links.push(link("b{at}", "s{at}", q))
     network.chosen.push("s{at}")
   }
 
@@ -39,7 +28,7 @@ pub fn pods(count: Int) -> Network {
   for at in 0..count {
     ends: List<Text> = ["left {at}", "right {at}", "h0", "h1"]
     for switch in ["a", "b"] {
-      for end in ends { network.link("{switch}{at}", end) }
+      for end in ends { network.links.push(link("{switch}{at}", end, q)) }
     }
 
     network.chosen.extend(ends[..2])
@@ -50,9 +39,9 @@ pub fn pods(count: Int) -> Network {
 
 pub data Timed { odds: Estimate, seconds: F64 }
 
-pub fn Network.timed(self, orders: connected.OrderCount, seed: Int) -> Timed {
+pub fn timed(network: Network, orders: connected.OrderCount, seed: Int) -> Timed {
   start = Clock.monotonic()
-  odds = connected.estimate(@links, @chosen, Options { orders, seed }, @nodes)
+  odds = network.estimate(Options { orders, seed })
   Timed { odds, seconds: (Clock.monotonic() - start).float_seconds() }
 }
 
@@ -67,7 +56,7 @@ pub fn check_growth(
 ) -> List<Estimate> {
   var growth = 0.0
   for seed in 0..4 {
-    (first, second) = (small.timed(orders, seed), large.timed(orders, seed))
+    (first, second) = (timed(small, orders, seed), timed(large, orders, seed))
     growth = second.seconds / first.seconds
     Console.print("{name}: {first.seconds.to_fixed(2)} s, then {second.seconds.to_fixed(2)} s")
     if growth <= most { return [first.odds, second.odds] }

@@ -1,10 +1,9 @@
 // Networks of ladders, in which nearly all of the risk is in very many unlikely cuts, far from the
 // weakest one.
 import connected { Link, Node, Options }
+import ../../tests/shared/networks { Network }
 
 pub data WrongAnswer { name: Text, seed: Int }
-
-pub data Network { links: List<Link>, chosen: List<Text>, nodes: List<Node> = [] }
 
 pub data Ladders { count: Int, rails: Int = 2, rungs: Int, failure_probability: F64 }
 
@@ -51,9 +50,9 @@ pub fn route(first: Ladders, second: Ladders, third: Ladders) -> Network {
 
 // Each seed's answer has to be `sampled` and right, with an error below `most_error` if there is
 // one. Otherwise it may be `unresolved`.
-pub fn Network.check(self, name: Str, truth: F64, options: [Options], most_error: F64? = none) {
+pub fn check(name: Str, network: Network, truth: F64, options: [Options], most_error: F64? = none) {
   for each in options {
-    odds = connected.estimate(@links, @chosen, each, @nodes)
+    odds = network.estimate(each)
     accuracy = "{(odds.probability / truth).to_fixed(3)} of the truth"
     Console.print("{name}: {odds.method}, {accuracy}, give or take {odds.relative_error}")
     if odds.method == :unresolved and most_error is none { continue }

@@ -1,8 +1,7 @@
 import ../tests/model
 import ../tests/samples
 import ../tests/shared/accuracy { is_close }
-import ../tests/shared/networks { Network }
-import ./routes { Link }
+import ../tests/shared/networks { Ladders, Network, link }
 
 // A network that's like a core, in that its chosen nodes never fail and it can be cut.
 fn any_core(seed: u32, has_nodes: Bool) -> (Network, Graph) {
@@ -61,23 +60,10 @@ test "the weakest cut is the likeliest, and has nothing to spare" (seed: u32, ha
 
 test "each long leg of a route gets a race of its own, with every rail of its stretch in it" {
   // Three ladders and then four, with a link round them all.
-  var links: List<Link> = [networks.link("s", "t", 0.5)]
-  for (from, to, count) in [("s", "m", 3), ("m", "t", 4)] {
-    for ladder in 0..count {
-      for each in networks.strip(2, 8, 0.01, 0.01).links {
-        ends = [each.from, each.to].map(name => if name == "s" {
-          "{from}"
-        } else if name == "t" {
-          "{to}"
-        } else {
-          "{to}{ladder} {name}"
-        })
-
-        links.push(networks.link(ends[0], ends[1], 0.01))
-      }
-    }
-  }
-
+  three = Ladders { count: 3, rungs: 8, failure_probability: 0.01 }
+  links = [link("s", "t", 0.5)]
+    + three.between(["s"], "m")
+    + Ladders { ..three, count: 4 }.between(["m"], "t")
   core = Graph.of(links, ["s", "t"])
   var rng = random.new(each(0..4))
   var plan = Plan.of(core, edit rng)

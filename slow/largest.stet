@@ -1,9 +1,9 @@
 // Networks that take too long for the gate. Build this with `stet build slow/largest.stet`, and run
 // it on a quiet machine.
 import connected { Options }
-import ../tests/shared/networks { Network }
+import ../tests/shared/networks { Ladders, Network }
 import ../test/networks/hubs { check_growth, check_odds, pods, q, sites }
-import ../test/networks/ladders { Ladders, check, sites_and_town }
+import ../test/networks/ladders { check, sites_and_town }
 
 // `large` has four times the links.
 fn check_known(name: Str, small: Network, large: Network, truths: [F64], may_warn: Bool = false) {

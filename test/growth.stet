@@ -1,7 +1,7 @@
 // Checks that the time is about proportional to the links, on networks with very many sites round a
 // few hubs. slow/largest.stet has larger ones, with a tighter limit.
 import random
-import ../tests/shared/networks { Network, link }
+import ../tests/shared/networks { Ladders, Network }
 import ./networks/hubs { check_growth, check_odds, pods, q, sites, timed }
 
 // Sites whose chosen node is behind a few layers of switches. The seed decides their shape, how
@@ -13,18 +13,12 @@ fn any_sites(seed: Int, count: Int) -> Network {
   unevenness = [0.0, 0.5][rng.below(2)]
   first_chosen = count * rng.below(3) / 3
   has_failing_nodes = rng.chance(0.5)
+  starts: List<Text> = List.filled_by(hubs, hub => "h{hub}")
+  site = Ladders { rails: width, rungs: layers, failure_probability: q }
   for at in 0..count {
-    for layer in 0..=layers {
-      for rail in 0..width {
-        from: Text = if layer == 0 { "h{rail % hubs}" } else { "{at} {layer} {rail}" }
-        to: Text = if layer == layers { "s{at}" } else { "{at} {layer + 1} {rail}" }
-        network.links.push(link(from, to, q.pow(1.0 + unevenness * rng.float())))
-        if rail > 0 and layer < layers {
-          network.links.push(link("{at} {layer + 1} {rail - 1}", to, q))
-        }
-      }
-    }
-
+    network.links.append(
+      site.with_uneven_rails(starts, "s{at}", () => q.pow(1.0 + unevenness * rng.float()))
+    )
     if at >= first_chosen { network.chosen.push("s{at}") }
   }
 

@@ -1,7 +1,7 @@
 // Routes whose riskiest stretch is easy to miss. Each takes too long for an ordinary test.
 import connected { Link, Options }
-import ../tests/shared/networks { Network }
-import ./networks/ladders { Ladders, check, route, ten_seeds }
+import ../tests/shared/networks { Ladders, Network }
+import ./networks/ladders { check, route, ten_seeds }
 
 fn main() {
   short = Ladders { count: 8, rungs: 10, failure_probability: 1e-3 }

@@ -1,39 +1,27 @@
 // Links that may be listed from both ends, with known answers.
 import connected { Estimate, Link, Node, Options, estimate }
 import ./shared/accuracy { is_close }
-import ./shared/networks { Network, link, node }
+import ./shared/networks { Network, from_both_ends, link, node, reversed, town }
 
 fn paired(links: [Link], chosen: [Text], max_cuts: Size = 10, nodes: [Node] = []) -> Estimate {
   estimate(links, chosen, Options { max_cuts, listed_from_both_ends: true }, nodes)
 }
 
-fn reversed(entry: Link) -> Link { link(entry.to, entry.from, entry.failure_probability) }
-
 fn expect_exact(result: Estimate, truth: F64) {
   expect result.method == :simplified and is_close(result.probability, truth)
 }
 
-fn town() -> List<Link> {
-  [
-    link("plant", "north", 1e-6),
-    link("plant", "south", 1e-6),
-    link("north", "south", 1e-6),
-    link("north", "town", 2e-6),
-    link("south", "town", 2e-6),
-  ]
-}
-
 test "a town that's listed from both ends gets the odds of its five links" {
-  entries = town().flat_map(entry => [entry, reversed(entry)])
-  chosen: List<Text> = ["plant", "town"]
+  Network { links, chosen, .. } = town()
+  entries = from_both_ends(links)
   result = paired(entries, chosen, max_cuts: 0)
-  expect result == estimate(town(), chosen, Options { max_cuts: 0 })
+  expect result == estimate(links, chosen, Options { max_cuts: 0 })
   expect result.method == :sampled and is_close(result.probability, 5.01e-12, 1e-3)
   expect is_close(estimate(entries, chosen).probability, 1.70e-23, 3e-3)
 }
 
 test "its cuts name both entries of each link, and count its chance once" {
-  result = paired(town().flat_map(entry => [entry, reversed(entry)]), ["plant", "town"], 2)
+  result = paired(from_both_ends(town().links), town().chosen, 2)
   expect result.cuts.map(cut => cut.links) == [[6, 7, 8, 9], [0, 1, 2, 3]]
   expect is_close(result.cuts[0].probability, 4e-12) and result.cuts[0].share.is_near(0.8, 0.01)
   expect is_close(result.cuts[1].probability, 1e-12) and result.cuts[1].share.is_near(0.2, 0.01)

@@ -3,7 +3,7 @@ import connected { Estimate, Options, estimate }
 import random
 import ./model
 import ./shared/accuracy { is_close }
-import ./shared/networks { Network, link }
+import ./shared/networks { Ladders, Network, link }
 
 // A network from s to t, and the chance that they're apart.
 data Region { links: List<connected.Link>, chance_apart: F64 }
@@ -194,9 +194,9 @@ test "the odds count every chosen node, however many others there are" (seed: u3
   var rng = random.new(seed)
   (hubs, hub_factor) = [(2, 0.01), (3, 0.01), (7, 0.0), (2, 1.0), (2, 3.0)][rng.below(5)]
   q = [1e-2, 1e-3][rng.below(2)]
-  ladder = Region.of(networks.strip(2, rng.between(10, 25), q, q))
+  rungs = rng.between(10, 25)
   (ladders, towns) = (rng.between(2, 8), rng.between(1, 3))
-  towns_part = F64(towns) * ladder.chance_apart.powi(ladders)
+  towns_part = F64(towns) * Region.of(networks.strip(2, rungs, q, q)).chance_apart.powi(ladders)
 
   sites = rng.between(150, 300)
   sites_part = towns_part * [1e-3, 0.1, 1.0][rng.below(3)]
@@ -206,16 +206,11 @@ test "the odds count every chosen node, however many others there are" (seed: u3
   ways = F64(sites) * (1.0 + hub_factor).powi(hubs) - F64(sites - 1) * hub_factor.powi(hubs)
   link_down = (sites_part / ways).pow(1.0 / F64(hubs))
   var network = networks.fabric(sites, hubs, link_down).with_others_at(hub_factor * link_down)
-  rails = ladder.side_by_side(ladders)
+  starts: List<Text> = List.filled_by(hubs, at => "spine {(at + 1) % hubs}")
+  to_town = Ladders { count: ladders, rungs, failure_probability: q }
   for town in 0..towns {
-    var hub = 0
-    for each in rails.renamed(name => if name == "s" { name } else { "town {town} {name}" }) {
-      if each.from == "s" { hub = (hub + 1) % hubs }
-      from: Text = if each.from == "s" { "spine {hub}" } else { each.from }
-      network.links.push(link(from, each.to, q))
-    }
-
-    network.chosen.push("town {town} t")
+    network.links.append(to_town.between(starts, "town {town}"))
+    network.chosen.push("town {town}")
   }
 
   options = Options { orders: 100, seed, max_cuts: 1 }

@@ -1,10 +1,9 @@
 // Networks with junctions, which are counted exactly, with known answers.
 import connected { Estimate, Link, Options, estimate }
-import ./shared/networks { link, node }
+import ./shared/networks { Ladders, link, node }
 
 fn bridge(from: Str, to: Str, q: F64) -> List<Link> {
-  (u, v) = ("{to} u", "{to} v")
-  [link(from, u, q), link(from, v, q), link(u, v, q), link(u, to, q), link(v, to, q)]
+  Ladders { rungs: 1, failure_probability: q }.between([from], to)
 }
 
 fn bridges_and_link() -> List<Link> {
@@ -29,8 +28,7 @@ test "so is the only link between two junctions" {
 }
 
 test "and that link counts once if it's listed from both ends" {
-  entries =
-    bridges_and_link().flat_map(each => [each, link(each.to, each.from, each.failure_probability)])
+  entries = networks.from_both_ends(bridges_and_link())
   result = estimate(entries, ["s", "t"], Options { listed_from_both_ends: true })
   expect_middle_is_exact(result, [10, 11], [])
 }

@@ -3,7 +3,7 @@ import connected { Options, estimate }
 import ./model
 import ./samples
 import ./shared/accuracy { is_close }
-import ./shared/networks { Network, link }
+import ./shared/networks { Network, link, on_ladder }
 
 test "the sweep agrees with trying every outage" (seed: u32) {
   network = samples.meshed_network(seed)
@@ -50,15 +50,15 @@ test "many routes side by side, with only flimsy links between them" {
 test "well-linked chosen nodes aren't hidden by the poorly linked nodes around them" {
   q = each(0.05, 1e-6)
   var network = networks.strip(2, 30, q, q)
-  for column in 0..30 by 6 {
-    network.links.push(link(if column < 15 { "s" } else { "t" }, "0,{column}", q))
+  for rung in 0..30 by 6 {
+    network.links.push(link(if rung < 15 { "s" } else { "t" }, on_ladder("t", 0, rung, 0), q))
   }
 
   network.links.append([
-    link("s", "1,9", q),
-    link("t", "1,15", q),
-    link("t", "1,21", q),
-    link("t", "0,27", q),
+    link("s", on_ladder("t", 0, 9, 1), q),
+    link("t", on_ladder("t", 0, 15, 1), q),
+    link("t", on_ladder("t", 0, 21, 1), q),
+    link("t", on_ladder("t", 0, 27, 0), q),
   ])
   expect_accurate(network, 2000, 0.05)
 }

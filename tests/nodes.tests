@@ -14,21 +14,8 @@ fn expect_near(result: Estimate, truth: F64) {
   expect result.probability.is_near(truth, 4.0 * result.standard_error + 5e-7 * truth)
 }
 
-fn town(node_failure: F64) -> Network {
-  links = [
-    link("plant", "north", 1e-6),
-    link("plant", "south", 1e-6),
-    link("north", "south", 1e-6),
-    link("north", "town", 2e-6),
-    link("south", "town", 2e-6),
-  ]
-
-  nodes = [node("north", node_failure), node("south", node_failure)]
-  Network { links, nodes, chosen: ["plant", "town"] }
-}
-
 test "a town's two substations matter more than its links" {
-  result = town(1e-5).estimate()
+  result = networks.town().with_others_at(1e-5).estimate()
   expect_near(result, 1.649993e-10)
   expect result.blamed()[0] == ([], [0, 1]) and is_close(result.cuts[0].probability, 1e-10)
   expect result.cuts[0].share.is_near(0.61, 0.02)
@@ -37,7 +24,7 @@ test "a town's two substations matter more than its links" {
 }
 
 test "if they never fail, the answer is the same as without them" {
-  network = town(0.0)
+  network = networks.town().with_others_at(0.0)
   expect network.estimate() == estimate(network.links, network.chosen)
   expect is_close(network.estimate().probability, 5.01e-12, 1e-3)
 }

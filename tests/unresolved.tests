@@ -9,18 +9,10 @@ fn ring() -> List<connected.Link> {
 }
 
 test "README.md's five links are sampled, but two orders leave them unresolved" {
-  links = [
-    link("plant", "north", 1e-6),
-    link("plant", "south", 1e-6),
-    link("north", "south", 1e-6),
-    link("north", "town", 2e-6),
-    link("south", "town", 2e-6),
-  ]
-
-  usable = estimate(links, ["plant", "town"])
+  usable = networks.town().estimate()
   expect usable.method == :sampled and is_close(usable.probability, 5.01e-12, 1e-3)
 
-  rough = estimate(links, ["plant", "town"], Options { orders: 2 })
+  rough = networks.town().estimate(Options { orders: 2 })
   expect rough.method == :unresolved
   expect is_close(rough.probability, 4e-12) and is_close(rough.relative_error, 0.5)
 }

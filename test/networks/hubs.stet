@@ -1,6 +1,6 @@
 // Networks with very many sites round a few hubs, and ways to time them.
 import connected { Estimate, Options }
-import ../../tests/shared/networks { Network, link }
+import ../../tests/shared/networks { Ladders, Network, link }
 
 pub data WrongAnswer { name: Text }
 pub data TooSlow { name: Text, growth: F64 }
@@ -11,11 +11,9 @@ pub const q = 1e-4
 pub fn sites(count: Int) -> Network {
   var network = Network {}
   for at in 0..count {
-    network.links.push(link("h0", "a{at}", q))
-    network.links.push(link("h1", "b{at}", q))
-    network.links.push(link("a{at}", "b{at}", q))
-    network.links.push(link("a{at}", "s{at}", q))
-    network.links.push(link("b{at}", "s{at}", q))
+    network.links.append(
+      Ladders { rungs: 1, failure_probability: q }.between(["h0", "h1"], "s{at}")
+    )
     network.chosen.push("s{at}")
   }
 

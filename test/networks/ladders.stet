@@ -1,46 +1,23 @@
 // Networks of ladders, in which nearly all of the risk is in very many unlikely cuts, far from the
 // weakest one.
-import connected { Link, Node, Options }
-import ../../tests/shared/networks { Network }
+import connected { Options }
+import ../../tests/shared/networks { Ladders, Network }
 
 pub data WrongAnswer { name: Text, seed: Int }
 
-pub data Ladders { count: Int, rails: Int = 2, rungs: Int, failure_probability: F64 }
-
-// The rails take turns to start at each of `starts`.
-pub fn Ladders.between(self, starts: [Text], end: Str) -> List<Link> {
-  var links = List<Link>()
-  failure_probability = @failure_probability
-  for ladder in 0..@count {
-    for at in 0..=@rungs {
-      for rail in 0..@rails {
-        start = starts[(ladder * @rails + rail) % starts.size]
-        from: Text = if at == 0 { start } else { "{end} {ladder} {at} {rail}" }
-        to: Text = if at == @rungs { end } else { "{end} {ladder} {at + 1} {rail}" }
-        links.push(Link { from, to, failure_probability })
-        if rail > 0 and at < @rungs {
-          links.push(Link { from: "{end} {ladder} {at + 1} {rail - 1}", to, failure_probability })
-        }
-      }
-    }
-  }
-
-  links
-}
-
 // The chance that ladders of two rails are all cut, by following which rails are still fed.
-pub fn Ladders.chance_apart(self) -> F64 {
-  require @rails == 2
+pub fn chance_all_cut(ladders: Ladders) -> F64 {
+  require ladders.rails == 2, ladders.rung_probability is none
 
-  (down, up) = (@failure_probability, 1.0 - @failure_probability)
+  (down, up) = (ladders.failure_probability, 1.0 - ladders.failure_probability)
   var both = 1.0, one = 0.0, neither = 0.0
-  for _ in 0..=@rungs {
+  for _ in 0..=ladders.rungs {
     neither += both * down * down + one * down
     fed = both * 2.0 * up * down + one * up
     (both, one) = (both * up * up + fed * up, fed * down)
   }
 
-  neither.powi(@count)
+  neither.powi(ladders.count)
 }
 
 pub fn route(first: Ladders, second: Ladders, third: Ladders) -> Network {
@@ -74,12 +51,8 @@ pub fn sites_and_town(
   hub_down: F64,
   ladders: Ladders,
 ) -> Network {
-  hubs: List<Text> = List.filled_by(hub_count, hub => "hub {hub}")
-  names: List<Text> = List.filled_by(sites, site => "site {site}")
-  links = names.flat_map(from => hubs.map(to => Link { from, to, failure_probability: link_down }))
-  Network {
-    links: links + ladders.between(hubs, "town"),
-    chosen: names + ["town"],
-    nodes: hubs.map(name => Node { name, failure_probability: hub_down }),
-  }
+  var network = networks.fabric(sites, hub_count, link_down).with_others_at(hub_down)
+  network.links.append(ladders.between(network.nodes.map(hub => hub.name), "town"))
+  network.chosen.push("town")
+  network
 }

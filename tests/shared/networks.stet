@@ -8,6 +8,13 @@ pub fn link(from: Str, to: Str, failure_probability: F64) -> Link {
   Link { from, to, failure_probability }
 }
 
+pub fn reversed(entry: Link) -> Link { link(entry.to, entry.from, entry.failure_probability) }
+
+// Each link, followed by its reverse.
+pub fn from_both_ends(links: [Link]) -> List<Link> {
+  links.flat_map(each => [each, reversed(each)])
+}
+
 pub fn node(name: Str, failure_probability: F64) -> Node { Node { name, failure_probability } }
 
 pub fn Network.estimate(self, options: Options = Options {}) -> Estimate {
@@ -41,6 +48,19 @@ pub fn bridge(failure_probability: F64) -> Network {
   }
 }
 
+// README.md's five links.
+pub fn town() -> Network {
+  links = [
+    link("plant", "north", 1e-6),
+    link("plant", "south", 1e-6),
+    link("north", "south", 1e-6),
+    link("north", "town", 2e-6),
+    link("south", "town", 2e-6),
+  ]
+
+  Network { links, chosen: ["plant", "town"] }
+}
+
 // Chosen leaves that are each linked to every spine. The links are listed leaf by leaf.
 pub fn fabric(leaves: Size, spines: Size, failure_probability: F64) -> Network {
   Network {
@@ -68,25 +88,57 @@ pub fn zigzag(size: Int, q: F64) -> Network {
   Network { links, chosen: ["s", "t"] }
 }
 
-// A grid, with s linked to all of its left side and t to all of its right.
-pub fn strip(rows: Int, columns: Int, along: F64, across: F64) -> Network {
-  var links = List<Link>()
-  for column in 0..=columns {
-    for row in 0..rows {
-      left = if column == 0 { "s" } else { "{row},{column - 1}" }
-      if column == columns {
-        links.push(link(left, "t", along))
-        continue
-      }
+// Ladders side by side. At each rung, every rail has a node that's linked to the next rail's. So
+// one of many rails is a grid that's joined from side to side.
+pub data Ladders {
+  count: Int = 1,
+  rails: Int = 2,
+  rungs: Int,
+  failure_probability: F64,
+  // That of the rungs' links, if it differs.
+  rung_probability: F64? = none,
+}
 
-      links.push(link(left, "{row},{column}", along))
-      if row > 0 {
-        links.push(link("{row - 1},{column}", "{row},{column}", across))
+// The rails take turns to start at each of `starts`.
+pub fn Ladders.between(self, starts: [Text], end: Str) -> List<Link> {
+  @with_uneven_rails(starts, end, () => @failure_probability)
+}
+
+// The same, but each link along a rail gets its failure probability from `next_probability`.
+pub fn Ladders.with_uneven_rails(
+  self,
+  starts: [Text],
+  end: Str,
+  next_probability: fn() -> F64,
+) -> List<Link> {
+  var links = List<Link>()
+  across = @rung_probability else @failure_probability
+  for ladder in 0..@count {
+    for rung in 0..=@rungs {
+      for rail in 0..@rails {
+        start = starts[(ladder * @rails + rail) % starts.size]
+        from: Text = if rung == 0 { start } else { on_ladder(end, ladder, rung - 1, rail) }
+        to: Text = if rung == @rungs { end } else { on_ladder(end, ladder, rung, rail) }
+        links.push(link(from, to, next_probability()))
+        if rail > 0 and rung < @rungs {
+          links.push(link(on_ladder(end, ladder, rung, rail - 1), to, across))
+        }
       }
     }
   }
 
-  Network { links, chosen: ["s", "t"] }
+  links
+}
+
+// The name of a node on one of the ladders that lead to `end`.
+pub fn on_ladder(end: Str, ladder: Int, rung: Int, rail: Int) -> Text {
+  "{end} {ladder} {rung} {rail}"
+}
+
+// One ladder from s to t, whose rails and rungs fail with these probabilities.
+pub fn strip(rails: Int, rungs: Int, along: F64, across: F64) -> Network {
+  ladder = Ladders { rails, rungs, failure_probability: along, rung_probability: across }
+  Network { links: ladder.between(["s"], "t"), chosen: ["s", "t"] }
 }
 
 // Each node is named by its column and its row.

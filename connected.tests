@@ -1,15 +1,8 @@
 import random
 import ./tests/model
 import ./tests/samples
-import ./tests/shared/accuracy { is_close }
+import ./tests/shared/accuracy { Tolerance, for_any_network, is_accurate, is_close }
 import ./tests/shared/networks { Network, link }
-
-fn Estimate.covers(self, truth: F64) -> Bool {
-  @probability.is_near(
-    truth,
-    if @method is :sampled | :unresolved { 5.0 * @standard_error } else { 1e-11 * truth },
-  )
-}
 
 test "a probability outside 0 to 1 is refused, and so is choosing no nodes" {
   bad = each(-1e-300, 1.0000001, F64.nan(), F64.infinity())
@@ -65,8 +58,8 @@ test "so is any network that's grown by series steps, parallel steps and dead en
 test "a bridge gets its known answer to within 2%, however rare failure is" {
   q = each(0.9, 0.5, 1e-2, 1e-6, 1e-30, 1e-150)
   result = networks.bridge(q).estimate(Options { orders: 5000 })
-  expect result.method == :sampled and result.relative_error < 0.02
-  expect result.covers(2.0 * q.powi(2) + 2.0 * q.powi(3) - 5.0 * q.powi(4) + 2.0 * q.powi(5))
+  truth = 2.0 * q.powi(2) + 2.0 * q.powi(3) - 5.0 * q.powi(4) + 2.0 * q.powi(5)
+  expect is_accurate(result, truth, Tolerance { error_below: 0.02, errors: 5.0 })
   expect is_close(result.standard_error, result.relative_error * result.probability)
 }
 
@@ -79,7 +72,8 @@ test "odds too small for a float keep their logarithm" {
 
 test "any small network agrees with the model" (seed: u32) {
   network = samples.any_network(seed)
-  expect network.estimate(Options { orders: 500, seed }).covers(model.chance_apart(network))
+  result = network.estimate(Options { orders: 500, seed })
+  expect is_accurate(result, model.chance_apart(network), for_any_network)
 }
 
 test "a seed repeats its answer, and another seed gives another" {
@@ -92,7 +86,8 @@ test "a seed repeats its answer, and another seed gives another" {
 
 test "a meshed network agrees with the model" (seed: u32) {
   network = samples.meshed_network(seed)
-  expect network.estimate(Options { orders: 500, seed }).covers(model.chance_apart(network))
+  result = network.estimate(Options { orders: 500, seed })
+  expect is_accurate(result, model.chance_apart(network), for_any_network)
 }
 
 test "a node that's slow to join either side still counts" {
@@ -106,7 +101,10 @@ test "a node that's slow to join either side still counts" {
   ]
   network = Network { links, chosen: ["s", "t"] }
   result = network.estimate(Options { orders: 2000, seed: each(0..5) })
-  expect result.covers(model.chance_apart(network)) and result.relative_error < 0.02
+  expect is_accurate(result, model.chance_apart(network), Tolerance {
+    error_below: 0.02,
+    errors: 5.0,
+  })
 }
 
 test "a sampled answer that a required link outweighs doesn't claim more digits than it has" {
@@ -114,7 +112,7 @@ test "a sampled answer that a required link outweighs doesn't claim more digits 
   network.links.push(link("t", "town", 0.1))
   network.chosen = ["s", "town"]
   result = network.estimate(Options { orders: 500 })
-  expect result.relative_error == 1e-10 and result.covers(0.1)
+  expect result.relative_error == 1e-10 and is_accurate(result, 0.1, Tolerance { errors: 5.0 })
 }
 
 test "routes so long and flimsy that their chance of working underflows are certain to fail" {

@@ -1,14 +1,14 @@
 // Networks that take too long for the gate. Build this with `stet build slow/largest.stet`, and run
 // it on a quiet machine.
-import connected { Options }
+import ../tests/shared/accuracy { Tolerance, check, right_or_warned }
 import ../tests/shared/networks { Ladders, Network }
-import ../test/networks/hubs { check_growth, check_odds, pods, q, sites }
-import ../test/networks/ladders { check, sites_and_town }
+import ../test/networks/hubs { check_growth, pods, q, sites }
+import ../test/networks/ladders { sites_and_town }
 
 // `large` has four times the links.
 fn check_known(name: Str, small: Network, large: Network, truths: [F64], may_warn: Bool = false) {
   for at, odds in check_growth(name, small, large, orders: 100, most: 6.0) {
-    check_odds(name, odds, truths[at], may_warn)
+    check(name, odds, truths[at], Tolerance { may_warn })
   }
 }
 
@@ -24,5 +24,6 @@ fn main() {
   )
 
   long = Ladders { count: 4, rungs: 200, failure_probability: 0.01 }
-  check("town, 20,000 sites", sites_and_town(20_000, 2, 1e-7, 1e-9, long), 1.696e-7, [Options {}])
+  town = sites_and_town(20_000, 2, 1e-7, 1e-9, long)
+  check("town, 20,000 sites", town.estimate(), 1.696e-7, right_or_warned)
 }

@@ -1,8 +1,9 @@
 // Routes that can't be taken apart at their junctions, since a backup link goes round them.
 import connected { Link, Options }
 import random
+import ../tests/shared/accuracy { check, right_or_warned }
 import ../tests/shared/networks { Ladders }
-import ./networks/ladders { chance_all_cut, check, route }
+import ./networks/ladders { chance_all_cut, route }
 
 // Three stretches in any order, with a link round them all. One has most of the risk, one has the
 // weakest cut, and one is the slowest to be joined in a plain order.
@@ -22,8 +23,8 @@ fn check_any_bypassed_route(seed: Int) {
   backup = Link { from: "s", to: "t", failure_probability: [0.5, 1e-6][rng.below(2)] }
   network.links.push(backup)
   truth = chance_all_cut(risky) + 2.0 * q.powi(weakest.rails) + chance_all_cut(slow)
-  options = Options { orders: 500, seed }
-  check("route {seed}, with a backup", network, backup.failure_probability * truth, [options])
+  odds = network.estimate(Options { orders: 500, seed })
+  check("route {seed}, with a backup", odds, backup.failure_probability * truth, right_or_warned)
 }
 
 fn main() {

@@ -1,8 +1,9 @@
 // Checks that the time is about proportional to the links, on networks with very many sites round a
 // few hubs. slow/largest.stet has larger ones, with a tighter limit.
 import random
+import ../tests/shared/accuracy { check }
 import ../tests/shared/networks { Ladders, Network }
-import ./networks/hubs { check_growth, check_odds, pods, q, sites, timed }
+import ./networks/hubs { check_growth, pods, q, sites, timed }
 
 // Sites whose chosen node is behind a few layers of switches. The seed decides their shape, how
 // many hubs they share, whether their links are alike, how many of the first ones have no chosen
@@ -33,6 +34,6 @@ fn main() {
     _ = check_growth("shape {seed}", any_sites(seed, 1000), any_sites(seed, 8000), 2, most: 32.0)
   }
 
-  check_odds("sites", timed(sites(15_000), orders: 100, seed: 0).odds, 3.000e-4)
-  check_odds("pods", timed(pods(10_000), orders: 100, seed: 0).odds, 2.000e-4)
+  check("sites", timed(sites(15_000), orders: 100, seed: 0).odds, 3.000e-4)
+  check("pods", timed(pods(10_000), orders: 100, seed: 0).odds, 2.000e-4)
 }

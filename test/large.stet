@@ -1,12 +1,15 @@
 // Runs large networks whose odds are known through the package, and prints how long each takes.
-import connected { Link, Options }
+import connected { Estimate, Link, Method, Options }
+import ../tests/shared/accuracy { Tolerance }
 import ../tests/shared/networks { Network, reversed }
 
-data WrongAnswer { name: Text }
 data TooSlow { name: Text, time: Duration }
 
 // Each of these takes a few seconds at most, so this allows for a far slower machine.
 const time_limit = 40s
+
+// The known odds leave out all but the smallest cuts.
+const tolerance = Tolerance { error_below: 0.25, slack: 1e-5, methods: Method.all }
 
 // Each link runs back toward the first corner.
 fn grid(side: Int, q: F64) -> List<Link> { networks.grid(side, side, q).map(reversed) }
@@ -67,7 +70,7 @@ fn uneven_routes(count: Int, length: Int) -> (List<Link>, F64) {
   (links, log10_truth)
 }
 
-fn check(
+fn check_timed(
   name: Str,
   network: Network,
   orders: connected.OrderCount,
@@ -77,13 +80,14 @@ fn check(
   start = Clock.monotonic()
   result = network.estimate(Options { orders, listed_from_both_ends })
   time = Clock.monotonic() - start
-  ratio = 10.0.pow(result.log10_probability - log10_truth)
-  accuracy = "{ratio.to_fixed(4)} of the truth, give or take {result.relative_error.to_fixed(4)}"
-  Console.print("{name}: {network.links.size} links, {result.method}, {accuracy}, in {time}")
+  Console.print("{name}: {network.links.size} links, in {time}")
   if time > time_limit { fail TooSlow { name, time } }
-  if not (ratio.is_near(1.0, 4.0 * result.relative_error + 1e-5) and result.relative_error < 0.25) {
-    fail WrongAnswer { name }
-  }
+
+  // The odds may be too small for a float, so the truth is scaled to one. The relative error counts
+  // as a fraction of that.
+  ratio = 10.0.pow(result.log10_probability - log10_truth)
+  scaled = Estimate { ..result, probability: ratio, standard_error: result.relative_error }
+  accuracy.check(name, scaled, 1.0, tolerance)
 }
 
 // A grid between two of its corners, whose other nodes can fail too.
@@ -96,17 +100,18 @@ fn first(count: Size) -> List<Text> { List.filled_by(count, at => "{at}") }
 
 // Very many nodes, cuts with very many nodes or sides, and nodes with very many links.
 fn check_failing_nodes(q: F64) {
-  check("grid, failing nodes", streets(), 10_000, 2.42007e-10.log10())
+  check_timed("grid, failing nodes", streets(), 10_000, 2.42007e-10.log10())
   many = first(100_000)
-  star = many.map(leaf => Link { from: leaf, to: "hub", failure_probability: 0.0 })
-  check("star, failing hub", Network { links: star, chosen: many }.with_others_at(1e-3), 2, -3.0)
+  spokes = many.map(leaf => Link { from: leaf, to: "hub", failure_probability: 0.0 })
+  star = Network { links: spokes, chosen: many }.with_others_at(1e-3)
+  check_timed("star, failing hub", star, 2, -3.0)
 
   // Without its hub, a wheel is cut by any two links of its rim.
   log10_truth = (1e-3 * F64(many.size * (many.size - 1) / 2) * q * q).log10()
-  check("wheel, failing hub", wheel(many.size, q).with_others_at(1e-3), 250, log10_truth)
+  check_timed("wheel, failing hub", wheel(many.size, q).with_others_at(1e-3), 250, log10_truth)
   for (leaves, spines) in [(50_000, 3), (4, 50_000)] {
     network = fabric(leaves, spines, leaves - 1, 0.0).with_others_at(q)
-    check("{spines} failing spines", network, 100, F64(spines) * q.log10())
+    check_timed("{spines} failing spines", network, 100, F64(spines) * q.log10())
   }
 }
 
@@ -118,7 +123,7 @@ fn check_with_reverses(
   log10_truth: F64,
 ) {
   doubled = Network { ..network, links: network.links + network.links.map(reversed) }
-  check("{name}, both ends", doubled, orders, log10_truth, listed_from_both_ends: true)
+  check_timed("{name}, both ends", doubled, orders, log10_truth, listed_from_both_ends: true)
 }
 
 // Very many pairs that are alike, very many at one node, and cuts with very many of them.
@@ -135,11 +140,11 @@ fn check_both_ends(q: F64) {
 
 fn check_grids(q: F64) {
   var network = Network { links: grid(100, q), chosen: ["0,0", "99,99"] }
-  check("grid, two corners", network, 10_000, (2.0 * q * q).log10())
+  check_timed("grid, two corners", network, 10_000, (2.0 * q * q).log10())
   network.chosen = ["30,30", "70,70"]
-  check("grid, two inner nodes", network, 1000, (2.0 * q.powi(4)).log10())
+  check_timed("grid, two inner nodes", network, 1000, (2.0 * q.powi(4)).log10())
   network.chosen = List.filled_by(100 * 100, at => "{at / 100},{at % 100}")
-  check("grid, every node", network, 1000, (4.0 * q * q).log10())
+  check_timed("grid, every node", network, 1000, (4.0 * q * q).log10())
 }
 
 // At these odds, only the smallest cuts count.
@@ -147,17 +152,17 @@ fn main() {
   q = 1e-9
   chain =
     List.filled_by(200_000, at => Link { from: "{at}", to: "{at + 1}", failure_probability: 1e-12 })
-  check("chain", Network { links: chain, chosen: ["0", "200000"] }, 2, 2e-7.log10())
-  check("bundle", bundle(200_000), 2, -200_000.0)
+  check_timed("chain", Network { links: chain, chosen: ["0", "200000"] }, 2, 2e-7.log10())
+  check_timed("bundle", bundle(200_000), 2, -200_000.0)
   check_grids(q)
-  check("ladder", ladder(5000, q), 1000, (5001.0 * q * q).log10())
-  check("wheel, its rim", wheel(100_000, q), 20, (1e5 * q.powi(3)).log10())
-  check("fabric", fabric(40, 1000, 39, q), 1000, 40.0.log10() + 1000.0 * q.log10())
-  check("sparse fabric", fabric(1000, 40, 7, q), 500, 1000.0.log10() + 40.0 * q.log10())
-  check("wide fabric", fabric(4, 50_000, 3, q), 50, 4.0.log10() + 50_000.0 * q.log10())
+  check_timed("ladder", ladder(5000, q), 1000, (5001.0 * q * q).log10())
+  check_timed("wheel, its rim", wheel(100_000, q), 20, (1e5 * q.powi(3)).log10())
+  check_timed("fabric", fabric(40, 1000, 39, q), 1000, 40.0.log10() + 1000.0 * q.log10())
+  check_timed("sparse fabric", fabric(1000, 40, 7, q), 500, 1000.0.log10() + 40.0 * q.log10())
+  check_timed("wide fabric", fabric(4, 50_000, 3, q), 50, 4.0.log10() + 50_000.0 * q.log10())
   for (count, length) in [(80_000, 2), (20_000, 8)] {
     (links, log10_truth) = uneven_routes(count, length)
-    check("{count} uneven routes", Network { links, chosen: ["s", "t"] }, 20, log10_truth)
+    check_timed("{count} uneven routes", Network { links, chosen: ["s", "t"] }, 20, log10_truth)
   }
 
   check_failing_nodes(q)

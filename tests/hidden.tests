@@ -2,7 +2,7 @@
 import connected { Estimate, Options, estimate }
 import random
 import ./model
-import ./shared/accuracy { is_close }
+import ./shared/accuracy { Tolerance, even_if_unresolved, is_accurate, is_close, right_or_warned }
 import ./shared/networks { Ladders, Network, link }
 
 // A network from s to t, and the chance that they're apart.
@@ -61,7 +61,7 @@ test "a sturdy bridge doesn't hide twenty long ladders that fail a hundred times
   whole =
     ladders.followed_by(bridge(ladders.chance_apart / 100.0)).maybe_bypassed(each(false, true))
   result = whole.estimate(orders: 300, seed: each(1, 2))
-  expect result.probability.is_near(whole.chance_apart, 4.0 * result.standard_error)
+  expect is_accurate(result, whole.chance_apart, even_if_unresolved)
   expect 0.2 < result.probability / whole.chance_apart < 5.0
 }
 
@@ -84,7 +84,7 @@ test "the odds of a wide region and a narrow part add up, whichever is weaker or
   narrow = bridge(wide.chance_apart * [0.01, 0.1, 1.0, 10.0][rng.below(4)])
   whole = if rng.chance(0.5) { wide.followed_by(narrow) } else { narrow.followed_by(wide) }
   result = whole.maybe_bypassed(rng.chance(0.5)).estimate(orders: 200, seed)
-  expect result.probability.is_near(whole.chance_apart, 5.0 * result.standard_error)
+  expect is_accurate(result, whole.chance_apart, Tolerance { ..even_if_unresolved, errors: 5.0 })
 }
 
 // The bridge has the weakest cut, and the ladders have 99% of the odds.
@@ -99,8 +99,7 @@ test "a hundred orders are enough for three long ladders and a bridge that meet 
   expect whole.links.size == 1811
   for seed in 0..40 {
     result = estimate(whole.links, ["s", "t"], Options { orders: 100, seed })
-    expect result.method == :sampled
-    expect result.probability.is_near(8.248e-12, 4.0 * result.standard_error)
+    expect is_accurate(result, 8.248e-12)
   }
 }
 
@@ -112,7 +111,7 @@ test "a blend of too few orders gets an error that allows for a long tail" {
   results = List.filled_by(40, seed => whole.estimate(orders: 100, seed))
   expect results.count(result => result.method == :unresolved) >= 30
   for result in results {
-    expect result.probability.is_near(whole.chance_apart, 4.0 * result.standard_error)
+    expect is_accurate(result, whole.chance_apart, even_if_unresolved)
   }
 
   // Where a few orders made up the answer, the error reaches the ceiling, which here is 1.
@@ -132,7 +131,7 @@ test "a sturdy pair of nodes doesn't hide ladders whose nodes fail a hundred tim
   }
 
   result = network.estimate(Options { orders: 1000, seed: each(0..3) })
-  expect result.probability.is_near(whole.chance_apart, 4.0 * result.standard_error)
+  expect is_accurate(result, whole.chance_apart, even_if_unresolved)
   expect 0.2 < result.probability / whole.chance_apart < 5.0
 }
 
@@ -154,11 +153,6 @@ fn any_route(edit rng: random.Rng) -> Region {
   stretches[0].followed_by(stretches[1].followed_by(stretches[2]), "gate")
 }
 
-fn expect_right_or_warned(result: Estimate, truth: F64) {
-  expect result.method == :unresolved
-    or result.probability.is_near(truth, 4.0 * result.standard_error)
-}
-
 test "a route's odds count every stretch, whether or not its junctions are chosen or can fail" (
   seed: u32,
 ) {
@@ -169,7 +163,7 @@ test "a route's odds count every stretch, whether or not its junctions are chose
   gate = networks.node("gate", route.chance_apart * [0.0, 0.1][rng.below(2)])
   options = Options { orders: 200, seed, max_cuts: 1 }
   result = estimate(route.links, chosen[..rng.between(2, 4)], options, [gate])
-  expect_right_or_warned(result, route.chance_apart + gate.failure_probability)
+  expect is_accurate(result, route.chance_apart + gate.failure_probability, right_or_warned)
 }
 
 test "a stretch that hardly matters doesn't widen a route's error, which still covers its scatter" {
@@ -215,5 +209,5 @@ test "the odds count every chosen node, however many others there are" (seed: u3
 
   options = Options { orders: 100, seed, max_cuts: 1 }
   result = network.estimate(options)
-  expect_right_or_warned(result, towns_part + sites_part)
+  expect is_accurate(result, towns_part + sites_part, right_or_warned)
 }

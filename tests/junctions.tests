@@ -1,5 +1,6 @@
 // Networks with junctions, which are counted exactly, with known answers.
 import connected { Estimate, Link, Options, estimate }
+import ./shared/accuracy { Tolerance, is_accurate }
 import ./shared/networks { Ladders, link, node }
 
 fn bridge(from: Str, to: Str, q: F64) -> List<Link> {
@@ -37,6 +38,5 @@ test "three bridges from one junction all count, whether or not it's chosen" {
   chosen: List<Text> = ["a", "b", "c", "m"]
   links = chosen[..3].flat_map(end => bridge("m", end, 0.1))
   result = estimate(links, chosen[..each(3, 4)])
-  expect result.method == :sampled and result.relative_error < 0.01
-  expect result.probability.is_near(0.0631806, 4.0 * result.standard_error)
+  expect is_accurate(result, 0.0631806, Tolerance { error_below: 0.01 })
 }

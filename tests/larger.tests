@@ -2,7 +2,7 @@
 import connected { Options, estimate }
 import ./model
 import ./samples
-import ./shared/accuracy { is_close }
+import ./shared/accuracy { Tolerance, is_accurate, is_close }
 import ./shared/networks { Network, link, on_ladder }
 
 test "the sweep agrees with trying every outage" (seed: u32) {
@@ -30,21 +30,19 @@ test "the model counts a chosen node that's down, unless it's the only one" {
   expect model.chance_apart(Network { links, nodes, chosen: ["b"] }) == 0.0
 }
 
-fn expect_accurate(network: Network, orders: connected.OrderCount, tolerance: F64) {
-  truth = model.chance_apart_by_sweep(network)
-  result = network.estimate(Options { orders })
-  expect result.method == :sampled and result.relative_error < tolerance
-  expect result.probability.is_near(truth, 4.0 * result.standard_error)
+fn agrees_with_sweep(network: Network) -> Bool {
+  result = network.estimate(Options { orders: 2000 })
+  is_accurate(result, model.chance_apart_by_sweep(network), Tolerance { error_below: 0.05 })
 }
 
 test "a sturdy trunk isn't hidden by a flimsy mesh beside it" {
   var network = networks.strip(2, 20, 0.1, 0.1)
   network.links.append(networks.bridge(each(1e-3, 1e-9)).links)
-  expect_accurate(network, 2000, 0.05)
+  expect agrees_with_sweep(network)
 }
 
 test "many routes side by side, with only flimsy links between them" {
-  expect_accurate(networks.strip(12, 1, each(0.1, 1e-6), 0.99), 2000, 0.05)
+  expect agrees_with_sweep(networks.strip(12, 1, each(0.1, 1e-6), 0.99))
 }
 
 test "well-linked chosen nodes aren't hidden by the poorly linked nodes around them" {
@@ -60,14 +58,14 @@ test "well-linked chosen nodes aren't hidden by the poorly linked nodes around t
     link("t", on_ladder("t", 0, 21, 1), q),
     link("t", on_ladder("t", 0, 27, 0), q),
   ])
-  expect_accurate(network, 2000, 0.05)
+  expect agrees_with_sweep(network)
 }
 
 test "cases neither miss nor repeat the disconnections that leave three sides or more" {
   // The sweep needs the links spine by spine.
   var network = networks.fabric(4, 16, each(0.6, 0.68)).with_others_at(each(0.0, 0.3))
   network.links.sort_by(each => each.to[..])
-  expect_accurate(network, 2000, 0.05)
+  expect agrees_with_sweep(network)
 }
 
 test "sturdy nodes aren't hidden by flimsy links, nor sturdy links by flimsy nodes" {
@@ -75,9 +73,9 @@ test "sturdy nodes aren't hidden by flimsy links, nor sturdy links by flimsy nod
   (trunk_links, trunk_nodes, mesh_links, mesh_nodes) = each((0.0, q, 0.1, 0.0), (q, 0.0, 0.0, 0.1))
   mesh = networks.strip(2, 20, mesh_links, mesh_links).with_others_at(mesh_nodes)
   trunk = networks.bridge(trunk_links).with_others_at(trunk_nodes)
-  expect_accurate(
-    Network { ..mesh, links: mesh.links + trunk.links, nodes: mesh.nodes + trunk.nodes },
-    2000,
-    0.05,
-  )
+  expect agrees_with_sweep(Network {
+    ..mesh,
+    links: mesh.links + trunk.links,
+    nodes: mesh.nodes + trunk.nodes,
+  })
 }

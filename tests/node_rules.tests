@@ -3,7 +3,7 @@ import connected { Cut, Estimate, Link, Options, estimate }
 import random
 import ./model
 import ./samples
-import ./shared/accuracy { is_close }
+import ./shared/accuracy { for_any_network, is_accurate, is_close }
 import ./shared/networks { Network, link, node }
 
 fn any_network(seed: u32, is_meshed: Bool) -> Network {
@@ -18,15 +18,11 @@ fn Network.positions_of(self, cut: Cut) -> List<Int> {
   cut.links + cut.nodes.map(at => @links.size + at)
 }
 
-fn expect_covers(result: Estimate, truth: F64) {
-  expect result.probability.is_near(truth, max(5.0 * result.standard_error, 1e-11 * truth))
-}
-
 test "the odds and the verdicts agree with the model" (seed: u32, is_meshed: Bool) {
   network = any_network(seed, is_meshed)
   result = network.estimate(Options { orders: 500, seed })
   truth = model.chance_apart(network)
-  expect_covers(result, truth)
+  expect is_accurate(result, truth, for_any_network)
   expect (result.method == :never_apart) == (truth == 0.0)
   chances = network.chances()
   always_down = network.positions().filter(at => chances[at] == 1.0)
@@ -130,10 +126,8 @@ test "a street grid of any mix agrees with the sweep" (seed: u32) {
     each.failure_probability = node_odds[rng.below(node_odds.size)]
   }
 
-  expect_covers(
-    network.estimate(Options { orders: 500, seed }),
-    model.chance_apart_by_sweep(network),
-  )
+  result = network.estimate(Options { orders: 500, seed })
+  expect is_accurate(result, model.chance_apart_by_sweep(network), for_any_network)
 }
 
 // Passing is mostly a matter of not failing one of the checks in engine/checks.stet.

@@ -1,6 +1,6 @@
 // Networks whose nodes fail too, with known answers.
 import connected { Estimate, Problem, estimate }
-import ./shared/accuracy { is_close }
+import ./shared/accuracy { Tolerance, is_accurate, is_close }
 import ./shared/networks { Network, link, node }
 
 // The links and the nodes of each cut.
@@ -9,14 +9,15 @@ fn Estimate.blamed(self) -> List<(List<Int>, List<Int>)> {
 }
 
 // The truth is given to seven digits.
-fn expect_near(result: Estimate, truth: F64) {
-  expect result.method is :sampled | :simplified and result.relative_error <= 0.05
-  expect result.probability.is_near(truth, 4.0 * result.standard_error + 5e-7 * truth)
+const to_seven_digits = Tolerance {
+  error_below: 0.05,
+  slack: 5e-7,
+  methods: [:sampled, :simplified],
 }
 
 test "a town's two substations matter more than its links" {
   result = networks.town().with_others_at(1e-5).estimate()
-  expect_near(result, 1.649993e-10)
+  expect is_accurate(result, 1.649993e-10, to_seven_digits)
   expect result.blamed()[0] == ([], [0, 1]) and is_close(result.cuts[0].probability, 1e-10)
   expect result.cuts[0].share.is_near(0.61, 0.02)
   expect result.blamed()[1..3].sorted() == [([3], [1]), ([4], [0])]
@@ -56,7 +57,7 @@ fn sturdy_bridge(a: F64, b: F64) -> Network {
 test "where links never fail, only nodes are blamed, and one that's always down is among them" {
   (a, truth) = each((0.001, 1e-6), (1.0, 0.001))
   result = sturdy_bridge(a, 0.001).estimate()
-  expect_near(result, truth)
+  expect is_accurate(result, truth, to_seven_digits)
   expect result.blamed() == [([], [0, 1])]
 }
 
@@ -112,13 +113,13 @@ test "flimsy links don't hide the sturdy station between two groups" {
   }
 
   result = estimate(links, ["east 0", "west 0"], nodes: [node("station", 1e-9)])
-  expect_near(result, 1.400002e-9)
+  expect is_accurate(result, 1.400002e-9, to_seven_digits)
   expect result.blamed()[0] == ([], [0]) and result.cuts[0].share.is_near(0.71, 0.03)
 }
 
 test "eight spines are a cut that leaves five leaves on five sides" {
   result = networks.fabric(5, 8, 0.001).with_others_at(0.01).estimate()
-  expect_near(result, 6.632328e-16)
+  expect is_accurate(result, 6.632328e-16, to_seven_digits)
   expect result.blamed()[0] == ([], [0, 1, 2, 3, 4, 5, 6, 7])
   expect is_close(result.cuts[0].probability, 1e-16)
 }
@@ -133,7 +134,7 @@ test "a street grid gets its odds, whether its links or its junctions are more t
   set_time_limit(120s)
   (links, junctions, truth) = each((0.01, 0.003, 4.725366e-6), (1e-9, 1e-6, 2.006031e-18))
   streets = Network { links: networks.grid(20, 5, links), chosen: ["0,2", "10,2", "19,2"] }
-  expect_near(streets.with_others_at(junctions).estimate(), truth)
+  expect is_accurate(streets.with_others_at(junctions).estimate(), truth, to_seven_digits)
 }
 
 test "a large grid's corner is mostly cut off by its two neighbors" {
@@ -141,7 +142,7 @@ test "a large grid's corner is mostly cut off by its two neighbors" {
   network =
     Network { links: networks.grid(70, 70, 1e-6), chosen: ["0,0", "69,69"] }.with_others_at(1e-5)
   result = network.estimate()
-  expect_near(result, 2.42007e-10)
+  expect is_accurate(result, 2.42007e-10, to_seven_digits)
   blamed =
     result.cuts[..2].map(cut => cut.nodes.map(at => network.nodes[at].name).sorted().join(" "))
   expect blamed.sorted() == ["0,1 1,0", "68,69 69,68"]

@@ -1,7 +1,7 @@
 // Networks whose weakest cuts have dozens of links, so that plain orders never leave them last.
 import connected { Estimate, Options, estimate }
 import random
-import ./shared/accuracy { is_close }
+import ./shared/accuracy { Tolerance, is_accurate, is_close }
 import ./shared/networks { Network, link }
 
 // The odds of a fabric whose links are listed leaf by leaf. This adds up, for each way to put the
@@ -28,16 +28,11 @@ fn chance_fabric_is_apart(network: Network) -> F64 {
   total
 }
 
-fn expect_accurate(result: Estimate, truth: F64, tolerance: F64) {
-  expect result.method == :sampled and result.relative_error < tolerance
-  expect result.probability.is_near(truth, 4.0 * result.standard_error)
-}
-
 test "eight leaves on 128 spines are eight times as likely to be apart as one is to be cut off" {
   set_time_limit(120s)
   network = networks.fabric(8, 128, 0.01)
   result = network.estimate(Options { seed: each(0..4) })
-  expect_accurate(result, 8.0 * 0.01.powi(128), 0.01)
+  expect is_accurate(result, 8.0 * 0.01.powi(128), Tolerance { error_below: 0.01 })
 }
 
 test "each leaf's own links are among the likeliest cuts" {
@@ -46,7 +41,7 @@ test "each leaf's own links are among the likeliest cuts" {
   result = network.estimate()
   expect result.cuts[..leaves].map(cut => cut.links).sorted()
     == List.filled_by(leaves, leaf => List.filled_by(spines, spine => leaf * spines + spine))
-  expect_accurate(result, chance_fabric_is_apart(network), 0.01)
+  expect is_accurate(result, chance_fabric_is_apart(network), Tolerance { error_below: 0.01 })
 }
 
 test "any fabric gets its odds, with uneven links that are listed in any order" (seed: u32) {
@@ -61,8 +56,7 @@ test "any fabric gets its odds, with uneven links that are listed in any order" 
   truth = chance_fabric_is_apart(network)
   rng.shuffle(edit network.links)
   result = network.estimate(Options { orders: 500, seed, max_cuts: 0 })
-  expect result.relative_error < 0.25
-  expect result.probability.is_near(truth, 5.0 * result.standard_error)
+  expect is_accurate(result, truth, Tolerance { error_below: 0.25, errors: 5.0 })
 }
 
 test "a wide cut is found when it's around several chosen nodes, and not just one" {
@@ -80,7 +74,8 @@ test "a wide cut is found when it's around several chosen nodes, and not just on
   }
 
   result = network.estimate(Options { orders: 2000, seed: each(0..4) })
-  expect_accurate(result, chance_fabric_is_apart(networks.fabric(4, 48, 0.01)), 0.05)
+  truth = chance_fabric_is_apart(networks.fabric(4, 48, 0.01))
+  expect is_accurate(result, truth, Tolerance { error_below: 0.05 })
 }
 
 test "wide cuts and narrow ones of the same strength all count" {
@@ -94,7 +89,8 @@ test "wide cuts and narrow ones of the same strength all count" {
   }
 
   result = network.estimate(Options { orders: 2000, seed: each(0..4) })
-  expect_accurate(result, 6e-96 + chance_fabric_is_apart(networks.fabric(4, 48, 0.01)), 0.05)
+  truth = 6e-96 + chance_fabric_is_apart(networks.fabric(4, 48, 0.01))
+  expect is_accurate(result, truth, Tolerance { error_below: 0.05 })
 }
 
 test "where there are too many wide cuts to sample, the error says so" {
@@ -146,7 +142,7 @@ test "a weakest cut doesn't hide billions of stronger ones that together matter 
   ])
 
   result = estimate(links, ["s", "t"], Options { orders: 1000, seed: each(0..3) })
-  expect_accurate(result, chance_wide + chance_narrow, 0.05)
+  expect is_accurate(result, chance_wide + chance_narrow, Tolerance { error_below: 0.05 })
 }
 
 // Passing is mostly a matter of not failing one of the checks in engine/checks.stet.
@@ -175,13 +171,13 @@ test "three leaves on 128 spines, whose odds are spread over very many cuts, get
   set_time_limit(120s)
   network = networks.fabric(3, 128, 0.1)
   result = network.estimate(Options { seed: 11, max_cuts: 0 })
-  expect_accurate(result, chance_fabric_is_apart(network), 0.25)
+  expect is_accurate(result, chance_fabric_is_apart(network), Tolerance { error_below: 0.25 })
 }
 
 test "spines that are all a hundred leaves' weakest cut get enough of the orders" {
   network = networks.fabric(100, 8, each(0.0, 1e-9)).with_others_at(0.01)
   result = network.estimate(Options { orders: 1000 })
-  expect_accurate(result, 1e-16, 0.05)
+  expect is_accurate(result, 1e-16, Tolerance { error_below: 0.05 })
 }
 
 // The odds of a fabric whose spines can fail. With so many leaves, it's only ever parted by losing
@@ -204,7 +200,8 @@ test "many leaves that share a few spines get their odds, whether links, spines 
     each((1e-3, 1e-5), (1e-3, 1e-3), (1e-3, 1e-2), (1e-4, 1e-2), (1e-6, 1e-2))
   network = networks.fabric(leaves, spines, link_down).with_others_at(spine_down)
   result = network.estimate(Options { orders: 4000, max_cuts: 1 })
-  expect_accurate(result, chance_many_leaves_are_apart(leaves, spines, link_down, spine_down), 0.07)
+  truth = chance_many_leaves_are_apart(leaves, spines, link_down, spine_down)
+  expect is_accurate(result, truth, Tolerance { error_below: 0.07 })
 }
 
 test "a ring round a hub is cut by the hub and any two of its links, however far apart" {
@@ -213,7 +210,8 @@ test "a ring round a hub is cut by the hub and any two of its links, however far
   links = ring + ring.map(each => link(each.from, "hub", q))
   options = Options { orders: 2000, seed: each(0..3), max_cuts: 1 }
   result = estimate(links, ring.map(each => each.from), options, [networks.node("hub", 1e-3)])
-  expect_accurate(result, 1e-3 * F64(size * (size - 1) / 2) * q * q, 0.1)
+  truth = 1e-3 * F64(size * (size - 1) / 2) * q * q
+  expect is_accurate(result, truth, Tolerance { error_below: 0.1 })
 }
 
 test "all eight spines aren't reported as a cut, if another chosen node is on just two of them" {
@@ -225,5 +223,5 @@ test "all eight spines aren't reported as a cut, if another chosen node is on ju
   options = Options { orders: 500, seed: each(0..8) }
   result = network.estimate(options)
   expect result.cuts.map(cut => cut.nodes) == [[0, 1]]
-  expect_accurate(result, 0.01, 0.1)
+  expect is_accurate(result, 0.01, Tolerance { error_below: 0.1 })
 }

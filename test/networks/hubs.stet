@@ -2,7 +2,6 @@
 import connected { Estimate, Options }
 import ../../tests/shared/networks { Ladders, Network, link }
 
-pub data WrongAnswer { name: Text }
 pub data TooSlow { name: Text, growth: F64 }
 
 pub const q = 1e-4
@@ -61,9 +60,4 @@ pub fn check_growth(
   }
 
   fail TooSlow { name, growth }
-}
-
-pub fn check_odds(name: Str, odds: Estimate, truth: F64, may_warn: Bool = false) {
-  is_right = odds.method == :sampled and odds.probability.is_near(truth, 4.0 * odds.standard_error)
-  if not (is_right or (may_warn and odds.method == :unresolved)) { fail WrongAnswer { name } }
 }

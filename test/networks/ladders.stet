@@ -1,9 +1,8 @@
 // Networks of ladders, in which nearly all of the risk is in very many unlikely cuts, far from the
 // weakest one.
 import connected { Options }
+import ../../tests/shared/accuracy { check, right_or_warned }
 import ../../tests/shared/networks { Ladders, Network }
-
-pub data WrongAnswer { name: Text, seed: Int }
 
 // The chance that ladders of two rails are all cut, by following which rails are still fed.
 pub fn chance_all_cut(ladders: Ladders) -> F64 {
@@ -25,19 +24,10 @@ pub fn route(first: Ladders, second: Ladders, third: Ladders) -> Network {
   Network { links, chosen: ["s", "t"] }
 }
 
-// Each seed's answer has to be `sampled` and right, with an error below `most_error` if there is
-// one. Otherwise it may be `unresolved`.
-pub fn check(name: Str, network: Network, truth: F64, options: [Options], most_error: F64? = none) {
+// Checks that the network's answer with each of these options is right, or else `unresolved`.
+pub fn check_each(name: Str, network: Network, truth: F64, options: [Options]) {
   for each in options {
-    odds = network.estimate(each)
-    accuracy = "{(odds.probability / truth).to_fixed(3)} of the truth"
-    Console.print("{name}: {odds.method}, {accuracy}, give or take {odds.relative_error}")
-    if odds.method == :unresolved and most_error is none { continue }
-    is_right =
-      odds.method == :sampled and odds.probability.is_near(truth, 4.0 * odds.standard_error)
-    if not (is_right and odds.relative_error <= (most_error else 0.25)) {
-      fail WrongAnswer { name, seed: each.seed }
-    }
+    check("{name}, seed {each.seed}", network.estimate(each), truth, right_or_warned)
   }
 }
 

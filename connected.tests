@@ -1,4 +1,3 @@
-import random
 import ./tests/model
 import ./tests/samples
 import ./tests/shared/accuracy { Tolerance, for_any_network, is_accurate, is_close }
@@ -37,22 +36,10 @@ test "a network that simplifies completely is answered without sampling" {
 }
 
 test "so is any network that's grown by series steps, parallel steps and dead ends" (seed: u32) {
-  var rng = random.new(seed), links: List<Link> = [link("s", "t", 0.1)]
-  for step in 0..rng.below(60) {
-    at = rng.below(links.size)
-    Link { from, to, .. } = copy links[at]
-    links.push(match rng.below(3) {
-      0 => link(to, from, 0.2)
-      1 => link(from, "{step}", 0.3)
-      else => {
-        links[at].to = "{step}"
-        link("{step}", to, 0.4)
-      }
-    })
+  for has_nodes in [false, true] {
+    result = samples.grown_network(seed, has_nodes).estimate(Options { orders: 2 })
+    expect result.method == :simplified or (has_nodes and result.method == :never_apart)
   }
-
-  rng.shuffle(edit links)
-  expect estimate(links, ["s", "t"], Options { orders: 2 }).method == :simplified
 }
 
 test "a bridge gets its known answer to within 2%, however rare failure is" {

@@ -5,12 +5,7 @@ import ../tests/shared/networks { Ladders, Network, link }
 
 // A network that's like a core, in that its chosen nodes never fail and it can be cut.
 fn any_core(seed: u32, has_nodes: Bool) -> (Network, Graph) {
-  network = if has_nodes {
-    samples.meshed_network_with_nodes(seed)
-  } else {
-    samples.meshed_network(seed)
-  }
-
+  network = samples.small_network(seed, is_meshed: true, has_nodes)
   (network, Graph.of(network.links, network.chosen, network.nodes))
 }
 

@@ -19,12 +19,7 @@ fn expect_blend_agrees(network: Network, truth: F64, order_count: Int, seed: Int
 }
 
 test "a blend of head starts agrees with the model" (seed: u32, has_nodes: Bool) {
-  network = if has_nodes {
-    samples.meshed_network_with_nodes(seed)
-  } else {
-    samples.meshed_network(seed)
-  }
-
+  network = samples.small_network(seed, is_meshed: true, has_nodes)
   expect_blend_agrees(network, model.chance_apart(network), 500, seed)
 }
 

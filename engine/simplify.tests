@@ -35,13 +35,7 @@ test "simplifying never changes the odds" (seed: u32) {
 }
 
 test "nor does it when nodes can fail" (seed: u32, is_meshed: Bool) {
-  expect_same_odds(
-    if is_meshed {
-      samples.meshed_network_with_nodes(seed)
-    } else {
-      samples.any_network_with_nodes(seed)
-    }
-  )
+  expect_same_odds(samples.small_network(seed, is_meshed, has_nodes: true))
 }
 
 fn expect_same_odds(network: Network) {

@@ -4,24 +4,16 @@ import ./model
 import ./samples
 import ./shared/networks { Network }
 
-type Kind = any_shape | meshed | any_shape_with_nodes | meshed_with_nodes
-
-fn any_listing(kind: Kind, seed: u32) -> Network {
-  network = match kind {
-    :any_shape => samples.any_network(seed)
-    :meshed => samples.meshed_network(seed)
-    :any_shape_with_nodes => samples.any_network_with_nodes(seed)
-    :meshed_with_nodes => samples.meshed_network_with_nodes(seed)
-  }
-
-  samples.with_repeats(network, seed)
+fn any_listing(seed: u32, is_meshed: Bool, has_nodes: Bool) -> Network {
+  samples.with_repeats(samples.small_network(seed, is_meshed, has_nodes), seed)
 }
 
 test "the answer is that of the list without its later entries, whose cuts get them back" (
-  kind: Kind,
   seed: u32,
+  is_meshed: Bool,
+  has_nodes: Bool,
 ) {
-  network = any_listing(kind, seed)
+  network = any_listing(seed, is_meshed, has_nodes)
   Network { links, chosen, nodes } = network
   pairs = model.pairs_of(network)
   kept = List.filled_by(links.size, at => at).filter(at => pairs.all(pair => pair.later != at))
@@ -37,8 +29,12 @@ test "the answer is that of the list without its later entries, whose cuts get t
     == expected
 }
 
-test "a cut separates the list as it was given, and has no entry to spare" (kind: Kind, seed: u32) {
-  network = any_listing(kind, seed)
+test "a cut separates the list as it was given, and has no entry to spare" (
+  seed: u32,
+  is_meshed: Bool,
+  has_nodes: Bool,
+) {
+  network = any_listing(seed, is_meshed, has_nodes)
   Network { links, chosen, nodes } = network
   options = Options { orders: 50, seed, listed_from_both_ends: true }
   for cut in estimate(links, chosen, options, nodes).cuts {

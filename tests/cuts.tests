@@ -1,8 +1,9 @@
-import connected { Options, estimate }
+import connected { Cut, Options, estimate }
+import random
 import ./model
 import ./samples
 import ./shared/accuracy { is_close }
-import ./shared/networks { link }
+import ./shared/networks { Network, link }
 
 test "cuts are given in the caller's links, through series and parallel steps" {
   links = [link("s", "a", 0.1), link("a", "b", 0.2), link("s", "b", 0.3), link("b", "t", 0.05)]
@@ -25,29 +26,36 @@ test "a cut includes the links across it that are always down, and no others" {
 
 test "nodes that are already apart have one certain cut, which is empty if no links lead there" {
   links = [link("a", "b", 0.1), link("b", "c", 1.0)]
-  expect estimate(links, ["a", "c"]).cuts
-    == [connected.Cut { links: [1], probability: 1.0, share: 1.0 }]
+  expect estimate(links, ["a", "c"]).cuts == [Cut { links: [1], probability: 1.0, share: 1.0 }]
   expect estimate(links, ["a", "c", "z"]).cuts.map(cut => cut.links.size) == [0]
 }
 
-test "reported cuts separate, have no spare link, can happen, and come in order" (
+// The model counts through the links, and then on through the nodes.
+fn Network.positions_of(self, cut: Cut) -> List<Int> {
+  cut.links + cut.nodes.map(at => @links.size + at)
+}
+
+test "reported cuts separate, have nothing to spare, can happen, and come in order" (
   seed: u32,
   is_meshed: Bool,
 ) {
-  network = if is_meshed { samples.meshed_network(seed) } else { samples.any_network(seed) }
-  max_cuts = Int(seed % 7)
-  result = network.estimate(Options { orders: 50, seed, max_cuts })
-  expect result.cuts.size <= max_cuts
-  expect result.cuts.is_empty() == (max_cuts == 0 or result.method == :never_apart)
-  expect Set.of(result.cuts.map(cut => cut.links)).size == result.cuts.size
-  for rank, cut in result.cuts {
-    expect model.is_minimal_cut(network, cut.links) and cut.links.is_sorted()
-    expect cut.probability > 0.0
-      and is_close(cut.probability, model.chance_all_down(network, cut.links))
-    expect is_close(cut.share, cut.probability / result.probability)
-    expect cut.share <= 1.0 + 1e-12  // The odds can't be lower than those of one cut.
-    if rank > 0 {
-      expect cut.probability <= result.cuts[rank - 1].probability * (1.0 + 1e-12)
+  for has_nodes in [false, true] {
+    network = samples.small_network(seed, is_meshed, has_nodes)
+    max_cuts = Int(seed % 7)
+    result = network.estimate(Options { orders: 50, seed, max_cuts })
+    expect result.cuts.size <= max_cuts
+    expect result.cuts.is_empty() == (max_cuts == 0 or result.method == :never_apart)
+    expect Set.of(result.cuts.map(cut => network.positions_of(cut))).size == result.cuts.size
+    for rank, cut in result.cuts {
+      positions = network.positions_of(cut)
+      expect model.is_minimal_cut(network, positions) and positions.is_sorted()
+      expect cut.probability > 0.0
+      expect is_close(cut.probability, model.chance_all_down(network, positions))
+      expect is_close(cut.share, cut.probability / result.probability)
+      expect cut.share <= 1.0 + 1e-12  // The odds can't be lower than those of one cut.
+      if rank > 0 {
+        expect cut.probability <= result.cuts[rank - 1].probability * (1.0 + 1e-12)
+      }
     }
   }
 }
@@ -109,5 +117,17 @@ test "sampling finds the likeliest cut, and each that's the only cause of a twen
 
   for cut, chance in chance_alone {
     expect chance < result.probability / 20.0 or result.cuts.any(found => found.links == cut)
+  }
+}
+
+// Passing is mostly a matter of not failing one of the checks in engine/checks.stet.
+test "extreme probabilities in a dense network give an answer that its cuts agree with" (
+  seed: u32,
+) {
+  for has_nodes in [false, true] {
+    var rng = random.new(seed)
+    network = samples.extreme_network(seed, has_nodes, edit rng)
+    result = network.estimate(Options { orders: rng.between(2, 20), seed, max_cuts: 3 })
+    expect result.cuts.all(cut => 0.0 <= cut.share <= 1.0 + 1e-6)
   }
 }

@@ -1,5 +1,5 @@
 // Networks that are too large to try every outage of, and that mislead plain permutation sampling.
-import connected { Options, estimate }
+import connected { Options }
 import ./model
 import ./samples
 import ./shared/accuracy { Tolerance, is_accurate, is_close }
@@ -14,12 +14,7 @@ test "it does with nodes that fail too, whether they're chosen or not" (
   seed: u32,
   is_meshed: Bool,
 ) {
-  network = if is_meshed {
-    samples.meshed_network_with_nodes(seed)
-  } else {
-    samples.any_network_with_nodes(seed)
-  }
-
+  network = samples.small_network(seed, is_meshed, has_nodes: true)
   expect is_close(model.chance_apart_by_sweep(network), model.chance_apart(network))
 }
 

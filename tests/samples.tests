@@ -1,4 +1,5 @@
-// Small networks that are drawn at random, to compare with the model.
+// Networks that are drawn at random. Most are small enough to compare with the model.
+import connected { Link }
 import random
 import ./shared/networks { Network, link, node }
 
@@ -83,4 +84,55 @@ pub fn meshed_network_with_nodes(seed: u32) -> Network {
   }
 
   network
+}
+
+// One of the four kinds above.
+pub fn small_network(seed: u32, is_meshed: Bool, has_nodes: Bool) -> Network {
+  if is_meshed {
+    if has_nodes { meshed_network_with_nodes(seed) } else { meshed_network(seed) }
+  } else {
+    if has_nodes { any_network_with_nodes(seed) } else { any_network(seed) }
+  }
+}
+
+// A link from s to t that's grown by parallel steps, dead ends and series steps. If nodes can fail,
+// half of the new links never do.
+pub fn grown_network(seed: u32, has_nodes: Bool) -> Network {
+  var rng = random.new(seed), links: List<Link> = [link("s", "t", 0.1)]
+  for step in 0..rng.below(if has_nodes { 40 } else { 60 }) {
+    at = rng.below(links.size)
+    Link { from, to, .. } = copy links[at]
+    odds = if has_nodes { [[0.0, 0.2][rng.below(2)]; 3] } else { [0.2, 0.3, 0.4] }
+    links.push(match rng.below(3) {
+      0 => link(to, from, odds[0])
+      1 => link(from, "{step}", odds[1])
+      else => {
+        links[at].to = "{step}"
+        link("{step}", to, odds[2])
+      }
+    })
+  }
+
+  var network = Network { links, chosen: ["s", "t"] }
+  if has_nodes { return with_any_nodes(network, 40, [0.0, 0.1, 0.3], seed) }
+  rng.shuffle(edit network.links)
+  network
+}
+
+// Up to 30 nodes with many links, at a few extreme probabilities. If nodes can fail, 0 is twice as
+// likely to be among those.
+pub fn extreme_network(seed: u32, has_nodes: Bool, edit rng: random.Rng) -> Network {
+  var extremes: List<F64> = [0.0, 5e-324, 1e-300, 1e-17, 1e-3, 0.3, 0.5, 0.999, 1.0 - 1e-16, 1.0]
+  if has_nodes { extremes.insert(0, 0.0) }
+  odds = rng.sample(extremes, rng.between(1, 4))
+  size = rng.between(6, 30)
+  links = List.filled_by(
+    size * rng.between(1, if has_nodes { 6 } else { 8 }),
+    _ => link("{rng.below(rng.between(1, size))}", "{rng.below(size)}", odds[rng.below(odds.size)]),
+  )
+
+  numbers = List.filled_by(rng.between(2, 8), at => if has_nodes { rng.below(size) } else { at })
+  network = Network { links, chosen: numbers.map(number => "{number}") }
+  if not has_nodes { return network }
+  with_any_nodes(network, size, rng.sample(extremes, rng.between(1, 3)), seed)
 }

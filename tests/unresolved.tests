@@ -1,5 +1,5 @@
 // Answers on both sides of the line between `sampled` and `unresolved`.
-import connected { Estimate, Options, estimate }
+import connected { Options, estimate }
 import ./model
 import ./shared/accuracy { is_close }
 import ./shared/networks { link }

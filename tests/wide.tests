@@ -1,5 +1,5 @@
 // Networks whose weakest cuts have dozens of links, so that plain orders never leave them last.
-import connected { Estimate, Options, estimate }
+import connected { Options, estimate }
 import random
 import ./shared/accuracy { Tolerance, is_accurate, is_close }
 import ./shared/networks { Network, link }
@@ -143,28 +143,6 @@ test "a weakest cut doesn't hide billions of stronger ones that together matter 
 
   result = estimate(links, ["s", "t"], Options { orders: 1000, seed: each(0..3) })
   expect is_accurate(result, chance_wide + chance_narrow, Tolerance { error_below: 0.05 })
-}
-
-// Passing is mostly a matter of not failing one of the checks in engine/checks.stet.
-test "extreme probabilities in a dense network give an answer that its cuts agree with" (
-  seed: u32,
-) {
-  var rng = random.new(seed)
-  extremes = [0.0, 5e-324, 1e-300, 1e-17, 1e-3, 0.3, 0.5, 0.999, 1.0 - 1e-16, 1.0]
-  odds = rng.sample(extremes, rng.between(1, 4))
-  nodes = rng.between(6, 30)
-  links = List.filled_by(
-    nodes * rng.between(1, 8),
-    _ => link(
-      "{rng.below(rng.between(1, nodes))}",
-      "{rng.below(nodes)}",
-      odds[rng.below(odds.size)],
-    ),
-  )
-
-  chosen = List.filled_by(rng.between(2, 8), node => "{node}")
-  result = estimate(links, chosen, Options { orders: rng.between(2, 20), seed, max_cuts: 3 })
-  expect result.cuts.all(cut => 0.0 <= cut.share <= 1.0 + 1e-6)
 }
 
 test "three leaves on 128 spines, whose odds are spread over very many cuts, get an honest error" {

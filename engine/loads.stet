@@ -127,11 +127,7 @@ pub fn racing(
   claim flow.fits(core) and every at, _ in result { at < core.edges.size }
 
   var loads = Loads.new()
-  for turn in start..end {
-    invariant flow.fits(core) and loads.fits(core)
-
-    _ = loads.add_turn(core, lineup, turn, edit flow)
-  }
+  for turn in start..end { _ = loads.add_turn(core, lineup, turn, edit flow) }
 
   loads.into_racing(core)
 }

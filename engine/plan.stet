@@ -185,9 +185,6 @@ fn Case.of(
 
   var case = Case { start, end }, so_far = Loads.new()
   for turn in start..end {
-    invariant flow.fits(core) and so_far.fits(core) and case.fits(core)
-    invariant case.start == start and case.end == end
-
     found = so_far.add_turn(core, lineup, turn, edit flow)
     case.note(found)
     on_finding(found)

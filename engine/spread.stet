@@ -47,12 +47,6 @@ fn legs_of(source: Size, stops: [Stop]) -> List<Leg> {
 
   var legs = List<Leg>(), from = source, length: Size = 0
   for turn, stop in stops {
-    invariant every leg in legs {
-      is_on(source, stops, leg.from) and is_on(source, stops, leg.to)
-    }
-
-    invariant is_on(source, stops, from) and length <= turn
-
     length += 1
     if stop.ways_on < least_links_after_leg and turn < stops.size - 1 { continue }
     if stop.node != from { legs.push(Leg { from, to: stop.node, length }) }

@@ -41,8 +41,8 @@ pub spec fn Loads.fits(self, core: Graph) -> Bool {
 
 pub fn Loads.new() -> Loads { Loads {} }
 
-// Adds the flows from one node of the lineup to those before it. `flow` has to have had each
-// earlier turn, or have its node as a sink.
+// Adds the flows from one node of the lineup to those before it. The one just before it becomes a
+// sink here, and the rest have to be sinks already.
 pub fn Loads.add_turn(
   edit self,
   core: Graph,
@@ -65,6 +65,7 @@ pub fn Loads.add_turn(
   }
 
   // A flow that's stopped by the hubs may have left some long routes empty, so it's taken again.
+  // The node's routes are then judged by that one, but its weakest cut is still the first's.
   var widest = spread, largest = total
   if cut.any(at => flow.is_hub_edge(core, at)) and widest.legs.any(leg => leg.is_long()) {
     flow.strengthen_hubs(core, failing_nodes, hub_factor)

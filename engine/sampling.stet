@@ -10,9 +10,9 @@ import ./cuts { Ranking }
 import ./graph { Graph }
 import ./groups { Role }
 import ./head_start { Kind, Split }
-import ./plan { Plan }
 import ./logs { log_average }
 import ./orders { Draw, Outage }
+import ./plan { Plan }
 import ./scouts
 import ./simplify { Simplified }
 import ./tally { Summary, Tally }
